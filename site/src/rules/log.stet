@@ -1,0 +1,81 @@
+// The logger's record. The rules compare whole numbers, so that they can be proved exactly.
+import ./reading { Reading }
+import ./vector { Vector }
+
+// Times are microseconds from the start of the log.
+pub const millisecond = 1000
+pub const second = 1000 * millisecond
+pub const minute = 60 * second
+pub const hour = 60 * minute
+pub const day = 24 * hour
+
+// Accelerations are thousandths of a g.
+pub const one_g = 1000
+
+// A page's whole numbers have 53 bits. These limits keep every square and sum well inside that.
+pub const longest_log = 1000 * day
+pub const largest_reading = 10_000 * one_g
+
+pub type Time = Int where 0 <= it <= longest_log
+pub type Acceleration = Int where -largest_reading <= it <= largest_reading
+
+// The most that the sensor can read in one direction. No sensor is made with less than 2 g.
+pub type Limit = Int where 2 * one_g <= it <= largest_reading
+
+// What the sensor felt at one moment. Standing upright it feels 1 g along z, and falling it feels
+// nothing.
+pub data Sample { time: Time, x: Acceleration, y: Acceleration, z: Acceleration }
+
+// Samples needn't be evenly spaced, since loggers idle along and speed up when they're jolted.
+pub data Log { samples: List<Sample>, limit: Limit } where samples.size >= 1
+
+pub fn Log.end(self) -> Time { @samples[@samples.size - 1].time }
+
+// The position of the latest sample that isn't after `time`, or of the first if they all are.
+pub fn Log.index_at(self, time: Int) -> Size {
+  max(@samples.partition_point(sample => sample.time <= time) - 1, 0)
+}
+
+// Calibration leaves each direction's ceiling slightly off the stated one, so the last 2% counts.
+pub fn is_at_limit(value: Acceleration, limit: Limit) -> Bool {
+  claim if value >= limit or value <= -limit { result }
+  claim if result { 100 * value.abs() >= 98 * limit }
+
+  50 * value.abs() >= 49 * limit
+}
+
+pub fn Sample.is_clipped(self, limit: Limit) -> Bool {
+  is_at_limit(@x, limit) or is_at_limit(@y, limit) or is_at_limit(@z, limit)
+}
+
+pub fn Sample.strength_squared(self) -> Int { @x * @x + @y * @y + @z * @z }
+
+// The three directions taken together.
+pub fn Sample.strength(self, limit: Limit) -> Reading {
+  claim if max(@x.abs(), max(@y.abs(), @z.abs())) >= limit { result.is_minimum }
+
+  Reading { amount: @strength_squared().isqrt(), is_minimum: @is_clipped(limit) }
+}
+
+// The size of one direction's value.
+pub fn axis_reading(value: Acceleration, limit: Limit) -> Reading {
+  claim if value.abs() >= limit { result.is_minimum }
+
+  Reading { amount: value.abs(), is_minimum: is_at_limit(value, limit) }
+}
+
+pub fn Sample.in_g(self) -> Vector { Vector { x: F64(@x), y: F64(@y), z: F64(@z) } / F64(one_g) }
+
+pub fn seconds(time: Int) -> F64 { F64(time) / F64(second) }
+
+// The strongest of these samples. It's a minimum if any of them was clipped, even a weaker one.
+pub fn peak_of(samples: [Sample], limit: Limit) -> Reading {
+  claim result.is_minimum == samples.any(sample => sample.is_clipped(limit))
+  claim every sample in samples { sample.strength(limit).amount <= result.amount }
+  claim samples.is_empty() or samples.any(sample => sample.strength(limit).amount == result.amount)
+
+  Reading {
+    amount: samples.map(sample => sample.strength(limit).amount).max() else 0,
+    is_minimum: samples.any(sample => sample.is_clipped(limit)),
+  }
+}

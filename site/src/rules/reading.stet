@@ -1,0 +1,39 @@
+// A measured amount, which remembers whether the true one may have been larger.
+
+// Amounts are whole thousandths: of a g, of a meter, or of a meter a second.
+pub type Amount = Int where 0 <= it
+
+pub data Reading { amount: Amount, is_minimum: Bool }
+
+// `step` is how many thousandths the last digit that's shown stands for.
+pub table Unit      | symbol: Str | step: Int | places: Int {
+  g                 | "g"         | 100       | 1
+  fine_g            | "g"         | 10        | 2
+  centimeters       | "cm"        | 10        | 0
+  meters_per_second | "m/s"       | 100       | 1
+}
+
+// Every reading that the page shows is put into words here.
+pub fn Reading.text(self, unit: Unit) -> Text {
+  claim if @is_minimum { result.starts_with("at least ") }
+
+  number = digits(@steps(unit), unit)
+  if @is_minimum { "at least {number} {unit.symbol}" } else { "{number} {unit.symbol}" }
+}
+
+// A minimum is rounded down, so that "at least" stays true. Anything else goes to the nearest step.
+fn Reading.steps(self, unit: Unit) -> Int {
+  claim if @is_minimum { result * unit.step <= @amount }
+  claim (result * unit.step - @amount).abs() < unit.step
+
+  if @is_minimum { @amount / unit.step } else { (@amount + unit.step / 2) / unit.step }
+}
+
+fn digits(steps: Int, unit: Unit) -> Text {
+  (F64(steps) / F64(10.pow(unit.places))).to_fixed(unit.places)
+}
+
+// The larger of two readings. If either is a minimum, the true largest may be more than both.
+pub fn larger(a: Reading, b: Reading) -> Reading {
+  Reading { amount: max(a.amount, b.amount), is_minimum: a.is_minimum or b.is_minimum }
+}
