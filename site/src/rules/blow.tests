@@ -1,0 +1,57 @@
+import ./sketch { Stretch, sketch }
+
+fn heights(stretches: [Stretch]) -> List<Text> {
+  find_blows(sketch(stretches)).map(blow => blow.fall?.height().text(:centimeters) else "none")
+}
+
+test "400 ms of free fall is a height of 78 cm" {
+  expect heights([:held(100), :falling(400), :hit(10, 30_000), :held(100)]) == ["78 cm"]
+}
+
+test "a blow from a standstill has no height, however hard it is" {
+  expect heights([:held(100), :hit(10, 45_000), :held(100)]) == ["none"]
+}
+
+test "weightlessness after a blow, or well before it, gives it no height" {
+  expect heights([:held(100), :hit(10, 9000), :falling(400), :held(100)]) == ["none"]
+  expect heights([:held(100), :falling(400), :held(40), :hit(10, 9000)]) == ["none"]
+  expect heights([:held(100), :falling(400), :held(39), :hit(10, 9000)]) == ["78 cm"]
+}
+
+test "a flicker through zero isn't a fall, and nor is a dead sensor" {
+  expect heights([:held(100), :falling(50), :hit(10, 9000)]) == ["none"]
+  expect heights([:held(100), :falling(51), :hit(10, 9000)]) == ["1 cm"]
+  expect heights([:held(100), :falling(5000), :hit(10, 9000)]) == ["none"]
+}
+
+test "time that wasn't recorded is never counted as falling" {
+  expect heights([:held(100), :falling(1), :unrecorded(400), :falling(1), :hit(10, 9000)])
+    == ["none"]
+  expect heights([:held(100), :falling(400), :unrecorded(900), :hit(10, 9000)]) == ["none"]
+}
+
+test "a fall whose start was missed gives a minimum" {
+  expect heights([:falling(401), :hit(10, 9000)]) == ["at least 78 cm"]
+  expect heights([:held(100), :unrecorded(900), :falling(401), :hit(10, 9000)])
+    == ["at least 78 cm"]
+}
+
+test "a rattle in mid-air makes the height a minimum" {
+  rattled: List<Stretch> = [:held(100), :falling(200), :held(3), :falling(201), :hit(10, 9000)]
+  expect heights(rattled) == ["at least 19 cm"]
+}
+
+test "a fall belongs to the first blow after it alone" {
+  twice: List<Stretch> = [:held(100), :falling(400), :hit(2, 9000), :held(25), :hit(2, 9000)]
+  expect heights(twice) == ["78 cm", "none"]
+}
+
+test "ringing is part of its blow" {
+  blows = find_blows(sketch([:held(100), :hit(5, 8000), :held(15), :hit(5, 12_000), :held(100)]))
+  expect blows.map(blow => (blow.first, blow.last, blow.peak.text(:g))) == [(100, 124, "12.0 g")]
+}
+
+test "a 2 g sensor at its limit has felt a blow" {
+  blows = find_blows(sketch([:held(100), :hit(5, 30_000), :held(100)], limit: 2000))
+  expect blows.map(blow => blow.peak.text(:g)) == ["at least 2.0 g"]
+}

@@ -1,0 +1,103 @@
+// Free fall, which is the only thing that a height is ever worked out from.
+import ./log { Sample, Time, millisecond, second }
+import ./reading { Reading }
+
+// A falling crate turns and rattles, so the sensor never reads quite nothing.
+pub const weightless_below = 400
+
+// Anything briefer is a vibration passing through zero. Anything longer is a dead sensor, since
+// three seconds would be a fall of 44 m.
+pub const shortest_fall = 50 * millisecond
+pub const longest_fall = 3 * second
+
+// Between samples that are further apart than this, the crate could have been doing anything.
+const widest_step = 25 * millisecond
+
+// Padding takes a moment to bite, so the impact may be felt this long after the weight returns.
+const longest_landing = 40 * millisecond
+
+// A run of weightless samples, from the time of the first to the time of the last. It's partial if
+// the log doesn't show the crate being let go, so the fall may have begun earlier.
+pub data Fall { first: Size, last: Size, start: Time, end: Time, is_partial: Bool }
+  where first < last and shortest_fall <= end - start <= longest_fall
+
+pub fn is_weightless(sample: Sample) -> Bool {
+  sample.strength_squared() < weightless_below * weightless_below
+}
+
+// What it means for free fall to have come before the impact at this position.
+pub spec fn leads_to(samples: [Sample], first: Int, last: Int, impact: Int) -> Bool {
+  0 <= first < last < impact < samples.size
+    and (every i in first..=last { is_weightless(samples[i]) })
+    and (every i in first..last { samples[i + 1].time - samples[i].time <= widest_step })
+    and shortest_fall <= samples[last].time - samples[first].time
+    and samples[impact].time - samples[last].time <= longest_landing
+}
+
+// Finds the fall that ended in this impact, looking no further back than `floor`.
+pub fn fall_before(samples: [Sample], impact: Size, floor: Size) -> Fall? {
+  require impact < samples.size
+  claim if result is some(fall) {
+    leads_to(samples, fall.first, fall.last, impact)
+      and fall.start == samples[fall.first].time
+      and fall.end == samples[fall.last].time
+  }
+
+  last = try last_weightless(samples, impact, floor)
+  first = start_of_run(samples, last)
+  (start, end) = (samples[first].time, samples[last].time)
+  if not (shortest_fall <= end - start <= longest_fall) { return none }
+  Fall { first, last, start, end, is_partial: not shows_release(samples, first) }
+}
+
+fn last_weightless(samples: [Sample], impact: Size, floor: Size) -> Size? {
+  for i in reverse floor..impact {
+    if samples[impact].time - samples[i].time > longest_landing { break }
+    if is_weightless(samples[i]) { return i }
+  }
+
+  none
+}
+
+fn start_of_run(samples: [Sample], last: Size) -> Size {
+  var first = last
+  while first > 0 and is_weightless(samples[first - 1]) and follows_closely(samples, first) {
+    first -= 1
+  }
+
+  first
+}
+
+fn follows_closely(samples: [Sample], index: Size) -> Bool {
+  index > 0 and samples[index].time - samples[index - 1].time <= widest_step
+}
+
+// The log has to show the crate being held just before the fall. A brief rattle in mid-air isn't
+// that, and nor is a logger that only woke up once it was falling.
+fn shows_release(samples: [Sample], first: Size) -> Bool {
+  if not follows_closely(samples, first) { return false }
+  var held = first - 1
+  while held > 0 and not is_weightless(samples[held - 1]) {
+    if samples[first].time - samples[held - 1].time > widest_step { return true }
+    held -= 1
+  }
+
+  held == 0
+}
+
+// On average, a fall begins half a step before its first sample and ends half a step after its
+// last. A partial one gets no such allowance, so that its height is a true minimum.
+pub fn Fall.duration(self) -> Int {
+  seen = @end - @start
+  if @is_partial { seen } else { seen + seen / (@last - @first) }
+}
+
+// Half of g times the square of the time, in millimeters.
+pub fn Fall.height(self) -> Reading {
+  claim result.is_minimum == @is_partial
+  spec exact_trillionths = 4903 * @duration() * @duration()
+  claim 0 <= exact_trillionths - result.amount * 1_000_000_000_000 < 2_000_000_000_000
+
+  time = @duration()
+  Reading { amount: time * time / 1000 * 4903 / 1_000_000_000, is_minimum: @is_partial }
+}
