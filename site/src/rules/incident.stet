@@ -1,0 +1,125 @@
+// Grouping blows, so that a drop and all its bounces count once.
+import ./blow { Blow, find_blows, is_hard, is_true_to }
+import ./fall { leads_to }
+import ./log { Log, Time, millisecond, second }
+import ./reading { Reading }
+
+// A crate that has been struck has settled after this long without another blow.
+const settling = 1 * second
+
+// A rebound leaves the ground within this long of the blow that caused it.
+const springing = 100 * millisecond
+
+// A blow, and the ones that followed from it. Only this file can make one.
+pub type Incident { pub readonly landing: Blow, pub readonly bounces: List<Blow> }
+
+pub fn Incident.blows(self) -> List<Blow> { [@landing] + @bounces }
+pub fn Incident.is_drop(self) -> Bool { @landing.fall is not none }
+pub fn Incident.start(self) -> Time { takeoff(@landing) }
+pub fn Incident.end(self) -> Time { @bounces.last()?.end else @landing.end }
+
+// Only the first fall counts. A bounce's time in the air includes its way up.
+pub fn Incident.height(self) -> Reading? { @landing.fall?.height() }
+
+pub fn Incident.peak(self) -> Reading {
+  claim result.is_minimum == @blows().any(blow => blow.peak.is_minimum)
+  claim every blow in @blows() { blow.peak.amount <= result.amount }
+  claim @blows().any(blow => blow.peak.amount == result.amount)
+
+  blows = @blows()
+  Reading {
+    amount: blows.map(blow => blow.peak.amount).max() else panic("there's always a landing"),
+    is_minimum: blows.any(blow => blow.peak.is_minimum),
+  }
+}
+
+// When the crate left the ground on its way to this blow, or the blow itself if it never did.
+pub fn takeoff(blow: Blow) -> Time { blow.fall?.start else blow.start }
+
+// The longest that a bounce can stay in the air, which is to go up as far as the crate fell and
+// come down again.
+pub fn Incident.longest_bounce(self) -> Int {
+  if @landing.fall is some(fall) { 2 * (fall.end - fall.start) } else { 0 }
+}
+
+fn Incident.caused(self, blow: Blow) -> Bool {
+  pause = takeoff(blow) - @end()
+
+  // A crate that's knocked, stays supported and then falls has been pushed off something.
+  if not @is_drop() and blow.fall is some(fall) and not fall.is_partial {
+    return pause <= springing
+  }
+
+  // The logger may have slept through a bounce, or the crate may have spun too fast to feel
+  // weightless, so there's time allowed for a flight that wasn't seen.
+  pause <= settling + @longest_bounce()
+}
+
+pub fn group(blows: [Blow]) -> List<Incident> {
+  // Every blow is in just one incident, in order.
+  claim result.flat_map(incident => incident.blows()) == blows
+
+  // Nothing is a new incident if it sprang from the last, or came while a drop was still bouncing.
+  claim every i in 1..result.size { is_apart(result[i - 1], result[i]) }
+
+  // A blow that came after the crate had settled isn't hidden among the bounces.
+  claim every incident in result { is_unbroken(incident) }
+
+  var incidents = List<Incident>()
+  for at, blow in blows {
+    invariant incidents.flat_map(incident => incident.blows()) == blows[..at]
+
+    if incidents.last() is some(latest) and latest.caused(blow) {
+      var bouncing = incidents.pop() else panic("it was just read")
+      bouncing.bounces.push(blow)
+      incidents.push(bouncing)
+    } else {
+      incidents.push(Incident { landing: blow, bounces: [] })
+    }
+  }
+
+  incidents
+}
+
+spec fn is_apart(earlier: Incident, later: Incident) -> Bool {
+  pause = later.start() - earlier.end()
+  pause > 100 * millisecond and match earlier.landing.fall {
+    some(fall) => pause > 1 * second + 2 * (fall.end - fall.start)
+    none => true
+  }
+}
+
+spec fn is_unbroken(incident: Incident) -> Bool {
+  every i, bounce in incident.bounces {
+    before = if i == 0 { incident.landing } else { incident.bounces[i - 1] }
+    takeoff(bounce) - before.end <= 1 * second + incident.longest_bounce()
+  }
+}
+
+// The brief's three rules, stated against the samples themselves.
+pub fn find_incidents(log: Log) -> List<Incident> {
+  // A height is given only when free fall came before the impact.
+  claim every incident in result {
+    if incident.height() is not none {
+      incident.landing.fall is some(fall)
+        and leads_to(log.samples, fall.first, fall.last, incident.landing.first)
+        and is_hard(log.samples[incident.landing.first], log.limit)
+    }
+  }
+
+  // A bounce is never a new drop.
+  claim every i in 1..result.size { is_apart(result[i - 1], result[i]) }
+
+  // Every sample at the sensor's limit is in an incident whose peak is a minimum.
+  claim every i, sample in log.samples {
+    if sample.is_clipped(log.limit) {
+      result.any(incident => incident.peak().is_minimum and covers(incident, i))
+    }
+  }
+
+  group(find_blows(log))
+}
+
+spec fn covers(incident: Incident, index: Int) -> Bool {
+  incident.blows().any(blow => blow.first <= index <= blow.last)
+}
