@@ -1,0 +1,97 @@
+// The things that happened to the crate, and which of them were worst.
+import ./face { Contact, contact_of }
+import ./incident { Incident }
+import ./log { Log, Time, millisecond }
+import ./reading { Reading }
+import ./sides { Turn }
+import ./timeline { Activity, Timeline }
+
+// A turn is a change of side that was too gentle to be a blow.
+pub table Kind | label: Str {
+  drop         | "Drop"
+  tip          | "Tip"
+  knock        | "Knock"
+  bump         | "Road bump"
+  turn         | "Gentle turn"
+}
+
+pub data Impact { incident: Incident, contact: Contact }
+
+// `time` is when the first blow landed, or when a gentle turn was over.
+pub type Event {
+  pub readonly kind: Kind,
+  pub readonly time: Time,
+  pub readonly impact: Impact?,
+  pub readonly turn: Turn?,
+}
+  // Whatever has a height is called a drop, and nothing else is.
+  claim (@kind == :drop) == (@height() is not none)
+
+pub fn Event.height(self) -> Reading? { (try @impact).incident.height() }
+pub fn Event.peak(self) -> Reading? { @impact?.incident.peak() }
+pub fn Event.bounce_count(self) -> Int { @impact?.incident.bounces.size else 0 }
+pub fn Event.start(self) -> Time { @impact?.incident.start() else @turn?.start else @time }
+pub fn Event.end(self) -> Time { @impact?.incident.end() else @time }
+
+// Returns the events in the order that they happened.
+pub fn find_events(
+  log: Log,
+  incidents: [Incident],
+  turns: [Turn],
+  timeline: Timeline,
+) -> List<Event> {
+  claim result.count(event => event.kind == :drop)
+    == incidents.count(incident => incident.is_drop())
+
+  causes = turns.map(turn => incidents.find_last_where(incident => is_during(incident, turn)))
+  var events = List<Event>()
+  for i, incident in incidents {
+    impact = Impact { incident, contact: contact_of(log, incident.landing) }
+    turn = overall_turn(turns, causes, i)
+    kind = kind_of(incident, turn, timeline.activity_at(incident.landing.start))
+    events.push(Event { kind, time: incident.landing.start, impact, turn })
+  }
+
+  for i, turn in turns {
+    if causes[i] is none {
+      events.push(Event { kind: :turn, time: turn.end, impact: none, turn })
+    }
+  }
+
+  events.sort_by(event => event.time)
+  events
+}
+
+fn kind_of(incident: Incident, turn: Turn?, activity: Activity) -> Kind {
+  if incident.is_drop() { return :drop }
+  if turn is not none { return :tip }
+  if activity == :ride { :bump } else { :knock }
+}
+
+// A crate that's going over shows its new side a moment before it lands on it.
+fn is_during(incident: Incident, turn: Turn) -> Bool {
+  incident.end() >= turn.start and incident.start() <= turn.end + 1000 * millisecond
+}
+
+// One tumble can take the crate through several sides.
+fn overall_turn(turns: [Turn], causes: [Int?], incident: Int) -> Turn? {
+  first = turns[try causes.find(incident)]
+  last = turns[try causes.find_last_where(cause => cause == incident)]
+  Turn { from: first.from, to: last.to, start: first.start, end: last.end }
+}
+
+// A blow at the sensor's limit could have been any size, so it comes before all that were measured.
+// Between two of those, a higher fall says more than a clipped peak does.
+pub fn severity(event: Event) -> (Bool, Int, Int) {
+  peak = event.peak() else return (false, 0, 0)
+  height = event.height()?.amount else 0
+  if peak.is_minimum { (true, height, peak.amount) } else { (false, peak.amount, height) }
+}
+
+// Returns each event's position, from the worst to the mildest.
+pub fn worst_first(events: [Event]) -> List<Int> {
+  var positions = List.filled_by(events.size, i => i)
+  severities = events.map(severity)
+  positions.sort_with((a, b) => severities[a] > severities[b])
+  positions
+}

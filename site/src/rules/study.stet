@@ -1,0 +1,38 @@
+// Everything that's worked out from one log.
+import ./activity { find_phases }
+import ./event { Event, Kind, find_events, worst_first }
+import ./face { Face }
+import ./incident { find_incidents }
+import ./log { Log }
+import ./sides { Sides, Spell, find_sides }
+import ./timeline { Timeline }
+
+// `events` are in order of time, and `ranking` has their positions with the worst first.
+pub data Study {
+  log: Log,
+  timeline: Timeline,
+  sides: Sides,
+  events: List<Event>,
+  ranking: List<Int>,
+}
+
+pub fn Study.new(take log: Log) -> Study {
+  timeline = find_phases(log)
+  sides = find_sides(log)
+  events = find_events(log, find_incidents(log), sides.turns, timeline)
+  ranking = worst_first(events)
+  Study { log, timeline, sides, events, ranking }
+}
+
+pub fn Study.count(self, kind: Kind) -> Int { @events.count(event => event.kind == kind) }
+pub fn Study.worst(self) -> read Event? { @events[try @ranking.first()] }
+pub fn Study.spells(self) -> List<Spell> { @sides.spells(@log.end()) }
+
+// Time that wasn't recorded isn't held against anyone.
+pub fn Study.time_not_upright(self) -> Int {
+  gaps = @timeline.phases.filter(phase => phase.activity == :gap)
+  @spells().filter(spell => spell.up != Face.top).sum(spell => {
+    unseen = gaps.sum(gap => max(0, min(gap.end, spell.end) - max(gap.start, spell.start)))
+    spell.end - spell.start - unseen
+  })
+}
