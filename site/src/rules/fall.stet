@@ -34,7 +34,8 @@ pub spec fn leads_to(samples: [Sample], first: Int, last: Int, impact: Int) -> B
     and samples[impact].time - samples[last].time <= longest_landing
 }
 
-// Finds the fall that ended in this impact, looking no further back than `floor`.
+// Finds the fall that ended in this impact, looking no further back than `floor`, which is where
+// the previous blow ended.
 pub fn fall_before(samples: [Sample], impact: Size, floor: Size) -> Fall? {
   require impact < samples.size
   claim if result is some(fall) {
@@ -47,7 +48,7 @@ pub fn fall_before(samples: [Sample], impact: Size, floor: Size) -> Fall? {
   first = start_of_run(samples, last)
   (start, end) = (samples[first].time, samples[last].time)
   if not (shortest_fall <= end - start <= longest_fall) { return none }
-  Fall { first, last, start, end, is_partial: not shows_release(samples, first) }
+  Fall { first, last, start, end, is_partial: not shows_release(samples, first, floor) }
 }
 
 fn last_weightless(samples: [Sample], impact: Size, floor: Size) -> Size? {
@@ -74,15 +75,15 @@ fn follows_closely(samples: [Sample], index: Size) -> Bool {
 
 // The log has to show the crate being held just before the fall. A brief rattle in mid-air isn't
 // that, and nor is a logger that only woke up once it was falling.
-fn shows_release(samples: [Sample], first: Size) -> Bool {
+fn shows_release(samples: [Sample], first: Size, floor: Size) -> Bool {
   if not follows_closely(samples, first) { return false }
   var held = first - 1
-  while held > 0 and not is_weightless(samples[held - 1]) {
+  while held > floor and not is_weightless(samples[held - 1]) {
     if samples[first].time - samples[held - 1].time > widest_step { return true }
     held -= 1
   }
 
-  held == 0
+  held <= floor
 }
 
 // On average, a fall begins half a step before its first sample and ends half a step after its
