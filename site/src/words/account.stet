@@ -1,0 +1,86 @@
+// Telling what happened, and how the log shows it.
+import ../rules/blow { hard_from }
+import ../rules/event { Event }
+import ../rules/incident { Incident }
+import ../rules/log { millisecond }
+import ../rules/reading { Reading }
+import ./calendar { duration_text }
+
+pub fn headline(event: Event) -> Text {
+  impact =
+    event.impact else return "Turned gently, and left {event.turn?.to.when_up else "as it was"}"
+  part = impact.contact.text()
+  if event.height() is some(height) { return "Dropped {height.text(:centimeters)} onto its {part}" }
+  match event.kind {
+    :tip => "Tipped over onto its {part}"
+    :bump => "Jolted by the road, through its {part}"
+    else => "Struck on its {part}"
+  }
+}
+
+// The evidence, a sentence at a time.
+pub fn evidence(event: Event) -> List<Text> {
+  impact = event.impact else return [no_blow()] + outcome(event)
+  incident = impact.incident
+  [approach(incident)] + [force(incident)] + aftermath(incident) + outcome(event)
+}
+
+pub fn no_blow() -> Text {
+  "Nothing reached {Reading { amount: hard_from, is_minimum: false }.text(:g)}, which is where a blow begins."
+}
+
+fn approach(incident: Incident) -> Text {
+  fall = incident.landing.fall else return "No free fall came first, so there's no drop height."
+  weightless = duration_text(fall.duration())
+  height = fall.height().text(:centimeters)
+  if fall.is_partial {
+    "The log misses the start of the fall, but shows {weightless} of it, so it fell {height}."
+  } else {
+    "It was weightless for {weightless}, which is a fall of {height}."
+  }
+}
+
+fn force(incident: Incident) -> Text {
+  peak = incident.peak()
+  if peak.is_minimum {
+    return "The sensor reached its limit, so the peak was {peak.text(:g)}, and the part that's named is less certain."
+  }
+
+  is_glimpsed = incident.landing.last - incident.landing.first < 2
+  caveat = if is_glimpsed {
+    " The logger caught only a sample or two, and may have missed the top."
+  } else {
+    ""
+  }
+
+  "The peak was {peak.text(:g)}.{caveat}"
+}
+
+fn aftermath(incident: Incident) -> List<Text> {
+  var sentences = List<Text>()
+  count = incident.bounces.size
+  if count > 0 {
+    noun = if incident.is_drop() { count.with_noun("bounce") } else { count.with_noun("more blow") }
+    sentences.push("{noun} followed, as part of the same event.")
+  }
+
+  if overlong_flight(incident) is some(flight) {
+    sentences.push(
+      "It was then in the air for {duration_text(flight)}, which is long for a bounce, so it may have fallen further."
+    )
+  }
+
+  sentences
+}
+
+// A crate that glances off a step on its way down has fallen further than its first fall shows.
+fn overlong_flight(incident: Incident) -> Int? {
+  longest = try incident.bounces.filter_map(blow => blow.fall?.duration()).max()
+  plausible = if incident.is_drop() { incident.longest_bounce() } else { 300 * millisecond }
+  if longest > plausible { longest } else { none }
+}
+
+fn outcome(event: Event) -> List<Text> {
+  turn = event.turn else return []
+  ["It had been {turn.from.when_up}, and ended up {turn.to.when_up}."]
+}

@@ -1,0 +1,52 @@
+import ../examples/recorder { Recorder }
+import ../rules/face { Face }
+import ../rules/log { Log }
+import ../rules/sketch { sketch }
+import ../rules/study { Study }
+
+fn told(log: Log) -> List<Text> {
+  study = Study(log)
+  study.events.flat_map(event => [headline(event)] + evidence(event))
+}
+
+test "a drop is told with its fall, its peak and its bounces" {
+  log = sketch([:held(100), :falling(400), :hit(10, 30_000), :falling(200), :hit(10, 9000)])
+  expect told(log) == [
+    "Dropped 78 cm onto its bottom face",
+    "It was weightless for 400 ms, which is a fall of 78 cm.",
+    "The peak was 30.0 g.",
+    "1 bounce followed, as part of the same event.",
+  ]
+}
+
+test "each minimum is told as one" {
+  expect told(sketch([:falling(401), :hit(10, 90_000), :held(100)])) == [
+    "Dropped at least 78 cm onto its bottom face",
+    "The log misses the start of the fall, but shows 400 ms of it, so it fell at least 78 cm.",
+    "The sensor reached its limit, so the peak was at least 50.0 g, and the part that's named is less certain.",
+  ]
+}
+
+test "a knock says why it has no height" {
+  expect told(sketch([:held(100), :hit(2, 8000), :held(100)])) == [
+    "Struck on its bottom face",
+    "No free fall came first, so there's no drop height.",
+    "The peak was 8.0 g. The logger caught only a sample or two, and may have missed the top.",
+  ]
+}
+
+test "a flight that's too long for a bounce is pointed out, and isn't a second drop" {
+  log = sketch([:held(100), :falling(100), :hit(10, 8000), :falling(450), :hit(10, 30_000)])
+  expect told(log)[0] == "Dropped 5 cm onto its bottom face" and told(log).size == 5
+  expect told(log)[4].starts_with("It was then in the air for 450 ms")
+}
+
+test "a gentle turn says which way the crate went" {
+  var crate = Recorder(40_000, 1)
+  crate.turn(Face.front.outward())
+  expect told(crate.finish()) == [
+    "Turned gently, and left on its back",
+    "Nothing reached 2.5 g, which is where a blow begins.",
+    "It had been upright, and ended up on its back.",
+  ]
+}
