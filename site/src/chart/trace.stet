@@ -55,7 +55,7 @@ fn Series.extremes(self, first: Int, after: Int) -> (Int, Int) {
 // `place` runs from 0 to 1 across the view, and `value` is in thousandths of a g.
 pub data Point { place: F64, value: F64, starts_line: Bool = false }
 
-// Samples that share a column are drawn as their least and their most.
+// Samples that share a column are drawn as their first, least, most and last.
 pub fn Series.points(self, log: Log, span: Span) -> List<Point> {
   var points = List<Point>(), first = log.index_at(span.start)
   while first < log.samples.size {
@@ -63,12 +63,12 @@ pub fn Series.points(self, log: Log, span: Span) -> List<Point> {
     after = end_of_column(log, span, first)
     (low, high) = @extremes(first, after)
     starts_line = points.is_empty() or time - log.samples[first - 1].time > longest_silence
-
-    // The line leaves the column from whichever end is nearer to its last sample.
-    (entry, exit) = if 2 * Int(@values[after - 1]) > low + high { (low, high) } else { (high, low) }
-    points.push(Point { place: span.place(time), value: F64(entry), starts_line })
-    if low < high {
-      points.push(Point { place: span.place(log.samples[after - 1].time), value: F64(exit) })
+    place = span.place(time)
+    points.push(Point { place, value: F64(@values[first]), starts_line })
+    if after > first + 1 {
+      for value in [low, high, @values[after - 1]] {
+        points.push(Point { place, value: F64(value) })
+      }
     }
 
     if time >= span.end() { break }

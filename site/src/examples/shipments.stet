@@ -86,7 +86,7 @@ fn cabinet() -> Log {
   drive(edit crate, 7, 0.1)
 
   // It slips off the tail lift at the customer's door.
-  wait_until(edit crate, 15, 5, 0)
+  wait_until(edit crate, 14, 9, 0)
   crate.ride(50 * minute, 0.13)
   crate.carry(3 * minute)
   crate.drop(0.3, toward([:bottom, :back]), 20)

@@ -1,0 +1,42 @@
+// A log that's ready to be shown.
+import time { Date }
+import ../chart/scale { Scale }
+import ../chart/span { Span }
+import ../chart/trace { Channel, Point, Series }
+import ../examples/shipments { Shipment }
+import ../rules/log { Log, hour, one_g }
+import ../rules/study { Study }
+import ../words/calendar { Calendar }
+
+pub type Dossier {
+  pub readonly title: Text,
+  pub readonly calendar: Calendar,
+  pub readonly study: Study,
+  series: List<Series>,
+}
+
+pub fn Dossier.new(title: Str, calendar: Calendar, take log: Log) -> Dossier {
+  series = Channel.all.map(channel => Series(log, channel))
+  Dossier { title, calendar, study: Study(log), series }
+}
+
+pub fn example(shipment: Shipment) -> Dossier {
+  calendar = Calendar { first_day: Date.of(2026, 11, 2), offset: 6 * hour, zone: "UTC" }
+  Dossier(shipment.title, calendar, shipment.log())
+}
+
+pub fn Dossier.points(self, channel: Channel, span: Span) -> List<Point> {
+  @series[Int(channel)].points(@study.log, span)
+}
+
+fn Dossier.strongest(self) -> F64 {
+  F64(max(4 * one_g, @study.events.filter_map(event => event.peak()?.amount).max() else 0))
+}
+
+// There's room above the highest peak for its label.
+pub fn Dossier.total_scale(self) -> Scale { Scale { low: -60.0, high: 2.2 * @strongest() } }
+
+pub fn Dossier.axis_scale(self) -> Scale {
+  reach = 1.6 * min(@strongest(), F64(@study.log.limit))
+  Scale { low: -reach, high: reach }
+}

@@ -1,0 +1,22 @@
+.lane { position: relative; height: 1.35rem; margin-top: 3px }
+.lane b { position: absolute; right: 100%; top: 50%; translate: -.5rem -50%; font-weight: 400; white-space: nowrap }
+
+.band {
+  position: absolute;
+  inset-block: 0;
+  min-width: 2px;
+  container-type: inline-size;
+  background: var(--activity, var(--rest));
+  color: var(--foreground);
+  line-height: 1.35rem;
+  text-align: center;
+  white-space: nowrap;
+}
+.activity-handling { z-index: 1; color: #241a00 }
+.activity-ride { color: white }
+.wrong { background: var(--tip); color: white }
+@container (width < 3.6rem) { .band span { visibility: hidden } }
+
+.times { position: relative; height: 1.5rem; overflow: clip; overflow-clip-margin: 1rem }
+.times span { position: absolute; top: .3rem; translate: -50%; white-space: nowrap }
+@media (width < 44rem) { .minor { display: none } }

@@ -1,0 +1,1 @@
+.tracks { position: relative; margin-left: 3rem; color: var(--muted-foreground); font-size: .72rem }

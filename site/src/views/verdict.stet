@@ -1,0 +1,40 @@
+// The answer to the page's question, before any of the detail.
+import ../rules/study { Study }
+import ../state/desk
+import ../words/account { headline, no_blow }
+import ../words/calendar { duration_text }
+
+pub view Verdict() {
+  <section class="verdict">
+    <div>
+      <p class="shipment">"{desk.open.title} · {desk.open.calendar.period(desk.end)}"</p>
+      if desk.open.study.worst() is some(worst) and worst.peak() is some(peak) {
+        <h1>{headline(worst)}</h1>
+        <p class="finding">
+          "The worst event came on {desk.open.calendar.text(worst.time, :minutes)}. Its peak was "
+          <strong>{peak.text(:g)}</strong>
+          "."
+        </p>
+      } else {
+        <h1>"Nothing hit it"</h1>
+        <p class="finding">{no_blow()}</p>
+      }
+    </div>
+    <Totals study={desk.open.study}/>
+  </section>
+}
+
+view Totals(study: Study) {
+  <dl class="totals">
+    <div><dt>"Drops"</dt><dd>{study.count(:drop)}</dd></div>
+    <div><dt>"Tips"</dt><dd>{study.count(:tip)}</dd></div>
+    <div><dt>"Other blows"</dt><dd>{study.count(:knock) + study.count(:bump)}</dd></div>
+    <div><dt>"Riding"</dt><dd>{time_text(study.timeline.total(:ride))}</dd></div>
+    <div><dt>"Handled"</dt><dd>{time_text(study.timeline.total(:handling))}</dd></div>
+    <div><dt>"Not upright"</dt><dd>{time_text(study.time_not_upright())}</dd></div>
+  </dl>
+}
+
+fn time_text(length: Int) -> Text {
+  if length == 0 { "Never" } else { duration_text(length) }
+}
