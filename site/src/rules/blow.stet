@@ -74,3 +74,10 @@ fn blow_from(log: Log, first: Size, previous_last: Size) -> Blow {
     fall: fall_before(log.samples, first, previous_last),
   }
 }
+
+// When the blow was strongest, which is the middle of the flat top if it was clipped.
+pub fn crest_of(log: Log, blow: Blow) -> Time {
+  samples = log.samples[blow.first..blow.last + 1]
+  top = samples.filter(sample => sample.strength(log.limit).amount == blow.peak.amount)
+  top[top.size / 2].time
+}

@@ -1,4 +1,5 @@
 // The things that happened to the crate, and which of them were worst.
+import ./blow { crest_of }
 import ./face { Contact, contact_of }
 import ./incident { Incident }
 import ./log { Log, Time, millisecond }
@@ -17,7 +18,7 @@ pub table Kind | label: Str {
 
 pub data Impact { incident: Incident, contact: Contact }
 
-// `time` is when the first blow landed, or when a gentle turn was over.
+// `time` is the crest of the first blow, or when a gentle turn was over.
 pub type Event {
   pub readonly kind: Kind,
   pub readonly time: Time,
@@ -49,7 +50,7 @@ pub fn find_events(
     impact = Impact { incident, contact: contact_of(log, incident.landing) }
     turn = overall_turn(turns, causes, i)
     kind = kind_of(incident, turn, timeline.activity_at(incident.landing.start))
-    events.push(Event { kind, time: incident.landing.start, impact, turn })
+    events.push(Event { kind, time: crest_of(log, incident.landing), impact, turn })
   }
 
   for i, turn in turns {

@@ -1,0 +1,87 @@
+import test_tabs { BrowserTab, css, open_tab, wait }
+
+with test_tabs
+
+const tracks = css("#tracks")
+
+fn in_view(tab: BrowserTab) -> Text {
+  "{tab.texts(css("#in-view"))[0]} from {tab.texts(css("#view-start"))[0]}"
+}
+
+fn cursor(tab: BrowserTab) -> Text { tab.attribute("Cursor", "aria-valuetext") else "" }
+
+fn point_across(tab: BrowserTab, place: F64) {
+  tab.point_at(tracks, place * tab.bounding_box(tracks).width, 60.0)
+}
+
+test "the zoom buttons dive from two weeks into the worst blow, and come back" {
+  tab = open_tab("/")
+  expect in_view(tab) == "14 d from Mon 2 Nov, 06:00:00"
+  tab.click("40 ms")
+  wait(2s)
+
+  // The carrying ends at 02:17:09, and the crate is held for 800 ms and falls for 433.
+  expect in_view(tab) == "40 ms from Thu 12 Nov, 02:17:10"
+  expect cursor(tab) == "Thu 12 Nov, 02:17:10.239"
+  tab.click("All")
+  wait(2s)
+  expect in_view(tab) == "14 d from Mon 2 Nov, 06:00:00"
+}
+
+test "the wheel holds on to an event that it started beside" {
+  tab = open_tab("/")
+
+  // The middle of the log is at 06:00, an hour before the crate is stood up again.
+  for _ in 0..16 { tab.scroll_by(tracks, 0.0, -100.0) }
+  expect cursor(tab).starts_with("Mon 9 Nov, 07:05:03")
+  expect in_view(tab).contains("from Mon 9 Nov, 07:0")
+}
+
+test "the cursor follows the pointer, goes back when it leaves, and stays after a click" {
+  tab = open_tab("/")
+  point_across(tab, 0.4)
+  expect cursor(tab).starts_with("Sat 7 Nov, 20:")
+  tab.hover(css("h1"))
+  expect cursor(tab) == "Thu 12 Nov, 02:17:10.239"
+  point_across(tab, 0.4)
+  tab.pointer_down()
+  tab.pointer_up()
+  tab.hover(css("h1"))
+  expect cursor(tab).starts_with("Sat 7 Nov, 20:")
+}
+
+test "dragging moves the view with the pointer" {
+  tab = open_tab("/")
+  tab.type("Cursor", "500")
+  tab.click("Day")
+  wait(2s)
+  expect in_view(tab) == "1 d from Sun 8 Nov, 18:00:00"
+  point_across(tab, 0.8)
+  tab.pointer_down()
+  point_across(tab, 0.2)
+  tab.pointer_up()
+
+  // That's six tenths of a day, and it pushes the cursor along.
+  expect in_view(tab).starts_with("1 d from Mon 9 Nov, 08:2")
+  expect cursor(tab).starts_with("Mon 9 Nov, 08:2")
+}
+
+test "the keys zoom and move" {
+  tab = open_tab("/")
+  tab.type("Cursor", "0")
+  tab.press_in(tracks, "+")
+  tab.press_in(tracks, "right")
+  expect not in_view(tab).starts_with("14 d") and not in_view(tab).contains("06:00:00")
+  tab.press_in(tracks, "0")
+  expect in_view(tab) == "14 d from Mon 2 Nov, 06:00:00"
+}
+
+test "opening another shipment in the middle of a dive starts afresh" {
+  tab = open_tab("/")
+  tab.click("Second")
+  wait(500ms)
+  tab.type("Example", "Dented, but never dropped")
+  wait(2s)
+  expect in_view(tab) == "2 d 7 h from Mon 2 Nov, 06:00:00"
+  expect cursor(tab) == "Tue 3 Nov, 15:31:00.504"
+}
