@@ -20,6 +20,9 @@ body { background: var(--paper); font-variant-numeric: tabular-nums }
 .page > main { display: grid; grid-template-columns: minmax(0, 1fr); gap: 1rem }
 .panel { padding: .85rem 1rem; border: 1px solid var(--border); border-radius: 12px; background: var(--panel) }
 
+.bench { display: grid; grid-template-columns: minmax(0, 1fr) 19.5rem; gap: 1rem; scroll-margin: .75rem }
+@media (width < 56rem) { .bench { grid-template-columns: minmax(0, 1fr); gap: .5rem } }
+
 .masthead { display: flex; flex-wrap: wrap; gap: .5rem; align-items: center; padding: .75rem 0 }
 .masthead select { width: auto; max-width: 100% }
 .name { display: flex; gap: .5rem; align-items: center; margin: 0 auto 0 0; color: var(--primary-text); font-weight: 800; letter-spacing: .06em; text-transform: uppercase }

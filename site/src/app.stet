@@ -3,6 +3,7 @@ import ./examples/shipments { Shipment }
 import ./state/desk
 import ./views/scope { Scope }
 import ./views/verdict { Verdict }
+import ./views/witness { Witness }
 
 view Page() {
   <div class="page">
@@ -14,7 +15,10 @@ view Page() {
     </header>
     <main>
       <Verdict/>
-      <Scope/>
+      <div class="bench" id="bench">
+        <Scope/>
+        <Witness/>
+      </div>
     </main>
   </div>
 }

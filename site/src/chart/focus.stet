@@ -27,9 +27,3 @@ pub fn scene_of(event: Event, end: Time) -> Span {
   margin = if event.kind == :turn { 2 * length } else { length / 6 + 40 * millisecond }
   fitted(event.start() - lead - margin, length + 2 * margin, end)
 }
-
-pub fn nearest_event(events: [Event], time: Int) -> Int? {
-  List
-    .filled_by(events.size, i => i)
-    .min_by(i => max(events[i].start() - time, time - events[i].end()))
-}

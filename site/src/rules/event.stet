@@ -34,6 +34,9 @@ pub fn Event.bounce_count(self) -> Int { @impact?.incident.bounces.size else 0 }
 pub fn Event.start(self) -> Time { @impact?.incident.start() else @turn?.start else @time }
 pub fn Event.end(self) -> Time { @impact?.incident.end() else @time }
 
+// This is zero or less while the event is under way.
+pub fn Event.distance_from(self, time: Int) -> Int { max(@start() - time, time - @end()) }
+
 // Returns the events in the order that they happened.
 pub fn find_events(
   log: Log,

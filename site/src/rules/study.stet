@@ -28,6 +28,10 @@ pub fn Study.count(self, kind: Kind) -> Int { @events.count(event => event.kind 
 pub fn Study.worst(self) -> read Event? { @events[try @ranking.first()] }
 pub fn Study.spells(self) -> List<Spell> { @sides.spells(@log.end()) }
 
+pub fn Study.nearest_event(self, time: Int) -> Int? {
+  @ranking.min_by(position => @events[position].distance_from(time))
+}
+
 // Time that wasn't recorded isn't held against anyone.
 pub fn Study.time_not_upright(self) -> Int {
   gaps = @timeline.phases.filter(phase => phase.activity == :gap)

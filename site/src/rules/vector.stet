@@ -14,3 +14,11 @@ pub fn Vector.unit(self) -> Vector {
 pub fn Vector.degrees_from(self, other: Vector) -> F64 {
   @unit().dot(other.unit()).clamp(-1.0, 1.0).acos().to_degrees()
 }
+
+pub fn Vector.cross(self, other: Vector) -> Vector {
+  Vector {
+    x: @y * other.z - @z * other.y,
+    y: @z * other.x - @x * other.z,
+    z: @x * other.y - @y * other.x,
+  }
+}

@@ -1,0 +1,39 @@
+import test_tabs { BrowserTab, css, open_tab, wait }
+
+with test_tabs
+
+fn caption(tab: BrowserTab) -> Text { tab.texts(css("#caption"))[0] }
+fn readings(tab: BrowserTab) -> List<Text> { tab.texts(css(".witness dd")) }
+
+test "at the worst blow, the corner is marked and every clipped reading is a minimum" {
+  tab = open_tab("/")
+  expect caption(tab) == "Hit on its bottom front left corner"
+  expect tab.count(css("#crate .struck.parts-3")) == 1
+  expect readings(tab) == ["at least 69.28 g"] + List<Text>.filled(3, "at least 40.00 g")
+}
+
+test "a reading at the negative limit is a minimum too" {
+  tab = open_tab("/")
+  tab.type("Example", "Parcel with a 16 g logger")
+  expect readings(tab)[1..] == List<Text>.filled(3, "at least 16.00 g, negative")
+}
+
+test "over the weekend the crate is drawn on its side, with gravity along another axis" {
+  tab = open_tab("/")
+  tab.type("Cursor", "400")
+  expect tab.texts(css("#cursor-time")) == ["Sat 7 Nov, 20:24:00.000"]
+  expect caption(tab) == "Rest, on its left side"
+  expect tab.texts(css("#crate text")).map(name => name.lower_ascii()) == ["top", "front", "right"]
+  expect tab.count(css("#crate .struck")) == 0
+  sizes = readings(tab)
+    .map(text => (text.replace("−", "").replace(" g", "").to_float() else -1.0).round_to(1))
+  expect sizes == [1.0, 1.0, 0.0, 0.0]
+}
+
+test "a quarter of a second before the blow, the crate is in the air" {
+  tab = open_tab("/")
+  tab.click("Second")
+  wait(2s)
+  tab.type("Cursor", "250")
+  expect caption(tab) == "In free fall" and readings(tab)[0].starts_with("0.0")
+}
