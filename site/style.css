@@ -37,3 +37,12 @@ body { background: var(--paper); font-variant-numeric: tabular-nums }
 .activity-ride { --activity: light-dark(#47748f, #3f6c88) }
 .activity-handling { --activity: #efb62e }
 .activity-gap { --activity: repeating-linear-gradient(135deg, var(--rest) 0 3px, transparent 3px 7px) }
+
+.kind-drop { --kind: #cf2a1e }
+.kind-tip { --kind: #8244c4 }
+.kind-knock { --kind: #a86200 }
+.kind-bump { --kind: #47748f }
+.kind-turn { --kind: #77706a }
+
+/* An event's place in the ranking, which is the same on the chart and in the report. */
+.rank, button.rank { display: inline-grid; place-content: center; min-width: 1.4rem; height: 1.4rem; min-height: 0; padding: 0 .25rem; border-radius: 1rem; background: var(--kind); color: white; font-size: .75rem; font-weight: 700 }

@@ -1,7 +1,9 @@
 import icons { Icon }
+import widgets/tooltips { Tooltips }
 import ./examples/shipments { Shipment }
 import ./state/desk
 import ./views/scope { Scope }
+import ./views/story { Story }
 import ./views/verdict { Verdict }
 import ./views/witness { Witness }
 
@@ -18,7 +20,9 @@ view Page() {
       <div class="bench" id="bench">
         <Scope/>
         <Witness/>
+        <Story/>
       </div>
     </main>
+    <Tooltips/>
   </div>
 }

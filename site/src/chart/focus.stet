@@ -27,3 +27,20 @@ pub fn scene_of(event: Event, end: Time) -> Span {
   margin = if event.kind == :turn { 2 * length } else { length / 6 + 40 * millisecond }
   fitted(event.start() - lead - margin, length + 2 * margin, end)
 }
+
+// A part of a replay, which takes this long on the screen.
+pub data Shot { from: Int, to: Int, milliseconds: F64 }
+
+// A replay crosses the scene in a few seconds, and slows right down for each of the first blows.
+pub fn shots_of(event: Event, scene: Span) -> List<Shot> {
+  pace = 3500.0 / F64(scene.length)
+  blows = event.impact?.incident.blows() else []
+  var shots = List<Shot>(), from: Int = scene.start
+  for i, blow in blows[..min(blows.size, 4)] {
+    shots.push(Shot { from, to: blow.start, milliseconds: pace * F64(blow.start - from) })
+    shots.push(Shot { from: blow.start, to: blow.end, milliseconds: 1000.0 / F64(i + 1) })
+    from = blow.end
+  }
+
+  shots + [Shot { from, to: scene.end(), milliseconds: pace * F64(scene.end() - from) }]
+}

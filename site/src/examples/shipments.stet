@@ -76,10 +76,10 @@ fn cabinet() -> Log {
   crate.pothole(0.7)
   drive(edit crate, 6, 0.14)
 
-  // In the small hours, it goes off the edge of a dock.
+  // In the small hours, it goes off the edge of a dock, onto its bottom front left corner.
   wait_until(edit crate, 11, 2, 13)
   crate.carry(4 * minute + 9 * second)
-  crate.drop(0.92, toward([:bottom, :front, :left]), 12, springiness: 0.4)
+  crate.drop(0.92, Vector { x: -0.6, y: -0.8, z: -1.0 }, 12, springiness: 0.4)
   crate.rest(6 * minute)
   load(edit crate)
   wait_until(edit crate, 12, 7, 50)

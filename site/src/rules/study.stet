@@ -28,6 +28,11 @@ pub fn Study.count(self, kind: Kind) -> Int { @events.count(event => event.kind 
 pub fn Study.worst(self) -> read Event? { @events[try @ranking.first()] }
 pub fn Study.spells(self) -> List<Spell> { @sides.spells(@log.end()) }
 
+// The worst event's rank is 1.
+pub fn Study.rank_of(self, position: Int) -> Int {
+  1 + (@ranking.find(position) else panic("every event is ranked"))
+}
+
 pub fn Study.nearest_event(self, time: Int) -> Int? {
   @ranking.min_by(position => @events[position].distance_from(time))
 }

@@ -1,6 +1,6 @@
 // Which part of the log is in view, and where the cursor is.
 import extra/gestures { Motion }
-import ../chart/focus { snapped }
+import ../chart/focus { scene_of, shots_of, snapped }
 import ../chart/span { Span, centered, whole }
 import ../rules/log { Time }
 import ./desk
@@ -15,20 +15,27 @@ var hovered: Time? = none
 pub live span = @zoomed else whole(desk.end)
 pub live anchor: Time = @placed else desk.open.study.worst()?.time else 0
 pub live cursor = @hovered else @anchor
+pub live selected = desk.open.study.nearest_event(@anchor)
+
+// Whatever the person does takes over from an animation.
+pub fn halt() {
+  glide.stop()
+  replay.stop()
+}
 
 pub fn reset() {
-  glide.stop()
+  halt()
   (@zoomed, @placed, @hovered) = (none, none, none)
 }
 
 pub fn hover(place: F64) {
-  if not glide.running { @hovered = snapped(desk.open.study, @span, place) }
+  if not (glide.running or replay.running) { @hovered = snapped(desk.open.study, @span, place) }
 }
 
 pub fn leave() { @hovered = none }
 
 pub fn place_cursor(time: Int) {
-  glide.stop()
+  halt()
   (@placed, @hovered) = (time.clamp(0, desk.end), none)
 }
 
@@ -57,13 +64,42 @@ pub fn show(next: Span) {
   @zoomed = next
 }
 
-pub fn zoom_to_length(length: Int) { glide(centered(@anchor, length, desk.end)) }
+pub fn zoom_to_length(length: Int) {
+  place_cursor(@anchor)
+  glide(centered(@anchor, length, desk.end))
+}
+
+pub fn visit(position: Int) {
+  event = desk.open.study.events[position]
+  place_cursor(event.time)
+  glide(scene_of(event, desk.end))
+}
+
+pub fn start_replay(position: Int) {
+  place_cursor(desk.open.study.events[position].time)
+  replay(position)
+}
 
 action glide(goal: Span) {
   restart if running
 
-  @hovered = none
   await travel(goal)
+}
+
+// A replay ends where it began, at the crest of the first blow.
+pub action replay(position: Int) {
+  restart if running
+
+  event = copy desk.open.study.events[position]
+  scene = scene_of(event, desk.end)
+  await travel(scene)
+  for shot in shots_of(event, scene) {
+    await animate(shot.milliseconds, part => {
+      @placed = (shot.from + (F64(shot.to - shot.from) * part).to_int_clamped()).clamp(0, desk.end)
+    })
+  }
+
+  @placed = event.time
 }
 
 // Draws back until the goal is in sight, and then dives to it.

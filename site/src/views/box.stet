@@ -38,7 +38,7 @@ view Side(sight: Sight, face: Face, is_plain: Bool) {
     }
     <rect
       fill="#2a1500"
-      opacity={0.6 * sight.shadow_on(face)}
+      opacity={0.5 * sight.shadow_on(face)}
       x={x}
       y={y}
       width={side.width}

@@ -17,6 +17,6 @@
 .wrong { background: var(--tip); color: white }
 @container (width < 3.6rem) { .band span { visibility: hidden } }
 
-.times { position: relative; height: 1.5rem; overflow: clip; overflow-clip-margin: 1rem }
+.times { position: relative; height: 1.5rem }
 .times span { position: absolute; top: .3rem; translate: -50%; white-space: nowrap }
 @media (width < 44rem) { .minor { display: none } }

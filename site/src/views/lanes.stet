@@ -44,7 +44,7 @@ pub view SideLane(span: Span) {
 
 pub view TimeAxis(span: Span, ticks: List<Tick>) {
   <div class="times">
-    for i, tick in ticks key i {
+    for i, tick in ticks if 0.02 < span.place(tick.time) < 0.975 key i {
       <span class.minor={tick.is_minor} style.left="{100.0 * span.place(tick.time)}%">
         {tick.label}
       </span>

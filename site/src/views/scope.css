@@ -2,6 +2,7 @@
 
 header { display: flex; flex-wrap: wrap; gap: .4rem 1rem; align-items: center; justify-content: space-between }
 header p { margin: 0; color: var(--muted-foreground); font-size: .9rem }
+header small { display: block; font-size: .72rem; line-height: 1.1 }
 header strong { color: var(--foreground) }
 
 .tracks {

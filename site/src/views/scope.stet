@@ -6,6 +6,7 @@ import ../state/desk
 import ../state/viewer
 import ../words/calendar { duration_text }
 import ./lanes { ActivityLane, SideLane, TimeAxis }
+import ./notes { Notes, Pins }
 import ./plot { AxisPlot, TotalPlot }
 
 table Zoom | label: Str | length: Int {
@@ -19,6 +20,7 @@ table Zoom | label: Str | length: Int {
 pub view Scope() {
   <section class="scope panel" aria-label="The log">
     <Toolbar/>
+    <Pins span={viewer.span}/>
     <Tracks/>
     <Scrubber/>
   </section>
@@ -30,6 +32,7 @@ view Toolbar() {
       <strong id="in-view">{duration_text(viewer.span.length)}</strong>
       " from "
       <span id="view-start">{desk.open.calendar.text(viewer.span.start, :seconds)}</span>
+      <small>"Scroll or pinch to zoom, and drag to move."</small>
     </p>
     <div class="segmented" role="group" aria-label="Zoom">
       <button
@@ -76,7 +79,7 @@ view Tracks() {
     on.wheel={turn_wheel(event)}
     on.keydown={press(event)}
   >
-    <TotalPlot span={viewer.span} ticks={@marks}></TotalPlot>
+    <TotalPlot span={viewer.span} ticks={@marks}><Notes span={viewer.span}/></TotalPlot>
     <AxisPlot span={viewer.span} ticks={@marks}/>
     <ActivityLane span={viewer.span}/>
     <SideLane span={viewer.span}/>

@@ -1,6 +1,7 @@
 // The answer to the page's question, before any of the detail.
 import ../rules/study { Study }
 import ../state/desk
+import ../state/viewer
 import ../words/account { headline, no_blow }
 import ../words/calendar { duration_text }
 
@@ -13,7 +14,8 @@ pub view Verdict() {
         <p class="finding">
           "The worst event came on {desk.open.calendar.text(worst.time, :minutes)}. Its peak was "
           <strong>{peak.text(:g)}</strong>
-          "."
+          ". "
+          <button class="link" on.click={watch_worst()}>"Watch it happen"</button>
         </p>
       } else {
         <h1>"Nothing hit it"</h1>
@@ -22,6 +24,11 @@ pub view Verdict() {
     </div>
     <Totals study={desk.open.study}/>
   </section>
+}
+
+fn watch_worst() {
+  viewer.start_replay(desk.open.study.ranking.first() else return)
+  Window.scroll_into_view("bench")
 }
 
 view Totals(study: Study) {

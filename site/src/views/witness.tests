@@ -9,7 +9,11 @@ test "at the worst blow, the corner is marked and every clipped reading is a min
   tab = open_tab("/")
   expect caption(tab) == "Hit on its bottom front left corner"
   expect tab.count(css("#crate .struck.parts-3")) == 1
-  expect readings(tab) == ["at least 69.28 g"] + List<Text>.filled(3, "at least 40.00 g")
+
+  // The true peak is 79.4 g, of which 33.7 is sideways, and the other two parts are over 40.
+  [total, x, y, z] = readings(tab) else panic("there are four readings")
+  expect total.starts_with("at least 65.8") and x.starts_with("33.")
+  expect y == "at least 40.00 g" and z == "at least 40.00 g"
 }
 
 test "a reading at the negative limit is a minimum too" {

@@ -1,0 +1,88 @@
+// What's written on the chart. Where there's no room for everything, the worst events win.
+import ../rules/blow { crest_of }
+import ../rules/event { Event }
+import ../rules/log { millisecond }
+import ../rules/reading { Reading }
+import ../rules/study { Study }
+import ../words/calendar { duration_text }
+import ./bands { Band }
+import ./span { Span }
+
+// These are parts of the view's width.
+const pin_room = 0.028
+const name_room = 0.1
+const peak_room = 0.09
+const least_detailed = 0.02
+
+// `rank` is 1 for the worst event. A pin is named if there's room to its right.
+pub data Pin { key position: Int, rank: Int, place: F64, is_named: Bool = false }
+
+pub fn pins(study: Study, span: Span) -> List<Pin> {
+  var found = List<Pin>()
+  for i, position in study.ranking {
+    time = study.events[position].time
+    place = span.place(time)
+    if span.has(time) and found.all(pin => (pin.place - place).abs() >= pin_room) {
+      found.push(Pin { position, rank: i + 1, place })
+    }
+  }
+
+  found.sort_by(pin => pin.position)
+  for i in 0..found.size {
+    found[i].is_named = (found.get(i + 1)?.place else 1.0) - found[i].place >= name_room
+  }
+
+  found
+}
+
+// Even the briefest knock gets its label in a view of a couple of seconds.
+const margin = 50 * millisecond
+
+fn is_detailed(event: Event, span: Span) -> Bool {
+  event.start() <= span.end()
+    and span.start <= event.end()
+    and F64(event.end() - event.start() + margin) >= least_detailed * F64(span.length)
+}
+
+// Each stretch of weightlessness in the events that are large enough to see, with its name and its
+// measure.
+pub fn flights(study: Study, span: Span) -> List<Band<(Text, Text)>> {
+  var found = List<Band<(Text, Text)>>()
+  for event in study.events {
+    impact = event.impact else continue
+    if not is_detailed(event, span) { continue }
+    for i, blow in impact.incident.blows() {
+      fall = blow.fall else continue
+      time = duration_text(fall.duration())
+      what = match event.height() {
+        some(height) if i == 0 => ("Free fall", "{time}, so {height.text(:centimeters)}")
+        some(_) => ("Bounce {i}", time)
+        none => ("In the air", time)
+      }
+
+      found.push(Band { what, start: fall.start, end: fall.end })
+    }
+  }
+
+  found
+}
+
+pub data Peak { place: F64, reading: Reading }
+
+pub fn peaks(study: Study, span: Span) -> List<Peak> {
+  var found = List<Peak>()
+  for position in study.ranking {
+    event = study.events[position]
+    impact = event.impact else continue
+    if not is_detailed(event, span) { continue }
+    for blow in impact.incident.blows() {
+      crest = crest_of(study.log, blow)
+      place = span.place(crest)
+      if span.has(crest) and found.all(peak => (peak.place - place).abs() >= peak_room) {
+        found.push(Peak { place, reading: blow.peak })
+      }
+    }
+  }
+
+  found
+}
