@@ -46,3 +46,10 @@ body { background: var(--paper); font-variant-numeric: tabular-nums }
 
 /* An event's place in the ranking, which is the same on the chart and in the report. */
 .rank, button.rank { display: inline-grid; place-content: center; min-width: 1.4rem; height: 1.4rem; min-height: 0; padding: 0 .25rem; border-radius: 1rem; background: var(--kind); color: white; font-size: .75rem; font-weight: 700 }
+
+@media print {
+  body { background: none }
+  .page { min-height: 0; padding: 0; print-color-adjust: exact }
+  .masthead > :not(.name), header button, .segmented, .buttons, button.link, .hint, input[type="range"] { display: none !important }
+  .bench > * { break-inside: avoid }
+}

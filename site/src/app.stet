@@ -2,6 +2,7 @@ import icons { Icon }
 import widgets/tooltips { Tooltips }
 import ./examples/shipments { Shipment }
 import ./state/desk
+import ./views/report { Report }
 import ./views/scope { Scope }
 import ./views/story { Story }
 import ./views/verdict { Verdict }
@@ -22,6 +23,7 @@ view Page() {
         <Witness/>
         <Story/>
       </div>
+      <Report key={desk.open.title}/>
     </main>
     <Tooltips/>
   </div>

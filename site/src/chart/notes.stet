@@ -10,7 +10,7 @@ import ./span { Span }
 
 // These are parts of the view's width.
 const pin_room = 0.028
-const name_room = 0.1
+const letter_room = 0.008
 const peak_room = 0.09
 const least_detailed = 0.02
 
@@ -29,7 +29,8 @@ pub fn pins(study: Study, span: Span) -> List<Pin> {
 
   found.sort_by(pin => pin.position)
   for i in 0..found.size {
-    found[i].is_named = (found.get(i + 1)?.place else 1.0) - found[i].place >= name_room
+    room = (found.get(i + 1)?.place else 1.02) - found[i].place - pin_room
+    found[i].is_named = room >= letter_room * F64(study.events[found[i].position].kind.label.size)
   }
 
   found

@@ -2,7 +2,6 @@
 
 header { display: flex; flex-wrap: wrap; gap: .4rem 1rem; align-items: center; justify-content: space-between }
 header p { margin: 0; color: var(--muted-foreground); font-size: .9rem }
-header small { display: block; font-size: .72rem; line-height: 1.1 }
 header strong { color: var(--foreground) }
 
 .tracks {
@@ -19,7 +18,12 @@ header strong { color: var(--foreground) }
 /* The thumb's middle lines up with the cursor. */
 input { display: block; width: calc(100% - var(--gutter) + 16px); max-width: none; min-height: 0; height: 1.25rem; margin: 0 -8px 0 calc(var(--gutter) - 8px) }
 
+footer { display: flex; flex-wrap: wrap; gap: 0 1rem; margin-left: var(--gutter); color: var(--muted-foreground); font-size: .72rem }
+.swatch::before { content: ""; display: inline-block; width: .7rem; height: .7rem; margin-right: .3rem; border-radius: 2px; vertical-align: -1px; background: var(--activity) }
+.hint { margin-left: auto }
+
 @media (width < 44rem) {
+  .hint { margin-left: 0 }
   .segmented { display: flex; width: 100% }
   .segmented button { flex: 1; padding-inline: 0; font-size: .8rem }
 }

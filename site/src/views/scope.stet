@@ -2,6 +2,7 @@
 import extra/gestures
 import ../chart/ticks { ticks }
 import ../rules/log { day, hour, millisecond, minute, second }
+import ../rules/timeline { Activity }
 import ../state/desk
 import ../state/viewer
 import ../words/calendar { duration_text }
@@ -23,6 +24,7 @@ pub view Scope() {
     <Pins span={viewer.span}/>
     <Tracks/>
     <Scrubber/>
+    <Legend/>
   </section>
 }
 
@@ -32,7 +34,6 @@ view Toolbar() {
       <strong id="in-view">{duration_text(viewer.span.length)}</strong>
       " from "
       <span id="view-start">{desk.open.calendar.text(viewer.span.start, :seconds)}</span>
-      <small>"Scroll or pinch to zoom, and drag to move."</small>
     </p>
     <div class="segmented" role="group" aria-label="Zoom">
       <button
@@ -127,4 +128,13 @@ view Scrubber() {
     value={@thousandths}
     on.input={viewer.place_cursor(viewer.span.time_at(F64(value) / 1000.0))}
   />
+}
+
+view Legend() {
+  <footer>
+    for activity in Activity.all if desk.open.study.timeline.total(activity) > 0 {
+      <span class="swatch activity-{activity.name}">{activity.label}</span>
+    }
+    <span class="hint">"Scroll or pinch to zoom, and drag to move."</span>
+  </footer>
 }

@@ -1,0 +1,9 @@
+header { display: flex; flex-wrap: wrap; gap: .25rem; align-items: center; margin-bottom: .5rem }
+.report { --background: var(--panel) }
+h2 { margin: 0 auto 0 0; font-size: 1.15rem }
+
+.row-link { font-weight: 700 }
+.figure { font-weight: 700 }
+.minimum { color: var(--drop) }
+.struck-part { display: inline-flex; gap: .5rem; align-items: center; vertical-align: middle }
+.struck-part svg { width: 2.4rem; height: 2.4rem; margin-block: -.35rem }

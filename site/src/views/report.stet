@@ -1,0 +1,89 @@
+// Every event, with the worst first.
+import browser
+import icons { Icon }
+import extra/data_table
+import ../crate/sight { facing }
+import ../state/desk
+import ../state/viewer
+import ../words/account { headline }
+import ../words/report { Line, lines_of, report_csv }
+import ./box { Box }
+
+const usual_page_size = 25
+
+pub view Report() {
+  live columns = [
+    data_table.column("rank", "Rank", cell_class: "card-top"),
+    data_table.column("kind", "Event", cell_class: "card-top"),
+    data_table.column("time", "When"),
+    data_table.column("struck", "Hit first"),
+    data_table.column("height", "Drop height"),
+    data_table.column("peak", "Peak"),
+    data_table.column("bounces", "Bounces"),
+    data_table.column("ended", "Ended up"),
+  ]
+  live lines = lines_of(desk.open.study)
+  live table = data_table.table(@lines, line => "{line.position}", @columns, default_sort: "rank")
+
+  <section class="report panel">
+    <header>
+      <h2>"The report, worst first"</h2>
+      <button class="ghost" on.click={download()}>
+        <Icon name={icons.download}/>"Download report"
+      </button>
+      <button class="ghost" on.click={Window.print()}><Icon name={icons.printer}/>"Print"</button>
+    </header>
+    <data_table.Table
+      table={@table}
+      label="Events"
+      empty="The log shows no blows, and the crate was never turned over."
+    >
+      view cell(line, field) { <Cell line={line} field={field}/> }
+    </data_table.Table>
+    if @lines.size > usual_page_size { <data_table.Footer table={@table}/> }
+  </section>
+}
+
+fn download() {
+  Files.download(File([report_csv(desk.open.study, desk.open.calendar)], "crate-report.csv"))
+}
+
+fn show(position: Int) {
+  viewer.visit(position)
+  Window.scroll_into_view("bench")
+}
+
+view Cell(line: Line, field: Str) {
+  event = desk.open.study.events.get(line.position) else return
+
+  match field {
+    "rank" => <span class="rank kind-{event.kind.name}">{line.rank}</span>
+    "kind" => <button
+      class="plain row-link"
+      aria-label="Show {line.rank}: {headline(event)}"
+      aria-current={viewer.selected == line.position}
+      on.click={show(line.position)}
+    >
+      {line.kind}
+    </button>
+    "time" => "{desk.open.calendar.text(line.time, :seconds)}"
+    "struck" => {
+      if event.impact is some(impact) {
+        <span class="struck-part">
+          <svg viewBox="-82 -82 164 164" aria-hidden="true">
+            <Box sight={facing(impact.contact)} struck={impact.contact} is_plain={true}/>
+          </svg>
+          {line.struck}
+        </span>
+      }
+    }
+    "height" => <span class={if line.height is none { "muted" } else { "figure" }}>
+      {line.height_text}
+    </span>
+    "peak" => <span class="figure" class.minimum={event.peak()?.is_minimum else false}>
+      {line.peak_text}
+    </span>
+    "bounces" => if line.bounces is some(count) { "{count}" }
+    else => "{line.ended}"
+  }
+}

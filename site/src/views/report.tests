@@ -1,0 +1,41 @@
+import test_tabs { BrowserTab, css, open_tab, wait }
+
+with test_tabs
+
+fn column(tab: BrowserTab, number: Int) -> List<Text> {
+  tab.texts(css("tbody tr > :nth-child({number})"))
+}
+
+test "the report lists the cabinet's events with the worst first" {
+  tab = open_tab("/")
+  expect column(tab, 2)
+    == ["Drop", "Tip", "Drop", "Drop", "Knock", "Road bump", "Road bump", "Gentle turn"]
+  expect column(tab, 3)[..2] == ["Thu 12 Nov, 02:17:10", "Fri 6 Nov, 16:49:01"]
+  expect column(tab, 4)[..5]
+    == ["bottom front left corner", "left face", "bottom back edge", "bottom face", "back face"]
+  expect column(tab, 5)[..5] == ["92 cm", "no free fall", "30 cm", "15 cm", "no free fall"]
+  expect column(tab, 6).count(peak => peak.starts_with("at least")) == 1
+  expect column(tab, 7)[..2] == ["3", ""]
+  expect column(tab, 8)[..3] == ["upright", "on its left side", "upright"]
+}
+
+test "a row takes the chart to its event, however the table is sorted" {
+  tab = open_tab("/")
+  tab.click("When")
+  expect column(tab, 1) == ["4", "6", "5", "2", "8", "7", "1", "3"]
+  tab.click("Show 5: Struck on its back face")
+  wait(2s)
+  expect tab.texts(css("#caption")) == ["Hit on its back face"]
+  expect tab.texts(css("#view-start")) == ["Fri 6 Nov, 10:20:00"]
+}
+
+test "the download keeps each minimum a minimum" {
+  tab = open_tab("/")
+  tab.type("Example", "Parcel with a 16 g logger")
+  tab.click("Download report")
+  lines = tab.downloads()[0].text().lines()
+  expect lines[0].ends_with("Rank,Event,When,Drop height,Peak,Hit first,Bounces,Ended up")
+  expect lines[1].starts_with("1,Drop,2026-11-02 18:03:")
+  expect lines[1].contains(" UTC,125 cm,at least 27.7 g,top back right corner,")
+  expect lines[1].ends_with(",on its back")
+}

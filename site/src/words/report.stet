@@ -1,0 +1,77 @@
+// The report's rows. The table and the download both take their words from here.
+import csv
+import fields
+import ../rules/event { Event }
+import ../rules/study { Study }
+import ./calendar { Calendar }
+
+// The numbers are for sorting by, and the texts are what's shown.
+pub data Line {
+  position: Int,
+  rank: Int,
+  kind: Text,
+  time: Int,
+  height: Int?,
+  height_text: Text,
+  peak: Int?,
+  peak_text: Text,
+  struck: Text,
+  bounces: Int?,
+  ended: Text,
+}
+
+pub Line is fields.Fields
+
+pub fn lines_of(study: Study) -> List<Line> {
+  List.filled_by(study.ranking.size, i => line_for(study, study.ranking[i], i + 1))
+}
+
+fn line_for(study: Study, position: Int, rank: Int) -> Line {
+  event = study.events[position]
+  Line {
+    position,
+    rank,
+    kind: event.kind.label,
+    time: event.time,
+    height: event.height()?.amount,
+    height_text: height_text(event),
+    peak: event.peak()?.amount,
+    peak_text: peak_text(event),
+    struck: event.impact?.contact.text() else "",
+    bounces: if event.kind == :drop { event.bounce_count() } else { none },
+    ended: (event.turn?.to else study.sides.up_at(event.end())).when_up,
+  }
+}
+
+fn height_text(event: Event) -> Text {
+  claim if event.kind != :drop { result == "no free fall" }
+
+  event.height()?.text(:centimeters) else "no free fall"
+}
+
+fn peak_text(event: Event) -> Text {
+  claim if event.peak() is some(peak) and peak.is_minimum { result.starts_with("at least ") }
+
+  event.peak()?.text(:g) else ""
+}
+
+pub fn report_csv(study: Study, calendar: Calendar) -> Text {
+  var out = csv.Writer.for_people(',')
+  out.write_row([
+    "Rank", "Event", "When", "Drop height", "Peak", "Hit first", "Bounces", "Ended up",
+  ])
+  for line in lines_of(study) {
+    out.write_row([
+      "{line.rank}",
+      line.kind,
+      calendar.stamp(line.time),
+      line.height_text,
+      line.peak_text,
+      line.struck,
+      line.bounces.map(count => "{count}") else "",
+      line.ended,
+    ])
+  }
+
+  out.take_text()
+}
