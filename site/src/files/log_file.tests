@@ -1,0 +1,44 @@
+test "a log that's written reads back the same" (steps: List<(u32, i16, i16, i16)>, limit: Limit) {
+  var samples = List.filled_by(2 + steps.size, i => Sample { time: i, x: 0, y: 0, z: 1000 })
+  for (step, x, y, z) in steps {
+    samples.push(Sample { time: samples[samples.size - 1].time + step, x, y, z })
+  }
+
+  file = read_log(write_log(Log { samples, limit }, 1_793_599_200))
+  expect file.samples == samples and file.limit == limit
+  expect file.calendar.stamp(0) == "2026-11-02 06:00:00.000 UTC"
+}
+
+const two_samples = [
+  Sample { time: 0, x: 0, y: 0, z: 1000 },
+  Sample { time: 500_000, x: -2000, y: 0, z: 1000 },
+]
+
+test "the same two samples are read in each dialect" {
+  text = each(
+    "time,x,y,z\n0,0,0,1\n0.5,-2,0,1",
+    "\u{FEFF}Zeit;X;Y;Z\r\n0;0;0;9,807\r\n0,5;-19,613;0;9,807\r\n",
+    "7, 0, 0, 1000\n7.5, -2000, 0, 1000\n\n",
+    "A 5\" logger\nt (ms),z,y,x,temp\n0,1,0,0,\n250,,,,21.5\n# Alarm\n500,1,0,-2,\n",
+    "time,x,y,z\n0,0,0,1\n0.5,-2,0,1\n0.6,0.0",
+  )
+  expect read_log(text).samples == two_samples
+}
+
+test "a file that can't be trusted is refused, with its line" {
+  expect read_log("") fails Problem.no_columns
+  expect read_log("time,x,y,z\n0,0,0,1\n") fails Problem.too_short
+  expect read_log("# a\ntime,x,y,z\n0,0,0,1\n1,0,OVER,1\n2,0,0,1\n") fails Problem.bad_row(4)
+  expect read_log("time,x,y,z\n0,0,0,1\n1,0,NaN,1\n") fails Problem.bad_row(3)
+  expect read_log("time,x,y,z\n5,0,0,1\n4,0,0,1\n") fails Problem.backward(3)
+  expect read_log("time,x,y,z\n0,0,0,1\n99999999,0,0,1\n") fails Problem.bad_time(3)
+  expect read_log("time,x,y,z\n0,0,0,1\n1,0,0,1e30\n") fails Problem.out_of_range
+}
+
+test "a log with gravity taken out is refused, since it would all look like falling" {
+  expect read_log("time,x,y,z\n0,0.01,0,0\n0.01,0,0.02,0\n0.02,0,0,30\n") fails Problem.no_gravity
+}
+
+test "no text makes the reader panic" (text: Text) {
+  _ = read_log("time,x,y,z\n0,0,0,1\n{text}") catch _ { return }
+}
