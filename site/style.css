@@ -17,6 +17,7 @@
 body { background: var(--paper); font-variant-numeric: tabular-nums }
 
 .page { max-width: 88rem; min-height: 100dvh; margin: 0 auto; padding: 0 clamp(.75rem, 2.5vw, 2rem) 3rem }
+.page.dropping { outline: 3px dashed var(--primary); outline-offset: -6px }
 .page > main { display: grid; grid-template-columns: minmax(0, 1fr); gap: 1rem }
 .panel { padding: .85rem 1rem; border: 1px solid var(--border); border-radius: 12px; background: var(--panel) }
 

@@ -1,7 +1,10 @@
 import icons { Icon }
+import uploads
 import widgets/tooltips { Tooltips }
 import ./examples/shipments { Shipment }
 import ./state/desk
+import ./views/assumptions { Assumptions }
+import ./views/opener { Opener, open_first }
 import ./views/report { Report }
 import ./views/scope { Scope }
 import ./views/story { Story }
@@ -9,22 +12,34 @@ import ./views/verdict { Verdict }
 import ./views/witness { Witness }
 
 view Page() {
-  <div class="page">
-    <header class="masthead">
-      <p class="name"><Icon name={icons.package}/>"What Happened to the Crate"</p>
-      <select aria-label="Example" value={desk.shipment} on.change={desk.open_example(value)}>
-        for shipment in Shipment.all { <option value={shipment.name}>{shipment.title}</option> }
-      </select>
-    </header>
+  <uploads.DropZone class="page" on.files={open_first(value)}>
+    <Masthead/>
     <main>
       <Verdict/>
+      if desk.upload is some(upload) { <Assumptions setup={upload.setup} key={desk.edition}/> }
       <div class="bench" id="bench">
         <Scope/>
         <Witness/>
         <Story/>
       </div>
-      <Report key={desk.open.title}/>
+      <Report key={desk.edition}/>
     </main>
+    if desk.is_choosing { <Opener/> }
     <Tooltips/>
-  </div>
+  </uploads.DropZone>
+}
+
+view Masthead() {
+  <header class="masthead">
+    <p class="name"><Icon name={icons.package}/>"What Happened to the Crate"</p>
+    <select
+      aria-label="Example"
+      value={desk.shipment}
+      on.change={if value is some(chosen) { desk.open_example(chosen) }}
+    >
+      if desk.shipment is none { <option value="">"Examples"</option> }
+      for shipment in Shipment.all { <option value={shipment.name}>{shipment.title}</option> }
+    </select>
+    <button on.click={desk.start_choosing()}><Icon name={icons.folder_open}/>"Open a log"</button>
+  </header>
 }

@@ -60,7 +60,7 @@ fn read_date(cell: Str) -> (Stamp, Int?)? {
   )
 }
 
-fn calendar_at(stamp: Stamp, offset_minutes: Int, zone: Str) -> Calendar? {
+pub fn calendar_at(stamp: Stamp, offset_minutes: Int, zone: Str) -> Calendar? {
   local = stamp.seconds + 60.0 * F64(offset_minutes)
   days = (local / 86_400.0).floor()
   first_day = Date.from_day_number(try time.DayNumber.of(try days.to_int(0, 1_000_000)))

@@ -1,15 +1,73 @@
 // Which log is open.
 import ../examples/shipments { Shipment }
-import ./dossier { example }
+import ../files/log_file { LogFile, advice, read_log }
+import ../files/setup { Setup, likely_setup }
+import ./dossier { Dossier, example }
 import ./viewer
 
-pub var shipment = Shipment.cabinet
+const largest_megabytes = 150
+
+// The file is kept, so that it can be studied again with another setup.
+pub data Upload { name: Text, file: Frozen<LogFile>, setup: Setup }
+
+// Just one of these two is set.
+pub var shipment: Shipment? = Shipment.cabinet
+pub var upload: Upload? = none
+
 pub var open = Frozen.of(example(:cabinet))
+
+// This counts the logs that have been shown, so that a view can start over for each.
+pub var edition = 0
+
+pub var is_choosing = false
+pub var refusal: Text? = none
 
 pub live end = @open.study.log.end()
 
-pub fn open_example(chosen: Shipment) {
-  @shipment = chosen
-  @open = Frozen.of(example(chosen))
+fn show(take dossier: Dossier) {
+  @open = Frozen.of(dossier)
+  @edition += 1
   viewer.reset()
+}
+
+pub fn open_example(chosen: Shipment) {
+  open_file.stop()
+  (@shipment, @upload) = (chosen, none)
+  show(example(chosen))
+}
+
+pub fn start_choosing() { @is_choosing = true }
+
+pub fn stop_choosing() {
+  open_file.stop()
+  (@is_choosing, @refusal) = (false, none)
+}
+
+// A file that's refused leaves the present log open.
+pub action open_file(chosen: File) {
+  restart if running
+
+  (@is_choosing, @refusal) = (true, none)
+  name = Files.name(chosen)
+  if Files.size(chosen) > largest_megabytes * 1_000_000 {
+    return refuse(name, "It's over {largest_megabytes} MB.")
+  }
+
+  bytes = await Files.read_bytes(chosen) else return refuse(name, "The browser couldn't read it.")
+  file = read_log(bytes.utf8_lossy()) catch problem { return refuse(name, advice(problem)) }
+  setup = likely_setup(file)
+  @is_choosing = false
+  study(Upload { name, file: Frozen.of(file), setup })
+}
+
+fn refuse(name: Str, reason: Str) { @refusal = "{name} wasn't opened. {reason}" }
+
+pub fn change_setup(setup: Setup) {
+  current = copy @upload else return
+  study(Upload { ..current, setup })
+}
+
+fn study(take next: Upload) {
+  show(Dossier(next.name, next.file.calendar, next.setup.apply(next.file.value)))
+  (@shipment, @upload) = (none, next)
 }

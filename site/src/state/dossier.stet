@@ -1,10 +1,10 @@
 // A log that's ready to be shown.
-import time { Date }
 import ../chart/scale { Scale }
 import ../chart/span { Span }
 import ../chart/trace { Channel, Point, Series }
 import ../examples/shipments { Shipment }
-import ../rules/log { Log, hour, one_g }
+import ../files/stamp { Stamp, calendar_at }
+import ../rules/log { Log, one_g }
 import ../rules/study { Study }
 import ../words/calendar { Calendar }
 
@@ -20,8 +20,12 @@ pub fn Dossier.new(title: Str, calendar: Calendar, take log: Log) -> Dossier {
   Dossier { title, calendar, study: Study(log), series }
 }
 
+// Every example starts at this Unix time, which is 06:00 on Monday 2 November 2026.
+pub const example_start = 1_793_599_200
+
 pub fn example(shipment: Shipment) -> Dossier {
-  calendar = Calendar { first_day: Date.of(2026, 11, 2), offset: 6 * hour, zone: "UTC" }
+  calendar =
+    calendar_at(Stamp { seconds: F64(example_start) }, 0, "UTC") else panic("that's a date")
   Dossier(shipment.title, calendar, shipment.log())
 }
 

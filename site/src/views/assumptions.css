@@ -1,0 +1,1 @@
+.assumptions { margin: -.4rem 0 0; color: var(--muted-foreground); font-size: .85rem }

@@ -1,0 +1,112 @@
+import test_tabs { BrowserTab, css, open_tab, role, wait }
+
+with test_tabs
+
+// Each part is a number of milliseconds and the x, y and z that are felt for that long.
+fn csv_of(parts: [(Int, Str)]) -> Text {
+  var text = "time (ms),x,y,z\n", now = 0
+  for (length, felt) in parts {
+    for ms in now..now + length { text.add("{ms},{felt}\n") }
+    now += length
+  }
+
+  text
+}
+
+// A fall of 300 ms is 44 cm, and the two parts of the blow make 15 g.
+const dropped = csv_of([(1500, "0,0,1"), (300, "0,0,0"), (10, "9,0,12"), (1500, "0,0,1")])
+
+fn drop_file(tab: BrowserTab, name: Str, text: Str) {
+  tab.add_file(name, "text/csv", text.bytes)
+  tab.drop_files(css(".page"), [name])
+  wait(100ms)
+}
+
+fn verdict(tab: BrowserTab) -> List<Text> { tab.texts(css("h1, .finding strong")) }
+
+test "a dropped file is studied, and its largest reading is a minimum until its range is given" {
+  tab = open_tab("/")
+  drop_file(tab, "mine.csv", dropped)
+  expect verdict(tab) == ["Dropped 44 cm onto its bottom left edge", "at least 15.0 g"]
+  expect tab.texts(css(".shipment")) == ["mine.csv · Timed from the start of the log"]
+  for (range, peak) in [
+    ("16", "15.0 g"), ("12", "at least 15.0 g"), ("50", "15.0 g"), ("", "at least 15.0 g"),
+  ] {
+    tab.click("Change")
+    tab.type("Range, in g", range)
+    tab.click("Apply")
+    expect verdict(tab)[1] == peak
+  }
+}
+
+test "saying how the logger was mounted renames the part that was struck" {
+  tab = open_tab("/")
+  drop_file(tab, "mine.csv", dropped)
+  tab.click("Change")
+  tab.type("Axis that points at the front", "−X")
+  tab.click("Apply")
+  expect verdict(tab)[0] == "Dropped 44 cm onto its bottom front edge"
+
+  // The front can't stay along the axis that's now the top's.
+  tab.click("Change")
+  tab.type("Axis that points at the top", "−X")
+  expect tab.value("Axis that points at the front") == "minus_y"
+  tab.click("Apply")
+  expect verdict(tab)[0] == "Dropped 44 cm onto its top left edge"
+}
+
+test "a form that's abandoned, or has an impossible range, changes nothing" {
+  tab = open_tab("/")
+  drop_file(tab, "mine.csv", dropped)
+  tab.click("Change")
+  tab.type("Axis that points at the top", "+X")
+  tab.type("Range, in g", each("1", "lots"))
+  tab.click("Apply")
+  tab.click("Cancel")
+  expect verdict(tab) == ["Dropped 44 cm onto its bottom left edge", "at least 15.0 g"]
+  tab.click("Change")
+  expect tab.value("Axis that points at the top") == "plus_z" and tab.value("Range, in g") == ""
+}
+
+test "a bad file is explained, and leaves the open log alone" {
+  tab = open_tab("/")
+  drop_file(tab, "bad.csv", "time,x,y,z\n0,0,0,1\n1,0,?,1\n")
+  expect tab.texts(role(:alert))
+    == ["bad.csv wasn't opened. Line 3 doesn't have a number for each of x, y and z."]
+  tab.click("Cancel")
+  expect verdict(tab)[0] == "Dropped 92 cm onto its bottom front left corner"
+  tab.click("Open a log")
+  expect tab.count(css(".alert")) == 0
+}
+
+test "the example that's downloaded opens as the same shipment" {
+  tab = open_tab("/")
+  tab.type("Example", "Parcel with a 16 g logger")
+  report = tab.texts(css("tbody tr"))
+  tab.click("Open a log")
+  tab.click("Download an example")
+  tab.add_file("parcel.csv", "text/csv", tab.downloads()[0].body)
+  tab.type("Choose a file", "parcel.csv")
+  wait(100ms)
+  expect tab.texts(css(".shipment"))[0].starts_with("parcel.csv")
+  expect tab.texts(css("tbody tr")) == report
+  tab.type("Example", "Parcel with a 16 g logger")
+  expect tab.count(css(".assumptions")) == 0
+}
+
+test "a log in which nothing happened says so" {
+  tab = open_tab("/")
+  drop_file(tab, "quiet.csv", each("0,0,0,1\n0,0,0,1", "0,0,0,1\n60,0,0,1\n120,0,0,1"))
+  expect verdict(tab) == ["Nothing hit it"] and tab.count(css(".story")) == 0
+  expect tab.has_text(css(".report"), "The log shows no blows")
+  tab.type("Cursor", "1000")
+  expect tab.texts(css("#caption")) == ["Rest, upright"]
+}
+
+test "in a gap, the page doesn't pretend to know what the crate was doing" {
+  tab = open_tab("/")
+  drop_file(tab, "gap.csv", "0,0,0,1\n1,0,0,1\n2,0,0,1\n7200,0,0,1\n")
+  tab.type("Cursor", "500")
+  expect tab.texts(css("#caption")) == ["Nothing was recorded"]
+  expect tab.texts(css(".witness dd")) == ["–", "–", "–", "–"]
+}
