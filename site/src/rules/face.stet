@@ -49,12 +49,19 @@ pub fn contact_for(push: Vector) -> Contact {
 // The direction of a blow's first pulse. What comes after that is ringing, or the rest of the crate
 // slapping down, and says nothing about what hit first.
 pub fn push_of(log: Log, blow: Blow) -> Vector {
+  samples = log.samples[blow.first..blow.last + 1]
+  opening = samples[0].in_g()
+  end = samples.find_where(
+    sample => not is_hard(sample, log.limit) or sample.in_g().dot(opening) <= 0.0
+  )
+  pulse = samples[..end else samples.size]
+
+  // Clipping bends a sample toward an edge or a corner, so those are used only if there's no other.
+  is_all_clipped = pulse.all(sample => sample.is_clipped(log.limit))
   steady = felt_before(log, blow)
-  opening = log.samples[blow.first].in_g()
   var total = Vector {}
-  for sample in log.samples[blow.first..blow.last + 1] {
-    if not is_hard(sample, log.limit) or sample.in_g().dot(opening) <= 0.0 { break }
-    total += sample.in_g() - steady
+  for sample in pulse {
+    if is_all_clipped or not sample.is_clipped(log.limit) { total += sample.in_g() - steady }
   }
 
   total.unit()

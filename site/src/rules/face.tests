@@ -46,3 +46,9 @@ test "ringing doesn't cancel the push" {
 test "the crate's weight isn't mistaken for part of a knock" {
   expect first_contact([(2400, 0, 1000)]) == "left face"
 }
+
+test "a flat landing isn't bent into an edge by clipping" {
+  clipped = List.filled(8, (40_000, 0, 50_000))
+  expect first_contact([(5000, 0, 21_000)] + clipped) == "bottom face"
+  expect first_contact(clipped) == "bottom left edge"
+}
