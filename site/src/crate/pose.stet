@@ -2,7 +2,7 @@
 import ../rules/blow { Blow }
 import ../rules/event { Event }
 import ../rules/face { Contact, contact_of, push_of }
-import ../rules/incident { Incident }
+import ../rules/incident { Incident, takeoff }
 import ../rules/log { millisecond, seconds }
 import ../rules/study { Study }
 import ../rules/vector { Vector }
@@ -47,23 +47,21 @@ fn stage_at(study: Study, incident: Incident, time: Int) -> Stage {
   if incident.is_drop() and time < incident.start() { :held } else { :steady }
 }
 
-fn flight_time(blow: Blow) -> F64 { seconds(blow.start - (blow.fall?.start else blow.start)) }
-
-// A drop starts from the top, where a bounce has to go up before it comes down.
-fn apex(incident: Incident, blow: Blow) -> F64 {
-  descent = if blow == incident.landing { flight_time(blow) } else { flight_time(blow) / 2.0 }
-  gravity * descent * descent / 2.0
+// A bounce spends half its time going up, where a drop spends none unless it was thrown.
+fn descent_time(incident: Incident, blow: Blow) -> F64 {
+  fall = blow.fall else return 0.0
+  flight = seconds(blow.start - fall.start)
+  if blow == incident.landing { flight - seconds(fall.climb) } else { flight / 2.0 }
 }
 
+fn apex(incident: Incident, blow: Blow) -> F64 {
+  gravity * descent_time(incident, blow).powi(2) / 2.0
+}
+
+// Before a drop, the crate is shown at the height that it was let go from.
 fn lift_at(incident: Incident, blow: Blow, time: Int) -> F64 {
-  if blow.fall is none or time >= blow.start { return 0.0 }
-  flight = flight_time(blow)
-  flown = max(0.0, flight - seconds(blow.start - time))
-  if blow == incident.landing {
-    gravity * (flight * flight - flown * flown) / 2.0
-  } else {
-    gravity * flown * (flight - flown) / 2.0
-  }
+  left = seconds(blow.start - time.clamp(min(takeoff(blow), blow.start), blow.start))
+  gravity * left * (descent_time(incident, blow) - left / 2.0)
 }
 
 // Gravity is what's left once the shaking is averaged out.

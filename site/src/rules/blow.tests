@@ -55,3 +55,11 @@ test "a 2 g sensor at its limit has felt a blow" {
   blows = find_blows(sketch([:held(100), :hit(5, 30_000), :held(100)], limit: 2000))
   expect blows.map(blow => blow.peak.text(:g)) == ["at least 2.0 g"]
 }
+
+test "a crate that's thrown upward falls only from the top of its arc" {
+  expect heights([:held(500), :hit(300, 2000), :falling(700), :hit(10, 9000)]) == ["78 cm"]
+}
+
+test "a sensor that reads 5% high doesn't make a drop into a throw" {
+  expect heights([:hit(1000, 1050), :falling(400), :hit(10, 9000)]) == ["78 cm"]
+}

@@ -17,9 +17,12 @@ const widest_step = 25 * millisecond
 const longest_landing = 40 * millisecond
 
 // A run of weightless samples, from the time of the first to the time of the last. It's partial if
-// the log doesn't show the crate being let go, so the fall may have begun earlier.
-pub data Fall { first: Size, last: Size, start: Time, end: Time, is_partial: Bool }
-  where first < last and shortest_fall <= end - start <= longest_fall
+// the log doesn't show the crate being let go, so the fall may have begun earlier. `climb` is
+// how much of it was spent going up, if the crate was thrown.
+pub data Fall { first: Size, last: Size, start: Time, end: Time, is_partial: Bool, climb: Int }
+  where first < last
+    and shortest_fall <= end - start <= longest_fall
+    and 0 <= 2 * climb <= end - start
 
 pub fn is_weightless(sample: Sample) -> Bool {
   sample.strength_squared() < weightless_below * weightless_below
@@ -48,7 +51,9 @@ pub fn fall_before(samples: [Sample], impact: Size, floor: Size) -> Fall? {
   first = start_of_run(samples, last)
   (start, end) = (samples[first].time, samples[last].time)
   if not (shortest_fall <= end - start <= longest_fall) { return none }
-  Fall { first, last, start, end, is_partial: not shows_release(samples, first, floor) }
+  is_partial = not shows_release(samples, first, floor)
+  climb = climb_after(samples[min(floor, first)..first + 1]).clamp(0, (end - start) / 2)
+  Fall { first, last, start, end, is_partial, climb }
 }
 
 fn last_weightless(samples: [Sample], impact: Size, floor: Size) -> Size? {
@@ -86,6 +91,25 @@ fn shows_release(samples: [Sample], first: Size, floor: Size) -> Bool {
   held <= floor
 }
 
+// A throw takes about this long. A shorter climb than the least is just the sensor's drift.
+const wind_up = 500 * millisecond
+const least_climb = 50 * millisecond
+
+// A crate that's pushed up at 1 g more than its weight for some time then climbs for as long again.
+// These samples end at the first that's weightless.
+fn climb_after(samples: [Sample]) -> Int {
+  release = samples[samples.size - 1].time
+  var from = samples.size - 1
+  while follows_closely(samples, from) and release - samples[from - 1].time <= wind_up { from -= 1 }
+  up = samples[from].in_g().unit()
+  var climb = 0.0
+  for i in from..samples.size - 1 {
+    climb += (samples[i].in_g().dot(up) - 1.0) * F64(samples[i + 1].time - samples[i].time)
+  }
+
+  if climb < F64(least_climb) { 0 } else { climb.to_int_clamped(0, longest_fall) }
+}
+
 // On average, a fall begins half a step before its first sample and ends half a step after its
 // last. A partial one gets no such allowance, so that its height is a true minimum.
 pub fn Fall.duration(self) -> Int {
@@ -93,12 +117,14 @@ pub fn Fall.duration(self) -> Int {
   if @is_partial { seen } else { seen + seen / (@last - @first) }
 }
 
-// Half of g times the square of the time, in millimeters.
+pub fn Fall.descent(self) -> Int { @duration() - @climb }
+
+// Half of g times the square of the time coming down, in millimeters.
 pub fn Fall.height(self) -> Reading {
   claim result.is_minimum == @is_partial
-  spec exact_trillionths = 4903 * @duration() * @duration()
+  spec exact_trillionths = 4903 * @descent() * @descent()
   claim 0 <= exact_trillionths - result.amount * 1_000_000_000_000 < 2_000_000_000_000
 
-  time = @duration()
+  time = @descent()
   Reading { amount: time * time / 1000 * 4903 / 1_000_000_000, is_minimum: @is_partial }
 }

@@ -10,6 +10,9 @@ const settling = 1 * second
 // A rebound leaves the ground within this long of the blow that caused it.
 const springing = 100 * millisecond
 
+// A knock or a pothole seldom keeps a crate in the air for longer than this.
+const longest_hop = 300 * millisecond
+
 // A blow, and the ones that followed from it. Only this file can make one.
 pub type Incident { pub readonly landing: Blow, pub readonly bounces: List<Blow> }
 
@@ -18,8 +21,19 @@ pub fn Incident.is_drop(self) -> Bool { @landing.fall is not none }
 pub fn Incident.start(self) -> Time { takeoff(@landing) }
 pub fn Incident.end(self) -> Time { @bounces.last()?.end else @landing.end }
 
-// Only the first fall counts. A bounce's time in the air includes its way up.
-pub fn Incident.height(self) -> Reading? { @landing.fall?.height() }
+// Only the first fall counts. If the crate seems to have fallen again, that makes it a minimum.
+pub fn Incident.height(self) -> Reading? {
+  claim result?.amount == @landing.fall?.height().amount
+
+  height = (try @landing.fall).height()
+  Reading { ..height, is_minimum: height.is_minimum or @overlong_flight() is not none }
+}
+
+// A crate that glances off a step on its way down stays in the air for longer than it could bounce.
+pub fn Incident.overlong_flight(self) -> Int? {
+  longest = try @bounces.filter_map(blow => blow.fall?.duration()).max()
+  if longest > (if @is_drop() { @longest_bounce() } else { longest_hop }) { longest } else { none }
+}
 
 pub fn Incident.peak(self) -> Reading {
   claim result.is_minimum == @blows().any(blow => blow.peak.is_minimum)

@@ -60,6 +60,9 @@ test "the arrows step through the events in order, even in mid-flight" {
   for _ in 0..4 { tab.click("Earlier event") }
   wait(4s)
   expect title(tab).starts_with("Tipped over onto its left face")
-  expect tab.has_text(css(".story p"), "No free fall came first, so there's no drop height.")
+  expect tab.has_text(
+    css(".story p"),
+    "The log shows no free fall before it, so there's no drop height.",
+  )
   expect caption(tab) == "Hit on its left face"
 }

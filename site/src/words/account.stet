@@ -2,7 +2,6 @@
 import ../rules/blow { hard_from }
 import ../rules/event { Event }
 import ../rules/incident { Incident }
-import ../rules/log { millisecond }
 import ../rules/reading { Reading }
 import ./calendar { duration_text }
 
@@ -30,11 +29,14 @@ pub fn no_blow() -> Text {
 }
 
 fn approach(incident: Incident) -> Text {
-  fall = incident.landing.fall else return "No free fall came first, so there's no drop height."
+  fall = incident.landing.fall
+    else return "The log shows no free fall before it, so there's no drop height."
   weightless = duration_text(fall.duration())
   height = fall.height().text(:centimeters)
   if fall.is_partial {
     "The log misses the start of the fall, but shows {weightless} of it, so it fell {height}."
+  } else if fall.climb > 0 {
+    "It was thrown, and was weightless for {weightless}. Of that, {duration_text(fall.descent())} was on the way down, which is a fall of {height}."
   } else {
     "It was weightless for {weightless}, which is a fall of {height}."
   }
@@ -64,20 +66,13 @@ fn aftermath(incident: Incident) -> List<Text> {
     sentences.push("{noun} followed, as part of the same event.")
   }
 
-  if overlong_flight(incident) is some(flight) {
+  if incident.overlong_flight() is some(flight) {
     sentences.push(
       "It was then in the air for {duration_text(flight)}, which is long for a bounce, so it may have fallen further."
     )
   }
 
   sentences
-}
-
-// A crate that glances off a step on its way down has fallen further than its first fall shows.
-fn overlong_flight(incident: Incident) -> Int? {
-  longest = try incident.bounces.filter_map(blow => blow.fall?.duration()).max()
-  plausible = if incident.is_drop() { incident.longest_bounce() } else { 300 * millisecond }
-  if longest > plausible { longest } else { none }
 }
 
 fn outcome(event: Event) -> List<Text> {

@@ -30,14 +30,14 @@ test "each minimum is told as one" {
 test "a knock says why it has no height" {
   expect told(sketch([:held(100), :hit(2, 8000), :held(100)])) == [
     "Struck on its bottom face",
-    "No free fall came first, so there's no drop height.",
+    "The log shows no free fall before it, so there's no drop height.",
     "The peak was 8.0 g. The logger caught only a sample or two, and may have missed the top.",
   ]
 }
 
 test "a flight that's too long for a bounce is pointed out, and isn't a second drop" {
   log = sketch([:held(100), :falling(100), :hit(10, 8000), :falling(450), :hit(10, 30_000)])
-  expect told(log)[0] == "Dropped 5 cm onto its bottom face" and told(log).size == 5
+  expect told(log)[0] == "Dropped at least 4 cm onto its bottom face" and told(log).size == 5
   expect told(log)[4].starts_with("It was then in the air for 450 ms")
 }
 
@@ -49,4 +49,10 @@ test "a gentle turn says which way the crate went" {
     "Nothing reached 2.5 g, which is where a blow begins.",
     "It had been upright, and ended up on its back.",
   ]
+}
+
+test "a throw is told as one" {
+  log = sketch([:held(500), :hit(300, 2000), :falling(700), :hit(10, 30_000)])
+  expect told(log)[1]
+    == "It was thrown, and was weightless for 700 ms. Of that, 400 ms was on the way down, which is a fall of 78 cm."
 }
