@@ -21,3 +21,10 @@ test "a crate that was hit but never fell is given no height" {
   totals = tab.texts(css(".totals dd"))
   expect totals[..3] == ["0", "0", "3"] and totals[5] == "Never"
 }
+
+test "nothing that's pressed or typed at random breaks the page" {
+  set_time_limit(120s)
+  tab = open_tab("/")
+  tab.set_frame_rate(5)
+  tab.run_random_steps(60)
+}

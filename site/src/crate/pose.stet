@@ -14,7 +14,7 @@ const lead_in = 900 * millisecond
 const settling = 300 * millisecond
 
 // Blows are numbered from 0, which is the landing.
-pub type Stage = steady | held | airborne(blow: Int) | striking(blow: Int, on: Contact)
+pub type Stage = steady | held | toppling | airborne(blow: Int) | striking(blow: Int, on: Contact)
 
 // `up` points at the sky, and `lift` is how far the crate is off the ground, in meters. `ceiling`
 // is the greatest lift in this event.
@@ -26,7 +26,7 @@ pub fn pose_at(study: Study, time: Int) -> Pose {
   blows = incident.blows()
   Pose {
     up: between_keys(keys_of(study, event, incident), time),
-    stage: stage_at(study, incident, time),
+    stage: stage_at(study, event, incident, time),
     lift: blows.map(blow => lift_at(incident, blow, time)).max() else 0.0,
     ceiling: blows.map(blow => apex(incident, blow)).max() else 0.0,
   }
@@ -38,13 +38,17 @@ fn event_at(study: Study, time: Int) -> read Event? {
   if is_acted { event } else { none }
 }
 
-fn stage_at(study: Study, incident: Incident, time: Int) -> Stage {
+fn stage_at(study: Study, event: Event, incident: Incident, time: Int) -> Stage {
   for i, blow in incident.blows() {
     if blow.fall is some(fall) and fall.start <= time < blow.start { return :airborne(i) }
     if blow.start <= time <= blow.end { return :striking(i, contact_of(study.log, blow)) }
   }
 
-  if incident.is_drop() and time < incident.start() { :held } else { :steady }
+  match event.kind {
+    :drop if time < incident.start() => :held
+    :tip if time < incident.start() => :toppling
+    else => :steady
+  }
 }
 
 // A bounce spends half its time going up, where a drop spends none unless it was thrown.

@@ -26,7 +26,7 @@ pub const example_start = 1_793_599_200
 pub fn example(shipment: Shipment) -> Dossier {
   calendar =
     calendar_at(Stamp { seconds: F64(example_start) }, 0, "UTC") else panic("that's a date")
-  Dossier(shipment.title, calendar, shipment.log())
+  Dossier("Invented example: {shipment.title}", calendar, shipment.log())
 }
 
 pub fn Dossier.points(self, channel: Channel, span: Span) -> List<Point> {

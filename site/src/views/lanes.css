@@ -15,6 +15,7 @@
 .activity-handling { z-index: 1; color: #241a00 }
 .activity-ride { color: white }
 .wrong { background: var(--tip); color: white }
+.wrong + .wrong { box-shadow: inset 2px 0 var(--panel) }
 @container (width < 3.6rem) { .band span { visibility: hidden } }
 
 .times { position: relative; height: 1.5rem }

@@ -20,7 +20,7 @@ pub fn open_first(files: [File]) {
 }
 
 pub view Opener() {
-  <dialog.Dialog aria-label="Open a log" on.close={desk.stop_choosing()}>
+  <dialog.Dialog class="opener" aria-label="Open a log" on.close={desk.stop_choosing()}>
     <div class="stack">
       <h2>"Open a log"</h2>
       <p>

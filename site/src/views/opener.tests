@@ -97,7 +97,7 @@ test "the example that's downloaded opens as the same shipment" {
 test "a log in which nothing happened says so" {
   tab = open_tab("/")
   drop_file(tab, "quiet.csv", each("0,0,0,1\n0,0,0,1", "0,0,0,1\n60,0,0,1\n120,0,0,1"))
-  expect verdict(tab) == ["Nothing hit it"] and tab.count(css(".story")) == 0
+  expect verdict(tab) == ["No blow was recorded"] and tab.count(css(".story")) == 0
   expect tab.has_text(css(".report"), "The log shows no blows")
   tab.type("Cursor", "1000")
   expect tab.texts(css("#caption")) == ["Rest, upright"]
@@ -106,7 +106,41 @@ test "a log in which nothing happened says so" {
 test "in a gap, the page doesn't pretend to know what the crate was doing" {
   tab = open_tab("/")
   drop_file(tab, "gap.csv", "0,0,0,1\n1,0,0,1\n2,0,0,1\n7200,0,0,1\n")
+  expect tab.is_visible("The log has nothing for 1 h 59 min of this time.")
   tab.type("Cursor", "500")
   expect tab.texts(css("#caption")) == ["Nothing was recorded"]
   expect tab.texts(css(".witness dd")) == ["–", "–", "–", "–"]
+}
+
+test "a file can be dropped on the dialog that asks for one" {
+  tab = open_tab("/")
+  tab.click("Open a log")
+  tab.add_file("mine.csv", "text/csv", dropped.bytes)
+  tab.drop_files(css("dialog"), ["mine.csv"])
+  wait(100ms)
+  expect verdict(tab)[0] == "Dropped 44 cm onto its bottom left edge"
+    and tab.count(css("dialog")) == 0
+}
+
+// Where a channel's line is highest, in thousandths across and down its chart.
+fn summit(tab: BrowserTab, channel: Str) -> (F64, F64) {
+  path = tab.attribute(css("svg.channel-{channel} .line"), "d") else panic("there's a line")
+  points = path[1..].split('L').list().map(pair => {
+    (x, y) = pair.cut(' ')
+    (x.to_float() else panic("not a number"), y?.to_float() else panic("not a number"))
+  })
+
+  points.min_by(point => point.1) else panic("there are points")
+}
+
+test "each line is drawn from its own channel, at the right time and height" {
+  tab = open_tab("/")
+  drop_file(tab, "mine.csv", dropped)
+
+  // The blow is 1,800 ms into 3,309. A height goes by ln(1 + g / 0.4), and the total's chart runs
+  // from -0.06 g to 33 g, so 15 g is 170 down. The other runs from -19.2 g to 19.2 g.
+  (across, down) = summit(tab, "total")
+  expect across.is_near(544.0, 2.0) and down == 170.0
+  expect ["x", "y", "z"].map(channel => summit(tab, channel).1) == [94.0, 500.0, 59.0]
+  expect tab.texts(css("#activities .band")) == ["Rest", "Handling", "Rest"]
 }

@@ -10,5 +10,4 @@ path { fill: none; stroke: var(--channel); stroke-linejoin: round; stroke-lineca
 .level, .limit { position: absolute; inset-inline: 0; border-top: 1px solid var(--grid) }
 .level span { position: absolute; right: 100%; translate: -.5rem -50%; white-space: nowrap }
 .limit { border-top: 1px dashed var(--drop) }
-.limit span { position: absolute; right: 18%; color: var(--drop) }
 .tick { position: absolute; inset-block: 0; border-left: 1px solid var(--grid) }

@@ -29,10 +29,9 @@ pub view AxisPlot(span: Span, ticks: List<Tick>) {
   <div class="plot axes">
     <Grid scale={@scale} marks={axis_marks} span={span} ticks={ticks}/>
     if @limit < @scale.high {
-      <div class="limit" style.top="{100.0 * @scale.depth(@limit)}%">
-        <span>"Sensor's limit"</span>
-      </div>
-      <div class="limit" style.top="{100.0 * @scale.depth(-@limit)}%"></div>
+      for i, value in [@limit, -@limit] key i {
+        <div class="limit" style.top="{100.0 * @scale.depth(value)}%"></div>
+      }
     }
     for channel in [Channel.x, Channel.y, Channel.z] {
       <Line channel={channel} scale={@scale} span={span}/>

@@ -6,4 +6,7 @@ h2 { margin: 0 auto 0 0; font-size: 1.15rem }
 .figure { font-weight: 700 }
 .minimum { color: var(--drop) }
 .struck-part { display: inline-flex; gap: .5rem; align-items: center; vertical-align: middle }
-.struck-part svg { width: 2.4rem; height: 2.4rem; margin-block: -.35rem }
+.struck-part svg { flex: none; width: 2.4rem; height: 2.4rem; margin-block: -.35rem }
+
+/* All eight columns have to fit across a sheet of paper. */
+@media print { .report { zoom: .76 } }

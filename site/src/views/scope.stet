@@ -1,7 +1,7 @@
 // The log itself, with everything lined up on one time axis.
 import extra/gestures
 import ../chart/ticks { ticks }
-import ../rules/log { day, hour, millisecond, minute, second }
+import ../rules/log { day, hour, millisecond, minute, one_g, second }
 import ../rules/timeline { Activity }
 import ../state/desk
 import ../state/viewer
@@ -135,6 +135,9 @@ view Legend() {
     for activity in Activity.all if desk.open.study.timeline.total(activity) > 0 {
       <span class="swatch activity-{activity.name}">{activity.label}</span>
     }
+    <span class="swatch limit">
+      "Sensor's limit, ±{F64(desk.open.study.log.limit) / F64(one_g)} g"
+    </span>
     <span class="hint">"Scroll or pinch to zoom, and drag to move."</span>
   </footer>
 }

@@ -1,4 +1,4 @@
-import test_tabs { BrowserTab, css, open_tab, wait }
+import test_tabs { BrowserTab, css, open_blank_tab, open_tab, wait }
 
 with test_tabs
 
@@ -84,4 +84,26 @@ test "opening another shipment in the middle of a dive starts afresh" {
   wait(2s)
   expect in_view(tab) == "2 d 7 h from Mon 2 Nov, 06:00:00"
   expect cursor(tab) == "Tue 3 Nov, 15:31:00.504"
+}
+
+test "on a phone, two fingers that spread to three times as far apart zoom in threefold" {
+  tab = open_blank_tab()
+  tab.add_touch_screen()
+  tab.resize(390, 900)
+  tab.visit("/")
+  tab.finger_down(tracks, 120.0, 60.0)
+  tab.finger_down(tracks, 180.0, 60.0, finger: 2)
+  tab.finger_move(tracks, 60.0, 60.0)
+  tab.finger_move(tracks, 240.0, 60.0, finger: 2)
+  tab.finger_up()
+  tab.finger_up(finger: 2)
+  expect in_view(tab).starts_with("4 d 1")
+  expect not tab.overflows_horizontally(css("html"))
+}
+
+test "someone who has asked for less motion is taken straight there" {
+  tab = open_tab("/")
+  tab.set_reduced_motion(true)
+  tab.click("Hour")
+  expect in_view(tab) == "1 h from Thu 12 Nov, 01:47:10"
 }

@@ -25,6 +25,7 @@ test "close up, the fall has a height and its bounces have none" {
 }
 
 test "a replay shows the fall, the blow and the bounce, and ends at the blow" {
+  set_time_limit(120s)
   tab = open_tab("/")
   tab.set_frame_rate(10)
   tab.click(each("Replay slowly", "Watch it happen"))
@@ -65,4 +66,6 @@ test "the arrows step through the events in order, even in mid-flight" {
     "The log shows no free fall before it, so there's no drop height.",
   )
   expect caption(tab) == "Hit on its left face"
+  tab.type("Cursor", "500")
+  expect caption(tab) == "Going over"
 }

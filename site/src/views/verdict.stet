@@ -6,6 +6,8 @@ import ../words/account { headline, no_blow }
 import ../words/calendar { duration_text }
 
 pub view Verdict() {
+  live unrecorded = desk.open.study.timeline.total(:gap)
+
   <section class="verdict">
     <div>
       <p class="shipment">"{desk.open.title} · {desk.open.calendar.period(desk.end)}"</p>
@@ -18,8 +20,13 @@ pub view Verdict() {
           <button class="link" on.click={watch_worst()}>"Watch it happen"</button>
         </p>
       } else {
-        <h1>"Nothing hit it"</h1>
+        <h1>"No blow was recorded"</h1>
         <p class="finding">{no_blow()}</p>
+      }
+      if @unrecorded > 0 {
+        <p class="finding warning">
+          "The log has nothing for {duration_text(@unrecorded)} of this time."
+        </p>
       }
     </div>
     <Totals study={desk.open.study}/>

@@ -54,6 +54,7 @@ pub view Witness() {
 fn caption_for(study: Study, stage: Stage, time: Int) -> Text {
   match stage {
     :held => "About to fall"
+    :toppling => "Going over"
     :airborne(0) => "In free fall"
     :airborne(number) => "In the air, on bounce {number}"
     :striking(0, on) => "Hit on its {on.text()}"
