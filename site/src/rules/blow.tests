@@ -63,3 +63,7 @@ test "a crate that's thrown upward falls only from the top of its arc" {
 test "a sensor that reads 5% high doesn't make a drop into a throw" {
   expect heights([:hit(1000, 1050), :falling(400), :hit(10, 9000)]) == ["78 cm"]
 }
+
+test "brushing something just before it lands doesn't hide the fall" {
+  expect heights([:held(100), :falling(400), :held(5), :falling(5), :hit(10, 9000)]) == ["78 cm"]
+}

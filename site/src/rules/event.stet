@@ -94,6 +94,8 @@ pub fn severity(event: Event) -> (Bool, Int, Int) {
 
 // Returns each event's position, from the worst to the mildest.
 pub fn worst_first(events: [Event]) -> List<Int> {
+  claim result.size == events.size and every i in 0..events.size { result.has(i) }
+
   var positions = List.filled_by(events.size, i => i)
   severities = events.map(severity)
   positions.sort_with((a, b) => severities[a] > severities[b])

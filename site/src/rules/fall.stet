@@ -47,22 +47,41 @@ pub fn fall_before(samples: [Sample], impact: Size, floor: Size) -> Fall? {
       and fall.end == samples[fall.last].time
   }
 
-  last = try last_weightless(samples, impact, floor)
-  first = start_of_run(samples, last)
+  (first, last) = try weightless_run(samples, impact, floor)
   (start, end) = (samples[first].time, samples[last].time)
-  if not (shortest_fall <= end - start <= longest_fall) { return none }
+  if end - start > longest_fall { return none }
   is_partial = not shows_release(samples, first, floor)
   climb = climb_after(samples[min(floor, first)..first + 1]).clamp(0, (end - start) / 2)
   Fall { first, last, start, end, is_partial, climb }
 }
 
-fn last_weightless(samples: [Sample], impact: Size, floor: Size) -> Size? {
-  for i in reverse floor..impact {
-    if samples[impact].time - samples[i].time > longest_landing { break }
-    if is_weightless(samples[i]) { return i }
+// Returns the latest run that's long enough. A crate that brushes something as it lands has a brief
+// run after its real one.
+fn weightless_run(samples: [Sample], impact: Size, floor: Size) -> (Size, Size)? {
+  require impact < samples.size
+  claim if result is some((first, last)) { leads_to(samples, first, last, impact) }
+
+  // No fall is overlooked.
+  claim if result is none and is_in_order(samples) {
+    every last in floor..impact {
+      every first in 0..last { not leads_to(samples, first, last, impact) }
+    }
+  }
+
+  for last in reverse floor..impact {
+    if samples[impact].time - samples[last].time > longest_landing { break }
+    if not is_weightless(samples[last]) { continue }
+    first = start_of_run(samples, last)
+    if samples[last].time - samples[first].time >= shortest_fall { return (first, last) }
   }
 
   none
+}
+
+spec fn is_in_order(samples: [Sample]) -> Bool {
+  every later in 0..samples.size {
+    every earlier in 0..later { samples[earlier].time <= samples[later].time }
+  }
 }
 
 fn start_of_run(samples: [Sample], last: Size) -> Size {

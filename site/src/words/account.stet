@@ -6,6 +6,8 @@ import ../rules/reading { Reading }
 import ./calendar { duration_text }
 
 pub fn headline(event: Event) -> Text {
+  claim result.starts_with("Dropped ") == (event.kind == :drop)
+
   impact =
     event.impact else return "Turned gently, and left {event.turn?.to.when_up else "as it was"}"
   part = impact.contact.text()
