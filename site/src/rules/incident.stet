@@ -73,6 +73,8 @@ pub fn group(blows: [Blow]) -> List<Incident> {
   // Every blow is in just one incident, in order.
   claim result.flat_map(incident => incident.blows()) == blows
 
+  claim every incident in result { blows.has(incident.landing) }
+
   // Nothing is a new incident if it sprang from the last, or came while a drop was still bouncing.
   claim every i in 1..result.size { is_apart(result[i - 1], result[i]) }
 
@@ -131,7 +133,16 @@ pub fn find_incidents(log: Log) -> List<Incident> {
     }
   }
 
-  group(find_blows(log))
+  blows = find_blows(log)
+  incidents = group(blows)
+  prove every blow in blows { incidents.any(incident => incident.blows().has(blow)) }
+  prove every i, sample in log.samples {
+    if sample.is_clipped(log.limit) {
+      blows.any(blow => blow.peak.is_minimum and blow.first <= i <= blow.last)
+    }
+  }
+
+  incidents
 }
 
 spec fn covers(incident: Incident, index: Int) -> Bool {
