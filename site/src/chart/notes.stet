@@ -11,7 +11,8 @@ import ./span { Span }
 // These are parts of the view's width.
 const pin_room = 0.028
 const letter_room = 0.008
-const peak_room = 0.09
+const peak_room = 0.1
+const narrow_peak_room = 0.33
 const least_detailed = 0.02
 
 // `rank` is 1 for the worst event. A pin is named if there's room to its right.
@@ -68,7 +69,8 @@ pub fn flights(study: Study, span: Span) -> List<Band<(Text, Text)>> {
   found
 }
 
-pub data Peak { place: F64, reading: Reading }
+// A narrow screen leaves out each label that `is_crowded`.
+pub data Peak { place: F64, reading: Reading, is_crowded: Bool }
 
 pub fn peaks(study: Study, span: Span) -> List<Peak> {
   var found = List<Peak>()
@@ -80,7 +82,9 @@ pub fn peaks(study: Study, span: Span) -> List<Peak> {
       crest = crest_of(study.log, blow)
       place = span.place(crest)
       if span.has(crest) and found.all(peak => (peak.place - place).abs() >= peak_room) {
-        found.push(Peak { place, reading: blow.peak })
+        is_crowded =
+          found.any(peak => not peak.is_crowded and (peak.place - place).abs() < narrow_peak_room)
+        found.push(Peak { place, reading: blow.peak, is_crowded })
       }
     }
   }

@@ -7,7 +7,8 @@
 .flight { position: absolute; inset-block: 0; container-type: inline-size; background: color-mix(in srgb, var(--falling) 13%, transparent); color: var(--falling) }
 .flight p { position: absolute; inset: auto 0 27%; margin: 0; font-size: .8rem; line-height: 1.25; text-align: center }
 .flight b { display: block }
-@container (width < 3.8rem) { .flight p { visibility: hidden } }
+@container (width < 3.4rem) { .flight p { visibility: hidden } }
 
 .peak { position: absolute; z-index: 3; translate: -50% -115%; padding: 0 .25rem; border-radius: 4px; background: var(--panel); color: var(--foreground); font-size: .78rem; font-weight: 700; line-height: 1.2; white-space: nowrap }
 .clipped { color: var(--drop) }
+@media (width < 70rem) { .crowded { display: none } }

@@ -37,6 +37,7 @@ pub view Notes(span: Span) {
   for i, peak in peaks(desk.open.study, span) key i {
     <span
       class="peak"
+      class.crowded={peak.is_crowded}
       class.clipped={peak.reading.is_minimum}
       style.left="{100.0 * peak.place}%"
       style.top="{100.0 * @scale.depth(F64(peak.reading.amount))}%"

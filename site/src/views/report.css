@@ -8,5 +8,7 @@ h2 { margin: 0 auto 0 0; font-size: 1.15rem }
 .struck-part { display: inline-flex; gap: .5rem; align-items: center; vertical-align: middle }
 .struck-part svg { flex: none; width: 2.4rem; height: 2.4rem; margin-block: -.35rem }
 
+@media screen and (40rem <= width < 70rem) { .report { zoom: .88 } }
+
 /* All eight columns have to fit across a sheet of paper. */
 @media print { .report { zoom: .76 } }

@@ -1,7 +1,7 @@
 .scope { --gutter: 3rem }
 
 header { display: flex; flex-wrap: wrap; gap: .4rem 1rem; align-items: center; justify-content: space-between }
-header p { margin: 0; color: var(--muted-foreground); font-size: .9rem }
+header p { flex: 1 1 18rem; margin: 0; color: var(--muted-foreground); font-size: .9rem }
 header strong { color: var(--foreground) }
 
 .tracks {

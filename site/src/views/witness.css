@@ -17,9 +17,12 @@ dt::before { content: ""; display: inline-block; width: .8rem; height: 3px; marg
 dd { margin: 0; font-weight: 600 }
 
 @media (width < 56rem) {
-  .witness { grid-template: auto auto / 7.5rem minmax(0, 1fr); column-gap: .75rem }
+  .witness { grid-template: auto auto / 9rem minmax(0, 1fr); column-gap: .75rem; align-items: center }
   svg { grid-area: 1 / 1 / 3 / 2; height: auto }
   h2 { font-size: .95rem }
-  dl { font-size: .75rem }
-  dl div { white-space: normal }
+}
+
+@media (width < 30rem) {
+  svg { grid-row: 1 }
+  dl { grid-column: 1 / -1 }
 }
