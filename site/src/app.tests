@@ -12,6 +12,7 @@ test "the first screen says what happened to the cabinet" {
   totals = tab.texts(css(".totals dd"))
   expect totals[..4] == ["3", "1", "3", "2 d 4 h"] and totals[5] == "2 d 14 h"
   expect tab.texts(css("#sides .band")) == ["Top", "Right", "Top"]
+  expect tab.texts(css("#sides .wrong")) == ["Right"]
 }
 
 test "a crate that was hit but never fell is given no height" {

@@ -143,4 +143,5 @@ test "each line is drawn from its own channel, at the right time and height" {
   expect across.is_near(544.0, 2.0) and down == 170.0
   expect ["x", "y", "z"].map(channel => summit(tab, channel).1) == [94.0, 500.0, 59.0]
   expect tab.texts(css("#activities .band")) == ["Rest", "Handling", "Rest"]
+  expect tab.texts(css(".totals dd")) == ["1", "0", "0", "Never", "310 ms", "Never"]
 }

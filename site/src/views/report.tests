@@ -39,3 +39,14 @@ test "the download keeps each minimum a minimum" {
   expect lines[1].contains(" UTC,125 cm,at least 27.7 g,top back right corner,")
   expect lines[1].ends_with(",on its back")
 }
+
+test "heights sort as numbers, with the events that have none at the end" {
+  tab = open_tab("/")
+  tab.click("Drop height")
+  expect column(tab, 5)[..4] == ["15 cm", "30 cm", "92 cm", "no free fall"]
+}
+
+test "each row's little crate has its face, edge or corner marked" {
+  tab = open_tab("/")
+  expect [1, 2, 3].map(parts => tab.count(css("tbody .struck.parts-{parts}"))) == [5, 1, 1]
+}

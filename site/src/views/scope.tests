@@ -107,3 +107,20 @@ test "someone who has asked for less motion is taken straight there" {
   tab.click("Hour")
   expect in_view(tab) == "1 h from Thu 12 Nov, 01:47:10"
 }
+
+// How far across the chart the middle of something is drawn.
+fn place_of(tab: BrowserTab, target: Str) -> F64 {
+  (box, chart) = (tab.bounding_box(target), tab.bounding_box(tracks))
+  (box.x + box.width / 2.0 - chart.x) / chart.width
+}
+
+test "pins, bands and the cursor are drawn at their times" {
+  tab = open_tab("/")
+
+  // Of 336 hours, the drop is at 236.3, and the crate is on its side from 106.8 to 169.1.
+  expect place_of(tab, css(".pin button", text: "1")).is_near(0.703, 0.002)
+  expect place_of(tab, css("#sides .wrong")).is_near(0.411, 0.002)
+  expect place_of(tab, css(".cursor")).is_near(0.703, 0.002)
+  point_across(tab, 0.4)
+  expect place_of(tab, css(".cursor")).is_near(0.4, 0.002)
+}

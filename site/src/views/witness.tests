@@ -41,3 +41,25 @@ test "a quarter of a second before the blow, the crate is in the air" {
   tab.type("Cursor", "250")
   expect caption(tab) == "In free fall" and readings(tab)[0].starts_with("0.0")
 }
+
+test "the crate is drawn off the ground until it's let go" {
+  tab = open_tab("/")
+  tab.click("Second")
+  wait(2s)
+
+  // Its middle is 54 units up, and 92 cm adds 83. The camera's angle shortens both by 0.961.
+  tab.type("Cursor", "0")
+  expect tab.attribute(css("#crate"), "transform")?.starts_with("translate(0 -131.") == true
+  tab.click("All")
+  wait(2s)
+  tab.type("Cursor", "0")
+  expect tab.attribute(css("#crate"), "transform")?.starts_with("translate(0 -52.") == true
+}
+
+test "upside down, the last reading is negative" {
+  tab = open_tab("/")
+  tab.type("Example", "Parcel with a 16 g logger")
+  tab.type("Cursor", "990")
+  expect caption(tab) == "Rest, upside down"
+  expect ["−0.99 g", "−1.00 g", "−1.01 g"].has(readings(tab)[3])
+}
