@@ -6,11 +6,11 @@ import ../rules/log { Limit, Log, Sample, millisecond, minute, second, seconds }
 import ../rules/vector { Vector }
 
 const gravity = 9.80665
-const sensor_noise = 0.005
 const fast_step = millisecond / 2
 
 pub type Recorder {
   limit: Limit,
+  sensor_noise: F64,
   rng: random.Rng,
   samples: List<Sample> = [],
   pub readonly now: Int = 0,
@@ -20,8 +20,9 @@ pub type Recorder {
   rung_at: Int = 0,
 }
 
-pub fn Recorder.new(limit: Limit, seed: Int) -> Recorder {
-  Recorder { limit, rng: random.new(seed) }
+// `sensor_noise` is the standard deviation in each direction, in g.
+pub fn Recorder.new(limit: Limit, seed: Int, sensor_noise: F64 = 0.005) -> Recorder {
+  Recorder { limit, sensor_noise, rng: random.new(seed) }
 }
 
 pub fn Recorder.finish(edit self) -> Log {
@@ -40,7 +41,7 @@ fn Recorder.ringing(self) -> Vector {
 
 // Writes one sample, and moves the clock on.
 fn Recorder.record(edit self, felt: Vector, step: Int) {
-  sensed = (felt + @ringing() + @noise() * sensor_noise) * 1000.0
+  sensed = (felt + @ringing() + @noise() * @sensor_noise) * 1000.0
   @samples.push(Sample {
     time: @now,
     x: sensed.x.round().to_int_clamped(-@limit, @limit),
