@@ -53,3 +53,45 @@ test "a crate that topples off a dock keeps its height" {
   expect headlines(log) == ["Dropped 166 cm onto its right face"]
   expect rows(log) == ["Drop, 166 cm, 20.0 g, on its right side"]
 }
+
+test "a crate that topples off a low step keeps its height" {
+  log = going_over(leaned_too_far + [:stay(150, 0.0, 0.0), :stay(20, -20.0, 0.0)])
+  expect rows(log) == ["Drop, 26 cm, 20.0 g, on its right side"]
+}
+
+test "a crate that's let go from flat keeps its height, however the reading wanders" {
+  log = going_over([:stay(1, 0.0, 0.3), :ramp(399, 0.0, -0.3), :stay(20, -20.0, 0.0)])
+  expect rows(log) == ["Drop, 78 cm, 20.0 g, on its right side"]
+}
+
+// The last 120 ms of the slip are under 0.4 g.
+test "a crate that slips slowly out of a sling keeps its height" {
+  log = going_over([:ramp(300, 0.0, 0.0), :stay(281, 0.0, 0.0), :stay(20, -20.0, 0.0)])
+  expect rows(log) == ["Drop, 78 cm, 20.0 g, on its right side"]
+}
+
+// The padding takes 20 ms to reach 0.4 g.
+test "a crate that's dropped while it leans keeps its height, however softly it lands" {
+  leaning: List<Leg> = [:ramp(2000, -0.5, 0.87), :stay(380, 0.0, 0.0), :ramp(20, -0.4, 0.0)]
+  expect rows(going_over(leaning + [:stay(20, -20.0, 0.0)]))
+    == ["Drop, 78 cm, 20.0 g, on its right side"]
+}
+
+test "a crate that's rammed into a swing is never said to be in the air" {
+  ram: List<Leg> = [:stay(20, 20.0, 1.0), :stay(1, -0.1, each(0.3, 0.7))]
+  log = going_over(ram + [:ramp(500, -0.2, -0.3), :stay(20, -30.0, 0.0)])
+  expect rows(log) == ["Tip, no free fall, 30.0 g, on its right side"]
+  expect flights(Study(log), fitted(2000 * millisecond, 1000 * millisecond, log.end())).is_empty()
+}
+
+// It leans by 60 degrees, so its new side shows while it's still on its edge.
+fn kinds_after_teetering(ms: Int) -> List<Text> {
+  lean: List<Leg> = [:ramp(3000, -0.87, 0.5), :stay(ms, -0.87, 0.5)]
+  log = going_over(lean + [:ramp(400, -0.6, 0.1), :stay(20, -6.0, -8.0)])
+  lines_of(Study(log)).map(line => line.kind)
+}
+
+test "a squat crate that teeters is one tip, unless it was left leaning" {
+  expect kinds_after_teetering(5000) == ["Tip"]
+  expect kinds_after_teetering(70_000) == ["Knock", "Gentle turn"]
+}

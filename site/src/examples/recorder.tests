@@ -148,7 +148,7 @@ type FlightMs = Int where 250 <= it <= 700
 
 // A solid block leaves a dock's edge at 53 degrees past its balance. In the air, its logger feels a
 // steady pull toward its middle, and one that's far from there never feels weightless at all.
-test "any crate that topples off a dock keeps at least the height of its flight" (
+test "any crate that topples off a dock has had a drop, which takes in all of its flight" (
   topple: Topple,
   flight: FlightMs,
   noise: MilliG,
@@ -162,8 +162,8 @@ test "any crate that topples off a dock keeps at least the height of its flight"
     if pull.length() > 0.25 { continue }
     crate.play(flight * millisecond, topple.step * millisecond, _ => pull)
     crate.land(crate.up, gravity * F64(flight) / 1000.0, 15 * millisecond, 0.15)
-    [height] = Study(crate.finish()).events.filter_map(event => event.height())
+    [fall] = find_incidents(crate.finish()).filter_map(incident => incident.landing.fall)
       else panic("there should be one drop")
-    expect F64(height.amount) >= 500.0 * gravity * (F64(flight - 15) / 1000.0).powi(2)
+    expect fall.duration() >= (flight - 15) * millisecond
   }
 }

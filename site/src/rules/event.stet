@@ -2,9 +2,9 @@
 import ./blow { crest_of }
 import ./face { Contact, contact_of }
 import ./incident { Incident }
-import ./log { Log, Time, millisecond }
+import ./log { Log, Time, millisecond, minute, second }
 import ./reading { Reading }
-import ./sides { Turn }
+import ./sides { Turn, came_flat }
 import ./timeline { Activity, Timeline }
 
 // A turn is a change of side that was too gentle to be a blow.
@@ -47,7 +47,11 @@ pub fn find_events(
   claim result.count(event => event.kind == :drop)
     == incidents.count(incident => incident.is_drop())
 
-  causes = turns.map(turn => incidents.find_last_where(incident => is_during(incident, turn)))
+  causes = List.filled_by(turns.size, i => {
+    flat = came_flat(log, turns[i], turns.get(i + 1))
+    incidents.find_last_where(incident => is_during(incident, turns[i], flat))
+  })
+
   var events = List<Event>()
   for i, incident in incidents {
     impact = Impact { incident, contact: contact_of(log, incident.landing) }
@@ -72,9 +76,18 @@ fn kind_of(incident: Incident, turn: Turn?, activity: Activity) -> Kind {
   if activity == :ride { :bump } else { :knock }
 }
 
-// A crate that's going over shows its new side a moment before it lands on it.
-fn is_during(incident: Incident, turn: Turn) -> Bool {
-  incident.end() >= turn.start and incident.start() <= turn.end + 1000 * millisecond
+// A frame that's still ringing from its landing can show the old side for an instant.
+const ringing_on = 100 * millisecond
+
+// A crate that leans for longer than this was left that way, and what comes next is another event.
+const longest_teeter = minute
+
+// A crate that's going over shows its new side a moment before it lands on it. A squat one can
+// teeter for much longer than that, and then it's the blow that lays it flat that counts.
+fn is_during(incident: Incident, turn: Turn, flat: Time?) -> Bool {
+  lays_flat = flat is some(time) and incident.start() - second <= time <= incident.end() + second
+  wait = if lays_flat { longest_teeter } else { second }
+  incident.end() + ringing_on >= turn.start and incident.start() <= turn.end + wait
 }
 
 // One tumble can take the crate through several sides.

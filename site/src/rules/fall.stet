@@ -1,6 +1,7 @@
 // Free fall, which is the only thing that a height is ever worked out from.
 import ./log { Sample, Time, millisecond, second }
 import ./reading { Reading }
+import ./swing { is_swing }
 
 // A falling crate turns and rattles, so the sensor never reads quite nothing.
 pub const weightless_below = 400
@@ -50,8 +51,10 @@ pub fn fall_before(samples: [Sample], impact: Size, floor: Size) -> Fall? {
   (first, last) = try weightless_run(samples, impact, floor)
   (start, end) = (samples[first].time, samples[last].time)
   if end - start > longest_fall { return none }
+  from = min(floor, first)
+  if is_swing(samples[from..last + 1], first - from) { return none }
   is_partial = not shows_release(samples, first, floor)
-  climb = climb_after(samples[min(floor, first)..first + 1]).clamp(0, (end - start) / 2)
+  climb = climb_after(samples[from..first + 1]).clamp(0, (end - start) / 2)
   Fall { first, last, start, end, is_partial, climb }
 }
 

@@ -56,3 +56,18 @@ pub fn find_sides(log: Log) -> Sides {
 
   sides
 }
+
+// This is the cosine of 10 degrees.
+const flat_from = 0.985
+
+// When the crate settled flat with its new side up, unless it turned again before it did.
+pub fn came_flat(log: Log, turn: Turn, next: Turn?) -> Time? {
+  var since: Time? = none
+  for sample in log.samples[log.index_at(turn.end)..log.index_at(next?.end else log.end()) + 1] {
+    is_flat = sample.in_g().unit().dot(turn.to.outward()) >= flat_from
+    since = if is_flat { since else sample.time } else { none }
+    if since is some(time) and sample.time - time >= holding { break }
+  }
+
+  since
+}

@@ -2,7 +2,8 @@
 import ./log { Log, Sample, millisecond }
 import ./vector { Vector }
 
-// A stretch of steady upward acceleration. Each holds a number of milliseconds, and the log has one sample for each.
+// A stretch of steady upward acceleration. Each holds a number of milliseconds, and the log has one
+// sample for each.
 pub type Stretch = held(Int) | falling(Int) | hit(Int, milli_g: Int) | unrecorded(Int)
 
 pub fn sketch(stretches: [Stretch], limit: Int = 50_000) -> Log {
@@ -58,8 +59,8 @@ pub fn plot(legs: [Leg]) -> Log {
   Log { samples, limit: 50_000 }
 }
 
-// A cabinet that's 2.1 m tall and 1.0 m wide, with the logger at its middle, is leaned too far. This
-// ends at 6.6 s, a tenth of a second before it would land.
+// A cabinet that's 2.1 m tall and 1.0 m wide, with the logger at its middle, is leaned too far.
+// This ends at 6.6 s, a tenth of a second before it would land.
 pub const leaned_too_far: List<Leg> = [
   :ramp(3000, -0.44, 0.9),
   :ramp(1100, -0.45, 0.8),
