@@ -1,7 +1,8 @@
 // What the page says of a crate that ends up on its side, whether it toppled or fell.
 import ./chart/notes { flights }
 import ./chart/span { fitted }
-import ./crate/pose { pose_at }
+import ./crate/pose { Stage, pose_at }
+import ./rules/face { Face }
 import ./rules/log { Log, millisecond }
 import ./rules/sketch { Leg, going_over, leaned_too_far, toppled }
 import ./rules/study { Study }
@@ -94,4 +95,38 @@ fn kinds_after_teetering(ms: Int) -> List<Text> {
 test "a squat crate that teeters is one tip, unless it was left leaning" {
   expect kinds_after_teetering(5000) == ["Tip"]
   expect kinds_after_teetering(70_000) == ["Knock", "Gentle turn"]
+}
+
+// The headline, and what the report says was hit first.
+fn parts_named(log: Log) -> List<Text> {
+  headlines(log) + lines_of(Study(log)).map(line => line.struck)
+}
+
+// The part that the diagram marks at this time, and the side that it draws on top.
+fn diagram_at(study: Study, ms: Int) -> Text {
+  pose = pose_at(study, ms * millisecond)
+  :striking(_, on) = pose.stage else return "nothing"
+  up = Face.all.first_where(face => pose.up.degrees_from(face.outward()) < 2.0)
+  "{on.text()}, {up?.when_up else "leaning"}"
+}
+
+test "a cabinet that topples lands on the face that it's left lying on" {
+  log = going_over(each(toppled, narrow))
+  expect parts_named(log) == ["Tipped over onto its right face", "right face"]
+  expect diagram_at(Study(log), 6710) == "right face, on its right side"
+}
+
+const rammed: List<Leg> = [
+  :stay(20, 20.0, 1.0), :stay(1, -0.1, 0.7), :ramp(799, -0.2, -1.0), :stay(20, -30.0, 0.0),
+]
+
+test "a crate that's rammed over was hit first on one side, and landed on the other" {
+  log = going_over(rammed)
+  expect parts_named(log) == ["Tipped over onto its right face", "left face"]
+  expect rows(log) == ["Tip, no free fall, 30.0 g, on its right side"]
+  study = Study(log)
+  expect diagram_at(study, 2010) == "left face, upright"
+  expect diagram_at(study, 2830) == "right face, on its right side"
+  expect [1500, 2400, 2900].map(ms => pose_at(study, ms * millisecond).stage)
+    == [Stage.steady, :toppling, :steady]
 }
