@@ -1,8 +1,11 @@
 // The rules are tried on simulated physics, where the truth is known.
-import ../rules/face { Face, contact_of }
+import ../crate/pose { pose_at }
+import ../rules/face { Face, contact_of, face_toward }
 import ../rules/incident { find_incidents }
 import ../rules/sides { find_sides }
 import ../rules/study { Study }
+import ../words/account { headline }
+import ../words/report { lines_of }
 
 type Centimeters = Int where 10 <= it <= 200
 type Percent = Int where 0 <= it <= 70
@@ -95,35 +98,47 @@ fn Topple.sweep(self, place: Place) -> Vector {
   Face.top.outward().cross(@face().outward()).cross(@reach(place))
 }
 
-// Swings the crate about its bottom edge as far as this angle, and returns how fast it's turning.
-fn Recorder.swing(edit self, topple: Topple, place: Place, until: F64) -> F64 {
-  (top, side, step) = (@up, topple.face().outward(), topple.step * millisecond)
-  (reach, sweep) = (topple.reach(place), topple.sweep(place))
-  diagonal = topple.reach(Place { back: 1.0, high: 1.0 }).length()
-  (start, push) = match topple.onset {
-    :leaned => (topple.balance(), 0.03)
-    :pushed => (topple.balance(), 0.8)
-    :let_go => (max(topple.balance() + 0.02, 1.1), 0.0)
+fn Topple.speeding(self, angle: F64) -> F64 {
+  1.5 * gravity * (angle - @balance()).sin() / @reach(Place { back: 1.0, high: 1.0 }).length()
+}
+
+// How far over the crate is, in radians, and how many it turns in a second.
+data Motion { angle: F64, spin: F64 }
+
+fn Recorder.lean(edit self, topple: Topple) -> Motion {
+  motion = match topple.onset {
+    :leaned => Motion { angle: topple.balance(), spin: 0.03 }
+    :pushed => Motion { angle: topple.balance(), spin: 0.8 }
+    :let_go => Motion { angle: max(topple.balance() + 0.02, 1.1), spin: 0.0 }
   }
 
-  @stand(second, step)
-  @play(2 * second, step, part => top * (start * part).cos() - side * (start * part).sin())
-  var angle = start, spin = push
+  @stand(second, topple.step * millisecond)
+  @play(2 * second, topple.step * millisecond, part => topple.weight(motion.angle * part))
+  motion
+}
+
+fn Topple.weight(self, angle: F64) -> Vector {
+  Face.top.outward() * angle.cos() - @face().outward() * angle.sin()
+}
+
+// Swings the crate about its bottom edge as far as this angle, and returns how fast it's turning.
+fn Recorder.swing(edit self, topple: Topple, place: Place, from: Motion, until: F64) -> F64 {
+  (reach, sweep, step) = (topple.reach(place), topple.sweep(place), topple.step * millisecond)
+  var angle = from.angle, spin = from.spin
   while angle < until {
-    speeding = 1.5 * gravity * (angle - topple.balance()).sin() / diagonal
-    weight = top * angle.cos() - side * angle.sin()
-    @record(weight + (sweep * speeding - reach * (spin * spin)) / gravity, step)
+    speeding = topple.speeding(angle)
+    @record(topple.weight(angle) + (sweep * speeding - reach * (spin * spin)) / gravity, step)
     spin += speeding * seconds(step)
     angle += spin * seconds(step)
   }
 
-  @up = -side
+  @up = -topple.face().outward()
   spin
 }
 
 // However gently the logger itself is stopped, the floor jars it enough for a blow.
-fn Recorder.go_over(edit self, topple: Topple, place: Place) {
-  velocity = topple.sweep(place) * @swing(topple, place, pi / 2.0) - @up * 0.01
+fn Recorder.go_over(edit self, topple: Topple, place: Place, from: Motion) {
+  velocity = topple.sweep(place) * @swing(topple, place, from, pi / 2.0) - @up * 0.01
   @land(-velocity, max(velocity.length(), 0.6), 15 * millisecond, 0.15)
 }
 
@@ -138,7 +153,7 @@ test "no crate that goes over on its edge gets a height, whatever its shape or t
 ) {
   for place in places {
     var crate = noisy(noise, seed)
-    crate.go_over(topple, place)
+    crate.go_over(topple, place, crate.lean(topple))
     events = Study(crate.finish()).events
     expect events.map(event => (event.kind.name, event.height())) == [("tip", none)]
   }
@@ -156,7 +171,7 @@ test "any crate that topples off a dock has had a drop, which takes in all of it
 ) {
   for place in places {
     var crate = noisy(noise, seed)
-    spin = crate.swing(topple, place, topple.balance() + 0.93)
+    spin = crate.swing(topple, place, crate.lean(topple), topple.balance() + 0.93)
     inward = topple.reach(Place { back: 0.5, high: 0.5 }) - topple.reach(place)
     pull = inward * (spin * spin / gravity)
     if pull.length() > 0.25 { continue }
@@ -165,5 +180,64 @@ test "any crate that topples off a dock has had a drop, which takes in all of it
     [fall] = find_incidents(crate.finish()).filter_map(incident => incident.landing.fall)
       else panic("there should be one drop")
     expect fall.duration() >= (flight - 15) * millisecond
+  }
+}
+
+// The headline, the report's "Hit first", and what the diagram marks at each blow in turn.
+fn parts_named(log: Log) -> List<Text> {
+  study = Study(log)
+  [tip] = study.events else panic("there should be one event")
+  marked = (tip.impact?.incident.blows() else []).map(blow => {
+    if pose_at(study, blow.start).stage is :striking(_, on) { on.text() } else { "nothing" }
+  })
+
+  [headline(tip), lines_of(study)[0].struck] + marked
+}
+
+test "any crate that topples is said, everywhere, to have landed on the face that it lies on" (
+  topple: Topple,
+  noise: MilliG,
+  seed: u8,
+) {
+  face = "{topple.side.name} face"
+  for place in places {
+    var crate = noisy(noise, seed)
+    crate.go_over(topple, place, crate.lean(topple))
+    named = parts_named(crate.finish())
+    expect named == ["Tipped over onto its {face}"] + List.filled(max(named.size - 1, 2), face)
+  }
+}
+
+// The ram comes from behind, from below, or from behind and above or below.
+type Ram = square | high | low | underneath
+
+// A ram that was hard enough to turn a squat crate over would lift it off the floor.
+type Tall = Topple where it.tallness >= it.width
+
+test "any crate that's rammed over was hit first where the ram struck, and then on its side" (
+  topple: Tall,
+  ram: Ram,
+  noise: MilliG,
+  seed: u8,
+) {
+  behind = face_toward(-topple.face().outward())
+  (on, struck) = match ram {
+    :square => (behind.outward(), "{behind.name} face")
+    :high => (behind.outward() + Face.top.outward(), "top {behind.name} edge")
+    :low => (behind.outward() + Face.bottom.outward(), "bottom {behind.name} edge")
+    :underneath => (Face.bottom.outward(), "bottom face")
+  }
+
+  // It's still turning at 1.6 radians a second as it passes its balance.
+  spin = (1.6 * 1.6 - 2.0 * topple.speeding(0.0) * (topple.balance() / 2.0).tan()).sqrt()
+  face = "{topple.side.name} face"
+  for place in places {
+    var crate = noisy(noise, seed)
+    crate.stand(second, millisecond)
+    crate.strike(-on, 1.5, 15 * millisecond, steady: crate.up)
+    crate.go_over(topple, place, Motion { angle: 0.0, spin })
+    named = parts_named(crate.finish())
+    expect named
+      == ["Tipped over onto its {face}", struck, struck] + List.filled(max(named.size - 3, 1), face)
   }
 }

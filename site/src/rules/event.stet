@@ -27,6 +27,7 @@ pub type Event {
 }
   // Whatever has a height is called a drop, and nothing else is.
   claim (@kind == :drop) == (@height() is not none)
+  claim if @kind == :tip { @impact is not none and @turn is not none }
 
 pub fn Event.height(self) -> Reading? { (try @impact).incident.height() }
 pub fn Event.peak(self) -> Reading? { @impact?.incident.peak() }

@@ -1,12 +1,21 @@
 // Telling what happened, and how the log shows it.
 import ../rules/blow { hard_from }
 import ../rules/event { Event }
+import ../rules/face { Face }
 import ../rules/incident { Incident }
 import ../rules/reading { Reading }
 import ./calendar { duration_text }
 
 pub fn headline(event: Event) -> Text {
   claim result.starts_with("Dropped ") == (event.kind == :drop)
+
+  // A tip's headline names the face that's left on the floor, and no other part.
+  claim if event.kind == :tip and event.turn is some(turn) {
+    any face: Face {
+      (face.x, face.y, face.z) == (-turn.to.x, -turn.to.y, -turn.to.z)
+        and result == "Tipped over onto its {face.name} face"
+    }
+  }
 
   impact =
     event.impact else return "Turned gently, and left {event.turn?.to.when_up else "as it was"}"
