@@ -4,7 +4,7 @@ import ./chart/span { fitted }
 import ./crate/pose { Stage, pose_at }
 import ./rules/face { Face }
 import ./rules/log { Log, millisecond }
-import ./rules/sketch { Leg, going_over, leaned_too_far, toppled }
+import ./rules/sketch { Leg, going_over, leaned_too_far, plot, toppled }
 import ./rules/study { Study }
 import ./words/account { evidence, headline }
 import ./words/report { lines_of }
@@ -129,4 +129,22 @@ test "a crate that's rammed over was hit first on one side, and landed on the ot
   expect diagram_at(study, 2830) == "right face, on its right side"
   expect [1500, 2400, 2900].map(ms => pose_at(study, ms * millisecond).stage)
     == [Stage.steady, :toppling, :steady]
+}
+
+test "a crate that's tripped by a curb is drawn standing as it hits, and lying as it lands" {
+  tripped: List<Leg> = [:stay(20, -20.0, 1.0)]
+  study = Study(going_over(tripped + rammed[1..]))
+  expect [2010, 2830].map(ms => diagram_at(study, ms))
+    == ["right face, upright", "right face, on its right side"]
+}
+
+test "a ram is what hit first even if the landing was too soft for a blow" {
+  expect parts_named(going_over(rammed[..3].list()))
+    == ["Tipped over onto its right face", "left face"]
+}
+
+test "a crate that rolls on until it's upside down has tipped onto its top" {
+  log = plot([:stay(2000, 0.0, 1.0)] + toppled + [:ramp(400, 0.0, -1.0), :stay(3000, 0.0, -1.0)])
+  expect headlines(log) == ["Tipped over onto its top face"]
+  expect rows(log) == ["Tip, no free fall, 18.8 g, upside down"]
 }

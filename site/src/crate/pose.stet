@@ -1,10 +1,11 @@
 // How the crate was lying at a given moment, and whether it was in the air.
 import ../rules/blow { Blow }
-import ../rules/event { Event }
-import ../rules/face { Contact, contact_of, push_of }
+import ../rules/event { Event, Impact }
+import ../rules/face { Contact, push_of }
 import ../rules/incident { Incident, takeoff }
 import ../rules/log { millisecond, seconds }
 import ../rules/study { Study }
+import ../rules/tip { Tip, part_struck }
 import ../rules/vector { Vector }
 
 const gravity = 9.806
@@ -22,11 +23,12 @@ pub data Pose { up: Vector, stage: Stage = :steady, lift: F64 = 0.0, ceiling: F6
 
 pub fn pose_at(study: Study, time: Int) -> Pose {
   event = event_at(study, time) else return Pose { up: steady_up(study, time) }
-  incident = event.impact?.incident else panic("only events with blows are acted out")
+  impact = event.impact else panic("only events with blows are acted out")
+  incident = impact.incident
   blows = incident.blows()
   Pose {
-    up: between_keys(keys_of(study, event, incident), time),
-    stage: stage_at(study, event, incident, time),
+    up: between_keys(keys_of(study, impact), time),
+    stage: stage_at(study, impact, time),
     lift: blows.map(blow => lift_at(incident, blow, time)).max() else 0.0,
     ceiling: blows.map(blow => apex(incident, blow)).max() else 0.0,
   }
@@ -38,17 +40,23 @@ fn event_at(study: Study, time: Int) -> read Event? {
   if is_acted { event } else { none }
 }
 
-fn stage_at(study: Study, event: Event, incident: Incident, time: Int) -> Stage {
+fn stage_at(study: Study, impact: Impact, time: Int) -> Stage {
+  incident = impact.incident
   for i, blow in incident.blows() {
     if blow.fall is some(fall) and fall.start <= time < blow.start { return :airborne(i) }
-    if blow.start <= time <= blow.end { return :striking(i, contact_of(study.log, blow)) }
+    if blow.start <= time <= blow.end {
+      return :striking(i, part_struck(study.log, incident, impact.tip, i))
+    }
   }
 
-  match event.kind {
-    :drop if time < incident.start() => :held
-    :tip if time < incident.start() => :toppling
-    else => :steady
-  }
+  if incident.is_drop() and time < incident.start() { return :held }
+  if impact.tip is some(tip) and is_going_over(incident, tip, time) { :toppling } else { :steady }
+}
+
+// A crate that's shoved over was standing until then.
+fn is_going_over(incident: Incident, tip: Tip, time: Int) -> Bool {
+  landing = incident.blows().get(tip.shoves)?.start else tip.turn.end
+  time < landing and (tip.shoves == 0 or time > incident.start())
 }
 
 // A bounce spends half its time going up, where a drop spends none unless it was thrown.
@@ -84,12 +92,13 @@ data Key { time: Int, up: Vector }
 
 // In the air the sensor can't feel which way is up. But the ground pushes straight up, so each
 // landing shows it again, and the crate is drawn turning from one to the next.
-fn keys_of(study: Study, event: Event, incident: Incident) -> List<Key> {
-  start = if event.kind == :tip { incident.start() - lead_in } else { incident.start() }
+fn keys_of(study: Study, impact: Impact) -> List<Key> {
+  (incident, tip) = (impact.incident, impact.tip)
+  start = if tip?.shoves == 0 { incident.start() - lead_in } else { incident.start() }
   var keys: List<Key> = [Key { time: start, up: steady_up(study, start - 100 * millisecond) }]
-  for blow in incident.blows() {
-    if blow.fall is not none or (event.kind == :tip and blow == incident.landing) {
-      up = push_of(study.log, blow)
+  for i, blow in incident.blows() {
+    if blow.fall is not none or tip?.shoves == i {
+      up = tip?.face_at(i)?.opposite().outward() else push_of(study.log, blow)
       keys.extend([Key { time: blow.start, up }, Key { time: blow.end, up }])
     }
   }

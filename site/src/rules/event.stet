@@ -1,11 +1,12 @@
 // The things that happened to the crate, and which of them were worst.
 import ./blow { crest_of }
-import ./face { Contact, contact_of }
+import ./face { Contact }
 import ./incident { Incident }
 import ./log { Log, Time, millisecond, minute, second }
 import ./reading { Reading }
 import ./sides { Turn, came_flat }
 import ./timeline { Activity, Timeline }
+import ./tip { Tip, part_struck }
 
 // A turn is a change of side that was too gentle to be a blow.
 pub table Kind | label: Str {
@@ -16,7 +17,8 @@ pub table Kind | label: Str {
   turn         | "Gentle turn"
 }
 
-pub data Impact { incident: Incident, contact: Contact }
+// `contact` is the part that was hit first.
+pub data Impact { incident: Incident, contact: Contact, tip: Tip? }
 
 // `time` is the crest of the first blow, or when a gentle turn was over.
 pub type Event {
@@ -55,9 +57,10 @@ pub fn find_events(
 
   var events = List<Event>()
   for i, incident in incidents {
-    impact = Impact { incident, contact: contact_of(log, incident.landing) }
     turn = overall_turn(turns, causes, i)
     kind = kind_of(incident, turn, timeline.activity_at(incident.landing.start))
+    tip = if kind == :tip and turn is some(over) { Tip(log, incident, over) } else { none }
+    impact = Impact { incident, contact: part_struck(log, incident, tip, 0), tip }
     events.push(Event { kind, time: crest_of(log, incident.landing), impact, turn })
   }
 

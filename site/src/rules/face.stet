@@ -15,6 +15,15 @@ pub table Face | label: Str | when_up: Str        | x: Int | y: Int | z: Int {
 
 pub fn Face.outward(self) -> Vector { Vector { x: F64(@x), y: F64(@y), z: F64(@z) } }
 
+pub table Face.opposite(self) -> Face {
+  :top    => :bottom
+  :bottom => :top
+  :front  => :back
+  :back   => :front
+  :left   => :right
+  :right  => :left
+}
+
 pub fn face_toward(direction: Vector) -> Face {
   Face.all.max_by(face => face.outward().dot(direction)) else panic("there are faces")
 }
@@ -70,7 +79,7 @@ pub fn push_of(log: Log, blow: Blow) -> Vector {
 pub fn contact_of(log: Log, blow: Blow) -> Contact { contact_for(push_of(log, blow)) }
 
 // A crate that's knocked while it stands also feels its own weight, which isn't part of the push.
-fn felt_before(log: Log, blow: Blow) -> Vector {
+pub fn felt_before(log: Log, blow: Blow) -> Vector {
   earlier = log.samples[log.index_at(blow.start - 30 * millisecond)].in_g()
   if blow.fall is none and earlier.length() < 1.3 { earlier } else { Vector {} }
 }

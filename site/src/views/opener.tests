@@ -1,4 +1,6 @@
 import test_tabs { BrowserTab, css, open_tab, role, wait }
+import ../files/log_file { write_log }
+import ../rules/sketch { going_over, toppled }
 
 with test_tabs
 
@@ -144,4 +146,19 @@ test "each line is drawn from its own channel, at the right time and height" {
   expect ["x", "y", "z"].map(channel => summit(tab, channel).1) == [94.0, 500.0, 59.0]
   expect tab.texts(css("#activities .band")) == ["Rest", "Handling", "Rest"]
   expect tab.texts(css(".totals dd")) == ["1", "0", "0", "Never", "310 ms", "Never"]
+}
+
+test "a cabinet that toppled is shown as a tip onto the face that it lies on" {
+  tab = open_tab("/")
+  drop_file(tab, "toppled.csv", write_log(going_over(toppled), 0))
+  expect verdict(tab) == ["Tipped over onto its right face", "18.8 g"]
+  expect tab.texts(css(".totals dd"))[..3] == ["0", "1", "0"]
+  expect tab.texts(css("tbody tr > *"))[3..]
+    == ["right face", "no free fall", "18.8 g", "", "on its right side"]
+  expect tab.texts(css("#caption")) == ["Hit on its right face"]
+  expect tab.count(css("#crate .struck.parts-1")) == 1
+  tab.click("Second")
+  wait(2s)
+  tab.type("Cursor", "400")
+  expect tab.texts(css("#caption")) == ["Going over"] and tab.count(css(".flight")) == 0
 }

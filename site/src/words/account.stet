@@ -22,7 +22,7 @@ pub fn headline(event: Event) -> Text {
   part = impact.contact.text()
   if event.height() is some(height) { return "Dropped {height.text(:centimeters)} onto its {part}" }
   match event.kind {
-    :tip => "Tipped over onto its {part}"
+    :tip if event.turn is some(turn) => "Tipped over onto its {turn.to.opposite().name} face"
     :bump => "Jolted by the road, through its {part}"
     else => "Struck on its {part}"
   }
