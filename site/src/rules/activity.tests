@@ -1,3 +1,4 @@
+import random
 import ../examples/recorder { Recorder }
 import ./face { Face }
 import ./log { hour, millisecond }
@@ -67,4 +68,53 @@ test "the phases cover any log from end to end" (steps: List<(u32, i8, i8)>) {
   }
 
   expect find_phases(Log { samples, limit: 16_000 }).end == time
+}
+
+// For some time the crate feels `steady`, and normal shaking of this size in each direction.
+data Act { length: Int, steady: Vector = Vector { z: 1.0 }, shaking: Vector = Vector {} }
+
+fn standing(length: Int) -> Act { Act { length } }
+fn riding(length: Int) -> Act { Act { length, shaking: Vector { x: 0.04, y: 0.04, z: 0.1 } } }
+fn leaning(length: Int) -> Act { Act { length, steady: Vector { x: 0.5, z: 0.87 } } }
+fn evenly(noise: F64) -> Vector { Vector { x: noise, y: noise, z: noise } }
+
+fn draw(edit rng: random.Rng, size: Vector) -> Vector {
+  Vector { x: size.x * rng.normal(), y: size.y * rng.normal(), z: size.z * rng.normal() }
+}
+
+// There's a sample every `step`, and each reading has its own noise.
+fn sensed(acts: [Act], step: Int, noise: Vector, seed: Int = 1) -> Log {
+  var rng = random.new(seed), samples = List<Sample>()
+  for act in acts {
+    for _ in 0..act.length by step {
+      felt = (act.steady + draw(edit rng, act.shaking) + draw(edit rng, noise)) * 1000.0
+      [x, y, z] = [felt.x, felt.y, felt.z].map(part => part.round().to_int_clamped())
+        else panic("there are three")
+      samples.push(Sample { time: samples.size * step, x, y, z })
+    }
+  }
+
+  Log { samples, limit: 50_000 }
+}
+
+const fifty_a_second = 20 * millisecond
+
+test "a crate that stands untouched is at rest, though its sensor flickers" {
+  (length, step) = each((30 * minute, fifty_a_second), (2 * hour, second))
+  log = sensed([standing(length)], step, evenly(each(0.01, 0.03)))
+  expect find_phases(log).phases.map(phase => phase.activity.name) == ["rest"]
+}
+
+test "a ride is found through the noise" {
+  acts = [standing(10 * minute), riding(30 * minute), standing(10 * minute)]
+  timeline = find_phases(sensed(acts, fifty_a_second, evenly(each(0.01, 0.03))))
+  expect (timeline.total(:ride) - 30 * minute).abs() <= minute
+  expect timeline.total(:handling) <= minute
+}
+
+test "handling is found through the noise" {
+  acts = [standing(10 * minute), leaning(minute), standing(10 * minute)]
+  timeline = find_phases(sensed(acts, fifty_a_second, evenly(each(0.01, 0.03))))
+  expect 30 * second <= timeline.total(:handling) <= 2 * minute
+  expect timeline.total(:ride) == 0
 }
