@@ -118,3 +118,48 @@ test "handling is found through the noise" {
   expect 30 * second <= timeline.total(:handling) <= 2 * minute
   expect timeline.total(:ride) == 0
 }
+
+type MilliG = Int where 0 <= it <= 30
+type Noise = even(MilliG) | uneven(MilliG, MilliG, MilliG)
+
+fn Noise.size(self) -> Vector {
+  match self {
+    :even(size) => evenly(F64(size) / 1000.0)
+    :uneven(x, y, z) => Vector { x: F64(x), y: F64(y), z: F64(z) } / 1000.0
+  }
+}
+
+type Count = Int where 1 <= it <= 5000
+
+test "a crate that nothing moves is at rest, whatever the noise, the rate and the side that's up" (
+  noise: Noise,
+  count: Count,
+  up: Face,
+  seed: u32,
+) {
+  for step in [millisecond, fifty_a_second, second, minute, longest_silence] {
+    log = sensed([Act { length: count * step, steady: up.outward() }], step, noise.size(), seed)
+    expect find_phases(log).total(:rest) == log.end()
+  }
+}
+
+// For eight minutes it's leaned one way and another, and held still in between.
+fn shuffled() -> List<Act> {
+  List.filled_by(8, i => Act {
+    ..leaning(minute),
+    steady: Vector { x: 0.2 * F64(1 + i % 2), z: 0.95 },
+  })
+}
+
+test "rides and handling are found where they happened, whatever the noise and the rate" (
+  noise: Noise,
+  seed: u32,
+) {
+  pause = standing(10 * minute)
+  acts = [pause] + shuffled() + [pause, riding(20 * minute), pause]
+  for step in [100 * millisecond, second] {
+    phases = find_phases(sensed(acts, step, noise.size(), seed)).phases
+    expect phases.map(phase => "{phase.activity.name} {(phase.end + 30 * second) / minute}")
+      == ["rest 10", "handling 18", "rest 28", "ride 48", "rest 58"]
+  }
+}
