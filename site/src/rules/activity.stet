@@ -1,49 +1,64 @@
 // Telling rests, rides and handling apart.
 import ./log { Log, Sample, Time, minute, second, seconds }
+import ./noise { Lull, lull_from, noise_of }
 import ./timeline { Timeline }
 import ./vector { Vector }
 
 // Nothing can be said of a longer time than this between two samples.
 pub const longest_silence = 30 * minute
 
-// A resting crate stays within this many g of where it was. A briefer pause, as at a traffic light,
-// is part of the movement around it.
+// A resting crate stays within this many g of where it was, or within the sensor's noise. A briefer
+// pause, as at a traffic light, is part of the movement around it.
 const stillness = 0.05
 const shortest_rest = 2 * minute
+
+// A lull that starts on a movement's last sample can run on into the rest that follows before it's
+// given up on. So its doubtful samples are looked at again, up to this many.
+const second_look = 50
 
 // Movement is judged in windows, which have to be long enough to see a lean come and go.
 const window_length = 30 * second
 const window_samples = 12
 const shortest_ride = 3 * minute
 
+// A window has no movement to judge unless its variance is this many times the noise's.
+const least_movement = 1.5
+
 pub fn find_phases(log: Log) -> Timeline {
+  noise = noise_of(log.samples)
   var timeline = Timeline(), first = 0
   for i in 1..log.samples.size {
     if log.samples[i].time - log.samples[i - 1].time <= longest_silence { continue }
-    add_recorded(edit timeline, log.samples[first..i])
+    add_recorded(edit timeline, log.samples[first..i], noise)
     timeline.extend(:gap, log.samples[i].time)
     first = i
   }
 
-  add_recorded(edit timeline, log.samples[first..])
+  add_recorded(edit timeline, log.samples[first..], noise)
   timeline
 }
 
 // Picks out the rests, and hands on what lies between them.
-fn add_recorded(edit timeline: Timeline, samples: [Sample]) {
+fn add_recorded(edit timeline: Timeline, samples: [Sample], noise: F64) {
   var moving_from = 0, first = 0
   while first < samples.size {
-    after = end_of_stillness(samples, first)
-    if is_rest(samples, first, after) {
-      add_movement(edit timeline, samples[moving_from..first + 1])
-      moving_from = min(after, samples.size - 1)
+    lull = stillness_from(samples, first, noise)
+    if is_rest(samples, first, lull) {
+      add_movement(edit timeline, samples[moving_from..first + 1], noise)
+      moving_from = min(lull.after, samples.size - 1)
       timeline.extend(:rest, samples[moving_from].time)
+      first = lull.after
+    } else {
+      first = max(lull.calm, lull.after - second_look)
     }
-
-    first = after
   }
 
-  add_movement(edit timeline, samples[moving_from..])
+  add_movement(edit timeline, samples[moving_from..], noise)
+}
+
+fn stillness_from(samples: [Sample], first: Size, noise: F64) -> Lull {
+  (end, lull) = (end_of_stillness(samples, first), lull_from(samples, first, noise))
+  Lull { calm: max(lull.calm, end), after: max(lull.after, end) }
 }
 
 fn end_of_stillness(samples: [Sample], first: Size) -> Size {
@@ -56,43 +71,53 @@ fn end_of_stillness(samples: [Sample], first: Size) -> Size {
 }
 
 // Stillness at either end of the record may have gone on for any time, so a second of it will do.
-fn is_rest(samples: [Sample], first: Size, after: Size) -> Bool {
-  is_at_edge = first == 0 or after == samples.size
-  length = samples[after - 1].time - samples[first].time
-  after - first >= 3 and length >= (if is_at_edge { second } else { shortest_rest })
+// Any length will if it's the whole record.
+fn is_rest(samples: [Sample], first: Size, lull: Lull) -> Bool {
+  if first == 0 and lull.after == samples.size { return true }
+  is_at_edge = first == 0 or lull.after == samples.size
+  length = samples[lull.calm - 1].time - samples[first].time
+  lull.calm - first >= 3 and length >= (if is_at_edge { second } else { shortest_rest })
 }
 
-type Window { end: Time, is_road: Bool }
+type Motion = pause | road | other
+type Window { length: Int, end: Time, motion: Motion }
 
-// A ride is minutes of road vibration. Any other movement is handling.
-fn add_movement(edit timeline: Timeline, samples: [Sample]) {
-  windows = windows_of(samples)
-  var road_until = timeline.end
+// A ride is minutes of road vibration. Any other movement is handling. A pause goes with whatever
+// comes next, and isn't among those minutes.
+fn add_movement(edit timeline: Timeline, samples: [Sample], noise: F64) {
+  windows = windows_of(samples, noise).filter(window => window.motion != :pause)
+  var road_until = timeline.end, shaken = 0
   for i, window in windows {
     // One odd window in the middle of a ride is a corner or a hard stop.
-    is_bridged = 0 < i < windows.size - 1 and windows[i - 1].is_road and windows[i + 1].is_road
-    if not (window.is_road or is_bridged) {
-      add_road(edit timeline, road_until)
+    is_bridged =
+      0 < i < windows.size - 1 and windows[i - 1].motion == :road and windows[i + 1].motion == :road
+    if window.motion == :road or is_bridged {
+      shaken += window.length
+    } else {
+      add_road(edit timeline, road_until, shaken)
       timeline.extend(:handling, window.end)
+      shaken = 0
     }
 
     road_until = window.end
   }
 
-  add_road(edit timeline, road_until)
+  add_road(edit timeline, samples[samples.size - 1].time, shaken)
 }
 
-fn add_road(edit timeline: Timeline, until: Time) {
-  timeline.extend(if until - timeline.end >= shortest_ride { :ride } else { :handling }, until)
+fn add_road(edit timeline: Timeline, until: Time, shaken: Int) {
+  timeline.extend(if shaken >= shortest_ride { :ride } else { :handling }, until)
 }
 
 // A remainder that's too small to judge by itself joins the last window.
-fn windows_of(samples: [Sample]) -> List<Window> {
+fn windows_of(samples: [Sample], noise: F64) -> List<Window> {
   var windows = List<Window>(), first = 0
   end = samples.size - 1
   for last in 1..samples.size {
     if last == end or (fills_window(samples, first, last) and fills_window(samples, last, end)) {
-      windows.push(Window { end: samples[last].time, is_road: is_road(samples[first..last + 1]) })
+      length = samples[last].time - samples[first].time
+      motion = motion_in(samples[first..last + 1], noise)
+      windows.push(Window { length, end: samples[last].time, motion })
       first = last
     }
   }
@@ -105,7 +130,7 @@ fn fills_window(samples: [Sample], first: Int, last: Int) -> Bool {
 }
 
 // A road shakes a crate up and down and keeps it level. People lean it, and swing it sideways.
-fn is_road(samples: [Sample]) -> Bool {
+fn motion_in(samples: [Sample], noise: F64) -> Motion {
   mean = mean_of(samples)
   up = mean.unit()
   var vertical = 0.0, overall = 0.0
@@ -116,7 +141,10 @@ fn is_road(samples: [Sample]) -> Bool {
     overall += weight * stray.dot(stray)
   }
 
-  overall - vertical < 2.0 * vertical
+  sideways = (overall - vertical) / 2.0
+  flicker = noise * noise * seconds(samples[samples.size - 1].time - samples[0].time)
+  if max(vertical, sideways) <= least_movement * flicker { return :pause }
+  if sideways < vertical { :road } else { :other }
 }
 
 // Each sample counts for the time until the next, or a burst of fast ones would drown out the rest.

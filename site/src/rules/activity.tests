@@ -102,7 +102,7 @@ const fifty_a_second = 20 * millisecond
 test "a crate that stands untouched is at rest, though its sensor flickers" {
   (length, step) = each((30 * minute, fifty_a_second), (2 * hour, second))
   log = sensed([standing(length)], step, evenly(each(0.01, 0.03)))
-  expect find_phases(log).phases.map(phase => phase.activity.name) == ["rest"]
+  expect names(log) == ["rest"]
 }
 
 test "a ride is found through the noise" {
@@ -162,4 +162,37 @@ test "rides and handling are found where they happened, whatever the noise and t
     expect phases.map(phase => "{phase.activity.name} {(phase.end + 30 * second) / minute}")
       == ["rest 10", "handling 18", "rest 28", "ride 48", "rest 58"]
   }
+}
+
+fn names(log: Log) -> List<Text> { find_phases(log).phases.map(phase => phase.activity.name) }
+
+test "a red light is part of the ride, through the noise" {
+  acts = [riding(5 * minute), standing(110 * second), riding(minute)]
+  expect outline(sensed(acts, fifty_a_second, evenly(each(0.0, 0.01, 0.03)))) == ["ride 10"]
+}
+
+test "jolts with long pauses between them aren't a ride" {
+  acts = List.filled(3, 0).flat_map(_ => [riding(second), standing(100 * second)])
+  expect find_phases(sensed(acts, fifty_a_second, evenly(0.03))).total(:ride) == 0
+}
+
+test "a touch of two seconds is found in an hour of noise, and nothing else is" {
+  touch = Act { length: 2 * second, steady: Vector { x: 0.1, z: 1.0 } }
+  log = sensed([standing(30 * minute), touch, standing(30 * minute)], fifty_a_second, evenly(0.03))
+  expect names(log) == ["rest", "handling", "rest"]
+  expect second <= find_phases(log).total(:handling) <= 3 * second
+}
+
+test "a very smooth road is found by a quiet sensor, and is taken for a noisy one's flicker" {
+  (noise, shaking, expected) =
+    each((0.005, 0.03, "rest ride rest"), (0.03, 0.02, "rest"), (0.03, 0.045, "rest ride rest"))
+  road = Act { length: 10 * minute, shaking: Vector { z: shaking } }
+  log = sensed([standing(10 * minute), road, standing(10 * minute)], fifty_a_second, evenly(noise))
+  expect names(log).join(" ") == expected
+}
+
+test "a fast sensor's noise isn't movement when it's shared between neighboring samples" {
+  slow = sensed([standing(minute)], 5 * millisecond, evenly(each(0.01, 0.03))).samples
+  samples = List.filled_by(5 * slow.size, i => Sample { ..slow[i / 5], time: i * millisecond })
+  expect names(Log { samples, limit: 50_000 }) == ["rest"]
 }

@@ -1,3 +1,4 @@
+import random
 import test_tabs { BrowserTab, css, open_tab, role, wait }
 import ../files/log_file { write_log }
 import ../rules/sketch { going_over, toppled }
@@ -161,4 +162,17 @@ test "a cabinet that toppled is shown as a tip onto the face that it lies on" {
   wait(2s)
   tab.type("Cursor", "400")
   expect tab.texts(css("#caption")) == ["Going over"] and tab.count(css(".flight")) == 0
+}
+
+test "a crate that stood for an hour with a noisy sensor never rode and was never handled" {
+  var rng = random.new(1), text = "time (s),x,y,z\n"
+  for time in 0..3600 {
+    cells = [0.0, 0.0, 1.0].map(felt => (felt + 0.03 * rng.normal()).to_fixed(3))
+    text.add("{time},{cells.join(",")}\n")
+  }
+
+  tab = open_tab("/")
+  drop_file(tab, "noisy.csv", text)
+  expect tab.texts(css(".totals dd")) == ["0", "0", "0", "Never", "Never", "Never"]
+  expect tab.texts(css("#activities .band")) == ["Rest"]
 }
