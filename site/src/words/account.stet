@@ -40,10 +40,10 @@ pub fn no_blow() -> Text {
 }
 
 fn approach(incident: Incident) -> Text {
-  fall = incident.landing.fall
+  (some(fall), some(reading)) = (incident.landing.fall, incident.height())
     else return "The log shows no free fall before it, so there's no drop height."
   weightless = duration_text(fall.duration())
-  height = fall.height().text(:centimeters)
+  height = reading.text(:centimeters)
   if fall.is_partial {
     "The log misses the start of the fall, but shows {weightless} of it, so it fell {height}."
   } else if fall.climb > 0 {

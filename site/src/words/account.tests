@@ -56,3 +56,8 @@ test "a throw is told as one" {
   expect told(log)[1]
     == "It was thrown, and was weightless for 700 ms. Of that, 400 ms was on the way down, which is a fall of 78 cm."
 }
+
+test "a height that a long flight made a minimum is one in the account too" {
+  log = sketch([:held(100), :falling(100), :hit(10, 8000), :falling(450), :hit(10, 30_000)])
+  expect told(log)[1] == "It was weightless for 100 ms, which is a fall of at least 4 cm."
+}
