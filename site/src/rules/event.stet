@@ -31,8 +31,18 @@ pub type Event {
   claim (@kind == :drop) == (@height() is not none)
   claim if @kind == :tip { @impact is not none and @turn is not none }
 
-pub fn Event.height(self) -> Reading? { (try @impact).incident.height() }
-pub fn Event.peak(self) -> Reading? { @impact?.incident.peak() }
+pub fn Event.height(self) -> Reading? {
+  claim result == if @impact is some(impact) { impact.incident.height() } else { none }
+
+  (try @impact).incident.height()
+}
+
+pub fn Event.peak(self) -> Reading? {
+  claim result == if @impact is some(impact) { some(impact.incident.peak()) } else { none }
+
+  @impact?.incident.peak()
+}
+
 pub fn Event.bounce_count(self) -> Int { @impact?.incident.bounces.size else 0 }
 pub fn Event.start(self) -> Time { @impact?.incident.start() else @turn?.start else @time }
 pub fn Event.end(self) -> Time { @impact?.incident.end() else @time }

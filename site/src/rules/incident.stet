@@ -24,9 +24,18 @@ pub fn Incident.end(self) -> Time { @bounces.last()?.end else @landing.end }
 // Only the first fall counts. If the crate seems to have fallen again, that makes it a minimum.
 pub fn Incident.height(self) -> Reading? {
   claim result?.amount == @landing.fall?.height().amount
+  claim if result is some(height) { height.is_minimum == may_have_fallen_further(self) }
 
   height = (try @landing.fall).height()
   Reading { ..height, is_minimum: height.is_minimum or @overlong_flight() is not none }
+}
+
+// The log misses the start of the fall, or the crate then flew for longer than it could bounce.
+pub spec fn may_have_fallen_further(incident: Incident) -> Bool {
+  incident.landing.fall is some(fall)
+    and (fall.is_partial or any bounce in incident.bounces {
+      bounce.fall is some(flight) and flight.duration() > 2 * (fall.end - fall.start)
+    })
 }
 
 // A crate that glances off a step on its way down stays in the air for longer than it could bounce.

@@ -15,7 +15,9 @@ pub table Unit      | symbol: Str | step: Int | places: Int {
 
 // Every reading that the page shows is put into words here.
 pub fn Reading.text(self, unit: Unit) -> Text {
-  claim if @is_minimum { result.starts_with("at least ") }
+  claim result.starts_with("at least ") == @is_minimum
+  spec figure = "{digits(@steps(unit), unit)} {unit.symbol}"
+  claim result == if @is_minimum { "at least {figure}" } else { figure }
 
   number = digits(@steps(unit), unit)
   if @is_minimum { "at least {number} {unit.symbol}" } else { "{number} {unit.symbol}" }
@@ -30,7 +32,9 @@ fn Reading.steps(self, unit: Unit) -> Int {
 }
 
 fn digits(steps: Int, unit: Unit) -> Text {
-  (F64(steps) / F64(10.pow(unit.places))).to_fixed(unit.places)
+  if unit.places == 0 { return "{steps}" }
+  per_whole = 10.pow(unit.places)
+  "{steps / per_whole}.{(steps % per_whole).zero_pad(unit.places)}"
 }
 
 // The larger of two readings. If either is a minimum, the true largest may be more than both.

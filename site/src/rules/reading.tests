@@ -16,3 +16,19 @@ test "the larger of a minimum and an exact reading is a minimum" {
   expect larger(clipped, exact) == Reading { amount: 20_000, is_minimum: true }
   expect larger(exact, exact) == exact
 }
+
+test "the number that's printed is the reading's, and a minimum's is never above it" (
+  amount: u32,
+  is_minimum: Bool,
+) {
+  for (unit, symbol, thousandths, step) in [
+    (Unit.g, " g", 1000.0, 100),
+    (Unit.fine_g, " g", 1000.0, 10),
+    (Unit.centimeters, " cm", 10.0, 10),
+  ] {
+    text = Reading { amount, is_minimum }.text(unit)
+    number = text.replace("at least ", "").strip_suffix(symbol)?.to_float() else panic("no number")
+    excess = (number * thousandths).round().to_int_clamped() - amount
+    expect if is_minimum { -step < excess <= 0 } else { 2 * excess.abs() <= step }
+  }
+}

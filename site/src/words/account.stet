@@ -2,12 +2,19 @@
 import ../rules/blow { hard_from }
 import ../rules/event { Event }
 import ../rules/face { Face }
-import ../rules/incident { Incident }
+import ../rules/incident { Incident, may_have_fallen_further }
 import ../rules/reading { Reading }
 import ./calendar { duration_text }
 
 pub fn headline(event: Event) -> Text {
   claim result.starts_with("Dropped ") == (event.kind == :drop)
+  claim if event.height() is some(height) {
+    result.starts_with("Dropped {height.text(:centimeters)} onto ")
+  }
+
+  claim if event.impact is some(impact) and may_have_fallen_further(impact.incident) {
+    result.starts_with("Dropped at least ")
+  }
 
   // A tip's headline names the face that's left on the floor, and no other part.
   claim if event.kind == :tip and event.turn is some(turn) {
@@ -30,6 +37,20 @@ pub fn headline(event: Event) -> Text {
 
 // The evidence, a sentence at a time.
 pub fn evidence(event: Event) -> List<Text> {
+  // It gives the event's own height and peak, so it can't disagree with the report.
+  claim if event.height() is some(height) {
+    result.size >= 1 and result[0].ends_with(" {height.text(:centimeters)}.")
+  }
+
+  claim if event.peak() is some(peak) {
+    opening = if peak.is_minimum { "The sensor reached its limit, so the" } else { "The" }
+    result.size >= 2 and result[1].starts_with("{opening} peak was {peak.text(:g)}")
+  }
+
+  claim if event.impact is not none and event.kind != :drop {
+    result.size >= 1 and result[0].ends_with("there's no drop height.")
+  }
+
   impact = event.impact else return [no_blow()] + outcome(event)
   incident = impact.incident
   [approach(incident)] + [force(incident)] + aftermath(incident) + outcome(event)

@@ -23,7 +23,25 @@ pub data Line {
 pub Line is fields.Fields
 
 pub fn lines_of(study: Study) -> List<Line> {
+  claim result.size == study.ranking.size
+  claim every i, line in result {
+    line.rank == i + 1
+      and line.position == study.ranking[i]
+      and is_true_to(study.events[line.position], line)
+  }
+
   List.filled_by(study.ranking.size, i => line_for(study, study.ranking[i], i + 1))
+}
+
+// A row has its own event's height and peak, and each that's a minimum says so.
+spec fn is_true_to(event: Event, line: Line) -> Bool {
+  line.kind == event.kind.label
+    and line.height == event.height()?.amount
+    and line.peak == event.peak()?.amount
+    and line.height_text == (event.height()?.text(:centimeters) else "no free fall")
+    and line.peak_text == (event.peak()?.text(:g) else "")
+    and line.height_text.starts_with("at least ") == (event.height()?.is_minimum else false)
+    and line.peak_text.starts_with("at least ") == (event.peak()?.is_minimum else false)
 }
 
 fn line_for(study: Study, position: Int, rank: Int) -> Line {
