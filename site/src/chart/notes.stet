@@ -1,8 +1,7 @@
 // What's written on the chart. Where there's no room for everything, the worst events win.
-import ../rules/blow { crest_of }
+import ../rules/blow { Blow, crest_of }
 import ../rules/event { Event }
 import ../rules/log { millisecond }
-import ../rules/reading { Reading }
 import ../rules/study { Study }
 import ../words/calendar { duration_text }
 import ./bands { Band }
@@ -49,6 +48,15 @@ fn is_detailed(event: Event, span: Span) -> Bool {
 // Each stretch of weightlessness in the events that are large enough to see, with its name and its
 // measure.
 pub fn flights(study: Study, span: Span) -> List<Band<(Text, Text)>> {
+  // Only a drop's own fall is labeled with a height, and that's the event's height.
+  claim every band in result {
+    if band.what.0 == "Free fall" {
+      any event in study.events { gives_height_of(event, band) }
+    } else {
+      any time: Int { band.what.1 == duration_text(time) }
+    }
+  }
+
   var found = List<Band<(Text, Text)>>()
   for event in study.events {
     impact = event.impact else continue
@@ -69,10 +77,27 @@ pub fn flights(study: Study, span: Span) -> List<Band<(Text, Text)>> {
   found
 }
 
+spec fn gives_height_of(event: Event, band: Band<(Text, Text)>) -> Bool {
+  event.impact is some(impact)
+    and impact.incident.landing.fall is some(fall)
+    and (band.start, band.end) == (fall.start, fall.end)
+    and event.height() is some(height)
+    and band.what.1.ends_with(", so {height.text(:centimeters)}")
+}
+
 // A narrow screen leaves out each label that `is_crowded`.
-pub data Peak { place: F64, reading: Reading, is_crowded: Bool }
+pub data Peak { place: F64, blow: Blow, label: Text, is_crowded: Bool }
 
 pub fn peaks(study: Study, span: Span) -> List<Peak> {
+  // Each label is the peak of a blow that was found, and says "at least" if that's a minimum.
+  claim every peak in result {
+    peak.label == peak.blow.peak.text(:g)
+      and peak.label.starts_with("at least ") == peak.blow.peak.is_minimum
+      and any event in study.events {
+        event.impact is some(impact) and impact.incident.blows().has(peak.blow)
+      }
+  }
+
   var found = List<Peak>()
   for position in study.ranking {
     event = study.events[position]
@@ -84,7 +109,7 @@ pub fn peaks(study: Study, span: Span) -> List<Peak> {
       if span.has(crest) and found.all(peak => (peak.place - place).abs() >= peak_room) {
         is_crowded =
           found.any(peak => not peak.is_crowded and (peak.place - place).abs() < narrow_peak_room)
-        found.push(Peak { place, reading: blow.peak, is_crowded })
+        found.push(Peak { place, blow, label: blow.peak.text(:g), is_crowded })
       }
     }
   }

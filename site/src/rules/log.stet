@@ -39,12 +39,14 @@ pub fn Log.index_at(self, time: Int) -> Size {
 // Calibration leaves each direction's ceiling slightly off the stated one, so the last 2% counts.
 pub fn is_at_limit(value: Acceleration, limit: Limit) -> Bool {
   claim if value >= limit or value <= -limit { result }
-  claim if result { 100 * value.abs() >= 98 * limit }
+  claim result == (100 * value.abs() >= 98 * limit)
 
   50 * value.abs() >= 49 * limit
 }
 
 pub fn Sample.is_clipped(self, limit: Limit) -> Bool {
+  claim result == (100 * max(@x.abs(), max(@y.abs(), @z.abs())) >= 98 * limit)
+
   is_at_limit(@x, limit) or is_at_limit(@y, limit) or is_at_limit(@z, limit)
 }
 

@@ -38,11 +38,11 @@ pub view Notes(span: Span) {
     <span
       class="peak"
       class.crowded={peak.is_crowded}
-      class.clipped={peak.reading.is_minimum}
+      class.clipped={peak.blow.peak.is_minimum}
       style.left="{100.0 * peak.place}%"
-      style.top="{100.0 * @scale.depth(F64(peak.reading.amount))}%"
+      style.top="{100.0 * @scale.depth(F64(peak.blow.peak.amount))}%"
     >
-      {peak.reading.text(:g)}
+      {peak.label}
     </span>
   }
 }

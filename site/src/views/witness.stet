@@ -3,10 +3,11 @@ import ../chart/trace { Channel }
 import ../crate/pose { Pose, Stage, pose_at }
 import ../crate/sight { Sight, reach }
 import ../rules/face { Contact }
-import ../rules/log { Limit, Sample, axis_reading }
+import ../rules/log { Limit, Sample }
 import ../rules/study { Study }
 import ../state/desk
 import ../state/viewer
+import ../words/readout { reading_text }
 import ./box { Box }
 
 const camera_around = -32.0
@@ -92,13 +93,4 @@ view Readings(sample: Sample?, limit: Limit) {
       </div>
     }
   </dl>
-}
-
-// "At least" and a minus sign read badly together, so a clipped value gives its sign in words.
-fn reading_text(sample: Sample, channel: Channel, limit: Limit) -> Text {
-  if channel == :total { return sample.strength(limit).text(:fine_g) }
-  value = channel.of(sample)
-  size = axis_reading(value, limit)
-  if value > -5 { return size.text(:fine_g) }
-  if size.is_minimum { "{size.text(:fine_g)}, negative" } else { "−{size.text(:fine_g)}" }
 }
