@@ -1,6 +1,6 @@
 // Everything that's worked out from one log.
 import ./activity { find_phases }
-import ./event { Event, Kind, find_events, worst_first }
+import ./event { Event, Kind, find_events, is_ranking_of, is_worse, worst_first }
 import ./face { Face }
 import ./incident { find_incidents }
 import ./log { Log }
@@ -8,13 +8,14 @@ import ./sides { Sides, Spell, find_sides }
 import ./timeline { Timeline }
 
 // `events` are in order of time, and `ranking` has their positions with the worst first.
-pub data Study {
-  log: Log,
-  timeline: Timeline,
-  sides: Sides,
-  events: List<Event>,
-  ranking: List<Int>,
+pub type Study {
+  pub readonly log: Log,
+  pub readonly timeline: Timeline,
+  pub readonly sides: Sides,
+  pub readonly events: List<Event>,
+  pub readonly ranking: List<Int>,
 }
+  claim is_ranking_of(@events, @ranking)
 
 pub fn Study.new(take log: Log) -> Study {
   timeline = find_phases(log)
@@ -25,7 +26,18 @@ pub fn Study.new(take log: Log) -> Study {
 }
 
 pub fn Study.count(self, kind: Kind) -> Int { @events.count(event => event.kind == kind) }
-pub fn Study.worst(self) -> read Event? { @events[try @ranking.first()] }
+
+// The page's headline is about this event.
+pub fn Study.worst(self) -> read Event? {
+  claim (result is none) == @events.is_empty()
+  claim if result is some(worst) {
+    @events.any(event => identical(event, worst))
+      and every event in @events { not is_worse(event, worst) }
+  }
+
+  @events[try @ranking.first()]
+}
+
 pub fn Study.spells(self) -> List<Spell> { @sides.spells(@log.end()) }
 
 // The worst event's rank is 1.

@@ -1,7 +1,7 @@
 // The report's rows. The table and the download both take their words from here.
 import csv
 import fields
-import ../rules/event { Event }
+import ../rules/event { Event, is_ranking_of }
 import ../rules/study { Study }
 import ./calendar { Calendar }
 
@@ -29,6 +29,9 @@ pub fn lines_of(study: Study) -> List<Line> {
       and line.position == study.ranking[i]
       and is_true_to(study.events[line.position], line)
   }
+
+  // The worst comes first.
+  claim is_ranking_of(study.events, result.map(line => line.position))
 
   List.filled_by(study.ranking.size, i => line_for(study, study.ranking[i], i + 1))
 }
