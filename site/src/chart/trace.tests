@@ -17,7 +17,7 @@ test "blocks give the same extremes as looking at every sample" (first: u8, coun
     List.filled_by(600, i => Sample { time: i, x: (i * i * 31 + Int(seed) * i) % 997, y: 0, z: 0 })
   after = Int(first) + Int(count) + 1
   values = samples[first..after].map(sample => Int(sample.x))
-  (low, high) = Series(Log { samples, limit: 2000 }, :x).extremes(first, after)
+  (low, high) = Series(Log(samples, 2000), :x).extremes(first, after)
   expect values.min() == low and values.max() == high
 }
 

@@ -2,7 +2,7 @@
 // whose true story is known. It shares no thresholds or formulas with the rules.
 import math { pi, tau }
 import random
-import ../rules/log { Limit, Log, Sample, millisecond, minute, second, seconds }
+import ../rules/log { Limit, Log, Sample, is_in_order, millisecond, minute, second, seconds }
 import ../rules/vector { Vector }
 
 const gravity = 9.80665
@@ -19,6 +19,7 @@ pub type Recorder {
   ring: Vector = Vector {},
   rung_at: Int = 0,
 }
+  claim is_in_order(@samples) and every sample in @samples { sample.time <= @now }
 
 // `sensor_noise` is the standard deviation in each direction, in g.
 pub fn Recorder.new(limit: Limit, seed: Int, sensor_noise: F64 = 0.005) -> Recorder {
@@ -27,7 +28,7 @@ pub fn Recorder.new(limit: Limit, seed: Int, sensor_noise: F64 = 0.005) -> Recor
 
 pub fn Recorder.finish(edit self) -> Log {
   @record(@up, 0)
-  Log { samples: @samples, limit: @limit }
+  Log(@samples, @limit)
 }
 
 fn Recorder.noise(edit self) -> Vector {
@@ -40,7 +41,7 @@ fn Recorder.ringing(self) -> Vector {
 }
 
 // Writes one sample, and moves the clock on.
-fn Recorder.record(edit self, felt: Vector, step: Int) {
+fn Recorder.record(edit self, felt: Vector, step: Size) {
   sensed = (felt + @ringing() + @noise() * @sensor_noise) * 1000.0
   @samples.push(Sample {
     time: @now,

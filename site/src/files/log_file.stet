@@ -1,14 +1,18 @@
 // Reading and writing a log as CSV.
 import csv
-import ../rules/log { Acceleration, Limit, Log, Sample, Time, one_g, second }
+import ../rules/log { Acceleration, Limit, Log, Sample, Time, is_in_order, one_g, second }
 import ../rules/vector { Vector }
 import ../words/calendar { Calendar }
 import ./heading { Columns, Heading, Unit, number, read_heading }
 import ./stamp { Timing, timing_of }
 
 // The samples are in order of time, and along the logger's own axes.
-pub data LogFile { samples: List<Sample>, calendar: Calendar, limit: Limit? }
-  where samples.size >= 2
+pub type LogFile {
+  pub readonly samples: List<Sample>,
+  pub readonly calendar: Calendar,
+  pub readonly limit: Limit?,
+} where samples.size >= 2
+  claim is_in_order(@samples)
 
 pub type Problem =
   | no_columns
@@ -50,6 +54,12 @@ fn after_lines(text: Str, count: Int) -> Str {
 // A row that can't be read is refused and not skipped, since it might be the one that matters. The
 // exception is a last line that was cut short, as when a battery dies.
 fn read_rows(text: Str, heading: Heading) -> (List<Row>, Calendar) {
+  claim if succeeds {
+    every later in 0..result.0.size {
+      every earlier in 0..later { result.0[earlier].time <= result.0[later].time }
+    }
+  }
+
   var reader = csv.reader(text, heading.separator), rows = List<Row>(), timing: Timing? = none
   last_line = heading.lines + 1 + text.bytes.count(c => c == '\n')
   while (reader.next() catch error { fail Problem.bad_row(heading.lines + error.line) }) {

@@ -4,7 +4,7 @@ test "a log that's written reads back the same" (steps: List<(u32, i16, i16, i16
     samples.push(Sample { time: samples[samples.size - 1].time + step, x, y, z })
   }
 
-  file = read_log(write_log(Log { samples, limit }, 1_793_599_200))
+  file = read_log(write_log(Log(samples, limit), 1_793_599_200))
   expect file.samples == samples and file.limit == limit
   expect file.calendar.stamp(0) == "2026-11-02 06:00:00.000 UTC"
 }

@@ -23,7 +23,7 @@ pub data Setup { top: Axis, front: Axis, limit: Limit? } where top.is_square_to(
 
 // A shipment starts out upright.
 pub fn likely_setup(file: LogFile) -> Setup {
-  up = find_sides(Log { samples: file.samples, limit: 2 * one_g }).first
+  up = find_sides(Log(file.samples, 2 * one_g)).first
   top = axis_at(up.x, up.y, up.z)
   Setup { top, front: usual_front(top), limit: file.limit }
 }
@@ -47,10 +47,23 @@ pub fn cautious_limit(samples: [Sample]) -> Limit {
   max(2 * one_g, samples.map(largest_part).max() else 0)
 }
 
-fn largest_part(sample: Sample) -> Int { max(sample.x.abs(), max(sample.y.abs(), sample.z.abs())) }
+fn largest_part(sample: Sample) -> Int {
+  claim every limit: Limit { sample.is_clipped(limit) == (100 * result >= 98 * limit) }
+
+  max(sample.x.abs(), max(sample.y.abs(), sample.z.abs()))
+}
 
 // Turns the file's samples into the crate's frame.
 pub fn Setup.apply(self, file: LogFile) -> Log {
+  // However the logger was mounted, no sample moves in time, or gets weaker, or leaves the limit.
+  claim result.samples.size == file.samples.size and every i, sample in file.samples {
+    result.samples[i].time == sample.time
+      and result.samples[i].strength_squared() == sample.strength_squared()
+      and largest_part(result.samples[i]) == largest_part(sample)
+  }
+
+  claim result.limit == (@limit else cautious_limit(file.samples))
+
   (top, front) = (@top, @front)
   right = axis_at(
     top.y * front.z - top.z * front.y,
@@ -66,5 +79,5 @@ pub fn Setup.apply(self, file: LogFile) -> Log {
     }
   })
 
-  Log { samples, limit: @limit else cautious_limit(file.samples) }
+  Log(samples, @limit else cautious_limit(file.samples))
 }

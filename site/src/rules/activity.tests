@@ -50,12 +50,12 @@ test "a road that's sampled quickly is a ride, through a hard stop" {
     Sample { time: i * 20 * millisecond, x: 0, y: braking, z: 1000 + shake }
   })
 
-  expect outline(Log { samples, limit: 16_000 }) == ["ride 10"]
+  expect outline(Log(samples, 16_000)) == ["ride 10"]
 }
 
 test "hours without a sample aren't called a rest" {
   samples = [0, 5, 10, 130, 135, 140].map(at => Sample { time: at * minute, x: 0, y: 0, z: 1000 })
-  log = Log { samples, limit: 16_000 }
+  log = Log(samples, 16_000)
   expect outline(log) == ["rest 10", "gap 120", "rest 10"]
   expect find_phases(log).total(:rest) == 20 * minute
 }
@@ -67,7 +67,7 @@ test "the phases cover any log from end to end" (steps: List<(u32, i8, i8)>) {
     samples.push(Sample { time, x, y: 0, z: 1000 + Int(z) })
   }
 
-  expect find_phases(Log { samples, limit: 16_000 }).end == time
+  expect find_phases(Log(samples, 16_000)).end == time
 }
 
 // For some time the crate feels `steady`, and normal shaking of this size in each direction.
@@ -94,7 +94,7 @@ fn sensed(acts: [Act], step: Int, noise: Vector, seed: Int = 1) -> Log {
     }
   }
 
-  Log { samples, limit: 50_000 }
+  Log(samples, 50_000)
 }
 
 const fifty_a_second = 20 * millisecond
@@ -194,5 +194,5 @@ test "a very smooth road is found by a quiet sensor, and is taken for a noisy on
 test "a fast sensor's noise isn't movement when it's shared between neighboring samples" {
   slow = sensed([standing(minute)], 5 * millisecond, evenly(each(0.01, 0.03))).samples
   samples = List.filled_by(5 * slow.size, i => Sample { ..slow[i / 5], time: i * millisecond })
-  expect names(Log { samples, limit: 50_000 }) == ["rest"]
+  expect names(Log(samples, 50_000)) == ["rest"]
 }

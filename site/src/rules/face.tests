@@ -30,7 +30,7 @@ fn first_contact(pulses: [(Int, Int, Int)]) -> Text {
     Sample { time: i * millisecond, x: felt[i].0, y: felt[i].1, z: felt[i].2 }
   })
 
-  log = Log { samples, limit: 50_000 }
+  log = Log(samples, 50_000)
   contact_of(log, find_blows(log)[0]).text()
 }
 

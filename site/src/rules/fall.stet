@@ -1,5 +1,5 @@
 // Free fall, which is the only thing that a height is ever worked out from.
-import ./log { Sample, Time, millisecond, second }
+import ./log { Sample, Time, is_in_order, millisecond, second }
 import ./reading { Reading }
 import ./swing { is_swing }
 
@@ -79,12 +79,6 @@ fn weightless_run(samples: [Sample], impact: Size, floor: Size) -> (Size, Size)?
   }
 
   none
-}
-
-spec fn is_in_order(samples: [Sample]) -> Bool {
-  every later in 0..samples.size {
-    every earlier in 0..later { samples[earlier].time <= samples[later].time }
-  }
 }
 
 fn start_of_run(samples: [Sample], last: Size) -> Size {

@@ -27,12 +27,29 @@ pub type Limit = Int where 2 * one_g <= it <= largest_reading
 pub data Sample { time: Time, x: Acceleration, y: Acceleration, z: Acceleration }
 
 // Samples needn't be evenly spaced, since loggers idle along and speed up when they're jolted.
-pub data Log { samples: List<Sample>, limit: Limit } where samples.size >= 1
+pub type Log { pub readonly samples: List<Sample>, pub readonly limit: Limit }
+  where samples.size >= 1
+  claim is_in_order(@samples)
+
+pub spec fn is_in_order(samples: [Sample]) -> Bool {
+  every later in 0..samples.size {
+    every earlier in 0..later { samples[earlier].time <= samples[later].time }
+  }
+}
+
+pub fn Log.new(take samples: List<Sample>, limit: Limit) -> Log {
+  proved require is_in_order(samples)
+
+  Log { samples, limit }
+}
 
 pub fn Log.end(self) -> Time { @samples[@samples.size - 1].time }
 
 // The position of the latest sample that isn't after `time`, or of the first if they all are.
 pub fn Log.index_at(self, time: Int) -> Size {
+  claim result < @samples.size and (result == 0 or @samples[result].time <= time)
+  claim every later in result + 1..@samples.size { @samples[later].time > time }
+
   max(@samples.partition_point(sample => sample.time <= time) - 1, 0)
 }
 

@@ -20,6 +20,6 @@ test "a peak is a minimum even if the clipped sample wasn't the strongest" {
 }
 
 test "a time finds the sample that was current" {
-  log = Log { samples: [10, 20, 30].map(time => Sample { time, x: 0, y: 0, z: 1000 }), limit }
+  log = Log([10, 20, 30].map(time => Sample { time, x: 0, y: 0, z: 1000 }), limit)
   expect [0, 10, 19, 20, 99].map(time => log.index_at(time)) == [0, 0, 0, 1, 2]
 }

@@ -8,7 +8,7 @@ fn sides_of(felt: [(Int, Int, Int)]) -> Sides {
     Sample { time: i * 100 * millisecond, x: felt[i].0, y: felt[i].1, z: felt[i].2 }
   })
 
-  find_sides(Log { samples, limit: 50_000 })
+  find_sides(Log(samples, 50_000))
 }
 
 test "a crate that's laid down and stood up has turned twice" {

@@ -26,7 +26,7 @@ pub fn sketch(stretches: [Stretch], limit: Int = 50_000) -> Log {
     now += length
   }
 
-  Log { samples, limit }
+  Log(samples, limit)
 }
 
 // For a number of milliseconds, the x and z readings stay at these values in g, or go to them in a
@@ -56,7 +56,7 @@ pub fn plot(legs: [Leg]) -> Log {
     latest = to
   }
 
-  Log { samples, limit: 50_000 }
+  Log(samples, 50_000)
 }
 
 // A cabinet that's 2.1 m tall and 1.0 m wide, with the logger at its middle, is leaned too far.

@@ -54,7 +54,7 @@ test "a knock some seconds before a gentle turn isn't a tip" {
 
 test "time on its side leaves out what wasn't recorded" {
   samples = [0, 10, 130, 135].map(at => Sample { time: at * minute, x: 1000, y: 0, z: 0 })
-  study = Study(Log { samples, limit: 16_000 })
+  study = Study(Log(samples, 16_000))
   expect study.time_not_upright() == 15 * minute and study.worst() is none
 }
 
