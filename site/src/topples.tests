@@ -78,6 +78,29 @@ test "a crate that's dropped while it leans keeps its height, however softly it 
     == ["Drop, 78 cm, 20.0 g, on its right side"]
 }
 
+// The logger takes a sample every 20 ms, but has one for each millisecond from `wakes_ms` on.
+fn idling(log: Log, wakes_ms: Int) -> Log {
+  Log(
+    log.samples.filter(
+      sample => sample.time % (20 * millisecond) == 0 or sample.time >= wakes_ms * millisecond
+    ),
+    log.limit,
+  )
+}
+
+// The padding takes 40 ms to reach 0.4 g, and that's three quarters of the idling logger's samples.
+test "a logger that speeds up for a soft landing doesn't make the fall a swing" {
+  leaning: List<Leg> = [:ramp(2000, -0.5, 0.87), :stay(260, 0.0, 0.0), :ramp(40, -0.4, 0.0)]
+  log = going_over(leaning + [:stay(20, -20.0, 0.0)])
+  expect rows(log) == ["Drop, 44 cm, 20.0 g, on its right side"]
+  expect rows(idling(log, 4260)) == ["Drop, 46 cm, 20.0 g, on its right side"]
+}
+
+test "a logger that speeds up partway through a swing doesn't make it a fall" {
+  log = idling(going_over(each(toppled, narrow)), 6400 + 20 * each(0..15))
+  expect lines_of(Study(log)).map(line => line.kind) == ["Tip"]
+}
+
 test "a crate that's rammed into a swing is never said to be in the air" {
   ram: List<Leg> = [:stay(20, 20.0, 1.0), :stay(1, -0.1, each(0.3, 0.7))]
   log = going_over(ram + [:ramp(500, -0.2, -0.3), :stay(20, -30.0, 0.0)])

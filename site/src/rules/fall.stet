@@ -1,5 +1,5 @@
 // Free fall, which is the only thing that a height is ever worked out from.
-import ./log { Sample, Time, is_in_order, millisecond, second }
+import ./log { Sample, Time, follows_closely, is_in_order, millisecond, second, widest_step }
 import ./reading { Reading }
 import ./swing { is_swing }
 
@@ -10,9 +10,6 @@ pub const weightless_below = 400
 // three seconds would be a fall of 44 m.
 pub const shortest_fall = 50 * millisecond
 pub const longest_fall = 3 * second
-
-// Between samples that are further apart than this, the crate could have been doing anything.
-const widest_step = 25 * millisecond
 
 // Padding takes a moment to bite, so the impact may be felt this long after the weight returns.
 const longest_landing = 40 * millisecond
@@ -42,6 +39,7 @@ pub spec fn leads_to(samples: [Sample], first: Int, last: Int, impact: Int) -> B
 // the previous blow ended.
 pub fn fall_before(samples: [Sample], impact: Size, floor: Size) -> Fall? {
   require impact < samples.size
+  proved require is_in_order(samples)
   claim if result is some(fall) {
     leads_to(samples, fall.first, fall.last, impact)
       and fall.start == samples[fall.first].time
@@ -52,7 +50,7 @@ pub fn fall_before(samples: [Sample], impact: Size, floor: Size) -> Fall? {
   (start, end) = (samples[first].time, samples[last].time)
   if end - start > longest_fall { return none }
   from = min(floor, first)
-  if is_swing(samples[from..last + 1], first - from) { return none }
+  if is_swing(samples, from, first, last) { return none }
   is_partial = not shows_release(samples, first, floor)
   climb = climb_after(samples[from..first + 1]).clamp(0, (end - start) / 2)
   Fall { first, last, start, end, is_partial, climb }
@@ -88,10 +86,6 @@ fn start_of_run(samples: [Sample], last: Size) -> Size {
   }
 
   first
-}
-
-fn follows_closely(samples: [Sample], index: Size) -> Bool {
-  index > 0 and samples[index].time - samples[index - 1].time <= widest_step
 }
 
 // The log has to show the crate being held just before the fall. A brief rattle in mid-air isn't

@@ -45,12 +45,22 @@ pub fn Log.new(take samples: List<Sample>, limit: Limit) -> Log {
 
 pub fn Log.end(self) -> Time { @samples[@samples.size - 1].time }
 
-// The position of the latest sample that isn't after `time`, or of the first if they all are.
-pub fn Log.index_at(self, time: Int) -> Size {
-  claim result < @samples.size and (result == 0 or @samples[result].time <= time)
-  claim every later in result + 1..@samples.size { @samples[later].time > time }
+pub fn Log.index_at(self, time: Int) -> Size { position_at(@samples, time) }
 
-  max(@samples.partition_point(sample => sample.time <= time) - 1, 0)
+// The position of the latest sample that isn't after `time`, or of the first if they all are.
+pub fn position_at(samples: [Sample], time: Int) -> Size {
+  proved require samples.size >= 1 and is_in_order(samples)
+  claim result < samples.size and (result == 0 or samples[result].time <= time)
+  claim every later in result + 1..samples.size { samples[later].time > time }
+
+  max(samples.partition_point(sample => sample.time <= time) - 1, 0)
+}
+
+// Between samples that are further apart than this, the crate could have been doing anything.
+pub const widest_step = 25 * millisecond
+
+pub fn follows_closely(samples: [Sample], index: Size) -> Bool {
+  index > 0 and samples[index].time - samples[index - 1].time <= widest_step
 }
 
 // Calibration leaves each direction's ceiling slightly off the stated one, so the last 2% counts.
