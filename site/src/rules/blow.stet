@@ -1,7 +1,9 @@
 // Finding each time that the crate hit something.
-import ./fall { Fall, fall_before, leads_to }
-import ./log { Limit, Log, Sample, Time, millisecond, peak_of }
+import ./face { Face }
+import ./fall { Fall, fall_before, is_whole_run, misses_start }
+import ./log { Limit, Log, Sample, Time, millisecond, peak_of, second }
 import ./reading { Reading }
+import ./swing { holds_steady, slides_toward, stood_flat }
 
 // Ordinary road vibration stays under this.
 pub const hard_from = 2500
@@ -13,6 +15,9 @@ const ringing = 20 * millisecond
 pub data Blow { first: Size, last: Size, start: Time, end: Time, peak: Reading, fall: Fall? }
 
 pub fn is_hard(sample: Sample, limit: Limit) -> Bool {
+  spec squared = sample.x * sample.x + sample.y * sample.y + sample.z * sample.z
+  claim result == (squared >= 2500 * 2500 or sample.is_clipped(limit))
+
   sample.strength_squared() >= hard_from * hard_from or sample.is_clipped(limit)
 }
 
@@ -20,16 +25,57 @@ pub fn is_hard(sample: Sample, limit: Limit) -> Bool {
 pub spec fn is_true_to(log: Log, blow: Blow) -> Bool {
   blow.first <= blow.last < log.samples.size
     and is_hard(log.samples[blow.first], log.limit)
+    and is_hard(log.samples[blow.last], log.limit)
     and blow.start == log.samples[blow.first].time
     and blow.end == log.samples[blow.last].time
     and blow.peak == peak_of(log.samples[blow.first..blow.last + 1], log.limit)
     and if blow.fall is some(fall) {
-      leads_to(log.samples, fall.first, fall.last, blow.first)
+      is_whole_run(log.samples, fall.first, fall.last, blow.first)
         and fall.start == log.samples[fall.first].time
         and fall.end == log.samples[fall.last].time
+        and (fall.is_partial or not misses_start(log.samples, fall.first))
+        and not is_plain_swing(log, fall.first, fall.last)
     } else {
       true
     }
+}
+
+spec fn is_plain_swing(log: Log, first: Int, last: Int) -> Bool {
+  (any way: Face { slides_toward(log.samples, first, last, way) })
+    and not any held in 0..first { stood_flat(log.samples, held, first) }
+}
+
+// Anyone would call this a fall. The crate is weightless for up to 3 s until the next hard sample,
+// and either it was let go from flat or its reading holds steady.
+pub spec fn is_plain_fall(log: Log, first: Int, last: Int, impact: Int) -> Bool {
+  is_whole_run(log.samples, first, last, impact)
+    and log.samples[last].time - log.samples[first].time <= 3 * second
+    and is_hard(log.samples[impact], log.limit)
+    and is_calm(log, first, impact)
+    and (holds_steady(log.samples, first, last) or any held in 0..first {
+      stood_flat(log.samples, held, first) and is_calm(log, held, first)
+    })
+}
+
+spec fn is_calm(log: Log, from: Int, to: Int) -> Bool {
+  every i, sample in log.samples {
+    if from <= i < to { not is_hard(sample, log.limit) }
+  }
+}
+
+pub spec fn ends_fall(blow: Blow, first: Int, last: Int, impact: Int) -> Bool {
+  blow.first == impact and blow.fall is some(fall) and fall.first == first and fall.last == last
+}
+
+// Each plain fall that ends among this blow's samples is the blow's own.
+spec fn overlooks_no_fall(log: Log, blow: Blow) -> Bool {
+  every impact in blow.first..=blow.last {
+    every last in 0..impact {
+      every first in 0..last {
+        if is_plain_fall(log, first, last, impact) { ends_fall(blow, first, last, impact) }
+      }
+    }
+  }
 }
 
 pub fn find_blows(log: Log) -> List<Blow> {
@@ -41,8 +87,17 @@ pub fn find_blows(log: Log) -> List<Blow> {
     if is_hard(sample, log.limit) { result.any(blow => blow.first <= i <= blow.last) }
   }
 
+  // No plain fall is overlooked, or taken for a swing.
+  claim every first: Size, last: Size, impact: Size {
+    if is_plain_fall(log, first, last, impact) {
+      any blow in result { ends_fall(blow, first, last, impact) }
+    }
+  }
+
   var blows = List<Blow>(), next: Size = 0
   while next < log.samples.size {
+    invariant every blow in blows { overlooks_no_fall(log, blow) }
+
     if is_hard(log.samples[next], log.limit) {
       blow = blow_from(log, next, blows.last()?.last else 0)
       next = blow.last
@@ -57,10 +112,21 @@ pub fn find_blows(log: Log) -> List<Blow> {
 
 fn blow_from(log: Log, first: Size, previous_last: Size) -> Blow {
   require first < log.samples.size and is_hard(log.samples[first], log.limit)
-  claim result.first == first and is_true_to(log, result)
+  proved require previous_last == 0
+    or (previous_last < first and is_hard(log.samples[previous_last], log.limit))
+  claim result.first == first and is_true_to(log, result) and overlooks_no_fall(log, result)
 
   var last = first
   for i in first + 1..log.samples.size {
+    invariant every later in first + 1..=last {
+      if is_hard(log.samples[later], log.limit) {
+        any earlier in first..later {
+          is_hard(log.samples[earlier], log.limit)
+            and log.samples[later].time - log.samples[earlier].time <= ringing
+        }
+      }
+    }
+
     if log.samples[i].time - log.samples[last].time > ringing { break }
     if is_hard(log.samples[i], log.limit) { last = i }
   }

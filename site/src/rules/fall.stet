@@ -23,16 +23,34 @@ pub data Fall { first: Size, last: Size, start: Time, end: Time, is_partial: Boo
     and 0 <= 2 * climb <= end - start
 
 pub fn is_weightless(sample: Sample) -> Bool {
+  claim result == (sample.x * sample.x + sample.y * sample.y + sample.z * sample.z < 400 * 400)
+
   sample.strength_squared() < weightless_below * weightless_below
 }
 
-// What it means for free fall to have come before the impact at this position.
+// What it means for free fall to have come before the impact at this position. The numbers are the
+// README's, and are written out so that a change to one of the constants is noticed.
 pub spec fn leads_to(samples: [Sample], first: Int, last: Int, impact: Int) -> Bool {
   0 <= first < last < impact < samples.size
     and (every i in first..=last { is_weightless(samples[i]) })
-    and (every i in first..last { samples[i + 1].time - samples[i].time <= widest_step })
-    and shortest_fall <= samples[last].time - samples[first].time
-    and samples[impact].time - samples[last].time <= longest_landing
+    and (every i in first..last { samples[i + 1].time - samples[i].time <= 25 * millisecond })
+    and 50 * millisecond <= samples[last].time - samples[first].time
+    and samples[impact].time - samples[last].time <= 40 * millisecond
+}
+
+// It's all of the weightlessness, and not just a part of it.
+pub spec fn is_whole_run(samples: [Sample], first: Int, last: Int, impact: Int) -> Bool {
+  leads_to(samples, first, last, impact)
+    and (misses_start(samples, first) or not is_weightless(samples[first - 1]))
+    and (last + 1 == impact
+      or misses_start(samples, last + 1)
+      or not is_weightless(samples[last + 1]))
+}
+
+// The log has nothing for the 25 ms before this sample.
+pub spec fn misses_start(samples: [Sample], first: Int) -> Bool {
+  not (0 < first < samples.size
+    and samples[first].time - samples[first - 1].time <= 25 * millisecond)
 }
 
 // Finds the fall that ended in this impact, looking no further back than `floor`, which is where
@@ -41,9 +59,31 @@ pub fn fall_before(samples: [Sample], impact: Size, floor: Size) -> Fall? {
   require impact < samples.size
   proved require is_in_order(samples)
   claim if result is some(fall) {
-    leads_to(samples, fall.first, fall.last, impact)
+    is_whole_run(samples, fall.first, fall.last, impact)
       and fall.start == samples[fall.first].time
       and fall.end == samples[fall.last].time
+  }
+
+  // A run is the fall unless it's a dead sensor or a swing, and nothing else can set it aside.
+  claim every last in floor..impact {
+    every first in 0..last {
+      if is_whole_run(samples, first, last, impact) {
+        is_dead = samples[last].time - samples[first].time > 3 * second
+        if is_dead or is_swing(samples, min(floor, first), first, last) {
+          result is none
+        } else {
+          result is some(fall) and fall.first == first and fall.last == last
+        }
+      }
+    }
+  }
+
+  // It's partial just if the log misses its start, or it was weightless a moment before that too.
+  claim if result is some(fall) {
+    fall.is_partial
+      == (misses_start(samples, fall.first) or any i in floor..fall.first {
+        is_weightless(samples[i]) and fall.start - samples[i + 1].time <= 25 * millisecond
+      })
   }
 
   (first, last) = try weightless_run(samples, impact, floor)
@@ -60,10 +100,11 @@ pub fn fall_before(samples: [Sample], impact: Size, floor: Size) -> Fall? {
 // run after its real one.
 fn weightless_run(samples: [Sample], impact: Size, floor: Size) -> (Size, Size)? {
   require impact < samples.size
-  claim if result is some((first, last)) { leads_to(samples, first, last, impact) }
+  proved require is_in_order(samples)
+  claim if result is some((first, last)) { is_whole_run(samples, first, last, impact) }
 
   // No fall is overlooked.
-  claim if result is none and is_in_order(samples) {
+  claim if result is none {
     every last in floor..impact {
       every first in 0..last { not leads_to(samples, first, last, impact) }
     }
@@ -123,6 +164,9 @@ fn climb_after(samples: [Sample]) -> Int {
 // On average, a fall begins half a step before its first sample and ends half a step after its
 // last. A partial one gets no such allowance, so that its height is a true minimum.
 pub fn Fall.duration(self) -> Int {
+  claim if @is_partial { result == @end - @start }
+  claim @end - @start <= result and (result - (@end - @start)) * (@last - @first) <= @end - @start
+
   seen = @end - @start
   if @is_partial { seen } else { seen + seen / (@last - @first) }
 }

@@ -1,5 +1,5 @@
 // Grouping blows, so that a drop and all its bounces count once.
-import ./blow { Blow, find_blows, is_hard, is_true_to }
+import ./blow { Blow, ends_fall, find_blows, is_hard, is_plain_fall, is_true_to }
 import ./fall { leads_to }
 import ./log { Log, Time, millisecond, second }
 import ./reading { Reading }
@@ -18,8 +18,18 @@ pub type Incident { pub readonly landing: Blow, pub readonly bounces: List<Blow>
 
 pub fn Incident.blows(self) -> List<Blow> { [@landing] + @bounces }
 pub fn Incident.is_drop(self) -> Bool { @landing.fall is not none }
-pub fn Incident.start(self) -> Time { takeoff(@landing) }
-pub fn Incident.end(self) -> Time { @bounces.last()?.end else @landing.end }
+
+pub fn Incident.start(self) -> Time {
+  claim result == if @landing.fall is some(fall) { fall.start } else { @landing.start }
+
+  takeoff(@landing)
+}
+
+pub fn Incident.end(self) -> Time {
+  claim result == @blows()[@bounces.size].end
+
+  @bounces.last()?.end else @landing.end
+}
 
 // Only the first fall counts. If the crate seems to have fallen again, that makes it a minimum.
 pub fn Incident.height(self) -> Reading? {
@@ -89,6 +99,11 @@ pub fn group(blows: [Blow]) -> List<Incident> {
 
   // A blow that came after the crate had settled isn't hidden among the bounces.
   claim every incident in result { is_unbroken(incident) }
+  claim every i, blow in blows {
+    if i == 0 or takeoff(blow) - blows[i - 1].end > 7 * second {
+      any incident in result { incident.landing == blow }
+    }
+  }
 
   var incidents = List<Incident>()
   for at, blow in blows {
@@ -117,7 +132,12 @@ spec fn is_apart(earlier: Incident, later: Incident) -> Bool {
 spec fn is_unbroken(incident: Incident) -> Bool {
   every i, bounce in incident.bounces {
     before = if i == 0 { incident.landing } else { incident.bounces[i - 1] }
-    takeoff(bounce) - before.end <= 1 * second + incident.longest_bounce()
+    pause = takeoff(bounce) - before.end
+    match (incident.landing.fall, bounce.fall) {
+      (some(fall), _) => pause <= 1 * second + 2 * (fall.end - fall.start)
+      (none, some(flight)) if not flight.is_partial => pause <= 100 * millisecond
+      else => pause <= 1 * second
+    }
   }
 }
 
@@ -142,6 +162,27 @@ pub fn find_incidents(log: Log) -> List<Incident> {
     }
   }
 
+  // Every incident's first blow is as the samples show it, so a missed start makes it a minimum.
+  claim every incident in result { is_true_to(log, incident.landing) }
+
+  // No plain fall is lost. It's a drop, unless it came soon enough after a blow to be a bounce.
+  claim every incident in result { is_unbroken(incident) }
+  claim every first: Size, last: Size, impact: Size {
+    if is_plain_fall(log, first, last, impact) {
+      any incident in result {
+        any blow in incident.blows() { ends_fall(blow, first, last, impact) }
+      }
+    }
+  }
+
+  claim every first: Size, last: Size, impact: Size {
+    if is_plain_drop(log, first, last, impact) {
+      any incident in result {
+        ends_fall(incident.landing, first, last, impact) and incident.height() is not none
+      }
+    }
+  }
+
   blows = find_blows(log)
   incidents = group(blows)
   prove every blow in blows { incidents.any(incident => incident.blows().has(blow)) }
@@ -156,4 +197,13 @@ pub fn find_incidents(log: Log) -> List<Incident> {
 
 spec fn covers(incident: Incident, index: Int) -> Bool {
   incident.blows().any(blow => blow.first <= index <= blow.last)
+}
+
+// Nothing hit the crate in the 7 s before this fall, which is longer than any drop takes to bounce.
+pub spec fn is_plain_drop(log: Log, first: Int, last: Int, impact: Int) -> Bool {
+  is_plain_fall(log, first, last, impact) and every i in 0..first {
+    if is_hard(log.samples[i], log.limit) {
+      log.samples[first].time - log.samples[i].time > 7 * second
+    }
+  }
 }
