@@ -50,6 +50,16 @@ pub fn Event.end(self) -> Time { @impact?.incident.end() else @time }
 // This is zero or less while the event is under way.
 pub fn Event.distance_from(self, time: Int) -> Int { max(@start() - time, time - @end()) }
 
+// Each incident has an event, and no event has blows that aren't an incident's.
+pub spec fn tells_of(events: [Event], incidents: [Incident]) -> Bool {
+  (every incident in incidents {
+    any event in events { event.impact is some(impact) and impact.incident == incident }
+  })
+    and every event in events {
+      if event.impact is some(impact) { incidents.has(impact.incident) }
+    }
+}
+
 // Returns the events in the order that they happened.
 pub fn find_events(
   log: Log,
@@ -59,6 +69,7 @@ pub fn find_events(
 ) -> List<Event> {
   claim result.count(event => event.kind == :drop)
     == incidents.count(incident => incident.is_drop())
+  claim tells_of(result, incidents)
 
   causes = List.filled_by(turns.size, i => {
     flat = came_flat(log, turns[i], turns.get(i + 1))

@@ -2,7 +2,7 @@
 import ./blow { Blow, ends_fall, find_blows, is_hard, is_plain_fall, is_true_to }
 import ./fall { leads_to }
 import ./log { Log, Time, millisecond, second }
-import ./reading { Reading }
+import ./reading { Reading, larger }
 
 // A crate that has been struck has settled after this long without another blow.
 const settling = 1 * second
@@ -59,11 +59,9 @@ pub fn Incident.peak(self) -> Reading {
   claim every blow in @blows() { blow.peak.amount <= result.amount }
   claim @blows().any(blow => blow.peak.amount == result.amount)
 
-  blows = @blows()
-  Reading {
-    amount: blows.map(blow => blow.peak.amount).max() else panic("there's always a landing"),
-    is_minimum: blows.any(blow => blow.peak.is_minimum),
-  }
+  var peak = @landing.peak
+  for bounce in @bounces { peak = larger(peak, bounce.peak) }
+  peak
 }
 
 // When the crate left the ground on its way to this blow, or the blow itself if it never did.
@@ -162,6 +160,13 @@ pub fn find_incidents(log: Log) -> List<Incident> {
     }
   }
 
+  // Nor is any other hard sample left out.
+  claim every i, sample in log.samples {
+    if is_hard(sample, log.limit) {
+      result.any(incident => incident.peak().amount > 0 and covers(incident, i))
+    }
+  }
+
   // Every incident's first blow is as the samples show it, so a missed start makes it a minimum.
   claim every incident in result { is_true_to(log, incident.landing) }
 
@@ -192,7 +197,16 @@ pub fn find_incidents(log: Log) -> List<Incident> {
     }
   }
 
+  prove every blow in blows { blow.peak.amount > 0 } by { hard_blow_has_peak(log, blow) }
+
   incidents
+}
+
+proof fn hard_blow_has_peak(log: Log, blow: Blow) {
+  require is_true_to(log, blow)
+  claim blow.peak.amount > 0
+
+  prove log.samples[blow.first..blow.last + 1][0].strength(log.limit).amount > 0
 }
 
 spec fn covers(incident: Incident, index: Int) -> Bool {

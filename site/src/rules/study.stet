@@ -1,11 +1,16 @@
 // Everything that's worked out from one log.
 import ./activity { find_phases }
-import ./event { Event, Kind, find_events, is_ranking_of, is_worse, worst_first }
+import ./blow { ends_fall, is_hard }
+import ./event {
+  Event, Kind, find_events, is_ranking_of, is_worse, reached_limit, tells_of, worst_first,
+}
 import ./face { Face }
-import ./incident { find_incidents }
+import ./incident { Incident, find_incidents, is_plain_drop }
 import ./log { Log }
 import ./sides { Sides, Spell, find_sides }
 import ./timeline { Timeline }
+
+part proofs/study
 
 // `events` are in order of time, and `ranking` has their positions with the worst first.
 pub type Study {
@@ -18,11 +23,49 @@ pub type Study {
   claim is_ranking_of(@events, @ranking)
 
 pub fn Study.new(take log: Log) -> Study {
+  claim identical(result.log, old log) and tells_of(result.events, find_incidents(old log))
+
+  // A plain drop is reported as one.
+  claim every first: Size, last: Size, impact: Size {
+    if is_plain_drop(result.log, first, last, impact) {
+      has_drop(result.events, first, last, impact)
+    }
+  }
+
+  // The top of the page never says that there was no blow if there was one, nor gives an exact peak
+  // if the sensor reached its limit anywhere.
+  claim every sample in result.log.samples {
+    if is_hard(sample, result.log.limit) { result.worst()?.peak() is not none }
+  }
+
+  claim every sample in result.log.samples {
+    if sample.is_clipped(result.log.limit) {
+      result.worst() is some(worst) and reached_limit(worst)
+    }
+  }
+
   timeline = find_phases(log)
   sides = find_sides(log)
-  events = find_events(log, find_incidents(log), sides.turns, timeline)
+  incidents = find_incidents(log)
+  events = find_events(log, incidents, sides.turns, timeline)
   ranking = worst_first(events)
+  prove every first: Size, last: Size, impact: Size {
+    if is_plain_drop(log, first, last, impact) { has_drop(events, first, last, impact) }
+  } by {
+    prove any incident in incidents { ends_fall(incident.landing, first, last, impact) }
+    drop_is_told(events, incidents, first, last, impact)
+  }
+
+  proof worst_is_no_milder(events, ranking, incidents)
   Study { log, timeline, sides, events, ranking }
+}
+
+spec fn has_drop(events: [Event], first: Int, last: Int, impact: Int) -> Bool {
+  any event in events {
+    event.kind == :drop
+      and event.impact is some(struck)
+      and ends_fall(struck.incident.landing, first, last, impact)
+  }
 }
 
 pub fn Study.count(self, kind: Kind) -> Int { @events.count(event => event.kind == kind) }
