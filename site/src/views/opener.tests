@@ -42,6 +42,37 @@ test "a dropped file is studied, and its largest reading is a minimum until its 
   }
 }
 
+// It falls for 100 ms, glances off a step, and falls for 450 ms more onto a blow that's clipped.
+const glanced = csv_of([
+  (1500, "0,0,1"), (100, "0,0,0"), (10, "0,0,8"), (450, "0,0,0"), (10, "0,0,16"), (1500, "0,0,1"),
+])
+
+test "a height and a peak that are minimums say so everywhere on the page" {
+  tab = open_tab("/")
+  drop_file(tab, "glanced.csv", "# Range: 16 g\n{glanced}")
+  said = "Dropped at least 4 cm onto its bottom face"
+  expect verdict(tab) == [said, "at least 16.0 g"]
+  expect tab.texts(css("tbody tr > *"))[4..7] == ["at least 4 cm", "at least 16.0 g", "1"]
+  expect tab.texts(css(".story h2"))[0].starts_with(said)
+  expect tab.texts(css(".story p"))[0].starts_with(
+    "It was weightless for 100 ms, which is a fall of at least 4 cm. The sensor reached its limit, so the peak was at least 16.0 g,"
+  )
+  expect tab.attribute("Event 1: {said}", "data-tip") == said
+
+  // A fall is labeled once it's wide enough.
+  tab.click("Second")
+  wait(2s)
+  expect tab.has_text(css(".flight"), "100 ms, so at least 4 cm")
+  expect tab.texts(css(".peak")) == ["8.0 g", "at least 16.0 g"]
+  expect tab.texts(css(".peak.clipped")) == ["at least 16.0 g"]
+
+  // The cursor starts at the first blow, in the middle of the view, and the second is 460 ms later.
+  expect tab.texts(css(".witness dd")) == ["8.00 g", "0.00 g", "0.00 g", "8.00 g"]
+  tab.type("Cursor", "960")
+  expect tab.texts(css(".witness dd"))
+    == ["at least 16.00 g", "0.00 g", "0.00 g", "at least 16.00 g"]
+}
+
 test "saying how the logger was mounted renames the part that was struck" {
   tab = open_tab("/")
   drop_file(tab, "mine.csv", dropped)

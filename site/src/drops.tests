@@ -1,0 +1,150 @@
+// All that the page says of a run of drops and knocks, against a plain model of the README's rules.
+// The model works in milliseconds from the script of what happened, and never looks at a sample.
+import ./chart/notes { flights }
+import ./chart/span { fitted }
+import ./rules/log { Log }
+import ./rules/sketch { Stretch, sketch }
+import ./rules/study { Study }
+import ./words/account { evidence, headline }
+import ./words/calendar { Calendar }
+import ./words/report { report_csv }
+
+// These are on each side of the rules' limits. The sensor's limit is 50 g.
+const waits = [0, 30, 99, 100, 970, 999, 1000, 1197, 1198, 1800, 7000]
+const flight_times = [30, 50, 51, 100, 198, 199, 400, 900, 3001, 3002]
+const strengths = [2500, 9000, 30_000, 48_999, 49_000, 70_000]
+
+// The crate waits, which the logger may sleep through, and then flies, and is struck for 10 ms.
+data Move { wait: Int, is_missed: Bool, flight: Int, milli_g: Int }
+
+type Picks = List<(u8, Bool, u8, u8)> where it.size <= 6
+
+fn moves_of(picks: Picks) -> List<Move> {
+  picks.map(((wait, sleeps, flight, strength)) => Move {
+    wait: waits[wait % waits.size],
+    is_missed: sleeps and wait % waits.size > 0,
+    flight: flight_times[flight % flight_times.size],
+    milli_g: strengths[strength % strengths.size],
+  })
+}
+
+fn log_of(moves: [Move]) -> Log {
+  var stretches: List<Stretch> = [:held(100)]
+  for move in moves {
+    stretches.push(if move.is_missed { :unrecorded(move.wait) } else { :held(move.wait) })
+    stretches.extend([:falling(move.flight), :hit(10, move.milli_g)])
+  }
+
+  sketch(stretches)
+}
+
+// From its first weightless sample to its last, if that's free fall.
+fn Move.seen(self) -> Int? {
+  if 50 <= @flight - 1 <= 3000 { @flight - 1 } else { none }
+}
+
+fn Move.falling_time(self) -> Int? {
+  seen = try @seen()
+  if @is_missed { seen } else { @flight }
+}
+
+// A move, and those that followed from it.
+data Story { opening: Move, rest: List<Move> = [] }
+
+fn stories_of(moves: [Move]) -> List<Story> {
+  var stories = List<Story>()
+  for move in moves {
+    if stories.last() is some(latest) and follows_from(latest.opening, move) {
+      stories[stories.size - 1].rest.push(move)
+    } else {
+      stories.push(Story { opening: move })
+    }
+  }
+
+  stories
+}
+
+fn follows_from(opening: Move, move: Move) -> Bool {
+  pause = 1 + move.wait + (if move.seen() is none { move.flight } else { 0 })
+  if opening.seen() is some(fall) { return pause <= 1000 + 2 * fall }
+  if move.seen() is not none and not move.is_missed { pause <= 100 } else { pause <= 1000 }
+}
+
+fn Story.millimeters(self) -> Int? {
+  time = try @opening.falling_time()
+  4903 * time * time / 1_000_000
+}
+
+fn Story.height(self) -> Text? {
+  (millimeters, seen) = (try @millimeters(), try @opening.seen())
+  if @opening.is_missed or @rest.any(move => (move.falling_time() else 0) > 2 * seen) {
+    return "at least {millimeters / 10} cm"
+  }
+
+  "{(millimeters + 5) / 10} cm"
+}
+
+fn Story.milli_g(self) -> Int {
+  min(50_000, max(@opening.milli_g, @rest.map(move => move.milli_g).max() else 0))
+}
+
+fn Story.is_clipped(self) -> Bool { @milli_g() >= 49_000 }
+
+fn Story.peak(self) -> Text {
+  figure = "{(F64(@milli_g()) / 1000.0).to_fixed(1)} g"
+  if @is_clipped() { "at least {figure}" } else { figure }
+}
+
+fn ranked(stories: [Story]) -> List<Story> {
+  clipped = stories.filter(story => story.is_clipped())
+  measured = stories.filter(story => not story.is_clipped())
+  clipped.sorted_by(story => (-(story.millimeters() else 0), -story.milli_g()))
+    + measured.sorted_by(story => (-story.milli_g(), -(story.millimeters() else 0)))
+}
+
+// The event, its height, its peak and its bounces, from each row of the downloaded report.
+fn downloaded(study: Study) -> List<Text> {
+  rows = report_csv(study, Calendar {}).lines()[1..].map(line => line.split(',').list())
+
+  // The time has a comma in it.
+  rows.map(cells => "{cells[1]}, {cells[4]}, {cells[5]}, {cells[7]}")
+}
+
+fn expect_agreement(moves: [Move]) {
+  (study, stories) = (Study(log_of(moves)), stories_of(moves))
+  expect downloaded(study) == ranked(stories).map(story => match story.height() {
+    some(height) => "Drop, {height}, {story.peak()}, {story.rest.size}"
+    none => "Knock, no free fall, {story.peak()}, "
+  })
+
+  for i, event in study.events {
+    (told, story) = (evidence(event), stories[i])
+    view = fitted(event.start(), event.end() - event.start(), study.log.end())
+    labels = flights(study, view).filter(band => band.what.1.contains("cm"))
+    expect told[1].contains("peak was {story.peak()}")
+    if story.height() is some(height) {
+      expect headline(event) == "Dropped {height} onto its bottom face"
+      expect told[0].ends_with("it fell {height}.") or told[0].ends_with("a fall of {height}.")
+      expect labels.size == 1 and labels[0].what.1.ends_with(", so {height}")
+    } else {
+      expect labels.is_empty() and not (headline(event) + told.join(" ")).contains("cm")
+    }
+  }
+}
+
+test "the report, the headline, the account and the chart agree with a plain model" (picks: Picks) {
+  expect_agreement(moves_of(picks))
+}
+
+test "they agree for every second move after a knock, a drop or a drop whose start was missed" {
+  set_time_limit(120s)
+  (flight, is_missed) = each((30, false), (100, false), (100, true))
+  opening = Move { wait: 30, is_missed, flight, milli_g: 9000 }
+  for wait in 0..waits.size {
+    for next in 0..flight_times.size {
+      for sleeps in [false, true] {
+        expect_agreement([opening] + moves_of([(u8(wait), sleeps, u8(next), u8(wait + next))]))
+      }
+    }
+  }
+}
