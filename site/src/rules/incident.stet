@@ -167,8 +167,10 @@ pub fn find_incidents(log: Log) -> List<Incident> {
     }
   }
 
-  // Every incident's first blow is as the samples show it, so a missed start makes it a minimum.
-  claim every incident in result { is_true_to(log, incident.landing) }
+  // Every blow is as the samples show it, so a missed start or a clipped sample makes a minimum.
+  claim every incident in result {
+    every blow in incident.blows() { is_true_to(log, blow) }
+  }
 
   // No plain fall is lost. It's a drop, unless it came soon enough after a blow to be a bounce.
   claim every incident in result { is_unbroken(incident) }

@@ -82,6 +82,8 @@ pub fn Sample.strength_squared(self) -> Int { @x * @x + @y * @y + @z * @z }
 // The three directions taken together.
 pub fn Sample.strength(self, limit: Limit) -> Reading {
   claim if max(@x.abs(), max(@y.abs(), @z.abs())) >= limit { result.is_minimum }
+  spec squared = @x * @x + @y * @y + @z * @z
+  claim result.amount * result.amount <= squared < (result.amount + 1) * (result.amount + 1)
 
   Reading { amount: @strength_squared().isqrt(), is_minimum: @is_clipped(limit) }
 }
