@@ -192,6 +192,12 @@ pub fn find_incidents(log: Log) -> List<Incident> {
 
   blows = find_blows(log)
   incidents = group(blows)
+
+  // The incidents have no blows but those that were found, and leave none of those out.
+  prove every incident in incidents {
+    every blow in incident.blows() { blows.has(blow) }
+  }
+
   prove every blow in blows { incidents.any(incident => incident.blows().has(blow)) }
   prove every i, sample in log.samples {
     if sample.is_clipped(log.limit) {
@@ -207,8 +213,6 @@ pub fn find_incidents(log: Log) -> List<Incident> {
 proof fn hard_blow_has_peak(log: Log, blow: Blow) {
   require is_true_to(log, blow)
   claim blow.peak.amount > 0
-
-  prove log.samples[blow.first..blow.last + 1][0].strength(log.limit).amount > 0
 }
 
 spec fn covers(incident: Incident, index: Int) -> Bool {

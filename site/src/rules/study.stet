@@ -52,7 +52,6 @@ pub fn Study.new(take log: Log) -> Study {
   prove every first: Size, last: Size, impact: Size {
     if is_plain_drop(log, first, last, impact) { has_drop(events, first, last, impact) }
   } by {
-    prove any incident in incidents { ends_fall(incident.landing, first, last, impact) }
     drop_is_told(events, incidents, first, last, impact)
   }
 

@@ -158,6 +158,7 @@ fn slide_from(samples: [Sample], start: Int, length: Int) -> Slide {
 
   var x = 0, y = 0, z = 0
   for tick in 0..length {
+    // What bounds each millisecond's change bounds their sum.
     invariant adds_up(samples, start, length, tick, x, y, z)
 
     time = start + tick * millisecond

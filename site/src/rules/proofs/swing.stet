@@ -82,34 +82,8 @@ proof fn tick_adds_on(
     (samples[j].x - samples[i].x, samples[j].y - samples[i].y, samples[j].z - samples[i].z)
   claim adds_up(samples, start, length, tick + 1, x + dx, y + dy, z + dz)
 
-  prove if barely_moves(samples, start, length) { is_small(dx, dy, dz, length) }
   prove every way: Face {
     if moves_toward(samples, start, length, way) { leads(way, dx, dy, dz, length) }
-  }
-
-  bounds_add(x, y, z, tick * length, dx, dy, dz, length, (tick + 1) * length)
-}
-
-proof fn bounds_add(
-  x: Int,
-  y: Int,
-  z: Int,
-  size: Int,
-  dx: Int,
-  dy: Int,
-  dz: Int,
-  more: Int,
-  total: Int,
-) {
-  require total == size + more
-  claim if is_small(x, y, z, size) and is_small(dx, dy, dz, more) {
-    is_small(x + dx, y + dy, z + dz, total)
-  }
-
-  claim every way: Face {
-    if leads(way, x, y, z, size) and leads(way, dx, dy, dz, more) {
-      leads(way, x + dx, y + dy, z + dz, total)
-    }
   }
 }
 
@@ -174,9 +148,6 @@ proof fn third_moves_on(
       }
     }
   } by {
-    prove first <= i <= j <= last
-    prove to.time - from.time >= (length - 10) * millisecond
-    prove slid(from, to, way)
     slid_leads(from, to, length, way)
   }
 }
@@ -186,10 +157,6 @@ proof fn slid_leads(from: Sample, to: Sample, length: Int, way: Face) {
     and length >= 50
     and to.time - from.time >= (length - 10) * millisecond
   claim leads(way, to.x - from.x, to.y - from.y, to.z - from.z, length)
-
-  prove every side in Face.all {
-    side == way or side == way.opposite() or along(to, side) - along(from, side) <= 10
-  }
 }
 
 proof fn small_falls_short(slide: Slide, way: Slide, length: Int, least: Int) {
@@ -201,12 +168,10 @@ proof fn small_falls_short(slide: Slide, way: Slide, length: Int, least: Int) {
   if is_small(slide.x, slide.y, slide.z, least) {
     (x, y, z) = (way.x.abs(), way.y.abs(), way.z.abs())
     prove (x - y) * (x - y) + (y - z) * (y - z) + (x - z) * (x - z) >= 0
-    prove (x + y + z) * (x + y + z) < 3 * length * length
     prove x + y + z <= 2 * length
     prove 2 * slide.x * way.x <= least * x
     prove 2 * slide.y * way.y <= least * y
-    prove 2 * slide.z * way.z <= least * z
-    prove least * (x + y + z) <= least * 2 * length
+    prove 2 * slide.z * way.z <= least * z  // So the sum is at most half of least * 2 * length.
   }
 }
 
@@ -247,9 +212,8 @@ proof fn lead_along(a: Int, u: Int, b: Int, v: Int, c: Int, w: Int, length: Int,
     prove length - 1 <= sum
     prove 100 * length <= 100 * u + 81 * least
     prove 100 * least * length <= least * (100 * u + 81 * least)
-    prove 25 * b * v >= -2 * least * least
-    prove 25 * c * w >= -2 * least * least
-    prove 5 * a * u >= 7 * least * u
-    prove 5 * least * u >= 14 * least * least
+
+    // The sideways parts can take away only a little.
+    prove 25 * b * v >= -2 * least * least and 25 * c * w >= -2 * least * least
   }
 }
