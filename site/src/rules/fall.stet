@@ -171,7 +171,11 @@ pub fn Fall.duration(self) -> Int {
   if @is_partial { seen } else { seen + seen / (@last - @first) }
 }
 
-pub fn Fall.descent(self) -> Int { @duration() - @climb }
+pub fn Fall.descent(self) -> Int {
+  claim result + @climb == @duration()
+
+  @duration() - @climb
+}
 
 // Half of g times the square of the time coming down, in millimeters.
 pub fn Fall.height(self) -> Reading {

@@ -39,7 +39,9 @@ pub fn headline(event: Event) -> Text {
 pub fn evidence(event: Event) -> List<Text> {
   // It gives the event's own height and peak, so it can't disagree with the report.
   claim if event.height() is some(height) {
-    result.size >= 1 and result[0].ends_with(" {height.text(:centimeters)}.")
+    figure = height.text(:centimeters)
+    result.size >= 1
+      and (result[0].ends_with("a fall of {figure}.") or result[0].ends_with("it fell {figure}."))
   }
 
   claim if event.peak() is some(peak) {
