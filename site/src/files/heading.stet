@@ -24,13 +24,12 @@ pub data Heading { lines: Int, separator: csv.Separator, columns: Columns, limit
 const separators: List<csv.Separator> = [';', '\t', ',']
 
 pub fn read_heading(lines: [Str]) -> Heading? {
-  var limit: Limit? = none
   for i, line in lines {
-    if limit is none { limit = stated_limit(line) }
     if line.starts_with("#") { continue }
     for separator in separators {
       cells = line.split(separator).list()
       if named_columns(cells) is some(columns) {
+        limit = stated_limit(lines[..i + 1].join("\n"))
         return Heading { lines: i + 1, separator, columns, limit }
       }
 
@@ -40,7 +39,7 @@ pub fn read_heading(lines: [Str]) -> Heading? {
           lines: i,
           separator,
           columns: Columns { time: 0, x: 1, y: 2, z: 3 },
-          limit,
+          limit: stated_limit(lines[..i].join("\n")),
         }
       }
     }
@@ -63,15 +62,53 @@ fn words_of(name: Str) -> List<Text> {
   spaced.words().list().map(word => word.utf8_lossy())
 }
 
-// A line such as "# Range: ±16 g". It has to be in g, since a gyroscope has a range too.
-fn stated_limit(line: Str) -> Limit? {
-  lower = line.lower_ascii()
-  rest = try lower.cut_text("range").1
-  digits_at = try rest.bytes.find_where(c => c.is_digit())
-  (amount, some(unit_rest)) = rest[digits_at..].cut('g') else return none
-  if unit_rest.bytes.first() is some('a'..='z') { return none }
+// A note such as "# Range: ±16 g". Too high a limit would pass a clipped reading off as exact, so
+// there's none if the notes disagree.
+fn stated_limit(notes: Str) -> Limit? {
+  ranges = notes.lower_ascii().lines().flat_map(sensor_ranges)
+  limit = try ranges.filter_map(opening_figure).first()
+  if ranges.flat_map(figures_in).all(figure => figure == limit) { limit } else { none }
+}
+
+const sensor_words = ["g", "sensor", "logger", "measurement", "measuring", "scale"]
+
+// What follows each "range" on this line, unless it's the range of something else, such as a
+// weight.
+fn sensor_ranges(line: Str) -> List<Text> {
+  parts = line.split_text("range").list()
+  var ranges = List<Text>()
+  for i in 1..parts.size {
+    clause = parts[i - 1].replace(";", ",").split(',').list().last() else ""
+    label = words_of(clause).last() else ""
+    is_sensor = label.is_empty() or label.starts_with("acc") or sensor_words.has(label)
+    if is_sensor and not starts_with_letter(parts[i]) { ranges.push(parts[i]) }
+  }
+
+  ranges
+}
+
+// It has to be in g, since a gyroscope has a range too.
+fn opening_figure(range: Str) -> Limit? {
+  digits_at = try range.bytes.find_where(c => c.is_digit())
+  (amount, some(unit_rest)) = range[digits_at..].cut('g') else return none
+  if starts_with_letter(unit_rest) { return none }
   Limit.of(try ((try number(amount.trim())) * F64(one_g)).round().to_int())
 }
+
+fn figures_in(range: Str) -> List<Limit> {
+  var figures = List<Limit>(), is_in_number = false
+  for at, c in range.bytes {
+    if c.is_digit() and not is_in_number and opening_figure(range[at..]) is some(figure) {
+      figures.push(figure)
+    }
+
+    is_in_number = c.is_digit() or (is_in_number and c is '.' | ',')
+  }
+
+  figures
+}
+
+fn starts_with_letter(text: Str) -> Bool { text.bytes.first() is some('a'..='z') }
 
 fn named_columns(cells: [Str]) -> Columns? {
   names = cells.map(words_of)

@@ -25,6 +25,7 @@ test "only a range in g is taken as the sensor's limit" {
   expect stated_limit("# Range: ±16 g") == 16_000 and stated_limit("Accel range,2.5G") == 2500
   expect stated_limit("Gyro range: 2000 deg/s") is none and stated_limit("Range: 4 gauss") is none
   expect stated_limit("Weight: 400 g") is none and stated_limit("range: 1 g") is none
+  expect stated_limit("Range;2,5 g") == 2500
 }
 
 test "a weight isn't the sensor's range, and nor is one of two ranges" {
