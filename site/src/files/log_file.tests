@@ -42,3 +42,23 @@ test "a log with gravity taken out is refused, since it would all look like fall
 test "no text makes the reader panic" (text: Text) {
   _ = read_log("time,x,y,z\n0,0,0,1\n{text}") catch _ { return }
 }
+
+test "the time and the readings come from the right columns, in the right unit" {
+  text = each(
+    "Sample,Seconds,X,Y,Z\n1,0,0,0,1\n2,0.5,-2,0,1",
+    "No,Date,X,Y,Z\n1,2026-11-02 06:00:00,0,0,1\n2,2026-11-02 06:00:00.5,-2,0,1",
+    "Zeit,Seconds,X,Y,Z,T\n06:00,0,0,0,1,21\n06:00,0.5,-2,0,1,21",
+    "# time (ms),z,y,x\n0,1,0,0\n500,1,0,-2",
+    "Time (ms),Ch1,Ch2,Ch3\n0,0,0,1\n500,-2,0,1",
+    "Time (msec),x,y,z\n0,0,0,1\n500,-2,0,1",
+    "\"Time, s\",x,y,z,tilt\n0,0,0,1,0\n0.5,-2,0,1,0",
+    "time,gravity.x,gravity.y,gravity.z,acc.x,acc.y,acc.z\n0,0,0,1,0,0,1\n0.5,0,0,1,-2,0,1",
+  )
+  expect read_log(text).samples == two_samples
+}
+
+test "a file is refused if it doesn't say which column is the time" {
+  expect read_log("Sample,X,Y,Z\n1,0,0,1\n2,-2,0,1") fails Problem.no_columns
+  expect read_log("Nr,Zeit,X,Y,Z\n1,0,0,0,1\n2,0.5,-2,0,1") fails Problem.no_columns
+  expect read_log("Zeit,X,Y,Z,T\n0,0,0,1,21\n0.5,-2,0,1,21") fails Problem.no_columns
+}
