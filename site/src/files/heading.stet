@@ -24,28 +24,53 @@ pub data Heading { lines: Int, separator: csv.Separator, columns: Columns, limit
 const separators: List<csv.Separator> = [';', '\t', ',']
 
 pub fn read_heading(lines: [Str]) -> Heading? {
+  var notes = List<Str>()
   for i, line in lines {
+    if not separators.any(separator => is_sample(cells_of(line, separator))) { notes.push(line) }
     if line.starts_with("#") { continue }
     for separator in separators {
-      cells = line.split(separator).list()
-      if named_columns(cells) is some(columns) {
-        limit = stated_limit(lines[..i + 1].join("\n"))
-        return Heading { lines: i + 1, separator, columns, limit }
+      cells = cells_of(line, separator)
+      (count, found) = if is_sample(cells) {
+        (i, columns_under(notes, separator, cells))
+      } else {
+        (i + 1, named_columns(cells))
       }
 
-      // A file with no names is taken to have just the time, x, y and z.
-      if cells.size == 4 and cells[1..].all(cell => number(cell) is not none) {
-        return Heading {
-          lines: i,
-          separator,
-          columns: Columns { time: 0, x: 1, y: 2, z: 3 },
-          limit: stated_limit(lines[..i].join("\n")),
-        }
+      if found is some(columns) {
+        limit = stated_limit(lines[..count].join("\n"))
+        return Heading { lines: count, separator, columns, limit }
       }
     }
   }
 
   none
+}
+
+// A note needn't be proper CSV.
+fn cells_of(line: Str, separator: csv.Separator) -> List<Text> {
+  rows = csv.rows(line, separator) catch _ {
+    return line.split(separator).list().map(cell => "{cell}")
+  }
+
+  rows.first() else []
+}
+
+fn is_sample(cells: [Text]) -> Bool { cells.count(cell => number(cell) is not none) >= 3 }
+
+// The samples have begun, so any names are behind a "#", or aren't ones that we know.
+fn columns_under(notes: [Str], separator: csv.Separator, sample: [Text]) -> Columns? {
+  rows = notes.map(note => cells_of((note.strip_prefix("#") else note).trim(), separator))
+  cells = rows.last_where(row => row.size == sample.size) else [""]
+  names = cells.map(words_of)
+  if ["x", "y", "z"].all(axis => names.any(words => has_axis(words, axis))) {
+    return named_columns(cells)
+  }
+
+  // With nothing to say otherwise, four columns are the time, x, y and z.
+  is_plain = sample.size == 4 and sample[1..].all(cell => number(cell) is not none)
+  if not is_plain or is_counter(names[0]) { return none }
+  ticks_per_second = if names_time(names[0]) { ticks_of(names[0]) } else { none }
+  Columns { time: 0, x: 1, y: 2, z: 3, ticks_per_second }
 }
 
 // Much of Europe writes a decimal comma.
@@ -54,9 +79,11 @@ pub fn number(cell: Str) -> F64? {
   if found.is_finite() { found } else { none }
 }
 
-// The runs of letters and digits, in lower case.
+// The runs of letters and digits, in lower case. There are two characters for micro.
 fn words_of(name: Str) -> List<Text> {
-  spaced = name.replace("µ", "u")
+  spaced = name
+    .replace("µ", "u")
+    .replace("μ", "u")
     .lower_ascii().bytes
     .map(c => if c is 'a'..='z' | '0'..='9' { c } else { ' ' })
   spaced.words().list().map(word => word.utf8_lossy())
@@ -110,22 +137,64 @@ fn figures_in(range: Str) -> List<Limit> {
 
 fn starts_with_letter(text: Str) -> Bool { text.bytes.first() is some('a'..='z') }
 
-fn named_columns(cells: [Str]) -> Columns? {
+fn named_columns(cells: [Text]) -> Columns? {
   names = cells.map(words_of)
   x = try names.find_where(words => names_axis(words, "x"))
   y = try names.find_where(words => names_axis(words, "y"))
   z = try names.find_where(words => names_axis(words, "z"))
-  time = names.find_where(words => words.any(word => word.contains("time") or word == "t")) else 0
+  time = try time_column(names, min(x, min(y, z)))
   if x == y or y == z or x == z or time == x or time == y or time == z { return none }
   Columns { time, x, y, z, unit: unit_of(names[x]), ticks_per_second: ticks_of(names[time]) }
+}
+
+// The wrong column would hide every fall, so there's none if it's in doubt.
+fn time_column(names: [List<Text>], first_axis: Int) -> Int? {
+  named = names.find_where(says_time)
+    else names.find_where(names_time)
+    else names.find_where(words => words.has("date"))
+  if named is not none { return named }
+
+  // A plain T may be the temperature, if another column could be the time.
+  if names.find_where(words => words.has("t")) is some(t) {
+    is_alone = t == 0 or first_axis == 0 or (t < first_axis and is_counter(names[0]))
+    return if is_alone { t } else { none }
+  }
+
+  if first_axis == 1 and not is_counter(names[0]) { 0 } else { none }
+}
+
+fn says_time(words: [Text]) -> Bool {
+  words.any(word => word.contains("time")) and not words.any(word => word.contains("zone"))
+}
+
+const time_words = ["ts", "elapsed", "epoch", "unix", "utc"]
+const counter_words = ["sample", "index", "idx", "id", "n", "no", "nr", "number", "row", "count"]
+
+// A name that starts with "min" or "h" is seldom a time, as one that starts with "ms" is.
+fn names_time(words: [Text]) -> Bool {
+  first = words.first() else return false
+  says_time(words)
+    or time_words.has(first)
+    or ((ticks_in(first) else 0.0) >= 1.0 and not is_counter(words))
+    or (first == "t" and ticks_of(words) is not none)
+}
+
+fn is_counter(words: [Text]) -> Bool {
+  words.any(word => counter_words.has(word)) and not says_time(words)
 }
 
 const axis_prefixes = ["", "a", "acc", "accel", "acceleration", "gf"]
 const other_sensors = ["gyr", "mag", "rot", "rad", "deg", "dps"]
 
-fn names_axis(words: [Text], axis: Str) -> Bool {
+fn has_axis(words: [Text], axis: Str) -> Bool {
   words.any(word => axis_prefixes.any(prefix => word == "{prefix}{axis}"))
+}
+
+// A phone also records gravity by itself, which never shows a blow.
+fn names_axis(words: [Text], axis: Str) -> Bool {
+  has_axis(words, axis)
     and not words.any(word => other_sensors.any(sensor => word.starts_with(sensor)))
+    and not words[0].starts_with("grav")
 }
 
 fn unit_of(words: [Text]) -> Unit? {
@@ -137,11 +206,18 @@ fn unit_of(words: [Text]) -> Unit? {
 }
 
 fn ticks_of(words: [Text]) -> F64? {
-  match try words.last() {
-    "s" | "sec" | "seconds" => 1.0
-    "ms" | "millis" | "milliseconds" => 1e3
-    "us" | "micros" | "microseconds" => 1e6
-    "ns" | "nanoseconds" => 1e9
+  words.filter_map(word => ticks_in(word.replace("timestamp", "").replace("time", ""))).last()
+}
+
+fn ticks_in(unit: Str) -> F64? {
+  match unit {
+    "days" => 1.0 / 86_400.0
+    "h" | "hr" | "hours" => 1.0 / 3600.0
+    "min" | "mins" | "minutes" => 1.0 / 60.0
+    "s" | "sec" | "secs" | "seconds" => 1.0
+    "ms" | "msec" | "millis" | "milliseconds" => 1e3
+    "us" | "usec" | "micros" | "microseconds" => 1e6
+    "ns" | "nsec" | "nanos" | "nanoseconds" => 1e9
     else => none
   }
 }

@@ -43,6 +43,7 @@ const readings = [
 
 const bystanders: List<List<Column>> = [
   [column("Sample", "1 2 3")],
+  [column("S.No", "1 2 3")],
   [column("T", "21 21 22")],
   [column("Speed (m/s)", "0 5 9")],
   [column("Time zone", "1 1 1")],

@@ -24,7 +24,7 @@ pub type Problem =
   | backward(line: Int)
 
 pub table advice(problem: Problem) -> Text {
-  :no_columns     => "It needs a column for the time, and columns named x, y and z."
+  :no_columns     => "It needs columns named time, x, y and z."
   :too_short      => "It has fewer than two samples."
   :no_gravity     => "The readings seldom add up to 1 g, so a fall can't be told from a rest. Export the raw acceleration, with gravity left in."
   :out_of_range   => "It has a reading of over 10,000 g, which is more than this page can handle."
