@@ -62,3 +62,9 @@ test "a file is refused if it doesn't say which column is the time" {
   expect read_log("Nr,Zeit,X,Y,Z\n1,0,0,0,1\n2,0.5,-2,0,1") fails Problem.no_columns
   expect read_log("Zeit,X,Y,Z,T\n0,0,0,1,21\n0.5,-2,0,1,21") fails Problem.no_columns
 }
+
+test "a sample whose readings are lost is refused, since it may be the blow" {
+  row = each("1 OVERLOAD", "1,,,", "1;0;0;16", "# lid,\"\n1,0,0,16\n# 5\"")
+  expect read_log("time,x,y,z\n0,0,0,1\n{row}\n2,0,0,1\n") fails Problem.bad_row(3)
+  expect read_log("time,x,y,z\n0,0,0,1\n1,0,0,1\n2,0,0,OVER") fails Problem.bad_row(4)
+}
