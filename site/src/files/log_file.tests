@@ -68,3 +68,31 @@ test "a sample whose readings are lost is refused, since it may be the blow" {
   expect read_log("time,x,y,z\n0,0,0,1\n{row}\n2,0,0,1\n") fails Problem.bad_row(3)
   expect read_log("time,x,y,z\n0,0,0,1\n1,0,0,1\n2,0,0,OVER") fails Problem.bad_row(4)
 }
+
+const damage = ["", " ", "OVER", "NaN", ">16", "--"]
+type Row3 = Int where 1 <= it <= 3
+
+test "a row that's damaged in any way is refused, unless it's the last and was cut short" (
+  row: Row3,
+  spoiled: (Bool, Bool, Bool),
+  mark: u8,
+  joint: u8,
+  ends_line: Bool,
+) {
+  (hurt, between) = (damage[mark % damage.size], [",", ";", " "][joint % 3])
+  cells = [spoiled.0, spoiled.1, spoiled.2].map(is_spoiled => if is_spoiled { hurt } else { "3" })
+  if cells.all(cell => cell == "3") and between == "," { return }
+  var lines = List.filled_by(4, i => "{i},0,0,1")
+  lines[row] = "{row}{between}{cells.join(between)}"
+  text = "time,x,y,z\n{lines.join("\n")}{if ends_line { "\n" } else { "" }}"
+  is_cut_short = lines[row] == "3,3,3," or lines[row] == "3,3,3, "
+  if row == 3 and not ends_line and is_cut_short { return }
+  expect read_log(text) fails Problem.bad_row(row + 2)
+}
+
+test "a last line may be cut short anywhere, and notes among the samples are passed over" {
+  line = "0.6,-0.25,1e-3,-"
+  ending = line[..each(0..=line.size)] + each("", "\0\0")
+  note = each("Alarm", ",,,", "# 0.2,0,0,9")
+  expect read_log("time,x,y,z\n0,0,0,1\n{note}\n0.5,-2,0,1\n{ending}").samples == two_samples
+}
