@@ -18,6 +18,8 @@ pub data Columns {
   ticks_per_second: F64? = none,
 }
 
+pub fn Columns.axes(self) -> [Int; 3] { [@x, @y, @z] }
+
 // `lines` is how many lines come before the first sample.
 pub data Heading { lines: Int, separator: csv.Separator, columns: Columns, limit: Limit? }
 

@@ -66,7 +66,8 @@ fn read_rows(text: Str, heading: Heading) -> (List<Row>, Calendar) {
     line = heading.lines + reader.line
     if has_no_sample(reader.row, heading.columns) { continue }
     felt = felt_in(reader.row, heading.columns) else {
-      if line == last_line { break }
+      is_dated = timing is some(known) and known.ticks_per_second is none
+      if line == last_line and is_cut_short(reader.row, heading.columns, is_dated) { break }
       fail Problem.bad_row(line)
     }
 
@@ -81,10 +82,22 @@ fn read_rows(text: Str, heading: Heading) -> (List<Row>, Calendar) {
   (rows, timing?.calendar else Calendar {})
 }
 
-// Some loggers put comments, or rows for their other sensors, among the samples.
+// Some loggers put notes, or rows for their other sensors, among the samples. But a time with
+// nothing beside it is a sample that was lost, and a note of several lines has swallowed some by a
+// stray quote.
 fn has_no_sample(cells: [Text], columns: Columns) -> Bool {
-  cells[0].starts_with("#")
-    or [columns.x, columns.y, columns.z].all(i => cells.get(i)?.is_blank() else true)
+  if cells[0].starts_with("#") { return not cells.any(cell => cell.has('\n')) }
+  if not columns.axes().all(i => cells.get(i)?.is_blank() else true) { return false }
+  [only] = cells.filter(cell => not cell.is_blank()) else return true
+  not only.trim()[0].is_digit()
+}
+
+// The row is sound as far as it goes. A card may fill what was never written with zero bytes.
+fn is_cut_short(cells: [Text], columns: Columns, is_dated: Bool) -> Bool {
+  last = cells.size - 1
+  is_numeric = columns.axes().has(last) or (last == columns.time and not is_dated)
+  columns.axes().all(i => i >= last or number(cells[i]) is not none)
+    and (not is_numeric or number(cells[last].replace("\0", "") + "0") is not none)
 }
 
 fn felt_in(cells: [Text], columns: Columns) -> Vector? {

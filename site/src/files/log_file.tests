@@ -21,6 +21,7 @@ test "the same two samples are read in each dialect" {
     "7, 0, 0, 1000\n7.5, -2000, 0, 1000\n\n",
     "A 5\" logger\nt (ms),z,y,x,temp\n0,1,0,0,\n250,,,,21.5\n# Alarm\n500,1,0,-2,\n",
     "time,x,y,z\n0,0,0,1\n0.5,-2,0,1\n0.6,0.0",
+    "time,x,y,z\n2026-11-02 06:00:00,0,0,1\n2026-11-02 06:00:00.5,-2,0,1\n2026-11-02 06:",
   )
   expect read_log(text).samples == two_samples
 }
