@@ -97,3 +97,13 @@ test "a last line may be cut short anywhere, and notes among the samples are pas
   note = each("Alarm", ",,,", "# 0.2,0,0,9")
   expect read_log("time,x,y,z\n0,0,0,1\n{note}\n0.5,-2,0,1\n{ending}").samples == two_samples
 }
+
+// A phone's linear acceleration, in m/s², is often near 1 on a rough road.
+test "shaking that's about 1 in size isn't taken for gravity" {
+  var text = "time (ms),x,y,z\n"
+  for i in 0..3000 {
+    text.add("{10 * i},0,0,{if i % 300 < 100 { 0.0 } else { 1.2 * (F64(i) / 3.0).sin() }}\n")
+  }
+
+  expect read_log(text) fails Problem.no_gravity
+}
