@@ -26,7 +26,7 @@ pub type Problem =
 pub table advice(problem: Problem) -> Text {
   :no_columns     => "It needs columns named time, x, y and z."
   :too_short      => "It has fewer than two samples."
-  :no_gravity     => "The readings seldom add up to 1 g, so a fall can't be told from a rest. Export the raw acceleration, with gravity left in."
+  :no_gravity     => "The readings seldom add up to a steady 1 g, so a fall can't be told from a rest. Export the raw acceleration, with gravity left in."
   :out_of_range   => "It has a reading of over 10,000 g, which is more than this page can handle."
   :bad_row(line)  => "Line {line} doesn't have a number for each of x, y and z."
   :bad_time(line) => "The time on line {line} can't be read, or is over 1,000 days from the first."
@@ -115,8 +115,27 @@ fn unit_of(rows: [Row], named: Unit?) -> Unit? {
   if 10 * near_gravity(rows, likeliest) >= rows.size { likeliest } else { none }
 }
 
+// Shaking can be 1 g in size too, but it keeps turning back, where gravity pulls one way for a
+// while.
+const shortest_pull = 2 * second
+const fewest_pulled = 20
+
+// How many rows show gravity. A pull at either end of the log may have gone on for any time.
 fn near_gravity(rows: [Row], unit: Unit) -> Int {
-  rows.count(row => (row.felt.length() / unit.per_g).is_near(1.0, 0.15))
+  var total = 0, count = 0, opening: Row? = none, latest: Time = 0, is_first = true
+  for row in rows {
+    if not (row.felt.length() / unit.per_g).is_near(1.0, 0.15) { continue }
+    if opening is some(from) and row.felt.dot(from.felt) < 0.0 {
+      is_lasting = count >= fewest_pulled and latest - from.time >= shortest_pull
+      if is_first or is_lasting { total += count }
+      (count, is_first) = (0, false)
+    }
+
+    if count == 0 { opening = row }
+    (count, latest) = (count + 1, row.time)
+  }
+
+  total + count
 }
 
 fn sample_of(row: Row, unit: Unit) -> Sample {
