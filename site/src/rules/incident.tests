@@ -45,3 +45,8 @@ test "a bounce that reaches the limit makes the whole drop's peak a minimum" {
 }
 
 test "a quiet log has no incidents" { expect summary([:held(1)]).is_empty() }
+
+test "a crate that's shoved off a dock has had a drop, even if it rattles as it goes" {
+  rattled: List<Stretch> = [:held(600), :falling(20), :held(3), :falling(480), :hit(10, 30_000)]
+  expect summary(knock + rattled) == ["no height, 8.0 g, 0", "at least 112 cm, 30.0 g, 0"]
+}
