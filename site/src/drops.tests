@@ -148,3 +148,27 @@ test "they agree for every second move after a knock, a drop or a drop whose sta
     }
   }
 }
+
+type Standing = Int where 110 <= it <= 1500
+type Falling = Int where 100 <= it <= 800
+type Moment = Int where 1 <= it <= 200
+type Flaw = rattle(after: Moment) | asleep(Moment)
+
+fn kinds_in(stretches: List<Stretch>) -> List<Text> {
+  knock: List<Stretch> = [:held(100), :hit(10, 8000)]
+  Study(sketch(knock + stretches + [:hit(10, 30_000)])).events.map(event => event.kind.label)
+}
+
+test "a fall after a knock is a drop just if the crate stood in between, however badly it's seen" (
+  standing: Standing,
+  flaw: Flaw,
+  falling: Falling,
+) {
+  flight: List<Stretch> = match flaw {
+    :rattle(after) => [:falling(after), :held(3), :falling(falling)]
+    :asleep(time) => [:unrecorded(25 + time), :falling(falling)]
+  }
+
+  expect kinds_in([Stretch.held(standing)] + flight) == ["Knock", "Drop"]
+  expect kinds_in(flight) == ["Knock"]
+}
