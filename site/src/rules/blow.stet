@@ -1,6 +1,6 @@
 // Finding each time that the crate hit something.
 import ./face { Face }
-import ./fall { Fall, fall_before, is_whole_run, misses_start }
+import ./fall { Fall, bears_weight, fall_before, is_weightless, is_whole_run, misses_start }
 import ./log { Limit, Log, Sample, Time, millisecond, peak_of, second }
 import ./reading { Reading }
 import ./swing { holds_steady, slides_toward, stood_flat }
@@ -34,10 +34,19 @@ pub spec fn is_true_to(log: Log, blow: Blow) -> Bool {
         and fall.start == log.samples[fall.first].time
         and fall.end == log.samples[fall.last].time
         and (fall.is_partial or not misses_start(log.samples, fall.first))
+        and (fall.was_held or not stood_since_blow(log, fall.first))
         and not is_plain_swing(log, fall.first, fall.last)
     } else {
       true
     }
+}
+
+spec fn stood_since_blow(log: Log, first: Int) -> Bool {
+  any to in 0..first {
+    any from in 0..to {
+      bears_weight(log.samples, from, to) and is_calm(log, from, first)
+    }
+  }
 }
 
 spec fn is_plain_swing(log: Log, first: Int, last: Int) -> Bool {
@@ -131,14 +140,35 @@ fn blow_from(log: Log, first: Size, previous_last: Size) -> Blow {
     if is_hard(log.samples[i], log.limit) { last = i }
   }
 
+  fall = fall_before(log.samples, first, previous_last)
+  if fall is some(found) {
+    proof standing_is_seen(log, found, previous_last)
+  }
+
   Blow {
     first,
     last,
     start: log.samples[first].time,
     end: log.samples[last].time,
     peak: peak_of(log.samples[first..last + 1], log.limit),
-    fall: fall_before(log.samples, first, previous_last),
+    fall,
   }
+}
+
+// The previous blow is neither in a fall nor in a calm before it, so the search saw all of the
+// calm.
+proof fn standing_is_seen(log: Log, fall: Fall, floor: Size) {
+  require floor <= fall.last < log.samples.size
+    and (floor == 0 or is_hard(log.samples[floor], log.limit))
+  require every i in fall.first..=fall.last { is_weightless(log.samples[i]) }
+  require fall.was_held == any to in floor..fall.first {
+    any from in floor..to { bears_weight(log.samples, from, to) }
+  }
+
+  claim fall.was_held or not stood_since_blow(log, fall.first)
+
+  prove floor == 0 or not is_weightless(log.samples[floor])
+  prove every from in 0..floor { not is_calm(log, from, fall.first) }
 }
 
 // When the blow was strongest, which is the middle of the flat top if it was clipped.

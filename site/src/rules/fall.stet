@@ -16,8 +16,17 @@ const longest_landing = 40 * millisecond
 
 // A run of weightless samples, from the time of the first to the time of the last. It's partial if
 // the log doesn't show the crate being let go, so the fall may have begun earlier. `climb` is
-// how much of it was spent going up, if the crate was thrown.
-pub data Fall { first: Size, last: Size, start: Time, end: Time, is_partial: Bool, climb: Int }
+// how much of it was spent going up, if the crate was thrown. `was_held` is whether the log shows
+// it bearing its weight since the previous blow.
+pub data Fall {
+  first: Size,
+  last: Size,
+  start: Time,
+  end: Time,
+  is_partial: Bool,
+  was_held: Bool,
+  climb: Int,
+}
   where first < last
     and shortest_fall <= end - start <= longest_fall
     and 0 <= 2 * climb <= end - start
@@ -53,6 +62,14 @@ pub spec fn misses_start(samples: [Sample], first: Int) -> Bool {
     and samples[first].time - samples[first - 1].time <= 25 * millisecond)
 }
 
+// For over 100 ms no sample is weightless, and none is more than 25 ms from the next.
+pub spec fn bears_weight(samples: [Sample], from: Int, to: Int) -> Bool {
+  0 <= from < to < samples.size
+    and (every i in from..=to { not is_weightless(samples[i]) })
+    and (every i in from..to { samples[i + 1].time - samples[i].time <= 25 * millisecond })
+    and samples[to].time - samples[from].time > 100 * millisecond
+}
+
 // Finds the fall that ended in this impact, looking no further back than `floor`, which is where
 // the previous blow ended.
 pub fn fall_before(samples: [Sample], impact: Size, floor: Size) -> Fall? {
@@ -60,6 +77,7 @@ pub fn fall_before(samples: [Sample], impact: Size, floor: Size) -> Fall? {
   proved require is_in_order(samples)
   claim if result is some(fall) {
     is_whole_run(samples, fall.first, fall.last, impact)
+      and floor <= fall.last
       and fall.start == samples[fall.first].time
       and fall.end == samples[fall.last].time
   }
@@ -86,6 +104,12 @@ pub fn fall_before(samples: [Sample], impact: Size, floor: Size) -> Fall? {
       })
   }
 
+  claim if result is some(fall) {
+    fall.was_held == any to in floor..fall.first {
+      any from in floor..to { bears_weight(samples, from, to) }
+    }
+  }
+
   (first, last) = try weightless_run(samples, impact, floor)
   (start, end) = (samples[first].time, samples[last].time)
   if end - start > longest_fall { return none }
@@ -93,7 +117,15 @@ pub fn fall_before(samples: [Sample], impact: Size, floor: Size) -> Fall? {
   if is_swing(samples, from, first, last) { return none }
   is_partial = not shows_release(samples, first, floor)
   climb = climb_after(samples[from..first + 1]).clamp(0, (end - start) / 2)
-  Fall { first, last, start, end, is_partial, climb }
+  Fall {
+    first,
+    last,
+    start,
+    end,
+    is_partial,
+    was_held: shows_support(samples, floor, first),
+    climb,
+  }
 }
 
 // Returns the latest run that's long enough. A crate that brushes something as it lands has a brief
@@ -101,7 +133,9 @@ pub fn fall_before(samples: [Sample], impact: Size, floor: Size) -> Fall? {
 fn weightless_run(samples: [Sample], impact: Size, floor: Size) -> (Size, Size)? {
   require impact < samples.size
   proved require is_in_order(samples)
-  claim if result is some((first, last)) { is_whole_run(samples, first, last, impact) }
+  claim if result is some((first, last)) {
+    is_whole_run(samples, first, last, impact) and floor <= last
+  }
 
   // No fall is overlooked.
   claim if result is none {
@@ -140,6 +174,38 @@ fn shows_release(samples: [Sample], first: Size, floor: Size) -> Bool {
   }
 
   held <= floor
+}
+
+// A rebound leaves the ground within this long of the blow that caused it.
+pub const springing = 100 * millisecond
+
+fn shows_support(samples: [Sample], floor: Size, first: Size) -> Bool {
+  require first < samples.size
+  proved require is_in_order(samples)
+  claim result == any to in floor..first {
+    any from in floor..to { bears_weight(samples, from, to) }
+  }
+
+  var since = floor
+  for i in floor..first {
+    // `since` starts the latest stretch of weight, and no earlier one was long enough.
+    invariant floor <= since <= i
+      and (since == floor or is_weightless(samples[since - 1]) or misses_start(samples, since))
+    invariant every to in floor..i {
+      every from in floor..to { not bears_weight(samples, from, to) }
+    }
+
+    if is_weightless(samples[i]) {
+      since = i + 1
+    } else if not follows_closely(samples, i) {
+      since = i
+    } else if samples[i].time - samples[since].time > springing {
+      prove bears_weight(samples, since, i)
+      return true
+    }
+  }
+
+  false
 }
 
 // A throw takes about this long. A shorter climb than the least is just the sensor's drift.

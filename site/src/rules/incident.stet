@@ -1,14 +1,11 @@
 // Grouping blows, so that a drop and all its bounces count once.
 import ./blow { Blow, ends_fall, find_blows, is_hard, is_plain_fall, is_true_to }
-import ./fall { leads_to }
+import ./fall { leads_to, springing }
 import ./log { Log, Time, millisecond, second }
 import ./reading { Reading, larger }
 
 // A crate that has been struck has settled after this long without another blow.
 const settling = 1 * second
-
-// A rebound leaves the ground within this long of the blow that caused it.
-const springing = 100 * millisecond
 
 // A knock or a pothole seldom keeps a crate in the air for longer than this.
 const longest_hop = 300 * millisecond
@@ -77,7 +74,7 @@ fn Incident.caused(self, blow: Blow) -> Bool {
   pause = takeoff(blow) - @end()
 
   // A crate that's knocked, stays supported and then falls has been pushed off something.
-  if not @is_drop() and blow.fall is some(fall) and not fall.is_partial {
+  if not @is_drop() and blow.fall is some(fall) and (fall.was_held or not fall.is_partial) {
     return pause <= springing
   }
 
@@ -133,7 +130,7 @@ spec fn is_unbroken(incident: Incident) -> Bool {
     pause = takeoff(bounce) - before.end
     match (incident.landing.fall, bounce.fall) {
       (some(fall), _) => pause <= 1 * second + 2 * (fall.end - fall.start)
-      (none, some(flight)) if not flight.is_partial => pause <= 100 * millisecond
+      (none, some(flight)) if flight.was_held or not flight.is_partial => pause <= 100 * millisecond
       else => pause <= 1 * second
     }
   }
