@@ -67,3 +67,8 @@ test "a sensor that reads 5% high doesn't make a drop into a throw" {
 test "brushing something just before it lands doesn't hide the fall" {
   expect heights([:held(100), :falling(400), :held(5), :falling(5), :hit(10, 9000)]) == ["78 cm"]
 }
+
+test "scraping past something on the way down makes the height a minimum" {
+  scraped: List<Stretch> = [:held(100), :falling(200), :hit(30, 500), :falling(201), :hit(10, 9000)]
+  expect heights(scraped) == ["at least 19 cm"]
+}
