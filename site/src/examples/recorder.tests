@@ -241,3 +241,30 @@ test "any crate that's rammed over was hit first where the ram struck, and then 
       == ["Tipped over onto its {face}", struck, struck] + List.filled(max(named.size - 3, 1), face)
   }
 }
+
+type StretchMs = Int where 60 <= it <= 400
+type ScrapeMs = Int where 1 <= it <= 240
+type Drag = Int where 0 <= it <= 100
+
+// The scrape bears up to all of the crate's weight, so the crate never slows.
+test "a fall that scrapes past something has its true height, or a minimum that's no more" (
+  before: StretchMs,
+  scrape: ScrapeMs,
+  drag: Drag,
+  after: StretchMs,
+  seed: u8,
+) {
+  var crate = Recorder(100_000, seed), speed = 0.0, meters = 0.0
+  crate.stand(second, millisecond)
+  for (ms, borne) in [(before, 0.0), (scrape, 0.45 + 0.0055 * F64(drag)), (after, 0.0)] {
+    crate.play(ms * millisecond, millisecond, _ => Vector { z: borne })
+    (time, gain) = (F64(ms) / 1000.0, gravity * (1.0 - borne))
+    meters += speed * time + gain * time * time / 2.0
+    speed += gain * time
+  }
+
+  crate.land(crate.up, speed, 15 * millisecond, 0.15)
+  found = find_incidents(crate.finish())[0].height() else panic("it should have a height")
+  error = F64(found.amount) / 1000.0 - meters
+  expect if found.is_minimum { error <= 0.0 } else { error.abs() <= 0.01 }
+}
