@@ -1,5 +1,5 @@
 // Free fall, which is the only thing that a height is ever worked out from.
-import ./log { Sample, Time, follows_closely, is_in_order, millisecond, second, widest_step }
+import ./log { Sample, Time, follows_closely, is_in_order, millisecond, second }
 import ./reading { Reading }
 import ./swing { is_swing }
 
@@ -100,7 +100,7 @@ pub fn fall_before(samples: [Sample], impact: Size, floor: Size) -> Fall? {
   claim if result is some(fall) {
     fall.is_partial
       == (misses_start(samples, fall.first) or any i in floor..fall.first {
-        is_weightless(samples[i]) and fall.start - samples[i + 1].time <= 25 * millisecond
+        is_weightless(samples[i]) and fall.start - samples[i + 1].time <= 250 * millisecond
       })
   }
 
@@ -163,13 +163,16 @@ fn start_of_run(samples: [Sample], last: Size) -> Size {
   first
 }
 
-// The log has to show the crate being held just before the fall. A brief rattle in mid-air isn't
-// that, and nor is a logger that only woke up once it was falling.
+// A crate that was weightless this recently may not have been stopped since.
+const longest_scrape = 250 * millisecond
+
+// The log has to show the crate being held just before the fall. A rattle or a scrape on the way
+// down isn't that, and nor is a logger that only woke up once it was falling.
 fn shows_release(samples: [Sample], first: Size, floor: Size) -> Bool {
   if not follows_closely(samples, first) { return false }
   var held = first - 1
   while held > floor and not is_weightless(samples[held - 1]) {
-    if samples[first].time - samples[held - 1].time > widest_step { return true }
+    if samples[first].time - samples[held - 1].time > longest_scrape { return true }
     held -= 1
   }
 
