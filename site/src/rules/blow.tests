@@ -72,3 +72,8 @@ test "scraping past something on the way down makes the height a minimum" {
   scraped: List<Stretch> = [:held(100), :falling(200), :hit(30, 500), :falling(201), :hit(10, 9000)]
   expect heights(scraped) == ["at least 19 cm"]
 }
+
+test "a brief fall after a scrape isn't a swing" {
+  scraped: List<Stretch> = [:held(100), :falling(60), :hit(86, 450), :falling(61), :hit(10, 9000)]
+  expect heights(scraped) == ["at least 1 cm"]
+}
