@@ -11,9 +11,11 @@ part proofs/swing
 const least_slide = 1
 
 // Noise can hide the slide in a briefer time than this, so a brief run is judged together with the
-// samples that led into it, as far back as the crate was this light.
+// samples that led into it, as far back as the crate was this light. A jump from one sample to the
+// next is something letting go, and no part of a slide.
 const shortest_look = 150 * millisecond
 const light_below = 750
+const least_jump = 350
 
 // Going over takes time, so a crate that stood flat this recently, to within this much, was let go.
 const letting_go = 50 * millisecond
@@ -110,6 +112,7 @@ pub fn is_swing(samples: [Sample], floor: Size, first: Size, last: Size) -> Bool
   var from = first
   while from > floor and follows_closely(samples, from) and is_light(samples[from - 1]) {
     if end - samples[from - 1].time > shortest_look { break }
+    if is_jump(samples[from - 1], samples[from]) { break }
     from -= 1
   }
 
@@ -121,6 +124,11 @@ pub fn is_swing(samples: [Sample], floor: Size, first: Size, last: Size) -> Bool
 }
 
 fn is_light(sample: Sample) -> Bool { sample.strength_squared() < light_below * light_below }
+
+fn is_jump(from: Sample, to: Sample) -> Bool {
+  change = Slide { x: to.x - from.x, y: to.y - from.y, z: to.z - from.z }
+  change.dot(change) >= least_jump * least_jump
+}
 
 // The nearest side is along the largest direction, so that's the one that gravity is taken from.
 fn is_flat(sample: Sample) -> Bool {
