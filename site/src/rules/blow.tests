@@ -77,3 +77,9 @@ test "a brief fall after a scrape isn't a swing" {
   scraped: List<Stretch> = [:held(100), :falling(60), :hit(86, 450), :falling(61), :hit(10, 9000)]
   expect heights(scraped) == ["at least 1 cm"]
 }
+
+test "a crate that was held still before it fell wasn't thrown" {
+  expect heights([:hit(1000, 1120), :falling(400), :hit(10, 9000)]) == ["78 cm"]
+  caught: List<Stretch> = [:held(100), :falling(200), :hit(200, 2000), :held(300)]
+  expect heights(caught + [:falling(400), :hit(10, 9000)]) == ["78 cm"]
+}
