@@ -242,6 +242,21 @@ test "any crate that's rammed over was hit first where the ram struck, and then 
   }
 }
 
+type Gain = Int where 86 <= it <= 114
+
+test "a sensor that reads high or low by as much as a file may gives the same height" (
+  height: Centimeters,
+  gain: Gain,
+  noise: MilliG,
+  seed: u8,
+) {
+  var crate = noisy(noise, seed)
+  crate.up = Vector { z: F64(gain) / 100.0 }
+  crate.drop(F64(height) / 100.0, Face.bottom.outward(), 15)
+  found = find_incidents(crate.finish())[0].height() else panic("it should have a height")
+  expect not found.is_minimum and (found.amount - height * 10).abs() <= 10
+}
+
 type StretchMs = Int where 60 <= it <= 400
 type ScrapeMs = Int where 1 <= it <= 240
 type Drag = Int where 0 <= it <= 100

@@ -1,6 +1,6 @@
 // Finding each time that the crate hit something.
 import ./face { Face }
-import ./fall { Fall, bears_weight, fall_before, is_weightless, is_whole_run, misses_start }
+import ./fall { Fall, bears_weight, fall_before, is_weightless, is_whole_run, misses_start, was_pushed }
 import ./log { Limit, Log, Sample, Time, millisecond, peak_of, second }
 import ./reading { Reading }
 import ./swing { holds_steady, slides_toward, stood_flat }
@@ -34,6 +34,7 @@ pub spec fn is_true_to(log: Log, blow: Blow) -> Bool {
         and fall.start == log.samples[fall.first].time
         and fall.end == log.samples[fall.last].time
         and (fall.is_partial or not misses_start(log.samples, fall.first))
+        and (fall.climb == 0 or was_pushed(log.samples, fall.first))
         and (fall.was_held or not stood_since_blow(log, fall.first))
         and not is_plain_swing(log, fall.first, fall.last)
     } else {

@@ -70,6 +70,14 @@ pub spec fn bears_weight(samples: [Sample], from: Int, to: Int) -> Bool {
     and samples[to].time - samples[from].time > 100 * millisecond
 }
 
+// Nothing is thrown without a push, which is over 1.2 g in the 200 ms before this sample.
+pub spec fn was_pushed(samples: [Sample], first: Int) -> Bool {
+  0 <= first < samples.size and any i in 0..first {
+    samples[first].time - samples[i].time <= 200 * millisecond
+      and samples[i].strength_squared() > 1200 * 1200
+  }
+}
+
 // Finds the fall that ended in this impact, looking no further back than `floor`, which is where
 // the previous blow ended.
 pub fn fall_before(samples: [Sample], impact: Size, floor: Size) -> Fall? {
@@ -109,6 +117,8 @@ pub fn fall_before(samples: [Sample], impact: Size, floor: Size) -> Fall? {
       any from in floor..to { bears_weight(samples, from, to) }
     }
   }
+
+  claim if result is some(fall) { fall.climb == 0 or was_pushed(samples, fall.first) }
 
   (first, last) = try weightless_run(samples, impact, floor)
   (start, end) = (samples[first].time, samples[last].time)
