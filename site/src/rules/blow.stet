@@ -1,6 +1,8 @@
 // Finding each time that the crate hit something.
 import ./face { Face }
-import ./fall { Fall, bears_weight, fall_before, is_weightless, is_whole_run, misses_start, was_pushed }
+import ./fall {
+  Fall, bears_weight, fall_before, is_weightless, is_whole_run, misses_start, was_pushed,
+}
 import ./log { Limit, Log, Sample, Time, millisecond, peak_of, second }
 import ./reading { Reading }
 import ./swing { holds_steady, slides_toward, stood_flat }

@@ -60,6 +60,11 @@ test "a crate that's thrown upward falls only from the top of its arc" {
   expect heights([:held(500), :hit(300, 2000), :falling(700), :hit(10, 9000)]) == ["78 cm"]
 }
 
+test "a throw whose push comes and goes smoothly is measured too" {
+  swung = List.filled_by(40, i => Stretch.hit(10, 1000 + 50 * min(i + 1, 40 - i)))
+  expect heights([Stretch.held(500)] + swung + [:falling(610), :hit(10, 9000)]) == ["78 cm"]
+}
+
 test "a sensor that reads 5% high doesn't make a drop into a throw" {
   expect heights([:hit(1000, 1050), :falling(400), :hit(10, 9000)]) == ["78 cm"]
 }

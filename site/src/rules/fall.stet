@@ -1,5 +1,5 @@
 // Free fall, which is the only thing that a height is ever worked out from.
-import ./log { Sample, Time, follows_closely, is_in_order, millisecond, second }
+import ./log { Sample, Time, follows_closely, is_in_order, millisecond, one_g, second }
 import ./reading { Reading }
 import ./swing { is_swing }
 
@@ -126,7 +126,12 @@ pub fn fall_before(samples: [Sample], impact: Size, floor: Size) -> Fall? {
   from = min(floor, first)
   if is_swing(samples, from, first, last) { return none }
   is_partial = not shows_release(samples, first, floor)
-  climb = climb_after(samples[from..first + 1]).clamp(0, (end - start) / 2)
+  climb = if shows_push(samples, first) {
+    climb_after(samples[from..first + 1]).clamp(0, (end - start) / 2)
+  } else {
+    0
+  }
+
   Fall {
     first,
     last,
@@ -221,9 +226,24 @@ fn shows_support(samples: [Sample], floor: Size, first: Size) -> Bool {
   false
 }
 
-// A throw takes about this long. A shorter climb than the least is just the sensor's drift.
+// A throw takes about this long, and its push lasts until just before the crate is let go. A shorter
+// climb than the least is just shaking.
 const wind_up = 500 * millisecond
+const longest_release = 200 * millisecond
 const least_climb = 50 * millisecond
+
+// A sensor's own error can put a crate's weight this far from 1 g, so that's no push.
+const sensor_error = 200
+
+fn shows_push(samples: [Sample], first: Size) -> Bool {
+  require first < samples.size
+  proved require is_in_order(samples)
+  claim result == was_pushed(samples, first)
+
+  from = samples.partition_point(sample => sample.time < samples[first].time - longest_release)
+  least = one_g + sensor_error
+  samples[from..first].any(sample => sample.strength_squared() > least * least)
+}
 
 // A crate that's pushed up at 1 g more than its weight for some time then climbs for as long again.
 // These samples end at the first that's weightless.
@@ -232,12 +252,14 @@ fn climb_after(samples: [Sample]) -> Int {
   var from = samples.size - 1
   while follows_closely(samples, from) and release - samples[from - 1].time <= wind_up { from -= 1 }
   up = samples[from].in_g().unit()
-  var climb = 0.0
+  var climb = 0.0, sure_climb = 0.0
   for i in from..samples.size - 1 {
-    climb += (samples[i].in_g().dot(up) - 1.0) * F64(samples[i + 1].time - samples[i].time)
+    (push, step) = (samples[i].in_g().dot(up) - 1.0, F64(samples[i + 1].time - samples[i].time))
+    climb += push * step
+    if push.abs() * F64(one_g) > F64(sensor_error) { sure_climb += push * step }
   }
 
-  if climb < F64(least_climb) { 0 } else { climb.to_int_clamped(0, longest_fall) }
+  if min(climb, sure_climb) < F64(least_climb) { 0 } else { climb.to_int_clamped(0, longest_fall) }
 }
 
 // On average, a fall begins half a step before its first sample and ends half a step after its
