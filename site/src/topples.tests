@@ -171,3 +171,18 @@ test "a crate that rolls on until it's upside down has tipped onto its top" {
   expect headlines(log) == ["Tipped over onto its top face"]
   expect rows(log) == ["Tip, no free fall, 18.8 g, upside down"]
 }
+
+// It's on a hand truck at 45 degrees, which shows neither side.
+test "a knock isn't a tip if the crate was laid down long after it" {
+  leaning: List<Leg> = [:ramp(2000, -0.7, 0.7), :stay(10, -5.0, 5.0), :stay(30_000, -0.7, 0.7)]
+  expect headlines(going_over(leaning + [:ramp(4000, -1.0, 0.0)]))
+    == ["Struck on its bottom right edge", "Turned gently, and left on its right side"]
+}
+
+// The logger sleeps until just before the knock.
+test "a knock isn't a tip if the crate was already lying there" {
+  log = going_over([:ramp(4000, -1.0, 0.0), :stay(2000, -1.0, 0.0), :stay(10, -9.0, 0.0)])
+  woken = Log(log.samples.filter(sample => not (1_000_000 < sample.time < 7_300_000)), log.limit)
+  expect headlines(woken)
+    == ["Turned gently, and left on its right side", "Struck on its right face"]
+}
