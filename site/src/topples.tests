@@ -186,3 +186,23 @@ test "a knock isn't a tip if the crate was already lying there" {
   expect headlines(woken)
     == ["Turned gently, and left on its right side", "Struck on its right face"]
 }
+
+type Degrees = Int where 0 <= it <= 54
+type Pause = Int where 6000 <= it <= 20_000
+type Waking = Int where 150 <= it <= 3000
+
+test "a crate that's laid down gently has never tipped, however it leans or the logger sleeps" (
+  lean: Degrees,
+  pause: Pause,
+  waking: Waking,
+) {
+  (x, z) = (-F64(lean).to_radians().sin(), F64(lean).to_radians().cos())
+  leaning: List<Leg> = [:ramp(2000, x, z), :stay(10, 5.0 * x, 5.0 * z), :stay(pause, x, z)]
+  log = going_over(leaning + [:ramp(3000, -1.0, 0.0), :stay(4000, -1.0, 0.0), :stay(10, -9.0, 0.0)])
+
+  // The logger may sleep from before the turn until some time before the second knock.
+  (sleeps, wakes) = (each(4000 + pause, 11_010 + pause), 11_010 + pause - waking)
+  seen = log.samples.filter(sample => not (sleeps < sample.time / millisecond < wakes))
+  expect Study(Log(seen, log.limit)).events.map(event => event.kind.label)
+    == ["Knock", "Gentle turn", "Knock"]
+}
