@@ -73,7 +73,7 @@ pub fn find_events(
 
   causes = List.filled_by(turns.size, i => {
     flat = came_flat(log, turns[i], turns.get(i + 1))
-    incidents.find_last_where(incident => is_during(incident, turns[i], flat))
+    incidents.find_last_where(incident => is_during(incident, turns[i], flat) and not is_ruled_out(log, incident, turns[i]))
   })
 
   var events = List<Event>()
@@ -113,6 +113,20 @@ fn is_during(incident: Incident, turn: Turn, flat: Time?) -> Bool {
   lays_flat = flat is some(time) and incident.start() - second <= time <= incident.end() + second
   wait = if lays_flat { longest_teeter } else { second }
   incident.end() + ringing_on >= turn.start and incident.start() <= turn.end + wait
+}
+
+// A crate that a blow sends over has gone within this long.
+const slowest_tip = 5 * second
+
+// One that's this near to lying flat, in g, lands within this long.
+const nearly_down = 0.15
+const last_of_swing = 100 * millisecond
+
+// The log shows that the crate still hadn't turned long after the blows, or was down before them.
+fn is_ruled_out(log: Log, incident: Incident, turn: Turn) -> Bool {
+  (before, after) = (log.samples[log.index_at(turn.end - 1)], log.samples[log.index_at(turn.end)])
+  is_down = (after.in_g() - turn.to.outward()).length() <= nearly_down
+  before.time - incident.end() > slowest_tip or (is_down and incident.start() - after.time > last_of_swing)
 }
 
 // One tumble can take the crate through several sides.
