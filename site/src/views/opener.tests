@@ -207,3 +207,11 @@ test "a crate that stood for an hour with a noisy sensor never rode and was neve
   expect tab.texts(css(".totals dd")) == ["0", "0", "0", "Never", "Never", "Never"]
   expect tab.texts(css("#activities .band")) == ["Rest"]
 }
+
+test "a sensor that has died isn't a crate at rest" {
+  tab = open_tab("/")
+  rows = List.filled_by(61, i => "{60 * i},0,0,{if i < 10 { 1 } else { 0 }}")
+  drop_file(tab, "dead.csv", rows.join("\n"))
+  expect tab.texts(css("#activities .band")) == ["Rest", "No record"]
+  expect tab.is_visible("The log has nothing for 50 min of this time.")
+}

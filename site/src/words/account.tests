@@ -1,6 +1,6 @@
 import ../examples/recorder { Recorder }
 import ../rules/face { Face }
-import ../rules/log { Log }
+import ../rules/log { Log, Sample, second }
 import ../rules/sketch { sketch }
 import ../rules/study { Study }
 
@@ -60,4 +60,21 @@ test "a throw is told as one" {
 test "a height that a long flight made a minimum is one in the account too" {
   log = sketch([:held(100), :falling(100), :hit(10, 8000), :falling(450), :hit(10, 30_000)])
   expect told(log)[1] == "It was weightless for 100 ms, which is a fall of at least 4 cm."
+}
+
+test "a turn that the log missed isn't called gentle" {
+  samples = [0, 1, 7200, 7201].map(at => {
+    Sample {
+      time: at * second,
+      x: if at > 1 { 1000 } else { 0 },
+      y: 0,
+      z: if at > 1 { 0 } else { 1000 },
+    }
+  })
+
+  expect told(Log(samples, 16_000)) == [
+    "Found on its left side after a gap in the log",
+    "The log doesn't show it going over, or how hard it landed.",
+    "It had been upright, and ended up on its left side.",
+  ]
 }
