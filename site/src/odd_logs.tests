@@ -3,7 +3,8 @@
 import ./chart/focus { scene_of }
 import ./chart/notes { flights, peaks, pins }
 import ./crate/pose { pose_at }
-import ./rules/log { Log, Sample, day, millisecond, second }
+import ./rules/face { Face }
+import ./rules/log { Log, Sample, day, millisecond, minute, second }
 import ./rules/study { Study }
 import ./words/account { evidence, headline }
 import ./words/calendar { Calendar }
@@ -58,4 +59,42 @@ test "any log can be reported and drawn, and leads with a minimum just if it was
       expect pose.up.length().is_finite() and pose.lift.is_finite()
     }
   }
+}
+
+// For this many minutes the crate lies still, or the logger is off, or its sensor reads nothing.
+type Minutes = Int where 31 <= it <= 90
+type Spell = lying(Face, Minutes) | off(Minutes) | dead(Minutes)
+type Spells = List<Spell> where it.size <= 6
+
+test "all the time that wasn't seen is owned up to, and no turn in it is called gentle" (
+  spells: Spells,
+) {
+  var samples = List<Sample>(), now = 0, unseen = 0, up = Face.top, is_watched = true
+  var gentle = 0, missed = 0
+  standing: List<Spell> = [:lying(:top, 31)]
+  for spell in standing + spells + standing {
+    (face, minutes): (Face?, Int) = match spell {
+      :lying(face, minutes) => (some(face), minutes)
+      :off(minutes) | :dead(minutes) => (none, minutes)
+    }
+
+    for at in now..now + minutes {
+      if spell is :off(_) { break }
+      (x, y, z) = (face?.x else 0, face?.y else 0, face?.z else 0)
+      samples.push(Sample { time: at * minute, x: 1000 * x, y: 1000 * y, z: 1000 * z })
+    }
+
+    if face is none { unseen += minutes }
+    if face is some(next) and next != up {
+      if is_watched { gentle += 1 } else { missed += 1 }
+    }
+
+    (now, up, is_watched) = (now + minutes, face else up, face is not none)
+  }
+
+  // A gap starts at the last sample before it.
+  study = Study(Log(samples, 16_000))
+  expect unseen <= study.timeline.total(:gap) / minute <= unseen + spells.size
+  expect study.events.size == gentle + missed
+  expect study.events.count(event => headline(event).contains("gently")) == gentle
 }
