@@ -43,7 +43,7 @@ body { background: var(--paper); font-variant-numeric: tabular-nums }
 .kind-tip { --kind: #8244c4 }
 .kind-knock { --kind: #a86200 }
 .kind-bump { --kind: #47748f }
-.kind-turn { --kind: #77706a }
+.kind-turn, .kind-unseen { --kind: #77706a }
 
 /* An event's place in the ranking, which is the same on the chart and in the report. */
 .rank, button.rank { display: inline-grid; place-content: center; min-width: 1.4rem; height: 1.4rem; min-height: 0; padding: 0 .25rem; border-radius: 1rem; background: var(--kind); color: white; font-size: .75rem; font-weight: 700 }

@@ -24,7 +24,7 @@ pub fn snapped(study: Study, span: Span, place: F64) -> Time {
 pub fn scene_of(event: Event, end: Time) -> Span {
   lead = if event.kind == :tip { 900 * millisecond } else { 0 }
   length = event.end() - event.start() + lead
-  margin = if event.kind == :turn { 2 * length } else { length / 6 + 40 * millisecond }
+  margin = if event.impact is none { 2 * length } else { length / 6 + 40 * millisecond }
   fitted(event.start() - lead - margin, length + 2 * margin, end)
 }
 

@@ -1,7 +1,8 @@
 // Telling rests, rides and handling apart.
+import ./fall { is_weightless, longest_fall }
 import ./log { Log, Sample, Time, minute, second, seconds }
 import ./noise { Lull, lull_from, noise_of }
-import ./timeline { Timeline }
+import ./timeline { Activity, Timeline }
 import ./vector { Vector }
 
 // Nothing can be said of a longer time than this between two samples.
@@ -46,7 +47,8 @@ fn add_recorded(edit timeline: Timeline, samples: [Sample], noise: F64) {
     if is_rest(samples, first, lull) {
       add_movement(edit timeline, samples[moving_from..first + 1], noise)
       moving_from = min(lull.after, samples.size - 1)
-      timeline.extend(:rest, samples[moving_from].time)
+      activity: Activity = if is_dead(samples[first..lull.calm]) { :gap } else { :rest }
+      timeline.extend(activity, samples[moving_from].time)
       first = lull.after
     } else {
       first = max(lull.calm, lull.after - second_look)
@@ -77,6 +79,11 @@ fn is_rest(samples: [Sample], first: Size, lull: Lull) -> Bool {
   is_at_edge = first == 0 or lull.after == samples.size
   length = samples[lull.calm - 1].time - samples[first].time
   lull.calm - first >= 3 and length >= (if is_at_edge { second } else { shortest_rest })
+}
+
+// A still sensor that feels nothing, for longer than any fall, isn't recording.
+fn is_dead(still: [Sample]) -> Bool {
+  is_weightless(still[0]) and still[still.size - 1].time - still[0].time > longest_fall
 }
 
 type Motion = pause | road | other

@@ -8,19 +8,20 @@ import ./sides { Turn, came_flat }
 import ./timeline { Activity, Timeline }
 import ./tip { Tip, part_struck }
 
-// A turn is a change of side that was too gentle to be a blow.
+// A turn is a change of side that was too gentle to be a blow, unless it came in a gap.
 pub table Kind | label: Str {
   drop         | "Drop"
   tip          | "Tip"
   knock        | "Knock"
   bump         | "Road bump"
   turn         | "Gentle turn"
+  unseen       | "Unseen turn"
 }
 
 // `contact` is the part that was hit first.
 pub data Impact { incident: Incident, contact: Contact, tip: Tip? }
 
-// `time` is the crest of the first blow, or when a gentle turn was over.
+// `time` is the crest of the first blow, or when a turn with no blow was over.
 pub type Event {
   pub readonly kind: Kind,
   pub readonly time: Time,
@@ -73,7 +74,9 @@ pub fn find_events(
 
   causes = List.filled_by(turns.size, i => {
     flat = came_flat(log, turns[i], turns.get(i + 1))
-    incidents.find_last_where(incident => is_during(incident, turns[i], flat) and not is_ruled_out(log, incident, turns[i]))
+    incidents.find_last_where(
+      incident => is_during(incident, turns[i], flat) and not is_ruled_out(log, incident, turns[i])
+    )
   })
 
   var events = List<Event>()
@@ -87,7 +90,8 @@ pub fn find_events(
 
   for i, turn in turns {
     if causes[i] is none {
-      events.push(Event { kind: :turn, time: turn.end, impact: none, turn })
+      kind: Kind = if timeline.has_gap(turn.start, turn.end) { :unseen } else { :turn }
+      events.push(Event { kind, time: turn.end, impact: none, turn })
     }
   }
 
@@ -126,7 +130,8 @@ const last_of_swing = 100 * millisecond
 fn is_ruled_out(log: Log, incident: Incident, turn: Turn) -> Bool {
   (before, after) = (log.samples[log.index_at(turn.end - 1)], log.samples[log.index_at(turn.end)])
   is_down = (after.in_g() - turn.to.outward()).length() <= nearly_down
-  before.time - incident.end() > slowest_tip or (is_down and incident.start() - after.time > last_of_swing)
+  before.time - incident.end() > slowest_tip
+    or (is_down and incident.start() - after.time > last_of_swing)
 }
 
 // One tumble can take the crate through several sides.

@@ -226,8 +226,8 @@ fn shows_support(samples: [Sample], floor: Size, first: Size) -> Bool {
   false
 }
 
-// A throw takes about this long, and its push lasts until just before the crate is let go. A shorter
-// climb than the least is just shaking.
+// A throw takes about this long, and its push lasts until just before the crate is let go. A
+// shorter climb than the least is just shaking.
 const wind_up = 500 * millisecond
 const longest_release = 200 * millisecond
 const least_climb = 50 * millisecond

@@ -44,6 +44,10 @@ pub fn Timeline.total(self, activity: Activity) -> Int {
   @phases.filter(phase => phase.activity == activity).sum(phase => phase.length())
 }
 
+pub fn Timeline.has_gap(self, start: Time, end: Time) -> Bool {
+  @phases.any(phase => phase.activity == :gap and phase.start < end and start < phase.end)
+}
+
 pub fn Timeline.activity_at(self, time: Int) -> Activity {
   @phases.last_where(phase => phase.start <= time)?.activity else :rest
 }

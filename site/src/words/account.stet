@@ -24,8 +24,9 @@ pub fn headline(event: Event) -> Text {
     }
   }
 
-  impact =
-    event.impact else return "Turned gently, and left {event.turn?.to.when_up else "as it was"}"
+  lying = event.turn?.to.when_up else "as it was"
+  if event.kind == :unseen { return "Found {lying} after a gap in the log" }
+  impact = event.impact else return "Turned gently, and left {lying}"
   part = impact.contact.text()
   if event.height() is some(height) { return "Dropped {height.text(:centimeters)} onto its {part}" }
   match event.kind {
@@ -53,9 +54,17 @@ pub fn evidence(event: Event) -> List<Text> {
     result.size >= 1 and result[0].ends_with("there's no drop height.")
   }
 
-  impact = event.impact else return [no_blow()] + outcome(event)
+  impact = event.impact else return [why_no_blow(event)] + outcome(event)
   incident = impact.incident
   [approach(incident)] + [force(incident)] + aftermath(incident) + outcome(event)
+}
+
+fn why_no_blow(event: Event) -> Text {
+  if event.kind == :unseen {
+    "The log doesn't show it going over, or how hard it landed."
+  } else {
+    no_blow()
+  }
 }
 
 pub fn no_blow() -> Text {
