@@ -26,6 +26,8 @@ const shortest_ride = 3 * minute
 const least_movement = 1.5
 
 pub fn find_phases(log: Log) -> Timeline {
+  claim result.end >= log.end()
+
   noise = noise_of(log.samples)
   var timeline = Timeline(), first = 0
   for i in 1..log.samples.size {

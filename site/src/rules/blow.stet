@@ -36,12 +36,21 @@ pub spec fn is_true_to(log: Log, blow: Blow) -> Bool {
         and fall.start == log.samples[fall.first].time
         and fall.end == log.samples[fall.last].time
         and (fall.is_partial or not misses_start(log.samples, fall.first))
+        and (fall.is_partial or not was_already_falling(log, fall.first))
         and (fall.climb == 0 or was_pushed(log.samples, fall.first))
         and (fall.was_held or not stood_since_blow(log, fall.first))
         and not is_plain_swing(log, fall.first, fall.last)
     } else {
       true
     }
+}
+
+spec fn was_already_falling(log: Log, first: Int) -> Bool {
+  first < log.samples.size and any i in 0..first {
+    is_weightless(log.samples[i])
+      and log.samples[first].time - log.samples[i + 1].time <= 250 * millisecond
+      and is_calm(log, i, first)
+  }
 }
 
 spec fn stood_since_blow(log: Log, first: Int) -> Bool {
@@ -145,7 +154,7 @@ fn blow_from(log: Log, first: Size, previous_last: Size) -> Blow {
 
   fall = fall_before(log.samples, first, previous_last)
   if fall is some(found) {
-    proof standing_is_seen(log, found, previous_last)
+    proof calm_is_searched(log, found, previous_last)
   }
 
   Blow {
@@ -160,7 +169,7 @@ fn blow_from(log: Log, first: Size, previous_last: Size) -> Blow {
 
 // The previous blow is neither in a fall nor in a calm before it, so the search saw all of the
 // calm.
-proof fn standing_is_seen(log: Log, fall: Fall, floor: Size) {
+proof fn calm_is_searched(log: Log, fall: Fall, floor: Size) {
   require floor <= fall.last < log.samples.size
     and (floor == 0 or is_hard(log.samples[floor], log.limit))
   require every i in fall.first..=fall.last { is_weightless(log.samples[i]) }
@@ -168,7 +177,13 @@ proof fn standing_is_seen(log: Log, fall: Fall, floor: Size) {
     any from in floor..to { bears_weight(log.samples, from, to) }
   }
 
+  require fall.is_partial or not any i in floor..fall.first {
+    is_weightless(log.samples[i])
+      and log.samples[fall.first].time - log.samples[i + 1].time <= 250 * millisecond
+  }
+
   claim fall.was_held or not stood_since_blow(log, fall.first)
+  claim fall.is_partial or not was_already_falling(log, fall.first)
 
   prove floor == 0 or not is_weightless(log.samples[floor])
   prove every from in 0..floor { not is_calm(log, from, fall.first) }

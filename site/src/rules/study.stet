@@ -25,6 +25,9 @@ pub type Study {
 pub fn Study.new(take log: Log) -> Study {
   claim identical(result.log, old log) and tells_of(result.events, find_incidents(old log))
 
+  // The phases go on to the last sample.
+  claim result.timeline.end >= result.log.end()
+
   // A plain drop is reported as one.
   claim every first: Size, last: Size, impact: Size {
     if is_plain_drop(result.log, first, last, impact) {
