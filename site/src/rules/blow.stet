@@ -186,6 +186,8 @@ proof fn calm_is_searched(log: Log, fall: Fall, floor: Size) {
   claim fall.is_partial or not was_already_falling(log, fall.first)
 
   prove floor == 0 or not is_weightless(log.samples[floor])
+
+  // So the previous blow came before the fall, and no calm reaches back past it.
   prove every from in 0..floor { not is_calm(log, from, fall.first) }
 }
 

@@ -196,6 +196,8 @@ pub fn find_incidents(log: Log) -> List<Incident> {
   }
 
   prove every blow in blows { incidents.any(incident => incident.blows().has(blow)) }
+
+  // A clipped sample makes its own blow's peak a minimum, and so its incident's.
   prove every i, sample in log.samples {
     if sample.is_clipped(log.limit) {
       blows.any(blow => blow.peak.is_minimum and blow.first <= i <= blow.last)

@@ -170,7 +170,7 @@ proof fn small_falls_short(slide: Slide, way: Slide, length: Int, least: Int) {
     prove (x - y) * (x - y) + (y - z) * (y - z) + (x - z) * (x - z) >= 0
     prove x + y + z <= 2 * length
     prove 2 * slide.x * way.x <= least * x
-    prove 2 * slide.y * way.y <= least * y
+    prove 2 * slide.y * way.y <= least * y  // The three directions go alike.
     prove 2 * slide.z * way.z <= least * z  // So the sum is at most half of least * 2 * length.
   }
 }
@@ -211,7 +211,6 @@ proof fn lead_along(a: Int, u: Int, b: Int, v: Int, c: Int, w: Int, length: Int,
     prove u * u + v * v + w * w <= sum * sum
     prove length - 1 <= sum
     prove 100 * length <= 100 * u + 81 * least
-    prove 100 * least * length <= least * (100 * u + 81 * least)
 
     // The sideways parts can take away only a little.
     prove 25 * b * v >= -2 * least * least and 25 * c * w >= -2 * least * least
