@@ -39,3 +39,8 @@ test "gravity is found, in its unit, through shaking of up to half a g" (
   samples = read_log(road.file(up * per_g, per_g * F64(size) / 200.0)).samples
   expect (samples.sum(sample => Int(sample.x)) / samples.size - 600).abs() <= 50
 }
+
+test "gravity is found on a road so rough that some readings point the other way" {
+  road = Road { pitch: 4, sideways: 98, step: 0, seed: 130 }
+  expect read_log(road.file(Vector { x: 0.6, z: -0.8 }, 0.48)) succeeds
+}

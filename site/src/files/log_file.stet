@@ -115,24 +115,23 @@ fn unit_of(rows: [Row], named: Unit?) -> Unit? {
   if 10 * near_gravity(rows, likeliest) >= rows.size { likeliest } else { none }
 }
 
-// Shaking can be 1 g in size too, but it keeps turning back, where gravity pulls one way for a
-// while.
+// Shaking can be 1 g in size too, but it cancels out in a while, where gravity keeps pulling one
+// way.
 const shortest_pull = 2 * second
 const fewest_pulled = 20
+const least_agreement = 0.6
 
-// How many rows show gravity. A pull at either end of the log may have gone on for any time.
+// How many rows show gravity. A remainder that's too small to judge is given the benefit.
 fn near_gravity(rows: [Row], unit: Unit) -> Int {
-  var total = 0, count = 0, opening: Row? = none, latest: Time = 0, is_first = true
+  var total = 0, count = 0, start: Time = 0, pull = Vector {}
   for row in rows {
     if not (row.felt.length() / unit.per_g).is_near(1.0, 0.15) { continue }
-    if opening is some(from) and row.felt.dot(from.felt) < 0.0 {
-      is_lasting = count >= fewest_pulled and latest - from.time >= shortest_pull
-      if is_first or is_lasting { total += count }
-      (count, is_first) = (0, false)
+    if count == 0 { start = row.time }
+    (count, pull) = (count + 1, pull + row.felt.unit())
+    if count >= fewest_pulled and row.time - start >= shortest_pull {
+      if pull.length() >= least_agreement * F64(count) { total += count }
+      (count, pull) = (0, Vector {})
     }
-
-    if count == 0 { opening = row }
-    (count, latest) = (count + 1, row.time)
   }
 
   total + count
