@@ -11,7 +11,7 @@ import ./words/report { report_csv }
 
 // These are on each side of the rules' limits. The sensor's limit is 50 g.
 const waits = [0, 30, 99, 100, 970, 999, 1000, 1197, 1198, 1800, 7000]
-const flight_times = [30, 50, 51, 100, 198, 199, 400, 900, 3001, 3002]
+const flight_times = [30, 50, 51, 100, 198, 199, 300, 301, 320, 321, 400, 900, 3001, 3002]
 const strengths = [2500, 9000, 30_000, 48_999, 49_000, 70_000]
 
 // The crate waits, which the logger may sleep through, and then flies, and is struck for 10 ms.
@@ -48,13 +48,16 @@ fn Move.falling_time(self) -> Int? {
   if @is_missed { seen } else { @flight }
 }
 
-// A move, and those that followed from it.
-data Story { opening: Move, rest: List<Move> = [] }
+// A move, and those that followed from it. The story before may have sent the crate climbing,
+// for a number of microseconds.
+data Story { opening: Move, climb: Int = 0, rest: List<Move> = [] }
 
 fn stories_of(moves: [Move]) -> List<Story> {
   var stories = List<Story>()
   for move in moves {
-    if stories.last() is some(latest) and follows_from(latest.opening, move) {
+    if stories.last()?.climb_before(move) is some(climb) {
+      stories.push(Story { opening: move, climb })
+    } else if stories.last() is some(latest) and follows_from(latest.opening, move) {
       stories[stories.size - 1].rest.push(move)
     } else {
       stories.push(Story { opening: move })
@@ -70,9 +73,19 @@ fn follows_from(opening: Move, move: Move) -> Bool {
   if move.seen() is not none and not move.is_missed { pause <= 100 } else { pause <= 1000 }
 }
 
+// This is none unless the move is a long fall straight after a knock that can't have tossed it.
+fn Story.climb_before(self, move: Move) -> Int? {
+  (knocks, flight) = ([@opening] + @rest, try move.falling_time())
+  stood_flat = @opening.flight < 50
+  is_all_seen = not (knocks + [move]).any(other => other.is_missed)
+  climb = knocks.map(knock => 10 * (knock.milli_g - 1000)).filter(push => push >= 50_000).sum()
+  is_clear = stood_flat and is_all_seen and not @is_clipped() and 4 * climb < 1000 * flight
+  if move.wait < 100 and flight > 300 and is_clear { climb } else { none }
+}
+
 fn Story.millimeters(self) -> Int? {
-  time = try @opening.falling_time()
-  4903 * time * time / 1_000_000
+  time = 1000 * (try @opening.falling_time()) - @climb
+  time * time / 1000 * 4903 / 1_000_000_000
 }
 
 fn Story.height(self) -> Text? {
@@ -120,7 +133,8 @@ fn expect_agreement(moves: [Move]) {
   for i, event in study.events {
     (told, story) = (evidence(event), stories[i])
     view = fitted(event.start(), event.end() - event.start(), study.log.end())
-    labels = flights(study, view).filter(band => band.what.1.contains("cm"))
+    own = flights(study, view).filter(band => event.start() <= band.start <= event.end())
+    labels = own.filter(band => band.what.1.contains("cm"))
     expect told[1].contains("peak was {story.peak()}")
     if story.height() is some(height) {
       expect headline(event) == "Dropped {height} onto its bottom face"
@@ -138,8 +152,9 @@ test "the report, the headline, the account and the chart agree with a plain mod
 
 test "they agree for every second move after a knock, a drop or a drop whose start was missed" {
   set_time_limit(120s)
-  (flight, is_missed) = each((30, false), (100, false), (100, true))
-  opening = Move { wait: 30, is_missed, flight, milli_g: 9000 }
+  (flight, is_missed, milli_g) =
+    each((30, false, 2500), (30, false, 9000), (100, false, 9000), (100, true, 9000))
+  opening = Move { wait: 30, is_missed, flight, milli_g }
   for wait in 0..waits.size {
     for next in 0..flight_times.size {
       for sleeps in [false, true] {
@@ -159,7 +174,7 @@ fn kinds_in(stretches: List<Stretch>) -> List<Text> {
   Study(sketch(knock + stretches + [:hit(10, 30_000)])).events.map(event => event.kind.label)
 }
 
-test "a fall after a knock is a drop just if the crate stood in between, however badly it's seen" (
+test "a badly seen fall after a knock is a drop just if the crate stood first, or it was no toss" (
   standing: Standing,
   flaw: Flaw,
   falling: Falling,
@@ -170,5 +185,9 @@ test "a fall after a knock is a drop just if the crate stood in between, however
   }
 
   expect kinds_in([Stretch.held(standing)] + flight) == ["Knock", "Drop"]
-  expect kinds_in(flight) == ["Knock"]
+
+  // The knock gives a climb of 70 ms, but a logger that slept may have missed more.
+  is_no_toss = flaw is :rattle(after) and after + 3 < 100 and falling - 1 > 300
+  expect kinds_in(flight)[1..] == if is_no_toss { ["Drop"] } else { [] }
+  expect kinds_in(flight)[0] == "Knock"
 }

@@ -214,6 +214,14 @@ type Ram = square | high | low | underneath
 // A ram that was hard enough to turn a squat crate over would lift it off the floor.
 type Tall = Topple where it.tallness >= it.width
 
+// It's still turning at 1.6 radians a second as it passes its balance.
+fn Recorder.ram(edit self, topple: Topple, on: Vector) -> Motion {
+  @stand(second, millisecond)
+  @strike(-on, 1.5, 15 * millisecond, steady: @up)
+  spin = (1.6 * 1.6 - 2.0 * topple.speeding(0.0) * (topple.balance() / 2.0).tan()).sqrt()
+  Motion { angle: 0.0, spin }
+}
+
 test "any crate that's rammed over was hit first where the ram struck, and then on its side" (
   topple: Tall,
   ram: Ram,
@@ -228,14 +236,10 @@ test "any crate that's rammed over was hit first where the ram struck, and then 
     :underneath => (Face.bottom.outward(), "bottom face")
   }
 
-  // It's still turning at 1.6 radians a second as it passes its balance.
-  spin = (1.6 * 1.6 - 2.0 * topple.speeding(0.0) * (topple.balance() / 2.0).tan()).sqrt()
   face = "{topple.side.name} face"
   for place in places {
     var crate = noisy(noise, seed)
-    crate.stand(second, millisecond)
-    crate.strike(-on, 1.5, 15 * millisecond, steady: crate.up)
-    crate.go_over(topple, place, Motion { angle: 0.0, spin })
+    crate.go_over(topple, place, crate.ram(topple, on))
     named = parts_named(crate.finish())
     expect named
       == ["Tipped over onto its {face}", struck, struck] + List.filled(max(named.size - 3, 1), face)
@@ -282,4 +286,88 @@ test "a fall that scrapes past something has its true height, or a minimum that'
   found = find_incidents(crate.finish())[0].height() else panic("it should have a height")
   error = F64(found.amount) / 1000.0 - meters
   expect if found.is_minimum { error <= 0.0 } else { error.abs() <= 0.01 }
+}
+
+// What shows of the flight is over 300 ms, and over four times its climb.
+type FallMs = Int where 330 <= it <= 700
+type RisePercent = Int where 0 <= it <= 25
+type Shove = Int where 40 <= it <= 200
+
+// The blow comes from any side at this many centimeters a second, and may lift the crate a little.
+test "a crate that's clipped and falls has had a knock, and a drop from the top of its arc" (
+  side: Side,
+  shove: Shove,
+  rise: RisePercent,
+  rings: Bool,
+  fall: FallMs,
+  springiness: Percent,
+  noise: MilliG,
+  seed: u8,
+) {
+  // A climb isn't told from shaking unless 50 ms of it is left when the ringing stops.
+  descent = F64(fall) / 1000.0
+  climb = if fall * rise < 8000 { 0.0 } else { descent * F64(rise) / 100.0 }
+  sideways = (Face.from_name(side.name) else panic("each side is a face")).outward()
+  var crate = noisy(noise, seed)
+  push = sideways * (F64(shove) / 100.0) + crate.up * (gravity * climb)
+  crate.stand(second, millisecond)
+  crate.strike(push, push.length(), 15 * millisecond, steady: crate.up)
+  if not rings { crate.ring = Vector {} }
+  crate.fly(climb + descent)
+  crate.land(crate.up, gravity * descent, 15 * millisecond, F64(springiness) / 100.0)
+  events = Study(crate.finish()).events
+  expect events.map(event => event.kind.name) == ["knock", "drop"]
+
+  // Ringing can hide the first 25 ms of the fall, and noise adds up to a little in the push.
+  unsure_ms = (if rings { 25.0 } else { 0.0 }) + F64(noise) / 4.0
+  found = events[1].height() else panic("it should have a height")
+  error = F64(found.amount) / 1000.0 - gravity * descent * descent / 2.0
+  expect error.abs() <= 0.01 + gravity * descent * unsure_ms / 1000.0
+  expect rings or not found.is_minimum
+}
+
+type Toss = Int where 60 <= it <= 400
+type PushMs = Int where 6 <= it <= 60
+type Spin = Int where 0 <= it <= 150
+
+// It leaves at this many centimeters a second, and its spin pulls at this many hundredths of a g.
+test "no toss is a drop, nor is its bounce, however the crate spins or the sensor clips" (
+  toss: Toss,
+  pulse: PushMs,
+  spin: Spin,
+  onto: Face,
+  springiness: Percent,
+  range: Range,
+  seed: u8,
+) {
+  speed = F64(toss) / 100.0
+  var crate = Recorder(range * 1000, seed)
+  crate.stand(second, millisecond)
+  crate.strike(crate.up, speed, pulse * millisecond, steady: crate.up)
+  flight = (2.0 * speed / gravity * F64(second)).to_int_clamped(0, minute)
+  crate.play(flight, millisecond, _ => Vector { x: 0.006, y: 0.008 } * F64(spin))
+  crate.up = -onto.outward()
+  crate.land(crate.up, speed, 15 * millisecond, F64(springiness) / 100.0)
+  expect not find_incidents(crate.finish()).any(incident => incident.is_drop())
+}
+
+type Rebound = Int where 310 <= it <= 600
+
+test "no crate that goes over and bounces has been dropped, whether or not it was rammed" (
+  topple: Tall,
+  is_rammed: Bool,
+  rebound: Rebound,
+  seed: u8,
+) {
+  speed = gravity * F64(rebound) / 2000.0
+  for place in places {
+    var crate = noisy(5, seed)
+    from = if is_rammed { crate.ram(topple, -topple.face().outward()) } else { crate.lean(topple) }
+    velocity = topple.sweep(place) * crate.swing(topple, place, from, pi / 2.0)
+    push = crate.up * speed - velocity
+    crate.strike(push, push.length(), 15 * millisecond, steady: crate.up)
+    crate.fly(F64(rebound) / 1000.0)
+    crate.land(crate.up, speed, 15 * millisecond, 0.15)
+    expect Study(crate.finish()).events.map(event => event.kind.name) == ["tip"]
+  }
 }
