@@ -2,6 +2,7 @@
 import ./log { Sample, Time, follows_closely, is_in_order, millisecond, one_g, second }
 import ./reading { Reading }
 import ./swing { is_swing }
+import ./vector { Vector }
 
 // A falling crate turns and rattles, so the sensor never reads quite nothing.
 pub const weightless_below = 400
@@ -228,7 +229,7 @@ fn shows_support(samples: [Sample], floor: Size, first: Size) -> Bool {
 
 // A throw takes about this long, and its push lasts until just before the crate is let go. A
 // shorter climb than the least is just shaking.
-const wind_up = 500 * millisecond
+pub const wind_up = 500 * millisecond
 const longest_release = 200 * millisecond
 const least_climb = 50 * millisecond
 
@@ -246,12 +247,13 @@ fn shows_push(samples: [Sample], first: Size) -> Bool {
 }
 
 // A crate that's pushed up at 1 g more than its weight for some time then climbs for as long again.
-// These samples end at the first that's weightless.
-fn climb_after(samples: [Sample]) -> Int {
+// These samples end at the first that's after the push. Unless it's known, up is as they first
+// show.
+pub fn climb_after(samples: [Sample], known_up: Vector? = none) -> Int {
   release = samples[samples.size - 1].time
   var from = samples.size - 1
   while follows_closely(samples, from) and release - samples[from - 1].time <= wind_up { from -= 1 }
-  up = samples[from].in_g().unit()
+  up = known_up else samples[from].in_g().unit()
   var climb = 0.0, sure_climb = 0.0
   for i in from..samples.size - 1 {
     (push, step) = (samples[i].in_g().dot(up) - 1.0, F64(samples[i + 1].time - samples[i].time))

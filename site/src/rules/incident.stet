@@ -1,14 +1,12 @@
 // Grouping blows, so that a drop and all its bounces count once.
 import ./blow { Blow, ends_fall, find_blows, is_hard, is_plain_fall, is_true_to }
-import ./fall { leads_to, springing }
+import ./fall { Fall, leads_to, springing }
 import ./log { Log, Time, millisecond, second }
 import ./reading { Reading, larger }
+import ./toss { climb_before_fall, is_no_toss, longest_hop }
 
 // A crate that has been struck has settled after this long without another blow.
 const settling = 1 * second
-
-// A knock or a pothole seldom keeps a crate in the air for longer than this.
-const longest_hop = 300 * millisecond
 
 // A blow, and the ones that followed from it. Only this file can make one.
 pub type Incident { pub readonly landing: Blow, pub readonly bounces: List<Blow> }
@@ -83,14 +81,28 @@ fn Incident.caused(self, blow: Blow) -> Bool {
   pause <= settling + @longest_bounce()
 }
 
-pub fn group(blows: [Blow]) -> List<Incident> {
+// The blow as the landing of a drop, if the crate fell straight after this knock and wasn't tossed.
+fn Incident.sent_falling(self, log: Log, blow: Blow) -> Blow? {
+  flight = try blow.fall
+  if @is_drop() or flight.start - @end() > springing { return none }
+  Blow { ..blow, fall: Fall { ..flight, climb: try climb_before_fall(log, @blows(), flight) } }
+}
+
+// It's the same blow, though its climb may have been measured from the knock before it.
+spec fn is_same(blow: Blow, other: Blow) -> Bool { without_climb(blow) == without_climb(other) }
+
+fn without_climb(blow: Blow) -> Blow {
+  Blow { ..blow, fall: blow.fall.map(fall => Fall { ..fall, climb: 0 }) }
+}
+
+pub fn group(log: Log, blows: [Blow]) -> List<Incident> {
   // Every blow is in just one incident, in order.
-  claim result.flat_map(incident => incident.blows()) == blows
+  claim result.flat_map(incident => incident.blows()).map(without_climb) == blows.map(without_climb)
 
-  claim every incident in result { blows.has(incident.landing) }
+  claim every incident in result { blows.any(blow => is_same(blow, incident.landing)) }
 
-  // Nothing is a new incident if it sprang from the last, or came while a drop was still bouncing.
-  claim every i in 1..result.size { is_apart(result[i - 1], result[i]) }
+  // Nothing is a new incident if it may be a toss, or came while a drop was still bouncing.
+  claim every i in 1..result.size { is_apart(log, result[i - 1], result[i]) }
 
   // A blow that came after the crate had settled isn't hidden among the bounces.
   claim every incident in result { is_unbroken(incident) }
@@ -102,9 +114,12 @@ pub fn group(blows: [Blow]) -> List<Incident> {
 
   var incidents = List<Incident>()
   for at, blow in blows {
-    invariant incidents.flat_map(incident => incident.blows()) == blows[..at]
+    invariant incidents.flat_map(incident => incident.blows()).map(without_climb)
+      == blows[..at].map(without_climb)
 
-    if incidents.last() is some(latest) and latest.caused(blow) {
+    if incidents.last()?.sent_falling(log, blow) is some(landing) {
+      incidents.push(Incident { landing, bounces: [] })
+    } else if incidents.last() is some(latest) and latest.caused(blow) {
       var bouncing = incidents.pop() else panic("it was just read")
       bouncing.bounces.push(blow)
       incidents.push(bouncing)
@@ -116,11 +131,13 @@ pub fn group(blows: [Blow]) -> List<Incident> {
   incidents
 }
 
-spec fn is_apart(earlier: Incident, later: Incident) -> Bool {
+spec fn is_apart(log: Log, earlier: Incident, later: Incident) -> Bool {
   pause = later.start() - earlier.end()
-  pause > 100 * millisecond and match earlier.landing.fall {
-    some(fall) => pause > 1 * second + 2 * (fall.end - fall.start)
-    none => true
+  match (earlier.landing.fall, later.landing.fall) {
+    (some(fall), _) => pause > 1 * second + 2 * (fall.end - fall.start)
+    (none, some(flight)) if pause <= 100 * millisecond =>
+      is_no_toss(log, earlier.blows(), flight, flight.climb)
+    else => pause > 100 * millisecond
   }
 }
 
@@ -147,8 +164,8 @@ pub fn find_incidents(log: Log) -> List<Incident> {
     }
   }
 
-  // A bounce is never a new drop.
-  claim every i in 1..result.size { is_apart(result[i - 1], result[i]) }
+  // A bounce or a toss is never a new drop.
+  claim every i in 1..result.size { is_apart(log, result[i - 1], result[i]) }
 
   // Every sample at the sensor's limit is in an incident whose peak is a minimum.
   claim every i, sample in log.samples {
@@ -188,7 +205,7 @@ pub fn find_incidents(log: Log) -> List<Incident> {
   }
 
   blows = find_blows(log)
-  incidents = group(blows)
+  incidents = group(log, blows)
 
   // The incidents have no blows but those that were found, and leave none of those out.
   prove every incident in incidents {

@@ -59,6 +59,11 @@ pub fn plot(legs: [Leg]) -> Log {
   Log(samples, 50_000)
 }
 
+// The log without its samples from one millisecond until another.
+pub fn asleep(log: Log, from: Int, until: Int) -> Log {
+  Log(log.samples.filter(sample => not (from <= sample.time / millisecond < until)), log.limit)
+}
+
 // A cabinet that's 2.1 m tall and 1.0 m wide, with the logger at its middle, is leaned too far.
 // This ends at 6.6 s, a tenth of a second before it would land.
 pub const leaned_too_far: List<Leg> = [

@@ -106,9 +106,8 @@ pub fn is_swing(samples: [Sample], floor: Size, first: Size, last: Size) -> Bool
     }
   }
 
-  (start, end) = (samples[first].time, samples[last].time)
-  lead_in = max(floor, samples.partition_point(sample => sample.time < start - letting_go))
-  if samples[lead_in..first].any(is_flat) { return false }
+  end = samples[last].time
+  if not flat_before(samples, first, floor).is_empty() { return false }
   var from = first
   while from > floor and follows_closely(samples, from) and is_light(samples[from - 1]) {
     if end - samples[from - 1].time > shortest_look { break }
@@ -121,6 +120,17 @@ pub fn is_swing(samples: [Sample], floor: Size, first: Size, last: Size) -> Bool
   proof steady_barely_moves(samples, first, last, until)
   proof sliding_moves_on(samples, first, last, until)
   keeps_sliding(samples, samples[from].time, until)
+}
+
+// The samples that show the crate standing flat just before this one.
+pub fn flat_before(samples: [Sample], index: Size, floor: Size = 0) -> List<Sample> {
+  require floor <= index < samples.size
+  proved require is_in_order(samples)
+  claim result.is_empty() == not any held in floor..index { stood_flat(samples, held, index) }
+
+  since = samples[index].time - letting_go
+  lead_in = max(floor, samples.partition_point(sample => sample.time < since))
+  samples[lead_in..index].filter(is_flat)
 }
 
 fn is_light(sample: Sample) -> Bool { sample.strength_squared() < light_below * light_below }
