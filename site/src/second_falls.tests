@@ -100,3 +100,14 @@ test "a flight isn't a drop if the logger slept through some of the push" {
   log = log_of([:stay(50, 0.0, 5.0), air(400), landing(10.0)])
   expect kinds(asleep(log, 2005, 2050)) == ["knock"]
 }
+
+const dropped = [air(300), landing(15.0)]
+
+test "a crate that's dropped, stands and falls again has had two drops" {
+  expect rows(dropped + [standing(1200), air(550), landing(28.0)]) == [
+    "Drop, bottom face, 148 cm, 28.0 g, 0 bounces",
+    "Drop, bottom face, 44 cm, 15.0 g, 0 bounces",
+  ]
+  expect rows(dropped + [standing(300), air(100), landing(5.0)])
+    == ["Drop, bottom face, 44 cm, 15.0 g, 1 bounce"]
+}
