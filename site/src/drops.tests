@@ -10,7 +10,7 @@ import ./words/calendar { Calendar }
 import ./words/report { report_csv }
 
 // These are on each side of the rules' limits. The sensor's limit is 50 g.
-const waits = [0, 30, 99, 100, 970, 999, 1000, 1197, 1198, 1800, 7000]
+const waits = [0, 30, 99, 100, 500, 501, 970, 999, 1000, 1197, 1198, 1800, 7000]
 const flight_times = [30, 50, 51, 100, 198, 199, 300, 301, 320, 321, 400, 900, 3001, 3002]
 const strengths = [2500, 9000, 30_000, 48_999, 49_000, 70_000]
 
@@ -69,7 +69,8 @@ fn stories_of(moves: [Move]) -> List<Story> {
 
 fn follows_from(opening: Move, move: Move) -> Bool {
   pause = 1 + move.wait + (if move.seen() is none { move.flight } else { 0 })
-  if opening.seen() is some(fall) { return pause <= 1000 + 2 * fall }
+  falls_from_rest = move.seen() is not none and not move.is_missed and move.wait - 1 >= 500
+  if opening.seen() is some(fall) { return pause <= 1000 + 2 * fall and not falls_from_rest }
   if move.seen() is not none and not move.is_missed { pause <= 100 } else { pause <= 1000 }
 }
 

@@ -371,3 +371,33 @@ test "no crate that goes over and bounces has been dropped, whether or not it wa
     expect Study(crate.finish()).events.map(event => event.kind.name) == ["tip"]
   }
 }
+
+type Standing = Int where 550 <= it <= 2500
+
+// The first drop may leave it on another side.
+test "a crate that's dropped, stands and is dropped again has had two drops, each with its height" (
+  heights: (Centimeters, Centimeters),
+  onto: Face,
+  standing: Standing,
+  step: StepMs,
+  noise: MilliG,
+  seed: u8,
+) {
+  var crate = noisy(noise, seed)
+  crate.stand(second, millisecond)
+  time = (0.02 * F64(heights.0) / gravity).sqrt()
+  crate.fly(time)
+  crate.up = -onto.outward()
+  crate.strike(crate.up, gravity * time, 15 * millisecond)
+  crate.stand(standing * millisecond, step * millisecond)
+  again = (0.02 * F64(heights.1) / gravity).sqrt()
+  crate.fly(again)
+  crate.land(crate.up, gravity * again, 15 * millisecond, 0.35)
+  [first, later] = Study(crate.finish()).events else panic("there should be two events")
+  for (drop, centimeters) in [(first, heights.0), (later, heights.1)] {
+    found = drop.height() else panic("it should have a height")
+    expect not found.is_minimum and (found.amount - centimeters * 10).abs() <= 10
+  }
+
+  expect (first.turn?.to else Face.top) == onto.opposite() and later.turn is none
+}
