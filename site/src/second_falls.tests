@@ -101,7 +101,7 @@ test "a flight isn't a drop if the logger slept through some of the push" {
   expect kinds(asleep(log, 2005, 2050)) == ["knock"]
 }
 
-const dropped = [air(300), landing(15.0)]
+const dropped: List<Leg> = [air(300), landing(15.0)]
 
 test "a crate that's dropped, stands and falls again has had two drops" {
   expect rows(dropped + [standing(1200), air(550), landing(28.0)]) == [
@@ -110,4 +110,35 @@ test "a crate that's dropped, stands and falls again has had two drops" {
   ]
   expect rows(dropped + [standing(300), air(100), landing(5.0)])
     == ["Drop, bottom face, 44 cm, 15.0 g, 1 bounce"]
+}
+
+const fall_again: List<Leg> = [air(400), landing(20.0)]
+
+test "the crate has to stand flat for a whole half second, with the logger watching" {
+  expect heights(dropped + [standing(501)] + fall_again) == ["44 cm", "78 cm"]
+  expect heights(dropped + [standing(500)] + fall_again) == ["44 cm"]
+  expect heights(dropped + [:stay(900, 0.3, 0.95)] + fall_again) == ["44 cm"]
+  expect heights(dropped + [standing(400), :stay(1, 0.0, 1.3), standing(400)] + fall_again)
+    == ["44 cm"]
+  log = log_of(dropped + [standing(800)] + fall_again)
+  expect kinds(asleep(log, 2700, 2724)) == ["drop", "drop"]
+  expect kinds(asleep(log, 2700, 2725)) == ["drop"]
+}
+
+test "a crate that has stood may be lifted before its next drop" {
+  expect heights(dropped + [standing(600), :stay(400, 0.3, 0.95)] + fall_again)
+    == ["44 cm", "78 cm"]
+}
+
+test "a blow with no fall still joins the drop, and so does the toss that it gives" {
+  struck = dropped + [standing(600), :stay(50, 0.0, 5.0)]
+  expect rows(struck) == ["Drop, bottom face, 44 cm, 15.0 g, 1 bounce"]
+  expect rows(struck + fall_again) == ["Drop, bottom face, 44 cm, 20.0 g, 2 bounces"]
+}
+
+test "a drop that leaves the crate on its side keeps that turn when it's dropped again" {
+  onto_side: List<Leg> = [air(300), :stay(20, -15.0, 0.0), :stay(1, -1.25, 0.0)]
+  log = going_over(onto_side + [:stay(600, -1.0, 0.0), air(400), :stay(20, -20.0, 0.0)])
+  expect Study(log).events.map(event => event.turn is not none) == [true, false]
+  expect lines_of(Study(log)).map(line => line.ended) == ["on its right side", "on its right side"]
 }

@@ -5,6 +5,7 @@ import ./incident { Incident }
 import ./log { Log, Time, millisecond, minute, second }
 import ./reading { Reading }
 import ./sides { Turn, came_flat }
+import ./swing { shows_rest }
 import ./timeline { Activity, Timeline }
 import ./tip { Tip, part_struck }
 
@@ -72,13 +73,7 @@ pub fn find_events(
     == incidents.count(incident => incident.is_drop())
   claim tells_of(result, incidents)
 
-  causes = List.filled_by(turns.size, i => {
-    flat = came_flat(log, turns[i], turns.get(i + 1))
-    incidents.find_last_where(
-      incident => is_during(incident, turns[i], flat) and not is_ruled_out(log, incident, turns[i])
-    )
-  })
-
+  causes = List.filled_by(turns.size, i => cause_of(log, incidents, turns[i], turns.get(i + 1)))
   var events = List<Event>()
   for i, incident in incidents {
     turn = overall_turn(turns, causes, i)
@@ -103,6 +98,23 @@ fn kind_of(incident: Incident, turn: Turn?, activity: Activity) -> Kind {
   if incident.is_drop() { return :drop }
   if turn is not none { return :tip }
   if activity == :ride { :bump } else { :knock }
+}
+
+// The position of the incident that turned the crate, which is the last that could have. But one
+// that lay on its new side between two drops was turned by the first.
+fn cause_of(log: Log, incidents: [Incident], turn: Turn, next: Turn?) -> Int? {
+  flat = came_flat(log, turn, next)
+  last = try incidents.find_last_where(incident => could_cause(log, incident, turn, flat))
+  (some(earlier), some(fall)) =
+    (incidents.get(last - 1), incidents[last].landing.fall) else return last
+  is_earlier = earlier.is_drop()
+    and could_cause(log, earlier, turn, flat)
+    and shows_rest(log.samples, log.index_at(turn.end - 1), fall.first)
+  if is_earlier { last - 1 } else { last }
+}
+
+fn could_cause(log: Log, incident: Incident, turn: Turn, flat: Time?) -> Bool {
+  is_during(incident, turn, flat) and not is_ruled_out(log, incident, turn)
 }
 
 // A frame that's still ringing from its landing can show the old side for an instant.

@@ -3,6 +3,7 @@ import ./blow { Blow, ends_fall, find_blows, is_hard, is_plain_fall, is_true_to 
 import ./fall { Fall, leads_to, springing }
 import ./log { Log, Time, millisecond, second }
 import ./reading { Reading, larger }
+import ./swing { shows_rest, stands_still }
 import ./toss { climb_before_fall, is_no_toss, longest_hop }
 
 // A crate that has been struck has settled after this long without another blow.
@@ -68,7 +69,9 @@ pub fn Incident.longest_bounce(self) -> Int {
   if @landing.fall is some(fall) { 2 * (fall.end - fall.start) } else { 0 }
 }
 
-fn Incident.caused(self, blow: Blow) -> Bool {
+fn Incident.latest(self) -> read Blow { @bounces.last() else @landing }
+
+fn Incident.caused(self, log: Log, blow: Blow) -> Bool {
   pause = takeoff(blow) - @end()
 
   // A crate that's knocked, stays supported and then falls has been pushed off something.
@@ -78,7 +81,12 @@ fn Incident.caused(self, blow: Blow) -> Bool {
 
   // The logger may have slept through a bounce, or the crate may have spun too fast to feel
   // weightless, so there's time allowed for a flight that wasn't seen.
-  pause <= settling + @longest_bounce()
+  if pause > settling + @longest_bounce() { return false }
+
+  // Nothing bounces from a standstill.
+  not (@is_drop()
+    and blow.fall is some(fall)
+    and shows_rest(log.samples, @latest().last, fall.first))
 }
 
 // The blow as the landing of a drop, if the crate fell straight after this knock and wasn't tossed.
@@ -105,7 +113,7 @@ pub fn group(log: Log, blows: [Blow]) -> List<Incident> {
   claim every i in 1..result.size { is_apart(log, result[i - 1], result[i]) }
 
   // A blow that came after the crate had settled isn't hidden among the bounces.
-  claim every incident in result { is_unbroken(incident) }
+  claim every incident in result { is_unbroken(log, incident) }
   claim every i, blow in blows {
     if i == 0 or takeoff(blow) - blows[i - 1].end > 7 * second {
       any incident in result { incident.landing == blow }
@@ -119,7 +127,7 @@ pub fn group(log: Log, blows: [Blow]) -> List<Incident> {
 
     if incidents.last()?.sent_falling(log, blow) is some(landing) {
       incidents.push(Incident { landing, bounces: [] })
-    } else if incidents.last() is some(latest) and latest.caused(blow) {
+    } else if incidents.last() is some(latest) and latest.caused(log, blow) {
       var bouncing = incidents.pop() else panic("it was just read")
       bouncing.bounces.push(blow)
       incidents.push(bouncing)
@@ -135,18 +143,27 @@ spec fn is_apart(log: Log, earlier: Incident, later: Incident) -> Bool {
   pause = later.start() - earlier.end()
   match (earlier.landing.fall, later.landing.fall) {
     (some(fall), _) => pause > 1 * second + 2 * (fall.end - fall.start)
+      or fell_from_rest(log, earlier.blows()[earlier.bounces.size], later.landing)
     (none, some(flight)) if pause <= 100 * millisecond =>
       is_no_toss(log, earlier.blows(), flight, flight.climb)
     else => pause > 100 * millisecond
   }
 }
 
-spec fn is_unbroken(incident: Incident) -> Bool {
+// The log shows the crate standing still between one blow and the fall that led to the next.
+spec fn fell_from_rest(log: Log, before: Blow, blow: Blow) -> Bool {
+  blow.fall is some(fall) and any to in before.last + 1..fall.first {
+    any from in before.last + 1..to { stands_still(log.samples, from, to) }
+  }
+}
+
+spec fn is_unbroken(log: Log, incident: Incident) -> Bool {
   every i, bounce in incident.bounces {
     before = if i == 0 { incident.landing } else { incident.bounces[i - 1] }
     pause = takeoff(bounce) - before.end
     match (incident.landing.fall, bounce.fall) {
       (some(fall), _) => pause <= 1 * second + 2 * (fall.end - fall.start)
+        and not fell_from_rest(log, before, bounce)
       (none, some(flight)) if flight.was_held or not flight.is_partial => pause <= 100 * millisecond
       else => pause <= 1 * second
     }
@@ -187,7 +204,7 @@ pub fn find_incidents(log: Log) -> List<Incident> {
   }
 
   // No plain fall is lost. It's a drop, unless it came soon enough after a blow to be a bounce.
-  claim every incident in result { is_unbroken(incident) }
+  claim every incident in result { is_unbroken(log, incident) }
   claim every first: Size, last: Size, impact: Size {
     if is_plain_fall(log, first, last, impact) {
       any incident in result {

@@ -28,6 +28,16 @@ pub spec fn stood_flat(samples: [Sample], held: Int, first: Int) -> Bool {
     and any face: Face { is_within(samples[held], face, 200) }
 }
 
+// For half a second every sample is as flat as that, and none is more than 25 ms from the next.
+pub spec fn stands_still(samples: [Sample], from: Int, to: Int) -> Bool {
+  0 <= from < to < samples.size
+    and (every i in from..=to {
+      any face: Face { is_within(samples[i], face, 200) }
+    })
+    and (every i in from..to { samples[i + 1].time - samples[i].time <= 25 * millisecond })
+    and samples[to].time - samples[from].time >= 500 * millisecond
+}
+
 spec fn is_within(sample: Sample, up: Face, distance: Int) -> Bool {
   (x, y, z) = (sample.x - 1000 * up.x, sample.y - 1000 * up.y, sample.z - 1000 * up.z)
   x * x + y * y + z * z <= distance * distance
@@ -131,6 +141,31 @@ pub fn flat_before(samples: [Sample], index: Size, floor: Size = 0) -> List<Samp
   since = samples[index].time - letting_go
   lead_in = max(floor, samples.partition_point(sample => sample.time < since))
   samples[lead_in..index].filter(is_flat)
+}
+
+// A crate that has stood flat for this long has stopped bouncing.
+const standing_still = 500 * millisecond
+
+// Whether the crate came to rest at some time between these two samples.
+pub fn shows_rest(samples: [Sample], after: Size, before: Size) -> Bool {
+  require before < samples.size
+  proved require is_in_order(samples)
+  claim result == any to in after + 1..before {
+    any from in after + 1..to { stands_still(samples, from, to) }
+  }
+
+  var since = after + 1
+  for i in after + 1..before {
+    if not is_flat(samples[i]) {
+      since = i + 1
+    } else if not follows_closely(samples, i) {
+      since = i
+    } else if samples[i].time - samples[since].time >= standing_still {
+      return true
+    }
+  }
+
+  false
 }
 
 fn is_light(sample: Sample) -> Bool { sample.strength_squared() < light_below * light_below }
