@@ -99,9 +99,14 @@ spec fn overlooks_no_fall(log: Log, blow: Blow) -> Bool {
   }
 }
 
+// A blow comes after the one before it, and so does all of its fall.
+pub spec fn comes_after(blow: Blow, before: Blow) -> Bool {
+  before.last < blow.first and if blow.fall is some(fall) { before.last < fall.first } else { true }
+}
+
 pub fn find_blows(log: Log) -> List<Blow> {
   claim every blow in result { is_true_to(log, blow) }
-  claim every i in 1..result.size { result[i - 1].last < result[i].first }
+  claim every i in 1..result.size { comes_after(result[i], result[i - 1]) }
 
   // No hard or clipped sample goes unreported.
   claim every i, sample in log.samples {
@@ -136,6 +141,9 @@ fn blow_from(log: Log, first: Size, previous_last: Size) -> Blow {
   proved require previous_last == 0
     or (previous_last < first and is_hard(log.samples[previous_last], log.limit))
   claim result.first == first and is_true_to(log, result) and overlooks_no_fall(log, result)
+  claim if result.fall is some(fall) and is_hard(log.samples[previous_last], log.limit) {
+    previous_last < fall.first
+  }
 
   var last = first
   for i in first + 1..log.samples.size {
@@ -155,6 +163,8 @@ fn blow_from(log: Log, first: Size, previous_last: Size) -> Blow {
   fall = fall_before(log.samples, first, previous_last)
   if fall is some(found) {
     proof calm_is_searched(log, found, previous_last)
+    prove not (is_hard(log.samples[previous_last], log.limit)
+      and is_weightless(log.samples[previous_last]))
   }
 
   Blow {

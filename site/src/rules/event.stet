@@ -105,8 +105,8 @@ fn kind_of(incident: Incident, turn: Turn?, activity: Activity) -> Kind {
 fn cause_of(log: Log, incidents: [Incident], turn: Turn, next: Turn?) -> Int? {
   flat = came_flat(log, turn, next)
   last = try incidents.find_last_where(incident => could_cause(log, incident, turn, flat))
-  (some(earlier), some(fall)) =
-    (incidents.get(last - 1), incidents[last].landing.fall) else return last
+  earlier = incidents.get(last - 1) else return last
+  fall = incidents[last].landing.fall else return last
   is_earlier = earlier.is_drop()
     and could_cause(log, earlier, turn, flat)
     and shows_rest(log.samples, log.index_at(turn.end - 1), fall.first)

@@ -250,6 +250,8 @@ fn shows_push(samples: [Sample], first: Size) -> Bool {
 // These samples end at the first that's after the push. Unless it's known, up is as they first
 // show.
 pub fn climb_after(samples: [Sample], known_up: Vector? = none) -> Int {
+  claim result >= 0
+
   release = samples[samples.size - 1].time
   var from = samples.size - 1
   while follows_closely(samples, from) and release - samples[from - 1].time <= wind_up { from -= 1 }

@@ -1,5 +1,5 @@
 // Grouping blows, so that a drop and all its bounces count once.
-import ./blow { Blow, ends_fall, find_blows, is_hard, is_plain_fall, is_true_to }
+import ./blow { Blow, comes_after, ends_fall, find_blows, is_hard, is_plain_fall, is_true_to }
 import ./fall { Fall, leads_to, springing }
 import ./log { Log, Time, millisecond, second }
 import ./reading { Reading, larger }
@@ -24,8 +24,10 @@ pub fn Incident.start(self) -> Time {
 pub fn Incident.end(self) -> Time {
   claim result == @blows()[@bounces.size].end
 
-  @bounces.last()?.end else @landing.end
+  @latest().end
 }
+
+fn Incident.latest(self) -> read Blow { @bounces.last() else @landing }
 
 // Only the first fall counts. If the crate seems to have fallen again, that makes it a minimum.
 pub fn Incident.height(self) -> Reading? {
@@ -69,8 +71,6 @@ pub fn Incident.longest_bounce(self) -> Int {
   if @landing.fall is some(fall) { 2 * (fall.end - fall.start) } else { 0 }
 }
 
-fn Incident.latest(self) -> read Blow { @bounces.last() else @landing }
-
 fn Incident.caused(self, log: Log, blow: Blow) -> Bool {
   pause = takeoff(blow) - @end()
 
@@ -89,28 +89,60 @@ fn Incident.caused(self, log: Log, blow: Blow) -> Bool {
     and shows_rest(log.samples, @latest().last, fall.first))
 }
 
-// The blow as the landing of a drop, if the crate fell straight after this knock and wasn't tossed.
-fn Incident.sent_falling(self, log: Log, blow: Blow) -> Blow? {
+// The blow as the first of a new incident, or none if it's a part of this one.
+fn Incident.next_landing(self, log: Log, blow: Blow) -> Blow? {
+  proved require is_true_to(log, blow) and is_true_to(log, @latest())
+  proved require comes_after(blow, @latest())
+  claim match result {
+    some(landing) =>
+      is_same(landing, blow) and is_true_to(log, landing) and is_apart(log, self, landing)
+    none => follows_from(log, @landing, @latest(), blow)
+  }
+
+  claim if takeoff(blow) - @latest().end > 7 * second { result == some(blow) }
+
+  if not @caused(log, blow) { return blow }
+
+  // A crate that's knocked and falls at once has had a drop, unless the knock may have tossed it.
   flight = try blow.fall
   if @is_drop() or flight.start - @end() > springing { return none }
-  Blow { ..blow, fall: Fall { ..flight, climb: try climb_before_fall(log, @blows(), flight) } }
+  climb = try climb_before_fall(log, @landing, @bounces, flight)
+  Blow { ..blow, fall: Fall { ..flight, climb } }
 }
 
 // It's the same blow, though its climb may have been measured from the knock before it.
-spec fn is_same(blow: Blow, other: Blow) -> Bool { without_climb(blow) == without_climb(other) }
+spec fn is_same(blow: Blow, other: Blow) -> Bool {
+  (blow.first, blow.last, blow.end, blow.peak) == (other.first, other.last, other.end, other.peak)
+    and (blow.fall?.first, blow.fall?.last) == (other.fall?.first, other.fall?.last)
+    and without_climb(blow) == without_climb(other)
+}
 
 fn without_climb(blow: Blow) -> Blow {
   Blow { ..blow, fall: blow.fall.map(fall => Fall { ..fall, climb: 0 }) }
 }
 
+spec fn has_blow(incident: Incident, blow: Blow) -> Bool {
+  is_same(incident.landing, blow) or incident.bounces.has(blow)
+}
+
 pub fn group(log: Log, blows: [Blow]) -> List<Incident> {
+  proved require every blow in blows { is_true_to(log, blow) }
+  proved require every i in 1..blows.size { comes_after(blows[i], blows[i - 1]) }
+
   // Every blow is in just one incident, in order.
   claim result.flat_map(incident => incident.blows()).map(without_climb) == blows.map(without_climb)
 
-  claim every incident in result { blows.any(blow => is_same(blow, incident.landing)) }
+  claim every incident in result { incident.bounces.size < blows.size }
+  claim every blow in blows {
+    any incident in result { has_blow(incident, blow) }
+  }
+
+  claim every incident in result {
+    is_true_to(log, incident.landing) and every blow in incident.bounces { is_true_to(log, blow) }
+  }
 
   // Nothing is a new incident if it may be a toss, or came while a drop was still bouncing.
-  claim every i in 1..result.size { is_apart(log, result[i - 1], result[i]) }
+  claim every i in 1..result.size { is_apart(log, result[i - 1], result[i].landing) }
 
   // A blow that came after the crate had settled isn't hidden among the bounces.
   claim every incident in result { is_unbroken(log, incident) }
@@ -124,28 +156,43 @@ pub fn group(log: Log, blows: [Blow]) -> List<Incident> {
   for at, blow in blows {
     invariant incidents.flat_map(incident => incident.blows()).map(without_climb)
       == blows[..at].map(without_climb)
+    invariant every i in 0..at {
+      any incident in incidents { has_blow(incident, blows[i]) }
+    }
 
-    if incidents.last()?.sent_falling(log, blow) is some(landing) {
+    invariant every incident in incidents { incident.bounces.size < at }
+    invariant match incidents.last() {
+      some(latest) => at > 0 and is_same(latest.latest(), blows[at - 1])
+      none => at == 0
+    }
+
+    next = if incidents.last() is some(latest) {
+      latest.next_landing(log, blow)
+    } else {
+      some(blow)
+    }
+
+    if next is some(landing) {
       incidents.push(Incident { landing, bounces: [] })
-    } else if incidents.last() is some(latest) and latest.caused(log, blow) {
+    } else {
       var bouncing = incidents.pop() else panic("it was just read")
       bouncing.bounces.push(blow)
       incidents.push(bouncing)
-    } else {
-      incidents.push(Incident { landing: blow, bounces: [] })
     }
   }
 
   incidents
 }
 
-spec fn is_apart(log: Log, earlier: Incident, later: Incident) -> Bool {
-  pause = later.start() - earlier.end()
-  match (earlier.landing.fall, later.landing.fall) {
-    (some(fall), _) => pause > 1 * second + 2 * (fall.end - fall.start)
-      or fell_from_rest(log, earlier.blows()[earlier.bounces.size], later.landing)
+spec fn is_apart(log: Log, earlier: Incident, landing: Blow) -> Bool {
+  opaque
+  pause = takeoff(landing) - earlier.latest().end
+  match (earlier.landing.fall, landing.fall) {
+    (some(fall), _) => pause > 100 * millisecond
+      and (pause > 1 * second + 2 * (fall.end - fall.start)
+        or fell_from_rest(log, earlier.latest(), landing))
     (none, some(flight)) if pause <= 100 * millisecond =>
-      is_no_toss(log, earlier.blows(), flight, flight.climb)
+      is_no_toss(log, earlier.landing, earlier.bounces, flight, flight.climb)
     else => pause > 100 * millisecond
   }
 }
@@ -160,13 +207,18 @@ spec fn fell_from_rest(log: Log, before: Blow, blow: Blow) -> Bool {
 spec fn is_unbroken(log: Log, incident: Incident) -> Bool {
   every i, bounce in incident.bounces {
     before = if i == 0 { incident.landing } else { incident.bounces[i - 1] }
-    pause = takeoff(bounce) - before.end
-    match (incident.landing.fall, bounce.fall) {
-      (some(fall), _) => pause <= 1 * second + 2 * (fall.end - fall.start)
-        and not fell_from_rest(log, before, bounce)
-      (none, some(flight)) if flight.was_held or not flight.is_partial => pause <= 100 * millisecond
-      else => pause <= 1 * second
-    }
+    follows_from(log, incident.landing, before, bounce)
+  }
+}
+
+spec fn follows_from(log: Log, landing: Blow, before: Blow, bounce: Blow) -> Bool {
+  opaque
+  pause = takeoff(bounce) - before.end
+  match (landing.fall, bounce.fall) {
+    (some(fall), _) =>
+      pause <= 1 * second + 2 * (fall.end - fall.start) and not fell_from_rest(log, before, bounce)
+    (none, some(flight)) if flight.was_held or not flight.is_partial => pause <= 100 * millisecond
+    else => pause <= 1 * second
   }
 }
 
@@ -182,7 +234,7 @@ pub fn find_incidents(log: Log) -> List<Incident> {
   }
 
   // A bounce or a toss is never a new drop.
-  claim every i in 1..result.size { is_apart(log, result[i - 1], result[i]) }
+  claim every i in 1..result.size { is_apart(log, result[i - 1], result[i].landing) }
 
   // Every sample at the sensor's limit is in an incident whose peak is a minimum.
   claim every i, sample in log.samples {
@@ -224,12 +276,12 @@ pub fn find_incidents(log: Log) -> List<Incident> {
   blows = find_blows(log)
   incidents = group(log, blows)
 
-  // The incidents have no blows but those that were found, and leave none of those out.
-  prove every incident in incidents {
-    every blow in incident.blows() { blows.has(blow) }
+  // The incidents leave out none of the blows that were found.
+  prove every blow in blows {
+    any incident in incidents { incident.blows().any(own => is_same(own, blow)) }
+  } by {
+    blow_is_kept(incidents, blow)
   }
-
-  prove every blow in blows { incidents.any(incident => incident.blows().has(blow)) }
 
   // A clipped sample makes its own blow's peak a minimum, and so its incident's.
   prove every i, sample in log.samples {
@@ -241,6 +293,12 @@ pub fn find_incidents(log: Log) -> List<Incident> {
   prove every blow in blows { blow.peak.amount > 0 } by { hard_blow_has_peak(log, blow) }
 
   incidents
+}
+
+proof fn blow_is_kept(incidents: [Incident], blow: Blow) {
+  require every incident in incidents { incident.blows() returns _ }
+  require any incident in incidents { has_blow(incident, blow) }
+  claim any incident in incidents { incident.blows().any(own => is_same(own, blow)) }
 }
 
 proof fn hard_blow_has_peak(log: Log, blow: Blow) {

@@ -156,11 +156,23 @@ pub fn shows_rest(samples: [Sample], after: Size, before: Size) -> Bool {
 
   var since = after + 1
   for i in after + 1..before {
+    // `since` starts the latest stretch of standing, and no earlier one was long enough.
+    invariant after < since <= i
+      and (since == after + 1
+        or not is_flat(samples[since - 1])
+        or not follows_closely(samples, since))
+    invariant every j in since..i { is_flat(samples[j]) }
+    invariant every j in since + 1..i { follows_closely(samples, j) }
+    invariant every to in after + 1..i {
+      every from in after + 1..to { not stands_still(samples, from, to) }
+    }
+
     if not is_flat(samples[i]) {
       since = i + 1
     } else if not follows_closely(samples, i) {
       since = i
     } else if samples[i].time - samples[since].time >= standing_still {
+      prove stands_still(samples, since, i)
       return true
     }
   }

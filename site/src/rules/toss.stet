@@ -11,30 +11,33 @@ pub const longest_hop = 300 * millisecond
 
 // The flight is long, the crate stood flat before these blows, and none of them was clipped. The
 // climb that it's given is under a quarter of the flight, where a toss climbs for half.
-pub spec fn is_no_toss(log: Log, blows: [Blow], flight: Fall, climb: Int) -> Bool {
-  blows.size >= 1
-    and flight.duration() > 300 * millisecond
-    and (any held in 0..blows[0].first { stood_flat(log.samples, held, blows[0].first) })
-    and (every blow in blows { not blow.peak.is_minimum })
+pub spec fn is_no_toss(log: Log, opening: Blow, others: [Blow], flight: Fall, climb: Int) -> Bool {
+  flight.duration() > 300 * millisecond
+    and (any held in 0..opening.first { stood_flat(log.samples, held, opening.first) })
+    and not opening.peak.is_minimum
+    and (every blow in others { not blow.peak.is_minimum })
     and 0 <= 4 * climb < flight.duration()
 }
 
 // How much of the flight that followed these blows was spent going up. It's none if the flight may
 // be a toss, or the bounce of a fall that wasn't seen.
-pub fn climb_before_fall(log: Log, blows: [Blow], flight: Fall) -> Int? {
-  claim if result is some(climb) { is_no_toss(log, blows, flight, climb) }
+pub fn climb_before_fall(log: Log, opening: Blow, others: [Blow], flight: Fall) -> Int? {
+  claim if result is some(climb) { is_no_toss(log, opening, others, flight, climb) }
 
   if flight.duration() <= longest_hop { return none }
-  opening = try blows.first()
   stood = flat_before(log.samples, opening.first)
   if stood.is_empty() { return none }
 
   // Time in the air would cancel the push of a landing, so each blow is also measured by itself.
   var of_blows = 0
-  for i, blow in blows {
-    next = blows.get(i + 1)?.first else flight.first
+  for i in 0..=others.size {
+    invariant of_blows >= 0 and (i == 0 or not opening.peak.is_minimum)
+    invariant every j in 0..i - 1 { not others[j].peak.is_minimum }
+
+    blow = if i == 0 { opening } else { others[i - 1] }
+    next = others.get(i)?.first else flight.first
     if blow.peak.is_minimum or has_hole(log.samples, blow.first, next) { return none }
-    end = if i + 1 == blows.size { next } else { blow.last + 1 }
+    end = if i == others.size { next } else { blow.last + 1 }
     of_blows += climb_after(log.samples[blow.first..end + 1], up_at(log, blow, opening))
     if 4 * of_blows >= flight.duration() { return none }
   }
