@@ -1,0 +1,101 @@
+// What the page says when the log can't tell what happened.
+import test_tabs { BrowserTab, css, open_tab, wait }
+import ./files/log_file { write_log }
+import ./rules/log { Log, Sample, hour, millisecond, second }
+import ./rules/sketch { Leg, asleep, plot }
+
+with test_tabs
+
+const standing = Leg.stay(2000, 0.0, 1.0)
+
+fn log_of(legs: List<Leg>) -> Log { plot([standing] + legs + [standing]) }
+
+fn opened(log: Log) -> BrowserTab {
+  tab = open_tab("/")
+  tab.add_file("log.csv", "text/csv", write_log(log, 0).bytes)
+  tab.drop_files(css(".page"), ["log.csv"])
+  wait(100ms)
+  tab
+}
+
+// Each row's event, height, peak and side, which have to be the same in the download.
+fn rows(tab: BrowserTab) -> List<Text> {
+  tab.click("Download report")
+  saved = tab.downloads()[0]
+    .text()
+    .lines()[1..]
+    .map(line => summary(line.split(',').list().map(cell => "{cell}")))
+  shown = tab.texts(css("tbody tr > *")).chunks(8).map(summary)
+  expect shown == saved
+  shown
+}
+
+// The download's time splits in two at its comma, which lines its cells up with the table's.
+fn summary(cells: [Text]) -> Text {
+  "{cells[1]}, {cells[4]}, {cells[5]}, {cells[cells.size - 1]}"
+}
+
+fn account(tab: BrowserTab) -> Text { tab.texts(css(".story p"))[0] }
+fn warnings(tab: BrowserTab) -> List<Text> { tab.texts(css(".verdict .warning")) }
+
+const one_in_doubt = "For 1 event, the log can't tell whether the crate fell."
+const cant_show = "This log can't show a fall, since no 90 ms of it is closely recorded. The usual causes are a slow logger, rounded times, or times read in the wrong unit."
+const not_close = "The 90 ms before the blow weren't closely recorded, so a fall can't be ruled out, and there's no drop height."
+
+test "a toss is one knock, which may have been a fall" {
+  tab = opened(log_of([:stay(50, 0.0, 5.0), :stay(400, 0.0, 0.0), :stay(20, 0.0, 10.0)]))
+  expect rows(tab) == ["Knock, can't tell, 10.0 g, upright"] and warnings(tab) == [one_in_doubt]
+  expect tab.texts(css("h1")) == ["Struck on its bottom face"]
+  expect account(tab).starts_with(
+    "The log doesn't show whether its long flight was a toss, a bounce or a fall, so a fall can't be ruled out,"
+  )
+  expect account(tab).contains("in the air for 400 ms")
+}
+
+test "a blow that wakes the logger may have ended a fall, and its bounce isn't a drop" {
+  blows: List<Leg> = [:stay(20, 0.0, 30.0), :stay(400, 0.0, 0.0), :stay(20, 0.0, 12.0)]
+  tab = opened(asleep(log_of([:stay(5000, 0.0, 1.0)] + blows), 2000, 7000))
+  expect rows(tab) == ["Knock, can't tell, 30.0 g, upright"] and warnings(tab) == [one_in_doubt]
+  expect account(tab).starts_with(not_close) and account(tab).contains("in the air for 400 ms")
+}
+
+test "a slow logger can't show a fall" {
+  log = log_of([:stay(400, 0.0, 0.0), :stay(50, 0.0, 10.0)])
+  tab = opened(Log(log.samples.filter(sample => sample.time % (50 * millisecond) == 0), log.limit))
+  expect rows(tab) == ["Knock, can't tell, 10.0 g, upright"] and warnings(tab) == [cant_show]
+  expect account(tab).starts_with(not_close)
+}
+
+test "a slow logger can't show a fall even if it felt no blow" {
+  tab = opened(
+    Log(List.filled_by(600, i => Sample { time: i * second, x: 0, y: 0, z: 1000 }), 50_000)
+  )
+  expect tab.texts(css("h1")) == ["No blow was recorded"] and warnings(tab) == [cant_show]
+}
+
+test "times that are rounded to whole seconds can't show a fall" {
+  log = log_of([:stay(400, 0.0, 0.0), :stay(20, 0.0, 20.0)])
+  rounded = log.samples.map(sample => Sample { ..sample, time: sample.time / second * second })
+  tab = opened(Log(rounded, log.limit))
+  expect rows(tab) == ["Knock, can't tell, 20.0 g, upright"] and warnings(tab) == [cant_show]
+}
+
+test "a knock that was closely recorded had no free fall" {
+  tab = opened(log_of([:stay(20, 8.0, 1.0)]))
+  expect rows(tab) == ["Knock, no free fall, 8.1 g, upright"] and warnings(tab).is_empty()
+  expect tab.texts(css("h1")) == ["Struck on its left face"]
+}
+
+test "a turn that wasn't seen may have been a fall" {
+  log = log_of([:stay(20, 8.0, 1.0)])
+  woken = log.end() + 2 * hour
+  lying =
+    List.filled_by(6000, i => Sample { time: woken + 10 * i * millisecond, x: -1000, y: 0, z: 0 })
+  tab = opened(Log(log.samples + lying, log.limit))
+  expect rows(tab)
+    == ["Knock, no free fall, 8.1 g, upright", "Unseen turn, can't tell, , on its right side"]
+  expect warnings(tab) == [one_in_doubt, "The log has nothing for 2 h of this time."]
+  tab.click("Later event")
+  wait(2s)
+  expect account(tab).contains("or how hard it landed. So a fall can't be ruled out.")
+}
