@@ -3,6 +3,8 @@ import test_tabs { BrowserTab, css, open_tab, wait }
 import ./files/log_file { write_log }
 import ./rules/log { Log, Sample, hour, millisecond, second }
 import ./rules/sketch { Leg, asleep, plot }
+import ./rules/study { Study }
+import ./words/report { lines_of }
 
 with test_tabs
 
@@ -98,4 +100,26 @@ test "a turn that wasn't seen may have been a fall" {
   tab.click("Later event")
   wait(2s)
   expect account(tab).contains("or how hard it landed. So a fall can't be ruled out.")
+}
+
+type FallMs = Int where 110 <= it <= 900
+type StepMs = Int where 1 <= it <= 100
+type Ms = Int where 0 <= it <= 1000
+
+// It takes a sample every step, rounds its time down to a tick, and sleeps for a while.
+data Logger { step: StepMs, tick: StepMs, sleeps: Ms, wakes: Ms }
+
+test "no logger, however slow, coarse or sleepy, makes a drop a blow with no free fall" (
+  fall: FallMs,
+  logger: Logger,
+) {
+  // The logger's sleep is timed back from the blow.
+  log = log_of([:stay(fall, 0.0, 0.0), :stay(100, 0.0, 10.0)])
+  awake = asleep(log, 2000 + fall - logger.sleeps, 2000 + fall - logger.wakes)
+  (step, tick) = (logger.step * millisecond, logger.tick * millisecond)
+  samples = awake.samples
+    .filter(sample => sample.time % step == 0)
+    .map(sample => Sample { ..sample, time: sample.time / tick * tick })
+  lines = lines_of(Study(Log(samples, log.limit)))
+  expect lines.size >= 1 and lines.all(line => line.height_text != "no free fall")
 }

@@ -98,6 +98,12 @@ fn Story.height(self) -> Text? {
   "{(millimeters + 5) / 10} cm"
 }
 
+// The log misses some of the 90 ms before the first blow, or shows a long flight after it.
+fn Story.is_in_doubt(self) -> Bool {
+  (@opening.is_missed and @opening.flight < 90)
+    or @rest.any(move => (move.falling_time() else 0) > 300)
+}
+
 fn Story.milli_g(self) -> Int {
   min(50_000, max(@opening.milli_g, @rest.map(move => move.milli_g).max() else 0))
 }
@@ -128,6 +134,7 @@ fn expect_agreement(moves: [Move]) {
   (study, stories) = (Study(log_of(moves)), stories_of(moves))
   expect downloaded(study) == ranked(stories).map(story => match story.height() {
     some(height) => "Drop, {height}, {story.peak()}, {story.rest.size}"
+    none if story.is_in_doubt() => "Knock, can't tell, {story.peak()}, "
     none => "Knock, no free fall, {story.peak()}, "
   })
 
@@ -143,6 +150,9 @@ fn expect_agreement(moves: [Move]) {
       expect labels.size == 1 and labels[0].what.1.ends_with(", so {height}")
     } else {
       expect labels.is_empty() and not (headline(event) + told.join(" ")).contains("cm")
+      expect told[0].contains(
+        if story.is_in_doubt() { "a fall can't be ruled out" } else { "no free fall" }
+      )
     }
   }
 }

@@ -63,6 +63,14 @@ pub fn follows_closely(samples: [Sample], index: Size) -> Bool {
   index > 0 and samples[index].time - samples[index - 1].time <= widest_step
 }
 
+// The samples cover the 90 ms before this one, with none more than 25 ms from the next.
+pub spec fn is_closely_recorded(samples: [Sample], index: Int) -> Bool {
+  0 <= index < samples.size and any from in 0..index {
+    samples[index].time - samples[from].time >= 90 * millisecond
+      and every i in from..index { samples[i + 1].time - samples[i].time <= 25 * millisecond }
+  }
+}
+
 // Calibration leaves each direction's ceiling slightly off the stated one, so the last 2% counts.
 pub fn is_at_limit(value: Acceleration, limit: Limit) -> Bool {
   claim if value >= limit or value <= -limit { result }

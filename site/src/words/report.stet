@@ -2,6 +2,7 @@
 import csv
 import fields
 import ../rules/event { Event, is_ranking_of }
+import ../rules/log { is_closely_recorded }
 import ../rules/study { Study }
 import ./calendar { Calendar }
 
@@ -28,6 +29,13 @@ pub fn lines_of(study: Study) -> List<Line> {
     line.rank == i + 1
       and line.position == study.ranking[i]
       and is_true_to(study.events[line.position], line)
+  }
+
+  // A blow is said to have had no free fall only if the log could have shown one.
+  claim every line in result {
+    if line.height_text == "no free fall" and study.events[line.position].impact is some(impact) {
+      is_closely_recorded(study.log.samples, impact.incident.landing.first)
+    }
   }
 
   // The worst comes first.
