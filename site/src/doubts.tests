@@ -1,9 +1,12 @@
 // What the page says when the log can't tell what happened.
 import test_tabs { BrowserTab, css, open_tab, wait }
+import ./examples/recorder { Recorder }
 import ./files/log_file { write_log }
-import ./rules/log { Log, Sample, hour, millisecond, second }
+import ./rules/face { Face }
+import ./rules/log { Log, Sample, hour, millisecond, minute, second }
 import ./rules/sketch { Leg, asleep, plot }
 import ./rules/study { Study }
+import ./words/account { caution }
 import ./words/report { lines_of }
 
 with test_tabs
@@ -122,4 +125,34 @@ test "no logger, however slow, coarse or sleepy, makes a drop a blow with no fre
     .map(sample => Sample { ..sample, time: sample.time / tick * tick })
   lines = lines_of(Study(Log(samples, log.limit)))
   expect lines.size >= 1 and lines.all(line => line.height_text != "no free fall")
+}
+
+fn heights(log: Log) -> List<Text> { lines_of(Study(log)).map(line => line.height_text) }
+
+test "a blow is closely recorded if 90 ms before it have no step of over 25 ms" {
+  log = log_of([:stay(20, 8.0, 1.0)])
+  for (from, until) in [(0, 1910), (1000, 1910), (1950, 1974), (1976, 2000)] {
+    expect heights(asleep(log, from, until)) == ["no free fall"]
+  }
+
+  for (from, until) in [(0, 1911), (1000, 1911), (1950, 1975), (1975, 2000)] {
+    expect heights(asleep(log, from, until)) == ["can't tell"]
+  }
+}
+
+test "a tip or a road bump can be in doubt too, and the line counts them all" {
+  var crate = Recorder(40_000, 1)
+  crate.ride(10 * minute, 0.15)
+  crate.pothole(2.0)
+  crate.ride(10 * minute, 0.15)
+  crate.pothole(1.0)
+  crate.ride(10 * minute, 0.15)
+  crate.rest(10 * minute)
+  crate.topple(Face.right.outward(), 20)
+  log = crate.finish()
+  landing = Study(log).events[2].start() / millisecond
+  study = Study(asleep(log, landing - 60, landing))
+  expect lines_of(study).map(line => "{line.kind}, {line.height_text}")
+    == ["Tip, can't tell", "Road bump, can't tell", "Road bump, no free fall"]
+  expect caution(study) == "For 2 events, the log can't tell whether the crate fell."
 }

@@ -2,7 +2,7 @@
 import ./blow { crest_of }
 import ./face { Contact }
 import ./incident { Incident }
-import ./log { Log, Time, millisecond, minute, second }
+import ./log { Log, Time, is_closely_recorded, millisecond, minute, second, shows_approach }
 import ./reading { Reading }
 import ./sides { Turn, came_flat }
 import ./swing { shows_rest }
@@ -19,8 +19,9 @@ pub table Kind | label: Str {
   unseen       | "Unseen turn"
 }
 
-// `contact` is the part that was hit first.
-pub data Impact { incident: Incident, contact: Contact, tip: Tip? }
+// `contact` is the part that was hit first, and `was_watched` is whether that blow was closely
+// recorded.
+pub data Impact { incident: Incident, contact: Contact, tip: Tip?, was_watched: Bool }
 
 // `time` is the crest of the first blow, or when a turn with no blow was over.
 pub type Event {
@@ -43,6 +44,33 @@ pub fn Event.peak(self) -> Reading? {
   claim result == if @impact is some(impact) { some(impact.incident.peak()) } else { none }
 
   @impact?.incident.peak()
+}
+
+// It has no height, but the log can't rule out a fall.
+pub fn Event.may_hide_fall(self) -> Bool {
+  claim result
+    == (@kind != :drop and match @impact {
+      some(impact) => not impact.was_watched or holds_long_flight(impact.incident)
+      none => @kind == :unseen
+    })
+
+  impact = @impact else return @kind == :unseen
+  @kind != :drop and (not impact.was_watched or impact.incident.overlong_flight() is not none)
+}
+
+spec fn holds_long_flight(incident: Incident) -> Bool {
+  any bounce in incident.bounces {
+    bounce.fall is some(flight) and flight.duration() > 300 * millisecond
+  }
+}
+
+// What an event says of its recording is what the samples show.
+pub spec fn is_recorded_in(log: Log, event: Event) -> Bool {
+  if event.impact is some(impact) {
+    impact.was_watched == is_closely_recorded(log.samples, impact.incident.landing.first)
+  } else {
+    true
+  }
 }
 
 pub fn Event.bounce_count(self) -> Int { @impact?.incident.bounces.size else 0 }
@@ -72,6 +100,7 @@ pub fn find_events(
   claim result.count(event => event.kind == :drop)
     == incidents.count(incident => incident.is_drop())
   claim tells_of(result, incidents)
+  claim every event in result { is_recorded_in(log, event) }
 
   causes = List.filled_by(turns.size, i => cause_of(log, incidents, turns[i], turns.get(i + 1)))
   var events = List<Event>()
@@ -79,7 +108,8 @@ pub fn find_events(
     turn = overall_turn(turns, causes, i)
     kind = kind_of(incident, turn, timeline.activity_at(incident.landing.start))
     tip = if kind == :tip and turn is some(over) { Tip(log, incident, over) } else { none }
-    impact = Impact { incident, contact: part_struck(log, incident, tip, 0), tip }
+    was_watched = shows_approach(log.samples, incident.landing.first)
+    impact = Impact { incident, contact: part_struck(log, incident, tip, 0), tip, was_watched }
     events.push(Event { kind, time: crest_of(log, incident.landing), impact, turn })
   }
 

@@ -71,6 +71,43 @@ pub spec fn is_closely_recorded(samples: [Sample], index: Int) -> Bool {
   }
 }
 
+// This is long enough to show the shortest fall, and the slowest landing after it.
+pub const close_look = 90 * millisecond
+
+pub fn shows_approach(samples: [Sample], index: Size) -> Bool {
+  require index < samples.size
+  proved require is_in_order(samples)
+  claim result == is_closely_recorded(samples, index)
+
+  var from = index
+  while follows_closely(samples, from) {
+    from -= 1
+    if samples[index].time - samples[from].time >= close_look { return true }
+  }
+
+  false
+}
+
+pub fn Log.can_show_fall(self) -> Bool {
+  claim result == any i in 0..@samples.size { is_closely_recorded(@samples, i) }
+
+  var since: Size = 0
+  for i in 0..@samples.size {
+    // `since` starts the latest run of close samples, and no earlier one was long enough.
+    invariant since <= i and not follows_closely(@samples, since)
+    invariant every j in since + 1..i { follows_closely(@samples, j) }
+    invariant every j in 0..i { not is_closely_recorded(@samples, j) }
+
+    if not follows_closely(@samples, i) { since = i }
+    if @samples[i].time - @samples[since].time >= close_look {
+      prove is_closely_recorded(@samples, i)
+      return true
+    }
+  }
+
+  false
+}
+
 // Calibration leaves each direction's ceiling slightly off the stated one, so the last 2% counts.
 pub fn is_at_limit(value: Acceleration, limit: Limit) -> Bool {
   claim if value >= limit or value <= -limit { result }

@@ -2,7 +2,8 @@
 import ./activity { find_phases }
 import ./blow { ends_fall, is_hard }
 import ./event {
-  Event, Kind, find_events, is_ranking_of, is_worse, reached_limit, tells_of, worst_first,
+  Event, Kind, find_events, is_ranking_of, is_recorded_in, is_worse, reached_limit, tells_of,
+  worst_first,
 }
 import ./face { Face }
 import ./incident { Incident, find_incidents, is_plain_drop }
@@ -21,6 +22,7 @@ pub type Study {
   pub readonly ranking: List<Int>,
 }
   claim is_ranking_of(@events, @ranking)
+  claim every event in @events { is_recorded_in(@log, event) }
 
 pub fn Study.new(take log: Log) -> Study {
   claim identical(result.log, old log) and tells_of(result.events, find_incidents(old log))

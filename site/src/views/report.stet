@@ -77,6 +77,7 @@ view Cell(line: Line, field: Str) {
         </span>
       }
     }
+    "height" if event.may_hide_fall() => <span class="warning">{line.height_text}</span>
     "height" => <span class={if line.height is none { "muted" } else { "figure" }}>
       {line.height_text}
     </span>

@@ -2,11 +2,12 @@
 import ../rules/study { Study }
 import ../state/desk
 import ../state/viewer
-import ../words/account { headline, no_blow }
+import ../words/account { caution, headline, no_blow }
 import ../words/calendar { duration_text }
 
 pub view Verdict() {
   live unrecorded = desk.open.study.timeline.total(:gap)
+  live doubt = caution(desk.open.study)
 
   <section class="verdict">
     <div>
@@ -23,6 +24,7 @@ pub view Verdict() {
         <h1>"No blow was recorded"</h1>
         <p class="finding">{no_blow()}</p>
       }
+      if @doubt is some(doubt) { <p class="finding warning">{doubt}</p> }
       if @unrecorded > 0 {
         <p class="finding warning">
           "The log has nothing for {duration_text(@unrecorded)} of this time."

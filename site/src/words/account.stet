@@ -1,9 +1,11 @@
 // Telling what happened, and how the log shows it.
 import ../rules/blow { hard_from }
-import ../rules/event { Event }
+import ../rules/event { Event, Impact }
 import ../rules/face { Face }
 import ../rules/incident { Incident, may_have_fallen_further }
+import ../rules/log { close_look }
 import ../rules/reading { Reading }
+import ../rules/study { Study }
 import ./calendar { duration_text }
 
 pub fn headline(event: Event) -> Text {
@@ -54,14 +56,45 @@ pub fn evidence(event: Event) -> List<Text> {
     result.size >= 1 and result[0].ends_with("there's no drop height.")
   }
 
+  // It's in doubt about a fall just when the report is.
+  claim if event.impact is not none and event.kind != :drop {
+    result[0].ends_with("a fall can't be ruled out, and there's no drop height.")
+      == event.may_hide_fall()
+  }
+
   impact = event.impact else return [why_no_blow(event)] + outcome(event)
   incident = impact.incident
-  [approach(incident)] + [force(incident)] + aftermath(incident) + outcome(event)
+  opening = if event.may_hide_fall() { why_in_doubt(impact) } else { approach(incident) }
+  [opening] + [force(incident)] + aftermath(incident) + outcome(event)
+}
+
+// The line under the page's headline, if the log leaves any fall in doubt.
+pub fn caution(study: Study) -> Text? {
+  claim (result is none)
+    == (study.log.can_show_fall() and not study.events.any(event => event.may_hide_fall()))
+
+  if not study.log.can_show_fall() {
+    return "This log can't show a fall, since no {duration_text(close_look)} of it is closely recorded. The usual causes are a slow logger, rounded times, or times read in the wrong unit."
+  }
+
+  count = study.events.count(event => event.may_hide_fall())
+  if count == 0 { return none }
+  "For {count.with_noun("event")}, the log can't tell whether the crate fell."
+}
+
+fn why_in_doubt(impact: Impact) -> Text {
+  reason = if impact.was_watched {
+    "The log doesn't show whether its long flight was a toss, a bounce or a fall"
+  } else {
+    "The {duration_text(close_look)} before the blow weren't closely recorded"
+  }
+
+  "{reason}, so a fall can't be ruled out, and there's no drop height."
 }
 
 fn why_no_blow(event: Event) -> Text {
   if event.kind == :unseen {
-    "The log doesn't show it going over, or how hard it landed."
+    "The log doesn't show it going over, or how hard it landed. So a fall can't be ruled out."
   } else {
     no_blow()
   }

@@ -74,7 +74,7 @@ test "a turn that the log missed isn't called gentle" {
 
   expect told(Log(samples, 16_000)) == [
     "Found on its left side after a gap in the log",
-    "The log doesn't show it going over, or how hard it landed.",
+    "The log doesn't show it going over, or how hard it landed. So a fall can't be ruled out.",
     "It had been upright, and ended up on its left side.",
   ]
 }

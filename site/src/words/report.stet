@@ -49,7 +49,9 @@ spec fn is_true_to(event: Event, line: Line) -> Bool {
   line.kind == event.kind.label
     and line.height == event.height()?.amount
     and line.peak == event.peak()?.amount
-    and line.height_text == (event.height()?.text(:centimeters) else "no free fall")
+    and line.height_text
+      == (event.height()?.text(:centimeters)
+        else if event.may_hide_fall() { "can't tell" } else { "no free fall" })
     and line.peak_text == (event.peak()?.text(:g) else "")
     and line.height_text.starts_with("at least ") == (event.height()?.is_minimum else false)
     and line.peak_text.starts_with("at least ") == (event.peak()?.is_minimum else false)
@@ -73,8 +75,9 @@ fn line_for(study: Study, position: Int, rank: Int) -> Line {
 }
 
 fn height_text(event: Event) -> Text {
-  claim if event.kind != :drop { result == "no free fall" }
+  claim if event.kind != :drop { result == "no free fall" or result == "can't tell" }
 
+  if event.may_hide_fall() { return "can't tell" }
   event.height()?.text(:centimeters) else "no free fall"
 }
 
