@@ -4,7 +4,7 @@ import ./examples/recorder { Recorder }
 import ./files/log_file { write_log }
 import ./rules/face { Face }
 import ./rules/log { Log, Sample, hour, millisecond, minute, second }
-import ./rules/sketch { Leg, asleep, plot }
+import ./rules/sketch { Leg, asleep, plot, toppled }
 import ./rules/study { Study }
 import ./words/account { caution }
 import ./words/report { lines_of }
@@ -155,4 +155,17 @@ test "a tip or a road bump can be in doubt too, and the line counts them all" {
   expect lines_of(study).map(line => "{line.kind}, {line.height_text}")
     == ["Tip, can't tell", "Road bump, can't tell", "Road bump, no free fall"]
   expect caution(study) == "For 2 events, the log can't tell whether the crate fell."
+}
+
+const log_ends = "The log ends there, so the crate may have gone over."
+
+test "a topple that kills the logger isn't said to have ended up upright" {
+  tab = opened(plot([standing] + toppled + [:stay(300, -1.0, 0.0)]))
+  expect rows(tab) == ["Knock, no free fall, 18.8 g, unknown"] and account(tab).ends_with(log_ends)
+}
+
+test "a topple that the logger outlives by 600 ms is a tip" {
+  tab = opened(plot([standing] + toppled + [:stay(600, -1.0, 0.0)]))
+  expect rows(tab) == ["Tip, no free fall, 18.8 g, on its right side"]
+  expect account(tab).ends_with("It had been upright, and ended up on its right side.")
 }
