@@ -6,7 +6,7 @@ import ./rules/face { Face }
 import ./rules/log { Log, Sample, hour, millisecond, minute, second }
 import ./rules/sketch { Leg, asleep, plot, toppled }
 import ./rules/study { Study }
-import ./words/account { caution }
+import ./words/account { caution, evidence }
 import ./words/report { lines_of }
 
 with test_tabs
@@ -168,4 +168,25 @@ test "a topple that the logger outlives by 600 ms is a tip" {
   tab = opened(plot([standing] + toppled + [:stay(600, -1.0, 0.0)]))
   expect rows(tab) == ["Tip, no free fall, 18.8 g, on its right side"]
   expect account(tab).ends_with("It had been upright, and ended up on its right side.")
+}
+
+type Fate = toppled | dropped | rammed
+
+test "however soon the logger dies, a crate on its side is never said to be upright" (
+  fate: Fate,
+  outlives: Ms,
+) {
+  legs: List<Leg> = match fate {
+    :toppled => toppled
+    :dropped => [:stay(400, 0.0, 0.0), :stay(20, -20.0, 0.0)]
+    :rammed => [
+      :stay(20, 20.0, 1.0), :stay(1, -0.1, 0.7), :ramp(799, -0.2, -1.0), :stay(20, -30.0, 0.0),
+    ]
+  }
+
+  study = Study(plot([standing] + legs + [:stay(outlives, -1.0, 0.0)]))
+  is_cut_short = outlives <= 500
+  expect lines_of(study).map(line => line.ended)
+    == [if is_cut_short { "unknown" } else { "on its right side" }]
+  expect evidence(study.events[0]).has(log_ends) == is_cut_short
 }

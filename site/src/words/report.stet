@@ -2,7 +2,7 @@
 import csv
 import fields
 import ../rules/event { Event, is_ranking_of }
-import ../rules/log { is_closely_recorded }
+import ../rules/log { is_closely_recorded, millisecond }
 import ../rules/study { Study }
 import ./calendar { Calendar }
 
@@ -36,6 +36,13 @@ pub fn lines_of(study: Study) -> List<Line> {
     if line.height_text == "no free fall" and study.events[line.position].impact is some(impact) {
       is_closely_recorded(study.log.samples, impact.incident.landing.first)
     }
+  }
+
+  // A row names no side if the log ends too soon after its last blow to have shown a new one.
+  claim every line in result {
+    event = study.events[line.position]
+    ends_soon = event.impact is not none and study.log.end() - event.end() <= 500 * millisecond
+    (line.ended == "unknown") == (ends_soon and event.turn is none)
   }
 
   // The worst comes first.
