@@ -190,3 +190,12 @@ test "however soon the logger dies, a crate on its side is never said to be upri
     == [if is_cut_short { "unknown" } else { "on its right side" }]
   expect evidence(study.events[0]).has(log_ends) == is_cut_short
 }
+
+test "a side that the log has already shown counts, and so does an earlier event's" {
+  teetered: List<Leg> = [:ramp(3000, -0.87, 0.5), :stay(500, -0.87, 0.5), :stay(20, -6.0, -8.0)]
+  knock = Leg.stay(20, 8.0, 1.0)
+  expect lines_of(Study(plot([standing] + teetered))).map(line => line.ended)
+    == ["on its right side"]
+  expect lines_of(Study(plot([standing, knock, standing, knock]))).map(line => line.ended)
+    == ["upright", "unknown"]
+}

@@ -4,7 +4,7 @@ import ./face { Contact }
 import ./incident { Incident }
 import ./log { Log, Time, is_closely_recorded, millisecond, minute, second, shows_approach }
 import ./reading { Reading }
-import ./sides { Turn, came_flat }
+import ./sides { Turn, came_flat, holding }
 import ./swing { shows_rest }
 import ./timeline { Activity, Timeline }
 import ./tip { Tip, part_struck }
@@ -20,8 +20,14 @@ pub table Kind | label: Str {
 }
 
 // `contact` is the part that was hit first, and `was_watched` is whether that blow was closely
-// recorded.
-pub data Impact { incident: Incident, contact: Contact, tip: Tip?, was_watched: Bool }
+// recorded. `ends_log` is whether the log stops too soon after the last blow to show a new side.
+pub data Impact {
+  incident: Incident,
+  contact: Contact,
+  tip: Tip?,
+  was_watched: Bool,
+  ends_log: Bool,
+}
 
 // `time` is the crest of the first blow, or when a turn with no blow was over.
 pub type Event {
@@ -64,10 +70,14 @@ spec fn holds_long_flight(incident: Incident) -> Bool {
   }
 }
 
+// The log ends before it shows how the crate was left.
+pub fn Event.is_cut_short(self) -> Bool { @turn is none and (@impact?.ends_log else false) }
+
 // What an event says of its recording is what the samples show.
 pub spec fn is_recorded_in(log: Log, event: Event) -> Bool {
   if event.impact is some(impact) {
     impact.was_watched == is_closely_recorded(log.samples, impact.incident.landing.first)
+      and impact.ends_log == (log.end() - impact.incident.end() <= 500 * millisecond)
   } else {
     true
   }
@@ -108,8 +118,14 @@ pub fn find_events(
     turn = overall_turn(turns, causes, i)
     kind = kind_of(incident, turn, timeline.activity_at(incident.landing.start))
     tip = if kind == :tip and turn is some(over) { Tip(log, incident, over) } else { none }
-    was_watched = shows_approach(log.samples, incident.landing.first)
-    impact = Impact { incident, contact: part_struck(log, incident, tip, 0), tip, was_watched }
+    impact = Impact {
+      incident,
+      contact: part_struck(log, incident, tip, 0),
+      tip,
+      was_watched: shows_approach(log.samples, incident.landing.first),
+      ends_log: log.end() - incident.end() <= holding,
+    }
+
     events.push(Event { kind, time: crest_of(log, incident.landing), impact, turn })
   }
 

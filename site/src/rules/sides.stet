@@ -3,7 +3,7 @@ import ./face { Face, face_toward }
 import ./log { Log, Sample, Time, millisecond }
 
 // A new side has to stay up for this long, so a tumble through it doesn't count.
-const holding = 500 * millisecond
+pub const holding = 500 * millisecond
 
 // The crate was last seen with `from` up at `start`, and first seen with `to` up at `end`.
 pub data Turn { from: Face, to: Face, start: Time, end: Time }

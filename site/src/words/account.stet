@@ -152,6 +152,10 @@ fn aftermath(incident: Incident) -> List<Text> {
 }
 
 fn outcome(event: Event) -> List<Text> {
+  if event.is_cut_short() {
+    return ["The log ends there, so the crate may have gone over."]
+  }
+
   turn = event.turn else return []
   ["It had been {turn.from.when_up}, and ended up {turn.to.when_up}."]
 }

@@ -10,7 +10,9 @@ fn told(log: Log) -> List<Text> {
 }
 
 test "a drop is told with its fall, its peak and its bounces" {
-  log = sketch([:held(100), :falling(400), :hit(10, 30_000), :falling(200), :hit(10, 9000)])
+  log = sketch([
+    :held(100), :falling(400), :hit(10, 30_000), :falling(200), :hit(10, 9000), :held(600),
+  ])
   expect told(log) == [
     "Dropped 78 cm onto its bottom face",
     "It was weightless for 400 ms, which is a fall of 78 cm.",
@@ -20,7 +22,7 @@ test "a drop is told with its fall, its peak and its bounces" {
 }
 
 test "each minimum is told as one" {
-  expect told(sketch([:falling(401), :hit(10, 90_000), :held(100)])) == [
+  expect told(sketch([:falling(401), :hit(10, 90_000), :held(600)])) == [
     "Dropped at least 78 cm onto its bottom face",
     "The log misses the start of the fall, but shows 400 ms of it, so it fell at least 78 cm.",
     "The sensor reached its limit, so the peak was at least 50.0 g, and the part that's named is less certain.",
@@ -28,7 +30,7 @@ test "each minimum is told as one" {
 }
 
 test "a knock says why it has no height" {
-  expect told(sketch([:held(100), :hit(2, 8000), :held(100)])) == [
+  expect told(sketch([:held(100), :hit(2, 8000), :held(600)])) == [
     "Struck on its bottom face",
     "The log shows no free fall before it, so there's no drop height.",
     "The peak was 8.0 g. The logger caught only a sample or two, and may have missed the top.",
@@ -36,7 +38,9 @@ test "a knock says why it has no height" {
 }
 
 test "a flight that's too long for a bounce is pointed out, and isn't a second drop" {
-  log = sketch([:held(100), :falling(100), :hit(10, 8000), :falling(450), :hit(10, 30_000)])
+  log = sketch([
+    :held(100), :falling(100), :hit(10, 8000), :falling(450), :hit(10, 30_000), :held(600),
+  ])
   expect told(log)[0] == "Dropped at least 4 cm onto its bottom face" and told(log).size == 5
   expect told(log)[4].starts_with("It was then in the air for 450 ms")
 }

@@ -77,8 +77,15 @@ fn line_for(study: Study, position: Int, rank: Int) -> Line {
     peak_text: peak_text(event),
     struck: event.impact?.contact.text() else "",
     bounces: if event.kind == :drop { event.bounce_count() } else { none },
-    ended: (event.turn?.to else study.sides.up_at(event.end())).when_up,
+    ended: ended_text(study, event),
   }
+}
+
+fn ended_text(study: Study, event: Event) -> Text {
+  claim (result == "unknown") == event.is_cut_short()
+
+  if event.is_cut_short() { return "unknown" }
+  (event.turn?.to else study.sides.up_at(event.end())).when_up
 }
 
 fn height_text(event: Event) -> Text {
