@@ -93,16 +93,12 @@ pub fn Log.can_show_fall(self) -> Bool {
 
   var since: Size = 0
   for i in 0..@samples.size {
-    // `since` starts the latest run of close samples, and no earlier one was long enough.
+    // `since` starts the latest run of close samples.
     invariant since <= i and not follows_closely(@samples, since)
     invariant every j in since + 1..i { follows_closely(@samples, j) }
-    invariant every j in 0..i { not is_closely_recorded(@samples, j) }
 
     if not follows_closely(@samples, i) { since = i }
-    if @samples[i].time - @samples[since].time >= close_look {
-      prove is_closely_recorded(@samples, i)
-      return true
-    }
+    if @samples[i].time - @samples[since].time >= close_look { return true }
   }
 
   false

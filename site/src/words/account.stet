@@ -58,8 +58,11 @@ pub fn evidence(event: Event) -> List<Text> {
 
   // It's in doubt about a fall just when the report is.
   claim if event.impact is not none and event.kind != :drop {
-    result[0].ends_with("a fall can't be ruled out, and there's no drop height.")
-      == event.may_hide_fall()
+    if event.may_hide_fall() {
+      result[0].ends_with("a fall can't be ruled out, and there's no drop height.")
+    } else {
+      result[0].starts_with("The log shows no free fall before it")
+    }
   }
 
   impact = event.impact else return [why_no_blow(event)] + outcome(event)
