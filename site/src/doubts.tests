@@ -140,6 +140,21 @@ test "a blow is closely recorded if 90 ms before it have no step of over 25 ms" 
   }
 }
 
+test "a later blow that comes after a hole in the log may have ended a fall" {
+  log = log_of([:stay(20, 3.0, 1.0), :stay(800, 0.0, 1.0), :stay(20, 0.0, 40.0)])
+  expect heights(log) == ["no free fall"]
+  tab = opened(asleep(log, 2020, 2820))
+  expect rows(tab) == ["Knock, can't tell, 40.0 g, upright"] and warnings(tab) == [one_in_doubt]
+  expect account(tab).starts_with(not_close.replace("the blow", "a later blow"))
+}
+
+test "a hole before any of a knock's blows puts it in doubt, but not one after the last" {
+  blow: List<Leg> = [:stay(20, 8.0, 1.0), :stay(280, 0.0, 1.0)]
+  log = log_of(blow + blow + blow)
+  expect [2000, 2300, 2600, 2900].flat_map(at => heights(asleep(log, at - 80, at - 40)))
+    == ["can't tell", "can't tell", "can't tell", "no free fall"]
+}
+
 test "a tip or a road bump can be in doubt too, and the line counts them all" {
   var crate = Recorder(40_000, 1)
   crate.ride(10 * minute, 0.15)

@@ -98,9 +98,9 @@ fn Story.height(self) -> Text? {
   "{(millimeters + 5) / 10} cm"
 }
 
-// The log misses some of the 90 ms before the first blow, or shows a long flight after it.
+// The log misses some of the 90 ms before any of the blows, or shows a long flight after the first.
 fn Story.is_in_doubt(self) -> Bool {
-  (@opening.is_missed and @opening.flight < 90)
+  ([@opening] + @rest).any(move => move.is_missed and move.flight < 90)
     or @rest.any(move => (move.falling_time() else 0) > 300)
 }
 

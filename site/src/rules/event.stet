@@ -19,13 +19,14 @@ pub table Kind | label: Str {
   unseen       | "Unseen turn"
 }
 
-// `contact` is the part that was hit first, and `was_watched` is whether that blow was closely
-// recorded. `ends_log` is whether the log stops too soon after the last blow to show a new side.
+// `contact` is the part that was hit first. `unwatched` is the number, from 0, of the first blow that
+// wasn't closely recorded. `ends_log` is whether the log stops too soon after the last blow to show a
+// new side.
 pub data Impact {
   incident: Incident,
   contact: Contact,
   tip: Tip?,
-  was_watched: Bool,
+  unwatched: Size?,
   ends_log: Bool,
 }
 
@@ -56,12 +57,12 @@ pub fn Event.peak(self) -> Reading? {
 pub fn Event.may_hide_fall(self) -> Bool {
   claim result
     == (@kind != :drop and match @impact {
-      some(impact) => not impact.was_watched or holds_long_flight(impact.incident)
+      some(impact) => impact.unwatched is not none or holds_long_flight(impact.incident)
       none => @kind == :unseen
     })
 
   impact = @impact else return @kind == :unseen
-  @kind != :drop and (not impact.was_watched or impact.incident.overlong_flight() is not none)
+  @kind != :drop and (impact.unwatched is not none or impact.incident.overlong_flight() is not none)
 }
 
 spec fn holds_long_flight(incident: Incident) -> Bool {
@@ -76,11 +77,15 @@ pub fn Event.is_cut_short(self) -> Bool { @turn is none and (@impact?.ends_log e
 // What an event says of its recording is what the samples show.
 pub spec fn is_recorded_in(log: Log, event: Event) -> Bool {
   if event.impact is some(impact) {
-    impact.was_watched == is_closely_recorded(log.samples, impact.incident.landing.first)
+    (impact.unwatched is none) == was_watched(log, impact.incident)
       and impact.ends_log == (log.end() - impact.incident.end() <= 500 * millisecond)
   } else {
     true
   }
+}
+
+pub spec fn was_watched(log: Log, incident: Incident) -> Bool {
+  every blow in incident.blows() { is_closely_recorded(log.samples, blow.first) }
 }
 
 pub fn Event.bounce_count(self) -> Int { @impact?.incident.bounces.size else 0 }
@@ -122,7 +127,7 @@ pub fn find_events(
       incident,
       contact: part_struck(log, incident, tip, 0),
       tip,
-      was_watched: shows_approach(log.samples, incident.landing.first),
+      unwatched: first_unwatched(log, incident),
       ends_log: log.end() - incident.end() <= holding,
     }
 
@@ -138,6 +143,12 @@ pub fn find_events(
 
   events.sort_by(event => event.time)
   events
+}
+
+fn first_unwatched(log: Log, incident: Incident) -> Size? {
+  claim (result is none) == was_watched(log, incident)
+
+  incident.blows().find_where(blow => not shows_approach(log.samples, blow.first))
 }
 
 fn kind_of(incident: Incident, turn: Turn?, activity: Activity) -> Kind {

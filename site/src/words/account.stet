@@ -86,10 +86,12 @@ pub fn caution(study: Study) -> Text? {
 }
 
 fn why_in_doubt(impact: Impact) -> Text {
-  reason = if impact.was_watched {
+  reason = if impact.unwatched == 0 {
+    "The {duration_text(close_look)} before the blow weren't closely recorded"
+  } else if impact.incident.overlong_flight() is not none {
     "The log doesn't show whether its long flight was a toss, a bounce or a fall"
   } else {
-    "The {duration_text(close_look)} before the blow weren't closely recorded"
+    "The {duration_text(close_look)} before a later blow weren't closely recorded"
   }
 
   "{reason}, so a fall can't be ruled out, and there's no drop height."

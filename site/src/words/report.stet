@@ -31,10 +31,11 @@ pub fn lines_of(study: Study) -> List<Line> {
       and is_true_to(study.events[line.position], line)
   }
 
-  // A blow is said to have had no free fall only if the log could have shown one.
+  // An event is said to have had no free fall only if the log could have shown one before each
+  // blow.
   claim every line in result {
     if line.height_text == "no free fall" and study.events[line.position].impact is some(impact) {
-      is_closely_recorded(study.log.samples, impact.incident.landing.first)
+      every blow in impact.incident.blows() { is_closely_recorded(study.log.samples, blow.first) }
     }
   }
 
