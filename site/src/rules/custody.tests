@@ -1,0 +1,54 @@
+import ./log { Log, Sample, hour, millisecond, second }
+import ./sketch { Stretch, sketch }
+import ./study { Study }
+
+fn custody_of(handovers: [(Int, Str)], margin: Margin = usual_margin) -> Custody {
+  Custody(handovers.map(((time, holder)) => Handover { time, holder }), margin)
+}
+
+// The only event of a log in which these stretches start at one second.
+fn event_of(stretches: List<Stretch>) -> Event {
+  [event] = Study(sketch([Stretch.held(1000)] + stretches + [:held(1000)])).events
+    else panic("there's one event")
+  event
+}
+
+test "the margin takes in both its ends, to the microsecond" {
+  knock = event_of([:hit(20, 8000)])
+  (from, to) = (second - 15 * minute, 1019 * millisecond + 15 * minute)
+  expect [from, from + 1, to, to + 1].map(time => {
+    custody_of([(-day, "A"), (time, "B")]).holders_of(knock).join(" ")
+  }) == ["B", "A B", "A B", "A"]
+}
+
+test "a drop runs from the start of its fall to the end of its last bounce" {
+  drop = event_of([:falling(400), :hit(20, 20_000), :falling(200), :hit(20, 8000)])
+  expect [1000, 1001, 1639, 1640].map(ms => {
+    custody_of([(0, "A"), (ms * millisecond, "B")], 0).holders_of(drop).join(" ")
+  }) == ["B", "A B", "A B", "A"]
+}
+
+test "an unseen turn runs for its whole gap" {
+  samples = [(0, 0), (1, 0), (7200, 1000), (7201, 1000)].map(((at, x)) => {
+    Sample { time: at * second, x, y: 0, z: 1000 - x }
+  })
+
+  turn = Study(Log(samples, 16_000)).events[0]
+  expect [second, second + 1, 2 * hour, 2 * hour + 1].map(time => {
+    custody_of([(0, "A"), (time, "B")], 0).holders_of(turn).join(" ")
+  }) == ["B", "A B", "A B", "A"]
+}
+
+test "a dispute names each holder once, in the order that they had the crate then" {
+  knock = event_of([:hit(20, 8000)])
+  custody = custody_of([(-day, "A"), (-hour, "B"), (0, "A"), (minute, "B"), (2 * minute, "C")])
+  expect custody.holders_of(knock) == ["B", "A", "C"]
+  expect custody_of([(0, "A")]).holders_of(knock) == ["Not stated", "A"]
+  expect custody_of([]).holders_of(knock) == ["Not stated"]
+}
+
+test "a holder is spelled as at the earliest handover, whichever line that's on" {
+  custody = custody_of([(3, "MÜLLER"), (1, "Müller"), (2, "Muller"), (4, "NOT STATED")])
+  expect custody.handovers.map(handover => handover.holder)
+    == ["Müller", "Muller", "Müller", "Not stated"]
+}
