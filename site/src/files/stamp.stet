@@ -20,7 +20,7 @@ pub fn timing_of(cell: Str, named_ticks: F64?) -> Timing? {
       else ([1e9, 1e6, 1e3].first_where(ticks => count / ticks >= unix_times_from) else 1.0)
     first = Stamp { seconds: count / ticks }
     calendar = if first.seconds >= unix_times_from {
-      calendar_at(first, 0, "UTC") else Calendar {}
+      calendar_at(first, 0) else Calendar {}
     } else {
       Calendar {}
     }
@@ -28,9 +28,8 @@ pub fn timing_of(cell: Str, named_ticks: F64?) -> Timing? {
     return Timing { ticks_per_second: ticks, first, calendar }
   }
 
-  (first, offset) = try read_date(cell)
-  zone = offset.map(zone_name) else ""
-  Timing { ticks_per_second: none, first, calendar: try calendar_at(first, offset else 0, zone) }
+  (first, zone) = try read_date(cell)
+  Timing { ticks_per_second: none, first, calendar: try calendar_at(first, zone) }
 }
 
 // Microseconds since the first sample.
@@ -60,15 +59,10 @@ fn read_date(cell: Str) -> (Stamp, Int?)? {
   )
 }
 
-pub fn calendar_at(stamp: Stamp, offset_minutes: Int, zone: Str) -> Calendar? {
-  local = stamp.seconds + 60.0 * F64(offset_minutes)
+pub fn calendar_at(stamp: Stamp, zone: Int?) -> Calendar? {
+  local = stamp.seconds + 60.0 * F64(zone else 0)
   days = (local / 86_400.0).floor()
   first_day = Date.from_day_number(try time.DayNumber.of(try days.to_int(0, 1_000_000)))
   offset = try ((local - days * 86_400.0 + stamp.fraction) * F64(second)).round().to_int(0, day)
   Calendar { first_day, offset, zone }
-}
-
-fn zone_name(minutes: Int) -> Text {
-  if minutes == 0 { return "UTC" }
-  "UTC{if minutes < 0 { "-" } else { "+" }}{(minutes.abs() / 60).zero_pad(2)}:{(minutes.abs() % 60).zero_pad(2)}"
 }

@@ -19,9 +19,9 @@ pub table Kind | label: Str {
   unseen       | "Unseen turn"
 }
 
-// `contact` is the part that was hit first. `unwatched` is the number, from 0, of the first blow that
-// wasn't closely recorded. `ends_log` is whether the log stops too soon after the last blow to show a
-// new side.
+// `contact` is the part that was hit first. `unwatched` is the number, from 0, of the first blow
+// that wasn't closely recorded. `ends_log` is whether the log stops too soon after the last blow to
+// show a new side.
 pub data Impact {
   incident: Incident,
   contact: Contact,

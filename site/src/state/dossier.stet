@@ -24,8 +24,7 @@ pub fn Dossier.new(title: Str, calendar: Calendar, take log: Log) -> Dossier {
 pub const example_start = 1_793_599_200
 
 pub fn example(shipment: Shipment) -> Dossier {
-  calendar =
-    calendar_at(Stamp { seconds: F64(example_start) }, 0, "UTC") else panic("that's a date")
+  calendar = calendar_at(Stamp { seconds: F64(example_start) }, 0) else panic("that's a date")
   Dossier("Invented example: {shipment.title}", calendar, shipment.log())
 }
 

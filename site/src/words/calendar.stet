@@ -6,19 +6,23 @@ const weekdays = ["Mon", "Tue", "Wed", "Thu", "Fri", "Sat", "Sun"]
 
 // Times are shown by the logger's own clock, so the vendor and the customer read the same ones.
 // `offset` is the time of day at which the log starts. A log with no dates starts on "Day 1".
-pub data Calendar { first_day: Date? = none, offset: Int = 0, zone: Text = "" }
+// `zone` is how many minutes that clock is ahead of UTC, if the log says.
+pub data Calendar { first_day: Date? = none, offset: Int = 0, zone: Int? = none }
 
 pub type Precision = minutes | seconds | milliseconds
 
-fn Calendar.date(self, at: Int) -> Date? { (try @first_day).plus_days((@offset + at) / day) }
+// A handover may come before the first day.
+fn Calendar.days_on(self, at: Int) -> Int { (@offset + at).floor_div(day) }
+
+fn Calendar.date(self, at: Int) -> Date? { (try @first_day).plus_days(@days_on(at)) }
 
 pub fn Calendar.day_text(self, at: Int) -> Text {
-  date = @date(at) else return "Day {(@offset + at) / day + 1}"
+  date = @date(at) else return "Day {@days_on(at) + 1}"
   "{weekdays[date.weekday() - 1]} {date.day} {time.month_names[date.month - 1].first_bytes(3)}"
 }
 
 pub fn Calendar.clock_text(self, at: Int, precision: Precision) -> Text {
-  clock = (@offset + at) % day
+  clock = (@offset + at).floor_mod(day)
   to_minute = "{(clock / hour).zero_pad(2)}:{(clock % hour / minute).zero_pad(2)}"
   to_second = "{to_minute}:{(clock % minute / second).zero_pad(2)}"
   match precision {
@@ -35,14 +39,19 @@ pub fn Calendar.text(self, at: Int, precision: Precision) -> Text {
 // The time in full, for a report that may be read a year later.
 pub fn Calendar.stamp(self, at: Int) -> Text {
   date = @date(at) else return @text(at, :milliseconds)
-  "{date} {@clock_text(at, :milliseconds)} {@zone}".trim()
+  "{date} {@clock_text(at, :milliseconds)} {@zone.map(zone_name) else ""}".trim()
 }
 
 // The days that a log of this length covers.
 pub fn Calendar.period(self, end: Int) -> Text {
   last = @date(end) else return "Timed from the start of the log"
   days = if last == @first_day { @day_text(0) } else { "{@day_text(0)} to {@day_text(end)}" }
-  "{days} {last.year}, {if @zone.is_empty() { "by the logger's clock" } else { @zone }}"
+  "{days} {last.year}, {@zone.map(zone_name) else "by the logger's clock"}"
+}
+
+fn zone_name(minutes: Int) -> Text {
+  if minutes == 0 { return "UTC" }
+  "UTC{if minutes < 0 { "-" } else { "+" }}{(minutes.abs() / 60).zero_pad(2)}:{(minutes.abs() % 60).zero_pad(2)}"
 }
 
 pub fn duration_text(length: Int) -> Text {

@@ -1,4 +1,4 @@
-const dated = Calendar { first_day: Date.of(2026, 12, 31), offset: 22 * hour, zone: "UTC" }
+const dated = Calendar { first_day: Date.of(2026, 12, 31), offset: 22 * hour, zone: 0 }
 
 test "times run on over midnight and the new year" {
   later = 3 * hour + 4 * minute + 5 * second + 67 * millisecond
@@ -11,6 +11,11 @@ test "times run on over midnight and the new year" {
 
 test "a log with no dates counts its days" {
   expect Calendar {}.text(day + 90 * second, :seconds) == "Day 2, 00:01:30"
+}
+
+test "a time may come before the first day" {
+  expect dated.text(-22 * hour - second, :seconds) == "Wed 30 Dec, 23:59:59"
+  expect Calendar {}.text(-hour, :minutes) == "Day 0, 23:00"
 }
 
 test "a duration is given in the units that suit it" {
