@@ -42,6 +42,14 @@ pub fn Calendar.stamp(self, at: Int) -> Text {
   "{date} {@clock_text(at, :milliseconds)} {@zone.map(zone_name) else ""}".trim()
 }
 
+// A time as it's typed for a handover, with no more digits than it needs.
+pub fn Calendar.entry(self, at: Int) -> Text {
+  clock = @clock_text(at, :milliseconds)
+  short = clock.strip_suffix(":00.000") else clock.strip_suffix(".000") else clock
+  date = @date(at) else return "{@day_text(at)}, {short}"
+  "{date} {short}"
+}
+
 // The days that a log of this length covers.
 pub fn Calendar.period(self, end: Int) -> Text {
   last = @date(end) else return "Timed from the start of the log"
