@@ -4,6 +4,7 @@ import widgets/tooltips { Tooltips }
 import ./examples/shipments { Shipment }
 import ./state/desk
 import ./views/assumptions { Assumptions }
+import ./views/handovers { Handovers }
 import ./views/opener { Opener, open_first }
 import ./views/report { Report }
 import ./views/scope { Scope }
@@ -41,5 +42,6 @@ view Masthead() {
       for shipment in Shipment.all { <option value={shipment.name}>{shipment.title}</option> }
     </select>
     <button on.click={desk.start_choosing()}><Icon name={icons.folder_open}/>"Open a log"</button>
+    <Handovers key={desk.edition}/>
   </header>
 }

@@ -1,4 +1,5 @@
 // Three invented shipments, so that there's something to look at without a logger.
+import ../files/papers { Papers }
 import ../rules/face { Face }
 import ../rules/log { Log, day, hour, minute, second }
 import ../rules/vector { Vector }
@@ -16,6 +17,17 @@ pub fn Shipment.log(self) -> Log {
     :forklift => forklift()
     :parcel => parcel()
   }
+}
+
+const cabinet_handovers = """
+  2026-11-02 13:00, Road carrier
+  2026-11-05 17:00, Warehouse
+  2026-11-09 07:00, Delivery firm
+  2026-11-15 10:00, Customer
+  """
+
+pub fn Shipment.papers(self) -> Papers {
+  if self == :cabinet { Papers { lines: cabinet_handovers } } else { Papers {} }
 }
 
 fn toward(faces: [Face]) -> Vector {

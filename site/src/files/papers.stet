@@ -28,7 +28,7 @@ pub type Refusal = bad_margin | bad_line(Int, Flaw)
 pub fn Refusal.text(self, calendar: Calendar) -> Text {
   :bad_line(number, flaw) =
     self else return "The margin has to be a whole number of minutes, from 0 to 720."
-  sample = calendar.entry(0)
+  sample = calendar.sample_entry()
   "Line {number} " + match flaw {
     :bad_time => "doesn't start with a time such as {sample}, and then a comma or a tab."
     :no_such_date => "has a date that doesn't exist."

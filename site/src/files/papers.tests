@@ -52,13 +52,13 @@ test "a bad line is refused with its number, which counts blank ones, and the re
     == [
       "Line 3 has a date that doesn't exist.",
       "Line 3 has no name. It goes after the time, and a comma or a tab.",
-      "Line 3 gives a day's number, but this log has dates. Write it like 2026-12-03 10:00.",
+      "Line 3 gives a day's number, but this log has dates. Write it like 2026-12-03 09:00.",
       "Line 3 has the same time as line 1.",
-      "Line 3 doesn't start with a time such as 2026-12-03 10:00, and then a comma or a tab.",
+      "Line 3 doesn't start with a time such as 2026-12-03 09:00, and then a comma or a tab.",
     ]
 
   expect outcome("2026-12-03 13:00, C", undated)
-    == "Line 1 gives a date, but this log has none. Write it like Day 1, 00:00."
+    == "Line 1 gives a date, but this log has none. Write it like Day 1, 09:00."
 }
 
 test "a time that might be misread is refused" {

@@ -57,6 +57,8 @@ fn first_spelling(names: [Text], name: Str) -> Text {
   names.first_where(other => unicode.name_key(other) == key) else panic("it's one of them")
 }
 
+pub const no_handovers = Custody { handovers: [], margin: usual_margin }
+
 pub fn Custody.is_stated(self) -> Bool { not @handovers.is_empty() }
 
 // The ticket's rule: a holder has the crate from the instant of a handover until the next.

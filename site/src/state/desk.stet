@@ -1,6 +1,7 @@
-// Which log is open.
+// Which log is open, and who had the crate.
 import ../examples/shipments { Shipment }
 import ../files/log_file { LogFile, advice, read_log }
+import ../files/papers { Papers }
 import ../files/setup { Setup, likely_setup }
 import ./dossier { Dossier, example }
 import ./viewer
@@ -16,6 +17,9 @@ pub var upload: Upload? = none
 
 pub var open = Frozen.of(example(:cabinet))
 
+// These are always ones that the open log's calendar can read.
+pub var papers = Shipment.cabinet.papers()
+
 // This counts the logs that have been shown, so that a view can start over for each.
 pub var edition = 0
 
@@ -23,6 +27,7 @@ pub var is_choosing = false
 pub var refusal: Text? = none
 
 pub live end = @open.study.log.end()
+pub live custody = @papers.read(@open.calendar) catch _ { panic("they've been read before") }
 
 fn show(take dossier: Dossier) {
   @open = Frozen.of(dossier)
@@ -32,7 +37,7 @@ fn show(take dossier: Dossier) {
 
 pub fn open_example(chosen: Shipment) {
   open_file.stop()
-  (@shipment, @upload) = (chosen, none)
+  (@shipment, @upload, @papers) = (chosen, none, chosen.papers())
   show(example(chosen))
 }
 
@@ -56,7 +61,7 @@ pub action open_file(chosen: File) {
   bytes = await Files.read_bytes(chosen) else return refuse(name, "The browser couldn't read it.")
   file = read_log(bytes.utf8_lossy()) catch problem { return refuse(name, advice(problem)) }
   setup = likely_setup(file)
-  @is_choosing = false
+  (@is_choosing, @papers) = (false, Papers {})
   study(Upload { name, file: Frozen.of(file), setup })
 }
 
@@ -65,6 +70,12 @@ fn refuse(name: Str, reason: Str) { @refusal = "{name} wasn't opened. {reason}" 
 pub fn change_setup(setup: Setup) {
   current = copy @upload else return
   study(Upload { ..current, setup })
+}
+
+// Fails with a `Refusal`, and then changes nothing.
+pub fn change_papers(take typed: Papers) {
+  _ = typed.read(@open.calendar)
+  @papers = typed
 }
 
 fn study(take next: Upload) {

@@ -21,8 +21,14 @@ pub view Report() {
     data_table.column("peak", "Peak"),
     data_table.column("bounces", "Bounces"),
     data_table.column("ended", "Ended up"),
+    data_table.column(
+      "holders",
+      "Who had it",
+      hidden: not desk.custody.is_stated(),
+      cell_class: "wrap",
+    ),
   ]
-  live lines = lines_of(desk.open.study)
+  live lines = lines_of(desk.open.study, desk.custody)
   live table = data_table.table(@lines, line => "{line.position}", @columns, default_sort: "rank")
 
   <section class="report panel">
@@ -45,7 +51,8 @@ pub view Report() {
 }
 
 fn download() {
-  Files.download(File([report_csv(desk.open.study, desk.open.calendar)], "crate-report.csv"))
+  text = report_csv(desk.open.study, desk.open.calendar, desk.custody)
+  Files.download(File([text], "crate-report.csv"))
 }
 
 fn show(position: Int) {
@@ -85,6 +92,7 @@ view Cell(line: Line, field: Str) {
       {line.peak_text}
     </span>
     "bounces" => if line.bounces is some(count) { "{count}" }
+    "holders" => <span class="holders">{line.holders}</span>
     else => "{line.ended}"
   }
 }

@@ -50,6 +50,9 @@ pub fn Calendar.entry(self, at: Int) -> Text {
   "{date} {short}"
 }
 
+// Nine in the morning on the first day, to show how a time is typed.
+pub fn Calendar.sample_entry(self) -> Text { @entry(9 * hour - @offset) }
+
 // The days that a log of this length covers.
 pub fn Calendar.period(self, end: Int) -> Text {
   last = @date(end) else return "Timed from the start of the log"

@@ -1,10 +1,12 @@
 // The report's rows. The table and the download both take their words from here.
 import csv
 import fields
+import ../rules/custody { Custody, no_handovers }
 import ../rules/event { Event, is_ranking_of }
 import ../rules/log { is_closely_recorded, millisecond }
 import ../rules/study { Study }
 import ./calendar { Calendar }
+import ./holders { who_had_it }
 
 // The numbers are for sorting by, and the texts are what's shown.
 pub data Line {
@@ -19,11 +21,12 @@ pub data Line {
   struck: Text,
   bounces: Int?,
   ended: Text,
+  holders: Text,
 }
 
 pub Line is fields.Fields
 
-pub fn lines_of(study: Study) -> List<Line> {
+pub fn lines_of(study: Study, custody: Custody = no_handovers) -> List<Line> {
   claim result.size == study.ranking.size
   claim every i, line in result {
     line.rank == i + 1
@@ -49,7 +52,7 @@ pub fn lines_of(study: Study) -> List<Line> {
   // The worst comes first.
   claim is_ranking_of(study.events, result.map(line => line.position))
 
-  List.filled_by(study.ranking.size, i => line_for(study, study.ranking[i], i + 1))
+  List.filled_by(study.ranking.size, i => line_for(study, custody, study.ranking[i], i + 1))
 }
 
 // A row has its own event's height and peak, and each that's a minimum says so.
@@ -65,7 +68,7 @@ spec fn is_true_to(event: Event, line: Line) -> Bool {
     and line.peak_text.starts_with("at least ") == (event.peak()?.is_minimum else false)
 }
 
-fn line_for(study: Study, position: Int, rank: Int) -> Line {
+fn line_for(study: Study, custody: Custody, position: Int, rank: Int) -> Line {
   event = study.events[position]
   Line {
     position,
@@ -79,6 +82,7 @@ fn line_for(study: Study, position: Int, rank: Int) -> Line {
     struck: event.impact?.contact.text() else "",
     bounces: if event.kind == :drop { event.bounce_count() } else { none },
     ended: ended_text(study, event),
+    holders: who_had_it(custody, event),
   }
 }
 
@@ -102,13 +106,15 @@ fn peak_text(event: Event) -> Text {
   event.peak()?.text(:g) else ""
 }
 
-pub fn report_csv(study: Study, calendar: Calendar) -> Text {
+pub fn report_csv(study: Study, calendar: Calendar, custody: Custody = no_handovers) -> Text {
   var out = csv.Writer.for_people(',')
-  out.write_row([
+  var names: List<Text> = [
     "Rank", "Event", "When", "Drop height", "Peak", "Hit first", "Bounces", "Ended up",
-  ])
-  for line in lines_of(study) {
-    out.write_row([
+  ]
+  if custody.is_stated() { names.push("Who had it") }
+  out.write_row(names)
+  for line in lines_of(study, custody) {
+    var cells: List<Text> = [
       "{line.rank}",
       line.kind,
       calendar.stamp(line.time),
@@ -117,8 +123,13 @@ pub fn report_csv(study: Study, calendar: Calendar) -> Text {
       line.struck,
       line.bounces.map(count => "{count}") else "",
       line.ended,
-    ])
+    ]
+
+    if custody.is_stated() { cells.push(line.holders) }
+    out.write_row(cells)
   }
 
-  out.take_text()
+  // Without a byte order mark, Excel garbles a name such as Müller.
+  text = out.take_text()
+  if text.bytes.all(c => c < 128) { text } else { "\u{feff}{text}" }
 }

@@ -1,0 +1,173 @@
+// What the page says of who had the crate.
+import csv
+import test_tabs { BrowserTab, css, open_tab, role, wait }
+
+with test_tabs
+
+const box = "Who took the crate, and when"
+const margin_box = "Margin, in minutes"
+
+// Each part is a number of milliseconds and the x, y and z that are felt for that long, or nothing
+// if there are no samples.
+type Parts = List<(Int, Text)>
+
+const standing = "0,0,1"
+const no_samples = ""
+const knock: Parts = [(20, "8,0,1")]
+
+// The crate stands from 10:00 to 14:00 UTC on 3 December 2026, but for these parts, which start at
+// noon. There's a sample a second, and 1,000 a second from 2 s before them to 2 s after.
+fn log_of(parts: Parts, early_ms: Int = 0, range: Int = 50) -> Text {
+  var text = "# Range: {range} g\ntime,x,y,z\n", now = 7_198_000 - early_ms
+  for ms in 0..now by 1000 { text.add(row_at(ms, standing)) }
+  around: Parts = [(2000, standing)]
+  for (length, felt) in around + parts + around {
+    if felt != no_samples {
+      for ms in now..now + length { text.add(row_at(ms, felt)) }
+    }
+
+    now += length
+  }
+
+  for ms in now.ceil_div(1000) * 1000..=14_400_000 by 1000 { text.add(row_at(ms, standing)) }
+  text
+}
+
+fn row_at(ms: Int, felt: Str) -> Text { "{1_796_292_000_000 + ms},{felt}\n" }
+
+fn open_log(tab: BrowserTab, text: Str) {
+  tab.add_file("log.csv", "text/csv", text.bytes)
+  tab.click(role(:button, "Open a log"))
+  tab.type("Choose a file", "log.csv")
+  wait(100ms)
+}
+
+fn opened(text: Str) -> BrowserTab {
+  tab = open_tab("/")
+  open_log(tab, text)
+  tab
+}
+
+fn hand_over(tab: BrowserTab, lines: Str? = none, margin: Str? = none) {
+  tab.click(role(:button, "Handovers"))
+  if lines is some(text) { tab.type(box, text) }
+  if margin is some(text) { tab.type(margin_box, text) }
+  tab.click("Apply")
+}
+
+// A has the crate from the start of the log, and then come these lines, which are on the same day.
+fn after_a(lines: [Str]) -> Text {
+  (["10:00, A"] + lines).map(line => "2026-12-03 {line}").join("\n")
+}
+
+fn downloaded(tab: BrowserTab) -> Text {
+  tab.click("Download report")
+  tab.downloads().last()?.text() else panic("it was just saved")
+}
+
+// The report's last column, which has to be the same in the download.
+fn who(tab: BrowserTab) -> List<Text> {
+  shown = tab.texts(css(".report tr > :last-child"))
+  expect shown == csv.rows(downloaded(tab), ',').map(cells => cells[cells.size - 1])
+  expect shown[0] == "Who had it"
+  shown[1..]
+}
+
+test "the first example comes with its handovers" {
+  expect who(open_tab("/")) == [
+    "Delivery firm", "Warehouse", "Delivery firm or Customer", "Road carrier", "Warehouse",
+    "Road carrier", "Delivery firm", "Warehouse or Delivery firm",
+  ]
+}
+
+test "with no margin, none of its events is disputed" {
+  tab = open_tab("/")
+  hand_over(tab, margin: "0")
+  expect who(tab) == [
+    "Delivery firm", "Warehouse", "Delivery firm", "Road carrier", "Warehouse", "Road carrier",
+    "Delivery firm", "Delivery firm",
+  ]
+}
+
+test "emptying the box takes away all that's said of holders, and changes nothing else" {
+  tab = open_tab("/")
+  (cells, totals) = (tab.texts(css(".report tbody tr > *")), tab.texts(css(".totals dd")))
+  saved = csv.rows(downloaded(tab), ',')
+  hand_over(tab, "")
+  expect tab.texts(css(".report tbody tr > *")) == cells.chunks(9).list().flat_map(row => row[..8])
+  expect csv.rows(downloaded(tab), ',').map(row => row.join("|"))
+    == saved.map(row => row[..8].join("|"))
+  expect tab.texts(css(".totals dd")) == totals
+  expect not tab.screen().contains("Who had") and not tab.screen().contains("Warehouse")
+}
+
+test "a knock is disputed just if someone else had the crate within the margin" {
+  set_time_limit(120s)
+  tab = opened(log_of(knock))
+  for (lines, holders) in [
+    (after_a(["11:45, B"]), "B"),
+    (after_a(["11:45:01, B"]), "A or B"),
+    (after_a(["12:15, B"]), "A or B"),
+    (after_a(["13:00+01:00, B"]), "A or B"),
+    (after_a(["12:15:01, B"]), "A"),
+    (after_a(["12:00, a"]), "A"),
+    (after_a(["11:55, B", "12:05, A"]), "A or B"),
+    ("2026-12-03 12:10, B", "Not stated or B"),
+  ] {
+    hand_over(tab, lines)
+    expect who(tab) == [holders]
+  }
+}
+
+test "a refusal gives the line and the reason, keeps the typing, and changes nothing" {
+  set_time_limit(120s)
+  tab = opened(log_of(knock))
+  lines = after_a(["11:45, B"])
+  hand_over(tab, lines)
+  for (third, margin, reason) in [
+    ("2026-02-30 09:00, C", "60", "Line 3 has a date that doesn't exist."),
+    ("2026-12-03 13:00,", "60", "Line 3 has no name."),
+    ("Day 1, 13:00, C", "60", "Line 3 gives a day's number, but this log has dates."),
+    ("2026-12-03 12:45+01:00, C", "60", "Line 3 has the same time as line 2."),
+    ("2026-12-03 12:00, C", "721", "The margin has to be a whole number"),
+    ("2026-12-03 12:00, C", "2.5", "The margin has to be a whole number"),
+  ] {
+    hand_over(tab, "{lines}\n{third}", margin)
+    expect tab.texts(role(:alert))[0].starts_with(reason)
+    expect tab.value(box) == "{lines}\n{third}" and tab.value(margin_box) == margin
+    tab.click("Cancel")
+    expect who(tab) == ["B"]
+  }
+
+  tab.click(role(:button, "Handovers"))
+  expect tab.value(box) == lines and tab.value(margin_box) == "15"
+}
+
+test "handovers outlast Change and a file that's refused, but not another log" {
+  set_time_limit(120s)
+  tab = opened(log_of(knock))
+  hand_over(tab, after_a(["13:00, Crates, Inc."]), "60")
+  tab.click("Change")
+  tab.type("Range, in g", "16")
+  tab.click("Apply")
+  open_log(tab, "nonsense")
+  tab.click("Cancel")
+  expect who(tab) == ["A or Crates, Inc."]
+
+  if each(true, false) {
+    open_log(tab, "0,0,0,1\n1,0,0,1\n")
+  } else {
+    tab.type("Example", "Dented, but never dropped")
+  }
+
+  expect not tab.screen().contains("Who had")
+  tab.click(role(:button, "Handovers"))
+  expect tab.value(box) == "" and tab.value(margin_box) == "15"
+}
+
+test "a spreadsheet gets a name's accents, and doesn't run it as a formula" {
+  tab = opened(log_of(knock))
+  hand_over(tab, after_a(["11:00, =Müller"]))
+  text = downloaded(tab)
+  expect tab.downloads()[0].body.starts_with("\u{feff}Rank,") and text.contains("'=Müller")
+}
