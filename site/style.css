@@ -39,6 +39,8 @@ body { background: var(--paper); font-variant-numeric: tabular-nums }
 .activity-handling { --activity: #efb62e }
 .activity-gap { --activity: repeating-linear-gradient(135deg, var(--rest) 0 3px, transparent 3px 7px) }
 
+.swatch::before { content: ""; display: inline-block; width: .7rem; height: .7rem; margin-right: .3rem; border-radius: 2px; vertical-align: -1px; background: var(--activity) }
+
 .kind-drop { --kind: #cf2a1e }
 .kind-tip { --kind: #8244c4 }
 .kind-knock { --kind: #a86200 }

@@ -80,6 +80,50 @@ test "the first example comes with its handovers" {
   ]
 }
 
+fn finding(tab: BrowserTab) -> Text { tab.texts(css(".finding"))[0] }
+fn account(tab: BrowserTab) -> Text { tab.texts(css(".story p"))[0] }
+fn lane(tab: BrowserTab) -> List<Text> { tab.texts(css("#holders .band")) }
+
+test "the line under the headline names the worst event's holder, and an account its own" {
+  tab = open_tab("/")
+  expect account(tab).ends_with("as part of the same event. Who had it: Delivery firm.")
+  tab.click("Later event")
+  expect account(tab).ends_with("Who had it is disputed: Delivery firm or Customer.")
+  expect finding(tab).ends_with("65.8 g. Who had it: Delivery firm. Watch it happen")
+}
+
+test "the chart's lane has each holder in view, at the right time" {
+  tab = open_tab("/")
+  holders: List<Text> = ["Not stated", "Road carrier", "Warehouse", "Delivery firm", "Customer"]
+  expect tab.count(css("#holders .band")) == 5 and tab.texts(css(".swatch.holder")) == holders
+
+  // The warehouse has it from 83 hours into the log's 336, until 169.
+  (all, band) =
+    (tab.bounding_box(css("#holders")), tab.bounding_box(css(".band", text: "Warehouse")))
+  expect (336.0 * (band.x - all.x) / all.width).is_near(83.0, 0.5)
+  expect (336.0 * band.width / all.width).is_near(86.0, 0.5)
+  tab.click("Hour")
+  wait(2s)
+  expect lane(tab) == ["Delivery firm"]
+}
+
+// A log with no dates, in which the crate stands for an hour and is on its side six hours later.
+fn turned_unseen() -> BrowserTab {
+  rows =
+    List.filled_by(3600, i => "{i},{standing}") + List.filled_by(60, i => "{25_200 + i},-1,0,0")
+  tab = opened("# Range: 50 g\ntime,x,y,z\n{rows.join("\n")}")
+  hand_over(tab, "Day 1, 04:00, C\nDay 1, 00:00, A\nDay 1, 02:00, B\nDay 1, 09:00, D")
+  tab
+}
+
+test "an unseen turn names everyone who had the crate in its gap" {
+  tab = turned_unseen()
+  expect who(tab) == ["A or B or C"] and lane(tab) == ["A", "B", "C"]
+  expect finding(tab).ends_with(
+    "The worst event was the unseen turn on Day 1, 07:00. Who had it is disputed: A or B or C."
+  )
+}
+
 test "with no margin, none of its events is disputed" {
   tab = open_tab("/")
   hand_over(tab, margin: "0")
@@ -99,6 +143,7 @@ test "emptying the box takes away all that's said of holders, and changes nothin
     == saved.map(row => row[..8].join("|"))
   expect tab.texts(css(".totals dd")) == totals
   expect not tab.screen().contains("Who had") and not tab.screen().contains("Warehouse")
+  expect tab.count(css("#holders")) == 0
 }
 
 test "a knock is disputed just if someone else had the crate within the margin" {
@@ -152,7 +197,7 @@ test "handovers outlast Change and a file that's refused, but not another log" {
   tab.click("Apply")
   open_log(tab, "nonsense")
   tab.click("Cancel")
-  expect who(tab) == ["A or Crates, Inc."]
+  expect who(tab) == ["A or Crates, Inc."] and account(tab).ends_with(": A or Crates, Inc.")
 
   if each(true, false) {
     open_log(tab, "0,0,0,1\n1,0,0,1\n")

@@ -1,7 +1,7 @@
 // Who had the crate, and so whose each event is.
 import unicode
 import ./event { Event }
-import ./log { day, minute }
+import ./log { Time, day, minute }
 
 // Whoever had the crate before the first handover.
 pub const not_stated = "Not stated"
@@ -81,6 +81,9 @@ fn Custody.holder_at(self, time: Int) -> Text {
   @handovers.last_where(handover => handover.time <= time)?.holder else not_stated
 }
 
+// Everyone who ever has the crate, in order of first having it.
+pub fn Custody.holders(self) -> List<Text> { @holders_between(-farthest - 1, farthest) }
+
 // Everyone who had the crate from one time to another, with both included.
 fn Custody.holders_between(self, from: Int, to: Int) -> List<Text> {
   var holders: List<Text> = [@holder_at(from)]
@@ -96,4 +99,19 @@ fn Custody.holders_between(self, from: Int, to: Int) -> List<Text> {
 // The event is disputed if there's more than one.
 pub fn Custody.holders_of(self, event: Event) -> List<Text> {
   @holders_between(event.start() - @margin * minute, event.end() + @margin * minute)
+}
+
+// A stretch of time with the same holder.
+pub data Stint { holder: Text, start: Int, end: Int }
+
+// The first stint starts with the log, and the last ends with it, at `end`. So either may be empty.
+pub fn Custody.stints(self, end: Time) -> List<Stint> {
+  var stints = List<Stint>(), holder: Text = not_stated, start = 0
+  for handover in @handovers {
+    if handover.holder == holder { continue }
+    stints.push(Stint { holder, start: min(start, handover.time), end: handover.time })
+    (holder, start) = (handover.holder, handover.time)
+  }
+
+  stints + [Stint { holder, start, end: max(start, end) }]
 }

@@ -52,3 +52,15 @@ test "a holder is spelled as at the earliest handover, whichever line that's on"
   expect custody.handovers.map(handover => handover.holder)
     == ["Müller", "Muller", "Müller", "Not stated"]
 }
+
+fn stints_of(handovers: [(Int, Str)]) -> Text {
+  stints = custody_of(handovers).stints(100)
+  stints.map(stint => "{stint.holder} {stint.start}..{stint.end}").join(", ")
+}
+
+test "the first stint starts with the log, and the last holder's ends with it" {
+  expect stints_of([]) == "Not stated 0..100"
+  expect stints_of([(10, "A"), (20, "B")]) == "Not stated 0..10, A 10..20, B 20..100"
+  expect stints_of([(-10, "A"), (120, "B")]) == "Not stated -10..-10, A -10..120, B 120..120"
+  expect stints_of([(10, "A"), (120, "a")]) == "Not stated 0..10, A 10..100"
+}

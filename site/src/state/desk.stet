@@ -28,6 +28,7 @@ pub var refusal: Text? = none
 
 pub live end = @open.study.log.end()
 pub live custody = @papers.read(@open.calendar) catch _ { panic("they've been read before") }
+pub live holders = @custody.holders()
 
 fn show(take dossier: Dossier) {
   @open = Frozen.of(dossier)

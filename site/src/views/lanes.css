@@ -16,6 +16,12 @@
 .activity-ride { color: white }
 .wrong { background: var(--tip); color: white }
 .wrong + .wrong { box-shadow: inset 2px 0 var(--panel) }
+
+.holder { --activity: light-dark(oklch(.84 .08 var(--hue)), oklch(.44 .08 var(--hue))) }
+.holder.unstated { --activity: var(--rest) }
+.band.holder + .band { box-shadow: inset 1px 0 var(--panel) }
+.band.holder span { display: block; padding: 0 .2rem; overflow: hidden; text-overflow: ellipsis }
+.swatch.holder { overflow-wrap: anywhere }
 @container (width < 3.6rem) { .band span { visibility: hidden } }
 
 .times { position: relative; height: 1.5rem }

@@ -19,7 +19,6 @@ header strong { color: var(--foreground) }
 input { display: block; width: calc(100% - var(--gutter) + 16px); max-width: none; min-height: 0; height: 1.25rem; margin: 0 -8px 0 calc(var(--gutter) - 8px) }
 
 footer { display: flex; flex-wrap: wrap; gap: 0 1rem; margin-left: var(--gutter); color: var(--muted-foreground); font-size: .72rem }
-.swatch::before { content: ""; display: inline-block; width: .7rem; height: .7rem; margin-right: .3rem; border-radius: 2px; vertical-align: -1px; background: var(--activity) }
 .limit::before { width: 1rem; height: 0; border-top: 1px dashed var(--drop); border-radius: 0; vertical-align: middle }
 .hint { margin-left: auto }
 

@@ -6,7 +6,7 @@ import ../rules/timeline { Activity }
 import ../state/desk
 import ../state/viewer
 import ../words/calendar { duration_text }
-import ./lanes { ActivityLane, SideLane, TimeAxis }
+import ./lanes { ActivityLane, HolderKey, HolderLane, SideLane, TimeAxis }
 import ./notes { Notes, Pins }
 import ./plot { AxisPlot, TotalPlot }
 
@@ -84,6 +84,7 @@ view Tracks() {
     <AxisPlot span={viewer.span} ticks={@marks}/>
     <ActivityLane span={viewer.span}/>
     <SideLane span={viewer.span}/>
+    if desk.custody.is_stated() { <HolderLane span={viewer.span}/> }
     <TimeAxis span={viewer.span} ticks={@marks}/>
     if viewer.span.has(viewer.cursor) {
       <div class="cursor" style.left="{100.0 * viewer.span.place(viewer.cursor)}%"></div>
@@ -138,6 +139,7 @@ view Legend() {
     <span class="swatch limit">
       "Sensor's limit, ±{F64(desk.open.study.log.limit) / F64(one_g)} g"
     </span>
+    if desk.custody.is_stated() { <HolderKey/> }
     <span class="hint">"Scroll or pinch to zoom, and drag to move."</span>
   </footer>
 }

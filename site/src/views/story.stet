@@ -3,6 +3,7 @@ import icons { Icon }
 import ../state/desk
 import ../state/viewer
 import ../words/account { evidence, headline }
+import ../words/holders { holder_sentence }
 
 pub view Story() {
   position = viewer.selected else return
@@ -13,7 +14,10 @@ pub view Story() {
     <span class="rank">{desk.open.study.rank_of(position)}</span>
     <div>
       <h2>{headline(event)} " " <small>{desk.open.calendar.text(event.time, :seconds)}</small></h2>
-      <p>{evidence(event).join(" ")}</p>
+      <p>
+        {evidence(event).join(" ")}
+        if desk.custody.is_stated() { " {holder_sentence(desk.custody, event)}" }
+      </p>
     </div>
     <div class="buttons">
       <button

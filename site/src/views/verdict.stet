@@ -4,6 +4,7 @@ import ../state/desk
 import ../state/viewer
 import ../words/account { caution, headline, no_blow }
 import ../words/calendar { duration_text }
+import ../words/holders { holder_sentence }
 
 pub view Verdict() {
   live unrecorded = desk.open.study.timeline.total(:gap)
@@ -18,11 +19,18 @@ pub view Verdict() {
           "The worst event came on {desk.open.calendar.text(worst.time, :minutes)}. Its peak was "
           <strong>{peak.text(:g)}</strong>
           ". "
+          if desk.custody.is_stated() { "{holder_sentence(desk.custody, worst)} " }
           <button class="link" on.click={watch_worst()}>"Watch it happen"</button>
         </p>
       } else {
         <h1>"No blow was recorded"</h1>
-        <p class="finding">{no_blow()}</p>
+        <p class="finding">
+          {no_blow()}
+          if desk.custody.is_stated() and desk.open.study.worst() is some(turn) {
+            " The worst event was the {turn.kind.label.lower_ascii()} on {desk.open.calendar.text(turn.time, :minutes)}. "
+            {holder_sentence(desk.custody, turn)}
+          }
+        </p>
       }
       if @doubt is some(doubt) { <p class="finding warning">{doubt}</p> }
       if @unrecorded > 0 {
