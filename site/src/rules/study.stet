@@ -7,9 +7,9 @@ import ./event {
 }
 import ./face { Face }
 import ./incident { Incident, find_incidents, is_plain_drop }
-import ./log { Log }
+import ./log { Log, longest_log }
 import ./sides { Sides, Spell, find_sides }
-import ./timeline { Timeline }
+import ./timeline { Phase, Timeline }
 
 part proofs/study
 
@@ -96,11 +96,22 @@ pub fn Study.nearest_event(self, time: Int) -> Int? {
   @ranking.min_by(position => @events[position].distance_from(time))
 }
 
+// How much of this time is in the log, and not in a gap.
+pub fn Study.time_recorded(self, from: Int, to: Int) -> Int {
+  time_outside(@gaps(), max(from, 0), min(to, @log.end()))
+}
+
 // Time that wasn't recorded isn't held against anyone.
-pub fn Study.time_not_upright(self) -> Int {
-  gaps = @timeline.phases.filter(phase => phase.activity == :gap)
-  @spells().filter(spell => spell.up != Face.top).sum(spell => {
-    unseen = gaps.sum(gap => max(0, min(gap.end, spell.end) - max(gap.start, spell.start)))
-    spell.end - spell.start - unseen
-  })
+pub fn Study.time_not_upright(self, from: Int = 0, to: Int = longest_log) -> Int {
+  gaps = @gaps()
+  @spells()
+    .filter(spell => spell.up != Face.top)
+    .sum(spell => time_outside(gaps, max(from, spell.start), min(to, spell.end)))
+}
+
+fn Study.gaps(self) -> List<Phase> { @timeline.phases.filter(phase => phase.activity == :gap) }
+
+fn time_outside(gaps: [Phase], from: Int, to: Int) -> Int {
+  if to <= from { return 0 }
+  to - from - gaps.sum(gap => max(0, min(gap.end, to) - max(gap.start, from)))
 }
