@@ -5,6 +5,7 @@ import ./examples/shipments { Shipment }
 import ./state/desk
 import ./views/assumptions { Assumptions }
 import ./views/handovers { Handovers }
+import ./views/holders { Holders }
 import ./views/opener { Opener, open_first }
 import ./views/report { Report }
 import ./views/scope { Scope }
@@ -24,6 +25,7 @@ view Page() {
         <Story/>
       </div>
       <Report key={desk.edition}/>
+      if desk.custody.is_stated() { <Holders/> }
     </main>
     if desk.is_choosing { <Opener/> }
     <Tooltips/>

@@ -12,6 +12,7 @@ const margin_box = "Margin, in minutes"
 type Parts = List<(Int, Text)>
 
 const standing = "0,0,1"
+const air = "0,0,0"
 const no_samples = ""
 const knock: Parts = [(20, "8,0,1")]
 
@@ -73,8 +74,32 @@ fn who(tab: BrowserTab) -> List<Text> {
   shown[1..]
 }
 
+// Each holder's row.
+fn table(tab: BrowserTab) -> List<Text> {
+  tab.texts(css(".custody tbody tr > *")).chunks(10).map(cells => cells.join(" | "))
+}
+
 test "the first example comes with its handovers" {
-  expect who(open_tab("/")) == [
+  tab = open_tab("/")
+  expect tab.texts(css(".custody thead th")).join(" | ")
+    == "Holder | Recorded | Not recorded | Not upright | Drops | Tips | Other blows | Disputed | Highest drop | Highest peak"
+  expect table(tab) == [
+    "Not stated | 7 h | Never | Never | 0 | 0 | 0 | 0 | none | none",
+    "Road carrier | 3 d 4 h | Never | Never | 1 | 0 | 1 | 0 | 15 cm | 15.5 g",
+    "Warehouse | 3 d 14 h | Never | 2 d 14 h | 0 | 1 | 1 | 1 | none | 31.6 g",
+    "Delivery firm | 6 d 3 h | Never | 5 min 3 s | 1 | 0 | 1 | 2 | 92 cm | at least 65.8 g",
+    "Customer | 20 h | Never | Never | 0 | 0 | 0 | 1 | none | none",
+  ]
+
+  expect tab.texts(css(".custody li")) == [
+    "2026-11-02 13:00, Road carrier",
+    "2026-11-05 17:00, Warehouse",
+    "2026-11-09 07:00, Delivery firm",
+    "2026-11-15 10:00, Customer",
+  ]
+
+  expect tab.texts(css(".custody > p"))[0].starts_with("The margin is 15 minutes.")
+  expect who(tab) == [
     "Delivery firm", "Warehouse", "Delivery firm or Customer", "Road carrier", "Warehouse",
     "Road carrier", "Delivery firm", "Warehouse or Delivery firm",
   ]
@@ -119,6 +144,13 @@ fn turned_unseen() -> BrowserTab {
 test "an unseen turn names everyone who had the crate in its gap" {
   tab = turned_unseen()
   expect who(tab) == ["A or B or C"] and lane(tab) == ["A", "B", "C"]
+  expect table(tab) == [
+    "A | 59 min 59 s | 1 h | Never | 0 | 0 | 0 | 1 | can't tell | none",
+    "B | Never | 2 h | Never | 0 | 0 | 0 | 1 | not recorded | not recorded",
+    "C | 59 s | 4 h 59 min | 59 s | 0 | 0 | 0 | 1 | can't tell | none",
+    "D | Never | Never | Never | 0 | 0 | 0 | 0 | not recorded | not recorded",
+  ]
+
   expect finding(tab).ends_with(
     "The worst event was the unseen turn on Day 1, 07:00. Who had it is disputed: A or B or C."
   )
@@ -127,6 +159,15 @@ test "an unseen turn names everyone who had the crate in its gap" {
 test "with no margin, none of its events is disputed" {
   tab = open_tab("/")
   hand_over(tab, margin: "0")
+  expect table(tab) == [
+    "Not stated | 7 h | Never | Never | 0 | 0 | 0 | 0 | none | none",
+    "Road carrier | 3 d 4 h | Never | Never | 1 | 0 | 1 | 0 | 15 cm | 15.5 g",
+    "Warehouse | 3 d 14 h | Never | 2 d 14 h | 0 | 1 | 1 | 0 | none | 31.6 g",
+    "Delivery firm | 6 d 3 h | Never | 5 min 3 s | 2 | 0 | 1 | 0 | 92 cm | at least 65.8 g",
+    "Customer | 20 h | Never | Never | 0 | 0 | 0 | 0 | none | none",
+  ]
+
+  expect tab.texts(css(".custody > p"))[0].starts_with("The margin is 0 minutes.")
   expect who(tab) == [
     "Delivery firm", "Warehouse", "Delivery firm", "Road carrier", "Warehouse", "Road carrier",
     "Delivery firm", "Delivery firm",
@@ -143,7 +184,7 @@ test "emptying the box takes away all that's said of holders, and changes nothin
     == saved.map(row => row[..8].join("|"))
   expect tab.texts(css(".totals dd")) == totals
   expect not tab.screen().contains("Who had") and not tab.screen().contains("Warehouse")
-  expect tab.count(css("#holders")) == 0
+  expect tab.count(css("#holders, .custody")) == 0
 }
 
 test "a knock is disputed just if someone else had the crate within the margin" {
@@ -162,6 +203,79 @@ test "a knock is disputed just if someone else had the crate within the margin" 
     hand_over(tab, lines)
     expect who(tab) == [holders]
   }
+}
+
+test "a holder has one row, however often and in whatever case they're named" {
+  tab = opened(log_of(knock))
+  hand_over(tab, after_a(["12:00, a"]))
+  expect table(tab) == ["A | 4 h | Never | Never | 0 | 0 | 1 | 0 | none | 8.1 g"]
+  hand_over(tab, after_a(["11:55, B", "12:05, A"]))
+  expect table(tab) == [
+    "A | 3 h 50 min | Never | Never | 0 | 0 | 0 | 1 | none | none",
+    "B | 10 min | Never | Never | 0 | 0 | 0 | 1 | none | none",
+  ]
+}
+
+test "Not stated has a row with no time if a margin reaches back before the first handover" {
+  tab = opened(log_of(knock))
+  hand_over(tab, after_a([]), "121")
+  expect table(tab) == [
+    "Not stated | Never | Never | Never | 0 | 0 | 0 | 1 | not recorded | not recorded",
+    "A | 4 h | Never | Never | 0 | 0 | 0 | 1 | none | none",
+  ]
+}
+
+test "a drop that spans a handover is one drop, and neither holder's" {
+  tab = opened(log_of([(400, air), (20, "0,0,20"), (200, air), (20, "0,0,8")], early_ms: 500))
+  hand_over(tab, after_a(["12:00, B"]), "0")
+  expect tab.texts(css(".report tbody tr > *"))[4..]
+    == ["78 cm", "20.0 g", "1", "upright", "A or B"]
+  expect tab.texts(css(".totals dd"))[0] == "1"
+  expect table(tab) == [
+    "A | 2 h | Never | Never | 0 | 0 | 0 | 1 | none | none",
+    "B | 2 h | Never | Never | 0 | 0 | 0 | 1 | none | none",
+  ]
+}
+
+test "a highest figure is a minimum if even a lesser one is" {
+  parts: Parts = [
+    (400, air),
+    (20, "11,11,11"),
+    (9000, standing),
+    (5000, no_samples),
+    (200, air),
+    (20, "0,0,16"),
+  ]
+
+  tab = opened(log_of(parts, range: 16))
+  hand_over(tab, after_a([]))
+  cells = tab.texts(css(".report tbody tr > *"))
+  expect cells[4..6] + cells[13..15] == ["at least 19 cm", "at least 16.0 g", "78 cm", "19.1 g"]
+  expect table(tab)
+    == ["A | 4 h | Never | Never | 2 | 0 | 0 | 0 | at least 78 cm | at least 19.0 g"]
+  tab.click("Change")
+  tab.type("Range, in g", "50")
+  tab.click("Apply")
+  expect table(tab) == ["A | 4 h | Never | Never | 2 | 0 | 0 | 0 | at least 78 cm | 19.1 g"]
+}
+
+const woken: Parts = [(20, "3,0,1"), (800, no_samples), (20, "0,0,40")]
+
+test "a holder whose own knock may have been a fall isn't cleared of a drop" {
+  tab = opened(log_of(woken))
+  hand_over(tab, after_a([]))
+  expect tab.texts(css(".report tbody tr > *"))[4..6] == ["can't tell", "40.0 g"]
+  expect table(tab) == ["A | 4 h | Never | Never | 0 | 0 | 1 | 0 | can't tell | 40.0 g"]
+}
+
+test "such a knock makes its own holder's highest drop a minimum, and nobody else's" {
+  dropped: Parts = [(5000, standing), (400, air), (20, "0,0,20")]
+  tab = opened(log_of(woken + dropped + dropped))
+  hand_over(tab, after_a(["12:00:09, B"]), "0")
+  expect table(tab) == [
+    "A | 2 h | Never | Never | 1 | 0 | 1 | 0 | at least 78 cm | 40.0 g",
+    "B | 1 h 59 min | Never | Never | 1 | 0 | 0 | 0 | 78 cm | 20.0 g",
+  ]
 }
 
 test "a refusal gives the line and the reason, keeps the typing, and changes nothing" {

@@ -3,7 +3,7 @@ import test_tabs { BrowserTab, css, open_tab, wait }
 with test_tabs
 
 fn column(tab: BrowserTab, number: Int) -> List<Text> {
-  tab.texts(css("tbody tr > :nth-child({number})"))
+  tab.texts(css(".report tbody tr > :nth-child({number})"))
 }
 
 test "the report lists the cabinet's events with the worst first" {

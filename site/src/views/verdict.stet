@@ -3,7 +3,7 @@ import ../rules/study { Study }
 import ../state/desk
 import ../state/viewer
 import ../words/account { caution, headline, no_blow }
-import ../words/calendar { duration_text }
+import ../words/calendar { duration_text, total_text }
 import ../words/holders { holder_sentence }
 
 pub view Verdict() {
@@ -53,12 +53,8 @@ view Totals(study: Study) {
     <div><dt>"Drops"</dt><dd>{study.count(:drop)}</dd></div>
     <div><dt>"Tips"</dt><dd>{study.count(:tip)}</dd></div>
     <div><dt>"Other blows"</dt><dd>{study.count(:knock) + study.count(:bump)}</dd></div>
-    <div><dt>"Riding"</dt><dd>{time_text(study.timeline.total(:ride))}</dd></div>
-    <div><dt>"Handled"</dt><dd>{time_text(study.timeline.total(:handling))}</dd></div>
-    <div><dt>"Not upright"</dt><dd>{time_text(study.time_not_upright())}</dd></div>
+    <div><dt>"Riding"</dt><dd>{total_text(study.timeline.total(:ride))}</dd></div>
+    <div><dt>"Handled"</dt><dd>{total_text(study.timeline.total(:handling))}</dd></div>
+    <div><dt>"Not upright"</dt><dd>{total_text(study.time_not_upright())}</dd></div>
   </dl>
-}
-
-fn time_text(length: Int) -> Text {
-  if length == 0 { "Never" } else { duration_text(length) }
 }

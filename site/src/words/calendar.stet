@@ -80,6 +80,10 @@ pub fn duration_text(length: Int) -> Text {
   two_units(length / day, "d", length % day / hour, "h")
 }
 
+pub fn total_text(length: Int) -> Text {
+  if length == 0 { "Never" } else { duration_text(length) }
+}
+
 fn two_units(large: Int, large_unit: Str, small: Int, small_unit: Str) -> Text {
   if small == 0 { "{large} {large_unit}" } else { "{large} {large_unit} {small} {small_unit}" }
 }

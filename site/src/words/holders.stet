@@ -1,6 +1,9 @@
 // Saying who had the crate.
+import fields
 import ../rules/custody { Custody }
 import ../rules/event { Event }
+import ../rules/tally { Tally }
+import ./calendar { total_text }
 
 pub fn who_had_it(custody: Custody, event: Event) -> Text { custody.holders_of(event).join(" or ") }
 
@@ -9,4 +12,42 @@ pub fn holder_sentence(custody: Custody, event: Event) -> Text {
   opening = if custody.holders_of(event).size > 1 { "Who had it is disputed" } else { "Who had it" }
   names = who_had_it(custody, event)
   "{opening}: {names}{if names.ends_with(".") { "" } else { "." }}"
+}
+
+// A row of the table of holders.
+pub data HolderLine {
+  holder: Text,
+  recorded: Text,
+  unrecorded: Text,
+  not_upright: Text,
+  drops: Int,
+  tips: Int,
+  other_blows: Int,
+  disputed: Int,
+  highest_drop: Text,
+  highest_peak: Text,
+}
+
+pub HolderLine is fields.Fields
+
+pub fn holder_line(tally: Tally) -> HolderLine {
+  no_drop = if tally.may_hide_fall { "can't tell" } else { "none" }
+  (highest_drop, highest_peak): (Text, Text) = if tally.recorded == 0 {
+    ("not recorded", "not recorded")
+  } else {
+    (tally.highest_drop?.text(:centimeters) else no_drop, tally.highest_peak?.text(:g) else "none")
+  }
+
+  HolderLine {
+    holder: tally.holder,
+    recorded: total_text(tally.recorded),
+    unrecorded: total_text(tally.unrecorded),
+    not_upright: total_text(tally.not_upright),
+    drops: tally.drops,
+    tips: tally.tips,
+    other_blows: tally.other_blows,
+    disputed: tally.disputed,
+    highest_drop,
+    highest_peak,
+  }
 }
