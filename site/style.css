@@ -26,6 +26,8 @@ body { background: var(--paper); font-variant-numeric: tabular-nums }
 
 .masthead { display: flex; flex-wrap: wrap; gap: .5rem; align-items: center; padding: .75rem 0 }
 .masthead select { width: auto; max-width: 100% }
+@media (width < 56rem) { .masthead > .name { flex-basis: 100% } }
+@media (width < 32rem) { .masthead select { width: 100% } .masthead > button { flex: 1 } }
 .name { display: flex; gap: .5rem; align-items: center; margin: 0 auto 0 0; color: var(--primary-text); font-weight: 800; letter-spacing: .06em; text-transform: uppercase }
 
 /* Each channel, activity and kind of event has one color wherever it's shown. */

@@ -51,7 +51,11 @@ fn opened(text: Str) -> BrowserTab {
 
 fn hand_over(tab: BrowserTab, lines: Str? = none, margin: Str? = none) {
   tab.click(role(:button, "Handovers"))
-  if lines is some(text) { tab.type(box, text) }
+  if lines is some(text) {
+    tab.type(box, "")
+    tab.paste(box, text)
+  }
+
   if margin is some(text) { tab.type(margin_box, text) }
   tab.click("Apply")
 }
@@ -322,6 +326,30 @@ test "handovers outlast Change and a file that's refused, but not another log" {
   expect not tab.screen().contains("Who had")
   tab.click(role(:button, "Handovers"))
   expect tab.value(box) == "" and tab.value(margin_box) == "15"
+}
+
+test "50 holders with the longest names are all listed, and fit a phone and a sheet of paper" {
+  set_time_limit(120s)
+  tab = open_tab("/")
+  names = List.filled_by(50, i => "{i.zero_pad(2)}{"W".repeat(38)}")
+  lines = List.filled_by(50, i => "2026-11-12 02:{i.zero_pad(2)}, {names[i]}")
+  hand_over(tab, lines.join("\n"))
+  expect tab.texts(css(".custody tbody b"))[1..] == names and tab.texts(css(".custody li")) == lines
+  expect who(tab)[0] == names[2..33].join(" or ")
+
+  // These are a phone, upright and on its side, and what an A4 sheet has room for.
+  for (width, is_printing) in [(360, false), (844, false), (718, true)] {
+    tab.resize(width, 800)
+    tab.set_printing(is_printing)
+    expect not tab.overflows_horizontally(css("html"))
+    for table in [css(".report table"), css(".custody table")] {
+      bounds = tab.bounding_box(table)
+      expect bounds.x + bounds.width <= F64(width)
+    }
+  }
+
+  expect tab.count(css(".custody tbody tr")) == 51
+    and tab.has_text(css(".custody"), "The margin is")
 }
 
 test "a spreadsheet gets a name's accents, and doesn't run it as a formula" {

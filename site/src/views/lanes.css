@@ -5,6 +5,7 @@
   position: absolute;
   inset-block: 0;
   min-width: 2px;
+  overflow: clip;
   container-type: inline-size;
   background: var(--activity, var(--rest));
   color: var(--foreground);
@@ -18,7 +19,8 @@
 .wrong + .wrong { box-shadow: inset 2px 0 var(--panel) }
 
 .holder { --activity: light-dark(oklch(.84 .08 var(--hue)), oklch(.44 .08 var(--hue))) }
-.holder.unstated { --activity: var(--rest) }
+.holder.unstated { --activity: transparent }
+.band.unstated, .swatch.unstated::before { outline: 1px dashed var(--muted-foreground); outline-offset: -1px }
 .band.holder + .band { box-shadow: inset 1px 0 var(--panel) }
 .band.holder span { display: block; padding: 0 .2rem; overflow: hidden; text-overflow: ellipsis }
 .swatch.holder { overflow-wrap: anywhere }

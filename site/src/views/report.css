@@ -11,5 +11,13 @@ h2 { margin: 0 auto 0 0; font-size: 1.15rem }
 
 @media screen and (40rem <= width < 70rem) { .report { zoom: .88 } }
 
-/* All eight columns have to fit across a sheet of paper. */
-@media print { .report { zoom: .76 } }
+/* A ninth column needs the others to close up, or it's out of sight on a phone that's on its side. */
+@media screen and (40rem <= width < 80rem) {
+  .with-holders :global(:is(th, td)) { padding-inline: .35rem; white-space: normal }
+}
+
+/* All the columns have to fit across a sheet of paper. */
+@media print {
+  .report { zoom: .76 }
+  .report.with-holders { zoom: .66 }
+}

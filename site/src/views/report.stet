@@ -31,7 +31,7 @@ pub view Report() {
   live lines = lines_of(desk.open.study, desk.custody)
   live table = data_table.table(@lines, line => "{line.position}", @columns, default_sort: "rank")
 
-  <section class="report panel">
+  <section class="report panel" class.with-holders={desk.custody.is_stated()}>
     <header>
       <h2>"The report, worst first"</h2>
       <button class="ghost" on.click={download()}>
