@@ -40,6 +40,7 @@ pub type Event {
   // Whatever has a height is called a drop, and nothing else is.
   claim (@kind == :drop) == (@height() is not none)
   claim if @kind == :tip { @impact is not none and @turn is not none }
+  claim if @impact is none { @turn is some(turn) and turn.end == @time }
 
 pub fn Event.height(self) -> Reading? {
   claim result == if @impact is some(impact) { impact.incident.height() } else { none }

@@ -7,7 +7,7 @@ import ./event {
 }
 import ./face { Face }
 import ./incident { Incident, find_incidents, is_plain_drop }
-import ./log { Log, longest_log }
+import ./log { Log }
 import ./sides { Sides, Spell, find_sides }
 import ./timeline { Phase, Timeline }
 
@@ -97,16 +97,30 @@ pub fn Study.nearest_event(self, time: Int) -> Int? {
 }
 
 // How much of this time is in the log, and not in a gap.
-pub fn Study.time_recorded(self, from: Int, to: Int) -> Int {
+pub fn Study.recorded_between(self, from: Int, to: Int) -> Int {
+  claim result == recorded_in(self, from, to)
+
   time_outside(@gaps(), max(from, 0), min(to, @log.end()))
 }
 
+pub fn Study.time_not_upright(self) -> Int {
+  claim result == not_upright_in(self, @spells(), 0, @log.end())
+
+  @not_upright_between(0, @log.end())
+}
+
 // Time that wasn't recorded isn't held against anyone.
-pub fn Study.time_not_upright(self, from: Int = 0, to: Int = longest_log) -> Int {
-  gaps = @gaps()
-  @spells()
-    .filter(spell => spell.up != Face.top)
-    .sum(spell => time_outside(gaps, max(from, spell.start), min(to, spell.end)))
+pub fn Study.not_upright_between(self, from: Int, to: Int) -> Int {
+  claim result == not_upright_in(self, @spells(), from, to)
+
+  (gaps, until) = (@gaps(), min(to, @log.end()))
+  @spells().sum(spell => {
+    if spell.up == Face.top {
+      0
+    } else {
+      time_outside(gaps, max(from, spell.start), min(until, spell.end))
+    }
+  })
 }
 
 fn Study.gaps(self) -> List<Phase> { @timeline.phases.filter(phase => phase.activity == :gap) }
@@ -114,4 +128,26 @@ fn Study.gaps(self) -> List<Phase> { @timeline.phases.filter(phase => phase.acti
 fn time_outside(gaps: [Phase], from: Int, to: Int) -> Int {
   if to <= from { return 0 }
   to - from - gaps.sum(gap => max(0, min(gap.end, to) - max(gap.start, from)))
+}
+
+pub spec fn recorded_in(study: Study, from: Int, to: Int) -> Int {
+  (start, end) = (max(from, 0), min(to, study.log.end()))
+  gaps = study.timeline.phases.filter(phase => phase.activity == :gap)
+  if end <= start { 0 } else { end - start - gaps.sum(gap => overlap(gap, start, end)) }
+}
+
+spec fn overlap(phase: Phase, from: Int, to: Int) -> Int {
+  max(0, min(phase.end, to) - max(phase.start, from))
+}
+
+pub spec fn not_upright_in(study: Study, spells: [Spell], from: Int, to: Int) -> Int {
+  spells.sum(spell => not_upright_during(study, spell, from, to))
+}
+
+spec fn not_upright_during(study: Study, spell: Spell, from: Int, to: Int) -> Int {
+  if spell.up == Face.top {
+    0
+  } else {
+    recorded_in(study, max(from, spell.start), min(to, spell.end))
+  }
 }

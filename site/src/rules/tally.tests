@@ -7,15 +7,15 @@ import ./log { Log, Sample, minute }
 // many g.
 type Minutes = Int where 31 <= it <= 50
 type Force = Int where 3 <= it <= 16
-type Spell = lying(Face, Minutes) | off(Minutes) | hit(Force)
-type Spells = List<Spell> where it.size <= 6
+type Step = lying(Face, Minutes) | off(Minutes) | hit(Force)
+type Steps = List<Step> where it.size <= 6
 
 // There's a sample at each minute that the logger is on.
-fn log_of(spells: Spells) -> Log {
+fn log_of(steps: Steps) -> Log {
   var samples = List<Sample>(), now = 0
-  standing: List<Spell> = [:lying(:top, 31)]
-  for spell in standing + spells + standing {
-    match spell {
+  standing: List<Step> = [:lying(:top, 31)]
+  for step in standing + steps + standing {
+    match step {
       :lying(face, minutes) => for _ in 0..minutes {
         (x, y, z) = (1000 * face.x, 1000 * face.y, 1000 * face.z)
         samples.push(Sample { time: now * minute, x, y, z })
@@ -91,11 +91,11 @@ fn model(study: Study, lines: Map<Int, Text>, margin: Int, holder: Str) -> Tally
 }
 
 test "each holder's times and events agree with the model, and add up to the log's" (
-  spells: Spells,
+  steps: Steps,
   typed: Lines,
   margin: Leeway,
 ) {
-  study = Study(log_of(spells))
+  study = Study(log_of(steps))
   lines = Map.of(typed, ((at, name)) => (Int(at), names[name]))
   custody = Custody(lines.map((at, holder) => Handover { time: at * minute, holder }), margin)
   tallies = tallies_of(study, custody)

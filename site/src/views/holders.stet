@@ -31,12 +31,16 @@ pub view Holders() {
   <section class="custody panel">
     <h2>"Who had the crate"</h2>
     <data_table.Table table={@table} label="Holders">
-      view cell(line, field) { <Cell text={@table.cell_text(line, field)} field={field}/> }
+      view cell(line, field) {
+        <Cell text={@table.cell_text(line, field)} field={field}/>
+      }
     </data_table.Table>
     <h3>"The handovers"</h3>
     <ol>
       for handover in desk.custody.handovers key handover.time {
-        <li><span class="muted">"{desk.open.calendar.entry(handover.time)}, "</span>{handover.holder}</li>
+        <li>
+          <span class="muted">"{desk.open.calendar.entry(handover.time)}, "</span>{handover.holder}
+        </li>
       }
     </ol>
     <p class="muted">

@@ -1,4 +1,5 @@
-// The strips under the charts: what the crate was doing, which side was up, who had it, and the time.
+// The strips under the charts: what the crate was doing, which side was up, who had it, and the
+// time.
 import ../chart/bands { Band, bands_in }
 import ../chart/span { Span }
 import ../chart/ticks { Tick }
@@ -65,7 +66,8 @@ pub view HolderLane(span: Span) {
 
 // A band may be too narrow for its name, above all on a phone.
 pub view HolderKey() {
-  live stints = desk.custody.stints(desk.end).filter(stint => stint.end > 0 and stint.start < desk.end)
+  live stints =
+    desk.custody.stints(desk.end).filter(stint => stint.end > 0 and stint.start < desk.end)
 
   for holder in desk.holders if @stints.any(stint => stint.holder == holder) {
     <span class="swatch holder" class.unstated={holder == not_stated} style.--hue={hue_of(holder)}>

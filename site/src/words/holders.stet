@@ -31,6 +31,19 @@ pub data HolderLine {
 pub HolderLine is fields.Fields
 
 pub fn holder_line(tally: Tally) -> HolderLine {
+  // A holder is cleared of a drop only if their time was recorded, and nothing in it is in doubt.
+  claim (result.highest_drop == "none")
+    == (tally.recorded != 0 and tally.highest_drop is none and not tally.may_hide_fall)
+
+  // A minimum says that it's one.
+  claim if tally.recorded != 0 and tally.highest_drop is some(height) {
+    result.highest_drop == height.text(:centimeters)
+  }
+
+  claim if tally.recorded != 0 and tally.highest_peak is some(peak) {
+    result.highest_peak == peak.text(:g)
+  }
+
   no_drop = if tally.may_hide_fall { "can't tell" } else { "none" }
   (highest_drop, highest_peak): (Text, Text) = if tally.recorded == 0 {
     ("not recorded", "not recorded")

@@ -49,10 +49,23 @@ pub fn lines_of(study: Study, custody: Custody = no_handovers) -> List<Line> {
     (line.ended == "unknown") == (ends_soon and event.turn is none)
   }
 
+  // A row names all of its event's holders.
+  claim every line in result {
+    line.holders == custody.holders_of(study.events[line.position]).join(" or ")
+  }
+
   // The worst comes first.
   claim is_ranking_of(study.events, result.map(line => line.position))
 
   List.filled_by(study.ranking.size, i => line_for(study, custody, study.ranking[i], i + 1))
+}
+
+// Whatever the handovers are, they change nothing in the report but its last column.
+pub proof fn handovers_change_no_row(study: Study, custody: Custody) {
+  claim every i, line in lines_of(study, custody) {
+    plain = lines_of(study, no_handovers)[i]
+    line == Line { ..plain, holders: line.holders }
+  }
 }
 
 // A row has its own event's height and peak, and each that's a minimum says so.
