@@ -115,7 +115,6 @@ fn Custody.holders_between(self, from: Int, to: Int) -> List<Text> {
 
   var holders: List<Text> = [@holder_at(from)]
   for at, handover in @handovers {
-    invariant holders.size >= 1 and holders[0] == @holder_at(from)
     invariant every name in holders {
       any time in from..=max(from, to) { has_crate(self, name, time) }
     }

@@ -5,7 +5,6 @@ import ./reading { Reading, larger }
 import ./sides { Spell }
 import ./study {
   Study, none_is_outside, not_upright_in, not_upright_joins, recorded_in, recorded_joins,
-  sum_splits,
 }
 
 part proofs/tally

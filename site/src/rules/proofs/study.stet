@@ -19,32 +19,10 @@ proof fn worst_is_no_milder(events: [Event], ranking: [Int], incidents: [Inciden
   prove every event in events { ranking.size > 0 and not is_worse(event, events[ranking[0]]) }
 }
 
-pub proof fn sum_splits<T: Exact>(
-  items: [T],
-  whole: fn(T) -> Int,
-  a: fn(T) -> Int,
-  b: fn(T) -> Int,
-) {
-  require every item in items { whole(item) == a(item) + b(item) }
-  claim items.sum(whole) == items.sum(a) + items.sum(b)
-
-  if items.size > 0 { sum_splits(items[1..], whole, a, b) }
-}
-
 // Cutting a stretch of the log in two loses no time, and counts none twice.
 pub proof fn recorded_joins(study: Study, from: Int, cut: Int, to: Int) {
   require from <= cut <= to
   claim recorded_in(study, from, to) == recorded_in(study, from, cut) + recorded_in(study, cut, to)
-
-  (start, end) = (max(from, 0), min(to, study.log.end()))
-  if start < cut < end {
-    sum_splits(
-      study.timeline.phases.filter(phase => phase.activity == :gap),
-      gap => overlap(gap, start, end),
-      gap => overlap(gap, start, cut),
-      gap => overlap(gap, cut, end),
-    )
-  }
 }
 
 pub proof fn not_upright_joins(study: Study, spells: [Spell], from: Int, cut: Int, to: Int) {

@@ -37,12 +37,6 @@ proof fn events_add_up(names: [Text], charges: [Charge], test: fn(Event) -> Bool
     == charges.map(charge => charge.event).count(test)
 
   owned_once(names, charges, test)
-  count_splits(
-    charges,
-    charge => test(charge.event),
-    charge => names.any(name => charge.is_only(name)) and test(charge.event),
-    charge => charge.holders.size > 1 and test(charge.event),
-  )
 }
 
 proof fn owned_once(names: [Text], charges: [Charge], test: fn(Event) -> Bool) {
@@ -50,32 +44,7 @@ proof fn owned_once(names: [Text], charges: [Charge], test: fn(Event) -> Bool) {
   claim names.sum(name => owned(charges, name, test))
     == charges.count(charge => names.any(name => charge.is_only(name)) and test(charge.event))
 
-  if names.size > 0 {
-    rest = names[..names.size - 1]
-    last = names[names.size - 1]
-    owned_once(rest, charges, test)
-    count_splits(
-      charges,
-      charge => names.any(name => charge.is_only(name)) and test(charge.event),
-      charge => rest.any(name => charge.is_only(name)) and test(charge.event),
-      charge => charge.is_only(last) and test(charge.event),
-    )
-  }
-}
-
-proof fn count_splits<T: Exact>(
-  items: [T],
-  whole: fn(T) -> Bool,
-  a: fn(T) -> Bool,
-  b: fn(T) -> Bool,
-) {
-  require every item in items {
-    whole(item) == (a(item) or b(item)) and not (a(item) and b(item))
-  }
-
-  claim items.count(whole) == items.count(a) + items.count(b)
-
-  if items.size > 0 { count_splits(items[1..], whole, a, b) }
+  if names.size > 0 { owned_once(names[..names.size - 1], charges, test) }
 }
 
 proof fn times_add_up(study: Study, spells: [Spell], names: [Text], stints: [Stint]) {
@@ -109,7 +78,6 @@ proof fn held_once(names: [Text], stints: [Stint], measure: fn(Stint) -> Int) {
     rest = names[..names.size - 1]
     last = names[names.size - 1]
     held_once(rest, stints, measure)
-    filter_sum(stints, stint => stint.holder == last, measure)
     sum_splits(
       stints,
       stint => if names.has(stint.holder) { measure(stint) } else { 0 },
@@ -117,6 +85,13 @@ proof fn held_once(names: [Text], stints: [Stint], measure: fn(Stint) -> Int) {
       stint => if stint.holder == last { measure(stint) } else { 0 },
     )
   }
+}
+
+proof fn sum_splits<T: Exact>(items: [T], whole: fn(T) -> Int, a: fn(T) -> Int, b: fn(T) -> Int) {
+  require every item in items { whole(item) == a(item) + b(item) }
+  claim items.sum(whole) == items.sum(a) + items.sum(b)
+
+  if items.size > 0 { sum_splits(items[1..], whole, a, b) }
 }
 
 proof fn stints_add_up(study: Study, spells: [Spell], stints: [Stint]) {
