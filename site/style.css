@@ -55,6 +55,6 @@ body { background: var(--paper); font-variant-numeric: tabular-nums }
 @media print {
   body { background: none }
   .page { min-height: 0; padding: 0; print-color-adjust: exact }
-  .masthead > :not(.name), header button, .segmented, .buttons, button.link, .hint, input[type="range"] { display: none !important }
+  .masthead > :not(.name, dialog), header button, .segmented, .buttons, button.link, .hint, input[type="range"] { display: none !important }
   .bench > * { break-inside: avoid }
 }

@@ -191,6 +191,17 @@ test "emptying the box takes away all that's said of holders, and changes nothin
   expect tab.count(css("#holders, .custody")) == 0
 }
 
+test "a report that was sorted by holder has the worst first again once there are none" {
+  tab = open_tab("/")
+  ranks = css(".report tbody .rank")
+  tab.click("Who had it")
+  expect tab.texts(ranks).join(" ") == "1 7 3 4 6 2 5 8"
+  hand_over(tab, "")
+  expect tab.texts(ranks).join(" ") == "1 2 3 4 5 6 7 8"
+  tab.resize(390, 800)
+  expect not tab.has_text(css(".report"), "Who had it")
+}
+
 test "a knock is disputed just if someone else had the crate within the margin" {
   set_time_limit(120s)
   tab = opened(log_of(knock))

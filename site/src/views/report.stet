@@ -21,13 +21,7 @@ pub view Report() {
     data_table.column("peak", "Peak"),
     data_table.column("bounces", "Bounces"),
     data_table.column("ended", "Ended up"),
-    data_table.column(
-      "holders",
-      "Who had it",
-      hidden: not desk.custody.is_stated(),
-      cell_class: "wrap",
-    ),
-  ]
+  ] + holder_columns(desk.custody.is_stated())
   live lines = lines_of(desk.open.study, desk.custody)
   live table = data_table.table(@lines, line => "{line.position}", @columns, default_sort: "rank")
 
@@ -48,6 +42,11 @@ pub view Report() {
     </data_table.Table>
     if @lines.size > usual_page_size { <data_table.Footer table={@table}/> }
   </section>
+}
+
+// A column that was only hidden would still be offered for sorting on a phone.
+fn holder_columns(is_stated: Bool) -> List<data_table.Column> {
+  if is_stated { [data_table.column("holders", "Who had it", cell_class: "wrap")] } else { [] }
 }
 
 fn download() {
