@@ -46,7 +46,11 @@ pub view Report() {
 
 // A column that was only hidden would still be offered for sorting on a phone.
 fn holder_columns(is_stated: Bool) -> List<data_table.Column> {
-  if is_stated { [data_table.column("holders", "Who had it", cell_class: "wrap")] } else { [] }
+  if is_stated {
+    [data_table.column("holders", "Who had it", cell_class: "wrap")]
+  } else {
+    []
+  }
 }
 
 fn download() {
