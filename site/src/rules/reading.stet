@@ -23,6 +23,9 @@ pub fn Reading.text(self, unit: Unit) -> Text {
   if @is_minimum { "at least {number} {unit.symbol}" } else { "{number} {unit.symbol}" }
 }
 
+// The amount that `text` gives.
+pub fn Reading.rounded(self, unit: Unit) -> Int { @steps(unit) * unit.step }
+
 // A minimum is rounded down, so that "at least" stays true. Anything else goes to the nearest step.
 fn Reading.steps(self, unit: Unit) -> Int {
   claim if @is_minimum { result * unit.step <= @amount }
