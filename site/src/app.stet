@@ -7,6 +7,7 @@ import ./views/assumptions { Assumptions }
 import ./views/handovers { Handovers }
 import ./views/holders { Holders }
 import ./views/opener { Opener, open_first }
+import ./views/rating { ShockRating }
 import ./views/report { Report }
 import ./views/scope { Scope }
 import ./views/story { Story }
@@ -45,5 +46,6 @@ view Masthead() {
     </select>
     <button on.click={desk.start_choosing()}><Icon name={icons.folder_open}/>"Open a log"</button>
     <Handovers key={desk.edition}/>
+    <ShockRating key={desk.edition}/>
   </header>
 }

@@ -9,47 +9,56 @@ const margin_box = "Margin, in minutes"
 
 // Each part is a number of milliseconds and the x, y and z that are felt for that long, or nothing
 // if there are no samples.
-type Parts = List<(Int, Text)>
+pub type Parts = List<(Int, Text)>
 
 const standing = "0,0,1"
-const air = "0,0,0"
+pub const air = "0,0,0"
 const no_samples = ""
-const knock: Parts = [(20, "8,0,1")]
+pub const knock: Parts = [(20, "8,0,1")]
 
-// The crate stands from 10:00 to 14:00 UTC on 3 December 2026, but for these parts, which start at
-// noon. There's a sample a second, and 1,000 a second from 2 s before them to 2 s after.
-fn log_of(parts: Parts, early_ms: Int = 0, range: Int = 50) -> Text {
-  var text = "# Range: {range} g\ntime,x,y,z\n", now = 7_198_000 - early_ms
-  for ms in 0..now by 1000 { text.add(row_at(ms, standing)) }
+// The crate stands from 10:00 to 14:00 UTC on 3 December 2026, but for these parts, which each
+// start so many milliseconds into that. There's a sample a second, and 1,000 a second from 2 s
+// before them to 2 s after.
+pub fn log_with(happenings: [(Int, Parts)], range: Int = 50) -> Text {
+  var text = "# Range: {range} g\ntime,x,y,z\n", now = 0
   around: Parts = [(2000, standing)]
-  for (length, felt) in around + parts + around {
-    if felt != no_samples {
-      for ms in now..now + length { text.add(row_at(ms, felt)) }
-    }
+  for (start, parts) in happenings {
+    for ms in now.ceil_div(1000) * 1000..start - 2000 by 1000 { text.add(row_at(ms, standing)) }
+    now = start - 2000
+    for (length, felt) in around + parts + around {
+      if felt != no_samples {
+        for ms in now..now + length { text.add(row_at(ms, felt)) }
+      }
 
-    now += length
+      now += length
+    }
   }
 
   for ms in now.ceil_div(1000) * 1000..=14_400_000 by 1000 { text.add(row_at(ms, standing)) }
   text
 }
 
+// These parts start at noon.
+fn log_of(parts: Parts, early_ms: Int = 0, range: Int = 50) -> Text {
+  log_with([(7_200_000 - early_ms, parts)], range)
+}
+
 fn row_at(ms: Int, felt: Str) -> Text { "{1_796_292_000_000 + ms},{felt}\n" }
 
-fn open_log(tab: BrowserTab, text: Str) {
+pub fn open_log(tab: BrowserTab, text: Str) {
   tab.add_file("log.csv", "text/csv", text.bytes)
   tab.click(role(:button, "Open a log"))
   tab.type("Choose a file", "log.csv")
   wait(100ms)
 }
 
-fn opened(text: Str) -> BrowserTab {
+pub fn opened(text: Str) -> BrowserTab {
   tab = open_tab("/")
   open_log(tab, text)
   tab
 }
 
-fn hand_over(tab: BrowserTab, lines: Str? = none, margin: Str? = none) {
+pub fn hand_over(tab: BrowserTab, lines: Str? = none, margin: Str? = none) {
   tab.click(role(:button, "Handovers"))
   if lines is some(text) {
     tab.type(box, "")
@@ -61,11 +70,11 @@ fn hand_over(tab: BrowserTab, lines: Str? = none, margin: Str? = none) {
 }
 
 // A has the crate from the start of the log, and then come these lines, which are on the same day.
-fn after_a(lines: [Str]) -> Text {
+pub fn after_a(lines: [Str]) -> Text {
   (["10:00, A"] + lines).map(line => "2026-12-03 {line}").join("\n")
 }
 
-fn downloaded(tab: BrowserTab) -> Text {
+pub fn downloaded(tab: BrowserTab) -> Text {
   tab.click("Download report")
   tab.downloads().last()?.text() else panic("it was just saved")
 }
@@ -137,7 +146,7 @@ test "the chart's lane has each holder in view, at the right time" {
 }
 
 // A log with no dates, in which the crate stands for an hour and is on its side six hours later.
-fn turned_unseen() -> BrowserTab {
+pub fn turned_unseen() -> BrowserTab {
   rows =
     List.filled_by(3600, i => "{i},{standing}") + List.filled_by(60, i => "{25_200 + i},-1,0,0")
   tab = opened("# Range: 50 g\ntime,x,y,z\n{rows.join("\n")}")

@@ -30,6 +30,15 @@ pub fn against(peak: Reading, rating: Rating) -> Against {
   if excess == 0 { :at_rating } else { :under(-excess) }
 }
 
+// For sorting by. One that can't be judged comes between those that were over and those under.
+pub fn Against.excess(self) -> Int {
+  match self {
+    :over(excess) => excess.amount
+    :under(room) => -room
+    :at_rating | :cant_tell => 0
+  }
+}
+
 // This is none if there's no rating, or the event has no peak.
 pub fn event_against(event: Event, rating: Rating?) -> Against? {
   claim (result is none) == (rating is none or event.peak() is none)

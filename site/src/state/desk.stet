@@ -1,8 +1,10 @@
-// Which log is open, and who had the crate.
+// Which log is open, who had the crate, and what the cabinet is built to take.
 import ../examples/shipments { Shipment }
+import ../files/data_sheet { read_rating }
 import ../files/log_file { LogFile, advice, read_log }
 import ../files/papers { Papers }
 import ../files/setup { Setup, likely_setup }
+import ../rules/rating { Rating }
 import ./dossier { Dossier, example }
 import ./viewer
 
@@ -19,6 +21,8 @@ pub var open = Frozen.of(example(:cabinet))
 
 // These are always ones that the open log's calendar can read.
 pub var papers = Shipment.cabinet.papers()
+
+pub var rating: Rating? = none
 
 // This counts the logs that have been shown, so that a view can start over for each.
 pub var edition = 0
@@ -38,7 +42,7 @@ fn show(take dossier: Dossier) {
 
 pub fn open_example(chosen: Shipment) {
   open_file.stop()
-  (@shipment, @upload, @papers) = (chosen, none, chosen.papers())
+  (@shipment, @upload, @papers, @rating) = (chosen, none, chosen.papers(), none)
   show(example(chosen))
 }
 
@@ -62,7 +66,7 @@ pub action open_file(chosen: File) {
   bytes = await Files.read_bytes(chosen) else return refuse(name, "The browser couldn't read it.")
   file = read_log(bytes.utf8_lossy()) catch problem { return refuse(name, advice(problem)) }
   setup = likely_setup(file)
-  (@is_choosing, @papers) = (false, Papers {})
+  (@is_choosing, @papers, @rating) = (false, Papers {}, none)
   study(Upload { name, file: Frozen.of(file), setup })
 }
 
@@ -78,6 +82,9 @@ pub fn change_papers(take typed: Papers) {
   _ = typed.read(@open.calendar)
   @papers = typed
 }
+
+// Fails with a `BadRating`, and then changes nothing.
+pub fn change_rating(typed: Str) { @rating = read_rating(typed) }
 
 fn study(take next: Upload) {
   show(Dossier(next.name, next.file.calendar, next.setup.apply(next.file.value)))

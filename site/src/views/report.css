@@ -5,7 +5,7 @@ h2 { margin: 0 auto 0 0; font-size: 1.15rem }
 .row-link { font-weight: 700 }
 .figure { font-weight: 700 }
 .holders { overflow-wrap: anywhere }
-.minimum { color: var(--drop) }
+.minimum, .over { color: var(--drop) }
 .struck-part { display: inline-flex; gap: .5rem; align-items: center; vertical-align: middle }
 .struck-part svg { flex: none; width: 2.4rem; height: 2.4rem; margin-block: -.35rem }
 

@@ -3,6 +3,7 @@ import browser
 import icons { Icon }
 import extra/data_table
 import ../crate/sight { facing }
+import ../rules/rating { event_against }
 import ../state/desk
 import ../state/viewer
 import ../words/account { headline }
@@ -12,17 +13,8 @@ import ./box { Box }
 const usual_page_size = 25
 
 pub view Report() {
-  live columns = [
-    data_table.column("rank", "Rank", cell_class: "card-top"),
-    data_table.column("kind", "Event", cell_class: "card-top"),
-    data_table.column("time", "When"),
-    data_table.column("struck", "Hit first"),
-    data_table.column("height", "Drop height"),
-    data_table.column("peak", "Peak"),
-    data_table.column("bounces", "Bounces"),
-    data_table.column("ended", "Ended up"),
-  ] + holder_columns(desk.custody.is_stated())
-  live lines = lines_of(desk.open.study, desk.custody)
+  live columns = columns_for(desk.rating is not none, desk.custody.is_stated())
+  live lines = lines_of(desk.open.study, desk.custody, desk.rating)
   live table = data_table.table(@lines, line => "{line.position}", @columns, default_sort: "rank")
 
   <section class="report panel" class.with-holders={desk.custody.is_stated()}>
@@ -45,16 +37,27 @@ pub view Report() {
 }
 
 // A column that was only hidden would still be offered for sorting on a phone.
-fn holder_columns(is_stated: Bool) -> List<data_table.Column> {
-  if is_stated {
-    [data_table.column("holders", "Who had it", cell_class: "wrap")]
-  } else {
-    []
+fn columns_for(is_rated: Bool, has_holders: Bool) -> List<data_table.Column> {
+  var columns: List<data_table.Column> = [
+    data_table.column("rank", "Rank", cell_class: "card-top"),
+    data_table.column("kind", "Event", cell_class: "card-top"),
+    data_table.column("time", "When"),
+    data_table.column("struck", "Hit first"),
+    data_table.column("height", "Drop height"),
+    data_table.column("peak", "Peak"),
+  ]
+
+  if is_rated { columns.push(data_table.column("excess", "Against rating")) }
+  columns.extend([data_table.column("bounces", "Bounces"), data_table.column("ended", "Ended up")])
+  if has_holders {
+    columns.push(data_table.column("holders", "Who had it", cell_class: "wrap"))
   }
+
+  columns
 }
 
 fn download() {
-  text = report_csv(desk.open.study, desk.open.calendar, desk.custody)
+  text = report_csv(desk.open.study, desk.open.calendar, desk.custody, desk.rating)
   Files.download(File([text], "crate-report.csv"))
 }
 
@@ -94,6 +97,12 @@ view Cell(line: Line, field: Str) {
     "peak" => <span class="figure" class.minimum={event.peak()?.is_minimum else false}>
       {line.peak_text}
     </span>
+    "excess" => match event_against(event, desk.rating) {
+      some(:over(_)) => <span class="figure over">{line.against}</span>
+      some(:cant_tell) => <span class="warning">{line.against}</span>
+      some(_) => <span class="muted">{line.against}</span>
+      none => {}
+    }
     "bounces" => if line.bounces is some(count) { "{count}" }
     "holders" => <span class="holders">{line.holders}</span>
     else => "{line.ended}"

@@ -4,9 +4,11 @@ import fields
 import ../rules/custody { Custody, no_handovers }
 import ../rules/event { Event, is_ranking_of }
 import ../rules/log { is_closely_recorded, millisecond }
+import ../rules/rating { Rating, event_against }
 import ../rules/study { Study }
 import ./calendar { Calendar }
 import ./holders { who_had_it }
+import ./against { against_text }
 
 // The numbers are for sorting by, and the texts are what's shown.
 pub data Line {
@@ -18,6 +20,8 @@ pub data Line {
   height_text: Text,
   peak: Int?,
   peak_text: Text,
+  excess: Int?,
+  against: Text,
   struck: Text,
   bounces: Int?,
   ended: Text,
@@ -26,7 +30,7 @@ pub data Line {
 
 pub Line is fields.Fields
 
-pub fn lines_of(study: Study, custody: Custody = no_handovers) -> List<Line> {
+pub fn lines_of(study: Study, custody: Custody = no_handovers, rating: Rating? = none) -> List<Line> {
   claim result.size == study.ranking.size
   claim every i, line in result {
     line.rank == i + 1
@@ -54,17 +58,28 @@ pub fn lines_of(study: Study, custody: Custody = no_handovers) -> List<Line> {
     line.holders == custody.holders_of(study.events[line.position]).join(" or ")
   }
 
+  // A row holds its own event against the rating.
+  claim every line in result { line.against == against_text(study.events[line.position], rating) }
+
   // The worst comes first.
   claim is_ranking_of(study.events, result.map(line => line.position))
 
-  List.filled_by(study.ranking.size, i => line_for(study, custody, study.ranking[i], i + 1))
+  List.filled_by(study.ranking.size, i => line_for(study, custody, rating, study.ranking[i], i + 1))
 }
 
 // Whatever the handovers are, they change nothing in the report but its last column.
-pub proof fn handovers_change_no_row(study: Study, custody: Custody) {
-  claim every i, line in lines_of(study, custody) {
-    plain = lines_of(study, no_handovers)[i]
+pub proof fn handovers_change_no_row(study: Study, custody: Custody, rating: Rating?) {
+  claim every i, line in lines_of(study, custody, rating) {
+    plain = lines_of(study, no_handovers, rating)[i]
     line == Line { ..plain, holders: line.holders }
+  }
+}
+
+// Nor does a rating change anything but its own column.
+pub proof fn rating_changes_no_row(study: Study, custody: Custody, rating: Rating?) {
+  claim every i, line in lines_of(study, custody, rating) {
+    plain = lines_of(study, custody, none)[i]
+    line == Line { ..plain, excess: line.excess, against: line.against }
   }
 }
 
@@ -81,7 +96,7 @@ spec fn is_true_to(event: Event, line: Line) -> Bool {
     and line.peak_text.starts_with("at least ") == (event.peak()?.is_minimum else false)
 }
 
-fn line_for(study: Study, custody: Custody, position: Int, rank: Int) -> Line {
+fn line_for(study: Study, custody: Custody, rating: Rating?, position: Int, rank: Int) -> Line {
   event = study.events[position]
   Line {
     position,
@@ -92,6 +107,8 @@ fn line_for(study: Study, custody: Custody, position: Int, rank: Int) -> Line {
     height_text: height_text(event),
     peak: event.peak()?.amount,
     peak_text: peak_text(event),
+    excess: event_against(event, rating)?.excess(),
+    against: against_text(event, rating),
     struck: event.impact?.contact.text() else "",
     bounces: if event.kind == :drop { event.bounce_count() } else { none },
     ended: ended_text(study, event),
@@ -119,25 +136,24 @@ fn peak_text(event: Event) -> Text {
   event.peak()?.text(:g) else ""
 }
 
-pub fn report_csv(study: Study, calendar: Calendar, custody: Custody = no_handovers) -> Text {
+pub fn report_csv(study: Study, calendar: Calendar, custody: Custody = no_handovers, rating: Rating? = none) -> Text {
   var out = csv.Writer.for_people(',')
-  var names: List<Text> = [
-    "Rank", "Event", "When", "Drop height", "Peak", "Hit first", "Bounces", "Ended up",
-  ]
+  var names: List<Text> = ["Rank", "Event", "When", "Drop height", "Peak"]
+  if rating is not none { names.push("Against rating") }
+  names.extend(["Hit first", "Bounces", "Ended up"])
   if custody.is_stated() { names.push("Who had it") }
   out.write_row(names)
-  for line in lines_of(study, custody) {
+  for line in lines_of(study, custody, rating) {
     var cells: List<Text> = [
       "{line.rank}",
       line.kind,
       calendar.stamp(line.time),
       line.height_text,
       line.peak_text,
-      line.struck,
-      line.bounces.map(count => "{count}") else "",
-      line.ended,
     ]
 
+    if rating is not none { cells.push(line.against) }
+    cells.extend([line.struck, line.bounces.map(count => "{count}") else "", line.ended])
     if custody.is_stated() { cells.push(line.holders) }
     out.write_row(cells)
   }

@@ -1,0 +1,157 @@
+// What the page says of the shock rating.
+import csv
+import test_tabs { BrowserTab, css, open_tab, role }
+import ./holders {
+  Parts, after_a, air, downloaded, hand_over, knock, log_with, open_log, opened, turned_unseen,
+}
+
+with test_tabs
+
+const box = "Shock rating, in g"
+
+// A knock of 8.1 g at 11:00, a drop at 20.0 g with one bounce at noon, and a knock of 30.0 g at
+// 13:00.
+fn three_blows(range: Int = 50) -> BrowserTab {
+  drop: Parts = [(400, air), (20, "0,0,20"), (200, air), (20, "0,0,8")]
+  shove: Parts = [(20, "0,30,1")]
+  opened(log_with([(3_600_000, knock), (7_200_000, drop), (10_800_000, shove)], range))
+}
+
+fn rate(tab: BrowserTab, typed: Str) {
+  tab.click(role(:button, "Shock rating"))
+  tab.type(box, typed)
+  tab.click("Apply")
+}
+
+fn set_range(tab: BrowserTab, range: Str) {
+  tab.click("Change")
+  tab.type("Range, in g", range)
+  tab.click("Apply")
+}
+
+// The report's column after Peak, which has to be the same in the download.
+fn against(tab: BrowserTab) -> List<Text> {
+  shown = tab.texts(css(".report tr > :nth-child(7)"))
+  expect shown == csv.rows(downloaded(tab), ',').map(cells => cells[5])
+  expect shown[0] == "Against rating" and tab.texts(css(".report thead th"))[5] == "Peak"
+  shown[1..]
+}
+
+const against_15: List<Text> = ["15.0 g over", "5.0 g over", "6.9 g under"]
+
+test "the report and its download hold each peak against the rating" {
+  set_time_limit(120s)
+  tab = three_blows()
+  for (typed, cells) in [
+    ("15", "15.0 g over | 5.0 g over | 6.9 g under"),
+    ("30", "at the rating | 10.0 g under | 21.9 g under"),
+    ("29.9", "0.1 g over | 9.9 g under | 21.8 g under"),
+    ("8.1", "21.9 g over | 11.9 g over | at the rating"),
+    ("8", "22.0 g over | 12.0 g over | 0.1 g over"),
+    ("3", "27.0 g over | 17.0 g over | 5.1 g over"),
+    ("1000", "970.0 g under | 980.0 g under | 991.9 g under"),
+  ] {
+    rate(tab, typed)
+    expect against(tab).join(" | ") == cells
+  }
+
+  expect downloaded(tab).lines()[0]
+    == "Rank,Event,When,Drop height,Peak,Against rating,Hit first,Bounces,Ended up"
+}
+
+test "a refusal gives the reason, keeps the typing, and changes nothing" {
+  set_time_limit(120s)
+  tab = three_blows()
+  rate(tab, "15")
+  for (typed, reason) in [
+    ("2.9", "The rating has to be from 3 to 1,000 g."),
+    ("1000.1", "The rating has to be from 3 to 1,000 g."),
+    ("12.25", "The rating can have at most one decimal."),
+    ("-15", "The rating has to be from 3 to 1,000 g."),
+    ("lots", "The rating has to be a number from 3 to 1,000, such as 15 or 12.5."),
+  ] {
+    rate(tab, typed)
+    expect tab.texts(role(:alert)) == [reason] and tab.value(box) == typed
+    tab.click("Cancel")
+    expect against(tab) == against_15
+  }
+
+  tab.click(role(:button, "Shock rating"))
+  expect tab.value(box) == "15"
+}
+
+// This is what the page gave before it took a rating.
+const plain_download = [
+  "Rank,Event,When,Drop height,Peak,Hit first,Bounces,Ended up\r\n",
+  "1,Knock,2026-12-03 13:00:00.010 UTC,no free fall,30.0 g,front face,,upright\r\n",
+  "2,Drop,2026-12-03 12:00:00.410 UTC,78 cm,20.0 g,bottom face,1,upright\r\n",
+  "3,Knock,2026-12-03 11:00:00.010 UTC,no free fall,8.1 g,left face,,upright\r\n",
+].join("")
+
+fn says_nothing_of_rating(tab: BrowserTab) -> Bool { not tab.has_text(css("main"), "rating") }
+
+test "a blank rating, as it is at first, leaves the page and the download as they were" {
+  set_time_limit(120s)
+  tab = three_blows()
+  page = tab.texts(css("main"))
+  expect says_nothing_of_rating(tab) and downloaded(tab) == plain_download
+  rate(tab, "15")
+  expect not says_nothing_of_rating(tab)
+  rate(tab, "")
+  expect tab.texts(css("main")) == page and downloaded(tab) == plain_download
+  expect tab.downloads().last()?.body == plain_download.bytes
+}
+
+test "the rating outlasts Change, Handovers and a file that's refused, but not another log" {
+  set_time_limit(120s)
+  tab = three_blows()
+  rate(tab, "15")
+  set_range(tab, "100")
+  expect against(tab) == against_15
+  hand_over(tab, after_a([]))
+  open_log(tab, "nonsense")
+  tab.click("Cancel")
+  expect against(tab) == against_15
+
+  if each(true, false) {
+    open_log(tab, "0,0,0,1\n1,0,0,9\n2,0,0,1\n")
+  } else {
+    tab.type("Example", "Dented, but never dropped")
+  }
+
+  expect says_nothing_of_rating(tab)
+  tab.click(role(:button, "Shock rating"))
+  expect tab.value(box) == ""
+}
+
+test "an event with no peak has an empty cell" {
+  tab = turned_unseen()
+  rate(tab, "15")
+  expect against(tab) == [""]
+}
+
+test "a blow that reached the sensor's limit is never under the rating, or at it" {
+  set_time_limit(120s)
+  tab = three_blows(range: 30)
+  for (typed, cell) in [
+    ("29.9", "at least 0.1 g over"),
+    ("30", "can't tell"),
+    ("40", "can't tell"),
+  ] {
+    rate(tab, typed)
+    expect against(tab)[0] == cell
+  }
+
+  set_range(tab, "50")
+  expect against(tab)[0] == "10.0 g under"
+}
+
+test "the column sorts as numbers, and the worst is first again once it's gone" {
+  tab = open_tab("/")
+  ranks = css(".report tbody .rank")
+  rate(tab, "15")
+  tab.click("Against rating")
+  expect tab.texts(ranks).join(" ") == "7 6 5 4 3 2 1 8"
+  rate(tab, "")
+  expect tab.texts(ranks).join(" ") == "1 2 3 4 5 6 7 8"
+}

@@ -1,0 +1,1 @@
+.alert { margin: 0 }

@@ -1,0 +1,47 @@
+// Typing in what the cabinet is built to take.
+import icons { Icon }
+import widgets/dialog
+import ../files/data_sheet { rating_entry }
+import ../state/desk
+
+pub view ShockRating() {
+  var is_editing = false
+
+  <button on.click={@is_editing = true}><Icon name={icons.gauge}/>"Shock rating"</button>
+  if @is_editing { <RatingForm on.close={@is_editing = false}/> }
+}
+
+view RatingForm(on.close) {
+  var typed = desk.rating.map(rating_entry) else ""
+  var refusal: Text? = none
+
+  fn save() {
+    desk.change_rating(@typed) catch problem {
+      @refusal = problem.reason
+      return
+    }
+
+    on.close()
+  }
+
+  <dialog.Dialog aria-label="Shock rating" on.close={on.close()}>
+    <form on.submit={save()}>
+      <h2>"Shock rating"</h2>
+      <label>
+        "Shock rating, in g"
+        <input
+          inputmode="decimal"
+          aria-label="Shock rating, in g"
+          autocomplete="off"
+          value={edit @typed}
+        />
+        <small>"It's on the cabinet's data sheet. Leave it blank for none."</small>
+      </label>
+      if @refusal is some(reason) { <p class="alert danger" role="alert">{reason}</p> }
+      <footer>
+        <button type="button" class="ghost" on.click={on.close()}>"Cancel"</button>
+        <button class="primary">"Apply"</button>
+      </footer>
+    </form>
+  </dialog.Dialog>
+}
