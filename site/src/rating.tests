@@ -37,22 +37,32 @@ fn against(tab: BrowserTab) -> List<Text> {
   shown[1..]
 }
 
+fn line(tab: BrowserTab) -> List<Text> { tab.texts(css(".verdict .rated")) }
+
 const against_15: List<Text> = ["15.0 g over", "5.0 g over", "6.9 g under"]
 
-test "the report and its download hold each peak against the rating" {
+test "the report and its download hold each peak against the rating, and the line sums up" {
   set_time_limit(120s)
   tab = three_blows()
-  for (typed, cells) in [
-    ("15", "15.0 g over | 5.0 g over | 6.9 g under"),
-    ("30", "at the rating | 10.0 g under | 21.9 g under"),
-    ("29.9", "0.1 g over | 9.9 g under | 21.8 g under"),
-    ("8.1", "21.9 g over | 11.9 g over | at the rating"),
-    ("8", "22.0 g over | 12.0 g over | 0.1 g over"),
-    ("3", "27.0 g over | 17.0 g over | 5.1 g over"),
-    ("1000", "970.0 g under | 980.0 g under | 991.9 g under"),
+  for (typed, cells, summary) in [
+    ("15", "15.0 g over | 5.0 g over | 6.9 g under", "2 events were over the 15.0 g rating."),
+    (
+      "30",
+      "at the rating | 10.0 g under | 21.9 g under",
+      "Every recorded blow was within the 30.0 g rating.",
+    ),
+    ("29.9", "0.1 g over | 9.9 g under | 21.8 g under", "1 event was over the 29.9 g rating."),
+    ("8.1", "21.9 g over | 11.9 g over | at the rating", "2 events were over the 8.1 g rating."),
+    ("8", "22.0 g over | 12.0 g over | 0.1 g over", "3 events were over the 8.0 g rating."),
+    ("3", "27.0 g over | 17.0 g over | 5.1 g over", "3 events were over the 3.0 g rating."),
+    (
+      "1000",
+      "970.0 g under | 980.0 g under | 991.9 g under",
+      "Every recorded blow was within the 1000.0 g rating.",
+    ),
   ] {
     rate(tab, typed)
-    expect against(tab).join(" | ") == cells
+    expect against(tab).join(" | ") == cells and line(tab) == [summary]
   }
 
   expect downloaded(tab).lines()[0]
@@ -124,26 +134,43 @@ test "the rating outlasts Change, Handovers and a file that's refused, but not a
   expect tab.value(box) == ""
 }
 
-test "an event with no peak has an empty cell" {
+test "an event with no peak has an empty cell, and a log with no blow has no line" {
   tab = turned_unseen()
   rate(tab, "15")
-  expect against(tab) == [""]
+  expect against(tab) == [""] and not tab.has_text(css(".verdict"), "rating")
 }
+
+const unmeasured = "the sensor reached its limit, so the log can't tell"
 
 test "a blow that reached the sensor's limit is never under the rating, or at it" {
   set_time_limit(120s)
   tab = three_blows(range: 30)
-  for (typed, cell) in [
-    ("29.9", "at least 0.1 g over"),
-    ("30", "can't tell"),
-    ("40", "can't tell"),
+  for (typed, cell, summary) in [
+    ("29.9", "at least 0.1 g over", "1 event was over the 29.9 g rating."),
+    ("30", "can't tell", "For 1 event, {unmeasured} whether the 30.0 g rating was exceeded."),
+    ("40", "can't tell", "For 1 event, {unmeasured} whether the 40.0 g rating was exceeded."),
   ] {
     rate(tab, typed)
-    expect against(tab)[0] == cell
+    expect against(tab)[0] == cell and line(tab) == [summary]
   }
 
   set_range(tab, "50")
   expect against(tab)[0] == "10.0 g under"
+  expect line(tab) == ["Every recorded blow was within the 40.0 g rating."]
+}
+
+// The sensor's range is 16 g. It measures 19.1 g across three directions at 11:00, and is at its
+// limit in one at 13:00.
+fn measured_and_clipped() -> BrowserTab {
+  (slanted, straight): (Parts, Parts) = ([(20, "11,11,11")], [(20, "16,0,0")])
+  opened(log_with([(3_600_000, slanted), (10_800_000, straight)], range: 16))
+}
+
+test "the line's count is a minimum if another event may have been over too" {
+  tab = measured_and_clipped()
+  rate(tab, "18")
+  expect against(tab) == ["can't tell", "1.1 g over"]
+  expect line(tab) == ["At least 1 event was over the 18.0 g rating. For 1 more, {unmeasured}."]
 }
 
 test "the column sorts as numbers, and the worst is first again once it's gone" {

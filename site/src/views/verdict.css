@@ -2,6 +2,7 @@
 .shipment { margin: 0; color: var(--muted-foreground); font-size: .85rem; overflow-wrap: anywhere }
 h1 { margin: .15rem 0 .3rem; font-size: clamp(1.55rem, 2.6vw, 2.3rem); font-weight: 800; line-height: 1.1; letter-spacing: -.02em }
 .finding { margin: 0; overflow-wrap: anywhere }
+.rated { font-weight: 700 }
 
 .totals { display: grid; grid-template-columns: repeat(3, auto); gap: .4rem 1.75rem; margin: 0 }
 dt { color: var(--muted-foreground); font-size: .75rem }

@@ -3,12 +3,14 @@ import ../rules/study { Study }
 import ../state/desk
 import ../state/viewer
 import ../words/account { caution, headline, no_blow }
+import ../words/against { rating_sentence }
 import ../words/calendar { duration_text, total_text }
 import ../words/holders { holder_sentence }
 
 pub view Verdict() {
   live unrecorded = desk.open.study.timeline.total(:gap)
   live doubt = caution(desk.open.study)
+  live rated = if desk.rating is some(rating) { rating_sentence(desk.open.study.events, rating) } else { none }
 
   <section class="verdict">
     <div>
@@ -32,6 +34,7 @@ pub view Verdict() {
           }
         </p>
       }
+      if @rated is some(rated) { <p class="finding rated">{rated}</p> }
       if @doubt is some(doubt) { <p class="finding warning">{doubt}</p> }
       if @unrecorded > 0 {
         <p class="finding warning">

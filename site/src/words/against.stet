@@ -1,6 +1,6 @@
 // Saying how the blows compare with the shock rating.
 import ../rules/event { Event }
-import ../rules/rating { Rating, event_against, is_over, may_be_over, printed }
+import ../rules/rating { Rating, count_overs, event_against, is_over, may_be_over, printed }
 import ../rules/reading { Amount, Reading }
 
 fn in_g(amount: Amount) -> Text { Reading { amount, is_minimum: false }.text(:g) }
@@ -34,3 +34,41 @@ pub fn against_text(event: Event, rating: Rating?) -> Text {
     :cant_tell => "can't tell"
   }
 }
+
+// The line under the page's headline.
+pub fn rating_sentence(events: [Event], rating: Rating) -> Text? {
+  spec over = events.count(event => is_over(event, rating))
+  spec in_doubt = events.count(event => may_be_over(event, rating))
+  spec named = "the {in_g(rating)} rating"
+  claim (result is none) == every event in events { event.peak() is none }
+
+  // It gives the all clear only if every peak was measured, and none was over.
+  claim if result is some(line) {
+    line.starts_with("Every ") == every event in events {
+      if event.peak() is some(peak) { not peak.is_minimum and printed(peak) <= rating }
+    }
+  }
+
+  // It counts the events that were over, and those that may have been.
+  claim if over > 0 and in_doubt == 0 { result == some("{were(over)} over {named}.") }
+  claim if over > 0 and in_doubt > 0 {
+    result == some("At least {were(over)} over {named}. For {in_doubt} more, {unmeasured}.")
+  }
+
+  claim if over == 0 and in_doubt > 0 {
+    result == some("For {in_doubt.with_noun("event")}, {unmeasured} whether {named} was exceeded.")
+  }
+
+  if events.all(event => event.peak() is none) { return none }
+  (overs, the_rating) = (count_overs(events, rating), "the {in_g(rating)} rating")
+  match (overs.certain, overs.in_doubt) {
+    (0, 0) => "Every recorded blow was within {the_rating}."
+    (0, unsure) => "For {unsure.with_noun("event")}, {unmeasured} whether {the_rating} was exceeded."
+    (count, 0) => "{were(count)} over {the_rating}."
+    (count, unsure) => "At least {were(count)} over {the_rating}. For {unsure} more, {unmeasured}."
+  }
+}
+
+const unmeasured = "the sensor reached its limit, so the log can't tell"
+
+fn were(count: Int) -> Text { if count == 1 { "1 event was" } else { "{count} events were" } }
