@@ -182,3 +182,75 @@ test "the column sorts as numbers, and the worst is first again once it's gone" 
   rate(tab, "")
   expect tab.texts(ranks).join(" ") == "1 2 3 4 5 6 7 8"
 }
+
+// Each holder, and the table's last column.
+fn over_rating(tab: BrowserTab) -> List<Text> {
+  cells = tab.texts(css(".custody tr > :is(:first-child, :last-child)"))
+  rows = cells.chunks(2).map(row => row.join(": "))
+  expect rows[0] == "Holder: Over rating"
+  rows[1..]
+}
+
+test "a holder's count has just their own events, and the line has the disputed ones too" {
+  set_time_limit(120s)
+  tab = three_blows()
+  rate(tab, "15")
+  hand_over(tab, after_a(["12:05, B"]))
+  expect tab.texts(css(".report .holders")) == ["B", "A or B", "A"]
+  expect over_rating(tab) == ["A: 0", "B: 1"]
+  expect line(tab) == ["2 events were over the 15.0 g rating."]
+  hand_over(tab, margin: "0")
+  expect over_rating(tab) == ["A: 1", "B: 1"]
+  expect line(tab) == ["2 events were over the 15.0 g rating."]
+}
+
+test "a holder isn't cleared if a blow of their own reached the sensor's limit" {
+  set_time_limit(120s)
+  tab = measured_and_clipped()
+  rate(tab, "18")
+  hand_over(tab, after_a([]))
+  expect over_rating(tab) == ["A: at least 1"]
+  hand_over(tab, after_a(["12:00, B"]))
+  expect over_rating(tab) == ["A: 1", "B: can't tell"]
+  rate(tab, "15")
+  expect over_rating(tab) == ["A: 1", "B: 1"]
+}
+
+test "a blow that a lone sample caught in a gap is counted, as it is in the report" {
+  tab = opened(
+    "# Range: 50 g\ntime,x,y,z\n0,0,0,1\n3600,0,0,1\n7200,0,0,20\n10800,0,0,1\n14400,0,0,1\n"
+  )
+  hand_over(tab, "Day 1, 00:00, A")
+  rate(tab, "15")
+  expect tab.has_text(css(".custody"), "not recorded")
+  expect against(tab) == ["5.0 g over"] and over_rating(tab) == ["A: 1"]
+}
+
+test "on the first example, a rating adds its columns and its line, and changes nothing else" {
+  tab = open_tab("/")
+  rest = css("h1, .finding:not(.rated), .totals, .bench, .custody li")
+  (before, saved) = (tab.texts(rest), csv.rows(downloaded(tab), ','))
+  (events, holders) = (tab.texts(css(".report tr > *")), tab.texts(css(".custody tr > *")))
+  rate(tab, "20")
+  expect against(tab) == [
+    "at least 45.8 g over",
+    "11.6 g over",
+    "6.2 g over",
+    "4.5 g under",
+    "8.5 g under",
+    "14.0 g under",
+    "15.3 g under",
+    "",
+  ]
+
+  expect line(tab) == ["3 events were over the 20.0 g rating."]
+  expect over_rating(tab)
+    == ["Not stated: 0", "Road carrier: 0", "Warehouse: 1", "Delivery firm: 1", "Customer: 0"]
+  expect tab.texts(rest) == before
+  expect tab.texts(css(".report tr > :not(:nth-child(7))")) == events
+  expect tab.texts(css(".custody tr > :not(:last-child)")) == holders
+  expect csv.rows(downloaded(tab), ',').map(row => (row[..5] + row[6..]).join("|"))
+    == saved.map(row => row.join("|"))
+  rate(tab, "")
+  expect says_nothing_of_rating(tab)
+}

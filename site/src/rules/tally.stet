@@ -1,6 +1,7 @@
 // What happened while each holder had the crate.
 import ./custody { Custody, Stint, has_no_repeats, is_chain, not_stated }
 import ./event { Event }
+import ./rating { Overs, Rating, count_overs, is_over, may_be_over }
 import ./reading { Reading, larger }
 import ./sides { Spell }
 import ./study {
@@ -23,6 +24,7 @@ pub data Tally {
   highest_drop: Reading?,
   highest_peak: Reading?,
   may_hide_fall: Bool,
+  overs: Overs,
 }
 
 // An event, and those whom it names.
@@ -38,10 +40,11 @@ fn charges_of(study: Study, custody: Custody) -> List<Charge> {
 }
 
 // Returns one for each holder, in order of first having the crate.
-pub fn tallies_of(study: Study, custody: Custody) -> List<Tally> {
+pub fn tallies_of(study: Study, custody: Custody, rating: Rating? = none) -> List<Tally> {
   spec all = charges_of(study, custody)
   claim every tally in result {
     is_tally_of(tally, study, study.spells(), custody.stints(study.log.end()), all)
+      and has_overs_of(tally, all, rating)
   }
 
   // Every event is one holder's or disputed, and none is counted twice.
@@ -49,6 +52,10 @@ pub fn tallies_of(study: Study, custody: Custody) -> List<Tally> {
   claim result.sum(tally => tally.tips) + in_dispute(all, is_tip) == study.events.count(is_tip)
   claim result.sum(tally => tally.other_blows) + in_dispute(all, is_other_blow)
     == study.events.count(is_other_blow)
+
+  // So those that were over the rating add up to the count under the headline.
+  claim result.sum(tally => tally.overs.certain) + in_dispute(all, event => is_over(event, rating))
+    == study.events.count(event => is_over(event, rating))
 
   // The holders' times add up to the log's.
   claim result.sum(tally => tally.recorded) == recorded_in(study, 0, study.log.end())
@@ -58,13 +65,23 @@ pub fn tallies_of(study: Study, custody: Custody) -> List<Tally> {
   (stints, charges) = (custody.stints(study.log.end()), charges_of(study, custody))
   holders = listed_holders(custody, stints, charges)
   is_blind = not study.log.can_show_fall()
-  tallies = holders.map(holder => tally_for(holder, study, stints, charges, is_blind))
+  tallies = holders.map(holder => tally_for(holder, study, stints, charges, is_blind, rating))
   proof tallies_add_up(tallies, holders, study, study.spells(), stints, charges)
   proof events_add_up(holders, charges, is_drop)
   proof events_add_up(holders, charges, is_tip)
   proof events_add_up(holders, charges, is_other_blow)
+  proof events_add_up(holders, charges, event => is_over(event, rating))
+  proof overs_add_up(tallies, holders, charges, rating)
   proof times_add_up(study, study.spells(), holders, stints)
   tallies
+}
+
+// A rating changes nothing of a holder's but the count of what was over it.
+pub proof fn rating_changes_no_tally(study: Study, custody: Custody, rating: Rating?) {
+  claim tallies_of(study, custody, rating).size == tallies_of(study, custody, none).size
+  claim every i, tally in tallies_of(study, custody, rating) {
+    tally == Tally { ..tallies_of(study, custody, none)[i], overs: tally.overs }
+  }
 }
 
 spec fn is_drop(event: Event) -> Bool { event.kind == :drop }
@@ -112,6 +129,11 @@ spec fn is_tally_of(
     and is_highest(tally.highest_peak, own.filter_map(charge => charge.event.peak()), false)
 }
 
+spec fn has_overs_of(tally: Tally, charges: [Charge], rating: Rating?) -> Bool {
+  tally.overs.certain == owned(charges, tally.holder, event => is_over(event, rating))
+    and tally.overs.in_doubt == owned(charges, tally.holder, event => may_be_over(event, rating))
+}
+
 spec fn is_highest(top: Reading?, readings: [Reading], is_in_doubt: Bool) -> Bool {
   found = top else return readings.is_empty()
   readings.any(reading => reading.amount == found.amount)
@@ -143,9 +165,11 @@ fn tally_for(
   stints: [Stint],
   charges: [Charge],
   is_blind: Bool,
+  rating: Rating?,
 ) -> Tally {
   proved require is_blind == not study.log.can_show_fall()
   claim result.holder == holder and is_tally_of(result, study, study.spells(), stints, charges)
+  claim has_overs_of(result, charges, rating)
 
   held = stints.filter(stint => stint.holder == holder)
   recorded = held.sum(stint => study.recorded_between(stint.start, stint.end))
@@ -164,6 +188,7 @@ fn tally_for(
       .map(height => Reading { ..height, is_minimum: height.is_minimum or may_hide_fall }),
     highest_peak: highest(own.filter_map(charge => charge.event.peak())),
     may_hide_fall,
+    overs: count_overs(own.map(charge => charge.event), rating),
   }
 }
 

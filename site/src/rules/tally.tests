@@ -37,6 +37,9 @@ type Name = Int where 0 <= it <= 3
 type Lines = List<(Minute, Name)> where it.size <= 6
 type Leeway = Int where 0 <= it <= 40
 
+// It's in half g's, so that it's often a blow's own strength.
+type Toughness = Int where 6 <= it <= 34
+
 const names: List<Text> = ["Not stated", "A", "B", "C"]
 
 fn holder_at(lines: Map<Int, Text>, at: Int) -> Text {
@@ -53,7 +56,7 @@ fn holders_over(lines: Map<Int, Text>, from: Int, to: Int) -> List<Text> {
   found
 }
 
-fn model(study: Study, lines: Map<Int, Text>, margin: Int, holder: Str) -> Tally {
+fn model(study: Study, lines: Map<Int, Text>, margin: Int, rating: Int?, holder: Str) -> Tally {
   // The count runs from the log's start or the first change of hands, to its end or the last.
   end = study.log.end() / minute
   changes = lines.keys().filter(at => holder_at(lines, at - 1) != holder_at(lines, at)) + [0, end]
@@ -74,7 +77,8 @@ fn model(study: Study, lines: Map<Int, Text>, margin: Int, holder: Str) -> Tally
     if named == [Text(holder)] { own.push(event) } else if named.has(holder) { disputed += 1 }
   }
 
-  peak = own.filter_map(event => event.peak()?.amount).max()
+  peaks = own.filter_map(event => event.peak()?.amount)
+  peak = peaks.max()
   Tally {
     holder,
     recorded,
@@ -87,6 +91,10 @@ fn model(study: Study, lines: Map<Int, Text>, margin: Int, holder: Str) -> Tally
     highest_drop: none,
     highest_peak: peak.map(amount => Reading { amount, is_minimum: amount == 16_000 }),
     may_hide_fall: true,
+    overs: Overs {
+      certain: peaks.count(amount => rating is some(most) and amount > most),
+      in_doubt: peaks.count(amount => rating is some(most) and amount == 16_000 and amount <= most),
+    },
   }
 }
 
@@ -94,11 +102,13 @@ test "each holder's times and events agree with the model, and add up to the log
   steps: Steps,
   typed: Lines,
   margin: Leeway,
+  toughness: Toughness?,
 ) {
   study = Study(log_of(steps))
   lines = Map.of(typed, ((at, name)) => (Int(at), names[name]))
   custody = Custody(lines.map((at, holder) => Handover { time: at * minute, holder }), margin)
-  tallies = tallies_of(study, custody)
+  rating = toughness.map(halves => Rating(500 * halves))
+  tallies = tallies_of(study, custody, rating)
 
   is_unstated_named = study.events.any(event => {
     holders_over(lines, event.start() / minute - margin, event.end() / minute + margin)
@@ -107,7 +117,7 @@ test "each holder's times and events agree with the model, and add up to the log
 
   expect tallies
     == holders_over(lines, -61, 400)
-      .map(holder => model(study, lines, margin, holder))
+      .map(holder => model(study, lines, margin, rating, holder))
       .filter(tally => {
         tally.holder != "Not stated" or tally.recorded + tally.unrecorded > 0 or is_unstated_named
       })

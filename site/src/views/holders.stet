@@ -12,6 +12,10 @@ fn figure(field: Str, label: Str) -> data_table.Column {
   data_table.column(field, label, sortable: false, numeric: true)
 }
 
+fn rating_columns(is_rated: Bool) -> List<data_table.Column> {
+  if is_rated { [figure("over_rating", "Over rating")] } else { [] }
+}
+
 pub view Holders() {
   live columns = [
     data_table.column("holder", "Holder", sortable: false, cell_class: "card-top wrap"),
@@ -24,8 +28,8 @@ pub view Holders() {
     figure("disputed", "Disputed"),
     figure("highest_drop", "Highest drop"),
     figure("highest_peak", "Highest peak"),
-  ]
-  live lines = tallies_of(desk.open.study, desk.custody).map(holder_line)
+  ] + rating_columns(desk.rating is not none)
+  live lines = tallies_of(desk.open.study, desk.custody, desk.rating).map(holder_line)
   live table = data_table.table(@lines, line => line.holder, @columns, all_rows)
 
   <section class="custody panel">

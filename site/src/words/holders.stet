@@ -2,6 +2,7 @@
 import fields
 import ../rules/custody { Custody }
 import ../rules/event { Event }
+import ../rules/rating { Overs }
 import ../rules/tally { Tally }
 import ./calendar { total_text }
 
@@ -26,6 +27,7 @@ pub data HolderLine {
   disputed: Int,
   highest_drop: Text,
   highest_peak: Text,
+  over_rating: Text,
 }
 
 pub HolderLine is fields.Fields
@@ -43,6 +45,10 @@ pub fn holder_line(tally: Tally) -> HolderLine {
   claim if tally.recorded != 0 and tally.highest_peak is some(peak) {
     result.highest_peak == peak.text(:g)
   }
+
+  // It gives the count of their events that were over the rating, which is exact just if none of the rest may have been.
+  spec over = tally.overs.certain
+  claim result.over_rating == if tally.overs.in_doubt == 0 { "{over}" } else if over == 0 { "can't tell" } else { "at least {over}" }
 
   no_drop = if tally.may_hide_fall { "can't tell" } else { "none" }
   (highest_drop, highest_peak): (Text, Text) = if tally.recorded == 0 {
@@ -62,5 +68,14 @@ pub fn holder_line(tally: Tally) -> HolderLine {
     disputed: tally.disputed,
     highest_drop,
     highest_peak,
+    over_rating: overs_text(tally.overs),
+  }
+}
+
+fn overs_text(overs: Overs) -> Text {
+  match (overs.certain, overs.in_doubt) {
+    (count, 0) => "{count}"
+    (0, _) => "can't tell"
+    (count, _) => "at least {count}"
   }
 }

@@ -30,6 +30,17 @@ proof fn tallies_add_up(
   }
 }
 
+proof fn overs_add_up(tallies: [Tally], names: [Text], charges: [Charge], rating: Rating?) {
+  require tallies.size == names.size and every i, tally in tallies {
+    tally.holder == names[i] and has_overs_of(tally, charges, rating)
+  }
+
+  claim tallies.sum(tally => tally.overs.certain)
+    == names.sum(name => owned(charges, name, event => is_over(event, rating)))
+
+  if names.size > 0 { overs_add_up(tallies[1..], names[1..], charges, rating) }
+}
+
 proof fn events_add_up(names: [Text], charges: [Charge], test: fn(Event) -> Bool) {
   require has_no_repeats(names)
   require every charge in charges { charge.holders.size >= 1 and names.has(charge.holders[0]) }
