@@ -1,12 +1,18 @@
 // All that the page says of a run of drops and knocks, against a plain model of the README's rules.
 // The model works in milliseconds from the script of what happened, and never looks at a sample.
+import csv
 import ./chart/notes { flights }
 import ./chart/span { fitted }
+import ./rules/custody { Custody, Handover }
 import ./rules/log { Log }
+import ./rules/rating { Rating }
 import ./rules/sketch { Stretch, sketch }
 import ./rules/study { Study }
+import ./rules/tally { tallies_of }
 import ./words/account { evidence, headline }
+import ./words/against { rating_sentence }
 import ./words/calendar { Calendar }
+import ./words/holders { holder_line }
 import ./words/report { report_csv }
 
 // These are on each side of the rules' limits. The sensor's limit is 50 g.
@@ -173,6 +179,61 @@ test "they agree for every second move after a knock, a drop or a drop whose sta
       }
     }
   }
+}
+
+// These are in tenths of a g, and on each side of the strengths.
+const ratings = [30, 89, 90, 91, 299, 300, 301, 489, 490, 491, 499, 500, 501, 10_000]
+
+// The cell under "Against rating", worked out from the words under "Peak".
+fn against_model(peak: Str, tenths: Int) -> Text {
+  figure = peak.replace("at least ", "").replace(" g", "").replace(".", "")
+  excess = (figure.to_int() else panic("it's a peak")) - tenths
+  gap = "{excess.abs() / 10}.{excess.abs() % 10} g"
+  if peak.starts_with("at least") {
+    if excess > 0 { "at least {gap} over" } else { "can't tell" }
+  } else if excess == 0 {
+    "at the rating"
+  } else {
+    "{gap} {if excess > 0 { "over" } else { "under" }}"
+  }
+}
+
+// How many of these rows of the download were over the rating, and how many may have been.
+fn overs_in(rows: [List<Text>]) -> (Int, Int) {
+  (rows.count(row => row[5].ends_with(" over")), rows.count(row => row[5] == "can't tell"))
+}
+
+type Millisecond = Int where 1 <= it <= 12_000
+
+test "the download, the line and the holders agree with a plain model about the rating" (
+  picks: Picks,
+  pick: u8,
+  handed_at: Millisecond,
+) {
+  (moves, tenths) = (moves_of(picks), ratings[pick % ratings.size])
+  (study, rating) = (Study(log_of(moves)), Rating(100 * tenths))
+  custody = Custody([Handover { time: 1000 * handed_at, holder: "B" }], 0)
+  rows = csv.rows(report_csv(study, Calendar {}, custody, rating), ',')[1..]
+  expect rows.map(row => row[5])
+    == ranked(stories_of(moves)).map(story => against_model(story.peak(), tenths))
+
+  for line in tallies_of(study, custody, rating).map(holder_line) {
+    expect line.over_rating == match overs_in(rows.filter(row => row[9] == line.holder)) {
+      (over, 0) => "{over}"
+      (0, _) => "can't tell"
+      (over, _) => "at least {over}"
+    }
+  }
+
+  summary = rating_sentence(study.events, rating) else ""
+  expect summary.is_empty() == moves.is_empty()
+  expect moves.is_empty() or summary.contains("the {tenths / 10}.{tenths % 10} g rating")
+  expect moves.is_empty() or summary.starts_with(match overs_in(rows) {
+    (0, 0) => "Every recorded blow was within"
+    (0, unsure) => "For {unsure} event"
+    (over, 0) => "{over} event"
+    (over, _) => "At least {over} event"
+  })
 }
 
 type Standing = Int where 110 <= it <= 1500
