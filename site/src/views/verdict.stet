@@ -10,7 +10,11 @@ import ../words/holders { holder_sentence }
 pub view Verdict() {
   live unrecorded = desk.open.study.timeline.total(:gap)
   live doubt = caution(desk.open.study)
-  live rated = if desk.rating is some(rating) { rating_sentence(desk.open.study.events, rating) } else { none }
+  live rated = if desk.rating is some(rating) {
+    rating_sentence(desk.open.study.events, rating)
+  } else {
+    none
+  }
 
   <section class="verdict">
     <div>

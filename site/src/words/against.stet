@@ -63,7 +63,8 @@ pub fn rating_sentence(events: [Event], rating: Rating) -> Text? {
   (overs, the_rating) = (count_overs(events, rating), "the {in_g(rating)} rating")
   match (overs.certain, overs.in_doubt) {
     (0, 0) => "Every recorded blow was within {the_rating}."
-    (0, unsure) => "For {unsure.with_noun("event")}, {unmeasured} whether {the_rating} was exceeded."
+    (0, unsure) =>
+      "For {unsure.with_noun("event")}, {unmeasured} whether {the_rating} was exceeded."
     (count, 0) => "{were(count)} over {the_rating}."
     (count, unsure) => "At least {were(count)} over {the_rating}. For {unsure} more, {unmeasured}."
   }
@@ -71,4 +72,6 @@ pub fn rating_sentence(events: [Event], rating: Rating) -> Text? {
 
 const unmeasured = "the sensor reached its limit, so the log can't tell"
 
-fn were(count: Int) -> Text { if count == 1 { "1 event was" } else { "{count} events were" } }
+fn were(count: Int) -> Text {
+  if count == 1 { "1 event was" } else { "{count} events were" }
+}

@@ -46,9 +46,17 @@ pub fn holder_line(tally: Tally) -> HolderLine {
     result.highest_peak == peak.text(:g)
   }
 
-  // It gives the count of their events that were over the rating, which is exact just if none of the rest may have been.
+  // It gives the count of their events that were over the rating, which is exact just if none of
+  // the rest may have been.
   spec over = tally.overs.certain
-  claim result.over_rating == if tally.overs.in_doubt == 0 { "{over}" } else if over == 0 { "can't tell" } else { "at least {over}" }
+  claim result.over_rating
+    == if tally.overs.in_doubt == 0 {
+      "{over}"
+    } else if over == 0 {
+      "can't tell"
+    } else {
+      "at least {over}"
+    }
 
   no_drop = if tally.may_hide_fall { "can't tell" } else { "none" }
   (highest_drop, highest_peak): (Text, Text) = if tally.recorded == 0 {

@@ -30,7 +30,11 @@ pub data Line {
 
 pub Line is fields.Fields
 
-pub fn lines_of(study: Study, custody: Custody = no_handovers, rating: Rating? = none) -> List<Line> {
+pub fn lines_of(
+  study: Study,
+  custody: Custody = no_handovers,
+  rating: Rating? = none,
+) -> List<Line> {
   claim result.size == study.ranking.size
   claim every i, line in result {
     line.rank == i + 1
@@ -59,7 +63,9 @@ pub fn lines_of(study: Study, custody: Custody = no_handovers, rating: Rating? =
   }
 
   // A row holds its own event against the rating.
-  claim every line in result { line.against == against_text(study.events[line.position], rating) }
+  claim every line in result {
+    line.against == against_text(study.events[line.position], rating)
+  }
 
   // The worst comes first.
   claim is_ranking_of(study.events, result.map(line => line.position))
@@ -136,7 +142,12 @@ fn peak_text(event: Event) -> Text {
   event.peak()?.text(:g) else ""
 }
 
-pub fn report_csv(study: Study, calendar: Calendar, custody: Custody = no_handovers, rating: Rating? = none) -> Text {
+pub fn report_csv(
+  study: Study,
+  calendar: Calendar,
+  custody: Custody = no_handovers,
+  rating: Rating? = none,
+) -> Text {
   var out = csv.Writer.for_people(',')
   var names: List<Text> = ["Rank", "Event", "When", "Drop height", "Peak"]
   if rating is not none { names.push("Against rating") }
