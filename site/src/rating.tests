@@ -254,3 +254,42 @@ test "on the first example, a rating adds its columns and its line, and changes 
   rate(tab, "")
   expect says_nothing_of_rating(tab)
 }
+
+// Whether the page, or the box around either table, has more in it than it has room for.
+fn scrolls_sideways(tab: BrowserTab) -> Bool {
+  tab.overflows_horizontally(css("html, .panel :has(> table)"))
+}
+
+// What an A4 sheet has room for.
+const paper_width = 718
+
+test "the first example fits a laptop, a tablet, a phone and paper, with or without a rating" {
+  set_time_limit(120s)
+  tab = open_tab("/")
+  for typed in ["", "3", "1000"] {
+    tab.set_printing(false)
+    rate(tab, typed)
+    for width in [1920, 1280, 1279, 1120, 844, 768, 360, paper_width] {
+      tab.resize(width, 800)
+      tab.set_printing(width == paper_width)
+      expect not scrolls_sideways(tab)
+    }
+  }
+}
+
+test "the line and both columns are printed, and fit with no holders or the longest names" {
+  set_time_limit(120s)
+  tab = open_tab("/")
+  rate(tab, "20")
+  names = List.filled_by(each(0, 50), i => "{i.zero_pad(2)}{"W".repeat(38)}")
+  hand_over(tab, names.map(name => "2026-11-12 02:{name[..2]}, {name}").join("\n"))
+  for width in [1280, 1120, 844, 360, paper_width] {
+    tab.resize(width, 800)
+    tab.set_printing(width == paper_width)
+    expect not scrolls_sideways(tab)
+  }
+
+  expect tab.is_visible("3 events were over the 20.0 g rating.")
+  expect tab.is_visible("at least 45.8 g over") and not tab.is_visible("Shock rating")
+  expect tab.is_visible("Over rating") == not names.is_empty()
+}

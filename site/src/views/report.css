@@ -11,13 +11,25 @@ h2 { margin: 0 auto 0 0; font-size: 1.15rem }
 
 @media screen and (40rem <= width < 70rem) { .report { zoom: .88 } }
 
-/* A ninth column needs the others to close up, or it's out of sight on a phone that's on its side. */
-@media screen and (40rem <= width < 80rem) {
-  .with-holders :global(:is(th, td)) { padding-inline: .35rem; white-space: normal }
+/* A ninth or tenth column needs the others to close up, or the table scrolls sideways. */
+@media screen and (80rem <= width) {
+  :is(.with-holders, .with-rating) :global(:is(th, td)) { padding-inline: .5rem }
+  :is(.with-holders, .with-rating) .struck-part { white-space: normal }
 }
+
+@media screen and (40rem <= width < 80rem) {
+  :is(.with-holders, .with-rating) :global(:is(th, td)) { padding-inline: .35rem; white-space: normal }
+}
+
+@media screen and (48rem <= width < 52rem) { .with-holders.with-rating { zoom: .8 } }
+
+/* A figure that has to wrap does so evenly, which keeps its unit with its number. */
+.report :global(td):has(.figure) { text-wrap-style: balance }
 
 /* All the columns have to fit across a sheet of paper. */
 @media print {
   .report { zoom: .76 }
   .report.with-holders { zoom: .66 }
+  .with-rating :global(:is(th, td)) { padding-inline: .35rem }
+  .with-rating :global(td) { white-space: normal }
 }

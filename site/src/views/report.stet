@@ -17,7 +17,11 @@ pub view Report() {
   live lines = lines_of(desk.open.study, desk.custody, desk.rating)
   live table = data_table.table(@lines, line => "{line.position}", @columns, default_sort: "rank")
 
-  <section class="report panel" class.with-holders={desk.custody.is_stated()}>
+  <section
+    class="report panel"
+    class.with-holders={desk.custody.is_stated()}
+    class.with-rating={desk.rating is not none}
+  >
     <header>
       <h2>"The report, worst first"</h2>
       <button class="ghost" on.click={download()}>
