@@ -19,10 +19,11 @@ pub fn against_text(event: Event, rating: Rating?) -> Text {
   // The figure is the difference between the rating and the peak as it's printed.
   claim if rating is some(most) and event.peak() is some(peak) and not may_be_over(event, rating) {
     every gap: Amount {
-      figure = Reading { amount: gap, is_minimum: peak.is_minimum }.text(:g)
-      (if gap > 0 and printed(peak) == most + gap { result == "{figure} over" })
-        and (if gap > 0 and printed(peak) == most - gap { result == "{figure} under" })
-        and (if printed(peak) == most { result == "at the rating" })
+      if gap == (printed(peak) - most).abs() {
+        figure = Reading { amount: gap, is_minimum: peak.is_minimum }.text(:g)
+        side = if printed(peak) > most { "over" } else { "under" }
+        result == if gap == 0 { "at the rating" } else { "{figure} {side}" }
+      }
     }
   }
 
@@ -44,9 +45,7 @@ pub fn rating_sentence(events: [Event], rating: Rating) -> Text? {
 
   // It gives the all clear only if every peak was measured, and none was over.
   claim if result is some(line) {
-    line.starts_with("Every ") == every event in events {
-      if event.peak() is some(peak) { not peak.is_minimum and printed(peak) <= rating }
-    }
+    line.starts_with("Every ") == every event in events { is_within(event, rating) }
   }
 
   // It counts the events that were over, and those that may have been.
@@ -61,6 +60,11 @@ pub fn rating_sentence(events: [Event], rating: Rating) -> Text? {
 
   if events.all(event => event.peak() is none) { return none }
   (overs, the_rating) = (count_overs(events, rating), "the {in_g(rating)} rating")
+  prove every event in events {
+    is_within(event, rating) == not (is_over(event, rating) or may_be_over(event, rating))
+  }
+
+  prove (over == 0 and in_doubt == 0) == every event in events { is_within(event, rating) }
   match (overs.certain, overs.in_doubt) {
     (0, 0) => "Every recorded blow was within {the_rating}."
     (0, unsure) =>
@@ -68,6 +72,10 @@ pub fn rating_sentence(events: [Event], rating: Rating) -> Text? {
     (count, 0) => "{were(count)} over {the_rating}."
     (count, unsure) => "At least {were(count)} over {the_rating}. For {unsure} more, {unmeasured}."
   }
+}
+
+spec fn is_within(event: Event, rating: Rating) -> Bool {
+  if event.peak() is some(peak) { not peak.is_minimum and printed(peak) <= rating } else { true }
 }
 
 const unmeasured = "the sensor reached its limit, so the log can't tell"
