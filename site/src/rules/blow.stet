@@ -195,6 +195,7 @@ proof fn calm_is_searched(log: Log, fall: Fall, floor: Size) {
   claim fall.was_held or not stood_since_blow(log, fall.first)
   claim fall.is_partial or not was_already_falling(log, fall.first)
 
+  // The sample at the floor, which is the previous blow's, isn't weightless.
   prove floor == 0 or not is_weightless(log.samples[floor])
 
   // So the previous blow came before the fall, and no calm reaches back past it.

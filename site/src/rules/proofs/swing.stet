@@ -169,7 +169,7 @@ proof fn small_falls_short(slide: Slide, way: Slide, length: Int, least: Int) {
     (x, y, z) = (way.x.abs(), way.y.abs(), way.z.abs())
     prove (x - y) * (x - y) + (y - z) * (y - z) + (x - z) * (x - z) >= 0
     prove x + y + z <= 2 * length
-    prove 2 * slide.x * way.x <= least * x
+    prove 2 * slide.x * way.x <= least * x  // Each direction gives at most half of its share.
     prove 2 * slide.y * way.y <= least * y  // The three directions go alike.
     prove 2 * slide.z * way.z <= least * z  // So the sum is at most half of least * 2 * length.
   }

@@ -87,22 +87,8 @@ proof fn held_once(names: [Text], stints: [Stint], measure: fn(Stint) -> Int) {
 
   if names.size > 0 {
     rest = names[..names.size - 1]
-    last = names[names.size - 1]
     held_once(rest, stints, measure)
-    sum_splits(
-      stints,
-      stint => if names.has(stint.holder) { measure(stint) } else { 0 },
-      stint => if rest.has(stint.holder) { measure(stint) } else { 0 },
-      stint => if stint.holder == last { measure(stint) } else { 0 },
-    )
   }
-}
-
-proof fn sum_splits<T: Exact>(items: [T], whole: fn(T) -> Int, a: fn(T) -> Int, b: fn(T) -> Int) {
-  require every item in items { whole(item) == a(item) + b(item) }
-  claim items.sum(whole) == items.sum(a) + items.sum(b)
-
-  if items.size > 0 { sum_splits(items[1..], whole, a, b) }
 }
 
 proof fn stints_add_up(study: Study, spells: [Spell], stints: [Stint]) {
