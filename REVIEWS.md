@@ -121,3 +121,122 @@ I saw each of these. README.md gives most of them as limits, but each could misl
 7. **Should Print give the whole report?** With 41 events it gives the 25 on the screen, and "1–25 of 41", under a
    line that counts 41 as over the rating. The only drop was last, and so left out. A page holds at most 100 rows.
    The download has them all.
+
+## 2027-01-09, at 5a9640f
+
+A second review of the same code, which looks where the one above didn't. Its eight bugs are unfixed, and aren't
+repeated here. I drove the built page in Chromium, and tried files with more than one set of readings or times, loggers
+that sleep or have coarse steps, rides against handling, throws, leans, and losing what was typed.
+
+These held:
+
+- In each of the 24 ways to mount the logger, set by **Change**, drops on 25 faces, edges and corners were named right.
+- Some 2,300 random clicks, zooms, drags, keys and changes, over nine odd files and the examples, gave no panic.
+- Logs with 32,000 events, 32,000 blows in one event or 4,000 tips opened in under 8 s. Each then took a rating, or 50
+  handovers, in under a second.
+- Printed to an A4 PDF, both tables kept every column, also from dark mode and with 40-character names. With those
+  names and a rating, nothing scrolled sideways at ten widths from 320 to 1,440 px.
+
+Logs are written as above. *The topple* is the one in bug 6 above, from 2 s to the end of its (-17, 0, -8). The numbers
+go on from that review's.
+
+### Bugs, worst first
+
+**9. Of two sets of x, y and z, the first is used without a word, so a 60 g drop is cleared.**
+
+- **Input:** `# Range: 200 g`, and the names `time,low x,low y,low z,high x,high y,high z`, as from a logger with a 16 g
+  sensor and a 200 g one. Then air for 400 ms, and 20 ms in which low z is 16 and high z is 60. The rating is 20.
+- **Right:** 60.0 g and "40.0 g over", as it is with the high columns first, or else a refusal. README.md says that a
+  file reads the same however its columns are named and ordered.
+- **It did:** "16.0 g", "4.0 g under" and "Every recorded blow was within the 20.0 g rating". Nothing says which columns
+  were read.
+- With `time,compass x,compass y,compass z,accel x,accel y,accel z` and a compass that reads (0.1, 0.2, 0.95), it's
+  "No blow was recorded", with no warning.
+
+**10. A crate that the log shows on another side "ended up upright", or "was never turned over".**
+
+- **Input:** the topple, (-1, 0, 0) for 300 ms, no samples for 6 h, and a minute of standing at a sample a second.
+  That's a logger that sleeps soon after a blow, in a crate that someone stood up again. A has it from 09:00.
+- **Right:** a tip and then an unseen turn, as it is with 600 ms in place of 300. At the least it ended up "unknown",
+  as when the log ends there. README.md says that a crate that's on another side after a gap has had an unseen turn.
+- **It did:** one knock, "Struck on its top right edge", that ended up "upright". "Not upright" is "Never", and A's
+  highest drop is "none". With a sample every 10 minutes from 10 minutes after it, the topple is "Jolted by the road".
+- With a sample every 10 minutes, take an hour of standing, one each of (1, 0, 0), (0, 0, -1) and (-1, 0, 0), and an
+  hour of standing. The report says "the crate was never turned over", and "Not upright" is "Never". It says the same
+  at a sample an hour, if the third of five is (0, 0, -1), though that one comes after a gap.
+
+**11. A sideways shove is taken for an upward throw, which halves the height.**
+
+- **Input:** (0.8, 0, 1) for 600 ms, air for 500 ms, and (0, 0, 25) for 20 ms. That's a crate on a stack, which goes
+  off the front as the truck brakes hard.
+- **Right:** 123 cm, as it is if the shove lasts 450 ms. It stood upright, and z is never over 1 g before the fall, so
+  nothing pushed it up.
+- **It did:** "Dropped 63 cm" and "It was thrown", with no "at least". A shove of 0.7 g gives 74 cm, and 1 g gives 42.
+
+**12. A crate that never left the floor of a warehouse is "Jolted by the road".**
+
+- **Input:** an hour of standing at a sample every 5 minutes. Then the logger wakes for standing for 100 ms, (0, 0, 10)
+  for 20 ms and (0, 0, 0.8) for 100 ms. After 5 minutes with no sample, there's another hour like the first.
+- **Right:** a knock, and Riding "Never". README.md says that a ride is three minutes or more of shaking, and this log
+  shows 120 ms of it.
+- **It did:** a road bump, "Jolted by the road, through its bottom face", and Riding "5 min".
+- A fast logger does it too. At 100 samples a second, take (0, 0, 6) for 20 ms and a minute of standing, seven times
+  over, between two stands of ten minutes. That's seven road bumps, and Riding "6 min".
+
+**13. A still crate rides for hours if its sensor has coarse steps.**
+
+- **Input:** two hours of standing at a sample a second, where z is 1.0625 in every hundredth sample from the 51st.
+  That's one step of an 8-bit sensor of ±8 g, and a standard deviation of 0.006 g.
+- **Right:** Riding and Handled are "Never". README.md says that steady noise of up to 0.03 g isn't movement.
+- **It did:** Riding "1 h 58 min".
+- With normal noise of 0.012 g, rounded to that step, three runs gave 35 to 92 minutes of riding and 17 to 66 of
+  handling. Noise of 0.015 g, written with one decimal at 50 samples a second, was handled for 29 of 30 minutes. Steps
+  of 0.049 g or less were fine.
+
+**14. A padded topple's bounce is a drop.** This is near bug 7, but here the push is a blow.
+
+- **Input:** the topple, (-1.8, 0, 0) for 110 ms as the padding springs back, air for 180 ms, (-6, 0, 0) for 20 ms, and
+  a last 2 s of (-1, 0, 0).
+- **Right:** one tip onto its right face, as it is with 90 ms in place of 110. README.md says that a topple's bounce
+  isn't a drop.
+- **It did:** no tip. There's a knock on the top right edge that ended up "upright", and then a drop of 4 cm.
+
+**15. The log is refused if the drop kills the sensor early in the trip.**
+
+- **Input:** at 100 samples a second, a minute of standing, air for 400 ms, (0, 0, 20) for 20 ms, standing for 1 s, and a
+  last 15 minutes of zeros. That's in proportion to a sensor that dies on the first day of two weeks.
+- **Right:** a drop of 78 cm and then a gap, as it is with 500 s of zeros. README.md calls a dead sensor's time a gap.
+- **It did:** refused the file, and said "Export the raw acceleration, with gravity left in", which it already is.
+
+**16. The time is guessed where it isn't clear.**
+
+- **Input:** the names `uptime,timestamp,x,y,z`, with ms since the start and then a full date. Then air for 400 ms, and
+  (0, 0, 60) for 20 ms, with a range of 200 g.
+- **Right:** a drop of 78 cm on 3 December, as it is with the two columns swapped, or else a refusal. README.md says
+  that a file is refused if it isn't clear which column is the time.
+- **It did:** a knock on "Day 1" at 00:40. It does warn that the log can't show a fall.
+- With one column, named `time (0.1 ms)`, its counts are read as ms. The drop is then a knock with "no free fall", and
+  there's no warning. And a time such as `20261203100030` is dated "Mon 20 Jan 2612".
+
+**17. A crate that's tossed up onto something gets a height that it never fell.**
+
+- **Input:** (0, 0, 2) for 400 ms, air for 450 ms, and (0, 0, 3) for 20 ms.
+- **Right:** about 1 cm. That push makes it climb for 400 ms, and README.md measures a throw from the top of its arc.
+- **It did:** "Dropped 25 cm", with "226 ms was on the way down".
+
+### For the owner to decide
+
+8. **Should typed handovers be so easy to lose?** One click beside the Handovers box closes it, and throws away all that
+   was typed in it. Once applied, they and the rating are lost with no question on a reload, or if the same file is
+   dropped on the page again.
+9. **Is a crate that's fallen against a wall upright?** It leans to 50° in a second, hits with (-12, 0, 1) for 20 ms, and
+   stays at (-0.77, 0, 0.64) for two days. That's a knock that ended up "upright", and "Not upright" is "Never".
+10. **Should standing a crate up again count as a tip?** Raised from its side over 4 s, and set down with 3 g, it has
+    "Tipped over onto its bottom face". That counts under Tips for the holder who put it right.
+11. **Should one sample decide which way is up?** If a log's first sample is (1, 0, 0), and it then stands for an hour,
+    there's a gentle turn and "Not upright: 1 h". A flat drop in it is "onto its right face". **Change** can correct it.
+12. **Should a small blow name the event when a far harder one follows?** (3, 0, 1) for 10 ms, standing for 900 ms, and
+    (0, 40, 1) for 20 ms is "Struck on its left face" at 40.0 g, though the front took that. A 5 cm drop, standing for
+    1.1 s, and a ram of 60 g from the side is "Dropped 5 cm onto its bottom face", with the ram as its bounce.
+13. **Should a total say "Never" of time that wasn't recorded?** At a sample an hour, a crate that's on its side in
+    every sample for three days has "Not upright: Never", above an unseen turn that left it on its side.
