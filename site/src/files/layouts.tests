@@ -1,7 +1,7 @@
 // The same three samples, written out as different loggers would.
 import csv
 import ../rules/log { Sample }
-import ./log_file { read_log }
+import ./log_file { advice, read_log }
 
 const samples = [
   Sample { time: 0, x: 0, y: 0, z: 1000 },
@@ -49,28 +49,69 @@ const bystanders: List<List<Column>> = [
   [column("Time zone", "1 1 1")],
   axes("Gravity ", "", ["0 0 1", "0 0 0", "1 1 0"]),
   axes("Gyro ", "", ["1 1 1", "0 0 0", "0 0 0"]),
+  axes("Compass ", "", ["0.1 0.1 0.1", "0.2 0.2 0.2", "0.95 0.95 0.95"]),
+  axes("", " (µT)", ["20 20 20", "0 0 0", "44 44 44"]),
 ]
 
 type Picks = List<u8> where it.size <= 4
-type Places = List<u8> where it.size == 16
+type Places = List<u8> where it.size == 19
 
-test "a log reads the same whatever its columns are called, and whatever is among them" (
+// Which time and readings a file has, what else it has, in what order, and how it's written.
+data Layout {
   time: u8,
   reading: u8,
   others: Picks,
   places: Places,
   separator: u8,
   is_commented: Bool,
-) {
-  wanted = [times[time % times.size]] + readings[reading % readings.size]
+}
+
+fn Layout.readings(self) -> List<Column> { readings[@reading % readings.size] }
+
+fn Layout.text(self, more: List<Column> = []) -> Text {
+  wanted = [times[@time % times.size]] + @readings() + more
   var columns = List<Column>()
-  for i, next in wanted + others.flat_map(other => bystanders[other % bystanders.size]) {
-    columns.insert(Int(places[i]) % (columns.size + 1), next)
+  for i, next in wanted + @others.flat_map(other => bystanders[other % bystanders.size]) {
+    columns.insert(Int(@places[i]) % (columns.size + 1), next)
   }
 
   separators: List<csv.Separator> = [',', ';', '\t']
-  var out = csv.Writer.for_programs(separators[separator % 3])
+  var out = csv.Writer.for_programs(separators[@separator % 3])
   out.write_row(columns.map(next => next.name))
   for row in 0..3 { out.write_row(columns.map(next => next.cells[row])) }
-  expect read_log("{if is_commented { "# " } else { "" }}{out.take_text()}").samples == samples
+  "{if @is_commented { "# " } else { "" }}{out.take_text()}"
+}
+
+test "a log reads the same whatever its columns are called, and whatever is among them" (
+  layout: Layout,
+) {
+  expect read_log(layout.text()).samples == samples
+}
+
+// What comes before and after the direction, in a second accelerometer's names.
+const rivals = [
+  ("", ""), ("high ", ""), ("Acc", " (g)"), ("linear_accel.", ""), ("gF", ""), ("a", "2"),
+]
+
+fn refusal(text: Str) -> Text {
+  _ = read_log(text) catch problem { return advice(problem) }
+  "none"
+}
+
+test "a file is refused just if a direction has a second column, and the reason names both" (
+  layout: Layout,
+  rival: u8,
+  doubled: (Bool, Bool, Bool),
+) {
+  (before, after) = rivals[rival % rivals.size]
+  second = axes(before, after, ["0 0 0", "0 0 0", "1 60 1"])
+  is_doubled = [doubled.0, doubled.1, doubled.2]
+  directions = [0, 1, 2].filter(i => is_doubled[i])
+  reason = refusal(layout.text(more: directions.map(i => second[i])))
+  expect reason.contains("Keep one set") == not directions.is_empty()
+  expect reason.count("“") == 2 * directions.size
+  for i in directions {
+    expect reason.contains("“{layout.readings()[i].name}”")
+      and reason.contains("“{second[i].name}”")
+  }
 }
