@@ -20,8 +20,17 @@ pub data Columns {
 
 pub fn Columns.axes(self) -> [Int; 3] { [@x, @y, @z] }
 
+// The names of several columns, any of which could be the acceleration along this axis.
+pub data Rivals { axis: Text, names: List<Text> }
+
 // `lines` is how many lines come before the first sample.
-pub data Heading { lines: Int, separator: csv.Separator, columns: Columns, limit: Limit? }
+pub data Heading {
+  lines: Int,
+  separator: csv.Separator,
+  columns: Columns,
+  rivals: List<Rivals>,
+  limit: Limit?,
+}
 
 const separators: List<csv.Separator> = [';', '\t', ',']
 
@@ -32,15 +41,16 @@ pub fn read_heading(lines: [Str]) -> Heading? {
     if line.starts_with("#") { continue }
     for separator in separators {
       cells = cells_of(line, separator)
-      (count, found) = if is_sample(cells) {
-        (i, columns_under(notes, separator, cells))
+      (count, found, rivals) = if is_sample(cells) {
+        names = names_above(notes, separator, cells)
+        (i, columns_under(names, cells), rivals_among(names))
       } else {
-        (i + 1, named_columns(cells))
+        (i + 1, named_columns(cells), rivals_among(cells))
       }
 
       if found is some(columns) {
         limit = stated_limit(lines[..count].join("\n"))
-        return Heading { lines: count, separator, columns, limit }
+        return Heading { lines: count, separator, columns, rivals, limit }
       }
     }
   }
@@ -60,11 +70,14 @@ fn cells_of(line: Str, separator: csv.Separator) -> List<Text> {
 fn is_sample(cells: [Text]) -> Bool { cells.count(cell => number(cell) is not none) >= 3 }
 
 // The samples have begun, so any names are behind a "#", or aren't ones that we know.
-fn columns_under(notes: [Str], separator: csv.Separator, sample: [Text]) -> Columns? {
+fn names_above(notes: [Str], separator: csv.Separator, sample: [Text]) -> List<Text> {
   rows = notes.map(note => cells_of((note.strip_prefix("#") else note).trim(), separator))
-  cells = rows.last_where(row => row.size == sample.size) else [""]
+  rows.last_where(row => row.size == sample.size) else [""]
+}
+
+fn columns_under(cells: [Text], sample: [Text]) -> Columns? {
   names = cells.map(words_of)
-  if ["x", "y", "z"].all(axis => names.any(words => has_axis(words, axis))) {
+  if axis_names.all(axis => names.any(words => has_axis(words, axis))) {
     return named_columns(cells)
   }
 
@@ -185,8 +198,10 @@ fn is_counter(words: [Text]) -> Bool {
   words.any(word => counter_words.has(word)) and not says_time(words)
 }
 
+const axis_names = ["x", "y", "z"]
 const axis_prefixes = ["", "a", "acc", "accel", "acceleration", "gf"]
-const other_sensors = ["gyr", "mag", "rot", "rad", "deg", "dps"]
+const other_sensors = ["gyr", "mag", "rot", "rad", "deg", "dps", "compass"]
+const compass_units = ["ut", "gauss"]
 
 fn has_axis(words: [Text], axis: Str) -> Bool {
   words.any(word => axis_prefixes.any(prefix => word == "{prefix}{axis}"))
@@ -196,7 +211,26 @@ fn has_axis(words: [Text], axis: Str) -> Bool {
 fn names_axis(words: [Text], axis: Str) -> Bool {
   has_axis(words, axis)
     and not words.any(word => other_sensors.any(sensor => word.starts_with(sensor)))
+    and not words.any(word => compass_units.has(word))
     and not words[0].starts_with("grav")
+}
+
+// The wrong sensor's columns could clip a blow or miss it, and only the file's owner knows which is
+// right.
+fn rivals_among(cells: [Text]) -> List<Rivals> {
+  axis_names
+    .map(axis => {
+      names = cells.filter(cell => could_be_axis(words_of(cell), axis))
+      Rivals { axis, names: names.map(name => name.trim()) }
+    })
+    .filter(rivals => rivals.names.size > 1)
+}
+
+// A second sensor's may be numbered, as in "ax2". A column that names all three is their total.
+fn could_be_axis(words: [Text], axis: Str) -> Bool {
+  plain: List<Text> =
+    words.map(word => if word[word.size - 1].is_digit() { word[..word.size - 1] } else { word })
+  names_axis(plain, axis) and not axis_names.all(other => has_axis(plain, other))
 }
 
 fn unit_of(words: [Text]) -> Unit? {

@@ -3,7 +3,7 @@ import csv
 import ../rules/log { Acceleration, Limit, Log, Sample, Time, is_in_order, one_g, second }
 import ../rules/vector { Vector }
 import ../words/calendar { Calendar }
-import ./heading { Columns, Heading, Unit, number, read_heading }
+import ./heading { Columns, Heading, Rivals, Unit, number, read_heading }
 import ./stamp { Timing, timing_of }
 
 // The samples are in order of time, and along the logger's own axes.
@@ -16,6 +16,7 @@ pub type LogFile {
 
 pub type Problem =
   | no_columns
+  | several_sets(List<Rivals>)
   | too_short
   | no_gravity
   | out_of_range
@@ -24,13 +25,18 @@ pub type Problem =
   | backward(line: Int)
 
 pub table advice(problem: Problem) -> Text {
-  :no_columns     => "It needs columns named time, x, y and z."
-  :too_short      => "It has fewer than two samples."
-  :no_gravity     => "The readings seldom add up to a steady 1 g, so a fall can't be told from a rest. Export the raw acceleration, with gravity left in."
-  :out_of_range   => "It has a reading of over 10,000 g, which is more than this page can handle."
-  :bad_row(line)  => "Line {line} doesn't have a number for each of x, y and z."
-  :bad_time(line) => "The time on line {line} can't be read, or is over 1,000 days from the first."
-  :backward(line) => "The time on line {line} is earlier than the one before it."
+  :no_columns          => "It needs columns named time, x, y and z."
+  :several_sets(found) => "More than one column could be the acceleration: {found.map(rivals_text).join("; ")}. Keep one set of x, y and z, and remove the rest."
+  :too_short           => "It has fewer than two samples."
+  :no_gravity          => "The readings seldom add up to a steady 1 g, so a fall can't be told from a rest. Export the raw acceleration, with gravity left in."
+  :out_of_range        => "It has a reading of over 10,000 g, which is more than this page can handle."
+  :bad_row(line)       => "Line {line} doesn't have a number for each of x, y and z."
+  :bad_time(line)      => "The time on line {line} can't be read, or is over 1,000 days from the first."
+  :backward(line)      => "The time on line {line} is earlier than the one before it."
+}
+
+fn rivals_text(rivals: Rivals) -> Text {
+  "{rivals.names.map(name => "“{name}”").join(" and ")} for {rivals.axis}"
 }
 
 const most_heading_bytes = 20_000
@@ -40,6 +46,7 @@ type Row { time: Time, felt: Vector }
 pub fn read_log(text: Str) -> LogFile {
   body = text.strip_prefix("\u{FEFF}") else text
   heading = read_heading(body.first_bytes(most_heading_bytes).lines()) else fail Problem.no_columns
+  if not heading.rivals.is_empty() { fail Problem.several_sets(heading.rivals) }
   (rows, calendar) = read_rows(after_lines(body, heading.lines), heading)
   unit = unit_of(rows, heading.columns.unit) else fail Problem.no_gravity
   LogFile { samples: rows.map(row => sample_of(row, unit)), calendar, limit: heading.limit }

@@ -64,6 +64,19 @@ test "a file is refused if it doesn't say which column is the time" {
   expect read_log("Zeit,X,Y,Z,T\n0,0,0,1,21\n0.5,-2,0,1,21") fails Problem.no_columns
 }
 
+test "four columns aren't taken for the time, x, y and z if two of them are along one direction" {
+  expect read_log("time,low z,high z,temp\n0,1,1,0\n1,16,60,0") fails Problem.several_sets(_)
+}
+
+test "a total, a scaled figure or a note about the axes isn't a second set" {
+  text = each(
+    "time,x,y,z,sqrt(x2 + y2 + z2)\n0,0,0,1,1\n0.5,-2,0,1,2.2",
+    "time,x,y,z,temp x10\n0,0,0,1,210\n0.5,-2,0,1,210",
+    "gain x,offset x,gain y,gain z\ntime,x,y,z\n0,0,0,1\n0.5,-2,0,1",
+  )
+  expect read_log(text).samples == two_samples
+}
+
 test "a sample whose readings are lost is refused, since it may be the blow" {
   row = each("1 OVERLOAD", "1,,,", "1;0;0;16", "# lid,\"\n1,0,0,16\n# 5\"")
   expect read_log("time,x,y,z\n0,0,0,1\n{row}\n2,0,0,1\n") fails Problem.bad_row(3)
