@@ -2,7 +2,7 @@
 import test_tabs { css, role }
 import ./holders { opened }
 import ./words/report { lines_of }
-import ./written { Piece, file_of, study_of }
+import ./written { Piece, file_of, standing, study_of }
 
 with test_tabs
 
@@ -40,4 +40,33 @@ test "a compass is passed over, whether it comes first or last" {
   study = study_of(each(drop_seen_by(compass, accel), drop_seen_by(accel, compass)))
   expect lines_of(study).map(line => "{line.kind}, {line.height_text}, {line.peak_text}")
     == ["Drop, 78 cm, 25.0 g"]
+}
+
+// What the page says of the range, and then of the peak against a rating of 20 g.
+fn rated(notes: Str, among_samples: List<Piece>, landing: Int) -> List<Text> {
+  drop: List<Piece> = [:stay(400, "0,0,0"), :stay(20, "0,0,{landing}"), standing]
+  tab = opened(file_of([standing] + among_samples + drop, notes: notes))
+  tab.click(role(:button, "Shock rating"))
+  tab.type("Shock rating, in g", "20")
+  tab.click("Apply")
+  range = tab.texts(css(".assumptions"))[0].cut_text("Its range ").1 else ""
+  [Text(range.cut(',').0.cut('.').0)] + tab.texts(css(".report tbody tr > *"))[5..7]
+}
+
+test "a blow that clipped at the lower of two ranges is a minimum, and isn't cleared" {
+  set_time_limit(120s)
+  restarted: List<Piece> = [:note("# Range: 16 g")]
+  for said in [
+    rated("# Sensor range: 200 g\n# Selected range: 16 g", [], 16),
+    rated("# Range: 200 g\n# Z range: 16 g", [], 16),
+    rated("# Range: 200 g\n# Range: 16000 mg", [], 16),
+    rated("# Range: 200 g", restarted, 16),
+  ] {
+    expect said == ["isn't known", "at least 16.0 g", "can't tell"]
+  }
+}
+
+test "a higher range of something else leaves the sensor's known" {
+  expect rated("# Weight range: 900 g\n# Range: 16 g\n# Gyro range: 2000 dps", [], 12)
+    == ["is ±16 g", "12.0 g", "8.0 g under"]
 }

@@ -3,8 +3,10 @@ import ./files/log_file { read_log }
 import ./files/setup { likely_setup }
 import ./rules/study { Study }
 
-// For a number of milliseconds, there's a row for each with these cells after its time.
-pub type Piece = stay(Int, Text)
+pub type Piece =
+  // For a number of milliseconds, there's a row for each with these cells after its time.
+  | stay(Int, Text)
+  | note(Text)
 
 pub const standing = Piece.stay(2000, "0,0,1")
 
@@ -16,6 +18,7 @@ pub fn file_of(pieces: [Piece], notes: Str = "# Range: 50 g", names: Str = "time
         for ms in now..now + length { text.add("{ms},{cells}\n") }
         now += length
       }
+      :note(line) => text.add("{line}\n")
     }
   }
 
