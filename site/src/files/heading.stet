@@ -95,7 +95,7 @@ pub fn number(cell: Str) -> F64? {
 }
 
 // The runs of letters and digits, in lower case. There are two characters for micro.
-fn words_of(name: Str) -> List<Text> {
+pub fn words_of(name: Str) -> List<Text> {
   spaced = name
     .replace("µ", "u")
     .replace("μ", "u")

@@ -4,6 +4,7 @@ import ../rules/log { Acceleration, Limit, Log, Sample, Time, is_in_order, one_g
 import ../rules/vector { Vector }
 import ../words/calendar { Calendar }
 import ./heading { Columns, Heading, Rivals, Unit, number, read_heading }
+import ./ranges { is_undercut }
 import ./stamp { Timing, timing_of }
 
 // The samples are in order of time, and along the logger's own axes.
@@ -49,7 +50,9 @@ pub fn read_log(text: Str) -> LogFile {
   if not heading.rivals.is_empty() { fail Problem.several_sets(heading.rivals) }
   (rows, calendar) = read_rows(after_lines(body, heading.lines), heading)
   unit = unit_of(rows, heading.columns.unit) else fail Problem.no_gravity
-  LogFile { samples: rows.map(row => sample_of(row, unit)), calendar, limit: heading.limit }
+  is_in_doubt = heading.limit is some(stated) and is_undercut(stated, body)
+  limit = if is_in_doubt { none } else { heading.limit }
+  LogFile { samples: rows.map(row => sample_of(row, unit)), calendar, limit }
 }
 
 fn after_lines(text: Str, count: Int) -> Str {

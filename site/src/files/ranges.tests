@@ -69,3 +69,38 @@ test "the range isn't known if any note about one gives a lower figure of 2 g or
 fn may_disagree(note: Note) -> Bool {
   note.place == :above and note.label % labels.size < own_labels and note.milli_g() != stated
 }
+
+fn limit_beside(note: Str) -> Limit? {
+  read_log("# Range: 200 g\ntime,x,y,z\n0,0,0,1\n# {note}\n1,0,0,1\n").limit
+}
+
+test "a lower figure is found in a list, a span or a row of cells" {
+  note = each(
+    "Ranges: 2,4,8 g",
+    "Range: -16 to 200 g",
+    "Range: ±16 or ±200 g",
+    "Range,16,g",
+    "Range in mg = 16000, rate: 800 Hz",
+    "range_g=16",
+    "Range: 16\u{a0}g",
+  )
+  expect limit_beside(note) is none
+}
+
+test "a number that isn't in g or mg, or is under 2 g, leaves the range known" {
+  note = each(
+    "Range 2: 200 g",
+    "Range: 200 g, 20 LSB/g, 12 bit",
+    "Range: 200 g, steps of 97,65 mg",
+    "Range: 200 g, steps of 3.906 mg",
+    "Range: 200 g, noise 150 µg",
+    "Compass range: 4 gauss",
+    "Gyro range: 125 deg/s",
+    "Range: 1{"0".repeat(400)} g",
+  )
+  expect limit_beside(note) == 200_000
+}
+
+test "no note makes the search panic" (before: Text, after: Text) {
+  _ = is_undercut(200_000, "{before} range {after} g")
+}
