@@ -1,0 +1,52 @@
+// What the page says of a fall that's broken just before it lands.
+import test_tabs { BrowserTab, css }
+import ./holders { downloaded, hand_over, opened }
+import ./words/report { lines_of }
+import ./written { Piece, file_of, standing, study_of }
+
+with test_tabs
+
+const air = "0,0,0"
+const rattle = Piece.stay(1, "0,0,0.5")
+
+fn landing_after(pieces: List<Piece>) -> Text {
+  file_of([standing] + pieces + [:stay(20, "0,0,25"), standing])
+}
+
+fn rows(text: Str) -> List<Text> {
+  lines_of(study_of(text)).map(line => "{line.kind}, {line.height_text}, {line.peak_text}")
+}
+
+fn account(tab: BrowserTab) -> Text { tab.texts(css(".story p"))[0] }
+
+test "a knock that came just after weightlessness may have ended a fall, and says why" {
+  tab = opened(landing_after([:stay(455, air), rattle, :stay(44, air)]))
+  hand_over(tab, "2026-12-03 09:00, A")
+  expect tab.texts(css(".report tbody tr > *"))[4..6] == ["can't tell", "25.0 g"]
+  expect downloaded(tab).lines()[1..]
+    == ["1,Knock,2026-12-03 10:00:02.510 UTC,can't tell,25.0 g,bottom face,,upright,A"]
+  expect tab.texts(css("h1")) == ["Struck on its bottom face"]
+  expect tab.texts(css(".verdict .warning"))
+    == ["For 1 event, the log can't tell whether the crate fell."]
+  expect account(tab).starts_with(
+    "The log shows 454 ms of weightlessness that ended 46 ms before the blow, so a fall can't be ruled out,"
+  )
+  expect tab.texts(css(".custody tbody tr > *"))[8..] == ["can't tell", "25.0 g"]
+}
+
+test "so may one after a scrape or a slow landing, but not after standing for 300 ms" {
+  scraped: List<Piece> = [:stay(440, air), :stay(30, "0.6,0,0"), :stay(30, air)]
+  expect rows(landing_after(scraped)) == ["Knock, can't tell, 25.0 g"]
+  expect rows(landing_after([:stay(500, air), :stay(45, "0,0,2")])) == ["Knock, can't tell, 25.0 g"]
+  expect rows(landing_after([:stay(500, air), :stay(300, "0,0,1")]))
+    == ["Knock, no free fall, 25.0 g"]
+}
+
+test "a height is a minimum if the crate was weightless again before the blow" {
+  tab = opened(landing_after([:stay(464, air), rattle, :stay(35, air)]))
+  expect tab.texts(css("h1")) == ["Dropped at least 105 cm onto its bottom face"]
+  expect tab.texts(css(".report tbody tr > *"))[4] == "at least 105 cm"
+  expect account(tab)
+    == "It was weightless for 464 ms, which is a fall of at least 105 cm. The peak was 25.0 g. It was weightless again just before the blow, so it may have fallen further."
+  expect rows(landing_after([:stay(500, air)])) == ["Drop, 123 cm, 25.0 g"]
+}
