@@ -288,6 +288,41 @@ test "a fall that scrapes past something has its true height, or a minimum that'
   expect if found.is_minimum { error <= 0.0 } else { error.abs() <= 0.01 }
 }
 
+type LastMs = Int where 1 <= it <= 60
+type LateScrapeMs = Int where 1 <= it <= 180
+type IdleMs = Int where 1 <= it <= 20
+
+// The logger idles until the scrape, and the crate is let go just before one of its samples.
+test "a fall that scrapes past something as it lands is a true minimum, or can't be told" (
+  before: StretchMs,
+  scrape: LateScrapeMs,
+  drag: Drag,
+  after: LastMs,
+  idle: IdleMs,
+  seed: u8,
+) {
+  var crate = Recorder(100_000, seed), speed = 0.0, meters = 0.0
+  crate.stand(second, millisecond)
+  for (ms, step, borne) in [
+    (before + 20, idle, 0.0),
+    (scrape, 1, 0.45 + 0.0055 * F64(drag)),
+    (after, 1, 0.0),
+  ] {
+    crate.play(ms * millisecond, step * millisecond, _ => Vector { z: borne })
+    (time, gain) = (F64(ms) / 1000.0, gravity * (1.0 - borne))
+    meters += speed * time + gain * time * time / 2.0
+    speed += gain * time
+  }
+
+  crate.land(crate.up, speed, 15 * millisecond, 0.15)
+  [line] = lines_of(Study(crate.finish())) else panic("there should be one event")
+  if line.height is some(millimeters) {
+    expect line.height_text.starts_with("at least") and F64(millimeters) / 1000.0 <= meters
+  } else {
+    expect line.height_text == "can't tell"
+  }
+}
+
 // What shows of the flight is over 300 ms, and over four times its climb.
 type FallMs = Int where 330 <= it <= 700
 type RisePercent = Int where 0 <= it <= 25

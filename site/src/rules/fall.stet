@@ -1,5 +1,5 @@
 // Free fall, which is the only thing that a height is ever worked out from.
-import ./log { Sample, Time, follows_closely, is_in_order, millisecond, one_g, second }
+import ./log { Log, Sample, Time, follows_closely, is_in_order, millisecond, one_g, second }
 import ./reading { Reading }
 import ./swing { is_swing }
 import ./vector { Vector }
@@ -55,6 +55,35 @@ pub spec fn is_whole_run(samples: [Sample], first: Int, last: Int, impact: Int) 
     and (last + 1 == impact
       or misses_start(samples, last + 1)
       or not is_weightless(samples[last + 1]))
+}
+
+// It's all of some weightlessness that lasted 50 ms or more, and ended in the 250 ms before the
+// impact.
+spec fn is_late_run(samples: [Sample], first: Int, last: Int, impact: Int) -> Bool {
+  0 <= first < last < impact < samples.size
+    and (every i in first..=last { is_weightless(samples[i]) })
+    and (every i in first..last { samples[i + 1].time - samples[i].time <= 25 * millisecond })
+    and 50 * millisecond <= samples[last].time - samples[first].time
+    and samples[impact].time - samples[last].time <= 250 * millisecond
+    and (misses_start(samples, first) or not is_weightless(samples[first - 1]))
+    and (last + 1 == impact
+      or misses_start(samples, last + 1)
+      or not is_weightless(samples[last + 1]))
+}
+
+// There's such a run, other than a swing. None that lasts over 3 s is one.
+pub spec fn follows_weightlessness(log: Log, impact: Int) -> Bool {
+  any last in 0..impact {
+    any first in 0..last {
+      is_late_run(log.samples, first, last, impact)
+        and (log.samples[last].time - log.samples[first].time > 3 * second
+          or not is_swing(log.samples, 0, first, last))
+    }
+  }
+}
+
+pub spec fn is_weightless_between(samples: [Sample], last: Int, impact: Int) -> Bool {
+  any i, sample in samples { last < i < impact and is_weightless(sample) }
 }
 
 // The log has nothing for the 25 ms before this sample.

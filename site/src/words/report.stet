@@ -3,6 +3,7 @@ import csv
 import fields
 import ../rules/custody { Custody, no_handovers }
 import ../rules/event { Event, is_ranking_of }
+import ../rules/fall { follows_weightlessness, is_weightless_between }
 import ../rules/log { is_closely_recorded, millisecond }
 import ../rules/rating { Rating, event_against }
 import ../rules/study { Study }
@@ -47,6 +48,22 @@ pub fn lines_of(
   claim every line in result {
     if line.height_text == "no free fall" and study.events[line.position].impact is some(impact) {
       every blow in impact.incident.blows() { is_closely_recorded(study.log.samples, blow.first) }
+    }
+  }
+
+  // Nor if the crate was weightless just before the first of them.
+  claim every line in result {
+    if line.height_text == "no free fall" and study.events[line.position].impact is some(impact) {
+      not follows_weightlessness(study.log, impact.incident.landing.first)
+    }
+  }
+
+  // A height is exact only if it's timed to the last weightless sample before the blow.
+  claim every line in result {
+    if study.events[line.position].impact is some(impact)
+        and impact.incident.landing.fall is some(fall)
+        and is_weightless_between(study.log.samples, fall.last, impact.incident.landing.first) {
+      line.height_text.starts_with("at least ")
     }
   }
 
