@@ -105,9 +105,11 @@ fn Story.height(self) -> Text? {
 }
 
 // The log misses some of the 90 ms before any of the blows, or shows a long flight after the first.
+// Or the first ended 50 ms or more of weightlessness, which was too long for free fall.
 fn Story.is_in_doubt(self) -> Bool {
   ([@opening] + @rest).any(move => move.is_missed and move.flight < 90)
     or @rest.any(move => (move.falling_time() else 0) > 300)
+    or @opening.flight - 1 >= 50
 }
 
 fn Story.milli_g(self) -> Int {

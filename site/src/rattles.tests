@@ -50,3 +50,15 @@ test "a height is a minimum if the crate was weightless again before the blow" {
     == "It was weightless for 464 ms, which is a fall of at least 105 cm. The peak was 25.0 g. It was weightless again just before the blow, so it may have fallen further."
   expect rows(landing_after([:stay(500, air)])) == ["Drop, 123 cm, 25.0 g"]
 }
+
+fn height_after(pieces: List<Piece>) -> Text {
+  lines_of(study_of(landing_after(pieces)))[0].height_text
+}
+
+// A run is timed from its first sample to its last.
+test "it takes 50 ms of weightlessness, which ended no more than 250 ms before the blow" {
+  expect [(51, 249), (51, 250), (50, 100), (4000, 0)].map(((flight, held)) => height_after([
+    :stay(flight, air),
+    :stay(held, "0,0,1"),
+  ])) == ["can't tell", "no free fall", "no free fall", "can't tell"]
+}

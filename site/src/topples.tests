@@ -41,6 +41,16 @@ test "the chart, the crate and the account don't call a swing free fall" {
     == "The log shows no free fall before it, so there's no drop height."
 }
 
+test "a swing leaves no doubt however slowly it lands, but a fall just before one does" {
+  padding = Leg.stay(100, -2.0, 0.0)
+  swing = leaned_too_far + [:ramp(100, -0.02, -0.48)]
+  expect rows(going_over(swing + [padding, :stay(20, -17.0, -8.0)]))
+    == ["Tip, no free fall, 18.8 g, on its right side"]
+  caught: List<Leg> = [:stay(300, 0.0, 0.0), :stay(60, -0.5, 0.5), :ramp(160, 0.0, -0.3)]
+  expect rows(going_over(caught + [:stay(20, -17.0, -8.0)]))
+    == ["Tip, can't tell, 18.8 g, on its right side"]
+}
+
 test "a crate that falls onto its side keeps its height, even if it spins" {
   (x, z) = each((0.0, 0.0), (0.25, 0.1))
   log = going_over([:stay(400, x, z), :stay(20, -20.0, 0.0)])

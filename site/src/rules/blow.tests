@@ -70,7 +70,8 @@ test "a sensor that reads 5% high doesn't make a drop into a throw" {
 }
 
 test "brushing something just before it lands doesn't hide the fall" {
-  expect heights([:held(100), :falling(400), :held(5), :falling(5), :hit(10, 9000)]) == ["78 cm"]
+  expect heights([:held(100), :falling(400), :held(5), :falling(5), :hit(10, 9000)])
+    == ["at least 78 cm"]
 }
 
 test "scraping past something on the way down makes the height a minimum" {

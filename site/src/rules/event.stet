@@ -1,6 +1,7 @@
 // The things that happened to the crate, and which of them were worst.
-import ./blow { crest_of }
+import ./blow { crest_of, is_true_to }
 import ./face { Contact }
+import ./fall { NearFall, follows_weightlessness, is_weightless_between, near_fall_before }
 import ./incident { Incident }
 import ./log { Log, Time, is_closely_recorded, millisecond, minute, second, shows_approach }
 import ./reading { Reading }
@@ -20,13 +21,14 @@ pub table Kind | label: Str {
 }
 
 // `contact` is the part that was hit first. `unwatched` is the number, from 0, of the first blow
-// that wasn't closely recorded. `ends_log` is whether the log stops too soon after the last blow to
-// show a new side.
+// that wasn't closely recorded. `near_fall` came just before the first blow, if that had no free
+// fall. `ends_log` is whether the log stops too soon after the last blow to show a new side.
 pub data Impact {
   incident: Incident,
   contact: Contact,
   tip: Tip?,
   unwatched: Size?,
+  near_fall: NearFall?,
   ends_log: Bool,
 }
 
@@ -58,12 +60,17 @@ pub fn Event.peak(self) -> Reading? {
 pub fn Event.may_hide_fall(self) -> Bool {
   claim result
     == (@kind != :drop and match @impact {
-      some(impact) => impact.unwatched is not none or holds_long_flight(impact.incident)
+      some(impact) => impact.unwatched is not none
+        or impact.near_fall is not none
+        or holds_long_flight(impact.incident)
       none => @kind == :unseen
     })
 
   impact = @impact else return @kind == :unseen
-  @kind != :drop and (impact.unwatched is not none or impact.incident.overlong_flight() is not none)
+  @kind != :drop
+    and (impact.unwatched is not none
+      or impact.near_fall is not none
+      or impact.incident.overlong_flight() is not none)
 }
 
 spec fn holds_long_flight(incident: Incident) -> Bool {
@@ -79,9 +86,19 @@ pub fn Event.is_cut_short(self) -> Bool { @turn is none and (@impact?.ends_log e
 pub spec fn is_recorded_in(log: Log, event: Event) -> Bool {
   if event.impact is some(impact) {
     (impact.unwatched is none) == was_watched(log, impact.incident)
+      and is_approach_shown(log, impact)
       and impact.ends_log == (log.end() - impact.incident.end() <= 500 * millisecond)
   } else {
     true
+  }
+}
+
+spec fn is_approach_shown(log: Log, impact: Impact) -> Bool {
+  landing = impact.incident.landing
+  match landing.fall {
+    some(fall) =>
+      (fall.resumed is not none) == is_weightless_between(log.samples, fall.last, landing.first)
+    none => (impact.near_fall is not none) == follows_weightlessness(log, landing.first)
   }
 }
 
@@ -113,6 +130,7 @@ pub fn find_events(
   turns: [Turn],
   timeline: Timeline,
 ) -> List<Event> {
+  proved require every incident in incidents { is_true_to(log, incident.landing) }
   claim result.count(event => event.kind == :drop)
     == incidents.count(incident => incident.is_drop())
   claim tells_of(result, incidents)
@@ -129,6 +147,7 @@ pub fn find_events(
       contact: part_struck(log, incident, tip, 0),
       tip,
       unwatched: first_unwatched(log, incident),
+      near_fall: if kind == :drop { none } else { near_fall_before(log, incident.landing.first) },
       ends_log: log.end() - incident.end() <= holding,
     }
 

@@ -18,7 +18,8 @@ const longest_landing = 40 * millisecond
 // A run of weightless samples, from the time of the first to the time of the last. It's partial if
 // the log doesn't show the crate being let go, so the fall may have begun earlier. `climb` is
 // how much of it was spent going up, if the crate was thrown. `was_held` is whether the log shows
-// it bearing its weight since the previous blow.
+// it bearing its weight since the previous blow. If it was weightless again before the impact,
+// `resumed` is the last time that it was.
 pub data Fall {
   first: Size,
   last: Size,
@@ -27,10 +28,12 @@ pub data Fall {
   is_partial: Bool,
   was_held: Bool,
   climb: Int,
+  resumed: Time?,
 }
   where first < last
     and shortest_fall <= end - start <= longest_fall
     and 0 <= 2 * climb <= end - start
+    and end <= (resumed else end)
 
 pub fn is_weightless(sample: Sample) -> Bool {
   claim result == (sample.x * sample.x + sample.y * sample.y + sample.z * sample.z < 400 * 400)
@@ -149,6 +152,9 @@ pub fn fall_before(samples: [Sample], impact: Size, floor: Size) -> Fall? {
   }
 
   claim if result is some(fall) { fall.climb == 0 or was_pushed(samples, fall.first) }
+  claim if result is some(fall) {
+    (fall.resumed is not none) == is_weightless_between(samples, fall.last, impact)
+  }
 
   (first, last) = try weightless_run(samples, impact, floor)
   (start, end) = (samples[first].time, samples[last].time)
@@ -170,6 +176,7 @@ pub fn fall_before(samples: [Sample], impact: Size, floor: Size) -> Fall? {
     is_partial,
     was_held: shows_support(samples, floor, first),
     climb,
+    resumed: samples[last + 1..impact].last_where(is_weightless)?.time,
   }
 }
 
@@ -222,6 +229,32 @@ fn shows_release(samples: [Sample], first: Size, floor: Size) -> Bool {
   }
 
   held <= floor
+}
+
+// Weightlessness that came too long before a blow to be its free fall, or lasted too long.
+pub data NearFall { length: Int, lead: Int }
+
+// Returns the latest that may have been a fall, if a rattle, a scrape or padding came after it.
+pub fn near_fall_before(log: Log, impact: Size) -> NearFall? {
+  require impact < log.samples.size
+  claim (result is not none) == follows_weightlessness(log, impact)
+
+  samples = log.samples
+  for last in reverse 0..impact {
+    lead = samples[impact].time - samples[last].time
+    if lead > longest_scrape { break }
+    goes_on =
+      last + 1 < impact and is_weightless(samples[last + 1]) and follows_closely(samples, last + 1)
+    if goes_on or not is_weightless(samples[last]) { continue }
+    first = start_of_run(samples, last)
+    length = samples[last].time - samples[first].time
+    if length < shortest_fall { continue }
+    if length > longest_fall or not is_swing(samples, 0, first, last) {
+      return NearFall { length, lead }
+    }
+  }
+
+  none
 }
 
 // A rebound leaves the ground within this long of the blow that caused it.
@@ -305,18 +338,28 @@ pub fn Fall.duration(self) -> Int {
   if @is_partial { seen } else { seen + seen / (@last - @first) }
 }
 
+// That allowance never runs past the last weightless sample of a fall that was resumed, since its
+// height is a minimum too.
 pub fn Fall.descent(self) -> Int {
-  claim result + @climb == @duration()
+  claim @end - @start <= result + @climb <= @duration()
+  claim match @resumed {
+    some(time) => result + @climb <= time - @start
+    none => result + @climb == @duration()
+  }
 
-  @duration() - @climb
+  until = @resumed else return @duration() - @climb
+  min(@duration(), until - @start) - @climb
 }
 
 // Half of g times the square of the time coming down, in millimeters.
 pub fn Fall.height(self) -> Reading {
-  claim result.is_minimum == @is_partial
+  claim result.is_minimum == (@is_partial or @resumed is not none)
   spec exact_trillionths = 4903 * @descent() * @descent()
   claim 0 <= exact_trillionths - result.amount * 1_000_000_000_000 < 2_000_000_000_000
 
   time = @descent()
-  Reading { amount: time * time / 1000 * 4903 / 1_000_000_000, is_minimum: @is_partial }
+  Reading {
+    amount: time * time / 1000 * 4903 / 1_000_000_000,
+    is_minimum: @is_partial or @resumed is not none,
+  }
 }

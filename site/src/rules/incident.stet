@@ -38,10 +38,11 @@ pub fn Incident.height(self) -> Reading? {
   Reading { ..height, is_minimum: height.is_minimum or @overlong_flight() is not none }
 }
 
-// The log misses the start of the fall, or the crate then flew for longer than it could bounce.
+// The log misses the start of the fall, or the crate was weightless again before it landed, or it
+// then flew for longer than it could bounce.
 pub spec fn may_have_fallen_further(incident: Incident) -> Bool {
   incident.landing.fall is some(fall)
-    and (fall.is_partial or any bounce in incident.bounces {
+    and (fall.is_partial or fall.resumed is not none or any bounce in incident.bounces {
       bounce.fall is some(flight) and flight.duration() > 2 * (fall.end - fall.start)
     })
 }

@@ -88,6 +88,8 @@ pub fn caution(study: Study) -> Text? {
 fn why_in_doubt(impact: Impact) -> Text {
   reason = if impact.unwatched == 0 {
     "The {duration_text(close_look)} before the blow weren't closely recorded"
+  } else if impact.near_fall is some(near) {
+    "The log shows {duration_text(near.length)} of weightlessness that ended {duration_text(near.lead)} before the blow"
   } else if impact.incident.overlong_flight() is not none {
     "The log doesn't show whether its long flight was a toss, a bounce or a fall"
   } else {
@@ -141,6 +143,10 @@ fn force(incident: Incident) -> Text {
 
 fn aftermath(incident: Incident) -> List<Text> {
   var sentences = List<Text>()
+  if incident.landing.fall?.resumed is not none {
+    sentences.push("It was weightless again just before the blow, so it may have fallen further.")
+  }
+
   count = incident.bounces.size
   if count > 0 {
     noun = if incident.is_drop() { count.with_noun("bounce") } else { count.with_noun("more blow") }
