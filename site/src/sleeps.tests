@@ -1,0 +1,61 @@
+// What the page says of a crate that turned over while its logger slept, or just before.
+import test_tabs { css }
+import ./holders { hand_over, opened }
+import ./rules/custody { Custody, Handover, usual_margin }
+import ./rules/log { hour }
+import ./words/report { lines_of }
+import ./written { Piece, file_of, standing, study_of }
+
+with test_tabs
+
+const upright = "0,0,1"
+const on_left = "1,0,0"
+const on_right = "-1,0,0"
+const six_hours = Piece.silence(21_600_000)
+
+fn minute_of(cells: Str) -> Piece { :rows(6000, 10, cells) }
+
+// Each event in order of time, if A has the crate from 09:00 and B from 12:00.
+fn story(pieces: List<Piece>) -> List<Text> {
+  handovers = [Handover { time: -hour, holder: "A" }, Handover { time: 2 * hour, holder: "B" }]
+  lines_of(study_of(file_of(pieces)), Custody(handovers, usual_margin))
+    .sorted_by(line => line.position)
+    .map(line => "{line.kind}, {line.height_text}, {line.peak_text}, {line.ended}, {line.holders}")
+}
+
+const found_on_left = "Unseen turn, can't tell, , on its left side, A or B"
+
+fn woken_by_knock(lying: Piece) -> List<Piece> {
+  [minute_of(upright), six_hours, lying, :stay(20, "9,0,0"), minute_of(on_left)]
+}
+
+test "a crate that's already lying there when it's knocked turned in the gap" {
+  lying = each(Piece.stay(90, on_left), :stay(30_000, "0.94,0,0.34"))
+  expect story(woken_by_knock(lying))
+    == [found_on_left, "Knock, no free fall, 9.0 g, on its left side, B"]
+}
+
+test "so did one that's still standing after a knock" {
+  knocked: List<Piece> = [standing, :stay(20, "8,0,1"), :stay(50, upright)]
+  expect story(knocked + [six_hours, minute_of(on_left)])
+    == ["Knock, no free fall, 8.1 g, upright, A", found_on_left]
+}
+
+test "a logger that wakes in the swing, or at the blow, has seen a tip" {
+  (from, height) = each((6420, "no free fall"), (6400, "no free fall"), (6700, "can't tell"))
+  expect story([minute_of(upright), six_hours, :topple(from), minute_of(on_right)])
+    == ["Tip, {height}, 18.8 g, on its right side, B"]
+}
+
+test "the page blames neither holder alone for a turn in a gap, and clears neither of it" {
+  tab = opened(file_of(woken_by_knock(:stay(90, on_left))))
+  hand_over(tab, "2026-12-03 09:00, A\n2026-12-03 12:00, B")
+  expect tab.texts(css("h1")) == ["Struck on its left face"]
+  expect tab.texts(css(".verdict .warning"))[0]
+    == "For 1 event, the log can't tell whether the crate fell."
+  expect tab.texts(css(".report tbody tr > :last-child")) == ["B", "A or B"]
+
+  // These are each holder's drops, tips, other blows and disputed events.
+  expect tab.texts(css(".custody tbody tr > *")).chunks(10).map(cells => cells[4..8].join(" "))
+    == ["0 0 0 1", "0 0 1 1"]
+}
