@@ -2,6 +2,7 @@
 import ../crate/pose { pose_at }
 import ../rules/face { Face, contact_of, face_toward }
 import ../rules/incident { find_incidents }
+import ../rules/log { hour }
 import ../rules/sides { find_sides }
 import ../rules/study { Study }
 import ../words/account { headline }
@@ -435,4 +436,76 @@ test "a crate that's dropped, stands and is dropped again has had two drops, eac
   }
 
   expect (first.turn?.to else Face.top) == onto.opposite() and later.turn is none
+}
+
+type Lean = Int where 0 <= it <= 25
+type SeenMs = Int where 30 <= it <= 1500
+type Jolt = knocked(on: Face, Shove) | dropped(Centimeters)
+
+fn Recorder.jolt(edit self, jolt: Jolt) {
+  match jolt {
+    :knocked(on, shove) => @strike(-on.outward(), F64(shove) / 50.0, 12 * millisecond, steady: @up)
+    :dropped(height) => {
+      time = (0.02 * F64(height) / gravity).sqrt()
+      @fly(time)
+      @strike(@up, gravity * time, 15 * millisecond)
+    }
+  }
+}
+
+// The crate goes over while the logger sleeps for six hours. On one side of that it's jolted, and
+// it's seen to be still in between. A lean is in degrees.
+test "a turn in a gap is an event of its own that spans the gap, whatever comes next to it" (
+  up: Face,
+  lean: Lean,
+  jolt: Jolt,
+  is_jolted_first: Bool,
+  seen: SeenMs,
+  step: StepMs,
+  noise: MilliG,
+  seed: u8,
+) {
+  if up == :top { return }
+  var crate = noisy(noise, seed)
+  crate.stand(second, millisecond)
+  if is_jolted_first {
+    crate.jolt(jolt)
+    crate.stand(seen * millisecond, step * millisecond)
+  }
+
+  (slept, tilt) = (crate.now, F64(lean).to_radians())
+  crate.now += 6 * hour
+  aside = if up == :bottom { Face.left } else { Face.top }
+  crate.up = up.outward() * tilt.cos() + aside.outward() * tilt.sin()
+
+  // Noise can make fewer samples than these look like a swing.
+  crate.stand(max(seen, noise * step) * millisecond, step * millisecond)
+  if not is_jolted_first { crate.jolt(jolt) }
+  crate.stand(second, millisecond)
+  study = Study(crate.finish())
+  [blow, turn] = study.ranking.map(i => study.events[i]) else panic("there should be two events")
+  expect blow.kind.name == (if jolt is :dropped(_) { "drop" } else { "knock" })
+    and blow.turn is none
+  expect turn.kind == :unseen and turn.start() <= slept and slept + 6 * hour <= turn.end()
+  expect lines_of(study).map(line => line.ended)
+    == [if is_jolted_first { "upright" } else { up.when_up }, up.when_up]
+}
+
+type WakingMs = Int where 0 <= it <= 150
+
+// A squat crate's swing can be as slow as standing still is allowed to be, and noise hides a slide.
+test "a logger that wakes after a gap as a tall crate swings down has seen a tip" (
+  topple: Tall,
+  waking: WakingMs,
+) {
+  for place in places {
+    var crate = noisy(0, 1)
+    crate.stand(second, millisecond)
+    crate.now += 6 * hour
+    crate.go_over(topple, place, crate.lean(topple))
+    log = crate.finish()
+    wakes = find_incidents(log)[0].start() - waking * millisecond
+    kept = log.samples.filter(sample => sample.time < second or sample.time >= wakes)
+    expect Study(Log(kept, log.limit)).events.map(event => event.kind.name) == ["tip"]
+  }
 }
