@@ -47,6 +47,52 @@ test "a logger that wakes in the swing, or at the blow, has seen a tip" {
     == ["Tip, {height}, 18.8 g, on its right side, B"]
 }
 
+test "a blow that shows another side for an instant doesn't hide the turn before it" {
+  flash = Piece.stay(2, each(upright, on_right))
+  knocked: List<Piece> = [:stay(90, on_left), :stay(20, "9,0,0"), flash, minute_of(on_left)]
+  expect story([standing, six_hours] + knocked)
+    == [found_on_left, "Knock, no free fall, 9.0 g, on its left side, B"]
+}
+
+test "the rise of a blow that wakes the logger isn't the crate lying still" {
+  rise = List.filled_by(60, i => Piece.stay(1, "{F64(i) / 24.0},0,0"))
+  glimpse: List<Piece> = [:rows(1, 20, on_left)]
+  expect story(
+    [standing, six_hours] + each(rise, glimpse) + [:stay(20, "9,0,0"), minute_of(on_left)]
+  ) == ["Tip, can't tell, 9.0 g, on its left side, B"]
+}
+
+test "a knock that's cleared leaves the turn to a landing after the gap, but not to one before" {
+  leaning = Piece.stay(30_000, "-0.94,0,0.34")
+  knocked: List<Piece> = [:stay(20, "-6,0,-8"), minute_of(on_right)]
+  knock = "Knock, no free fall, 10.0 g, on its right side, B"
+  expect story([standing, six_hours, :topple(6420), leaning] + knocked)
+    == ["Tip, no free fall, 18.8 g, on its right side, B", knock]
+  expect story([standing, :stay(20, "8,0,1"), six_hours, leaning] + knocked) == [
+    "Knock, no free fall, 8.1 g, upright, A",
+    "Unseen turn, can't tell, , on its right side, A or B",
+    knock,
+  ]
+}
+
+test "a crate that's seen propped on its new side went over in the gap, though it then slips flat" {
+  slip = List.filled_by(300, i => Piece.stay(1, "-0.9,0,{0.44 - F64(i) / 700.0}"))
+  landing: List<Piece> = [:stay(20, "-6,0,-8"), minute_of(on_right)]
+  expect story([standing, six_hours] + slip + landing)
+    == ["Tip, no free fall, 10.0 g, on its right side, B"]
+  expect story([standing, six_hours, :stay(90, "-0.9,0,0.44")] + slip + landing) == [
+    "Unseen turn, can't tell, , on its right side, A or B",
+    "Knock, no free fall, 10.0 g, on its right side, B",
+  ]
+}
+
+test "a dead sensor's time is a gap to have turned in too" {
+  dead = Piece.rows(360, 60_000, "0,0,0")
+  knocked: List<Piece> = [:stay(90, on_left), :stay(20, "9,0,0"), minute_of(on_left)]
+  expect story([minute_of(upright), dead] + knocked)
+    == [found_on_left, "Knock, no free fall, 9.0 g, on its left side, B"]
+}
+
 test "the page blames neither holder alone for a turn in a gap, and clears neither of it" {
   tab = opened(file_of(woken_by_knock(:stay(90, on_left))))
   hand_over(tab, "2026-12-03 09:00, A\n2026-12-03 12:00, B")

@@ -493,11 +493,14 @@ test "a turn in a gap is an event of its own that spans the gap, whatever comes 
 
 type WakingMs = Int where 0 <= it <= 150
 
-// A squat crate's swing can be as slow as standing still is allowed to be, and noise hides a slide.
-test "a logger that wakes after a gap as a tall crate swings down has seen a tip" (
-  topple: Tall,
+// There's no noise, which can hide the slide in a glimpse of a swing.
+test "a logger that wakes after a gap as the crate swings down has seen a tip" (
+  topple: Topple,
   waking: WakingMs,
 ) {
+  // A squat crate can be so nearly down, over 100 ms before it lands, that it passes for lying
+  // there.
+  if topple.tallness < topple.width and waking > 100 { return }
   for place in places {
     var crate = noisy(0, 1)
     crate.stand(second, millisecond)

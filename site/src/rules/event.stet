@@ -136,7 +136,8 @@ pub fn find_events(
   claim tells_of(result, incidents)
   claim every event in result { is_recorded_in(log, event) }
 
-  causes = List.filled_by(turns.size, i => cause_of(log, incidents, turns[i], turns.get(i + 1)))
+  causes =
+    List.filled_by(turns.size, i => cause_of(log, timeline, incidents, turns[i], turns.get(i + 1)))
   var events = List<Event>()
   for i, incident in incidents {
     turn = overall_turn(turns, causes, i)
@@ -179,9 +180,18 @@ fn kind_of(incident: Incident, turn: Turn?, activity: Activity) -> Kind {
 
 // The position of the incident that turned the crate, which is the last that could have. But one
 // that lay on its new side between two drops was turned by the first.
-fn cause_of(log: Log, incidents: [Incident], turn: Turn, next: Turn?) -> Int? {
+fn cause_of(log: Log, timeline: Timeline, incidents: [Incident], turn: Turn, next: Turn?) -> Int? {
   flat = came_flat(log, turn, next)
-  last = try incidents.find_last_where(incident => could_cause(log, incident, turn, flat))
+  var last = try incidents.find_last_where(incident => could_cause(log, incident, turn, flat))
+
+  // If that one is cleared, the blame can go to one that came before it, but not across the gap.
+  while is_cleared_by_gap(log, timeline, incidents[last], turn) {
+    previous = try incidents.get(last - 1)
+    if not could_cause(log, previous, turn, flat) { return none }
+    if timeline.has_gap(previous.end(), incidents[last].start()) { return none }
+    last -= 1
+  }
+
   earlier = incidents.get(last - 1) else return last
   fall = incidents[last].landing.fall else return last
   is_earlier = earlier.is_drop()
@@ -192,6 +202,14 @@ fn cause_of(log: Log, incidents: [Incident], turn: Turn, next: Turn?) -> Int? {
 
 fn could_cause(log: Log, incident: Incident, turn: Turn, flat: Time?) -> Bool {
   is_during(incident, turn, flat) and not is_ruled_out(log, incident, turn)
+}
+
+// With a gap to have turned in, the briefest sight of the crate at rest clears the blows next to
+// it.
+fn is_cleared_by_gap(log: Log, timeline: Timeline, incident: Incident, turn: Turn) -> Bool {
+  timeline.has_gap(turn.start, turn.end)
+    and (turn.shows_lying_before(log, incident.landing.first)
+      or turn.shows_standing_after(log, incident.end()))
 }
 
 // A frame that's still ringing from its landing can show the old side for an instant.

@@ -30,7 +30,7 @@ pub fn noise_of(samples: [Sample]) -> F64 {
 
 // The standard deviation in whichever direction has the largest. It's taken about the straight line
 // that fits best, so that a slow lean isn't noise.
-fn scatter_of(samples: [Sample]) -> F64 {
+pub fn scatter_of(samples: [Sample]) -> F64 {
   count = F64(samples.size)
   var total = Vector {}, total_squares = Vector {}, trend = Vector {}, spread = 0.0
   for i, sample in samples {

@@ -1,6 +1,9 @@
 // Which side was up.
 import ./face { Face, face_toward }
 import ./log { Log, Sample, Time, millisecond }
+import ./stillness { holds_still, is_full_look }
+import ./swing { is_flat }
+import ./timeline { Timeline }
 
 // A new side has to stay up for this long, so a tumble through it doesn't count.
 pub const holding = 500 * millisecond
@@ -37,12 +40,13 @@ fn side_shown(sample: Sample) -> Face? {
   if face.outward().dot(felt) >= 0.82 * strength { face } else { none }
 }
 
-pub fn find_sides(log: Log) -> Sides {
+pub fn find_sides(log: Log, timeline: Timeline = Timeline()) -> Sides {
   first = log.samples.first_where(sample => side_shown(sample) is not none)
   var sides = Sides { first: face_toward((first else log.samples[0]).in_g()), turns: [] }
   var up = sides.first, last_seen: Time = 0, pending: Turn? = none
-  for sample in log.samples {
+  for i, sample in log.samples {
     shown = side_shown(sample) else continue
+    if pending is some(turn) and turn.to != shown and is_flash(log, timeline, turn, i) { continue }
     if shown == up {
       (last_seen, pending) = (sample.time, none)
     } else if pending is some(turn) and turn.to == shown {
@@ -57,6 +61,37 @@ pub fn find_sides(log: Log) -> Sides {
   sides
 }
 
+// A blow can show any side for an instant. That mustn't hide that the crate was found lying on a
+// new one after a gap.
+fn is_flash(log: Log, timeline: Timeline, turn: Turn, index: Size) -> Bool {
+  soon = log.index_at(log.samples[index].time + holding)
+  turn.shows_lying_before(log, index)
+    and timeline.has_gap(turn.start, turn.end)
+    and log.samples[index..soon + 1].any(sample => side_shown(sample) == turn.to)
+}
+
+// Whether the crate is seen lying still on its new side before this sample, flat or leaning.
+pub fn Turn.shows_lying_before(self, log: Log, index: Size) -> Bool {
+  from = log.samples.partition_point(sample => sample.time < @end)
+  var first = from
+  for i in from..=index {
+    goes_on = i < index and side_shown(log.samples[i]) == @to
+    if goes_on and not is_full_look(log.samples, first, i) { continue }
+    if holds_still(log.samples, first, i) { return true }
+    first = if goes_on { i } else { i + 1 }
+  }
+
+  false
+}
+
+// Whether the crate is seen standing flat on its old side after this time.
+pub fn Turn.shows_standing_after(self, log: Log, time: Time) -> Bool {
+  time < @start
+    and log.samples[log.index_at(time) + 1..log.index_at(@start) + 1].any(
+      sample => is_flat(sample) and side_shown(sample) == @from
+    )
+}
+
 // This is the cosine of 10 degrees.
 const flat_from = 0.985
 
@@ -64,8 +99,8 @@ const flat_from = 0.985
 pub fn came_flat(log: Log, turn: Turn, next: Turn?) -> Time? {
   var since: Time? = none
   for sample in log.samples[log.index_at(turn.end)..log.index_at(next?.end else log.end()) + 1] {
-    is_flat = sample.in_g().unit().dot(turn.to.outward()) >= flat_from
-    since = if is_flat { since else sample.time } else { none }
+    is_down = sample.in_g().unit().dot(turn.to.outward()) >= flat_from
+    since = if is_down { since else sample.time } else { none }
     if since is some(time) and sample.time - time >= holding { break }
   }
 

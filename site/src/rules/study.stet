@@ -50,7 +50,7 @@ pub fn Study.new(take log: Log) -> Study {
   }
 
   timeline = find_phases(log)
-  sides = find_sides(log)
+  sides = find_sides(log, timeline)
   incidents = find_incidents(log)
   events = find_events(log, incidents, sides.turns, timeline)
   ranking = worst_first(events)

@@ -182,13 +182,13 @@ pub fn shows_rest(samples: [Sample], after: Size, before: Size) -> Bool {
 
 fn is_light(sample: Sample) -> Bool { sample.strength_squared() < light_below * light_below }
 
-fn is_jump(from: Sample, to: Sample) -> Bool {
+pub fn is_jump(from: Sample, to: Sample) -> Bool {
   change = Slide { x: to.x - from.x, y: to.y - from.y, z: to.z - from.z }
   change.dot(change) >= least_jump * least_jump
 }
 
 // The nearest side is along the largest direction, so that's the one that gravity is taken from.
-fn is_flat(sample: Sample) -> Bool {
+pub fn is_flat(sample: Sample) -> Bool {
   claim result == any face: Face { is_within(sample, face, 200) }
 
   largest = max(sample.x.abs(), max(sample.y.abs(), sample.z.abs()))
