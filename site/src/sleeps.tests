@@ -105,3 +105,40 @@ test "the page blames neither holder alone for a turn in a gap, and clears neith
   expect tab.texts(css(".custody tbody tr > *")).chunks(10).map(cells => cells[4..8].join(" "))
     == ["0 0 0 1", "0 0 1 1"]
 }
+
+const toppled: List<Piece> = [:topple(0), :stay(300, on_right)]
+const tip = "Tip, no free fall, 18.8 g, on its right side, A"
+
+test "a cabinet that topples, and is stood up while the logger sleeps, has tipped and turned back" {
+  expect story(toppled + [six_hours, :rows(60, 1000, upright)])
+    == [tip, "Unseen turn, can't tell, , upright, A or B"]
+  expect story(toppled + [:silence(600_000), :rows(13, 600_000, upright)])
+    == [tip, "Gentle turn, no free fall, , upright, A"]
+}
+
+test "but how it ended up is unknown if the log ends there" {
+  expect story(toppled) == ["Knock, no free fall, 18.8 g, unknown, A"]
+}
+
+test "a slow logger's one sample of a side counts" {
+  an_hour = Piece.rows(6, 600_000, upright)
+  rolled = [on_left, "0,0,-1", on_right].map(cells => Piece.rows(1, 600_000, cells))
+  tab = opened(file_of([an_hour] + rolled + [an_hour]))
+  expect tab.texts(css(".report tbody tr > :nth-child(2)")) == List.filled(4, "Gentle turn")
+  expect tab.texts(css(".report tbody tr > :last-child"))
+    == ["on its left side", "upside down", "on its right side", "upright"]
+  expect tab.texts(css(".totals dd"))[5] == "30 min"
+}
+
+test "it counts if the next sample is a minute later or more" {
+  for (step, expected) in [
+    (3_600_000, "Unseen turn, upside down; Unseen turn, upright"),
+    (60_000, "Gentle turn, upside down; Gentle turn, upright"),
+    (59_999, ""),
+    (1000, ""),
+  ] {
+    five: List<Piece> = [:rows(2, step, upright), :rows(1, step, "0,0,-1"), :rows(2, step, upright)]
+    lines = lines_of(study_of(file_of(five)))
+    expect lines.map(line => "{line.kind}, {line.ended}").join("; ") == expected
+  }
+}
