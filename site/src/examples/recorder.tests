@@ -512,3 +512,30 @@ test "a logger that wakes after a gap as the crate swings down has seen a tip" (
     expect Study(Log(kept, log.limit)).events.map(event => event.kind.name) == ["tip"]
   }
 }
+
+type LyingMs = Int where 50 <= it <= 1000
+type SleepMinutes = Int where 1 <= it <= 60
+
+// The logger sleeps once the frame has stopped ringing.
+test "a crate that topples, and is stood up while the logger sleeps, has tipped and turned back" (
+  topple: Topple,
+  lying: LyingMs,
+  sleep: SleepMinutes,
+  noise: MilliG,
+  seed: u8,
+) {
+  for place in places {
+    var crate = noisy(noise, seed)
+    crate.go_over(topple, place, crate.lean(topple))
+    log = crate.finish()
+    slept = find_incidents(log)[0].end() + lying * millisecond
+    seen = log.samples.filter(sample => sample.time <= slept)
+    woke = seen[seen.size - 1].time + sleep * minute
+    stood = List.filled_by(3, i => Sample { time: woke + i * second, x: 0, y: 0, z: 1000 })
+    lines = lines_of(Study(Log(seen + stood, log.limit)))
+    expect lines.map(line => "{line.kind}, {line.ended}") == [
+      "Tip, {topple.face().opposite().when_up}",
+      "{if sleep > 30 { "Unseen" } else { "Gentle" }} turn, upright",
+    ]
+  }
+}

@@ -2,7 +2,7 @@
 import ./face { Face, face_toward }
 import ./log { Log, Sample, Time, millisecond }
 import ./stillness { holds_still, is_full_look }
-import ./swing { is_flat }
+import ./swing { is_flat, is_within }
 import ./timeline { Timeline }
 
 // A new side has to stay up for this long, so a tumble through it doesn't count.
@@ -40,7 +40,22 @@ fn side_shown(sample: Sample) -> Face? {
   if face.outward().dot(felt) >= 0.82 * strength { face } else { none }
 }
 
+// The crate lies flat with this side up, to within 0.2 g, at the last sample before a minute or
+// more with none.
+pub spec fn is_left_with(log: Log, index: Int, up: Face) -> Bool {
+  0 <= index < log.samples.size - 1
+    and log.samples[index + 1].time - log.samples[index].time >= 60_000_000
+    and is_within(log.samples[index], up, 200)
+}
+
 pub fn find_sides(log: Log, timeline: Timeline = Timeline()) -> Sides {
+  // However the crate was lying when the logger slept, that's how it's said to have been.
+  claim every i, sample in log.samples {
+    every up: Face {
+      if is_left_with(log, i, up) { result.up_at(sample.time) == up }
+    }
+  }
+
   first = log.samples.first_where(sample => side_shown(sample) is not none)
   var sides = Sides { first: face_toward((first else log.samples[0]).in_g()), turns: [] }
   var up = sides.first, last_seen: Time = 0, pending: Turn? = none

@@ -38,7 +38,7 @@ pub spec fn stands_still(samples: [Sample], from: Int, to: Int) -> Bool {
     and samples[to].time - samples[from].time >= 500 * millisecond
 }
 
-spec fn is_within(sample: Sample, up: Face, distance: Int) -> Bool {
+pub spec fn is_within(sample: Sample, up: Face, distance: Int) -> Bool {
   (x, y, z) = (sample.x - 1000 * up.x, sample.y - 1000 * up.y, sample.z - 1000 * up.z)
   x * x + y * y + z * z <= distance * distance
 }
