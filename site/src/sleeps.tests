@@ -116,6 +116,13 @@ test "a cabinet that topples, and is stood up while the logger sleeps, has tippe
     == [tip, "Gentle turn, no free fall, , upright, A"]
 }
 
+test "it has to be lying flat, to within 0.2 g, but one sample will do" {
+  for (cells, kinds) in [("-1,0,0.2", "Tip, Unseen turn"), ("-1,0,0.201", "Knock")] {
+    pieces: List<Piece> = [:topple(0), :stay(1, cells), six_hours, :rows(60, 1000, upright)]
+    expect lines_of(study_of(file_of(pieces))).map(line => line.kind).join(", ") == kinds
+  }
+}
+
 test "but how it ended up is unknown if the log ends there" {
   expect story(toppled) == ["Knock, no free fall, 18.8 g, unknown, A"]
 }

@@ -513,10 +513,10 @@ test "a logger that wakes after a gap as the crate swings down has seen a tip" (
   }
 }
 
-type LyingMs = Int where 50 <= it <= 1000
+type LyingMs = Int where 30 <= it <= 800
 type SleepMinutes = Int where 1 <= it <= 60
 
-// The logger sleeps once the frame has stopped ringing.
+// The recorder ends with 800 ms of lying there after the last hop, and the logger sleeps in that.
 test "a crate that topples, and is stood up while the logger sleeps, has tipped and turned back" (
   topple: Topple,
   lying: LyingMs,
@@ -528,7 +528,7 @@ test "a crate that topples, and is stood up while the logger sleeps, has tipped 
     var crate = noisy(noise, seed)
     crate.go_over(topple, place, crate.lean(topple))
     log = crate.finish()
-    slept = find_incidents(log)[0].end() + lying * millisecond
+    slept = log.end() - (800 - lying) * millisecond
     seen = log.samples.filter(sample => sample.time <= slept)
     woke = seen[seen.size - 1].time + sleep * minute
     stood = List.filled_by(3, i => Sample { time: woke + i * second, x: 0, y: 0, z: 1000 })

@@ -136,8 +136,7 @@ pub fn find_events(
   claim tells_of(result, incidents)
   claim every event in result { is_recorded_in(log, event) }
 
-  causes =
-    List.filled_by(turns.size, i => cause_of(log, timeline, incidents, turns[i], turns.get(i + 1)))
+  causes = causes_of(log, timeline, incidents, turns)
   var events = List<Event>()
   for i, incident in incidents {
     turn = overall_turn(turns, causes, i)
@@ -176,6 +175,19 @@ fn kind_of(incident: Incident, turn: Turn?, activity: Activity) -> Kind {
   if incident.is_drop() { return :drop }
   if turn is not none { return :tip }
   if activity == :ride { :bump } else { :knock }
+}
+
+// A tumble is over once the crate lies flat and the logger sleeps, so the next turn is no part of
+// it.
+fn causes_of(log: Log, timeline: Timeline, incidents: [Incident], turns: [Turn]) -> List<Int?> {
+  var causes = List<Int?>()
+  for i, turn in turns {
+    cause = cause_of(log, timeline, incidents, turn, turns.get(i + 1))
+    is_over = i > 0 and cause == causes[i - 1] and turn.starts_asleep(log)
+    causes.push(if is_over { none } else { cause })
+  }
+
+  causes
 }
 
 // The position of the incident that turned the crate, which is the last that could have. But one

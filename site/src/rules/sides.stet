@@ -1,12 +1,15 @@
 // Which side was up.
 import ./face { Face, face_toward }
-import ./log { Log, Sample, Time, millisecond }
+import ./log { Log, Sample, Time, millisecond, minute }
 import ./stillness { holds_still, is_full_look }
-import ./swing { is_flat, is_within }
+import ./swing { flat_side, is_within }
 import ./timeline { Timeline }
 
 // A new side has to stay up for this long, so a tumble through it doesn't count.
 pub const holding = 500 * millisecond
+
+// A logger that takes no sample for this long has gone to sleep.
+const shortest_sleep = minute
 
 // The crate was last seen with `from` up at `start`, and first seen with `to` up at `end`.
 pub data Turn { from: Face, to: Face, start: Time, end: Time }
@@ -48,6 +51,19 @@ pub spec fn is_left_with(log: Log, index: Int, up: Face) -> Bool {
     and is_within(log.samples[index], up, 200)
 }
 
+// A side that the crate lies flat on as the logger goes to sleep counts, however briefly it's seen.
+fn side_left_up(log: Log, index: Size) -> Face? {
+  require index < log.samples.size
+  claim every up: Face { (result == up) == is_left_with(log, index, up) }
+
+  (sample, next) = (log.samples[index], try log.samples.get(index + 1))
+  if next.time - sample.time >= shortest_sleep { flat_side(sample) } else { none }
+}
+
+pub fn Turn.starts_asleep(self, log: Log) -> Bool {
+  side_left_up(log, log.index_at(@start)) == @from
+}
+
 pub fn find_sides(log: Log, timeline: Timeline = Timeline()) -> Sides {
   // However the crate was lying when the logger slept, that's how it's said to have been.
   claim every i, sample in log.samples {
@@ -60,16 +76,40 @@ pub fn find_sides(log: Log, timeline: Timeline = Timeline()) -> Sides {
   var sides = Sides { first: face_toward((first else log.samples[0]).in_g()), turns: [] }
   var up = sides.first, last_seen: Time = 0, pending: Turn? = none
   for i, sample in log.samples {
-    shown = side_shown(sample) else continue
-    if pending is some(turn) and turn.to != shown and is_flash(log, timeline, turn, i) { continue }
+    // A later turn ends after any sleep so far, so it can't change what was up then.
+    invariant up == (sides.turns.last()?.to else sides.first)
+    invariant every turn in sides.turns { i > 0 and turn.end <= log.samples[i - 1].time }
+    invariant if pending is some(turn) { i > 0 and turn.end <= log.samples[i - 1].time }
+    invariant every j in 0..i {
+      every left: Face {
+        if is_left_with(log, j, left) {
+          sides.up_at(log.samples[j].time) == left
+            and if pending is some(turn) { turn.end > log.samples[j].time } else { true }
+        }
+      }
+    }
+
+    left_up = side_left_up(log, i)
+    shown = left_up else (side_shown(sample) else continue)
+    if left_up is none and pending is some(turn) and turn.to != shown {
+      if is_flash(log, timeline, turn, i) { continue }
+    }
+
     if shown == up {
       (last_seen, pending) = (sample.time, none)
-    } else if pending is some(turn) and turn.to == shown {
-      if sample.time - turn.end < holding { continue }
+      continue
+    }
+
+    turn = match pending {
+      some(begun) if begun.to == shown => begun
+      else => Turn { from: up, to: shown, start: last_seen, end: sample.time }
+    }
+
+    if left_up is none and sample.time - turn.end < holding {
+      pending = turn
+    } else {
       sides.turns.push(turn)
       (up, last_seen, pending) = (shown, sample.time, none)
-    } else {
-      pending = Turn { from: up, to: shown, start: last_seen, end: sample.time }
     }
   }
 
@@ -103,7 +143,7 @@ pub fn Turn.shows_lying_before(self, log: Log, index: Size) -> Bool {
 pub fn Turn.shows_standing_after(self, log: Log, time: Time) -> Bool {
   time < @start
     and log.samples[log.index_at(time) + 1..log.index_at(@start) + 1].any(
-      sample => is_flat(sample) and side_shown(sample) == @from
+      sample => flat_side(sample) == @from
     )
 }
 
@@ -113,9 +153,11 @@ const flat_from = 0.985
 // When the crate settled flat with its new side up, unless it turned again before it did.
 pub fn came_flat(log: Log, turn: Turn, next: Turn?) -> Time? {
   var since: Time? = none
-  for sample in log.samples[log.index_at(turn.end)..log.index_at(next?.end else log.end()) + 1] {
-    is_down = sample.in_g().unit().dot(turn.to.outward()) >= flat_from
-    since = if is_down { since else sample.time } else { none }
+  for i in log.index_at(turn.end)..=log.index_at(next?.end else log.end()) {
+    sample = log.samples[i]
+    if side_left_up(log, i) == turn.to { return since else sample.time }
+    is_flat = sample.in_g().unit().dot(turn.to.outward()) >= flat_from
+    since = if is_flat { since else sample.time } else { none }
     if since is some(time) and sample.time - time >= holding { break }
   }
 

@@ -188,12 +188,20 @@ pub fn is_jump(from: Sample, to: Sample) -> Bool {
 }
 
 // The nearest side is along the largest direction, so that's the one that gravity is taken from.
-pub fn is_flat(sample: Sample) -> Bool {
+fn is_flat(sample: Sample) -> Bool {
   claim result == any face: Face { is_within(sample, face, 200) }
 
   largest = max(sample.x.abs(), max(sample.y.abs(), sample.z.abs()))
   across_squared = sample.strength_squared() - largest * largest
   across_squared + (largest - one_g) * (largest - one_g) <= flat_within * flat_within
+}
+
+// The side that's up, if the crate lies flat.
+pub fn flat_side(sample: Sample) -> Face? {
+  claim every up: Face { (result == up) == is_within(sample, up, 200) }
+
+  if not is_flat(sample) { return none }
+  Face.all.first_where(up => 2 * (up.x * sample.x + up.y * sample.y + up.z * sample.z) > one_g)
 }
 
 // A swing that ends in a real fall slides only at first, and a soft landing only at the end. The
