@@ -54,6 +54,12 @@ test "a blow that shows another side for an instant doesn't hide the turn before
     == [found_on_left, "Knock, no free fall, 9.0 g, on its left side, B"]
 }
 
+test "with no blow to explain it, a sight of the old side after the gap is taken as it is" {
+  rocked: List<Piece> = [:stay(300, on_left), :stay(300, upright), minute_of(on_left)]
+  expect story([standing, six_hours] + rocked)
+    == ["Gentle turn, no free fall, , on its left side, B"]
+}
+
 test "the rise of a blow that wakes the logger isn't the crate lying still" {
   rise = List.filled_by(60, i => Piece.stay(1, "{F64(i) / 24.0},0,0"))
   glimpse: List<Piece> = [:rows(1, 20, on_left)]

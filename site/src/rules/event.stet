@@ -5,7 +5,7 @@ import ./fall { NearFall, follows_weightlessness, is_weightless_between, near_fa
 import ./incident { Incident }
 import ./log { Log, Time, is_closely_recorded, millisecond, minute, second, shows_approach }
 import ./reading { Reading }
-import ./sides { Turn, came_flat, holding }
+import ./sides { Turn, came_flat, holding, ringing_on }
 import ./swing { shows_rest }
 import ./timeline { Activity, Timeline }
 import ./tip { Tip, part_struck }
@@ -223,9 +223,6 @@ fn is_cleared_by_gap(log: Log, timeline: Timeline, incident: Incident, turn: Tur
     and (turn.shows_lying_before(log, incident.landing.first)
       or turn.shows_standing_after(log, incident.end()))
 }
-
-// A frame that's still ringing from its landing can show the old side for an instant.
-const ringing_on = 100 * millisecond
 
 // A crate that leans for longer than this was left that way, and what comes next is another event.
 const longest_teeter = minute

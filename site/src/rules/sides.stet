@@ -1,4 +1,5 @@
 // Which side was up.
+import ./blow { is_hard }
 import ./face { Face, face_toward }
 import ./log { Log, Sample, Time, millisecond, minute }
 import ./stillness { holds_still, is_full_look }
@@ -116,13 +117,19 @@ pub fn find_sides(log: Log, timeline: Timeline = Timeline()) -> Sides {
   sides
 }
 
-// A blow can show any side for an instant. That mustn't hide that the crate was found lying on a
-// new one after a gap.
+// A frame that's ringing from a blow can show any side for an instant, for up to this long.
+pub const ringing_on = 100 * millisecond
+
+// That mustn't hide that the crate was found lying on a new side after a gap, and is still there.
 fn is_flash(log: Log, timeline: Timeline, turn: Turn, index: Size) -> Bool {
-  soon = log.index_at(log.samples[index].time + holding)
+  time = log.samples[index].time
+  from = log.samples.partition_point(sample => sample.time < time - ringing_on)
+  near = log.samples[from..log.index_at(time + ringing_on) + 1]
+  next = log.samples[index..log.index_at(time + holding) + 1]
   turn.shows_lying_before(log, index)
+    and near.any(sample => is_hard(sample, log.limit))
+    and next.any(sample => side_shown(sample) == turn.to)
     and timeline.has_gap(turn.start, turn.end)
-    and log.samples[index..soon + 1].any(sample => side_shown(sample) == turn.to)
 }
 
 // Whether the crate is seen lying still on its new side before this sample, flat or leaning.
