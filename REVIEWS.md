@@ -1,5 +1,8 @@
 # Reviews
 
+Bugs 1, 2, 3, 9 and 10 have since been fixed, and so has the first half of 6. The owner has settled the other bugs and
+the thirteen questions as the page is, and README.md gives them among its limits.
+
 ## 2027-01-09, at a8d893a
 
 I built the page and drove it in Chromium, with files opened through **Open a log**. I tried the ticket's ratings,
