@@ -165,6 +165,9 @@ fn blow_from(log: Log, first: Size, previous_last: Size) -> Blow {
   fall = fall_before(log.samples, first, previous_last)
   if fall is some(found) {
     proof calm_is_searched(log, found, previous_last)
+
+    // This is the hardest part of being true to the log, and is far quicker to prove by itself.
+    prove not is_plain_swing(log, found.first, found.last)
     prove not (is_hard(log.samples[previous_last], log.limit)
       and is_weightless(log.samples[previous_last]))
   }

@@ -176,8 +176,18 @@ pub fn fall_before(samples: [Sample], impact: Size, floor: Size) -> Fall? {
     is_partial,
     was_held: shows_support(samples, floor, first),
     climb,
-    resumed: samples[last + 1..impact].last_where(is_weightless)?.time,
+    resumed: last_weightless(samples, last, impact),
   }
+}
+
+// The time of the last weightless sample between these two.
+fn last_weightless(samples: [Sample], after: Size, before: Size) -> Time? {
+  require after < before < samples.size
+  proved require is_in_order(samples)
+  claim (result is not none) == is_weightless_between(samples, after, before)
+  claim if result is some(time) { samples[after].time <= time }
+
+  samples[after + 1..before].last_where(is_weightless)?.time
 }
 
 // Returns the latest run that's long enough. A crate that brushes something as it lands has a brief
@@ -221,9 +231,20 @@ const longest_scrape = 250 * millisecond
 // The log has to show the crate being held just before the fall. A rattle or a scrape on the way
 // down isn't that, and nor is a logger that only woke up once it was falling.
 fn shows_release(samples: [Sample], first: Size, floor: Size) -> Bool {
+  require first < samples.size
+  proved require is_in_order(samples)
+  proved require misses_start(samples, first) or not is_weightless(samples[first - 1])
+  claim result
+    == not (misses_start(samples, first) or any i in floor..first {
+      is_weightless(samples[i]) and samples[first].time - samples[i + 1].time <= 250 * millisecond
+    })
+
   if not follows_closely(samples, first) { return false }
   var held = first - 1
   while held > floor and not is_weightless(samples[held - 1]) {
+    invariant 0 <= held < first and samples[first].time - samples[held].time <= longest_scrape
+    invariant every i in held..first { not is_weightless(samples[i]) }
+
     if samples[first].time - samples[held - 1].time > longest_scrape { return true }
     held -= 1
   }

@@ -16,6 +16,7 @@ proof fn worst_is_no_milder(events: [Event], ranking: [Int], incidents: [Inciden
       and (not incident.peak().is_minimum or reached_limit(events[ranking[0]]))
   }
 
+  // No event is worse than the first in the ranking, and each incident has an event.
   prove every event in events { ranking.size > 0 and not is_worse(event, events[ranking[0]]) }
 }
 
