@@ -39,7 +39,8 @@ pub spec fn is_true_to(log: Log, blow: Blow) -> Bool {
         and (fall.is_partial or not misses_start(log.samples, fall.first))
         and (fall.is_partial or not was_already_falling(log, fall.first))
         and (fall.climb == 0 or was_pushed(log.samples, fall.first))
-        and (fall.resumed is not none) == is_weightless_between(log.samples, fall.last, blow.first)
+        and (fall.broken_at is not none)
+          == is_weightless_between(log.samples, fall.last, blow.first)
         and (fall.was_held or not stood_since_blow(log, fall.first))
         and not is_plain_swing(log, fall.first, fall.last)
     } else {

@@ -74,6 +74,14 @@ test "brushing something just before it lands doesn't hide the fall" {
     == ["at least 78 cm"]
 }
 
+test "a broken fall is timed no further than the break, though the logger speeds up there" {
+  log = sketch([:held(100), :falling(402), :hit(5, 450), :falling(10), :hit(10, 9000)])
+  idling = log.samples.filter(
+    sample => sample.time % (20 * millisecond) == 0 or sample.time >= 502 * millisecond
+  )
+  expect find_blows(Log(idling, log.limit))[0].fall?.height().text(:centimeters) == "at least 79 cm"
+}
+
 test "scraping past something on the way down makes the height a minimum" {
   scraped: List<Stretch> = [:held(100), :falling(200), :hit(30, 500), :falling(201), :hit(10, 9000)]
   expect heights(scraped) == ["at least 19 cm"]

@@ -97,7 +97,7 @@ spec fn is_approach_shown(log: Log, impact: Impact) -> Bool {
   landing = impact.incident.landing
   match landing.fall {
     some(fall) =>
-      (fall.resumed is not none) == is_weightless_between(log.samples, fall.last, landing.first)
+      (fall.broken_at is not none) == is_weightless_between(log.samples, fall.last, landing.first)
     none => (impact.near_fall is not none) == follows_weightlessness(log, landing.first)
   }
 }

@@ -19,7 +19,7 @@ const longest_landing = 40 * millisecond
 // the log doesn't show the crate being let go, so the fall may have begun earlier. `climb` is
 // how much of it was spent going up, if the crate was thrown. `was_held` is whether the log shows
 // it bearing its weight since the previous blow. If it was weightless again before the impact,
-// `resumed` is the last time that it was.
+// `broken_at` is the time of the sample that broke the run.
 pub data Fall {
   first: Size,
   last: Size,
@@ -28,12 +28,12 @@ pub data Fall {
   is_partial: Bool,
   was_held: Bool,
   climb: Int,
-  resumed: Time?,
+  broken_at: Time?,
 }
   where first < last
     and shortest_fall <= end - start <= longest_fall
     and 0 <= 2 * climb <= end - start
-    and end <= (resumed else end)
+    and end <= (broken_at else end)
 
 pub fn is_weightless(sample: Sample) -> Bool {
   claim result == (sample.x * sample.x + sample.y * sample.y + sample.z * sample.z < 400 * 400)
@@ -153,7 +153,7 @@ pub fn fall_before(samples: [Sample], impact: Size, floor: Size) -> Fall? {
 
   claim if result is some(fall) { fall.climb == 0 or was_pushed(samples, fall.first) }
   claim if result is some(fall) {
-    (fall.resumed is not none) == is_weightless_between(samples, fall.last, impact)
+    (fall.broken_at is not none) == is_weightless_between(samples, fall.last, impact)
   }
 
   (first, last) = try weightless_run(samples, impact, floor)
@@ -176,18 +176,18 @@ pub fn fall_before(samples: [Sample], impact: Size, floor: Size) -> Fall? {
     is_partial,
     was_held: shows_support(samples, floor, first),
     climb,
-    resumed: last_weightless(samples, last, impact),
+    broken_at: break_after(samples, last, impact),
   }
 }
 
-// The time of the last weightless sample between these two.
-fn last_weightless(samples: [Sample], after: Size, before: Size) -> Time? {
-  require after < before < samples.size
+// When the run that ends at `last` was broken, if the crate was weightless again before the impact.
+fn break_after(samples: [Sample], last: Size, impact: Size) -> Time? {
+  require last < impact < samples.size
   proved require is_in_order(samples)
-  claim (result is not none) == is_weightless_between(samples, after, before)
-  claim if result is some(time) { samples[after].time <= time }
+  claim (result is not none) == is_weightless_between(samples, last, impact)
+  claim if result is some(time) { samples[last].time <= time }
 
-  samples[after + 1..before].last_where(is_weightless)?.time
+  if samples[last + 1..impact].any(is_weightless) { samples[last + 1].time } else { none }
 }
 
 // Returns the latest run that's long enough. A crate that brushes something as it lands has a brief
@@ -359,28 +359,27 @@ pub fn Fall.duration(self) -> Int {
   if @is_partial { seen } else { seen + seen / (@last - @first) }
 }
 
-// That allowance never runs past the last weightless sample of a fall that was resumed, since its
-// height is a minimum too.
+// That allowance never runs past the sample that broke a fall, since its height is a minimum too.
 pub fn Fall.descent(self) -> Int {
   claim @end - @start <= result + @climb <= @duration()
-  claim match @resumed {
+  claim match @broken_at {
     some(time) => result + @climb <= time - @start
     none => result + @climb == @duration()
   }
 
-  until = @resumed else return @duration() - @climb
+  until = @broken_at else return @duration() - @climb
   min(@duration(), until - @start) - @climb
 }
 
 // Half of g times the square of the time coming down, in millimeters.
 pub fn Fall.height(self) -> Reading {
-  claim result.is_minimum == (@is_partial or @resumed is not none)
+  claim result.is_minimum == (@is_partial or @broken_at is not none)
   spec exact_trillionths = 4903 * @descent() * @descent()
   claim 0 <= exact_trillionths - result.amount * 1_000_000_000_000 < 2_000_000_000_000
 
   time = @descent()
   Reading {
     amount: time * time / 1000 * 4903 / 1_000_000_000,
-    is_minimum: @is_partial or @resumed is not none,
+    is_minimum: @is_partial or @broken_at is not none,
   }
 }

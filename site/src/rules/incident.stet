@@ -42,7 +42,7 @@ pub fn Incident.height(self) -> Reading? {
 // then flew for longer than it could bounce.
 pub spec fn may_have_fallen_further(incident: Incident) -> Bool {
   incident.landing.fall is some(fall)
-    and (fall.is_partial or fall.resumed is not none or any bounce in incident.bounces {
+    and (fall.is_partial or fall.broken_at is not none or any bounce in incident.bounces {
       bounce.fall is some(flight) and flight.duration() > 2 * (fall.end - fall.start)
     })
 }

@@ -143,7 +143,7 @@ fn force(incident: Incident) -> Text {
 
 fn aftermath(incident: Incident) -> List<Text> {
   var sentences = List<Text>()
-  if incident.landing.fall?.resumed is not none {
+  if incident.landing.fall?.broken_at is not none {
     sentences.push("It was weightless again just before the blow, so it may have fallen further.")
   }
 
