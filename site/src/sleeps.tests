@@ -60,6 +60,12 @@ test "with no blow to explain it, a sight of the old side after the gap is taken
     == ["Gentle turn, no free fall, , on its left side, B"]
 }
 
+test "a few samples that noise puts in a line aren't a swing" {
+  drifting = List.filled_by(each(2, 3, 5), i => Piece.rows(1, 10, "1,0,{F64(i) / 200.0}"))
+  expect story([standing, six_hours] + drifting + [:stay(20, "9,0,0"), minute_of(on_left)])
+    == [found_on_left, "Knock, can't tell, 9.0 g, on its left side, B"]
+}
+
 test "the rise of a blow that wakes the logger isn't the crate lying still" {
   rise = List.filled_by(60, i => Piece.stay(1, "{F64(i) / 24.0},0,0"))
   glimpse: List<Piece> = [:rows(1, 20, on_left)]

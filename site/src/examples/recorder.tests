@@ -470,7 +470,9 @@ test "a turn in a gap is an event of its own that spans the gap, whatever comes 
   crate.stand(second, millisecond)
   if is_jolted_first {
     crate.jolt(jolt)
-    crate.stand(seen * millisecond, step * millisecond)
+
+    // The last sample comes no sooner than `seen`, by when the frame has stopped ringing.
+    crate.stand((seen + step) * millisecond, step * millisecond)
   }
 
   (slept, tilt) = (crate.now, F64(lean).to_radians())
@@ -498,9 +500,14 @@ test "a logger that wakes after a gap as the crate swings down has seen a tip" (
   topple: Topple,
   waking: WakingMs,
 ) {
-  // A squat crate can be so nearly down, over 100 ms before it lands, that it passes for lying
+  // A broad crate can be so nearly down, over 100 ms before it lands, that it passes for lying
   // there.
-  if topple.tallness < topple.width and waking > 100 { return }
+  if topple.tallness < 2 * topple.width and waking > 100 { return }
+
+  // A few samples of a swing can't be told from a noisy crate that's still, so they pass for one.
+  // Nor can a moment of a very squat crate's, whose reading moves by no more than its rounding.
+  if 10 <= waking < 10 * topple.step { return }
+  if 2 * topple.tallness < topple.width and 10 <= waking < 50 { return }
   for place in places {
     var crate = noisy(0, 1)
     crate.stand(second, millisecond)

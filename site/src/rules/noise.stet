@@ -4,7 +4,7 @@ import ./vector { Vector }
 
 // Anything more than the most is movement, and even a perfect sensor is allowed the least.
 const most_noise = 0.03
-const least_noise = 0.007
+pub const least_noise = 0.007
 
 // Noise is measured in blocks. One block of the most noise can seem a third noisier by chance.
 const block_samples = 20

@@ -1,13 +1,15 @@
 // Telling a crate that lies still from one that's passing through, in a swing or the rise of a
 // blow. There may be only a glimpse to go by, and in any doubt it's still.
 import ./log { Sample, follows_closely, millisecond, second, seconds }
-import ./noise { scatter_of }
+import ./noise { least_noise, scatter_of }
 import ./swing { is_jump }
 import ./vector { Vector }
 
-// This much is enough to judge by. A briefer look is judged with the samples that led into it.
+// This much is enough to judge by. A briefer look is judged with the samples that led into it, and
+// one of too few with those that led out of it too, short of the rise of a blow.
 const full_look = 150 * millisecond
 const full_look_samples = 6
+const heaviest_swing = 1.3
 const briefest_look = 10 * millisecond
 
 pub fn is_full_look(samples: [Sample], first: Size, next: Size) -> Bool {
@@ -21,13 +23,20 @@ pub fn holds_still(samples: [Sample], first: Size, next: Size) -> Bool {
   length = end - samples[first].time
   if next - first < 2 { return length > second }
   if length < briefest_look { return false }
-  var from = first
-  while follows_closely(samples, from) and end - samples[from - 1].time <= full_look {
-    if is_jump(samples[from - 1], samples[from]) { break }
-    from -= 1
+  var from = first, until = next
+  while runs_on(samples, from) and end - samples[from - 1].time <= full_look { from -= 1 }
+  while until - from < full_look_samples and runs_on(samples, until) {
+    if samples[until].in_g().length() > heaviest_swing { break }
+    until += 1
   }
 
-  not slides(samples[from..next])
+  not slides(samples[from..until])
+}
+
+fn runs_on(samples: [Sample], index: Size) -> Bool {
+  index < samples.size
+    and follows_closely(samples, index)
+    and not is_jump(samples[index - 1], samples[index])
 }
 
 // This is in g a second. A squat crate comes down far more slowly than a swing that feels
@@ -43,9 +52,16 @@ fn slides(samples: [Sample]) -> Bool {
   (opening, closing) = (mean_of(samples[..third]), mean_of(samples[count - third..]))
   middle = mean_of(samples[count / 3..count - count / 3])
   way = (closing - opening).unit()
-  noise = if count > 2 { scatter_of(samples) * (2.0 / F64(third)).sqrt() } else { 0.0 }
+  noise = noise_in(samples) * (2.0 / F64(third)).sqrt()
   slow = slowest_slide * seconds(samples[count - 1].time - samples[0].time) / 3.0
   min((middle - opening).dot(way), (closing - middle).dot(way)) > max(slow, clear_of_noise * noise)
+}
+
+// Two samples always lie in a straight line, and a few noisy ones can by chance.
+fn noise_in(samples: [Sample]) -> F64 {
+  if samples.size <= 2 { return least_noise }
+  scatter = scatter_of(samples)
+  if samples.size < full_look_samples { max(scatter, least_noise) } else { scatter }
 }
 
 fn mean_of(samples: [Sample]) -> Vector {
