@@ -6,9 +6,9 @@ import ./chart/span { fitted }
 import ./rules/custody { Custody, Handover }
 import ./rules/log { Log }
 import ./rules/rating { Rating }
-import ./rules/sketch { Stretch, sketch }
 import ./rules/study { Study }
 import ./rules/tally { tallies_of }
+import ./testing/logs { Stretch, air, feeling, log_of, no_samples, standing }
 import ./words/account { evidence, headline }
 import ./words/against { rating_sentence }
 import ./words/calendar { Calendar }
@@ -34,14 +34,14 @@ fn moves_of(picks: Picks) -> List<Move> {
   })
 }
 
-fn log_of(moves: [Move]) -> Log {
-  var stretches: List<Stretch> = [:held(100)]
+fn log_acting_out(moves: [Move]) -> Log {
+  var stretches: List<Stretch> = [standing(100)]
   for move in moves {
-    stretches.push(if move.is_missed { :unrecorded(move.wait) } else { :held(move.wait) })
-    stretches.extend([:falling(move.flight), :hit(10, move.milli_g)])
+    stretches.push(if move.is_missed { no_samples(move.wait) } else { standing(move.wait) })
+    stretches.extend([air(move.flight), feeling(10, z: F64(move.milli_g) / 1000.0)])
   }
 
-  sketch(stretches)
+  log_of(stretches)
 }
 
 // From its first weightless sample to its last, if that's free fall.
@@ -139,7 +139,7 @@ fn downloaded(study: Study) -> List<Text> {
 }
 
 fn expect_agreement(moves: [Move]) {
-  (study, stories) = (Study(log_of(moves)), stories_of(moves))
+  (study, stories) = (Study(log_acting_out(moves)), stories_of(moves))
   expect downloaded(study) == ranked(stories).map(story => match story.height() {
     some(height) => "Drop, {height}, {story.peak()}, {story.rest.size}"
     none if story.is_in_doubt() => "Knock, can't tell, {story.peak()}, "
@@ -213,7 +213,7 @@ test "the download, the line and the holders agree with a plain model about the 
   handed_at: Millisecond,
 ) {
   (moves, tenths) = (moves_of(picks), ratings[pick % ratings.size])
-  (study, rating) = (Study(log_of(moves)), Rating(100 * tenths))
+  (study, rating) = (Study(log_acting_out(moves)), Rating(100 * tenths))
   custody = Custody([Handover { time: 1000 * handed_at, holder: "B" }], 0)
   rows = csv.rows(report_csv(study, Calendar {}, custody, rating), ',')[1..]
   expect rows.map(row => row[5])
@@ -244,21 +244,21 @@ type Moment = Int where 1 <= it <= 200
 type Flaw = rattle(after: Moment) | asleep(Moment)
 
 fn kinds_in(stretches: List<Stretch>) -> List<Text> {
-  knock: List<Stretch> = [:held(100), :hit(10, 8000)]
-  Study(sketch(knock + stretches + [:hit(10, 30_000)])).events.map(event => event.kind.label)
+  knock = [standing(100), feeling(10, z: 8)]
+  Study(log_of(knock + stretches + [feeling(10, z: 30)])).events.map(event => event.kind.label)
 }
 
 test "a badly seen fall after a knock is a drop just if the crate stood first, or it was no toss" (
-  standing: Standing,
+  stood: Standing,
   flaw: Flaw,
   falling: Falling,
 ) {
   flight: List<Stretch> = match flaw {
-    :rattle(after) => [:falling(after), :held(3), :falling(falling)]
-    :asleep(time) => [:unrecorded(25 + time), :falling(falling)]
+    :rattle(after) => [air(after), standing(3), air(falling)]
+    :asleep(time) => [no_samples(25 + time), air(falling)]
   }
 
-  expect kinds_in([Stretch.held(standing)] + flight) == ["Knock", "Drop"]
+  expect kinds_in([standing(stood)] + flight) == ["Knock", "Drop"]
 
   // The knock gives a climb of 70 ms, but a logger that slept may have missed more.
   is_no_toss = flaw is :rattle(after) and after + 3 < 100 and falling - 1 > 300

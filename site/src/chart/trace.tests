@@ -1,10 +1,10 @@
 import ../rules/log { hour, millisecond }
-import ../rules/sketch { sketch }
+import ../testing/logs { air, feeling, log_of, no_samples, standing }
 import ./span { fitted, whole }
 
 test "one sample's spike shows in a view of a hundred thousand" {
   before = each(1, 63, 64, 50_000, 99_999)
-  log = sketch([:held(before), :hit(1, 30_000), :held(99_999 - before)])
+  log = log_of([standing(before), feeling(1, z: 30), standing(99_999 - before)])
   points = Series(log, :total).points(log, whole(log.end()))
   expect points.size <= 4 * (columns + 2)
   spike = points.filter(point => point.value == 30_000.0)
@@ -22,14 +22,14 @@ test "blocks give the same extremes as looking at every sample" (first: u8, coun
 }
 
 test "close up, each sample is a point, with one beyond each edge" {
-  log = sketch([:held(20), :falling(20)])
+  log = log_of([standing(20), air(20)])
   points = Series(log, :z).points(log, fitted(14_500, 10 * millisecond, log.end()))
   expect points.map(point => point.value) == List.filled(6, 1000.0) + List.filled(6, 0.0)
   expect points[0].place == -0.05 and points[11].place == 1.05
 }
 
 test "no line is drawn across hours that weren't recorded" {
-  log = sketch([:held(1), :unrecorded(hour / millisecond), :held(1)])
+  log = log_of([standing(1), no_samples(hour / millisecond), standing(1)])
   expect Series(log, :z).points(log, whole(log.end())).map(point => point.starts_line)
     == [true, true]
 }

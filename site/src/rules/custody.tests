@@ -1,5 +1,5 @@
+import ../testing/logs { Stretch, air, feeling, log_of, standing }
 import ./log { Log, Sample, hour, millisecond, second }
-import ./sketch { Stretch, sketch }
 import ./study { Study }
 
 fn custody_of(handovers: [(Int, Str)], margin: Margin = usual_margin) -> Custody {
@@ -8,13 +8,13 @@ fn custody_of(handovers: [(Int, Str)], margin: Margin = usual_margin) -> Custody
 
 // The only event of a log in which these stretches start at one second.
 fn event_of(stretches: List<Stretch>) -> Event {
-  [event] = Study(sketch([Stretch.held(1000)] + stretches + [:held(1000)])).events
+  [event] = Study(log_of([standing(1000)] + stretches + [standing(1000)])).events
     else panic("there's one event")
   event
 }
 
 test "the margin takes in both its ends, to the microsecond" {
-  knock = event_of([:hit(20, 8000)])
+  knock = event_of([feeling(20, z: 8)])
   (from, to) = (second - 15 * minute, 1019 * millisecond + 15 * minute)
   expect [from, from + 1, to, to + 1].map(time => {
     custody_of([(-day, "A"), (time, "B")]).holders_of(knock).join(" ")
@@ -22,7 +22,7 @@ test "the margin takes in both its ends, to the microsecond" {
 }
 
 test "a drop runs from the start of its fall to the end of its last bounce" {
-  drop = event_of([:falling(400), :hit(20, 20_000), :falling(200), :hit(20, 8000)])
+  drop = event_of([air(400), feeling(20, z: 20), air(200), feeling(20, z: 8)])
   expect [1000, 1001, 1639, 1640].map(ms => {
     custody_of([(0, "A"), (ms * millisecond, "B")], 0).holders_of(drop).join(" ")
   }) == ["B", "A B", "A B", "A"]
@@ -40,7 +40,7 @@ test "an unseen turn runs for its whole gap" {
 }
 
 test "a dispute names each holder once, in the order that they had the crate then" {
-  knock = event_of([:hit(20, 8000)])
+  knock = event_of([feeling(20, z: 8)])
   custody = custody_of([(-day, "A"), (-hour, "B"), (0, "A"), (minute, "B"), (2 * minute, "C")])
   expect custody.holders_of(knock) == ["B", "A", "C"]
   expect custody_of([(0, "A")]).holders_of(knock) == ["Not stated", "A"]

@@ -1,5 +1,5 @@
+import ../testing/logs { Stretch, feeling, log_of, standing }
 import ./blow { find_blows }
-import ./log { Sample }
 
 fn struck(x: F64, y: F64, z: F64) -> Text { contact_for(Vector { x, y, z }).text() }
 
@@ -23,32 +23,26 @@ test "each of the 26 parts is found from its own direction" {
   }
 }
 
-// The crate stands upright for 100 ms, and then feels each of these for a millisecond.
-fn first_contact(pulses: [(Int, Int, Int)]) -> Text {
-  felt = List.filled(100, (0, 0, 1000)) + pulses
-  samples = List.filled_by(felt.size, i => {
-    Sample { time: i * millisecond, x: felt[i].0, y: felt[i].1, z: felt[i].2 }
-  })
-
-  log = Log(samples, 50_000)
+fn first_contact(blow: [Stretch]) -> Text {
+  log = log_of([standing(100)] + blow)
   contact_of(log, find_blows(log)[0]).text()
 }
 
 test "a corner that hits before the base slaps down is what hit first" {
-  expect first_contact([(5000, 5000, 6000), (0, 0, 1000), (0, 0, 40_000)])
+  expect first_contact([feeling(1, x: 5, y: 5, z: 6), standing(1), feeling(1, z: 40)])
     == "bottom front left corner"
 }
 
 test "ringing doesn't cancel the push" {
-  expect first_contact([(9000, 0, 1000), (-9500, 0, 1000)]) == "left face"
+  expect first_contact([feeling(1, x: 9, z: 1), feeling(1, x: -9.5, z: 1)]) == "left face"
 }
 
 test "the crate's weight isn't mistaken for part of a knock" {
-  expect first_contact([(2400, 0, 1000)]) == "left face"
+  expect first_contact([feeling(1, x: 2.4, z: 1)]) == "left face"
 }
 
 test "a flat landing isn't bent into an edge by clipping" {
-  clipped = List.filled(8, (40_000, 0, 50_000))
-  expect first_contact([(5000, 0, 21_000)] + clipped) == "bottom face"
-  expect first_contact(clipped) == "bottom left edge"
+  clipped = feeling(8, x: 40, z: 50)
+  expect first_contact([feeling(1, x: 5, z: 21), clipped]) == "bottom face"
+  expect first_contact([clipped]) == "bottom left edge"
 }

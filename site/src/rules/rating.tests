@@ -1,4 +1,4 @@
-import ./sketch { Stretch, sketch }
+import ../testing/logs { air, feeling, log_of, standing }
 import ./study { Study }
 
 fn exact(amount: Amount) -> Reading { Reading { amount, is_minimum: false } }
@@ -18,8 +18,8 @@ test "a peak at the sensor's limit is over by a minimum, or can't be judged" {
 }
 
 test "an event counts once, by its hardest blow" {
-  bouncing = [Stretch.held(3000), :falling(400), :hit(10, 9000), :falling(100), :hit(10, 12_000)]
-  events = Study(sketch(bouncing + [:held(9000), :hit(10, 30_000)], limit: 16_000)).events
+  bouncing = [standing(3000), air(400), feeling(10, z: 9), air(100), feeling(10, z: 12)]
+  events = Study(log_of(bouncing + [standing(9000), feeling(10, z: 30)], range: 16)).events
   expect count_overs(events, 8000) == Overs { certain: 2, in_doubt: 0 }
   expect count_overs(events, 10_000) == Overs { certain: 2, in_doubt: 0 }
   expect count_overs(events, 12_000) == Overs { certain: 1, in_doubt: 0 }

@@ -1,18 +1,12 @@
-const upright = (0, 0, 1000)
-const on_left = (1000, 0, 0)
-const on_back = (0, -1000, 0)
+import ../testing/logs { Stretch, air, feeling, log_of, standing }
 
 // Samples are 100 ms apart.
-fn sides_of(felt: [(Int, Int, Int)]) -> Sides {
-  samples = List.filled_by(felt.size, i => {
-    Sample { time: i * 100 * millisecond, x: felt[i].0, y: felt[i].1, z: felt[i].2 }
-  })
-
-  find_sides(Log(samples, 50_000))
+fn sides_of(stretches: [Stretch]) -> Sides {
+  find_sides(log_of(stretches.map(stretch => stretch.every(100))))
 }
 
 test "a crate that's laid down and stood up has turned twice" {
-  sides = sides_of(List.filled(10, upright) + List.filled(10, on_left) + List.filled(10, upright))
+  sides = sides_of([standing(1000), feeling(1000, x: 1), standing(1000)])
   expect sides.spells(2_900_000) == [
     Spell { up: :top, start: 0, end: 1_000_000 },
     Spell { up: :right, start: 1_000_000, end: 2_000_000 },
@@ -23,16 +17,16 @@ test "a crate that's laid down and stood up has turned twice" {
 }
 
 test "a side that's only tumbled through isn't counted" {
-  sides = sides_of(List.filled(10, upright) + List.filled(3, on_left) + List.filled(10, on_back))
+  sides = sides_of([standing(1000), feeling(300, x: 1), feeling(1000, y: -1)])
   expect sides.turns == [Turn { from: :top, to: :front, start: 900_000, end: 1_300_000 }]
 }
 
 test "leaning on a hand truck, and being shoved, aren't turns" {
-  leaning = List.filled(20, (0, -766, 643))
-  shoved = List.filled(20, (2000, 0, 1000))
-  expect sides_of(List.filled(10, upright) + leaning + shoved).turns.is_empty()
+  leaning = feeling(2000, y: -0.766, z: 0.643)
+  shoved = feeling(2000, x: 2, z: 1)
+  expect sides_of([standing(1000), leaning, shoved]).turns.is_empty()
 }
 
 test "a log needn't start upright" {
-  expect sides_of([(0, 0, 0), on_back]) == Sides { first: :front, turns: [] }
+  expect sides_of([air(100), feeling(100, y: -1)]) == Sides { first: :front, turns: [] }
 }

@@ -1,7 +1,7 @@
 import ../examples/recorder { Recorder }
 import ../examples/shipments { Shipment }
+import ../testing/logs { Stretch, air, feeling, log_of, standing }
 import ./log { Sample, day, hour, minute }
-import ./sketch { Stretch, sketch }
 
 fn line(event: Event) -> Text {
   height = event.height()?.text(:centimeters) else "-"
@@ -61,12 +61,12 @@ test "time on its side leaves out what wasn't recorded" {
 // Each blow is the milliseconds of free fall before it and its size in g, and has five seconds to
 // itself. The sensor's limit is 50 g.
 fn ranking_of(blows: [(Int, Int)]) -> List<Int> {
-  var stretches: List<Stretch> = [:held(1)]
+  var stretches: List<Stretch> = [standing(1)]
   for (fall_ms, g) in blows {
-    stretches.extend([:held(5000), :falling(fall_ms), :hit(10, g * 1000)])
+    stretches.extend([standing(5000), air(fall_ms), feeling(10, z: F64(g))])
   }
 
-  Study(sketch(stretches)).ranking
+  Study(log_of(stretches)).ranking
 }
 
 test "the peak outranks the height, until the sensor's limit is reached" {

@@ -1,8 +1,8 @@
 import ../examples/recorder { Recorder }
 import ../rules/face { Face }
 import ../rules/log { Log, Sample, second }
-import ../rules/sketch { sketch }
 import ../rules/study { Study }
+import ../testing/logs { air, feeling, log_of, standing }
 
 fn told(log: Log) -> List<Text> {
   study = Study(log)
@@ -10,8 +10,13 @@ fn told(log: Log) -> List<Text> {
 }
 
 test "a drop is told with its fall, its peak and its bounces" {
-  log = sketch([
-    :held(100), :falling(400), :hit(10, 30_000), :falling(200), :hit(10, 9000), :held(600),
+  log = log_of([
+    standing(100),
+    air(400),
+    feeling(10, z: 30),
+    air(200),
+    feeling(10, z: 9),
+    standing(600),
   ])
   expect told(log) == [
     "Dropped 78 cm onto its bottom face",
@@ -22,7 +27,7 @@ test "a drop is told with its fall, its peak and its bounces" {
 }
 
 test "each minimum is told as one" {
-  expect told(sketch([:falling(401), :hit(10, 90_000), :held(600)])) == [
+  expect told(log_of([air(401), feeling(10, z: 90), standing(600)])) == [
     "Dropped at least 78 cm onto its bottom face",
     "The log misses the start of the fall, but shows 400 ms of it, so it fell at least 78 cm.",
     "The sensor reached its limit, so the peak was at least 50.0 g, and the part that's named is less certain.",
@@ -30,7 +35,7 @@ test "each minimum is told as one" {
 }
 
 test "a knock says why it has no height" {
-  expect told(sketch([:held(100), :hit(2, 8000), :held(600)])) == [
+  expect told(log_of([standing(100), feeling(2, z: 8), standing(600)])) == [
     "Struck on its bottom face",
     "The log shows no free fall before it, so there's no drop height.",
     "The peak was 8.0 g. The logger caught only a sample or two, and may have missed the top.",
@@ -38,8 +43,13 @@ test "a knock says why it has no height" {
 }
 
 test "a flight that's too long for a bounce is pointed out, and isn't a second drop" {
-  log = sketch([
-    :held(100), :falling(100), :hit(10, 8000), :falling(450), :hit(10, 30_000), :held(600),
+  log = log_of([
+    standing(100),
+    air(100),
+    feeling(10, z: 8),
+    air(450),
+    feeling(10, z: 30),
+    standing(600),
   ])
   expect told(log)[0] == "Dropped at least 4 cm onto its bottom face" and told(log).size == 5
   expect told(log)[4].starts_with("It was then in the air for 450 ms")
@@ -56,13 +66,13 @@ test "a gentle turn says which way the crate went" {
 }
 
 test "a throw is told as one" {
-  log = sketch([:held(500), :hit(300, 2000), :falling(700), :hit(10, 30_000)])
+  log = log_of([standing(500), feeling(300, z: 2), air(700), feeling(10, z: 30)])
   expect told(log)[1]
     == "It was thrown, and was weightless for 700 ms. Of that, 400 ms was on the way down, which is a fall of 78 cm."
 }
 
 test "a height that a long flight made a minimum is one in the account too" {
-  log = sketch([:held(100), :falling(100), :hit(10, 8000), :falling(450), :hit(10, 30_000)])
+  log = log_of([standing(100), air(100), feeling(10, z: 8), air(450), feeling(10, z: 30)])
   expect told(log)[1] == "It was weightless for 100 ms, which is a fall of at least 4 cm."
 }
 
