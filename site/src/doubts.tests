@@ -4,16 +4,13 @@ import ./examples/recorder { Recorder }
 import ./files/log_file { write_log }
 import ./rules/face { Face }
 import ./rules/log { Log, Sample, hour, millisecond, minute, second }
-import ./rules/sketch { Leg, asleep, plot, toppled }
 import ./rules/study { Study }
+import ./testing/cabinet { toppled }
+import ./testing/logs { Stretch, air, asleep, feeling, log_of, ramp, standing, usual_log }
 import ./words/account { caution, evidence }
 import ./words/report { lines_of }
 
 with test_tabs
-
-const standing = Leg.stay(2000, 0.0, 1.0)
-
-fn log_of(legs: List<Leg>) -> Log { plot([standing] + legs + [standing]) }
 
 fn opened(log: Log) -> BrowserTab {
   tab = open_tab("/")
@@ -48,7 +45,7 @@ const cant_show = "This log can't show a fall, since no 90 ms of it is closely r
 const not_close = "The 90 ms before the blow weren't closely recorded, so a fall can't be ruled out, and there's no drop height."
 
 test "a toss is one knock, which may have been a fall" {
-  tab = opened(log_of([:stay(50, 0.0, 5.0), :stay(400, 0.0, 0.0), :stay(20, 0.0, 10.0)]))
+  tab = opened(usual_log([feeling(50, z: 5), air(400), feeling(20, z: 10)]))
   expect rows(tab) == ["Knock, can't tell, 10.0 g, upright"] and warnings(tab) == [one_in_doubt]
   expect tab.texts(css("h1")) == ["Struck on its bottom face"]
   expect account(tab).starts_with(
@@ -58,14 +55,14 @@ test "a toss is one knock, which may have been a fall" {
 }
 
 test "a blow that wakes the logger may have ended a fall, and its bounce isn't a drop" {
-  blows: List<Leg> = [:stay(20, 0.0, 30.0), :stay(400, 0.0, 0.0), :stay(20, 0.0, 12.0)]
-  tab = opened(asleep(log_of([:stay(5000, 0.0, 1.0)] + blows), 2000, 7000))
+  blows: List<Stretch> = [feeling(20, z: 30), air(400), feeling(20, z: 12)]
+  tab = opened(asleep(usual_log([standing(5000)] + blows), 2000, 7000))
   expect rows(tab) == ["Knock, can't tell, 30.0 g, upright"] and warnings(tab) == [one_in_doubt]
   expect account(tab).starts_with(not_close) and account(tab).contains("in the air for 400 ms")
 }
 
 test "a slow logger can't show a fall" {
-  log = log_of([:stay(400, 0.0, 0.0), :stay(50, 0.0, 10.0)])
+  log = usual_log([air(400), feeling(50, z: 10)])
   tab = opened(Log(log.samples.filter(sample => sample.time % (50 * millisecond) == 0), log.limit))
   expect rows(tab) == ["Knock, can't tell, 10.0 g, upright"] and warnings(tab) == [cant_show]
   expect account(tab).starts_with(not_close)
@@ -79,20 +76,20 @@ test "a slow logger can't show a fall even if it felt no blow" {
 }
 
 test "times that are rounded to whole seconds can't show a fall" {
-  log = log_of([:stay(400, 0.0, 0.0), :stay(20, 0.0, 20.0)])
+  log = usual_log([air(400), feeling(20, z: 20)])
   rounded = log.samples.map(sample => Sample { ..sample, time: sample.time / second * second })
   tab = opened(Log(rounded, log.limit))
   expect rows(tab) == ["Knock, can't tell, 20.0 g, upright"] and warnings(tab) == [cant_show]
 }
 
 test "a knock that was closely recorded had no free fall" {
-  tab = opened(log_of([:stay(20, 8.0, 1.0)]))
+  tab = opened(usual_log([feeling(20, x: 8, z: 1)]))
   expect rows(tab) == ["Knock, no free fall, 8.1 g, upright"] and warnings(tab).is_empty()
   expect tab.texts(css("h1")) == ["Struck on its left face"]
 }
 
 test "a turn that wasn't seen may have been a fall" {
-  log = log_of([:stay(20, 8.0, 1.0)])
+  log = usual_log([feeling(20, x: 8, z: 1)])
   woken = log.end() + 2 * hour
   lying =
     List.filled_by(6000, i => Sample { time: woken + 10 * i * millisecond, x: -1000, y: 0, z: 0 })
@@ -117,7 +114,7 @@ test "no logger, however slow, coarse or sleepy, makes a drop a blow with no fre
   logger: Logger,
 ) {
   // The logger's sleep is timed back from the blow.
-  log = log_of([:stay(fall, 0.0, 0.0), :stay(100, 0.0, 10.0)])
+  log = usual_log([air(fall), feeling(100, z: 10)])
   awake = asleep(log, 2000 + fall - logger.sleeps, 2000 + fall - logger.wakes)
   (step, tick) = (logger.step * millisecond, logger.tick * millisecond)
   samples = awake.samples
@@ -130,7 +127,7 @@ test "no logger, however slow, coarse or sleepy, makes a drop a blow with no fre
 fn heights(log: Log) -> List<Text> { lines_of(Study(log)).map(line => line.height_text) }
 
 test "a blow is closely recorded if 90 ms before it have no step of over 25 ms" {
-  log = log_of([:stay(20, 8.0, 1.0)])
+  log = usual_log([feeling(20, x: 8, z: 1)])
   for (from, until) in [(0, 1910), (1000, 1910), (1950, 1974), (1976, 2000)] {
     expect heights(asleep(log, from, until)) == ["no free fall"]
   }
@@ -141,7 +138,7 @@ test "a blow is closely recorded if 90 ms before it have no step of over 25 ms" 
 }
 
 test "a later blow that comes after a hole in the log may have ended a fall" {
-  log = log_of([:stay(20, 3.0, 1.0), :stay(800, 0.0, 1.0), :stay(20, 0.0, 40.0)])
+  log = usual_log([feeling(20, x: 3, z: 1), standing(800), feeling(20, z: 40)])
   expect heights(log) == ["no free fall"]
   tab = opened(asleep(log, 2020, 2820))
   expect rows(tab) == ["Knock, can't tell, 40.0 g, upright"] and warnings(tab) == [one_in_doubt]
@@ -149,8 +146,8 @@ test "a later blow that comes after a hole in the log may have ended a fall" {
 }
 
 test "a hole before any of a knock's blows puts it in doubt, but not one after the last" {
-  blow: List<Leg> = [:stay(20, 8.0, 1.0), :stay(280, 0.0, 1.0)]
-  log = log_of(blow + blow + blow)
+  blow: List<Stretch> = [feeling(20, x: 8, z: 1), standing(280)]
+  log = usual_log(blow + blow + blow)
   expect [2000, 2300, 2600, 2900].flat_map(at => heights(asleep(log, at - 80, at - 40)))
     == ["can't tell", "can't tell", "can't tell", "no free fall"]
 }
@@ -175,12 +172,12 @@ test "a tip or a road bump can be in doubt too, and the line counts them all" {
 const log_ends = "The log ends there, so the crate may have gone over."
 
 test "a topple that kills the logger isn't said to have ended up upright" {
-  tab = opened(plot([standing] + toppled + [:stay(300, -1.0, 0.0)]))
+  tab = opened(log_of([standing(2000)] + toppled + [feeling(300, x: -1)]))
   expect rows(tab) == ["Knock, no free fall, 18.8 g, unknown"] and account(tab).ends_with(log_ends)
 }
 
 test "a topple that the logger outlives by 600 ms is a tip" {
-  tab = opened(plot([standing] + toppled + [:stay(600, -1.0, 0.0)]))
+  tab = opened(log_of([standing(2000)] + toppled + [feeling(600, x: -1)]))
   expect rows(tab) == ["Tip, no free fall, 18.8 g, on its right side"]
   expect account(tab).ends_with("It had been upright, and ended up on its right side.")
 }
@@ -191,15 +188,18 @@ test "however soon the logger dies, a crate on its side is never said to be upri
   fate: Fate,
   outlives: Ms,
 ) {
-  legs: List<Leg> = match fate {
+  stretches: List<Stretch> = match fate {
     :toppled => toppled
-    :dropped => [:stay(400, 0.0, 0.0), :stay(20, -20.0, 0.0)]
+    :dropped => [air(400), feeling(20, x: -20)]
     :rammed => [
-      :stay(20, 20.0, 1.0), :stay(1, -0.1, 0.7), :ramp(799, -0.2, -1.0), :stay(20, -30.0, 0.0),
+      feeling(20, x: 20, z: 1),
+      feeling(1, x: -0.1, z: 0.7),
+      ramp(799, x: -0.2, z: -1),
+      feeling(20, x: -30),
     ]
   }
 
-  study = Study(plot([standing] + legs + [:stay(outlives, -1.0, 0.0)]))
+  study = Study(log_of([standing(2000)] + stretches + [feeling(outlives, x: -1)]))
   is_cut_short = outlives <= 500
   expect lines_of(study).map(line => line.ended)
     == [if is_cut_short { "unknown" } else { "on its right side" }]
@@ -207,10 +207,15 @@ test "however soon the logger dies, a crate on its side is never said to be upri
 }
 
 test "a side that the log has already shown counts, and so does an earlier event's" {
-  teetered: List<Leg> = [:ramp(3000, -0.87, 0.5), :stay(500, -0.87, 0.5), :stay(20, -6.0, -8.0)]
-  knock = Leg.stay(20, 8.0, 1.0)
-  expect lines_of(Study(plot([standing] + teetered))).map(line => line.ended)
+  teetered: List<Stretch> = [
+    ramp(3000, x: -0.87, z: 0.5),
+    feeling(500, x: -0.87, z: 0.5),
+    feeling(20, x: -6, z: -8),
+  ]
+  knock = feeling(20, x: 8, z: 1)
+  expect lines_of(Study(log_of([standing(2000)] + teetered))).map(line => line.ended)
     == ["on its right side"]
-  expect lines_of(Study(plot([standing, knock, standing, knock]))).map(line => line.ended)
+  expect lines_of(Study(log_of([standing(2000), knock, standing(2000), knock])))
+      .map(line => line.ended)
     == ["upright", "unknown"]
 }

@@ -4,8 +4,9 @@ import ./chart/span { fitted }
 import ./crate/pose { Stage, pose_at }
 import ./rules/face { Face }
 import ./rules/log { Log, millisecond }
-import ./rules/sketch { Leg, going_over, leaned_too_far, plot, toppled }
 import ./rules/study { Study }
+import ./testing/cabinet { going_over, leaned_too_far, toppled }
+import ./testing/logs { Stretch, air, feeling, log_of, ramp, standing }
 import ./words/account { evidence, headline }
 import ./words/report { lines_of }
 
@@ -17,14 +18,14 @@ fn rows(log: Log) -> List<Text> {
 fn headlines(log: Log) -> List<Text> { Study(log).events.map(headline) }
 
 // A narrower cabinet, with the logger near its left wall.
-const narrow: List<Leg> = [
-  :ramp(3000, -0.36, 0.93),
-  :ramp(1100, -0.37, 0.88),
-  :ramp(200, -0.33, 0.75),
-  :ramp(200, -0.19, 0.39),
-  :ramp(100, -0.02, 0.05),
-  :ramp(100, 0.24, -0.47),
-  :stay(20, -19.0, -12.0),
+const narrow: List<Stretch> = [
+  ramp(3000, x: -0.36, z: 0.93),
+  ramp(1100, x: -0.37, z: 0.88),
+  ramp(200, x: -0.33, z: 0.75),
+  ramp(200, x: -0.19, z: 0.39),
+  ramp(100, x: -0.02, z: 0.05),
+  ramp(100, x: 0.24, z: -0.47),
+  feeling(20, x: -19, z: -12),
 ]
 
 test "a cabinet that goes over on its edge is one tip, with no height" {
@@ -42,49 +43,49 @@ test "the chart, the crate and the account don't call a swing free fall" {
 }
 
 test "a swing leaves no doubt however slowly it lands, but a fall just before one does" {
-  padding = Leg.stay(100, -2.0, 0.0)
-  swing = leaned_too_far + [:ramp(100, -0.02, -0.48)]
-  expect rows(going_over(swing + [padding, :stay(20, -17.0, -8.0)]))
+  padding = feeling(100, x: -2)
+  swing = leaned_too_far + [ramp(100, x: -0.02, z: -0.48)]
+  expect rows(going_over(swing + [padding, feeling(20, x: -17, z: -8)]))
     == ["Tip, no free fall, 18.8 g, on its right side"]
-  caught: List<Leg> = [:stay(300, 0.0, 0.0), :stay(60, -0.5, 0.5), :ramp(160, 0.0, -0.3)]
-  expect rows(going_over(caught + [:stay(20, -17.0, -8.0)]))
+  caught: List<Stretch> = [air(300), feeling(60, x: -0.5, z: 0.5), ramp(160, z: -0.3)]
+  expect rows(going_over(caught + [feeling(20, x: -17, z: -8)]))
     == ["Tip, can't tell, 18.8 g, on its right side"]
 }
 
 test "a crate that falls onto its side keeps its height, even if it spins" {
   (x, z) = each((0.0, 0.0), (0.25, 0.1))
-  log = going_over([:stay(400, x, z), :stay(20, -20.0, 0.0)])
+  log = going_over([feeling(400, x: x, z: z), feeling(20, x: -20)])
   expect headlines(log) == ["Dropped 78 cm onto its right face"]
   expect rows(log) == ["Drop, 78 cm, 20.0 g, on its right side"]
 }
 
 // It's under 0.4 g for the last 81 ms on the dock, and 581 ms is a fall of 166 cm.
 test "a crate that topples off a dock keeps its height" {
-  log = going_over(leaned_too_far + [:stay(500, 0.0, 0.0), :stay(20, -20.0, 0.0)])
+  log = going_over(leaned_too_far + [air(500), feeling(20, x: -20)])
   expect headlines(log) == ["Dropped 166 cm onto its right face"]
   expect rows(log) == ["Drop, 166 cm, 20.0 g, on its right side"]
 }
 
 test "a crate that topples off a low step keeps its height" {
-  log = going_over(leaned_too_far + [:stay(150, 0.0, 0.0), :stay(20, -20.0, 0.0)])
+  log = going_over(leaned_too_far + [air(150), feeling(20, x: -20)])
   expect rows(log) == ["Drop, 26 cm, 20.0 g, on its right side"]
 }
 
 test "a crate that's let go from flat keeps its height, however the reading wanders" {
-  log = going_over([:stay(1, 0.0, 0.3), :ramp(399, 0.0, -0.3), :stay(20, -20.0, 0.0)])
+  log = going_over([feeling(1, z: 0.3), ramp(399, z: -0.3), feeling(20, x: -20)])
   expect rows(log) == ["Drop, 78 cm, 20.0 g, on its right side"]
 }
 
 // The last 120 ms of the slip are under 0.4 g.
 test "a crate that slips slowly out of a sling keeps its height" {
-  log = going_over([:ramp(300, 0.0, 0.0), :stay(281, 0.0, 0.0), :stay(20, -20.0, 0.0)])
+  log = going_over([ramp(300), air(281), feeling(20, x: -20)])
   expect rows(log) == ["Drop, 78 cm, 20.0 g, on its right side"]
 }
 
 // The padding takes 20 ms to reach 0.4 g.
 test "a crate that's dropped while it leans keeps its height, however softly it lands" {
-  leaning: List<Leg> = [:ramp(2000, -0.5, 0.87), :stay(380, 0.0, 0.0), :ramp(20, -0.4, 0.0)]
-  expect rows(going_over(leaning + [:stay(20, -20.0, 0.0)]))
+  leaning: List<Stretch> = [ramp(2000, x: -0.5, z: 0.87), air(380), ramp(20, x: -0.4)]
+  expect rows(going_over(leaning + [feeling(20, x: -20)]))
     == ["Drop, 78 cm, 20.0 g, on its right side"]
 }
 
@@ -100,8 +101,8 @@ fn idling(log: Log, wakes_ms: Int) -> Log {
 
 // The padding takes 40 ms to reach 0.4 g, and that's three quarters of the idling logger's samples.
 test "a logger that speeds up for a soft landing doesn't make the fall a swing" {
-  leaning: List<Leg> = [:ramp(2000, -0.5, 0.87), :stay(260, 0.0, 0.0), :ramp(40, -0.4, 0.0)]
-  log = going_over(leaning + [:stay(20, -20.0, 0.0)])
+  leaning: List<Stretch> = [ramp(2000, x: -0.5, z: 0.87), air(260), ramp(40, x: -0.4)]
+  log = going_over(leaning + [feeling(20, x: -20)])
   expect rows(log) == ["Drop, 44 cm, 20.0 g, on its right side"]
   expect rows(idling(log, 4260)) == ["Drop, 46 cm, 20.0 g, on its right side"]
 }
@@ -112,16 +113,16 @@ test "a logger that speeds up partway through a swing doesn't make it a fall" {
 }
 
 test "a crate that's rammed into a swing is never said to be in the air" {
-  ram: List<Leg> = [:stay(20, 20.0, 1.0), :stay(1, -0.1, each(0.3, 0.7))]
-  log = going_over(ram + [:ramp(500, -0.2, -0.3), :stay(20, -30.0, 0.0)])
+  ram: List<Stretch> = [feeling(20, x: 20, z: 1), feeling(1, x: -0.1, z: each(0.3, 0.7))]
+  log = going_over(ram + [ramp(500, x: -0.2, z: -0.3), feeling(20, x: -30)])
   expect rows(log) == ["Tip, no free fall, 30.0 g, on its right side"]
   expect flights(Study(log), fitted(2000 * millisecond, 1000 * millisecond, log.end())).is_empty()
 }
 
 // It leans by 60 degrees, so its new side shows while it's still on its edge.
 fn kinds_after_teetering(ms: Int) -> List<Text> {
-  lean: List<Leg> = [:ramp(3000, -0.87, 0.5), :stay(ms, -0.87, 0.5)]
-  log = going_over(lean + [:ramp(400, -0.6, 0.1), :stay(20, -6.0, -8.0)])
+  lean: List<Stretch> = [ramp(3000, x: -0.87, z: 0.5), feeling(ms, x: -0.87, z: 0.5)]
+  log = going_over(lean + [ramp(400, x: -0.6, z: 0.1), feeling(20, x: -6, z: -8)])
   lines_of(Study(log)).map(line => line.kind)
 }
 
@@ -149,8 +150,11 @@ test "a cabinet that topples lands on the face that it's left lying on" {
   expect diagram_at(Study(log), 6710) == "right face, on its right side"
 }
 
-const rammed: List<Leg> = [
-  :stay(20, 20.0, 1.0), :stay(1, -0.1, 0.7), :ramp(799, -0.2, -1.0), :stay(20, -30.0, 0.0),
+const rammed: List<Stretch> = [
+  feeling(20, x: 20, z: 1),
+  feeling(1, x: -0.1, z: 0.7),
+  ramp(799, x: -0.2, z: -1),
+  feeling(20, x: -30),
 ]
 
 test "a crate that's rammed over was hit first on one side, and landed on the other" {
@@ -165,7 +169,7 @@ test "a crate that's rammed over was hit first on one side, and landed on the ot
 }
 
 test "a crate that's tripped by a curb is drawn standing as it hits, and lying as it lands" {
-  tripped: List<Leg> = [:stay(20, -20.0, 1.0)]
+  tripped: List<Stretch> = [feeling(20, x: -20, z: 1)]
   study = Study(going_over(tripped + rammed[1..]))
   expect [2010, 2830].map(ms => diagram_at(study, ms))
     == ["right face, upright", "right face, on its right side"]
@@ -177,21 +181,25 @@ test "a ram is what hit first even if the landing was too soft for a blow" {
 }
 
 test "a crate that rolls on until it's upside down has tipped onto its top" {
-  log = plot([:stay(2000, 0.0, 1.0)] + toppled + [:ramp(400, 0.0, -1.0), :stay(3000, 0.0, -1.0)])
+  log = log_of([standing(2000)] + toppled + [ramp(400, z: -1), feeling(3000, z: -1)])
   expect headlines(log) == ["Tipped over onto its top face"]
   expect rows(log) == ["Tip, no free fall, 18.8 g, upside down"]
 }
 
 // It's on a hand truck at 45 degrees, which shows neither side.
 test "a knock isn't a tip if the crate was laid down long after it" {
-  leaning: List<Leg> = [:ramp(2000, -0.7, 0.7), :stay(10, -5.0, 5.0), :stay(30_000, -0.7, 0.7)]
-  expect headlines(going_over(leaning + [:ramp(4000, -1.0, 0.0)]))
+  leaning: List<Stretch> = [
+    ramp(2000, x: -0.7, z: 0.7),
+    feeling(10, x: -5, z: 5),
+    feeling(30_000, x: -0.7, z: 0.7),
+  ]
+  expect headlines(going_over(leaning + [ramp(4000, x: -1)]))
     == ["Struck on its bottom right edge", "Turned gently, and left on its right side"]
 }
 
 // The logger sleeps until just before the knock.
 test "a knock isn't a tip if the crate was already lying there" {
-  log = going_over([:ramp(4000, -1.0, 0.0), :stay(2000, -1.0, 0.0), :stay(10, -9.0, 0.0)])
+  log = going_over([ramp(4000, x: -1), feeling(2000, x: -1), feeling(10, x: -9)])
   woken = Log(log.samples.filter(sample => not (1_000_000 < sample.time < 7_300_000)), log.limit)
   expect headlines(woken)
     == ["Turned gently, and left on its right side", "Struck on its right face"]
@@ -207,8 +215,12 @@ test "a crate that's laid down gently has never tipped, however it leans or the 
   waking: Waking,
 ) {
   (x, z) = (-F64(lean).to_radians().sin(), F64(lean).to_radians().cos())
-  leaning: List<Leg> = [:ramp(2000, x, z), :stay(10, 5.0 * x, 5.0 * z), :stay(pause, x, z)]
-  log = going_over(leaning + [:ramp(3000, -1.0, 0.0), :stay(4000, -1.0, 0.0), :stay(10, -9.0, 0.0)])
+  leaning: List<Stretch> = [
+    ramp(2000, x: x, z: z),
+    feeling(10, x: 5.0 * x, z: 5.0 * z),
+    feeling(pause, x: x, z: z),
+  ]
+  log = going_over(leaning + [ramp(3000, x: -1), feeling(4000, x: -1), feeling(10, x: -9)])
 
   // The logger may sleep from before the turn until some time before the second knock.
   (sleeps, wakes) = (each(4000 + pause, 11_010 + pause), 11_010 + pause - waking)

@@ -1,8 +1,8 @@
 // Files for tests, written out as a logger would. Each starts at 10:00 UTC on 3 December 2026.
 import ./files/log_file { read_log }
 import ./files/setup { likely_setup }
-import ./rules/sketch { Leg, plot, toppled }
 import ./rules/study { Study }
+import ./testing/cabinet { going_over, toppled }
 
 pub type Piece =
   // For a number of milliseconds, there's a row for each with these cells after its time.
@@ -44,7 +44,7 @@ pub fn file_of(pieces: [Piece], notes: Str = "# Range: 50 g", names: Str = "time
 }
 
 fn topple_rows(from: Int) -> List<Text> {
-  samples = plot([Leg.stay(2000, 0.0, 1.0)] + toppled).samples[from..]
+  samples = going_over(toppled).samples[from..6720]
   samples.map(sample => "{sample.in_g().x},0,{sample.in_g().z}")
 }
 

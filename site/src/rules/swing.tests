@@ -1,23 +1,22 @@
-import ./sketch { Leg, plot }
+import ../testing/logs { Stretch, air, feeling, log_of, ramp }
 
-// The crate stands with this reading for 100 ms, and is weightless for the 300 ms of these legs.
-fn swings(x: F64, z: F64, legs: List<Leg>) -> Bool {
-  (before, after): (List<Leg>, List<Leg>) = ([:stay(100, x, z)], [:stay(1, 0.0, 20.0)])
-  is_swing(plot(before + legs + after).samples, 0, 100, 399)
+// The crate stands with this reading for 100 ms, and is weightless for the 300 ms of these
+// stretches.
+fn swings(x: F64, z: F64, stretches: [Stretch]) -> Bool {
+  log = log_of([feeling(100, x: x, z: z)] + stretches + [feeling(1, z: 20)])
+  is_swing(log.samples, 0, 100, 399)
 }
 
-fn sliding(g_a_second: F64) -> List<Leg> {
-  [:stay(0, 0.0, 0.0), :ramp(300, 0.0, -0.3 * g_a_second)]
-}
+fn sliding(g_a_second: F64) -> List<Stretch> { [air(0), ramp(300, z: -0.3 * g_a_second)] }
 
 test "a swing slides by over 1 g a second" {
   expect swings(0.5, 0.87, sliding(1.02)) and not swings(0.5, 0.87, sliding(0.98))
 }
 
 test "a reading that turns back, or stops for either third, isn't a swing" {
-  expect not swings(0.5, 0.87, [:stay(0, 0.0, 0.3), :ramp(200, 0.0, -0.39), :ramp(100, 0.0, 0.39)])
-  expect not swings(0.5, 0.87, [:stay(200, 0.0, 0.3), :ramp(100, 0.0, -0.39)])
-  expect not swings(0.5, 0.87, [:stay(0, 0.0, 0.3), :ramp(100, 0.0, -0.39), :stay(200, 0.0, -0.39)])
+  expect not swings(0.5, 0.87, [feeling(0, z: 0.3), ramp(200, z: -0.39), ramp(100, z: 0.39)])
+  expect not swings(0.5, 0.87, [feeling(200, z: 0.3), ramp(100, z: -0.39)])
+  expect not swings(0.5, 0.87, [feeling(0, z: 0.3), ramp(100, z: -0.39), feeling(200, z: -0.39)])
 }
 
 test "standing within 0.2 g of flat, on any side, rules a swing out" {

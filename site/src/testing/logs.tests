@@ -43,6 +43,18 @@ pub fn log_of(stretches: [Stretch], range: Int = 50) -> Log {
   Log(samples, limit)
 }
 
+// Most logs start and end with 2 s of standing.
+pub fn usual_log(stretches: [Stretch]) -> Log { log_of(between_stands(stretches)) }
+
+fn between_stands(stretches: [Stretch]) -> List<Stretch> {
+  [standing(2000)] + stretches + [standing(2000)]
+}
+
+// The log without its samples from one millisecond until another.
+pub fn asleep(log: Log, from: Int, until: Int) -> Log {
+  Log(log.samples.filter(sample => not (from <= sample.time / millisecond < until)), log.limit)
+}
+
 fn samples_of(stretches: [Stretch]) -> List<Sample> {
   var samples = List<Sample>(), now = 0, latest = Vector {}
   for stretch in stretches {

@@ -1,7 +1,7 @@
 import random
 import test_tabs { BrowserTab, css, open_tab, role, wait }
 import ../files/log_file { write_log }
-import ../rules/sketch { going_over, toppled }
+import ../testing/cabinet { going_over, toppled }
 
 with test_tabs
 
