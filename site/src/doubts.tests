@@ -1,5 +1,5 @@
 // What the page says when the log can't tell what happened.
-import test_tabs { BrowserTab, css, open_tab, wait }
+import test_tabs { BrowserTab, css, wait }
 import ./examples/recorder { Recorder }
 import ./files/log_file { write_log }
 import ./rules/face { Face }
@@ -7,26 +7,18 @@ import ./rules/log { Log, Sample, hour, millisecond, minute, second }
 import ./rules/study { Study }
 import ./testing/cabinet { toppled }
 import ./testing/logs { Stretch, air, asleep, feeling, log_of, ramp, standing, usual_log }
+import ./testing/page { account_text, downloaded, opened, warnings }
 import ./words/account { caution, evidence }
 import ./words/report { lines_of }
 
 with test_tabs
 
-fn opened(log: Log) -> BrowserTab {
-  tab = open_tab("/")
-  tab.add_file("log.csv", "text/csv", write_log(log, 0).bytes)
-  tab.drop_files(css(".page"), ["log.csv"])
-  wait(100ms)
-  tab
-}
+fn shown_on_page(log: Log) -> BrowserTab { opened(write_log(log, 0)) }
 
 // Each row's event, height, peak and side, which have to be the same in the download.
 fn rows(tab: BrowserTab) -> List<Text> {
-  tab.click("Download report")
-  saved = tab.downloads()[0]
-    .text()
-    .lines()[1..]
-    .map(line => summary(line.split(',').list().map(cell => "{cell}")))
+  saved =
+    downloaded(tab).lines()[1..].map(line => summary(line.split(',').list().map(cell => "{cell}")))
   shown = tab.texts(css("tbody tr > *")).chunks(8).map(summary)
   expect shown == saved
   shown
@@ -37,39 +29,39 @@ fn summary(cells: [Text]) -> Text {
   "{cells[1]}, {cells[4]}, {cells[5]}, {cells[cells.size - 1]}"
 }
 
-fn account(tab: BrowserTab) -> Text { tab.texts(css(".story p"))[0] }
-fn warnings(tab: BrowserTab) -> List<Text> { tab.texts(css(".verdict .warning")) }
-
 const one_in_doubt = "For 1 event, the log can't tell whether the crate fell."
 const cant_show = "This log can't show a fall, since no 90 ms of it is closely recorded. The usual causes are a slow logger, rounded times, or times read in the wrong unit."
 const not_close = "The 90 ms before the blow weren't closely recorded, so a fall can't be ruled out, and there's no drop height."
 
 test "a toss is one knock, which may have been a fall" {
-  tab = opened(usual_log([feeling(50, z: 5), air(400), feeling(20, z: 10)]))
+  tab = shown_on_page(usual_log([feeling(50, z: 5), air(400), feeling(20, z: 10)]))
   expect rows(tab) == ["Knock, can't tell, 10.0 g, upright"] and warnings(tab) == [one_in_doubt]
   expect tab.texts(css("h1")) == ["Struck on its bottom face"]
-  expect account(tab).starts_with(
+  expect account_text(tab).starts_with(
     "The log doesn't show whether its long flight was a toss, a bounce or a fall, so a fall can't be ruled out,"
   )
-  expect account(tab).contains("in the air for 400 ms")
+  expect account_text(tab).contains("in the air for 400 ms")
 }
 
 test "a blow that wakes the logger may have ended a fall, and its bounce isn't a drop" {
   blows: List<Stretch> = [feeling(20, z: 30), air(400), feeling(20, z: 12)]
-  tab = opened(asleep(usual_log([standing(5000)] + blows), 2000, 7000))
+  tab = shown_on_page(asleep(usual_log([standing(5000)] + blows), 2000, 7000))
   expect rows(tab) == ["Knock, can't tell, 30.0 g, upright"] and warnings(tab) == [one_in_doubt]
-  expect account(tab).starts_with(not_close) and account(tab).contains("in the air for 400 ms")
+  expect account_text(tab).starts_with(not_close)
+    and account_text(tab).contains("in the air for 400 ms")
 }
 
 test "a slow logger can't show a fall" {
   log = usual_log([air(400), feeling(50, z: 10)])
-  tab = opened(Log(log.samples.filter(sample => sample.time % (50 * millisecond) == 0), log.limit))
+  tab = shown_on_page(
+    Log(log.samples.filter(sample => sample.time % (50 * millisecond) == 0), log.limit)
+  )
   expect rows(tab) == ["Knock, can't tell, 10.0 g, upright"] and warnings(tab) == [cant_show]
-  expect account(tab).starts_with(not_close)
+  expect account_text(tab).starts_with(not_close)
 }
 
 test "a slow logger can't show a fall even if it felt no blow" {
-  tab = opened(
+  tab = shown_on_page(
     Log(List.filled_by(600, i => Sample { time: i * second, x: 0, y: 0, z: 1000 }), 50_000)
   )
   expect tab.texts(css("h1")) == ["No blow was recorded"] and warnings(tab) == [cant_show]
@@ -78,12 +70,12 @@ test "a slow logger can't show a fall even if it felt no blow" {
 test "times that are rounded to whole seconds can't show a fall" {
   log = usual_log([air(400), feeling(20, z: 20)])
   rounded = log.samples.map(sample => Sample { ..sample, time: sample.time / second * second })
-  tab = opened(Log(rounded, log.limit))
+  tab = shown_on_page(Log(rounded, log.limit))
   expect rows(tab) == ["Knock, can't tell, 20.0 g, upright"] and warnings(tab) == [cant_show]
 }
 
 test "a knock that was closely recorded had no free fall" {
-  tab = opened(usual_log([feeling(20, x: 8, z: 1)]))
+  tab = shown_on_page(usual_log([feeling(20, x: 8, z: 1)]))
   expect rows(tab) == ["Knock, no free fall, 8.1 g, upright"] and warnings(tab).is_empty()
   expect tab.texts(css("h1")) == ["Struck on its left face"]
 }
@@ -93,13 +85,13 @@ test "a turn that wasn't seen may have been a fall" {
   woken = log.end() + 2 * hour
   lying =
     List.filled_by(6000, i => Sample { time: woken + 10 * i * millisecond, x: -1000, y: 0, z: 0 })
-  tab = opened(Log(log.samples + lying, log.limit))
+  tab = shown_on_page(Log(log.samples + lying, log.limit))
   expect rows(tab)
     == ["Knock, no free fall, 8.1 g, upright", "Unseen turn, can't tell, , on its right side"]
   expect warnings(tab) == [one_in_doubt, "The log has nothing for 2 h of this time."]
   tab.click("Later event")
   wait(2s)
-  expect account(tab).contains("or how hard it landed. So a fall can't be ruled out.")
+  expect account_text(tab).contains("or how hard it landed. So a fall can't be ruled out.")
 }
 
 type FallMs = Int where 110 <= it <= 900
@@ -140,9 +132,9 @@ test "a blow is closely recorded if 90 ms before it have no step of over 25 ms" 
 test "a later blow that comes after a hole in the log may have ended a fall" {
   log = usual_log([feeling(20, x: 3, z: 1), standing(800), feeling(20, z: 40)])
   expect heights(log) == ["no free fall"]
-  tab = opened(asleep(log, 2020, 2820))
+  tab = shown_on_page(asleep(log, 2020, 2820))
   expect rows(tab) == ["Knock, can't tell, 40.0 g, upright"] and warnings(tab) == [one_in_doubt]
-  expect account(tab).starts_with(not_close.replace("the blow", "a later blow"))
+  expect account_text(tab).starts_with(not_close.replace("the blow", "a later blow"))
 }
 
 test "a hole before any of a knock's blows puts it in doubt, but not one after the last" {
@@ -172,14 +164,15 @@ test "a tip or a road bump can be in doubt too, and the line counts them all" {
 const log_ends = "The log ends there, so the crate may have gone over."
 
 test "a topple that kills the logger isn't said to have ended up upright" {
-  tab = opened(log_of([standing(2000)] + toppled + [feeling(300, x: -1)]))
-  expect rows(tab) == ["Knock, no free fall, 18.8 g, unknown"] and account(tab).ends_with(log_ends)
+  tab = shown_on_page(log_of([standing(2000)] + toppled + [feeling(300, x: -1)]))
+  expect rows(tab) == ["Knock, no free fall, 18.8 g, unknown"]
+    and account_text(tab).ends_with(log_ends)
 }
 
 test "a topple that the logger outlives by 600 ms is a tip" {
-  tab = opened(log_of([standing(2000)] + toppled + [feeling(600, x: -1)]))
+  tab = shown_on_page(log_of([standing(2000)] + toppled + [feeling(600, x: -1)]))
   expect rows(tab) == ["Tip, no free fall, 18.8 g, on its right side"]
-  expect account(tab).ends_with("It had been upright, and ended up on its right side.")
+  expect account_text(tab).ends_with("It had been upright, and ended up on its right side.")
 }
 
 type Fate = toppled | dropped | rammed

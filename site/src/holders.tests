@@ -1,11 +1,12 @@
 // What the page says of who had the crate.
 import csv
 import test_tabs { BrowserTab, css, open_tab, role, wait }
+import ./testing/page {
+  account_text, after_a, downloaded, hand_over, handovers_box, margin_box, open_log, opened,
+  set_range, turned_unseen,
+}
 
 with test_tabs
-
-const box = "Who took the crate, and when"
-const margin_box = "Margin, in minutes"
 
 // Each part is a number of milliseconds and the x, y and z that are felt for that long, or nothing
 // if there are no samples.
@@ -44,40 +45,6 @@ fn log_of(parts: Parts, early_ms: Int = 0, range: Int = 50) -> Text {
 }
 
 fn row_at(ms: Int, felt: Str) -> Text { "{1_796_292_000_000 + ms},{felt}\n" }
-
-pub fn open_log(tab: BrowserTab, text: Str) {
-  tab.add_file("log.csv", "text/csv", text.bytes)
-  tab.click(role(:button, "Open a log"))
-  tab.type("Choose a file", "log.csv")
-  wait(100ms)
-}
-
-pub fn opened(text: Str) -> BrowserTab {
-  tab = open_tab("/")
-  open_log(tab, text)
-  tab
-}
-
-pub fn hand_over(tab: BrowserTab, lines: Str? = none, margin: Str? = none) {
-  tab.click(role(:button, "Handovers"))
-  if lines is some(text) {
-    tab.type(box, "")
-    tab.paste(box, text)
-  }
-
-  if margin is some(text) { tab.type(margin_box, text) }
-  tab.click("Apply")
-}
-
-// A has the crate from the start of the log, and then come these lines, which are on the same day.
-pub fn after_a(lines: [Str]) -> Text {
-  (["10:00, A"] + lines).map(line => "2026-12-03 {line}").join("\n")
-}
-
-pub fn downloaded(tab: BrowserTab) -> Text {
-  tab.click("Download report")
-  tab.downloads().last()?.text() else panic("it was just saved")
-}
 
 // The report's last column, which has to be the same in the download.
 fn who(tab: BrowserTab) -> List<Text> {
@@ -119,14 +86,13 @@ test "the first example comes with its handovers" {
 }
 
 fn finding(tab: BrowserTab) -> Text { tab.texts(css(".finding"))[0] }
-fn account(tab: BrowserTab) -> Text { tab.texts(css(".story p"))[0] }
 fn lane(tab: BrowserTab) -> List<Text> { tab.texts(css("#holders .band")) }
 
 test "the line under the headline names the worst event's holder, and an account its own" {
   tab = open_tab("/")
-  expect account(tab).ends_with("as part of the same event. Who had it: Delivery firm.")
+  expect account_text(tab).ends_with("as part of the same event. Who had it: Delivery firm.")
   tab.click("Later event")
-  expect account(tab).ends_with("Who had it is disputed: Delivery firm or Customer.")
+  expect account_text(tab).ends_with("Who had it is disputed: Delivery firm or Customer.")
   expect finding(tab).ends_with("65.8 g. Who had it: Delivery firm. Watch it happen")
 }
 
@@ -143,15 +109,6 @@ test "the chart's lane has each holder in view, at the right time" {
   tab.click("Hour")
   wait(2s)
   expect lane(tab) == ["Delivery firm"]
-}
-
-// A log with no dates, in which the crate stands for an hour and is on its side six hours later.
-pub fn turned_unseen() -> BrowserTab {
-  rows =
-    List.filled_by(3600, i => "{i},{standing}") + List.filled_by(60, i => "{25_200 + i},-1,0,0")
-  tab = opened("# Range: 50 g\ntime,x,y,z\n{rows.join("\n")}")
-  hand_over(tab, "Day 1, 04:00, C\nDay 1, 00:00, A\nDay 1, 02:00, B\nDay 1, 09:00, D")
-  tab
 }
 
 test "an unseen turn names everyone who had the crate in its gap" {
@@ -277,9 +234,7 @@ test "a highest figure is a minimum if even a lesser one is" {
   expect cells[4..6] + cells[13..15] == ["at least 19 cm", "at least 16.0 g", "78 cm", "19.1 g"]
   expect table(tab)
     == ["A | 4 h | Never | Never | 2 | 0 | 0 | 0 | at least 78 cm | at least 19.0 g"]
-  tab.click("Change")
-  tab.type("Range, in g", "50")
-  tab.click("Apply")
+  set_range(tab, "50")
   expect table(tab) == ["A | 4 h | Never | Never | 2 | 0 | 0 | 0 | at least 78 cm | 19.1 g"]
 }
 
@@ -317,25 +272,23 @@ test "a refusal gives the line and the reason, keeps the typing, and changes not
   ] {
     hand_over(tab, "{lines}\n{third}", margin)
     expect tab.texts(role(:alert))[0].starts_with(reason)
-    expect tab.value(box) == "{lines}\n{third}" and tab.value(margin_box) == margin
+    expect tab.value(handovers_box) == "{lines}\n{third}" and tab.value(margin_box) == margin
     tab.click("Cancel")
     expect who(tab) == ["B"]
   }
 
   tab.click(role(:button, "Handovers"))
-  expect tab.value(box) == lines and tab.value(margin_box) == "15"
+  expect tab.value(handovers_box) == lines and tab.value(margin_box) == "15"
 }
 
 test "handovers outlast Change and a file that's refused, but not another log" {
   set_time_limit(120s)
   tab = opened(log_of(knock))
   hand_over(tab, after_a(["13:00, Crates, Inc."]), "60")
-  tab.click("Change")
-  tab.type("Range, in g", "16")
-  tab.click("Apply")
+  set_range(tab, "16")
   open_log(tab, "nonsense")
   tab.click("Cancel")
-  expect who(tab) == ["A or Crates, Inc."] and account(tab).ends_with(": A or Crates, Inc.")
+  expect who(tab) == ["A or Crates, Inc."] and account_text(tab).ends_with(": A or Crates, Inc.")
 
   if each(true, false) {
     open_log(tab, "0,0,0,1\n1,0,0,1\n")
@@ -345,7 +298,7 @@ test "handovers outlast Change and a file that's refused, but not another log" {
 
   expect not tab.screen().contains("Who had")
   tab.click(role(:button, "Handovers"))
-  expect tab.value(box) == "" and tab.value(margin_box) == "15"
+  expect tab.value(handovers_box) == "" and tab.value(margin_box) == "15"
 }
 
 test "50 holders with the longest names are all listed, and fit a phone and a sheet of paper" {

@@ -1,13 +1,12 @@
 // What the page says of the shock rating.
 import csv
 import test_tabs { BrowserTab, css, open_tab, role }
-import ./holders {
-  Parts, after_a, air, downloaded, hand_over, knock, log_with, open_log, opened, turned_unseen,
+import ./holders { Parts, air, knock, log_with }
+import ./testing/page {
+  after_a, downloaded, hand_over, open_log, opened, rate, rating_box, set_range, turned_unseen,
 }
 
 with test_tabs
-
-const box = "Shock rating, in g"
 
 // A knock of 8.1 g at 11:00, a drop at 20.0 g with one bounce at noon, and a knock of 30.0 g at
 // 13:00.
@@ -15,18 +14,6 @@ fn three_blows(range: Int = 50) -> BrowserTab {
   drop: Parts = [(400, air), (20, "0,0,20"), (200, air), (20, "0,0,8")]
   shove: Parts = [(20, "0,30,1")]
   opened(log_with([(3_600_000, knock), (7_200_000, drop), (10_800_000, shove)], range))
-}
-
-fn rate(tab: BrowserTab, typed: Str) {
-  tab.click(role(:button, "Shock rating"))
-  tab.type(box, typed)
-  tab.click("Apply")
-}
-
-fn set_range(tab: BrowserTab, range: Str) {
-  tab.click("Change")
-  tab.type("Range, in g", range)
-  tab.click("Apply")
 }
 
 // The report's column after Peak, which has to be the same in the download.
@@ -81,13 +68,13 @@ test "a refusal gives the reason, keeps the typing, and changes nothing" {
     ("lots", "The rating has to be a number from 3 to 1,000, such as 15 or 12.5."),
   ] {
     rate(tab, typed)
-    expect tab.texts(role(:alert)) == [reason] and tab.value(box) == typed
+    expect tab.texts(role(:alert)) == [reason] and tab.value(rating_box) == typed
     tab.click("Cancel")
     expect against(tab) == against_15
   }
 
   tab.click(role(:button, "Shock rating"))
-  expect tab.value(box) == "15"
+  expect tab.value(rating_box) == "15"
 }
 
 // This is what the page gave before it took a rating.
@@ -131,7 +118,7 @@ test "the rating outlasts Change, Handovers and a file that's refused, but not a
 
   expect says_nothing_of_rating(tab)
   tab.click(role(:button, "Shock rating"))
-  expect tab.value(box) == ""
+  expect tab.value(rating_box) == ""
 }
 
 test "an event with no peak has an empty cell, and a log with no blow has no line" {

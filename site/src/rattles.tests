@@ -1,6 +1,6 @@
 // What the page says of a fall that's broken just before it lands.
-import test_tabs { BrowserTab, css }
-import ./holders { downloaded, hand_over, opened }
+import test_tabs { css }
+import ./testing/page { account_text, downloaded, hand_over, opened, warnings }
 import ./words/report { lines_of }
 import ./written { Piece, file_of, standing, study_of }
 
@@ -17,8 +17,6 @@ fn rows(text: Str) -> List<Text> {
   lines_of(study_of(text)).map(line => "{line.kind}, {line.height_text}, {line.peak_text}")
 }
 
-fn account(tab: BrowserTab) -> Text { tab.texts(css(".story p"))[0] }
-
 test "a knock that came just after weightlessness may have ended a fall, and says why" {
   tab = opened(landing_after([:stay(455, air), rattle, :stay(44, air)]))
   hand_over(tab, "2026-12-03 09:00, A")
@@ -26,9 +24,8 @@ test "a knock that came just after weightlessness may have ended a fall, and say
   expect downloaded(tab).lines()[1..]
     == ["1,Knock,2026-12-03 10:00:02.510 UTC,can't tell,25.0 g,bottom face,,upright,A"]
   expect tab.texts(css("h1")) == ["Struck on its bottom face"]
-  expect tab.texts(css(".verdict .warning"))
-    == ["For 1 event, the log can't tell whether the crate fell."]
-  expect account(tab).starts_with(
+  expect warnings(tab) == ["For 1 event, the log can't tell whether the crate fell."]
+  expect account_text(tab).starts_with(
     "The log shows 454 ms of weightlessness that ended 46 ms before the blow, so a fall can't be ruled out,"
   )
   expect tab.texts(css(".custody tbody tr > *"))[8..] == ["can't tell", "25.0 g"]
@@ -46,7 +43,7 @@ test "a height is a minimum if the crate was weightless again before the blow" {
   tab = opened(landing_after([:stay(464, air), rattle, :stay(35, air)]))
   expect tab.texts(css("h1")) == ["Dropped at least 105 cm onto its bottom face"]
   expect tab.texts(css(".report tbody tr > *"))[4] == "at least 105 cm"
-  expect account(tab)
+  expect account_text(tab)
     == "It was weightless for 464 ms, which is a fall of at least 105 cm. The peak was 25.0 g. It was weightless again just before the blow, so it may have fallen further."
   expect rows(landing_after([:stay(500, air)])) == ["Drop, 123 cm, 25.0 g"]
 }

@@ -1,6 +1,6 @@
 // What the page makes of a file that tells of more than one sensor, or more than one range.
 import test_tabs { css, role }
-import ./holders { opened }
+import ./testing/page { opened, rate }
 import ./words/report { lines_of }
 import ./written { Piece, file_of, standing, study_of }
 
@@ -46,9 +46,7 @@ test "a compass is passed over, whether it comes first or last" {
 fn rated(notes: Str, among_samples: List<Piece>, landing: Int) -> List<Text> {
   drop: List<Piece> = [:stay(400, "0,0,0"), :stay(20, "0,0,{landing}"), standing]
   tab = opened(file_of([standing] + among_samples + drop, notes: notes))
-  tab.click(role(:button, "Shock rating"))
-  tab.type("Shock rating, in g", "20")
-  tab.click("Apply")
+  rate(tab, "20")
   range = tab.texts(css(".assumptions"))[0].cut_text("Its range ").1 else ""
   [Text(range.cut(',').0.cut('.').0)] + tab.texts(css(".report tbody tr > *"))[5..7]
 }

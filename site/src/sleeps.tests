@@ -1,8 +1,8 @@
 // What the page says of a crate that turned over while its logger slept, or just before.
 import test_tabs { css }
-import ./holders { hand_over, opened }
 import ./rules/custody { Custody, Handover, usual_margin }
 import ./rules/log { hour }
+import ./testing/page { hand_over, opened, warnings }
 import ./words/report { lines_of }
 import ./written { Piece, file_of, standing, study_of }
 
@@ -109,8 +109,7 @@ test "the page blames neither holder alone for a turn in a gap, and clears neith
   tab = opened(file_of(woken_by_knock(:stay(90, on_left))))
   hand_over(tab, "2026-12-03 09:00, A\n2026-12-03 12:00, B")
   expect tab.texts(css("h1")) == ["Struck on its left face"]
-  expect tab.texts(css(".verdict .warning"))[0]
-    == "For 1 event, the log can't tell whether the crate fell."
+  expect warnings(tab)[0] == "For 1 event, the log can't tell whether the crate fell."
   expect tab.texts(css(".report tbody tr > :last-child")) == ["B", "A or B"]
 
   // These are each holder's drops, tips, other blows and disputed events.

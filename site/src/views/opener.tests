@@ -2,6 +2,7 @@ import random
 import test_tabs { BrowserTab, css, open_tab, role, wait }
 import ../files/log_file { write_log }
 import ../testing/cabinet { going_over, toppled }
+import ../testing/page { caption, opened, range_box, set_range }
 
 with test_tabs
 
@@ -19,9 +20,9 @@ fn csv_of(parts: [(Int, Str)]) -> Text {
 // A fall of 300 ms is 44 cm, and the two parts of the blow make 15 g.
 const dropped = csv_of([(1500, "0,0,1"), (300, "0,0,0"), (10, "9,0,12"), (1500, "0,0,1")])
 
-fn drop_file(tab: BrowserTab, name: Str, text: Str) {
-  tab.add_file(name, "text/csv", text.bytes)
-  tab.drop_files(css(".page"), [name])
+fn drop_file(tab: BrowserTab, target: Str, text: Str) {
+  tab.add_file("mine.csv", "text/csv", text.bytes)
+  tab.drop_files(target, ["mine.csv"])
   wait(100ms)
 }
 
@@ -29,15 +30,13 @@ fn verdict(tab: BrowserTab) -> List<Text> { tab.texts(css("h1, .finding strong")
 
 test "a dropped file is studied, and its largest reading is a minimum until its range is given" {
   tab = open_tab("/")
-  drop_file(tab, "mine.csv", dropped)
+  drop_file(tab, css(".page"), dropped)
   expect verdict(tab) == ["Dropped 44 cm onto its bottom left edge", "at least 15.0 g"]
   expect tab.texts(css(".shipment")) == ["mine.csv · Timed from the start of the log"]
   for (range, peak) in [
     ("16", "15.0 g"), ("12", "at least 15.0 g"), ("50", "15.0 g"), ("", "at least 15.0 g"),
   ] {
-    tab.click("Change")
-    tab.type("Range, in g", range)
-    tab.click("Apply")
+    set_range(tab, range)
     expect verdict(tab)[1] == peak
   }
 }
@@ -48,8 +47,7 @@ const glanced = csv_of([
 ])
 
 test "a height and a peak that are minimums say so everywhere on the page" {
-  tab = open_tab("/")
-  drop_file(tab, "glanced.csv", "# Range: 16 g\n{glanced}")
+  tab = opened("# Range: 16 g\n{glanced}")
   said = "Dropped at least 4 cm onto its bottom face"
   expect verdict(tab) == [said, "at least 16.0 g"]
   expect tab.texts(css("tbody tr > *"))[4..7] == ["at least 4 cm", "at least 16.0 g", "1"]
@@ -74,8 +72,7 @@ test "a height and a peak that are minimums say so everywhere on the page" {
 }
 
 test "saying how the logger was mounted renames the part that was struck" {
-  tab = open_tab("/")
-  drop_file(tab, "mine.csv", dropped)
+  tab = opened(dropped)
   tab.click("Change")
   tab.type("Axis that points at the front", "−X")
   tab.click("Apply")
@@ -90,23 +87,22 @@ test "saying how the logger was mounted renames the part that was struck" {
 }
 
 test "a form that's abandoned, or has an impossible range, changes nothing" {
-  tab = open_tab("/")
-  drop_file(tab, "mine.csv", dropped)
+  tab = opened(dropped)
   tab.click("Change")
   tab.type("Axis that points at the top", "+X")
-  tab.type("Range, in g", each("1", "lots"))
+  tab.type(range_box, each("1", "lots"))
   tab.click("Apply")
   tab.click("Cancel")
   expect verdict(tab) == ["Dropped 44 cm onto its bottom left edge", "at least 15.0 g"]
   tab.click("Change")
-  expect tab.value("Axis that points at the top") == "plus_z" and tab.value("Range, in g") == ""
+  expect tab.value("Axis that points at the top") == "plus_z" and tab.value(range_box) == ""
 }
 
 test "a bad file is explained, and leaves the open log alone" {
   tab = open_tab("/")
-  drop_file(tab, "bad.csv", "time,x,y,z\n0,0,0,1\n1,0,?,1\n")
+  drop_file(tab, css(".page"), "time,x,y,z\n0,0,0,1\n1,0,?,1\n")
   expect tab.texts(role(:alert))
-    == ["bad.csv wasn't opened. Line 3 doesn't have a number for each of x, y and z."]
+    == ["mine.csv wasn't opened. Line 3 doesn't have a number for each of x, y and z."]
   tab.click("Cancel")
   expect verdict(tab)[0] == "Dropped 92 cm onto its bottom front left corner"
   tab.click("Open a log")
@@ -129,29 +125,25 @@ test "the example that's downloaded opens as the same shipment" {
 }
 
 test "a log in which nothing happened says so" {
-  tab = open_tab("/")
-  drop_file(tab, "quiet.csv", each("0,0,0,1\n0,0,0,1", "0,0,0,1\n60,0,0,1\n120,0,0,1"))
+  tab = opened(each("0,0,0,1\n0,0,0,1", "0,0,0,1\n60,0,0,1\n120,0,0,1"))
   expect verdict(tab) == ["No blow was recorded"] and tab.count(css(".story")) == 0
   expect tab.has_text(css(".report"), "The log shows no blows")
   tab.type("Cursor", "1000")
-  expect tab.texts(css("#caption")) == ["Rest, upright"]
+  expect caption(tab) == "Rest, upright"
 }
 
 test "in a gap, the page doesn't pretend to know what the crate was doing" {
-  tab = open_tab("/")
-  drop_file(tab, "gap.csv", "0,0,0,1\n1,0,0,1\n2,0,0,1\n7200,0,0,1\n")
+  tab = opened("0,0,0,1\n1,0,0,1\n2,0,0,1\n7200,0,0,1\n")
   expect tab.is_visible("The log has nothing for 1 h 59 min of this time.")
   tab.type("Cursor", "500")
-  expect tab.texts(css("#caption")) == ["Nothing was recorded"]
+  expect caption(tab) == "Nothing was recorded"
   expect tab.texts(css(".witness dd")) == ["–", "–", "–", "–"]
 }
 
 test "a file can be dropped on the dialog that asks for one" {
   tab = open_tab("/")
   tab.click("Open a log")
-  tab.add_file("mine.csv", "text/csv", dropped.bytes)
-  tab.drop_files(css("dialog"), ["mine.csv"])
-  wait(100ms)
+  drop_file(tab, css("dialog"), dropped)
   expect verdict(tab)[0] == "Dropped 44 cm onto its bottom left edge"
     and tab.count(css("dialog")) == 0
 }
@@ -168,8 +160,7 @@ fn summit(tab: BrowserTab, channel: Str) -> (F64, F64) {
 }
 
 test "each line is drawn from its own channel, at the right time and height" {
-  tab = open_tab("/")
-  drop_file(tab, "mine.csv", dropped)
+  tab = opened(dropped)
 
   // The blow is 1,800 ms into 3,309. A height goes by ln(1 + g / 0.4), and the total's chart runs
   // from -0.06 g to 33 g, so 15 g is 170 down. The other runs from -19.2 g to 19.2 g.
@@ -181,18 +172,17 @@ test "each line is drawn from its own channel, at the right time and height" {
 }
 
 test "a cabinet that toppled is shown as a tip onto the face that it lies on" {
-  tab = open_tab("/")
-  drop_file(tab, "toppled.csv", write_log(going_over(toppled), 0))
+  tab = opened(write_log(going_over(toppled), 0))
   expect verdict(tab) == ["Tipped over onto its right face", "18.8 g"]
   expect tab.texts(css(".totals dd"))[..3] == ["0", "1", "0"]
   expect tab.texts(css("tbody tr > *"))[3..]
     == ["right face", "no free fall", "18.8 g", "", "on its right side"]
-  expect tab.texts(css("#caption")) == ["Hit on its right face"]
+  expect caption(tab) == "Hit on its right face"
   expect tab.count(css("#crate .struck.parts-1")) == 1
   tab.click("Second")
   wait(2s)
   tab.type("Cursor", "400")
-  expect tab.texts(css("#caption")) == ["Going over"] and tab.count(css(".flight")) == 0
+  expect caption(tab) == "Going over" and tab.count(css(".flight")) == 0
 }
 
 test "a crate that stood for an hour with a noisy sensor never rode and was never handled" {
@@ -202,16 +192,14 @@ test "a crate that stood for an hour with a noisy sensor never rode and was neve
     text.add("{time},{cells.join(",")}\n")
   }
 
-  tab = open_tab("/")
-  drop_file(tab, "noisy.csv", text)
+  tab = opened(text)
   expect tab.texts(css(".totals dd")) == ["0", "0", "0", "Never", "Never", "Never"]
   expect tab.texts(css("#activities .band")) == ["Rest"]
 }
 
 test "a sensor that has died isn't a crate at rest" {
-  tab = open_tab("/")
   rows = List.filled_by(61, i => "{60 * i},0,0,{if i < 10 { 1 } else { 0 }}")
-  drop_file(tab, "dead.csv", rows.join("\n"))
+  tab = opened(rows.join("\n"))
   expect tab.texts(css("#activities .band")) == ["Rest", "No record"]
   expect tab.is_visible("The log has nothing for 50 min of this time.")
 }

@@ -1,4 +1,5 @@
 import test_tabs { BrowserTab, css, open_tab, wait }
+import ../testing/page { caption, downloaded }
 
 with test_tabs
 
@@ -25,15 +26,14 @@ test "a row takes the chart to its event, however the table is sorted" {
   expect column(tab, 1) == ["4", "6", "5", "2", "8", "7", "1", "3"]
   tab.click("Show 5: Struck on its back face")
   wait(2s)
-  expect tab.texts(css("#caption")) == ["Hit on its back face"]
+  expect caption(tab) == "Hit on its back face"
   expect tab.texts(css("#view-start")) == ["Fri 6 Nov, 10:20:00"]
 }
 
 test "the download keeps each minimum a minimum" {
   tab = open_tab("/")
   tab.type("Example", "Parcel with a 16 g logger")
-  tab.click("Download report")
-  lines = tab.downloads()[0].text().lines()
+  lines = downloaded(tab).lines()
   expect lines[0].ends_with("Rank,Event,When,Drop height,Peak,Hit first,Bounces,Ended up")
   expect lines[1].starts_with("1,Drop,2026-11-02 18:03:")
   expect lines[1].contains(" UTC,125 cm,at least 27.7 g,top back right corner,")

@@ -1,8 +1,8 @@
 import test_tabs { BrowserTab, becomes_true, css, open_tab, wait }
+import ../testing/page { caption }
 
 with test_tabs
 
-fn caption(tab: BrowserTab) -> Text { tab.texts(css("#caption"))[0] }
 fn title(tab: BrowserTab) -> Text { tab.texts(css(".story h2"))[0] }
 
 test "the pins are in order of time, and numbered by how bad they were" {

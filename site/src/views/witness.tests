@@ -1,8 +1,8 @@
 import test_tabs { BrowserTab, css, open_tab, wait }
+import ../testing/page { caption }
 
 with test_tabs
 
-fn caption(tab: BrowserTab) -> Text { tab.texts(css("#caption"))[0] }
 fn readings(tab: BrowserTab) -> List<Text> { tab.texts(css(".witness dd")) }
 
 test "at the worst blow, the corner is marked and every clipped reading is a minimum" {
