@@ -1,6 +1,7 @@
 // What the page says of who had the crate.
 import csv
 import test_tabs { BrowserTab, css, open_tab, role, wait }
+import ./testing/logs { Stretch, air, feeling, four_hours_with, no_samples, standing }
 import ./testing/page {
   account_text, after_a, downloaded, hand_over, handovers_box, margin_box, open_log, opened,
   set_range, turned_unseen,
@@ -8,43 +9,12 @@ import ./testing/page {
 
 with test_tabs
 
-// Each part is a number of milliseconds and the x, y and z that are felt for that long, or nothing
-// if there are no samples.
-pub type Parts = List<(Int, Text)>
+const knock: List<Stretch> = [feeling(20, x: 8, z: 1)]
 
-const standing = "0,0,1"
-pub const air = "0,0,0"
-const no_samples = ""
-pub const knock: Parts = [(20, "8,0,1")]
-
-// The crate stands from 10:00 to 14:00 UTC on 3 December 2026, but for these parts, which each
-// start so many milliseconds into that. There's a sample a second, and 1,000 a second from 2 s
-// before them to 2 s after.
-pub fn log_with(happenings: [(Int, Parts)], range: Int = 50) -> Text {
-  var text = "# Range: {range} g\ntime,x,y,z\n", now = 0
-  around: Parts = [(2000, standing)]
-  for (start, parts) in happenings {
-    for ms in now.ceil_div(1000) * 1000..start - 2000 by 1000 { text.add(row_at(ms, standing)) }
-    now = start - 2000
-    for (length, felt) in around + parts + around {
-      if felt != no_samples {
-        for ms in now..now + length { text.add(row_at(ms, felt)) }
-      }
-
-      now += length
-    }
-  }
-
-  for ms in now.ceil_div(1000) * 1000..=14_400_000 by 1000 { text.add(row_at(ms, standing)) }
-  text
+// Four hours of standing, with these stretches at noon.
+fn at_noon(stretches: List<Stretch>, early_ms: Int = 0, range: Int = 50) -> Text {
+  four_hours_with([(7_200_000 - early_ms, stretches)], range)
 }
-
-// These parts start at noon.
-fn log_of(parts: Parts, early_ms: Int = 0, range: Int = 50) -> Text {
-  log_with([(7_200_000 - early_ms, parts)], range)
-}
-
-fn row_at(ms: Int, felt: Str) -> Text { "{1_796_292_000_000 + ms},{felt}\n" }
 
 // The report's last column, which has to be the same in the download.
 fn who(tab: BrowserTab) -> List<Text> {
@@ -170,7 +140,7 @@ test "a report that was sorted by holder has the worst first again once there ar
 
 test "a knock is disputed just if someone else had the crate within the margin" {
   set_time_limit(120s)
-  tab = opened(log_of(knock))
+  tab = opened(at_noon(knock))
   for (lines, holders) in [
     (after_a(["11:45, B"]), "B"),
     (after_a(["11:45:01, B"]), "A or B"),
@@ -187,7 +157,7 @@ test "a knock is disputed just if someone else had the crate within the margin" 
 }
 
 test "a holder has one row, however often and in whatever case they're named" {
-  tab = opened(log_of(knock))
+  tab = opened(at_noon(knock))
   hand_over(tab, after_a(["12:00, a"]))
   expect table(tab) == ["A | 4 h | Never | Never | 0 | 0 | 1 | 0 | none | 8.1 g"]
   hand_over(tab, after_a(["11:55, B", "12:05, A"]))
@@ -198,7 +168,7 @@ test "a holder has one row, however often and in whatever case they're named" {
 }
 
 test "Not stated has a row with no time if a margin reaches back before the first handover" {
-  tab = opened(log_of(knock))
+  tab = opened(at_noon(knock))
   hand_over(tab, after_a([]), "121")
   expect table(tab) == [
     "Not stated | Never | Never | Never | 0 | 0 | 0 | 1 | not recorded | not recorded",
@@ -207,7 +177,7 @@ test "Not stated has a row with no time if a margin reaches back before the firs
 }
 
 test "a drop that spans a handover is one drop, and neither holder's" {
-  tab = opened(log_of([(400, air), (20, "0,0,20"), (200, air), (20, "0,0,8")], early_ms: 500))
+  tab = opened(at_noon([air(400), feeling(20, z: 20), air(200), feeling(20, z: 8)], early_ms: 500))
   hand_over(tab, after_a(["12:00, B"]), "0")
   expect tab.texts(css(".report tbody tr > *"))[4..]
     == ["78 cm", "20.0 g", "1", "upright", "A or B"]
@@ -219,16 +189,16 @@ test "a drop that spans a handover is one drop, and neither holder's" {
 }
 
 test "a highest figure is a minimum if even a lesser one is" {
-  parts: Parts = [
-    (400, air),
-    (20, "11,11,11"),
-    (9000, standing),
-    (5000, no_samples),
-    (200, air),
-    (20, "0,0,16"),
+  two_drops: List<Stretch> = [
+    air(400),
+    feeling(20, x: 11, y: 11, z: 11),
+    standing(9000),
+    no_samples(5000),
+    air(200),
+    feeling(20, z: 16),
   ]
 
-  tab = opened(log_of(parts, range: 16))
+  tab = opened(at_noon(two_drops, range: 16))
   hand_over(tab, after_a([]))
   cells = tab.texts(css(".report tbody tr > *"))
   expect cells[4..6] + cells[13..15] == ["at least 19 cm", "at least 16.0 g", "78 cm", "19.1 g"]
@@ -238,18 +208,18 @@ test "a highest figure is a minimum if even a lesser one is" {
   expect table(tab) == ["A | 4 h | Never | Never | 2 | 0 | 0 | 0 | at least 78 cm | 19.1 g"]
 }
 
-const woken: Parts = [(20, "3,0,1"), (800, no_samples), (20, "0,0,40")]
+const woken: List<Stretch> = [feeling(20, x: 3, z: 1), no_samples(800), feeling(20, z: 40)]
 
 test "a holder whose own knock may have been a fall isn't cleared of a drop" {
-  tab = opened(log_of(woken))
+  tab = opened(at_noon(woken))
   hand_over(tab, after_a([]))
   expect tab.texts(css(".report tbody tr > *"))[4..6] == ["can't tell", "40.0 g"]
   expect table(tab) == ["A | 4 h | Never | Never | 0 | 0 | 1 | 0 | can't tell | 40.0 g"]
 }
 
 test "such a knock makes its own holder's highest drop a minimum, and nobody else's" {
-  dropped: Parts = [(5000, standing), (400, air), (20, "0,0,20")]
-  tab = opened(log_of(woken + dropped + dropped))
+  dropped: List<Stretch> = [standing(5000), air(400), feeling(20, z: 20)]
+  tab = opened(at_noon(woken + dropped + dropped))
   hand_over(tab, after_a(["12:00:09, B"]), "0")
   expect table(tab) == [
     "A | 2 h | Never | Never | 1 | 0 | 1 | 0 | at least 78 cm | 40.0 g",
@@ -259,7 +229,7 @@ test "such a knock makes its own holder's highest drop a minimum, and nobody els
 
 test "a refusal gives the line and the reason, keeps the typing, and changes nothing" {
   set_time_limit(120s)
-  tab = opened(log_of(knock))
+  tab = opened(at_noon(knock))
   lines = after_a(["11:45, B"])
   hand_over(tab, lines)
   for (third, margin, reason) in [
@@ -283,7 +253,7 @@ test "a refusal gives the line and the reason, keeps the typing, and changes not
 
 test "handovers outlast Change and a file that's refused, but not another log" {
   set_time_limit(120s)
-  tab = opened(log_of(knock))
+  tab = opened(at_noon(knock))
   hand_over(tab, after_a(["13:00, Crates, Inc."]), "60")
   set_range(tab, "16")
   open_log(tab, "nonsense")
@@ -326,7 +296,7 @@ test "50 holders with the longest names are all listed, and fit a phone and a sh
 }
 
 test "a spreadsheet gets a name's accents, and doesn't run it as a formula" {
-  tab = opened(log_of(knock))
+  tab = opened(at_noon(knock))
   hand_over(tab, after_a(["11:00, =Müller"]))
   text = downloaded(tab)
   expect tab.downloads()[0].body.starts_with("\u{feff}Rank,") and text.contains("'=Müller")

@@ -1,7 +1,7 @@
 // What the page says of the shock rating.
 import csv
 import test_tabs { BrowserTab, css, open_tab, role }
-import ./holders { Parts, air, knock, log_with }
+import ./testing/logs { Stretch, air, feeling, four_hours_with }
 import ./testing/page {
   after_a, downloaded, hand_over, open_log, opened, rate, rating_box, set_range, turned_unseen,
 }
@@ -11,9 +11,10 @@ with test_tabs
 // A knock of 8.1 g at 11:00, a drop at 20.0 g with one bounce at noon, and a knock of 30.0 g at
 // 13:00.
 fn three_blows(range: Int = 50) -> BrowserTab {
-  drop: Parts = [(400, air), (20, "0,0,20"), (200, air), (20, "0,0,8")]
-  shove: Parts = [(20, "0,30,1")]
-  opened(log_with([(3_600_000, knock), (7_200_000, drop), (10_800_000, shove)], range))
+  knock: List<Stretch> = [feeling(20, x: 8, z: 1)]
+  drop: List<Stretch> = [air(400), feeling(20, z: 20), air(200), feeling(20, z: 8)]
+  shove: List<Stretch> = [feeling(20, y: 30, z: 1)]
+  opened(four_hours_with([(3_600_000, knock), (7_200_000, drop), (10_800_000, shove)], range))
 }
 
 // The report's column after Peak, which has to be the same in the download.
@@ -149,8 +150,9 @@ test "a blow that reached the sensor's limit is never under the rating, or at it
 // The sensor's range is 16 g. It measures 19.1 g across three directions at 11:00, and is at its
 // limit in one at 13:00.
 fn measured_and_clipped() -> BrowserTab {
-  (slanted, straight): (Parts, Parts) = ([(20, "11,11,11")], [(20, "16,0,0")])
-  opened(log_with([(3_600_000, slanted), (10_800_000, straight)], range: 16))
+  (slanted, straight): (List<Stretch>, List<Stretch>) =
+    ([feeling(20, x: 11, y: 11, z: 11)], [feeling(20, x: 16)])
+  opened(four_hours_with([(3_600_000, slanted), (10_800_000, straight)], range: 16))
 }
 
 test "the line's count is a minimum if another event may have been over too" {

@@ -1,24 +1,21 @@
 // What the page says of a fall that's broken just before it lands.
 import test_tabs { css }
+import ./testing/logs { Stretch, air, feeling, standing, study_of, usual_file }
 import ./testing/page { account_text, downloaded, hand_over, opened, warnings }
 import ./words/report { lines_of }
-import ./written { Piece, file_of, standing, study_of }
 
 with test_tabs
 
-const air = "0,0,0"
-const rattle = Piece.stay(1, "0,0,0.5")
+const rattle = feeling(1, z: 0.5)
 
-fn landing_after(pieces: List<Piece>) -> Text {
-  file_of([standing] + pieces + [:stay(20, "0,0,25"), standing])
-}
+fn landing_after(stretches: [Stretch]) -> Text { usual_file(stretches + [feeling(20, z: 25)]) }
 
 fn rows(text: Str) -> List<Text> {
   lines_of(study_of(text)).map(line => "{line.kind}, {line.height_text}, {line.peak_text}")
 }
 
 test "a knock that came just after weightlessness may have ended a fall, and says why" {
-  tab = opened(landing_after([:stay(455, air), rattle, :stay(44, air)]))
+  tab = opened(landing_after([air(455), rattle, air(44)]))
   hand_over(tab, "2026-12-03 09:00, A")
   expect tab.texts(css(".report tbody tr > *"))[4..6] == ["can't tell", "25.0 g"]
   expect downloaded(tab).lines()[1..]
@@ -32,30 +29,29 @@ test "a knock that came just after weightlessness may have ended a fall, and say
 }
 
 test "so may one after a scrape or a slow landing, but not after standing for 300 ms" {
-  scraped: List<Piece> = [:stay(440, air), :stay(30, "0.6,0,0"), :stay(30, air)]
+  scraped: List<Stretch> = [air(440), feeling(30, x: 0.6), air(30)]
   expect rows(landing_after(scraped)) == ["Knock, can't tell, 25.0 g"]
-  expect rows(landing_after([:stay(500, air), :stay(45, "0,0,2")])) == ["Knock, can't tell, 25.0 g"]
-  expect rows(landing_after([:stay(500, air), :stay(300, "0,0,1")]))
-    == ["Knock, no free fall, 25.0 g"]
+  expect rows(landing_after([air(500), feeling(45, z: 2)])) == ["Knock, can't tell, 25.0 g"]
+  expect rows(landing_after([air(500), standing(300)])) == ["Knock, no free fall, 25.0 g"]
 }
 
 test "a height is a minimum if the crate was weightless again before the blow" {
-  tab = opened(landing_after([:stay(464, air), rattle, :stay(35, air)]))
+  tab = opened(landing_after([air(464), rattle, air(35)]))
   expect tab.texts(css("h1")) == ["Dropped at least 105 cm onto its bottom face"]
   expect tab.texts(css(".report tbody tr > *"))[4] == "at least 105 cm"
   expect account_text(tab)
     == "It was weightless for 464 ms, which is a fall of at least 105 cm. The peak was 25.0 g. It was weightless again just before the blow, so it may have fallen further."
-  expect rows(landing_after([:stay(500, air)])) == ["Drop, 123 cm, 25.0 g"]
+  expect rows(landing_after([air(500)])) == ["Drop, 123 cm, 25.0 g"]
 }
 
-fn height_after(pieces: List<Piece>) -> Text {
-  lines_of(study_of(landing_after(pieces)))[0].height_text
+fn height_after(stretches: [Stretch]) -> Text {
+  lines_of(study_of(landing_after(stretches)))[0].height_text
 }
 
 // A run is timed from its first sample to its last.
 test "it takes 50 ms of weightlessness, which ended no more than 250 ms before the blow" {
   expect [(51, 249), (51, 250), (50, 100), (4000, 0)].map(((flight, held)) => height_after([
-    :stay(flight, air),
-    :stay(held, "0,0,1"),
+    air(flight),
+    standing(held),
   ])) == ["can't tell", "no free fall", "no free fall", "can't tell"]
 }

@@ -18,3 +18,10 @@ pub const toppled: List<Stretch> = leaned_too_far + [ramp(100, x: -0.02, z: -0.4
 pub fn going_over(stretches: [Stretch]) -> Log {
   log_of([standing(2000)] + stretches + [feeling(3000, x: -1)])
 }
+
+// What's left of two seconds of standing and the topple, from this many milliseconds on. It lands
+// at 6,700, for 20 ms.
+pub fn topple_from(ms: Int) -> List<Stretch> {
+  samples = log_of([standing(2000)] + toppled).samples[ms..]
+  samples.map(sample => feeling(1, x: sample.in_g().x, z: sample.in_g().z))
+}

@@ -1,5 +1,6 @@
 // The steps that page tests take, and the parts of the page that they read back.
 import test_tabs { BrowserTab, css, open_tab, role, wait }
+import ./logs { feeling, file_of, no_samples, standing }
 
 pub const handovers_box = "Who took the crate, and when"
 pub const margin_box = "Margin, in minutes"
@@ -67,8 +68,8 @@ pub fn warnings(tab: BrowserTab) -> List<Text> { tab.texts(css(".verdict .warnin
 // A log with no dates, in which the crate stands for an hour and is on its side six hours later.
 // A, B and C each have it for some of that gap.
 pub fn turned_unseen() -> BrowserTab {
-  rows = List.filled_by(3600, i => "{i},0,0,1") + List.filled_by(60, i => "{25_200 + i},-1,0,0")
-  tab = opened("# Range: 50 g\ntime,x,y,z\n{rows.join("\n")}")
+  (stood, lay) = (standing(3_600_000).every(1000), feeling(60_000, x: -1).every(1000))
+  tab = opened(file_of([stood, no_samples(21_600_000), lay], start: none))
   hand_over(tab, "Day 1, 04:00, C\nDay 1, 00:00, A\nDay 1, 02:00, B\nDay 1, 09:00, D")
   tab
 }

@@ -2,23 +2,17 @@ import random
 import test_tabs { BrowserTab, css, open_tab, role, wait }
 import ../files/log_file { write_log }
 import ../testing/cabinet { going_over, toppled }
+import ../testing/logs { air, feeling, file_of, standing }
 import ../testing/page { caption, opened, range_box, set_range }
 
 with test_tabs
 
-// Each part is a number of milliseconds and the x, y and z that are felt for that long.
-fn csv_of(parts: [(Int, Str)]) -> Text {
-  var text = "time (ms),x,y,z\n", now = 0
-  for (length, felt) in parts {
-    for ms in now..now + length { text.add("{ms},{felt}\n") }
-    now += length
-  }
-
-  text
-}
-
 // A fall of 300 ms is 44 cm, and the two parts of the blow make 15 g.
-const dropped = csv_of([(1500, "0,0,1"), (300, "0,0,0"), (10, "9,0,12"), (1500, "0,0,1")])
+const dropped = file_of(
+  [standing(1500), air(300), feeling(10, x: 9, z: 12), standing(1500)],
+  notes: "",
+  start: none,
+)
 
 fn drop_file(tab: BrowserTab, target: Str, text: Str) {
   tab.add_file("mine.csv", "text/csv", text.bytes)
@@ -42,12 +36,14 @@ test "a dropped file is studied, and its largest reading is a minimum until its 
 }
 
 // It falls for 100 ms, glances off a step, and falls for 450 ms more onto a blow that's clipped.
-const glanced = csv_of([
-  (1500, "0,0,1"), (100, "0,0,0"), (10, "0,0,8"), (450, "0,0,0"), (10, "0,0,16"), (1500, "0,0,1"),
-])
+const glanced = file_of(
+  [standing(1500), air(100), feeling(10, z: 8), air(450), feeling(10, z: 16), standing(1500)],
+  notes: "# Range: 16 g",
+  start: none,
+)
 
 test "a height and a peak that are minimums say so everywhere on the page" {
-  tab = opened("# Range: 16 g\n{glanced}")
+  tab = opened(glanced)
   said = "Dropped at least 4 cm onto its bottom face"
   expect verdict(tab) == [said, "at least 16.0 g"]
   expect tab.texts(css("tbody tr > *"))[4..7] == ["at least 4 cm", "at least 16.0 g", "1"]
