@@ -3,10 +3,12 @@ import test_tabs { BrowserTab, css, wait }
 import ./examples/recorder { Recorder }
 import ./files/log_file { write_log }
 import ./rules/face { Face }
-import ./rules/log { Log, Sample, hour, millisecond, minute, second }
+import ./rules/log { Log, Sample, millisecond, minute, second }
 import ./rules/study { Study }
 import ./testing/cabinet { toppled }
-import ./testing/logs { Stretch, air, asleep, feeling, log_of, ramp, standing, usual_log }
+import ./testing/logs {
+  Stretch, air, asleep, feeling, log_of, no_samples, ramp, standing, usual_log,
+}
 import ./testing/page { account_text, downloaded, opened, warnings }
 import ./words/account { caution, evidence }
 import ./words/report { lines_of }
@@ -61,9 +63,7 @@ test "a slow logger can't show a fall" {
 }
 
 test "a slow logger can't show a fall even if it felt no blow" {
-  tab = shown_on_page(
-    Log(List.filled_by(600, i => Sample { time: i * second, x: 0, y: 0, z: 1000 }), 50_000)
-  )
+  tab = shown_on_page(log_of([standing(600_000).every(1000)]))
   expect tab.texts(css("h1")) == ["No blow was recorded"] and warnings(tab) == [cant_show]
 }
 
@@ -81,11 +81,10 @@ test "a knock that was closely recorded had no free fall" {
 }
 
 test "a turn that wasn't seen may have been a fall" {
-  log = usual_log([feeling(20, x: 8, z: 1)])
-  woken = log.end() + 2 * hour
-  lying =
-    List.filled_by(6000, i => Sample { time: woken + 10 * i * millisecond, x: -1000, y: 0, z: 0 })
-  tab = shown_on_page(Log(log.samples + lying, log.limit))
+  knocked = [standing(2000), feeling(20, x: 8, z: 1), standing(2000)]
+  tab = shown_on_page(
+    log_of(knocked[..] + [no_samples(7_199_999), feeling(60_000, x: -1).every(10)])
+  )
   expect rows(tab)
     == ["Knock, no free fall, 8.1 g, upright", "Unseen turn, can't tell, , on its right side"]
   expect warnings(tab) == [one_in_doubt, "The log has nothing for 2 h of this time."]

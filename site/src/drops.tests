@@ -169,7 +169,7 @@ test "the report, the headline, the account and the chart agree with a plain mod
   expect_agreement(moves_of(picks))
 }
 
-test "they agree for every second move after a knock, a drop or a drop whose start was missed" {
+test "the page agrees with the model for each move after a knock, a drop or a partly seen drop" {
   set_time_limit(120s)
   (flight, is_missed, milli_g) =
     each((30, false, 2500), (30, false, 9000), (100, false, 9000), (100, true, 9000))

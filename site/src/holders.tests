@@ -96,7 +96,7 @@ test "an unseen turn names everyone who had the crate in its gap" {
   )
 }
 
-test "with no margin, none of its events is disputed" {
+test "with no margin, none of the first example's events is disputed" {
   tab = open_tab("/")
   hand_over(tab, margin: "0")
   expect table(tab) == [
@@ -114,7 +114,7 @@ test "with no margin, none of its events is disputed" {
   ]
 }
 
-test "emptying the box takes away all that's said of holders, and changes nothing else" {
+test "emptying the handovers takes away all that's said of holders, and changes nothing else" {
   tab = open_tab("/")
   (cells, totals) = (tab.texts(css(".report tbody tr > *")), tab.texts(css(".totals dd")))
   saved = csv.rows(downloaded(tab), ',')
@@ -217,7 +217,7 @@ test "a holder whose own knock may have been a fall isn't cleared of a drop" {
   expect table(tab) == ["A | 4 h | Never | Never | 0 | 0 | 1 | 0 | can't tell | 40.0 g"]
 }
 
-test "such a knock makes its own holder's highest drop a minimum, and nobody else's" {
+test "a knock that may hide a fall makes only its own holder's highest drop a minimum" {
   dropped: List<Stretch> = [standing(5000), air(400), feeling(20, z: 20)]
   tab = opened(at_noon(woken + dropped + dropped))
   hand_over(tab, after_a(["12:00:09, B"]), "0")
@@ -227,7 +227,7 @@ test "such a knock makes its own holder's highest drop a minimum, and nobody els
   ]
 }
 
-test "a refusal gives the line and the reason, keeps the typing, and changes nothing" {
+test "refusing handovers gives the line and the reason, keeps the typing, and changes nothing" {
   set_time_limit(120s)
   tab = opened(at_noon(knock))
   lines = after_a(["11:45, B"])

@@ -29,7 +29,7 @@ const feelings = [
 type Repeats = Int where 0 <= it <= 8
 type Picks = List<(u8, u8, Repeats)> where it.size <= 16
 
-fn log_of(picks: Picks) -> Log {
+fn odd_log(picks: Picks) -> Log {
   var samples: List<Sample> = [Sample { time: 0, x: 0, y: 0, z: 1000 }], time = 0
   for (step, feeling, repeats) in picks {
     (x, y, z) = feelings[feeling % feelings.size]
@@ -45,7 +45,7 @@ fn log_of(picks: Picks) -> Log {
 test "any log can be reported and drawn, and leads with a minimum just if it was clipped" (
   picks: Picks,
 ) {
-  study = Study(log_of(picks))
+  study = Study(odd_log(picks))
   is_clipped = study.log.samples.any(sample => sample.z.abs() >= 15_680)
   expect (lines_of(study).first()?.peak_text.starts_with("at least") else false) == is_clipped
   expect report_csv(study, Calendar {}).lines().size == study.events.size + 1
@@ -71,8 +71,8 @@ test "all the time that wasn't seen is owned up to, and no turn in it is called 
 ) {
   var samples = List<Sample>(), now = 0, unseen = 0, up = Face.top, is_watched = true
   var gentle = 0, missed = 0
-  standing: List<Spell> = [:lying(:top, 31)]
-  for spell in standing + spells + standing {
+  upright = Spell.lying(:top, 31)
+  for spell in [upright] + spells + [upright] {
     (face, minutes): (Face?, Int) = match spell {
       :lying(face, minutes) => (some(face), minutes)
       :off(minutes) | :dead(minutes) => (none, minutes)

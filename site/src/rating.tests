@@ -57,7 +57,7 @@ test "the report and its download hold each peak against the rating, and the lin
     == "Rank,Event,When,Drop height,Peak,Against rating,Hit first,Bounces,Ended up"
 }
 
-test "a refusal gives the reason, keeps the typing, and changes nothing" {
+test "refusing a rating gives the reason, keeps the typing, and changes nothing" {
   set_time_limit(120s)
   tab = three_blows()
   rate(tab, "15")
@@ -155,14 +155,14 @@ fn measured_and_clipped() -> BrowserTab {
   opened(four_hours_with([(3_600_000, slanted), (10_800_000, straight)], range: 16))
 }
 
-test "the line's count is a minimum if another event may have been over too" {
+test "the count of events over the rating is a minimum if another may have been over too" {
   tab = measured_and_clipped()
   rate(tab, "18")
   expect against(tab) == ["can't tell", "1.1 g over"]
   expect line(tab) == ["At least 1 event was over the 18.0 g rating. For 1 more, {unmeasured}."]
 }
 
-test "the column sorts as numbers, and the worst is first again once it's gone" {
+test "the rating's column sorts as numbers, and the worst is first again once it's gone" {
   tab = open_tab("/")
   ranks = css(".report tbody .rank")
   rate(tab, "15")
@@ -266,7 +266,7 @@ test "the first example fits a laptop, a tablet, a phone and paper, with or with
   }
 }
 
-test "the line and both columns are printed, and fit with no holders or the longest names" {
+test "the rating's line and columns are printed, and fit with no holders or the longest names" {
   set_time_limit(120s)
   tab = open_tab("/")
   rate(tab, "20")

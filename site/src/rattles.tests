@@ -28,7 +28,7 @@ test "a knock that came just after weightlessness may have ended a fall, and say
   expect tab.texts(css(".custody tbody tr > *"))[8..] == ["can't tell", "25.0 g"]
 }
 
-test "so may one after a scrape or a slow landing, but not after standing for 300 ms" {
+test "a knock may have ended a fall after a scrape or a slow landing, but not after standing" {
   scraped: List<Stretch> = [air(440), feeling(30, x: 0.6), air(30)]
   expect rows(landing_after(scraped)) == ["Knock, can't tell, 25.0 g"]
   expect rows(landing_after([air(500), feeling(45, z: 2)])) == ["Knock, can't tell, 25.0 g"]
@@ -49,7 +49,7 @@ fn height_after(stretches: [Stretch]) -> Text {
 }
 
 // A run is timed from its first sample to its last.
-test "it takes 50 ms of weightlessness, which ended no more than 250 ms before the blow" {
+test "a knock is in doubt if 50 ms of weightlessness ended no more than 250 ms before it" {
   expect [(51, 249), (51, 250), (50, 100), (4000, 0)].map(((flight, held)) => height_after([
     air(flight),
     standing(held),

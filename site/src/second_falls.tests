@@ -39,29 +39,29 @@ fn falls_after(stretches: [Stretch]) -> Bool {
   not heights(stretches + [air(500), landing(25.0)]).is_empty()
 }
 
-test "the flight has to last over 300 ms" {
+test "a flight straight after a knock is a drop only if it lasts over 300 ms" {
   expect kinds_of([clip, air(300), landing(25.0)]) == ["knock"]
   expect heights([clip, air(301), landing(25.0)]) == ["44 cm"]
 }
 
-test "the crate has to have stood flat in the 50 ms before the first blow" {
+test "a flight after a knock is a drop only if the crate stood flat in the 50 ms before that" {
   expect falls_after([feeling(49, x: 0.3, z: 0.95), clip])
     and falls_after([feeling(900, x: 0.2, z: 1), clip])
   expect not falls_after([feeling(50, x: 0.3, z: 0.95), clip])
   expect not falls_after([feeling(50, x: 0.3, z: 0.95), clip, standing(200), clip])
 }
 
-test "no blow may have reached the limit" {
+test "a flight after a knock is a drop only if none of the knock's blows reached the limit" {
   expect falls_after([feeling(10, x: 48.9, z: 1)]) and not falls_after([feeling(10, x: 49, z: 1)])
   expect not falls_after([clip, standing(30), feeling(10, x: 49, z: 1), standing(200), clip])
 }
 
-test "the climb has to be under a quarter of the flight" {
+test "a flight after a knock is a drop only if the climb is under a quarter of it" {
   expect heights([feeling(62, z: 3), air(500), landing(25.0)]) == ["69 cm"]
   expect not falls_after([feeling(50, z: 3.5)])
 }
 
-test "every blow's push counts, and so does a softer one around them" {
+test "the climb after a knock takes in every blow's push, and any softer one around them" {
   lift = feeling(40, z: 3)
   expect heights([lift, standing(30), clip, air(580), landing(25.0)]) == ["123 cm"]
   expect not falls_after([lift, standing(each(30, 700)), lift])
@@ -115,7 +115,7 @@ test "a crate that's dropped, stands and falls again has had two drops" {
 
 const fall_again: List<Stretch> = [air(400), landing(20.0)]
 
-test "the crate has to stand flat for a whole half second, with the logger watching" {
+test "a second fall is a new drop only if the crate is seen standing flat for half a second" {
   expect heights(dropped + [standing(501)] + fall_again) == ["44 cm", "78 cm"]
   expect heights(dropped + [standing(500)] + fall_again) == ["44 cm"]
   expect heights(dropped + [feeling(900, x: 0.3, z: 0.95)] + fall_again) == ["44 cm"]
@@ -131,7 +131,7 @@ test "a crate that has stood may be lifted before its next drop" {
     == ["44 cm", "78 cm"]
 }
 
-test "a blow with no fall still joins the drop, and so does the toss that it gives" {
+test "a blow with no fall joins the drop before it though the crate stood, as does its toss" {
   struck = dropped + [standing(600), feeling(50, z: 5)]
   expect rows(struck) == ["Drop, bottom face, 44 cm, 15.0 g, 1 bounce"]
   expect rows(struck + fall_again) == ["Drop, bottom face, 44 cm, 20.0 g, 2 bounces"]

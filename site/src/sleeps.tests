@@ -36,7 +36,7 @@ test "a crate that's already lying there when it's knocked turned in the gap" {
     == [found_on_left, "Knock, no free fall, 9.0 g, on its left side, B"]
 }
 
-test "so did one that's still standing after a knock" {
+test "a crate that's still standing after a knock turned in the gap that follows" {
   knocked: List<Stretch> = [standing(2000), feeling(20, x: 8, z: 1), standing(50)]
   expect story(knocked + [six_hours, minute_on_left])
     == ["Knock, no free fall, 8.1 g, upright, A", found_on_left]
@@ -55,7 +55,7 @@ test "a blow that shows another side for an instant doesn't hide the turn before
     == [found_on_left, "Knock, no free fall, 9.0 g, on its left side, B"]
 }
 
-test "with no blow to explain it, a sight of the old side after the gap is taken as it is" {
+test "a sight of the old side after a gap is taken as it is, if no blow explains it" {
   rocked: List<Stretch> = [feeling(300, x: 1), standing(300), minute_on_left]
   expect story([standing(2000), six_hours] + rocked)
     == ["Gentle turn, no free fall, , on its left side, B"]
@@ -128,14 +128,14 @@ test "a cabinet that topples, and is stood up while the logger sleeps, has tippe
     == [tip, "Gentle turn, no free fall, , upright, A"]
 }
 
-test "it has to be lying flat, to within 0.2 g, but one sample will do" {
+test "one sample of a side counts as the logger sleeps, but only within 0.2 g of flat" {
   for (z, kinds) in [(0.2, "Tip, Unseen turn"), (0.201, "Knock")] {
     stretches = topple_from(0) + [feeling(1, x: -1, z: z), six_hours, standing(60_000).every(1000)]
     expect lines_of(study_of(file_of(stretches))).map(line => line.kind).join(", ") == kinds
   }
 }
 
-test "but how it ended up is unknown if the log ends there" {
+test "how a cabinet ended up is unknown if the log ends 300 ms after it toppled" {
   expect story(toppled_briefly) == ["Knock, no free fall, 18.8 g, unknown, A"]
 }
 
@@ -151,7 +151,7 @@ test "a slow logger's one sample of a side counts" {
   expect tab.texts(css(".totals dd"))[5] == "30 min"
 }
 
-test "it counts if the next sample is a minute later or more" {
+test "one sample of a side counts if the next sample is a minute later or more" {
   for (step, expected) in [
     (3_600_000, "Unseen turn, upside down; Unseen turn, upright"),
     (60_000, "Gentle turn, upside down; Gentle turn, upright"),

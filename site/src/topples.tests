@@ -6,7 +6,7 @@ import ./rules/face { Face }
 import ./rules/log { Log, millisecond }
 import ./rules/study { Study }
 import ./testing/cabinet { going_over, leaned_too_far, toppled }
-import ./testing/logs { Stretch, air, feeling, log_of, ramp, standing }
+import ./testing/logs { Stretch, air, asleep, feeling, log_of, ramp, standing }
 import ./words/account { evidence, headline }
 import ./words/report { lines_of }
 
@@ -200,8 +200,7 @@ test "a knock isn't a tip if the crate was laid down long after it" {
 // The logger sleeps until just before the knock.
 test "a knock isn't a tip if the crate was already lying there" {
   log = going_over([ramp(4000, x: -1), feeling(2000, x: -1), feeling(10, x: -9)])
-  woken = Log(log.samples.filter(sample => not (1_000_000 < sample.time < 7_300_000)), log.limit)
-  expect headlines(woken)
+  expect headlines(asleep(log, 1001, 7300))
     == ["Turned gently, and left on its right side", "Struck on its right face"]
 }
 
@@ -224,7 +223,6 @@ test "a crate that's laid down gently has never tipped, however it leans or the 
 
   // The logger may sleep from before the turn until some time before the second knock.
   (sleeps, wakes) = (each(4000 + pause, 11_010 + pause), 11_010 + pause - waking)
-  seen = log.samples.filter(sample => not (sleeps < sample.time / millisecond < wakes))
-  expect Study(Log(seen, log.limit)).events.map(event => event.kind.label)
+  expect Study(asleep(log, sleeps + 1, wakes)).events.map(event => event.kind.label)
     == ["Knock", "Gentle turn", "Knock"]
 }

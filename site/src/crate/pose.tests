@@ -18,7 +18,7 @@ test "the crate is held, falls faster and faster, and bounces to a quarter of it
   expect stages == [Stage.held, :airborne(0), :airborne(1)]
 }
 
-test "it lands on the corner that was struck, and ends up upright" {
+test "a dropped crate is drawn landing on the corner that was struck, and ends up upright" {
   study = dropped()
   landing = pose_at(study, 1205 * millisecond)
   expect landing.stage is :striking(0, on) and on.text() == "bottom front left corner"

@@ -18,7 +18,7 @@ test "no face's writing is mirrored" {
   expect panel(face).down.cross(panel(face).across) == face.outward()
 }
 
-test "each part is drawn where it is, by a camera that can see it" {
+test "each face, edge and corner is drawn where it is, by a camera that can see it" {
   toward = Vector { x: F64(each(-1..2)), y: F64(each(-1..2)), z: F64(each(-1..2)) }
   if toward.length() == 0.0 { return }
   contact = contact_for(-toward)

@@ -414,7 +414,7 @@ type Standing = Int where 550 <= it <= 2500
 test "a crate that's dropped, stands and is dropped again has had two drops, each with its height" (
   heights: (Centimeters, Centimeters),
   onto: Face,
-  standing: Standing,
+  stood: Standing,
   step: StepMs,
   noise: MilliG,
   seed: u8,
@@ -425,7 +425,7 @@ test "a crate that's dropped, stands and is dropped again has had two drops, eac
   crate.fly(time)
   crate.up = -onto.outward()
   crate.strike(crate.up, gravity * time, 15 * millisecond)
-  crate.stand(standing * millisecond, step * millisecond)
+  crate.stand(stood * millisecond, step * millisecond)
   again = (0.02 * F64(heights.1) / gravity).sqrt()
   crate.fly(again)
   crate.land(crate.up, gravity * again, 15 * millisecond, 0.35)

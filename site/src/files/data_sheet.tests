@@ -24,7 +24,7 @@ test "every number of tenths in the range is taken, and reads back as the box sh
   }
 }
 
-test "whatever is typed is taken or refused" (typed: Text) {
+test "whatever is typed for a rating is taken or refused" (typed: Text) {
   rating = read_rating(typed) catch _ { return }
   expect (rating is none) == unicode.trim(typed).is_empty()
 }

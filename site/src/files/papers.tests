@@ -40,7 +40,7 @@ test "a time with no zone is by the log's own clock" {
   expect outcome("2026-12-03 12:00, A", each(utc, delhi, unzoned)) == "7200 A"
 }
 
-test "a bad line is refused with its number, which counts blank ones, and the reason" {
+test "a bad handover line is refused with its number, which counts blank ones, and the reason" {
   before = "2026-12-03 11:45, B\n\n"
   expect [
     "2026-02-30 09:00, C",
@@ -118,7 +118,7 @@ const pieces = [
   "2026-12-03", "Day", "1", "13:00", ":", "T", "Z", "+", "-", "01", ",", " ", "\t", "\n", "é", ".",
 ]
 
-test "whatever is typed is taken or refused" (picks: List<u8>, calendar_pick: u8) {
+test "whatever is typed for a handover is taken or refused" (picks: List<u8>, calendar_pick: u8) {
   _ = outcome(
     picks.map(pick => pieces[pick % pieces.size]).join(""),
     [utc, undated][calendar_pick % 2],

@@ -73,7 +73,7 @@ test "the phases cover any log from end to end" (steps: List<(u32, i8, i8)>) {
 // For some time the crate feels `steady`, and normal shaking of this size in each direction.
 data Act { length: Int, steady: Vector = Vector { z: 1.0 }, shaking: Vector = Vector {} }
 
-fn standing(length: Int) -> Act { Act { length } }
+fn untouched(length: Int) -> Act { Act { length } }
 fn riding(length: Int) -> Act { Act { length, shaking: Vector { x: 0.04, y: 0.04, z: 0.1 } } }
 fn leaning(length: Int) -> Act { Act { length, steady: Vector { x: 0.5, z: 0.87 } } }
 fn evenly(noise: F64) -> Vector { Vector { x: noise, y: noise, z: noise } }
@@ -101,19 +101,19 @@ const fifty_a_second = 20 * millisecond
 
 test "a crate that stands untouched is at rest, though its sensor flickers" {
   (length, step) = each((30 * minute, fifty_a_second), (2 * hour, second))
-  log = sensed([standing(length)], step, evenly(each(0.01, 0.03)))
+  log = sensed([untouched(length)], step, evenly(each(0.01, 0.03)))
   expect names(log) == ["rest"]
 }
 
 test "a ride is found through the noise" {
-  acts = [standing(10 * minute), riding(30 * minute), standing(10 * minute)]
+  acts = [untouched(10 * minute), riding(30 * minute), untouched(10 * minute)]
   timeline = find_phases(sensed(acts, fifty_a_second, evenly(each(0.01, 0.03))))
   expect (timeline.total(:ride) - 30 * minute).abs() <= minute
   expect timeline.total(:handling) <= minute
 }
 
 test "handling is found through the noise" {
-  acts = [standing(10 * minute), leaning(minute), standing(10 * minute)]
+  acts = [untouched(10 * minute), leaning(minute), untouched(10 * minute)]
   timeline = find_phases(sensed(acts, fifty_a_second, evenly(each(0.01, 0.03))))
   expect 30 * second <= timeline.total(:handling) <= 2 * minute
   expect timeline.total(:ride) == 0
@@ -155,7 +155,7 @@ test "rides and handling are found where they happened, whatever the noise and t
   noise: Noise,
   seed: u32,
 ) {
-  pause = standing(10 * minute)
+  pause = untouched(10 * minute)
   acts = [pause] + shuffled() + [pause, riding(20 * minute), pause]
   for step in [100 * millisecond, second] {
     phases = find_phases(sensed(acts, step, noise.size(), seed)).phases
@@ -167,18 +167,22 @@ test "rides and handling are found where they happened, whatever the noise and t
 fn names(log: Log) -> List<Text> { find_phases(log).phases.map(phase => phase.activity.name) }
 
 test "a red light is part of the ride, through the noise" {
-  acts = [riding(5 * minute), standing(110 * second), riding(minute)]
+  acts = [riding(5 * minute), untouched(110 * second), riding(minute)]
   expect outline(sensed(acts, fifty_a_second, evenly(each(0.0, 0.01, 0.03)))) == ["ride 10"]
 }
 
 test "jolts with long pauses between them aren't a ride" {
-  acts = List.filled(3, 0).flat_map(_ => [riding(second), standing(100 * second)])
+  acts = List.filled(3, 0).flat_map(_ => [riding(second), untouched(100 * second)])
   expect find_phases(sensed(acts, fifty_a_second, evenly(0.03))).total(:ride) == 0
 }
 
 test "a touch of two seconds is found in an hour of noise, and nothing else is" {
   touch = Act { length: 2 * second, steady: Vector { x: 0.1, z: 1.0 } }
-  log = sensed([standing(30 * minute), touch, standing(30 * minute)], fifty_a_second, evenly(0.03))
+  log = sensed(
+    [untouched(30 * minute), touch, untouched(30 * minute)],
+    fifty_a_second,
+    evenly(0.03),
+  )
   expect names(log) == ["rest", "handling", "rest"]
   expect second <= find_phases(log).total(:handling) <= 3 * second
 }
@@ -187,12 +191,16 @@ test "a very smooth road is found by a quiet sensor, and is taken for a noisy on
   (noise, shaking, expected) =
     each((0.005, 0.03, "rest ride rest"), (0.03, 0.02, "rest"), (0.03, 0.045, "rest ride rest"))
   road = Act { length: 10 * minute, shaking: Vector { z: shaking } }
-  log = sensed([standing(10 * minute), road, standing(10 * minute)], fifty_a_second, evenly(noise))
+  log = sensed(
+    [untouched(10 * minute), road, untouched(10 * minute)],
+    fifty_a_second,
+    evenly(noise),
+  )
   expect names(log).join(" ") == expected
 }
 
 test "a fast sensor's noise isn't movement when it's shared between neighboring samples" {
-  slow = sensed([standing(minute)], 5 * millisecond, evenly(each(0.01, 0.03))).samples
+  slow = sensed([untouched(minute)], 5 * millisecond, evenly(each(0.01, 0.03))).samples
   samples = List.filled_by(5 * slow.size, i => Sample { ..slow[i / 5], time: i * millisecond })
   expect names(Log(samples, 50_000)) == ["rest"]
 }

@@ -1,5 +1,5 @@
-import ../testing/logs { Stretch, air, feeling, log_of, standing }
-import ./log { Log, Sample, hour, millisecond, second }
+import ../testing/logs { Stretch, air, feeling, log_of, no_samples, standing }
+import ./log { hour, millisecond, second }
 import ./study { Study }
 
 fn custody_of(handovers: [(Int, Str)], margin: Margin = usual_margin) -> Custody {
@@ -13,7 +13,7 @@ fn event_of(stretches: List<Stretch>) -> Event {
   event
 }
 
-test "the margin takes in both its ends, to the microsecond" {
+test "a handover's margin takes in both its ends, to the microsecond" {
   knock = event_of([feeling(20, z: 8)])
   (from, to) = (second - 15 * minute, 1019 * millisecond + 15 * minute)
   expect [from, from + 1, to, to + 1].map(time => {
@@ -29,11 +29,8 @@ test "a drop runs from the start of its fall to the end of its last bounce" {
 }
 
 test "an unseen turn runs for its whole gap" {
-  samples = [(0, 0), (1, 0), (7200, 1000), (7201, 1000)].map(((at, x)) => {
-    Sample { time: at * second, x, y: 0, z: 1000 - x }
-  })
-
-  turn = Study(Log(samples, 16_000)).events[0]
+  (stood, lay) = (standing(2000).every(1000), feeling(2000, x: 1).every(1000))
+  turn = Study(log_of([stood, no_samples(7_198_000), lay], range: 16)).events[0]
   expect [second, second + 1, 2 * hour, 2 * hour + 1].map(time => {
     custody_of([(0, "A"), (time, "B")], 0).holders_of(turn).join(" ")
   }) == ["B", "A B", "A B", "A"]

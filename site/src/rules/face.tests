@@ -16,7 +16,7 @@ test "a slight lean is still a flat landing" {
   expect struck(4.1, 0.0, 10.0) == "bottom left edge"
 }
 
-test "each of the 26 parts is found from its own direction" {
+test "each of the 26 faces, edges and corners is found from its own direction" {
   push = Vector { x: F64(each(-1..2)), y: F64(each(-1..2)), z: F64(each(-1..2)) }
   if push.length() > 0.0 {
     expect contact_for(push).outward().degrees_from(-push) < 0.01

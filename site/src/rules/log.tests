@@ -5,7 +5,7 @@ test "a sample's strength joins its three directions" {
   expect sample.strength(limit) == Reading { amount: 7000, is_minimum: false }
 }
 
-test "the limit is reached in either direction, and a hair early" {
+test "the sensor's limit is reached in either direction, and a hair early" {
   expect is_at_limit(16_000, limit) and is_at_limit(-16_000, limit)
   expect is_at_limit(15_680, limit) and not is_at_limit(15_679, limit)
 }

@@ -1,7 +1,8 @@
 // Any log and any handovers, against a plain model that asks who had the crate at each minute.
+import ../testing/logs { feeling, log_of, no_samples }
 import ./custody { Handover }
 import ./face { Face }
-import ./log { Log, Sample, minute }
+import ./log { Log, minute }
 
 // For this many minutes the crate lies still, or the logger is off. Or the crate is hit, with this
 // many g.
@@ -11,25 +12,16 @@ type Step = lying(Face, Minutes) | off(Minutes) | hit(Force)
 type Steps = List<Step> where it.size <= 6
 
 // There's a sample at each minute that the logger is on.
-fn log_of(steps: Steps) -> Log {
-  var samples = List<Sample>(), now = 0
-  standing: List<Step> = [:lying(:top, 31)]
-  for step in standing + steps + standing {
-    match step {
-      :lying(face, minutes) => for _ in 0..minutes {
-        (x, y, z) = (1000 * face.x, 1000 * face.y, 1000 * face.z)
-        samples.push(Sample { time: now * minute, x, y, z })
-        now += 1
-      }
-      :off(minutes) => now += minutes
-      :hit(g) => {
-        samples.push(Sample { time: now * minute, x: 0, y: 0, z: 1000 * g })
-        now += 1
-      }
-    }
-  }
+fn log_acting_out(steps: Steps) -> Log {
+  upright = Step.lying(:top, 31)
+  stretches = ([upright] + steps + [upright]).map(step => match step {
+    :lying(up, minutes) =>
+      feeling(minutes * 60_000, x: F64(up.x), y: F64(up.y), z: F64(up.z)).every(60_000)
+    :off(minutes) => no_samples(minutes * 60_000)
+    :hit(g) => feeling(60_000, z: F64(g)).every(60_000)
+  })
 
-  Log(samples, 16_000)
+  log_of(stretches, range: 16)
 }
 
 type Minute = Int where -60 <= it <= 400
@@ -104,7 +96,7 @@ test "each holder's times and events agree with the model, and add up to the log
   margin: Leeway,
   toughness: Toughness?,
 ) {
-  study = Study(log_of(steps))
+  study = Study(log_acting_out(steps))
   lines = Map.of(typed, ((at, name)) => (Int(at), names[name]))
   custody = Custody(lines.map((at, holder) => Handover { time: at * minute, holder }), margin)
   rating = toughness.map(halves => Rating(500 * halves))

@@ -12,7 +12,8 @@ pub const leaned_too_far: List<Stretch> = [
   ramp(100, x: -0.21),
 ]
 
-pub const toppled: List<Stretch> = leaned_too_far + [ramp(100, x: -0.02, z: -0.48), feeling(20, x: -17, z: -8)]
+pub const toppled: List<Stretch> =
+  leaned_too_far + [ramp(100, x: -0.02, z: -0.48), feeling(20, x: -17, z: -8)]
 
 // The crate stands upright for two seconds first, and lies on its right side for three afterward.
 pub fn going_over(stretches: [Stretch]) -> Log {

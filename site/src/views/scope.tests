@@ -66,7 +66,7 @@ test "dragging moves the view with the pointer" {
   expect cursor(tab).starts_with("Mon 9 Nov, 08:2")
 }
 
-test "the keys zoom and move" {
+test "the keys zoom and move the chart" {
   tab = open_tab("/")
   tab.type("Cursor", "0")
   tab.press_in(tracks, "+")
@@ -101,7 +101,7 @@ test "on a phone, two fingers that spread to three times as far apart zoom in th
   expect not tab.overflows_horizontally(css("html"))
 }
 
-test "someone who has asked for less motion is taken straight there" {
+test "a zoom button jumps straight to its view for someone who has asked for less motion" {
   tab = open_tab("/")
   tab.set_reduced_motion(true)
   tab.click("Hour")

@@ -56,7 +56,7 @@ test "the crate is drawn off the ground until it's let go" {
   expect tab.attribute(css("#crate"), "transform")?.starts_with("translate(0 -52.") == true
 }
 
-test "upside down, the last reading is negative" {
+test "the z reading at the cursor is negative while the crate is upside down" {
   tab = open_tab("/")
   tab.type("Example", "Parcel with a 16 g logger")
   tab.type("Cursor", "990")

@@ -1,8 +1,8 @@
 import ../examples/recorder { Recorder }
 import ../rules/face { Face }
-import ../rules/log { Log, Sample, second }
+import ../rules/log { Log }
 import ../rules/study { Study }
-import ../testing/logs { air, feeling, log_of, standing }
+import ../testing/logs { air, feeling, log_of, no_samples, standing }
 
 fn told(log: Log) -> List<Text> {
   study = Study(log)
@@ -26,7 +26,7 @@ test "a drop is told with its fall, its peak and its bounces" {
   ]
 }
 
-test "each minimum is told as one" {
+test "an account says at least of a height and a peak that are minimums" {
   expect told(log_of([air(401), feeling(10, z: 90), standing(600)])) == [
     "Dropped at least 78 cm onto its bottom face",
     "The log misses the start of the fall, but shows 400 ms of it, so it fell at least 78 cm.",
@@ -77,16 +77,8 @@ test "a height that a long flight made a minimum is one in the account too" {
 }
 
 test "a turn that the log missed isn't called gentle" {
-  samples = [0, 1, 7200, 7201].map(at => {
-    Sample {
-      time: at * second,
-      x: if at > 1 { 1000 } else { 0 },
-      y: 0,
-      z: if at > 1 { 0 } else { 1000 },
-    }
-  })
-
-  expect told(Log(samples, 16_000)) == [
+  (stood, lay) = (standing(2000).every(1000), feeling(2000, x: 1).every(1000))
+  expect told(log_of([stood, no_samples(7_198_000), lay], range: 16)) == [
     "Found on its left side after a gap in the log",
     "The log doesn't show it going over, or how hard it landed. So a fall can't be ruled out.",
     "It had been upright, and ended up on its left side.",
