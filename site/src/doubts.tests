@@ -7,7 +7,8 @@ import ./rules/log { Log, Sample, millisecond, minute, second }
 import ./rules/study { Study }
 import ./testing/cabinet { toppled }
 import ./testing/logs {
-  Stretch, air, asleep, feeling, log_of, no_samples, ramp, standing, usual_log,
+  Stretch, air, asleep, feeling, file_of, log_of, no_samples, ramp, standing, study_of, usual_file,
+  usual_log,
 }
 import ./testing/page { account_text, downloaded, opened, warnings }
 import ./words/account { caution, evidence }
@@ -158,6 +159,42 @@ test "a tip or a road bump can be in doubt too, and the line counts them all" {
   expect lines_of(study).map(line => "{line.kind}, {line.height_text}")
     == ["Tip, can't tell", "Road bump, can't tell", "Road bump, no free fall"]
   expect caution(study) == "For 2 events, the log can't tell whether the crate fell."
+}
+
+test "a knock that's in doubt for two reasons has an account that gives just the first" {
+  tossed: List<Stretch> = [feeling(50, z: 5), air(400), feeling(20, z: 10)]
+  cases: List<(List<Stretch>, Text)> = [
+    (
+      [air(200), standing(50), no_samples(50), standing(10), feeling(20, z: 25)],
+      "The 90 ms before the blow weren't closely recorded",
+    ),
+    (
+      [air(200), standing(110)] + tossed,
+      "The log shows 199 ms of weightlessness that ended 111 ms before the blow",
+    ),
+    (
+      tossed + [standing(100), no_samples(100), feeling(20, z: 4)],
+      "The log doesn't show whether its long flight was a toss, a bounce or a fall",
+    ),
+  ]
+
+  for (stretches, reason) in cases {
+    study = study_of(usual_file(stretches))
+    expect lines_of(study).map(line => "{line.kind}, {line.height_text}") == ["Knock, can't tell"]
+    expect evidence(study.events[0])[0]
+      == "{reason}, so a fall can't be ruled out, and there's no drop height."
+  }
+}
+
+test "a fall is no event if it lands under 2.5 g, or the log ends in it" {
+  tab = opened(
+    each(usual_file([air(500), feeling(350, z: 2.4)]), file_of([standing(2000), air(500)]))
+  )
+  expect tab.texts(css("h1")) == ["No blow was recorded"] and tab.count(css(".story")) == 0
+  expect tab.has_text(
+    css(".report"),
+    "The log shows no blows, and the crate was never turned over.",
+  )
 }
 
 const log_ends = "The log ends there, so the crate may have gone over."

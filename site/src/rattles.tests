@@ -1,6 +1,6 @@
 // What the page says of a fall that's broken just before it lands.
 import test_tabs { css }
-import ./testing/logs { Stretch, air, feeling, standing, study_of, usual_file }
+import ./testing/logs { Stretch, air, feeling, no_samples, standing, study_of, usual_file }
 import ./testing/page { account_text, downloaded, hand_over, opened, warnings }
 import ./words/report { lines_of }
 
@@ -42,6 +42,12 @@ test "a height is a minimum if the crate was weightless again before the blow" {
   expect account_text(tab)
     == "It was weightless for 464 ms, which is a fall of at least 105 cm. The peak was 25.0 g. It was weightless again just before the blow, so it may have fallen further."
   expect rows(landing_after([air(500)])) == ["Drop, 123 cm, 25.0 g"]
+}
+
+test "an account gives both reasons if a fall's start was missed and its end was broken" {
+  tab = opened(landing_after([no_samples(1000), air(401), rattle, air(20)]))
+  expect account_text(tab)
+    == "The log misses the start of the fall, but shows 400 ms of it, so it fell at least 78 cm. The peak was 25.0 g. It was weightless again just before the blow, so it may have fallen further."
 }
 
 fn height_after(stretches: [Stretch]) -> Text {

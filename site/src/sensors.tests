@@ -72,3 +72,22 @@ test "a higher range of something else leaves the sensor's known" {
   expect rated("# Weight range: 900 g\n# Range: 16 g\n# Gyro range: 2000 dps", [], 12)
     == ["is ±16 g", "12.0 g", "8.0 g under"]
 }
+
+test "a range is known only if a note above the names states it plainly" {
+  set_time_limit(120s)
+  for notes in ["# Full scale range: 16 g", "# Range: 16 g\n# Z range: 200 g"] {
+    expect rated(notes, [], 12) == ["is ±16 g", "12.0 g", "8.0 g under"]
+  }
+
+  unknown: List<Text> = ["isn't known", "at least 12.0 g", "can't tell"]
+  for notes in [
+    "# Full scale: 16 g",
+    "# Range: 16000 mg",
+    "# Range (g): 16",
+    "# Trigger 3 g, range 16 g",
+  ] {
+    expect rated(notes, [], 12) == unknown
+  }
+
+  expect rated("", [note("# Range: 16 g")], 12) == unknown
+}

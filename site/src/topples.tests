@@ -6,7 +6,7 @@ import ./rules/face { Face }
 import ./rules/log { Log, millisecond }
 import ./rules/study { Study }
 import ./testing/cabinet { going_over, leaned_too_far, toppled }
-import ./testing/logs { Stretch, air, asleep, feeling, log_of, ramp, standing }
+import ./testing/logs { Stretch, air, asleep, feeling, log_of, ramp, standing, usual_log }
 import ./words/account { evidence, headline }
 import ./words/report { lines_of }
 
@@ -184,6 +184,13 @@ test "a crate that rolls on until it's upside down has tipped onto its top" {
   log = log_of([standing(2000)] + toppled + [ramp(400, z: -1), feeling(3000, z: -1)])
   expect headlines(log) == ["Tipped over onto its top face"]
   expect rows(log) == ["Tip, no free fall, 18.8 g, upside down"]
+}
+
+test "standing a crate up again with a blow is a tip onto its bottom" {
+  log = usual_log([feeling(2000, x: -1), feeling(2000, x: -0.7, z: 0.7), feeling(20, z: 3)])
+  expect Study(log).worst().map(headline) == "Tipped over onto its bottom face"
+  expect rows(log)
+    == ["Tip, no free fall, 3.0 g, upright", "Gentle turn, no free fall, , on its right side"]
 }
 
 // It's on a hand truck at 45 degrees, which shows neither side.

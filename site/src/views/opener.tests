@@ -82,6 +82,15 @@ test "saying how the logger was mounted renames the part that was struck" {
   expect verdict(tab)[0] == "Dropped 44 cm onto its top left edge"
 }
 
+test "the top is taken from the first sample that shows a side, though the log starts in the air" {
+  lying = feeling(2000, y: -1)
+  tab = opened(file_of([air(100), lying, air(400), feeling(20, y: -20), lying]))
+  expect tab.texts(css(".assumptions"))[0]
+    .starts_with("The logger's −Y is taken to point at the crate's top, and its +Z at the front.")
+  expect verdict(tab) == ["Dropped 78 cm onto its bottom face", "20.0 g"]
+  expect tab.texts(css(".report tbody tr > :last-child")) == ["upright"]
+}
+
 test "a form that's abandoned, or has an impossible range, changes nothing" {
   tab = opened(dropped)
   tab.click("Change")

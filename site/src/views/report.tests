@@ -1,5 +1,7 @@
+import csv
 import test_tabs { BrowserTab, css, open_tab, wait }
-import ../testing/page { caption, downloaded }
+import ../testing/logs { feeling, standing, usual_file }
+import ../testing/page { caption, downloaded, opened }
 
 with test_tabs
 
@@ -49,4 +51,18 @@ test "heights sort as numbers, with the events that have none at the end" {
 test "each row's little crate has its face, edge or corner marked" {
   tab = open_tab("/")
   expect [1, 2, 3].map(parts => tab.count(css("tbody .struck.parts-{parts}"))) == [5, 1, 1]
+}
+
+test "the report shows 25 events at a time, and its download has them all" {
+  knocks = List.filled(30, 0).flat_map(_ => [feeling(20, x: 20, z: 1), standing(2000)])
+  tab = opened(usual_file(knocks))
+  expect tab.texts(css(".totals dd"))[2] == "30"
+  expect column(tab, 1) == List.filled_by(25, i => "{i + 1}")
+  expect tab.has_text(css(".report"), "1–25 of 30")
+
+  // The knocks tie, so they're in order of time. Each crest is 2,020 ms after the one before.
+  expect csv.rows(downloaded(tab), ',')[1..].map(cells => cells[2]) == List.filled_by(30, i => {
+    ms = 2010 + 2020 * i
+    "2026-12-03 10:{(ms / 60_000).zero_pad(2)}:{(ms / 1000 % 60).zero_pad(2)}.{(ms % 1000).zero_pad(3)} UTC"
+  })
 }

@@ -2,7 +2,8 @@ import ../examples/recorder { Recorder }
 import ../rules/face { Face }
 import ../rules/log { Log }
 import ../rules/study { Study }
-import ../testing/logs { air, feeling, log_of, no_samples, standing }
+import ../testing/logs { air, feeling, log_of, no_samples, standing, usual_log }
+import ./report { lines_of }
 
 fn told(log: Log) -> List<Text> {
   study = Study(log)
@@ -83,4 +84,16 @@ test "a turn that the log missed isn't called gentle" {
     "The log doesn't show it going over, or how hard it landed. So a fall can't be ruled out.",
     "It had been upright, and ended up on its left side.",
   ]
+}
+
+test "a knock is named for its first blow, though a later one gave it its peak" {
+  log = usual_log([feeling(10, x: 3, z: 1), standing(900), feeling(20, y: 40, z: 1)])
+  expect told(log) == [
+    "Struck on its left face",
+    "The log shows no free fall before it, so there's no drop height.",
+    "The peak was 40.0 g.",
+    "1 more blow followed, as part of the same event.",
+  ]
+  expect lines_of(Study(log)).map(line => "{line.kind}, {line.height_text}, {line.peak_text}")
+    == ["Knock, no free fall, 40.0 g"]
 }
