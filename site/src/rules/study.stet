@@ -1,13 +1,11 @@
 // Everything that's worked out from one log.
 import ./activity { find_phases }
 import ./blow { ends_fall, is_hard }
-import ./event {
-  Event, Kind, find_events, is_ranking_of, is_recorded_in, is_worse, reached_limit, tells_of,
-  worst_first,
-}
+import ./event { Event, Kind, find_events, is_recorded_in, tells_of }
 import ./face { Face }
 import ./incident { Incident, find_incidents, is_plain_drop }
 import ./log { Log }
+import ./ranking { is_ranking_of, is_worse, reached_limit, worst_first }
 import ./sides { Sides, Spell, find_sides }
 import ./timeline { Phase, Timeline }
 

@@ -2,9 +2,10 @@
 import csv
 import fields
 import ../rules/custody { Custody, no_handovers }
-import ../rules/event { Event, is_ranking_of }
+import ../rules/event { Event }
 import ../rules/fall { follows_weightlessness, is_weightless_between }
 import ../rules/log { is_closely_recorded, millisecond }
+import ../rules/ranking { is_ranking_of }
 import ../rules/rating { Rating, event_against }
 import ../rules/study { Study }
 import ./calendar { Calendar }
