@@ -3,7 +3,6 @@ import ../crate/pose { pose_at }
 import ../rules/face { Face, contact_of, face_toward }
 import ../rules/incident { find_incidents }
 import ../rules/log { hour }
-import ../rules/sides { find_sides }
 import ../rules/study { Study }
 import ../words/account { headline }
 import ../words/report { lines_of }
@@ -57,7 +56,7 @@ test "a crate that topples has no drop height, though it's weightless on the way
   expect log.samples.count(sample => sample.in_g().length() < 0.4) > 50
   [tip] = find_incidents(log) else panic("there should be one incident")
   expect tip.height() is none and contact_of(log, tip.landing).text() == "left face"
-  expect find_sides(log).turns.map(turn => turn.to) == [Face.right]
+  expect Study(log).sides.turns.map(turn => turn.to) == [Face.right]
 }
 
 test "a pothole that throws the crate in the air isn't a drop" {

@@ -1,6 +1,6 @@
 // What a file can't be relied on to say: how the logger was bolted in, and where it clips.
 import ../rules/log { Limit, Log, Sample, one_g }
-import ../rules/sides { find_sides }
+import ../rules/sides { first_side }
 import ./log_file { LogFile }
 
 pub table Axis | label: Str | x: Int | y: Int | z: Int {
@@ -23,7 +23,7 @@ pub data Setup { top: Axis, front: Axis, limit: Limit? } where top.is_square_to(
 
 // A shipment starts out upright.
 pub fn likely_setup(file: LogFile) -> Setup {
-  up = find_sides(Log(file.samples, 2 * one_g)).first
+  up = first_side(file.samples)
   top = axis_at(up.x, up.y, up.z)
   Setup { top, front: usual_front(top), limit: file.limit }
 }

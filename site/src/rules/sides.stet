@@ -52,7 +52,7 @@ pub spec fn is_left_with(log: Log, index: Int, up: Face) -> Bool {
     and is_within(log.samples[index], up, 200)
 }
 
-// A side that the crate lies flat on as the logger goes to sleep counts, however briefly it's seen.
+// The side that's up, if the crate lies flat and the logger then goes to sleep.
 fn side_left_up(log: Log, index: Size) -> Face? {
   require index < log.samples.size
   claim every up: Face { (result == up) == is_left_with(log, index, up) }
@@ -65,7 +65,13 @@ pub fn Turn.starts_asleep(self, log: Log) -> Bool {
   side_left_up(log, log.index_at(@start)) == @from
 }
 
-pub fn find_sides(log: Log, timeline: Timeline = Timeline()) -> Sides {
+// The first sample that shows a side decides. If none does, it's the nearest to the very first.
+pub fn first_side(samples: [Sample]) -> Face {
+  first = samples.first_where(sample => side_shown(sample) is not none)
+  face_toward((first else samples[0]).in_g())
+}
+
+pub fn find_sides(log: Log, timeline: Timeline) -> Sides {
   // However the crate was lying when the logger slept, that's how it's said to have been.
   claim every i, sample in log.samples {
     every up: Face {
@@ -73,8 +79,7 @@ pub fn find_sides(log: Log, timeline: Timeline = Timeline()) -> Sides {
     }
   }
 
-  first = log.samples.first_where(sample => side_shown(sample) is not none)
-  var sides = Sides { first: face_toward((first else log.samples[0]).in_g()), turns: [] }
+  var sides = Sides { first: first_side(log.samples), turns: [] }
   var up = sides.first, last_seen: Time = 0, pending: Turn? = none
   for i, sample in log.samples {
     // A later turn ends after any sleep so far, so it can't change what was up then.
@@ -90,12 +95,7 @@ pub fn find_sides(log: Log, timeline: Timeline = Timeline()) -> Sides {
       }
     }
 
-    left_up = side_left_up(log, i)
-    shown = left_up else (side_shown(sample) else continue)
-    if left_up is none and pending is some(turn) and turn.to != shown {
-      if is_flash(log, timeline, turn, i) { continue }
-    }
-
+    Sighting { shown, must_hold } = sighting_at(log, timeline, i, pending) else continue
     if shown == up {
       (last_seen, pending) = (sample.time, none)
       continue
@@ -106,7 +106,7 @@ pub fn find_sides(log: Log, timeline: Timeline = Timeline()) -> Sides {
       else => Turn { from: up, to: shown, start: last_seen, end: sample.time }
     }
 
-    if left_up is none and sample.time - turn.end < holding {
+    if sample.time - turn.end < must_hold {
       pending = turn
     } else {
       sides.turns.push(turn)
@@ -115,6 +115,27 @@ pub fn find_sides(log: Log, timeline: Timeline = Timeline()) -> Sides {
   }
 
   sides
+}
+
+// A side that's seen to be up, and how long it has to have been up for that to be a turn.
+data Sighting { shown: Face, must_hold: Int }
+
+// What this sample says about the sides, if anything. `pending` is a turn that's yet to hold.
+fn sighting_at(log: Log, timeline: Timeline, index: Size, pending: Turn?) -> Sighting? {
+  require index < log.samples.size
+  claim every up: Face {
+    if is_left_with(log, index, up) { result == Sighting { shown: up, must_hold: 0 } }
+  }
+
+  // A side that the crate lies flat on as the logger goes to sleep counts, however briefly it's
+  // seen.
+  if side_left_up(log, index) is some(shown) { return Sighting { shown, must_hold: 0 } }
+  shown = try side_shown(log.samples[index])
+  if pending is some(turn) and turn.to != shown and is_flash(log, timeline, turn, index) {
+    return none
+  }
+
+  Sighting { shown, must_hold: holding }
 }
 
 // A frame that's ringing from a blow can show any side for an instant, for up to this long.

@@ -1,8 +1,10 @@
 import ../testing/logs { Stretch, air, feeling, log_of, standing }
+import ./activity { find_phases }
 
 // Samples are 100 ms apart.
 fn sides_of(stretches: [Stretch]) -> Sides {
-  find_sides(log_of(stretches.map(stretch => stretch.every(100))))
+  log = log_of(stretches.map(stretch => stretch.every(100)))
+  find_sides(log, find_phases(log))
 }
 
 test "a crate that's laid down and stood up has turned twice" {
