@@ -1,12 +1,12 @@
 // The things that happened to the crate.
 import ./blow { crest_of, is_true_to }
+import ./cause { find_causes }
 import ./face { Contact }
 import ./fall { NearFall, follows_weightlessness, is_weightless_between, near_fall_before }
 import ./incident { Incident }
-import ./log { Log, Time, is_closely_recorded, millisecond, minute, second, shows_approach }
+import ./log { Log, Time, is_closely_recorded, millisecond, shows_approach }
 import ./reading { Reading }
-import ./sides { Turn, came_flat, holding, ringing_on }
-import ./swing { shows_rest }
+import ./sides { Turn, holding }
 import ./timeline { Activity, Timeline }
 import ./tip { Tip, part_struck }
 
@@ -136,10 +136,10 @@ pub fn find_events(
   claim tells_of(result, incidents)
   claim every event in result { is_recorded_in(log, event) }
 
-  causes = causes_of(log, timeline, incidents, turns)
+  causes = find_causes(log, timeline, incidents, turns)
   var events = List<Event>()
   for i, incident in incidents {
-    turn = overall_turn(turns, causes, i)
+    turn = causes.tumbles[i]
     kind = kind_of(incident, turn, timeline.activity_at(incident.landing.start))
     tip = if kind == :tip and turn is some(over) { Tip(log, incident, over) } else { none }
     impact = Impact {
@@ -154,11 +154,9 @@ pub fn find_events(
     events.push(Event { kind, time: crest_of(log, incident.landing), impact, turn })
   }
 
-  for i, turn in turns {
-    if causes[i] is none {
-      kind: Kind = if timeline.has_gap(turn.start, turn.end) { :unseen } else { :turn }
-      events.push(Event { kind, time: turn.end, impact: none, turn })
-    }
+  for turn in causes.without_blow {
+    kind: Kind = if timeline.has_gap(turn.start, turn.end) { :unseen } else { :turn }
+    events.push(Event { kind, time: turn.end, impact: none, turn })
   }
 
   events.sort_by(event => event.time)
@@ -175,84 +173,4 @@ fn kind_of(incident: Incident, turn: Turn?, activity: Activity) -> Kind {
   if incident.is_drop() { return :drop }
   if turn is not none { return :tip }
   if activity == :ride { :bump } else { :knock }
-}
-
-// A tumble is over once the crate lies flat and the logger sleeps, so the next turn is no part of
-// it.
-fn causes_of(log: Log, timeline: Timeline, incidents: [Incident], turns: [Turn]) -> List<Int?> {
-  var causes = List<Int?>()
-  for i, turn in turns {
-    cause = cause_of(log, timeline, incidents, turn, turns.get(i + 1))
-    is_over = i > 0 and cause == causes[i - 1] and turn.starts_asleep(log)
-    causes.push(if is_over { none } else { cause })
-  }
-
-  causes
-}
-
-// The position of the incident that turned the crate, which is the last that could have. But one
-// that lay on its new side between two drops was turned by the first.
-fn cause_of(log: Log, timeline: Timeline, incidents: [Incident], turn: Turn, next: Turn?) -> Int? {
-  flat = came_flat(log, turn, next)
-  var last = try incidents.find_last_where(incident => could_cause(log, incident, turn, flat))
-
-  // If that one is cleared, the blame can go to one that came before it, but not across the gap.
-  while is_cleared_by_gap(log, timeline, incidents[last], turn) {
-    previous = try incidents.get(last - 1)
-    if not could_cause(log, previous, turn, flat) { return none }
-    if timeline.has_gap(previous.end(), incidents[last].start()) { return none }
-    last -= 1
-  }
-
-  earlier = incidents.get(last - 1) else return last
-  fall = incidents[last].landing.fall else return last
-  is_earlier = earlier.is_drop()
-    and could_cause(log, earlier, turn, flat)
-    and shows_rest(log.samples, log.index_at(turn.end - 1), fall.first)
-  if is_earlier { last - 1 } else { last }
-}
-
-fn could_cause(log: Log, incident: Incident, turn: Turn, flat: Time?) -> Bool {
-  is_during(incident, turn, flat) and not is_ruled_out(log, incident, turn)
-}
-
-// With a gap to have turned in, the briefest sight of the crate at rest clears the blows next to
-// it.
-fn is_cleared_by_gap(log: Log, timeline: Timeline, incident: Incident, turn: Turn) -> Bool {
-  timeline.has_gap(turn.start, turn.end)
-    and (turn.shows_lying_before(log, incident.landing.first)
-      or turn.shows_standing_after(log, incident.end()))
-}
-
-// A crate that leans for longer than this was left that way, and what comes next is another event.
-const longest_teeter = minute
-
-// A crate that's going over shows its new side a moment before it lands on it. A squat one can
-// teeter for much longer than that, and then it's the blow that lays it flat that counts.
-fn is_during(incident: Incident, turn: Turn, flat: Time?) -> Bool {
-  lays_flat = flat is some(time) and incident.start() - second <= time <= incident.end() + second
-  wait = if lays_flat { longest_teeter } else { second }
-  incident.end() + ringing_on >= turn.start and incident.start() <= turn.end + wait
-}
-
-// A crate that a blow sends over has gone within this long.
-const slowest_tip = 5 * second
-
-// One that's this near to lying flat, in g, lands within this long.
-const nearly_down = 0.15
-const last_of_swing = 100 * millisecond
-
-// The log shows that the crate still hadn't turned long after the blows, or was down before them.
-fn is_ruled_out(log: Log, incident: Incident, turn: Turn) -> Bool {
-  (before, after) = (log.samples[log.index_at(turn.end - 1)], log.samples[log.index_at(turn.end)])
-  is_down = (after.in_g() - turn.to.outward()).length() <= nearly_down
-  before.time - incident.end() > slowest_tip
-    or (is_down and incident.start() - after.time > last_of_swing)
-}
-
-// One tumble can take the crate through several sides.
-fn overall_turn(turns: [Turn], causes: [Int?], incident: Int) -> Turn? {
-  first = turns[try causes.find(incident)]
-  last = turns[try causes.find_last_where(cause => cause == incident)]
-  Turn { from: first.from, to: last.to, start: first.start, end: last.end }
 }

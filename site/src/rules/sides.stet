@@ -53,16 +53,12 @@ pub spec fn is_left_with(log: Log, index: Int, up: Face) -> Bool {
 }
 
 // The side that's up, if the crate lies flat and the logger then goes to sleep.
-fn side_left_up(log: Log, index: Size) -> Face? {
+pub fn side_left_up(log: Log, index: Size) -> Face? {
   require index < log.samples.size
   claim every up: Face { (result == up) == is_left_with(log, index, up) }
 
   (sample, next) = (log.samples[index], try log.samples.get(index + 1))
   if next.time - sample.time >= shortest_sleep { flat_side(sample) } else { none }
-}
-
-pub fn Turn.starts_asleep(self, log: Log) -> Bool {
-  side_left_up(log, log.index_at(@start)) == @from
 }
 
 // The first sample that shows a side decides. If none does, it's the nearest to the very first.
@@ -165,29 +161,4 @@ pub fn Turn.shows_lying_before(self, log: Log, index: Size) -> Bool {
   }
 
   false
-}
-
-// Whether the crate is seen standing flat on its old side after this time.
-pub fn Turn.shows_standing_after(self, log: Log, time: Time) -> Bool {
-  time < @start
-    and log.samples[log.index_at(time) + 1..log.index_at(@start) + 1].any(
-      sample => flat_side(sample) == @from
-    )
-}
-
-// This is the cosine of 10 degrees.
-const flat_from = 0.985
-
-// When the crate settled flat with its new side up, unless it turned again before it did.
-pub fn came_flat(log: Log, turn: Turn, next: Turn?) -> Time? {
-  var since: Time? = none
-  for i in log.index_at(turn.end)..=log.index_at(next?.end else log.end()) {
-    sample = log.samples[i]
-    if side_left_up(log, i) == turn.to { return since else sample.time }
-    is_flat = sample.in_g().unit().dot(turn.to.outward()) >= flat_from
-    since = if is_flat { since else sample.time } else { none }
-    if since is some(time) and sample.time - time >= holding { break }
-  }
-
-  since
 }
