@@ -1,10 +1,11 @@
 // The things that happened to the crate.
-import ./blow { crest_of, is_true_to }
+import ./blow { Blow, crest_of, is_true_to }
 import ./cause { find_causes }
+import ./doubt { Doubt, doubt_about, leaves_fall_in_doubt }
 import ./face { Contact }
-import ./fall { NearFall, follows_weightlessness, is_weightless_between, near_fall_before }
+import ./fall { is_weightless_between }
 import ./incident { Incident }
-import ./log { Log, Time, is_closely_recorded, millisecond, shows_approach }
+import ./log { Log, Time, millisecond }
 import ./reading { Reading }
 import ./sides { Turn, holding }
 import ./timeline { Activity, Timeline }
@@ -20,17 +21,9 @@ pub table Kind | label: Str {
   unseen       | "Unseen turn"
 }
 
-// `contact` is the part that was hit first. `unwatched` is the number, from 0, of the first blow
-// that wasn't closely recorded. `near_fall` came just before the first blow, if that had no free
-// fall. `ends_log` is whether the log stops too soon after the last blow to show a new side.
-pub data Impact {
-  incident: Incident,
-  contact: Contact,
-  tip: Tip?,
-  unwatched: Size?,
-  near_fall: NearFall?,
-  ends_log: Bool,
-}
+// `contact` is the part that was hit first. `ends_log` is whether the log stops too soon after the
+// last blow to show a new side.
+pub data Impact { incident: Incident, contact: Contact, tip: Tip?, doubt: Doubt?, ends_log: Bool }
 
 // `time` is the crest of the first blow, or when a turn with no blow was over.
 pub type Event {
@@ -41,6 +34,7 @@ pub type Event {
 }
   // Whatever has a height is called a drop, and nothing else is.
   claim (@kind == :drop) == (@height() is not none)
+  claim if @kind == :drop { @impact?.doubt is none }
   claim if @kind == :tip { @impact is not none and @turn is not none }
   claim if @impact is none { @turn is some(turn) and turn.end == @time }
 
@@ -60,23 +54,12 @@ pub fn Event.peak(self) -> Reading? {
 pub fn Event.may_hide_fall(self) -> Bool {
   claim result
     == (@kind != :drop and match @impact {
-      some(impact) => impact.unwatched is not none
-        or impact.near_fall is not none
-        or holds_long_flight(impact.incident)
+      some(impact) => impact.doubt is not none
       none => @kind == :unseen
     })
 
   impact = @impact else return @kind == :unseen
-  @kind != :drop
-    and (impact.unwatched is not none
-      or impact.near_fall is not none
-      or impact.incident.overlong_flight() is not none)
-}
-
-spec fn holds_long_flight(incident: Incident) -> Bool {
-  any bounce in incident.bounces {
-    bounce.fall is some(flight) and flight.duration() > 300 * millisecond
-  }
+  impact.doubt is not none
 }
 
 // The log ends before it shows how the crate was left.
@@ -85,25 +68,17 @@ pub fn Event.is_cut_short(self) -> Bool { @turn is none and (@impact?.ends_log e
 // What an event says of its recording is what the samples show.
 pub spec fn is_recorded_in(log: Log, event: Event) -> Bool {
   if event.impact is some(impact) {
-    (impact.unwatched is none) == was_watched(log, impact.incident)
-      and is_approach_shown(log, impact)
+    (impact.doubt is not none) == leaves_fall_in_doubt(log, impact.incident)
+      and is_break_shown(log, impact.incident.landing)
       and impact.ends_log == (log.end() - impact.incident.end() <= 500 * millisecond)
   } else {
     true
   }
 }
 
-spec fn is_approach_shown(log: Log, impact: Impact) -> Bool {
-  landing = impact.incident.landing
-  match landing.fall {
-    some(fall) =>
-      (fall.broken_at is not none) == is_weightless_between(log.samples, fall.last, landing.first)
-    none => (impact.near_fall is not none) == follows_weightlessness(log, landing.first)
-  }
-}
-
-pub spec fn was_watched(log: Log, incident: Incident) -> Bool {
-  every blow in incident.blows() { is_closely_recorded(log.samples, blow.first) }
+spec fn is_break_shown(log: Log, landing: Blow) -> Bool {
+  fall = landing.fall else return true
+  (fall.broken_at is not none) == is_weightless_between(log.samples, fall.last, landing.first)
 }
 
 pub fn Event.bounce_count(self) -> Int { @impact?.incident.bounces.size else 0 }
@@ -146,8 +121,7 @@ pub fn find_events(
       incident,
       contact: part_struck(log, incident, tip, 0),
       tip,
-      unwatched: first_unwatched(log, incident),
-      near_fall: if kind == :drop { none } else { near_fall_before(log, incident.landing.first) },
+      doubt: doubt_about(log, incident),
       ends_log: log.end() - incident.end() <= holding,
     }
 
@@ -161,12 +135,6 @@ pub fn find_events(
 
   events.sort_by(event => event.time)
   events
-}
-
-fn first_unwatched(log: Log, incident: Incident) -> Size? {
-  claim (result is none) == was_watched(log, incident)
-
-  incident.blows().find_where(blow => not shows_approach(log.samples, blow.first))
 }
 
 fn kind_of(incident: Incident, turn: Turn?, activity: Activity) -> Kind {

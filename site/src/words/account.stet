@@ -1,6 +1,7 @@
 // Telling what happened, and how the log shows it.
 import ../rules/blow { hard_from }
-import ../rules/event { Event, Impact }
+import ../rules/doubt { Doubt }
+import ../rules/event { Event }
 import ../rules/face { Face }
 import ../rules/incident { Incident, may_have_fallen_further }
 import ../rules/log { close_look }
@@ -67,7 +68,7 @@ pub fn evidence(event: Event) -> List<Text> {
 
   impact = event.impact else return [why_no_blow(event)] + outcome(event)
   incident = impact.incident
-  opening = if event.may_hide_fall() { why_in_doubt(impact) } else { approach(incident) }
+  opening = if impact.doubt is some(doubt) { why_in_doubt(doubt) } else { approach(incident) }
   [opening] + [force(incident)] + aftermath(incident) + outcome(event)
 }
 
@@ -85,15 +86,12 @@ pub fn caution(study: Study) -> Text? {
   "For {count.with_noun("event")}, the log can't tell whether the crate fell."
 }
 
-fn why_in_doubt(impact: Impact) -> Text {
-  reason = if impact.unwatched == 0 {
-    "The {duration_text(close_look)} before the blow weren't closely recorded"
-  } else if impact.near_fall is some(near) {
-    "The log shows {duration_text(near.length)} of weightlessness that ended {duration_text(near.lead)} before the blow"
-  } else if impact.incident.overlong_flight() is not none {
-    "The log doesn't show whether its long flight was a toss, a bounce or a fall"
-  } else {
-    "The {duration_text(close_look)} before a later blow weren't closely recorded"
+fn why_in_doubt(doubt: Doubt) -> Text {
+  reason: Text = match doubt {
+    :first_blow_unwatched => "The {duration_text(close_look)} before the blow weren't closely recorded"
+    :near_fall(near) => "The log shows {duration_text(near.length)} of weightlessness that ended {duration_text(near.lead)} before the blow"
+    :long_flight => "The log doesn't show whether its long flight was a toss, a bounce or a fall"
+    :later_blow_unwatched => "The {duration_text(close_look)} before a later blow weren't closely recorded"
   }
 
   "{reason}, so a fall can't be ruled out, and there's no drop height."
