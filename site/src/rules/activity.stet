@@ -1,9 +1,10 @@
 // Telling rests, rides and handling apart.
-import ./fall { is_weightless, longest_fall }
+import ./fall { longest_fall }
 import ./log { Log, Sample, Time, minute, second, seconds }
 import ./noise { Lull, lull_from, noise_of }
 import ./timeline { Activity, Timeline }
 import ./vector { Vector }
+import ./weightless { is_weightless }
 
 // Nothing can be said of a longer time than this between two samples.
 pub const longest_silence = 30 * minute

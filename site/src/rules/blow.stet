@@ -1,12 +1,10 @@
 // Finding each time that the crate hit something.
 import ./face { Face }
-import ./fall {
-  Fall, bears_weight, fall_before, is_weightless, is_weightless_between, is_whole_run, misses_start,
-  was_pushed,
-}
+import ./fall { Fall, bears_weight, fall_before, is_weightless_between, is_whole_fall, was_pushed }
 import ./log { Limit, Log, Sample, Time, millisecond, peak_of, second }
 import ./reading { Reading }
 import ./swing { holds_steady, slides_toward, stood_flat }
+import ./weightless { is_weightless, misses_start }
 
 // Ordinary road vibration stays under this.
 pub const hard_from = 2500
@@ -33,7 +31,7 @@ pub spec fn is_true_to(log: Log, blow: Blow) -> Bool {
     and blow.end == log.samples[blow.last].time
     and blow.peak == peak_of(log.samples[blow.first..blow.last + 1], log.limit)
     and if blow.fall is some(fall) {
-      is_whole_run(log.samples, fall.first, fall.last, blow.first)
+      is_whole_fall(log.samples, fall.first, fall.last, blow.first)
         and fall.start == log.samples[fall.first].time
         and fall.end == log.samples[fall.last].time
         and (fall.is_partial or not misses_start(log.samples, fall.first))
@@ -72,7 +70,7 @@ spec fn is_plain_swing(log: Log, first: Int, last: Int) -> Bool {
 // Anyone would call this a fall. The crate is weightless for up to 3 s until the next hard sample,
 // and either it was let go from flat or its reading holds steady.
 pub spec fn is_plain_fall(log: Log, first: Int, last: Int, impact: Int) -> Bool {
-  is_whole_run(log.samples, first, last, impact)
+  is_whole_fall(log.samples, first, last, impact)
     and log.samples[last].time - log.samples[first].time <= 3 * second
     and is_hard(log.samples[impact], log.limit)
     and is_calm(log, first, impact)

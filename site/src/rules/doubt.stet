@@ -1,10 +1,16 @@
 // Why the log can't rule out a fall, for an incident that isn't a drop.
-import ./fall { NearFall, follows_weightlessness, near_fall_before }
+import ./fall { longest_fall, longest_scrape }
 import ./incident { Incident }
-import ./log { Log, is_closely_recorded, millisecond, shows_approach }
+import ./log { Log, is_closely_recorded, millisecond, second, shows_approach }
+import ./swing { is_swing }
+import ./weightless { is_whole_run, runs_before }
 
 // If there are several reasons, the first of these is the one that's given.
 pub type Doubt = first_blow_unwatched | near_fall(NearFall) | long_flight | later_blow_unwatched
+
+// Weightlessness that came too long before a blow to be its free fall, or lasted too long. `lead`
+// is the time from its end to the blow.
+pub data NearFall { length: Int, lead: Int }
 
 // A blow wasn't closely recorded, or the first came just after weightlessness, or the crate then
 // flew for over 300 ms.
@@ -17,6 +23,18 @@ pub spec fn leaves_fall_in_doubt(log: Log, incident: Incident) -> Bool {
 
 spec fn was_watched(log: Log, incident: Incident) -> Bool {
   every blow in incident.blows() { is_closely_recorded(log.samples, blow.first) }
+}
+
+// Some weightlessness, other than a swing, ended in the 250 ms before the impact. None that lasts
+// over 3 s is a swing.
+pub spec fn follows_weightlessness(log: Log, impact: Int) -> Bool {
+  any last in 0..impact {
+    any first in 0..last {
+      is_whole_run(log.samples, first, last, impact, 250 * millisecond)
+        and (log.samples[last].time - log.samples[first].time > 3 * second
+          or not is_swing(log.samples, 0, first, last))
+    }
+  }
 }
 
 spec fn holds_long_flight(incident: Incident) -> Bool {
@@ -43,4 +61,20 @@ pub fn doubt_about(log: Log, incident: Incident) -> Doubt? {
   if incident.overlong_flight() is not none { return :long_flight }
   is_watched = incident.bounces.all(blow => shows_approach(log.samples, blow.first))
   if is_watched { none } else { :later_blow_unwatched }
+}
+
+// Returns the latest run that may have been a fall, if a rattle, a scrape or padding came after it.
+fn near_fall_before(log: Log, impact: Size) -> NearFall? {
+  require impact < log.samples.size
+  claim (result is not none) == follows_weightlessness(log, impact)
+
+  samples = log.samples
+  for run in runs_before(samples, impact, longest_scrape) {
+    length = samples[run.last].time - samples[run.first].time
+    if length > longest_fall or not is_swing(samples, 0, run.first, run.last) {
+      return NearFall { length, lead: samples[impact].time - samples[run.last].time }
+    }
+  }
+
+  none
 }

@@ -1,15 +1,11 @@
 // Free fall, which is the only thing that a height is ever worked out from.
-import ./log { Log, Sample, Time, follows_closely, is_in_order, millisecond, one_g, second }
+import ./log { Sample, Time, follows_closely, is_in_order, millisecond, one_g, second }
 import ./reading { Reading }
 import ./swing { is_swing }
 import ./vector { Vector }
+import ./weightless { Run, is_run, is_weightless, is_whole_run, misses_start, runs_before, shortest_run }
 
-// A falling crate turns and rattles, so the sensor never reads quite nothing.
-pub const weightless_below = 400
-
-// Anything briefer is a vibration passing through zero. Anything longer is a dead sensor, since
-// three seconds would be a fall of 44 m.
-pub const shortest_fall = 50 * millisecond
+// Anything longer is a dead sensor, since three seconds would be a fall of 44 m.
 pub const longest_fall = 3 * second
 
 // Padding takes a moment to bite, so the impact may be felt this long after the weight returns.
@@ -31,68 +27,22 @@ pub data Fall {
   broken_at: Time?,
 }
   where first < last
-    and shortest_fall <= end - start <= longest_fall
+    and shortest_run <= end - start <= longest_fall
     and 0 <= 2 * climb <= end - start
     and end <= (broken_at else end)
 
-pub fn is_weightless(sample: Sample) -> Bool {
-  claim result == (sample.x * sample.x + sample.y * sample.y + sample.z * sample.z < 400 * 400)
-
-  sample.strength_squared() < weightless_below * weightless_below
-}
-
-// What it means for free fall to have come before the impact at this position. The numbers are the
-// README's, and are written out so that a change to one of the constants is noticed.
+// What it means for free fall to have come before the impact at this position.
 pub spec fn leads_to(samples: [Sample], first: Int, last: Int, impact: Int) -> Bool {
-  0 <= first < last < impact < samples.size
-    and (every i in first..=last { is_weightless(samples[i]) })
-    and (every i in first..last { samples[i + 1].time - samples[i].time <= 25 * millisecond })
-    and 50 * millisecond <= samples[last].time - samples[first].time
-    and samples[impact].time - samples[last].time <= 40 * millisecond
+  is_run(samples, first, last, impact, 40 * millisecond)
 }
 
 // It's all of the weightlessness, and not just a part of it.
-pub spec fn is_whole_run(samples: [Sample], first: Int, last: Int, impact: Int) -> Bool {
-  leads_to(samples, first, last, impact)
-    and (misses_start(samples, first) or not is_weightless(samples[first - 1]))
-    and (last + 1 == impact
-      or misses_start(samples, last + 1)
-      or not is_weightless(samples[last + 1]))
-}
-
-// It's all of some weightlessness that lasted 50 ms or more, and ended in the 250 ms before the
-// impact.
-spec fn is_late_run(samples: [Sample], first: Int, last: Int, impact: Int) -> Bool {
-  0 <= first < last < impact < samples.size
-    and (every i in first..=last { is_weightless(samples[i]) })
-    and (every i in first..last { samples[i + 1].time - samples[i].time <= 25 * millisecond })
-    and 50 * millisecond <= samples[last].time - samples[first].time
-    and samples[impact].time - samples[last].time <= 250 * millisecond
-    and (misses_start(samples, first) or not is_weightless(samples[first - 1]))
-    and (last + 1 == impact
-      or misses_start(samples, last + 1)
-      or not is_weightless(samples[last + 1]))
-}
-
-// There's such a run, other than a swing. None that lasts over 3 s is one.
-pub spec fn follows_weightlessness(log: Log, impact: Int) -> Bool {
-  any last in 0..impact {
-    any first in 0..last {
-      is_late_run(log.samples, first, last, impact)
-        and (log.samples[last].time - log.samples[first].time > 3 * second
-          or not is_swing(log.samples, 0, first, last))
-    }
-  }
+pub spec fn is_whole_fall(samples: [Sample], first: Int, last: Int, impact: Int) -> Bool {
+  is_whole_run(samples, first, last, impact, 40 * millisecond)
 }
 
 pub spec fn is_weightless_between(samples: [Sample], last: Int, impact: Int) -> Bool {
   any i, sample in samples { last < i < impact and is_weightless(sample) }
-}
-
-// The log has nothing for the 25 ms before this sample.
-pub spec fn misses_start(samples: [Sample], first: Int) -> Bool {
-  not (0 < first < samples.size
-    and samples[first].time - samples[first - 1].time <= 25 * millisecond)
 }
 
 // For over 100 ms no sample is weightless, and none is more than 25 ms from the next.
@@ -117,7 +67,7 @@ pub fn fall_before(samples: [Sample], impact: Size, floor: Size) -> Fall? {
   require impact < samples.size
   proved require is_in_order(samples)
   claim if result is some(fall) {
-    is_whole_run(samples, fall.first, fall.last, impact)
+    is_whole_fall(samples, fall.first, fall.last, impact)
       and floor <= fall.last
       and fall.start == samples[fall.first].time
       and fall.end == samples[fall.last].time
@@ -126,7 +76,7 @@ pub fn fall_before(samples: [Sample], impact: Size, floor: Size) -> Fall? {
   // A run is the fall unless it's a dead sensor or a swing, and nothing else can set it aside.
   claim every last in floor..impact {
     every first in 0..last {
-      if is_whole_run(samples, first, last, impact) {
+      if is_whole_fall(samples, first, last, impact) {
         is_dead = samples[last].time - samples[first].time > 3 * second
         if is_dead or is_swing(samples, min(floor, first), first, last) {
           result is none
@@ -156,7 +106,7 @@ pub fn fall_before(samples: [Sample], impact: Size, floor: Size) -> Fall? {
     (fall.broken_at is not none) == is_weightless_between(samples, fall.last, impact)
   }
 
-  (first, last) = try weightless_run(samples, impact, floor)
+  Run { first, last } = try runs_before(samples, impact, longest_landing, floor: floor).first()
   (start, end) = (samples[first].time, samples[last].time)
   if end - start > longest_fall { return none }
   from = min(floor, first)
@@ -190,43 +140,8 @@ fn break_after(samples: [Sample], last: Size, impact: Size) -> Time? {
   if samples[last + 1..impact].any(is_weightless) { samples[last + 1].time } else { none }
 }
 
-// Returns the latest run that's long enough. A crate that brushes something as it lands has a brief
-// run after its real one.
-fn weightless_run(samples: [Sample], impact: Size, floor: Size) -> (Size, Size)? {
-  require impact < samples.size
-  proved require is_in_order(samples)
-  claim if result is some((first, last)) {
-    is_whole_run(samples, first, last, impact) and floor <= last
-  }
-
-  // No fall is overlooked.
-  claim if result is none {
-    every last in floor..impact {
-      every first in 0..last { not leads_to(samples, first, last, impact) }
-    }
-  }
-
-  for last in reverse floor..impact {
-    if samples[impact].time - samples[last].time > longest_landing { break }
-    if not is_weightless(samples[last]) { continue }
-    first = start_of_run(samples, last)
-    if samples[last].time - samples[first].time >= shortest_fall { return (first, last) }
-  }
-
-  none
-}
-
-fn start_of_run(samples: [Sample], last: Size) -> Size {
-  var first = last
-  while first > 0 and is_weightless(samples[first - 1]) and follows_closely(samples, first) {
-    first -= 1
-  }
-
-  first
-}
-
 // A crate that was weightless this recently may not have been stopped since.
-const longest_scrape = 250 * millisecond
+pub const longest_scrape = 250 * millisecond
 
 // The log has to show the crate being held just before the fall. A rattle or a scrape on the way
 // down isn't that, and nor is a logger that only woke up once it was falling.
@@ -250,32 +165,6 @@ fn shows_release(samples: [Sample], first: Size, floor: Size) -> Bool {
   }
 
   held <= floor
-}
-
-// Weightlessness that came too long before a blow to be its free fall, or lasted too long.
-pub data NearFall { length: Int, lead: Int }
-
-// Returns the latest that may have been a fall, if a rattle, a scrape or padding came after it.
-pub fn near_fall_before(log: Log, impact: Size) -> NearFall? {
-  require impact < log.samples.size
-  claim (result is not none) == follows_weightlessness(log, impact)
-
-  samples = log.samples
-  for last in reverse 0..impact {
-    lead = samples[impact].time - samples[last].time
-    if lead > longest_scrape { break }
-    goes_on =
-      last + 1 < impact and is_weightless(samples[last + 1]) and follows_closely(samples, last + 1)
-    if goes_on or not is_weightless(samples[last]) { continue }
-    first = start_of_run(samples, last)
-    length = samples[last].time - samples[first].time
-    if length < shortest_fall { continue }
-    if length > longest_fall or not is_swing(samples, 0, first, last) {
-      return NearFall { length, lead }
-    }
-  }
-
-  none
 }
 
 // A rebound leaves the ground within this long of the blow that caused it.

@@ -2,8 +2,9 @@
 import csv
 import fields
 import ../rules/custody { Custody, no_handovers }
+import ../rules/doubt { follows_weightlessness }
 import ../rules/event { Event }
-import ../rules/fall { follows_weightlessness, is_weightless_between }
+import ../rules/fall { is_weightless_between }
 import ../rules/log { is_closely_recorded, millisecond }
 import ../rules/ranking { is_ranking_of }
 import ../rules/rating { Rating, event_against }
