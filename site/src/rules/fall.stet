@@ -1,8 +1,8 @@
 // Free fall, which is the only thing that a height is ever worked out from.
-import ./log { Sample, Time, follows_closely, is_in_order, millisecond, one_g, second }
+import ./log { Sample, Time, follows_closely, is_in_order, millisecond, second }
 import ./reading { Reading }
 import ./swing { is_swing }
-import ./vector { Vector }
+import ./toss { climb_of_throw, was_pushed }
 import ./weightless { Run, is_run, is_weightless, is_whole_run, misses_start, runs_before, shortest_run }
 
 // Anything longer is a dead sensor, since three seconds would be a fall of 44 m.
@@ -51,14 +51,6 @@ pub spec fn bears_weight(samples: [Sample], from: Int, to: Int) -> Bool {
     and (every i in from..=to { not is_weightless(samples[i]) })
     and (every i in from..to { samples[i + 1].time - samples[i].time <= 25 * millisecond })
     and samples[to].time - samples[from].time > 100 * millisecond
-}
-
-// Nothing is thrown without a push, which is over 1.2 g in the 200 ms before this sample.
-pub spec fn was_pushed(samples: [Sample], first: Int) -> Bool {
-  0 <= first < samples.size and any i in 0..first {
-    samples[first].time - samples[i].time <= 200 * millisecond
-      and samples[i].strength_squared() > 1200 * 1200
-  }
 }
 
 // Finds the fall that ended in this impact, looking no further back than `floor`, which is where
@@ -112,12 +104,7 @@ pub fn fall_before(samples: [Sample], impact: Size, floor: Size) -> Fall? {
   from = min(floor, first)
   if is_swing(samples, from, first, last) { return none }
   is_partial = not shows_release(samples, first, floor)
-  climb = if shows_push(samples, first) {
-    climb_after(samples[from..first + 1]).clamp(0, (end - start) / 2)
-  } else {
-    0
-  }
-
+  climb = climb_of_throw(samples, from, first).clamp(0, (end - start) / 2)
   Fall {
     first,
     last,
@@ -197,45 +184,6 @@ fn shows_support(samples: [Sample], floor: Size, first: Size) -> Bool {
   }
 
   false
-}
-
-// A throw takes about this long, and its push lasts until just before the crate is let go. A
-// shorter climb than the least is just shaking.
-pub const wind_up = 500 * millisecond
-const longest_release = 200 * millisecond
-const least_climb = 50 * millisecond
-
-// A sensor's own error can put a crate's weight this far from 1 g, so that's no push.
-const sensor_error = 200
-
-fn shows_push(samples: [Sample], first: Size) -> Bool {
-  require first < samples.size
-  proved require is_in_order(samples)
-  claim result == was_pushed(samples, first)
-
-  from = samples.partition_point(sample => sample.time < samples[first].time - longest_release)
-  least = one_g + sensor_error
-  samples[from..first].any(sample => sample.strength_squared() > least * least)
-}
-
-// A crate that's pushed up at 1 g more than its weight for some time then climbs for as long again.
-// These samples end at the first that's after the push. Unless it's known, up is as they first
-// show.
-pub fn climb_after(samples: [Sample], known_up: Vector? = none) -> Int {
-  claim result >= 0
-
-  release = samples[samples.size - 1].time
-  var from = samples.size - 1
-  while follows_closely(samples, from) and release - samples[from - 1].time <= wind_up { from -= 1 }
-  up = known_up else samples[from].in_g().unit()
-  var climb = 0.0, sure_climb = 0.0
-  for i in from..samples.size - 1 {
-    (push, step) = (samples[i].in_g().dot(up) - 1.0, F64(samples[i + 1].time - samples[i].time))
-    climb += push * step
-    if push.abs() * F64(one_g) > F64(sensor_error) { sure_climb += push * step }
-  }
-
-  if min(climb, sure_climb) < F64(least_climb) { 0 } else { climb.to_int_clamped(0, longest_fall) }
 }
 
 // On average, a fall begins half a step before its first sample and ends half a step after its

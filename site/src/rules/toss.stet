@@ -1,10 +1,68 @@
-// Telling a crate that was clipped and fell from one that a blow sent up.
+// Measuring the push that sent a crate up, whether someone threw it or a blow tossed it. A height is
+// only of the way down.
 import ./blow { Blow }
 import ./face { face_toward }
-import ./fall { Fall, climb_after, wind_up }
-import ./log { Log, Sample, follows_closely, millisecond }
+import ./fall { Fall, longest_fall }
+import ./log { Log, Sample, follows_closely, is_in_order, millisecond, one_g }
 import ./swing { flat_before, stood_flat }
 import ./vector { Vector }
+
+// A throw takes about this long, and its push lasts until just before the crate is let go. A
+// shorter climb than the least is just shaking.
+const wind_up = 500 * millisecond
+const longest_release = 200 * millisecond
+const least_climb = 50 * millisecond
+
+// A sensor's own error can put a crate's weight this far from 1 g, so that's no push.
+const sensor_error = 200
+
+// Nothing is thrown without a push, which is over 1.2 g in the 200 ms before this sample.
+pub spec fn was_pushed(samples: [Sample], first: Int) -> Bool {
+  0 <= first < samples.size and any i in 0..first {
+    samples[first].time - samples[i].time <= 200 * millisecond
+      and samples[i].strength_squared() > 1200 * 1200
+  }
+}
+
+// How long the crate climbed for, if it was thrown and let go at `first`. This looks no further back
+// than `floor` to measure that.
+pub fn climb_of_throw(samples: [Sample], floor: Size, first: Size) -> Int {
+  require floor <= first < samples.size
+  proved require is_in_order(samples)
+  claim result == 0 or was_pushed(samples, first)
+
+  if shows_push(samples, first) { climb_after(samples[floor..first + 1]) } else { 0 }
+}
+
+fn shows_push(samples: [Sample], first: Size) -> Bool {
+  require first < samples.size
+  proved require is_in_order(samples)
+  claim result == was_pushed(samples, first)
+
+  from = samples.partition_point(sample => sample.time < samples[first].time - longest_release)
+  least = one_g + sensor_error
+  samples[from..first].any(sample => sample.strength_squared() > least * least)
+}
+
+// A crate that's pushed up at 1 g more than its weight for some time then climbs for as long again.
+// These samples end at the first that's after the push. Unless it's known, up is as they first
+// show.
+fn climb_after(samples: [Sample], known_up: Vector? = none) -> Int {
+  claim result >= 0
+
+  release = samples[samples.size - 1].time
+  var from = samples.size - 1
+  while follows_closely(samples, from) and release - samples[from - 1].time <= wind_up { from -= 1 }
+  up = known_up else samples[from].in_g().unit()
+  var climb = 0.0, sure_climb = 0.0
+  for i in from..samples.size - 1 {
+    (push, step) = (samples[i].in_g().dot(up) - 1.0, F64(samples[i + 1].time - samples[i].time))
+    climb += push * step
+    if push.abs() * F64(one_g) > F64(sensor_error) { sure_climb += push * step }
+  }
+
+  if min(climb, sure_climb) < F64(least_climb) { 0 } else { climb.to_int_clamped(0, longest_fall) }
+}
 
 // A knock or a pothole seldom keeps a crate in the air for longer than this.
 pub const longest_hop = 300 * millisecond
