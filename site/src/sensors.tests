@@ -1,6 +1,6 @@
 // What the page makes of a file that tells of more than one sensor, or more than one range.
 import test_tabs { css, role }
-import ./testing/logs { Stretch, air, feeling, file_of, note, standing, study_of, usual_file }
+import ./testing/logs { Stretch, air, feeling, file_of, noting, standing, study_of, usual_file }
 import ./testing/page { opened, rate }
 import ./words/report { lines_of }
 
@@ -57,7 +57,7 @@ fn rated(notes: Str, among_samples: [Stretch], landing: F64) -> List<Text> {
 
 test "a blow that clipped at the lower of two ranges is a minimum, and isn't cleared" {
   set_time_limit(120s)
-  restarted: List<Stretch> = [note("# Range: 16 g")]
+  restarted: List<Stretch> = [noting("# Range: 16 g")]
   for said in [
     rated("# Sensor range: 200 g\n# Selected range: 16 g", [], 16),
     rated("# Range: 200 g\n# Z range: 16 g", [], 16),
@@ -71,23 +71,4 @@ test "a blow that clipped at the lower of two ranges is a minimum, and isn't cle
 test "a higher range of something else leaves the sensor's known" {
   expect rated("# Weight range: 900 g\n# Range: 16 g\n# Gyro range: 2000 dps", [], 12)
     == ["is ±16 g", "12.0 g", "8.0 g under"]
-}
-
-test "a range is known only if a note above the names states it plainly" {
-  set_time_limit(120s)
-  for notes in ["# Full scale range: 16 g", "# Range: 16 g\n# Z range: 200 g"] {
-    expect rated(notes, [], 12) == ["is ±16 g", "12.0 g", "8.0 g under"]
-  }
-
-  unknown: List<Text> = ["isn't known", "at least 12.0 g", "can't tell"]
-  for notes in [
-    "# Full scale: 16 g",
-    "# Range: 16000 mg",
-    "# Range (g): 16",
-    "# Trigger 3 g, range 16 g",
-  ] {
-    expect rated(notes, [], 12) == unknown
-  }
-
-  expect rated("", [note("# Range: 16 g")], 12) == unknown
 }

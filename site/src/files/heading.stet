@@ -1,6 +1,5 @@
 // Making sense of the lines at the top of a logger's file. Every maker words them differently.
 import csv
-import ../rules/log { Limit, one_g }
 
 pub table Unit      | per_g: F64 {
   g                 | 1.0
@@ -23,13 +22,13 @@ pub fn Columns.axes(self) -> [Int; 3] { [@x, @y, @z] }
 // The names of several columns, any of which could be the acceleration along this axis.
 pub data Rivals { axis: Text, names: List<Text> }
 
-// `lines` is how many lines come before the first sample.
+// `lines` is how many lines come before the first sample, and `text` is all of them.
 pub data Heading {
   lines: Int,
+  text: Text,
   separator: csv.Separator,
   columns: Columns,
   rivals: List<Rivals>,
-  limit: Limit?,
 }
 
 const separators: List<csv.Separator> = [';', '\t', ',']
@@ -49,8 +48,7 @@ pub fn read_heading(lines: [Str]) -> Heading? {
       }
 
       if found is some(columns) {
-        limit = stated_limit(lines[..count].join("\n"))
-        return Heading { lines: count, separator, columns, rivals, limit }
+        return Heading { lines: count, text: lines[..count].join("\n"), separator, columns, rivals }
       }
     }
   }
@@ -103,54 +101,6 @@ pub fn words_of(name: Str) -> List<Text> {
     .map(c => if c is 'a'..='z' | '0'..='9' { c } else { ' ' })
   spaced.words().list().map(word => word.utf8_lossy())
 }
-
-// A note such as "# Range: ±16 g". Too high a limit would pass a clipped reading off as exact, so
-// there's none if the notes disagree.
-fn stated_limit(notes: Str) -> Limit? {
-  ranges = notes.lower_ascii().lines().flat_map(sensor_ranges)
-  limit = try ranges.filter_map(opening_figure).first()
-  if ranges.flat_map(figures_in).all(figure => figure == limit) { limit } else { none }
-}
-
-const sensor_words = ["g", "sensor", "logger", "measurement", "measuring", "scale"]
-
-// What follows each "range" on this line, unless it's the range of something else, such as a
-// weight.
-fn sensor_ranges(line: Str) -> List<Text> {
-  parts = line.split_text("range").list()
-  var ranges = List<Text>()
-  for i in 1..parts.size {
-    clause = parts[i - 1].replace(";", ",").split(',').list().last() else ""
-    label = words_of(clause).last() else ""
-    is_sensor = label.is_empty() or label.starts_with("acc") or sensor_words.has(label)
-    if is_sensor and not starts_with_letter(parts[i]) { ranges.push(parts[i]) }
-  }
-
-  ranges
-}
-
-// It has to be in g, since a gyroscope has a range too.
-fn opening_figure(range: Str) -> Limit? {
-  digits_at = try range.bytes.find_where(c => c.is_digit())
-  (amount, some(unit_rest)) = range[digits_at..].cut('g') else return none
-  if starts_with_letter(unit_rest) { return none }
-  Limit.of(try ((try number(amount.trim())) * F64(one_g)).round().to_int())
-}
-
-fn figures_in(range: Str) -> List<Limit> {
-  var figures = List<Limit>(), is_in_number = false
-  for at, c in range.bytes {
-    if c.is_digit() and not is_in_number and opening_figure(range[at..]) is some(figure) {
-      figures.push(figure)
-    }
-
-    is_in_number = c.is_digit() or (is_in_number and c is '.' | ',')
-  }
-
-  figures
-}
-
-fn starts_with_letter(text: Str) -> Bool { text.bytes.first() is some('a'..='z') }
 
 fn named_columns(cells: [Text]) -> Columns? {
   names = cells.map(words_of)

@@ -20,18 +20,3 @@ test "a file may have notes above its names, or no names" {
   expect read_heading(["Logger 7, serial 1234", "", "time,x,y,z"])?.lines == 3
   expect read_heading(["# notes", "0.0,0.01,0.02,1.0"])?.lines == 1
 }
-
-test "only a range in g is taken as the sensor's limit" {
-  expect stated_limit("# Range: ±16 g") == 16_000 and stated_limit("Accel range,2.5G") == 2500
-  expect stated_limit("Gyro range: 2000 deg/s") is none and stated_limit("Range: 4 gauss") is none
-  expect stated_limit("Weight: 400 g") is none and stated_limit("range: 1 g") is none
-  expect stated_limit("Range;2,5 g") == 2500
-}
-
-test "a weight isn't the sensor's range, and nor is one of two ranges" {
-  limit = read_heading(["# Cargo: orange juice, 500 g", "# Range: 16 g", "time,x,y,z"])?.limit
-  expect limit == 16_000
-  expect stated_limit("# Weight range: 900 g") is none
-  expect stated_limit("# Range: 32 g (±16 g)") is none
-  expect read_heading(["High-g range: 200 g", "Low-g range: 16 g", "time,x,y,z"])?.limit is none
-}

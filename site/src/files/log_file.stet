@@ -4,7 +4,7 @@ import ../rules/log { Acceleration, Limit, Log, Sample, Time, is_in_order, one_g
 import ../rules/vector { Vector }
 import ../words/calendar { Calendar }
 import ./heading { Columns, Heading, Rivals, Unit, number, read_heading }
-import ./ranges { is_undercut }
+import ./ranges { known_limit }
 import ./stamp { Timing, timing_of }
 
 // The samples are in order of time, and along the logger's own axes.
@@ -50,8 +50,7 @@ pub fn read_log(text: Str) -> LogFile {
   if not heading.rivals.is_empty() { fail Problem.several_sets(heading.rivals) }
   (rows, calendar) = read_rows(after_lines(body, heading.lines), heading)
   unit = unit_of(rows, heading.columns.unit) else fail Problem.no_gravity
-  is_in_doubt = heading.limit is some(stated) and is_undercut(stated, body)
-  limit = if is_in_doubt { none } else { heading.limit }
+  limit = known_limit(heading.text, body)
   LogFile { samples: rows.map(row => sample_of(row, unit)), calendar, limit }
 }
 

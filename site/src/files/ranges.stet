@@ -1,15 +1,87 @@
-// Looking for any sign that the sensor clips sooner than the file's stated range. A false alarm
-// only makes the largest reading a minimum, so this takes in far more than it takes to state a
-// range.
-import ../rules/log { Limit, one_g }
+// Where the sensor clips. Too high a limit would pass a clipped blow off as exact, while one that
+// isn't known only makes the largest reading a minimum. So the notes are read twice, on purpose:
+// strictly for a range to trust, and loosely for any sign that it's too high.
+import ../rules/log { Limit, Sample, one_g }
 import ./heading { number, words_of }
+
+// The range is known if the lines above the samples state it plainly, and no line of the whole file
+// undercuts it. Otherwise `cautious_limit` stands in, until the user gives one.
+pub fn known_limit(heading: Str, file: Str) -> Limit? {
+  stated = try stated_limit(heading)
+  if is_undercut(stated, file) { none } else { stated }
+}
+
+// A sensor with one range that clipped at all did so at the file's largest value. This is one limit
+// for the whole file, so if the range changed, or one direction's is lower, a blow that clipped at
+// the lower one passes for exact.
+pub fn cautious_limit(samples: [Sample]) -> Limit {
+  claim every sample in samples { largest_part(sample) <= result }
+  claim result == 2 * one_g or samples.any(sample => largest_part(sample) == result)
+
+  max(2 * one_g, samples.map(largest_part).max() else 0)
+}
+
+pub fn largest_part(sample: Sample) -> Int {
+  claim every limit: Limit { sample.is_clipped(limit) == (100 * result >= 98 * limit) }
+
+  max(sample.x.abs(), max(sample.y.abs(), sample.z.abs()))
+}
+
+// The strict reading. It takes a note such as "# Range: ±16 g", and there's no limit if the notes
+// about the sensor disagree.
+fn stated_limit(notes: Str) -> Limit? {
+  ranges = notes.lower_ascii().lines().flat_map(sensor_ranges)
+  limit = try ranges.filter_map(opening_figure).first()
+  if ranges.flat_map(figures_in).all(figure => figure == limit) { limit } else { none }
+}
+
+const sensor_words = ["g", "sensor", "logger", "measurement", "measuring", "scale"]
+
+// What follows each "range" on this line, unless it's the range of something else, such as a
+// weight.
+fn sensor_ranges(line: Str) -> List<Text> {
+  parts = line.split_text("range").list()
+  var ranges = List<Text>()
+  for i in 1..parts.size {
+    clause = parts[i - 1].replace(";", ",").split(',').list().last() else ""
+    label = words_of(clause).last() else ""
+    is_sensor = label.is_empty() or label.starts_with("acc") or sensor_words.has(label)
+    if is_sensor and not starts_with_letter(parts[i]) { ranges.push(parts[i]) }
+  }
+
+  ranges
+}
+
+// It has to be in g, since a gyroscope has a range too.
+fn opening_figure(range: Str) -> Limit? {
+  digits_at = try range.bytes.find_where(c => c.is_digit())
+  (amount, some(unit_rest)) = range[digits_at..].cut('g') else return none
+  if starts_with_letter(unit_rest) { return none }
+  Limit.of(try ((try number(amount.trim())) * F64(one_g)).round().to_int())
+}
+
+fn figures_in(range: Str) -> List<Limit> {
+  var figures = List<Limit>(), is_in_number = false
+  for at, c in range.bytes {
+    if c.is_digit() and not is_in_number and opening_figure(range[at..]) is some(figure) {
+      figures.push(figure)
+    }
+
+    is_in_number = c.is_digit() or (is_in_number and c is '.' | ',')
+  }
+
+  figures
+}
+
+fn starts_with_letter(text: Str) -> Bool { text.bytes.first() is some('a'..='z') }
 
 const letter_g = ascii_set("gG")
 const letters = ascii_set_where(c => c is 'a'..='z')
 const full_scale = ["full scale", "full-scale", "full_scale", "fullscale"]
 
-// Whether any line of the file is about a range, and gives a lower one than this.
-pub fn is_undercut(limit: Limit, text: Str) -> Bool {
+// The loose reading. It asks whether any line is about a range, whatever its label, and gives a
+// lower one than this.
+fn is_undercut(limit: Limit, text: Str) -> Bool {
   for line in text.split('\n') {
     // Nearly every line is a sample, with no unit in it.
     if line.bytes.find_in(letter_g) is none { continue }

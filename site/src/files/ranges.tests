@@ -1,8 +1,104 @@
-// A file that states its range plainly, and has other notes of any label, figure, wording and
-// place.
+// Which range a file is taken to have, and where it clips if that isn't known.
+import ../rules/study { Study }
+import ../testing/logs { Stretch, air, feeling, noting, usual_file }
 import ./log_file { read_log }
+import ./setup { likely_setup }
 
-// The first few are what the sensor's own range is called.
+fn limit_under(notes: Str) -> Limit? { read_log("{notes}\ntime,x,y,z\n0,0,0,1\n1,0,0,1\n").limit }
+
+test "only a range in g is taken as the sensor's limit" {
+  expect stated_limit("# Range: ±16 g") == 16_000 and stated_limit("Accel range,2.5G") == 2500
+  expect stated_limit("Gyro range: 2000 deg/s") is none and stated_limit("Range: 4 gauss") is none
+  expect stated_limit("Weight: 400 g") is none and stated_limit("range: 1 g") is none
+  expect stated_limit("Range;2,5 g") == 2500
+}
+
+test "a weight isn't the sensor's range, and nor is one of two ranges" {
+  expect limit_under("# Cargo: orange juice, 500 g\n# Range: 16 g") == 16_000
+  expect stated_limit("# Weight range: 900 g") is none
+  expect stated_limit("# Range: 32 g (±16 g)") is none
+  expect stated_limit("High-g range: 200 g\nLow-g range: 16 g") is none
+}
+
+// The range that's known, and the peak of a drop that lands at 12 g.
+fn range_and_peak(notes: Str, among_samples: [Stretch] = []) -> (Limit?, Text?) {
+  file = read_log(usual_file(among_samples + [air(400), feeling(20, z: 12)], notes: notes))
+  (file.limit, Study(likely_setup(file).apply(file)).worst()?.peak()?.text(:g))
+}
+
+test "a range is known only if a note above the names states it plainly" {
+  for notes in ["# Full scale range: 16 g", "# Range: 16 g\n# Z range: 200 g"] {
+    expect range_and_peak(notes) == (16_000, "12.0 g")
+  }
+
+  for notes in [
+    "# Full scale: 16 g",
+    "# Range: 16000 mg",
+    "# Range (g): 16",
+    "# Trigger 3 g, range 16 g",
+  ] {
+    expect range_and_peak(notes) == (none, "at least 12.0 g")
+  }
+
+  expect range_and_peak("", among_samples: [noting("# Range: 16 g")]) == (none, "at least 12.0 g")
+}
+
+test "with no range given, the largest reading is taken for the limit" {
+  limits = ["0,0,0,1\n1,0,-15.9,1", "0,0,0,1\n1,0,0,1", "# range 200 g\n0,0,0,1\n1,0,16,1"].map(
+    text => {
+      file = read_log(text)
+      Int(likely_setup(file).apply(file).limit)
+    }
+  )
+  expect limits == [15_900, 2000, 200_000]
+}
+
+// A logger whose sensor clips at 16 g could have any of these above its samples.
+const own_ranges = [
+  "# Range: ±16 g",
+  "Accel range,16G",
+  "AccRange=16g",
+  "# Sensor range 16 g, in steps of 0.004 g",
+]
+
+const other_notes = [
+  "# Cargo: orange juice, 500 g",
+  "Arranged by dock 4, label 20 g",
+  "# Weight range: 900 g",
+  "# Largest range: 200 g",
+  "Gyro range: 2000 deg/s",
+  "# Ranges: 16/64/200 g",
+]
+
+const unclear_ranges = [
+  "# Range: 32 g (±16 g)",
+  "# High-g range: 200 g\n# Low-g range: 16 g",
+  "# Range: x 64 g, y 64 g, z 16 g",
+  "# Range: -16 to 200 g",
+]
+
+type Remark = own(u8) | other(u8) | unclear(u8)
+type Remarks = List<Remark> where it.size <= 4
+
+test "whatever the notes say, a clipped reading is a minimum, and a plain range is kept" (
+  notes: Remarks,
+) {
+  lines = notes.map(note => match note {
+    :own(i) => own_ranges[i % own_ranges.size]
+    :other(i) => other_notes[i % other_notes.size]
+    :unclear(i) => unclear_ranges[i % unclear_ranges.size]
+  })
+
+  file = read_log("{lines.join("\n")}\ntime,x,y,z\n0,0,0,1\n1,0,0,16\n")
+  log = likely_setup(file).apply(file)
+  expect log.samples[1].strength(log.limit).is_minimum
+  if not notes.any(note => note is :unclear(_)) {
+    expect (file.limit == 16_000) == notes.any(note => note is :own(_))
+  }
+}
+
+// These notes go beside a range that's stated plainly, and have any label, figure, wording and
+// place. The first few labels are what the sensor's own range is called.
 const labels = [
   "Range", "Sensor range", "ACC RANGE", "Selected range", "Z range", "RangeZ", "autorange",
   "Weight range", "Ranges", "Full scale",

@@ -1,7 +1,8 @@
 // What a file can't be relied on to say: how the logger was bolted in, and where it clips.
-import ../rules/log { Limit, Log, Sample, one_g }
+import ../rules/log { Limit, Log, Sample }
 import ../rules/sides { first_side }
 import ./log_file { LogFile }
+import ./ranges { cautious_limit, largest_part }
 
 pub table Axis | label: Str | x: Int | y: Int | z: Int {
   plus_x       | "+X"       | 1      | 0      | 0
@@ -36,21 +37,6 @@ pub fn usual_front(top: Axis) -> Axis {
 
 fn axis_at(x: Int, y: Int, z: Int) -> Axis {
   Axis.all.first_where(axis => (axis.x, axis.y, axis.z) == (x, y, z)) else panic("that's an axis")
-}
-
-// If the sensor clipped at all, it did so at the largest value in the file. So taking that for the
-// limit can call an exact reading a minimum, which is still true, but never the other way round.
-pub fn cautious_limit(samples: [Sample]) -> Limit {
-  claim every sample in samples { largest_part(sample) <= result }
-  claim result == 2 * one_g or samples.any(sample => largest_part(sample) == result)
-
-  max(2 * one_g, samples.map(largest_part).max() else 0)
-}
-
-fn largest_part(sample: Sample) -> Int {
-  claim every limit: Limit { sample.is_clipped(limit) == (100 * result >= 98 * limit) }
-
-  max(sample.x.abs(), max(sample.y.abs(), sample.z.abs()))
 }
 
 // Turns the file's samples into the crate's frame.

@@ -23,7 +23,7 @@ pub fn air(ms: Int) -> Stretch { feeling(ms) }
 pub fn no_samples(ms: Int) -> Stretch { :silence(ms) }
 
 // A line that a file has among its samples.
-pub fn note(line: Str) -> Stretch { :note(line) }
+pub fn noting(line: Str) -> Stretch { :note(line) }
 
 // The reading goes in a straight line from the last stretch's to this one.
 pub fn ramp(ms: Int, x: F64 = 0.0, y: F64 = 0.0, z: F64 = 0.0) -> Stretch {
