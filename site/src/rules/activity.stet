@@ -1,4 +1,4 @@
-// Telling rests, rides and handling apart.
+// Telling rests, rides and handling apart. For a moment of lying still, see glimpse.stet.
 import ./fall { longest_fall }
 import ./log { Log, Sample, Time, minute, second, seconds }
 import ./noise { Lull, lull_from, noise_of }
@@ -11,7 +11,7 @@ pub const longest_silence = 30 * minute
 
 // A resting crate stays within this many g of where it was, or within the sensor's noise. A briefer
 // pause, as at a traffic light, is part of the movement around it.
-const stillness = 0.05
+const resting_within = 0.05
 const shortest_rest = 2 * minute
 
 // A lull that starts on a movement's last sample can run on into the rest that follows before it's
@@ -46,7 +46,7 @@ pub fn find_phases(log: Log) -> Timeline {
 fn add_recorded(edit timeline: Timeline, samples: [Sample], noise: F64) {
   var moving_from = 0, first = 0
   while first < samples.size {
-    lull = stillness_from(samples, first, noise)
+    lull = quiet_from(samples, first, noise)
     if is_rest(samples, first, lull) {
       add_movement(edit timeline, samples[moving_from..first + 1], noise)
       moving_from = min(lull.after, samples.size - 1)
@@ -61,22 +61,24 @@ fn add_recorded(edit timeline: Timeline, samples: [Sample], noise: F64) {
   add_movement(edit timeline, samples[moving_from..], noise)
 }
 
-fn stillness_from(samples: [Sample], first: Size, noise: F64) -> Lull {
-  (end, lull) = (end_of_stillness(samples, first), lull_from(samples, first, noise))
+// The crate is quiet for as long as it stays near where it was, or within the sensor's noise.
+fn quiet_from(samples: [Sample], first: Size, noise: F64) -> Lull {
+  (end, lull) = (first_stray(samples, first), lull_from(samples, first, noise))
   Lull { calm: max(lull.calm, end), after: max(lull.after, end) }
 }
 
-fn end_of_stillness(samples: [Sample], first: Size) -> Size {
+// The first sample that's too far from this one for a resting crate.
+fn first_stray(samples: [Sample], first: Size) -> Size {
   anchor = samples[first].in_g()
   for i in first + 1..samples.size {
-    if (samples[i].in_g() - anchor).length() > stillness { return i }
+    if (samples[i].in_g() - anchor).length() > resting_within { return i }
   }
 
   samples.size
 }
 
-// Stillness at either end of the record may have gone on for any time, so a second of it will do.
-// Any length will if it's the whole record.
+// A quiet spell at either end of the record may have gone on for any time, so a second of it will
+// do. Any length will if it's the whole record.
 fn is_rest(samples: [Sample], first: Size, lull: Lull) -> Bool {
   if first == 0 and lull.after == samples.size { return true }
   is_at_edge = first == 0 or lull.after == samples.size
@@ -84,9 +86,9 @@ fn is_rest(samples: [Sample], first: Size, lull: Lull) -> Bool {
   lull.calm - first >= 3 and length >= (if is_at_edge { second } else { shortest_rest })
 }
 
-// A still sensor that feels nothing, for longer than any fall, isn't recording.
-fn is_dead(still: [Sample]) -> Bool {
-  is_weightless(still[0]) and still[still.size - 1].time - still[0].time > longest_fall
+// A quiet sensor that feels nothing, for longer than any fall, isn't recording.
+fn is_dead(quiet: [Sample]) -> Bool {
+  is_weightless(quiet[0]) and quiet[quiet.size - 1].time - quiet[0].time > longest_fall
 }
 
 type Motion = pause | road | other
@@ -141,7 +143,7 @@ fn fills_window(samples: [Sample], first: Int, last: Int) -> Bool {
 
 // A road shakes a crate up and down and keeps it level. People lean it, and swing it sideways.
 fn motion_in(samples: [Sample], noise: F64) -> Motion {
-  mean = mean_of(samples)
+  mean = mean_by_time(samples)
   up = mean.unit()
   var vertical = 0.0, overall = 0.0
   for i in 1..samples.size {
@@ -158,7 +160,7 @@ fn motion_in(samples: [Sample], noise: F64) -> Motion {
 }
 
 // Each sample counts for the time until the next, or a burst of fast ones would drown out the rest.
-fn mean_of(samples: [Sample]) -> Vector {
+fn mean_by_time(samples: [Sample]) -> Vector {
   var total = Vector {}
   for i in 1..samples.size {
     total += samples[i - 1].in_g() * seconds(samples[i].time - samples[i - 1].time)

@@ -1,9 +1,10 @@
 // Finding each time that the crate hit something.
 import ./face { Face }
 import ./fall { Fall, bears_weight, fall_before, is_weightless_between, is_whole_fall }
+import ./flat { stood_flat }
 import ./log { Limit, Log, Sample, Time, millisecond, peak_of, second }
 import ./reading { Reading }
-import ./swing { holds_steady, slides_toward, stood_flat }
+import ./swing { holds_steady, slides_toward }
 import ./toss { was_pushed }
 import ./weightless { is_weightless, misses_start }
 

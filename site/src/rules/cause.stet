@@ -1,8 +1,8 @@
 // Which incident turned the crate, if any did.
+import ./flat { flat_side, is_level, is_nearly_down, stays_flat_between }
 import ./incident { Incident }
 import ./log { Log, Time, millisecond, minute, second }
 import ./sides { Turn, holding, ringing_on, side_left_up }
-import ./swing { flat_side, shows_rest }
 import ./timeline { Timeline }
 
 // `tumbles` has the turn that each incident gave the crate, which may be through several sides.
@@ -77,15 +77,13 @@ fn Inquiry.is_too_early(self, incident: Incident) -> Bool {
 // The position of the last sample before the new side shows.
 fn Inquiry.last_unturned(self) -> Size { @log.index_at(@turn.end - 1) }
 
-// One that's this near to lying flat, in g, lands within this long.
-const nearly_down = 0.15
+// One that's nearly down lands within this long.
 const last_of_swing = 100 * millisecond
 
 // The log first shows the new side with the crate already down, well before the blows.
 fn Inquiry.is_too_late(self, incident: Incident) -> Bool {
   first_seen = @log.samples[@log.index_at(@turn.end)]
-  (first_seen.in_g() - @turn.to.outward()).length() <= nearly_down
-    and incident.start() - first_seen.time > last_of_swing
+  is_nearly_down(first_seen, @turn.to) and incident.start() - first_seen.time > last_of_swing
 }
 
 fn Inquiry.has_gap_after(self, position: Int) -> Bool {
@@ -112,7 +110,7 @@ fn Inquiry.is_second_drop(self, position: Int) -> Bool {
   fall = @incidents[position].landing.fall else return false
   earlier.is_drop()
     and @is_suspect(earlier)
-    and shows_rest(@log.samples, @last_unturned(), fall.first)
+    and stays_flat_between(@log.samples, @last_unturned(), fall.first)
 }
 
 // A tumble is over once the crate lies flat and the logger sleeps, so the next turn is no part of
@@ -121,17 +119,13 @@ fn Inquiry.has_finished_tumbling(self, position: Int) -> Bool {
   @previous_cause == position and side_left_up(@log, @log.index_at(@turn.start)) == @turn.from
 }
 
-// This is the cosine of 10 degrees.
-const flat_from = 0.985
-
-// When the crate settled with its new side up, unless it turned again before it did.
+// When the crate settled level with its new side up, unless it turned again before it did.
 fn settling_time(log: Log, turn: Turn, next: Turn?) -> Time? {
   var since: Time? = none
   for i in log.index_at(turn.end)..=log.index_at(next?.end else log.end()) {
     sample = log.samples[i]
     if side_left_up(log, i) == turn.to { return since else sample.time }
-    is_flat = sample.in_g().unit().dot(turn.to.outward()) >= flat_from
-    since = if is_flat { since else sample.time } else { none }
+    since = if is_level(sample, turn.to) { since else sample.time } else { none }
     if since is some(time) and sample.time - time >= holding { break }
   }
 

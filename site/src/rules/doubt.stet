@@ -51,7 +51,9 @@ pub fn doubt_about(log: Log, incident: Incident) -> Doubt? {
     some(:first_blow_unwatched) => not is_closely_recorded(log.samples, incident.landing.first)
     some(:near_fall(_)) => follows_weightlessness(log, incident.landing.first)
     some(:long_flight) => holds_long_flight(incident)
-    some(:later_blow_unwatched) => any blow in incident.bounces { not is_closely_recorded(log.samples, blow.first) }
+    some(:later_blow_unwatched) => any blow in incident.bounces {
+      not is_closely_recorded(log.samples, blow.first)
+    }
     none => true
   }
 

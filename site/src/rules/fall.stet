@@ -3,7 +3,9 @@ import ./log { Sample, Time, follows_closely, is_in_order, millisecond, second }
 import ./reading { Reading }
 import ./swing { is_swing }
 import ./toss { climb_of_throw, was_pushed }
-import ./weightless { Run, is_run, is_weightless, is_whole_run, misses_start, runs_before, shortest_run }
+import ./weightless {
+  Run, is_run, is_weightless, is_whole_run, misses_start, runs_before, shortest_run,
+}
 
 // Anything longer is a dead sensor, since three seconds would be a fall of 44 m.
 pub const longest_fall = 3 * second

@@ -1,9 +1,9 @@
 // Grouping blows, so that a drop and all its bounces count once.
 import ./blow { Blow, comes_after, ends_fall, find_blows, is_hard, is_plain_fall, is_true_to }
 import ./fall { Fall, leads_to, springing }
+import ./flat { stays_flat, stays_flat_between }
 import ./log { Log, Time, millisecond, second }
 import ./reading { Reading, larger }
-import ./swing { shows_rest, stands_still }
 import ./toss { climb_before_fall, is_no_toss, longest_hop }
 
 // A crate that has been struck has settled after this long without another blow.
@@ -87,7 +87,7 @@ fn Incident.caused(self, log: Log, blow: Blow) -> Bool {
   // Nothing bounces from a standstill.
   not (@is_drop()
     and blow.fall is some(fall)
-    and shows_rest(log.samples, @latest().last, fall.first))
+    and stays_flat_between(log.samples, @latest().last, fall.first))
 }
 
 // The blow as the first of a new incident, or none if it's a part of this one.
@@ -191,17 +191,17 @@ spec fn is_apart(log: Log, earlier: Incident, landing: Blow) -> Bool {
   match (earlier.landing.fall, landing.fall) {
     (some(fall), _) => pause > 100 * millisecond
       and (pause > 1 * second + 2 * (fall.end - fall.start)
-        or fell_from_rest(log, earlier.latest(), landing))
+        or fell_from_standing(log, earlier.latest(), landing))
     (none, some(flight)) if pause <= 100 * millisecond =>
       is_no_toss(log, earlier.landing, earlier.bounces, flight, flight.climb)
     else => pause > 100 * millisecond
   }
 }
 
-// The log shows the crate standing still between one blow and the fall that led to the next.
-spec fn fell_from_rest(log: Log, before: Blow, blow: Blow) -> Bool {
+// The log shows the crate staying flat between one blow and the fall that led to the next.
+spec fn fell_from_standing(log: Log, before: Blow, blow: Blow) -> Bool {
   blow.fall is some(fall) and any to in before.last + 1..fall.first {
-    any from in before.last + 1..to { stands_still(log.samples, from, to) }
+    any from in before.last + 1..to { stays_flat(log.samples, from, to) }
   }
 }
 
@@ -216,8 +216,8 @@ spec fn follows_from(log: Log, landing: Blow, before: Blow, bounce: Blow) -> Boo
   opaque
   pause = takeoff(bounce) - before.end
   match (landing.fall, bounce.fall) {
-    (some(fall), _) =>
-      pause <= 1 * second + 2 * (fall.end - fall.start) and not fell_from_rest(log, before, bounce)
+    (some(fall), _) => pause <= 1 * second + 2 * (fall.end - fall.start)
+      and not fell_from_standing(log, before, bounce)
     (none, some(flight)) if flight.was_held or not flight.is_partial => pause <= 100 * millisecond
     else => pause <= 1 * second
   }

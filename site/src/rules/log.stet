@@ -63,6 +63,15 @@ pub fn follows_closely(samples: [Sample], index: Size) -> Bool {
   index > 0 and samples[index].time - samples[index - 1].time <= widest_step
 }
 
+// A change this large from one sample to the next is something letting go or striking, and no part
+// of a smooth movement.
+const least_jump = 350
+
+pub fn is_jump(from: Sample, to: Sample) -> Bool {
+  (x, y, z) = (to.x - from.x, to.y - from.y, to.z - from.z)
+  x * x + y * y + z * z >= least_jump * least_jump
+}
+
 // The samples cover the 90 ms before this one, with none more than 25 ms from the next.
 pub spec fn is_closely_recorded(samples: [Sample], index: Int) -> Bool {
   0 <= index < samples.size and any from in 0..index {

@@ -1,9 +1,9 @@
 // Which side was up.
 import ./blow { is_hard }
 import ./face { Face, face_toward }
+import ./flat { flat_side, is_within }
 import ./log { Log, Sample, Time, millisecond, minute }
-import ./stillness { holds_still, is_full_look }
-import ./swing { flat_side, is_within }
+import ./glimpse { holds_still, is_full_look }
 import ./timeline { Timeline }
 
 // A new side has to stay up for this long, so a tumble through it doesn't count.

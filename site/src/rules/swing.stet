@@ -2,7 +2,10 @@
 // but weightless. But in the air the reading holds steady, even in a spin, and in a swing it keeps
 // sliding one way as the crate gathers speed.
 import ./face { Face }
-import ./log { Sample, follows_closely, is_in_order, millisecond, one_g, position_at, widest_step }
+import ./flat { flat_before, stood_flat }
+import ./log {
+  Sample, follows_closely, is_in_order, is_jump, millisecond, position_at, widest_step,
+}
 
 part proofs/swing
 
@@ -11,37 +14,9 @@ part proofs/swing
 const least_slide = 1
 
 // Noise can hide the slide in a briefer time than this, so a brief run is judged together with the
-// samples that led into it, as far back as the crate was this light. A jump from one sample to the
-// next is something letting go, and no part of a slide.
+// samples that led into it, as far back as the crate was this light, and never past a jump.
 const shortest_look = 150 * millisecond
 const light_below = 750
-const least_jump = 350
-
-// Going over takes time, so a crate that stood flat this recently, to within this much, was let go.
-const letting_go = 50 * millisecond
-const flat_within = 200
-
-// This sample is within 0.2 g of standing on one of its faces, and at most 50 ms before `first`.
-pub spec fn stood_flat(samples: [Sample], held: Int, first: Int) -> Bool {
-  0 <= held < first < samples.size
-    and samples[first].time - samples[held].time <= 50 * millisecond
-    and any face: Face { is_within(samples[held], face, 200) }
-}
-
-// For half a second every sample is as flat as that, and none is more than 25 ms from the next.
-pub spec fn stands_still(samples: [Sample], from: Int, to: Int) -> Bool {
-  0 <= from < to < samples.size
-    and (every i in from..=to {
-      any face: Face { is_within(samples[i], face, 200) }
-    })
-    and (every i in from..to { samples[i + 1].time - samples[i].time <= 25 * millisecond })
-    and samples[to].time - samples[from].time >= 500 * millisecond
-}
-
-pub spec fn is_within(sample: Sample, up: Face, distance: Int) -> Bool {
-  (x, y, z) = (sample.x - 1000 * up.x, sample.y - 1000 * up.y, sample.z - 1000 * up.z)
-  x * x + y * y + z * z <= distance * distance
-}
 
 // The run lasts over 150 ms. For its first or its last two thirds, and 30 ms more, no direction
 // wanders by over 0.015 g for each 100 ms of the run.
@@ -132,77 +107,7 @@ pub fn is_swing(samples: [Sample], floor: Size, first: Size, last: Size) -> Bool
   keeps_sliding(samples, samples[from].time, until)
 }
 
-// The samples that show the crate standing flat just before this one.
-pub fn flat_before(samples: [Sample], index: Size, floor: Size = 0) -> List<Sample> {
-  require floor <= index < samples.size
-  proved require is_in_order(samples)
-  claim result.is_empty() == not any held in floor..index { stood_flat(samples, held, index) }
-
-  since = samples[index].time - letting_go
-  lead_in = max(floor, samples.partition_point(sample => sample.time < since))
-  samples[lead_in..index].filter(is_flat)
-}
-
-// A crate that has stood flat for this long has stopped bouncing.
-const standing_still = 500 * millisecond
-
-// Whether the crate came to rest at some time between these two samples.
-pub fn shows_rest(samples: [Sample], after: Size, before: Size) -> Bool {
-  require before < samples.size
-  proved require is_in_order(samples)
-  claim result == any to in after + 1..before {
-    any from in after + 1..to { stands_still(samples, from, to) }
-  }
-
-  var since = after + 1
-  for i in after + 1..before {
-    // `since` starts the latest stretch of standing, and no earlier one was long enough.
-    invariant after < since <= i
-      and (since == after + 1
-        or not is_flat(samples[since - 1])
-        or not follows_closely(samples, since))
-    invariant every j in since..i { is_flat(samples[j]) }
-    invariant every j in since + 1..i { follows_closely(samples, j) }
-    invariant every to in after + 1..i {
-      every from in after + 1..to { not stands_still(samples, from, to) }
-    }
-
-    if not is_flat(samples[i]) {
-      since = i + 1
-    } else if not follows_closely(samples, i) {
-      since = i
-    } else if samples[i].time - samples[since].time >= standing_still {
-      prove stands_still(samples, since, i)
-      return true
-    }
-  }
-
-  false
-}
-
 fn is_light(sample: Sample) -> Bool { sample.strength_squared() < light_below * light_below }
-
-pub fn is_jump(from: Sample, to: Sample) -> Bool {
-  change = Slide { x: to.x - from.x, y: to.y - from.y, z: to.z - from.z }
-  change.dot(change) >= least_jump * least_jump
-}
-
-// The nearest side is along the largest direction, so that's the one that gravity is taken from.
-fn is_flat(sample: Sample) -> Bool {
-  claim result == any face: Face { is_within(sample, face, 200) }
-
-  largest = max(sample.x.abs(), max(sample.y.abs(), sample.z.abs()))
-  across_squared = sample.strength_squared() - largest * largest
-  across_squared + (largest - one_g) * (largest - one_g) <= flat_within * flat_within
-}
-
-// The side that's up, if the crate lies flat.
-pub fn flat_side(sample: Sample) -> Face? {
-  claim every up: Face { (result == up) == is_within(sample, up, 200) }
-
-  if not is_flat(sample) { return none }
-  Face.all.first_where(up => 2 * (up.x * sample.x + up.y * sample.y + up.z * sample.z) > one_g)
-}
 
 // A swing that ends in a real fall slides only at first, and a soft landing only at the end. The
 // thirds are of the time and not of the samples, since a logger may speed up partway through.

@@ -1,10 +1,10 @@
-// Measuring the push that sent a crate up, whether someone threw it or a blow tossed it. A height is
-// only of the way down.
+// Measuring the push that sent a crate up, whether someone threw it or a blow tossed it. A height
+// is only of the way down.
 import ./blow { Blow }
 import ./face { face_toward }
 import ./fall { Fall, longest_fall }
+import ./flat { flat_before, stood_flat }
 import ./log { Log, Sample, follows_closely, is_in_order, millisecond, one_g }
-import ./swing { flat_before, stood_flat }
 import ./vector { Vector }
 
 // A throw takes about this long, and its push lasts until just before the crate is let go. A
@@ -24,8 +24,8 @@ pub spec fn was_pushed(samples: [Sample], first: Int) -> Bool {
   }
 }
 
-// How long the crate climbed for, if it was thrown and let go at `first`. This looks no further back
-// than `floor` to measure that.
+// How long the crate climbed for, if it was thrown and let go at `first`. This looks no further
+// back than `floor` to measure that.
 pub fn climb_of_throw(samples: [Sample], floor: Size, first: Size) -> Int {
   require floor <= first < samples.size
   proved require is_in_order(samples)

@@ -54,7 +54,9 @@ pub fn runs_before(samples: [Sample], impact: Size, lead: Int, floor: Size = 0) 
   // No run is overlooked.
   claim every last in floor..impact {
     every first in 0..last {
-      if is_whole_run(samples, first, last, impact, lead) { result.any(run => run.first == first and run.last == last) }
+      if is_whole_run(samples, first, last, impact, lead) {
+        result.any(run => run.first == first and run.last == last)
+      }
     }
   }
 

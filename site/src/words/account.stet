@@ -88,10 +88,12 @@ pub fn caution(study: Study) -> Text? {
 
 fn why_in_doubt(doubt: Doubt) -> Text {
   reason: Text = match doubt {
-    :first_blow_unwatched => "The {duration_text(close_look)} before the blow weren't closely recorded"
+    :first_blow_unwatched =>
+      "The {duration_text(close_look)} before the blow weren't closely recorded"
     :near_fall(near) => "The log shows {duration_text(near.length)} of weightlessness that ended {duration_text(near.lead)} before the blow"
     :long_flight => "The log doesn't show whether its long flight was a toss, a bounce or a fall"
-    :later_blow_unwatched => "The {duration_text(close_look)} before a later blow weren't closely recorded"
+    :later_blow_unwatched =>
+      "The {duration_text(close_look)} before a later blow weren't closely recorded"
   }
 
   "{reason}, so a fall can't be ruled out, and there's no drop height."

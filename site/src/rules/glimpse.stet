@@ -1,8 +1,8 @@
-// Telling a crate that lies still from one that's passing through, in a swing or the rise of a
-// blow. There may be only a glimpse to go by, and in any doubt it's still.
-import ./log { Sample, follows_closely, millisecond, second, seconds }
+// Telling from a glimpse whether the crate lies still, or is passing through in a swing or the rise
+// of a blow. In any doubt it's still. Minutes without movement are a rest, which is
+// activity.stet's.
+import ./log { Sample, follows_closely, is_jump, millisecond, second, seconds }
 import ./noise { least_noise, scatter_of }
-import ./swing { is_jump }
 import ./vector { Vector }
 
 // This much is enough to judge by. A briefer look is judged with the samples that led into it, and
@@ -49,8 +49,8 @@ const clear_of_noise = 3.0
 // The reading moves one way from the first third of the samples to the second, and on to the last.
 fn slides(samples: [Sample]) -> Bool {
   (count, third) = (samples.size, max(samples.size / 3, 1))
-  (opening, closing) = (mean_of(samples[..third]), mean_of(samples[count - third..]))
-  middle = mean_of(samples[count / 3..count - count / 3])
+  (opening, closing) = (mean_by_count(samples[..third]), mean_by_count(samples[count - third..]))
+  middle = mean_by_count(samples[count / 3..count - count / 3])
   way = (closing - opening).unit()
   noise = noise_in(samples) * (2.0 / F64(third)).sqrt()
   slow = slowest_slide * seconds(samples[count - 1].time - samples[0].time) / 3.0
@@ -64,7 +64,8 @@ fn noise_in(samples: [Sample]) -> F64 {
   if samples.size < full_look_samples { max(scatter, least_noise) } else { scatter }
 }
 
-fn mean_of(samples: [Sample]) -> Vector {
+// Each sample counts the same, however they're spaced.
+fn mean_by_count(samples: [Sample]) -> Vector {
   var total = Vector {}
   for sample in samples { total += sample.in_g() }
   total / F64(samples.size)
