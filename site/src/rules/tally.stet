@@ -24,7 +24,7 @@ pub data Tally {
   highest_drop: Reading?,
   highest_peak: Reading?,
   may_hide_fall: Bool,
-  overs: Overs = Overs { certain: 0, in_doubt: 0 },
+  overs: Overs,
 }
 
 // An event, and those whom it names.
@@ -51,7 +51,7 @@ pub fn tallies_of(study: Study, custody: Custody, rating: Rating? = none) -> Lis
   spec spans = custody.stints(study.log.end())
   spec names = listed_holders(custody, spans, all)
   claim result.size == names.size and every i, tally in result {
-    plain = tally_for(names[i], study, spans, all, not study.log.can_show_fall())
+    plain = tally_for(names[i], study, spans, all, not study.log.can_show_fall(), none)
     tally == Tally { ..plain, overs: tally.overs }
   }
 
@@ -73,13 +73,7 @@ pub fn tallies_of(study: Study, custody: Custody, rating: Rating? = none) -> Lis
   (stints, charges) = (custody.stints(study.log.end()), charges_of(study, custody))
   holders = listed_holders(custody, stints, charges)
   is_blind = not study.log.can_show_fall()
-  tallies = holders.map(holder => {
-    Tally {
-      ..tally_for(holder, study, stints, charges, is_blind),
-      overs: overs_of(holder, charges, rating),
-    }
-  })
-
+  tallies = holders.map(holder => tally_for(holder, study, stints, charges, is_blind, rating))
   proof tallies_add_up(tallies, holders, study, study.spells(), stints, charges)
   proof events_add_up(holders, charges, is_drop)
   proof events_add_up(holders, charges, is_tip)
@@ -179,9 +173,11 @@ fn tally_for(
   stints: [Stint],
   charges: [Charge],
   is_blind: Bool,
+  rating: Rating?,
 ) -> Tally {
   proved require is_blind == not study.log.can_show_fall()
   claim result.holder == holder and is_tally_of(result, study, study.spells(), stints, charges)
+  claim has_overs_of(result, charges, rating)
 
   held = stints.filter(stint => stint.holder == holder)
   recorded = held.sum(stint => study.recorded_between(stint.start, stint.end))
@@ -200,14 +196,8 @@ fn tally_for(
       .map(height => Reading { ..height, is_minimum: height.is_minimum or may_hide_fall }),
     highest_peak: highest(own.filter_map(charge => charge.event.peak())),
     may_hide_fall,
+    overs: count_overs(own.map(charge => charge.event), rating),
   }
-}
-
-fn overs_of(holder: Str, charges: [Charge], rating: Rating?) -> Overs {
-  claim result.certain == owned(charges, holder, event => is_over(event, rating))
-  claim result.in_doubt == owned(charges, holder, event => may_be_over(event, rating))
-
-  count_overs(charges.filter(charge => charge.is_only(holder)).map(charge => charge.event), rating)
 }
 
 fn highest(readings: [Reading]) -> Reading? {
