@@ -115,7 +115,6 @@ pub fn Log.can_show_fall(self) -> Bool {
 
 // Calibration leaves each direction's ceiling slightly off the stated one, so the last 2% counts.
 pub fn is_at_limit(value: Acceleration, limit: Limit) -> Bool {
-  claim if value >= limit or value <= -limit { result }
   claim result == (100 * value.abs() >= 98 * limit)
 
   50 * value.abs() >= 49 * limit

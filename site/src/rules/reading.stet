@@ -1,16 +1,15 @@
 // A measured amount, which remembers whether the true one may have been larger.
 
-// Amounts are whole thousandths: of a g, of a meter, or of a meter a second.
+// Amounts are whole thousandths: of a g, or of a meter.
 pub type Amount = Int where 0 <= it
 
 pub data Reading { amount: Amount, is_minimum: Bool }
 
 // `step` is how many thousandths the last digit that's shown stands for.
-pub table Unit      | symbol: Str | step: Int | places: Int {
-  g                 | "g"         | 100       | 1
-  fine_g            | "g"         | 10        | 2
-  centimeters       | "cm"        | 10        | 0
-  meters_per_second | "m/s"       | 100       | 1
+pub table Unit | symbol: Str | step: Int | places: Int {
+  g            | "g"         | 100       | 1
+  fine_g       | "g"         | 10        | 2
+  centimeters  | "cm"        | 10        | 0
 }
 
 // Every reading that the page shows is put into words here.

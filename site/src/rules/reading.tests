@@ -2,7 +2,7 @@ test "an ordinary reading is rounded to the nearest step" {
   expect Reading { amount: 23_460, is_minimum: false }.text(:g) == "23.5 g"
   expect Reading { amount: 996, is_minimum: false }.text(:fine_g) == "1.00 g"
   expect Reading { amount: 755, is_minimum: false }.text(:centimeters) == "76 cm"
-  expect Reading { amount: 0, is_minimum: false }.text(:meters_per_second) == "0.0 m/s"
+  expect Reading { amount: 0, is_minimum: false }.text(:g) == "0.0 g"
 }
 
 test "a minimum says so, and is never rounded up" {
