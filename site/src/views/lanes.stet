@@ -4,18 +4,19 @@ import ../chart/bands { Band, bands_in }
 import ../chart/span { Span }
 import ../chart/ticks { Tick }
 import ../rules/custody { not_stated }
+import ../rules/timeline { Activity }
 import ../state/desk
 
-pub view ActivityLane(span: Span) {
-  live bands = desk.open.study.timeline.phases.map(phase => {
-    Band { what: phase.activity, start: phase.start, end: phase.end }
-  })
+// What a band says, and how it's colored. Only a holder's has a hue.
+data Look { label: Text, class: Literal, hue: Int? = none }
 
-  <div class="lane" id="activities">
-    <b>"Doing"</b>
-    for i, piece in bands_in(@bands, span) key i {
+view Lane(title: Str, bands: List<Band<Look>>, span: Span, ...div) {
+  <div class="lane" ...>
+    <b>{title}</b>
+    for i, piece in bands_in(bands, span) key i {
       <div
-        class="band activity-{piece.what.name}"
+        class="band {piece.what.class}"
+        style.--hue={piece.what.hue}
         style.left="{piece.left}%"
         style.width="{piece.width}%"
       >
@@ -25,43 +26,36 @@ pub view ActivityLane(span: Span) {
   </div>
 }
 
-pub view SideLane(span: Span) {
-  live bands = desk.open.study.spells()
-    .map(spell => Band { what: spell.up, start: spell.start, end: spell.end })
+pub view ActivityLane(span: Span) {
+  live bands = desk.open.study.timeline.phases.map(phase => {
+    look = Look { label: phase.activity.label, class: class_of(phase.activity) }
+    Band { what: look, start: phase.start, end: phase.end }
+  })
 
-  <div class="lane" id="sides">
-    <b>"Side up"</b>
-    for i, piece in bands_in(@bands, span) key i {
-      <div
-        class="band"
-        class.wrong={piece.what != :top}
-        style.left="{piece.left}%"
-        style.width="{piece.width}%"
-      >
-        <span>{piece.what.label}</span>
-      </div>
-    }
-  </div>
+  <Lane id="activities" title="Doing" bands={@bands} span={span}/>
+}
+
+table class_of(activity: Activity) -> Literal {
+  :rest     => "activity-rest"
+  :ride     => "activity-ride"
+  :handling => "activity-handling"
+  :gap      => "activity-gap"
+}
+
+pub view SideLane(span: Span) {
+  live bands = desk.open.study.spells().map(spell => {
+    look = Look { label: spell.up.label, class: if spell.up == :top { "" } else { "wrong" } }
+    Band { what: look, start: spell.start, end: spell.end }
+  })
+
+  <Lane id="sides" title="Side up" bands={@bands} span={span}/>
 }
 
 pub view HolderLane(span: Span) {
   live bands = desk.custody.stints(desk.end)
-    .map(stint => Band { what: stint.holder, start: stint.start, end: stint.end })
+    .map(stint => Band { what: look_of(stint.holder), start: stint.start, end: stint.end })
 
-  <div class="lane" id="holders">
-    <b>"Holder"</b>
-    for i, piece in bands_in(@bands, span) key i {
-      <div
-        class="band holder"
-        class.unstated={piece.what == not_stated}
-        style.--hue={hue_of(piece.what)}
-        style.left="{piece.left}%"
-        style.width="{piece.width}%"
-      >
-        <span>{piece.what}</span>
-      </div>
-    }
-  </div>
+  <Lane id="holders" title="Holder" bands={@bands} span={span}/>
 }
 
 // A band may be too narrow for its name, above all on a phone.
@@ -70,15 +64,16 @@ pub view HolderKey() {
     desk.custody.stints(desk.end).filter(stint => stint.end > 0 and stint.start < desk.end)
 
   for holder in desk.holders if @stints.any(stint => stint.holder == holder) {
-    <span class="swatch holder" class.unstated={holder == not_stated} style.--hue={hue_of(holder)}>
-      {holder}
-    </span>
+    look = look_of(holder)
+    <span class="swatch {look.class}" style.--hue={look.hue}>{look.label}</span>
   }
 }
 
 // Steps of the golden angle keep neighbors' colors apart, however many holders there are.
-fn hue_of(holder: Str) -> Int {
-  137 * (desk.holders.find(holder) else panic("every holder is listed")) % 360
+fn look_of(holder: Str) -> Look {
+  place = desk.holders.find(holder) else panic("every holder is listed")
+  class: Literal = if holder == not_stated { "holder unstated" } else { "holder" }
+  Look { label: holder, class, hue: 137 * place % 360 }
 }
 
 pub view TimeAxis(span: Span, ticks: List<Tick>) {
