@@ -1,8 +1,8 @@
 // What's being assumed about the logger, and a form to put it right.
-import widgets/dialog
 import ../files/setup { Axis, Setup, usual_front }
 import ../rules/log { Limit, one_g }
 import ../state/desk
+import ./form_dialog { FormDialog }
 
 type Range = F64 where 2.0 <= it <= 10_000.0, "Enter from 2 to 10,000 g."
 
@@ -41,32 +41,25 @@ view SetupForm(setup: Setup, on.close) {
     on.close()
   }
 
-  <dialog.Dialog aria-label="The logger" on.close={on.close()}>
-    <form on.submit={save()}>
-      <h2>"The logger"</h2>
-      <label>
-        "Axis that points at the top"
-        <select value={@top} on.change={choose_top(value)}>
-          for axis in Axis.all { <option value={axis.name}>{axis.label}</option> }
-        </select>
-      </label>
-      <label>
-        "Axis that points at the front"
-        <select value={edit @front}>
-          for axis in Axis.all if axis.is_square_to(@top) {
-            <option value={axis.name}>{axis.label}</option>
-          }
-        </select>
-      </label>
-      <label>
-        "Range, in g"
-        <input inputmode="decimal" aria-label="Range, in g" value={edit @range}/>
-        <small>"It's on the logger's label or data sheet. Leave it blank if you don't know."</small>
-      </label>
-      <footer>
-        <button type="button" class="ghost" on.click={on.close()}>"Cancel"</button>
-        <button class="primary">"Apply"</button>
-      </footer>
-    </form>
-  </dialog.Dialog>
+  <FormDialog title="The logger" on.apply={save()} on.close={on.close()}>
+    <label>
+      "Axis that points at the top"
+      <select value={@top} on.change={choose_top(value)}>
+        for axis in Axis.all { <option value={axis.name}>{axis.label}</option> }
+      </select>
+    </label>
+    <label>
+      "Axis that points at the front"
+      <select value={edit @front}>
+        for axis in Axis.all if axis.is_square_to(@top) {
+          <option value={axis.name}>{axis.label}</option>
+        }
+      </select>
+    </label>
+    <label>
+      "Range, in g"
+      <input inputmode="decimal" aria-label="Range, in g" value={edit @range}/>
+      <small>"It's on the logger's label or data sheet. Leave it blank if you don't know."</small>
+    </label>
+  </FormDialog>
 }

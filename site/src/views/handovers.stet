@@ -1,8 +1,8 @@
 // Typing in who had the crate, and from when.
 import icons { Icon }
-import widgets/dialog
 import ../files/papers { Papers, most_handovers }
 import ../state/desk
+import ./form_dialog { FormDialog }
 
 pub view Handovers() {
   var is_editing = false
@@ -26,35 +26,31 @@ view PapersForm(on.close) {
     on.close()
   }
 
-  <dialog.Dialog class="papers" aria-label="Handovers" on.close={on.close()}>
-    <form on.submit={save()}>
-      <h2>"Handovers"</h2>
-      <label>
-        "Who took the crate, and when"
-        <textarea
-          aria-label="Who took the crate, and when"
-          spellcheck="false"
-          autocomplete="off"
-          value={edit @lines}
-        ></textarea>
-        <small>
-          "Up to {most_handovers} lines, such as "
-          <code>"{@calendar.sample_entry()}, Warehouse"</code>
-          ". Times are by this page's clock."
-        </small>
-      </label>
-      <label>
-        "Margin, in minutes"
-        <input inputmode="numeric" aria-label="Margin, in minutes" value={edit @margin}/>
-        <small>
-          "Papers and clocks disagree, so an event this near to a handover is disputed."
-        </small>
-      </label>
-      if @refusal is some(reason) { <p class="alert danger" role="alert">{reason}</p> }
-      <footer>
-        <button type="button" class="ghost" on.click={on.close()}>"Cancel"</button>
-        <button class="primary">"Apply"</button>
-      </footer>
-    </form>
-  </dialog.Dialog>
+  <FormDialog
+    class="papers"
+    title="Handovers"
+    refusal={@refusal}
+    on.apply={save()}
+    on.close={on.close()}
+  >
+    <label>
+      "Who took the crate, and when"
+      <textarea
+        aria-label="Who took the crate, and when"
+        spellcheck="false"
+        autocomplete="off"
+        value={edit @lines}
+      ></textarea>
+      <small>
+        "Up to {most_handovers} lines, such as "
+        <code>"{@calendar.sample_entry()}, Warehouse"</code>
+        ". Times are by this page's clock."
+      </small>
+    </label>
+    <label>
+      "Margin, in minutes"
+      <input inputmode="numeric" aria-label="Margin, in minutes" value={edit @margin}/>
+      <small>"Papers and clocks disagree, so an event this near to a handover is disputed."</small>
+    </label>
+  </FormDialog>
 }

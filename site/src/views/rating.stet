@@ -1,8 +1,8 @@
 // Typing in what the cabinet is built to take.
 import icons { Icon }
-import widgets/dialog
 import ../files/data_sheet { rating_entry }
 import ../state/desk
+import ./form_dialog { FormDialog }
 
 pub view ShockRating() {
   var is_editing = false
@@ -24,24 +24,16 @@ view RatingForm(on.close) {
     on.close()
   }
 
-  <dialog.Dialog aria-label="Shock rating" on.close={on.close()}>
-    <form on.submit={save()}>
-      <h2>"Shock rating"</h2>
-      <label>
-        "Shock rating, in g"
-        <input
-          inputmode="decimal"
-          aria-label="Shock rating, in g"
-          autocomplete="off"
-          value={edit @typed}
-        />
-        <small>"It's on the cabinet's data sheet. Leave it blank for none."</small>
-      </label>
-      if @refusal is some(reason) { <p class="alert danger" role="alert">{reason}</p> }
-      <footer>
-        <button type="button" class="ghost" on.click={on.close()}>"Cancel"</button>
-        <button class="primary">"Apply"</button>
-      </footer>
-    </form>
-  </dialog.Dialog>
+  <FormDialog title="Shock rating" refusal={@refusal} on.apply={save()} on.close={on.close()}>
+    <label>
+      "Shock rating, in g"
+      <input
+        inputmode="decimal"
+        aria-label="Shock rating, in g"
+        autocomplete="off"
+        value={edit @typed}
+      />
+      <small>"It's on the cabinet's data sheet. Leave it blank for none."</small>
+    </label>
+  </FormDialog>
 }
