@@ -47,13 +47,9 @@ pub fn tallies_of(study: Study, custody: Custody, rating: Rating? = none) -> Lis
       and has_overs_of(tally, all, rating)
   }
 
-  // The rating has no say in who's listed, or in any other figure.
-  spec spans = custody.stints(study.log.end())
-  spec names = listed_holders(custody, spans, all)
-  claim result.size == names.size and every i, tally in result {
-    plain = tally_for(names[i], study, spans, all, not study.log.can_show_fall(), none)
-    tally == Tally { ..plain, overs: tally.overs }
-  }
+  // The rating has no say in who's listed, and `is_tally_of` settles the other figures without it.
+  spec names = listed_holders(custody, custody.stints(study.log.end()), all)
+  claim result.size == names.size and every i, tally in result { tally.holder == names[i] }
 
   // Every event is one holder's or disputed, and none is counted twice.
   claim result.sum(tally => tally.drops) + in_dispute(all, is_drop) == study.events.count(is_drop)
@@ -196,8 +192,15 @@ fn tally_for(
       .map(height => Reading { ..height, is_minimum: height.is_minimum or may_hide_fall }),
     highest_peak: highest(own.filter_map(charge => charge.event.peak())),
     may_hide_fall,
-    overs: count_overs(own.map(charge => charge.event), rating),
+    overs: overs_of(holder, charges, rating),
   }
+}
+
+fn overs_of(holder: Str, charges: [Charge], rating: Rating?) -> Overs {
+  claim result.certain == owned(charges, holder, event => is_over(event, rating))
+  claim result.in_doubt == owned(charges, holder, event => may_be_over(event, rating))
+
+  count_overs(charges.filter(charge => charge.is_only(holder)).map(charge => charge.event), rating)
 }
 
 fn highest(readings: [Reading]) -> Reading? {
