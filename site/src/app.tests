@@ -1,4 +1,5 @@
 import test_tabs { css, open_tab }
+import ./testing/page { account_text, opened }
 
 with test_tabs
 
@@ -28,4 +29,14 @@ test "nothing that's pressed or typed at random breaks the page" {
   tab = open_tab("/")
   tab.set_frame_rate(5)
   tab.run_random_steps(60)
+}
+
+const readme: [u8] = embed "../../README.md"
+
+test "README.md's example file gives the answer that it shows" {
+  text = readme.utf8_lossy()
+  example = text.cut_text("```csv\n").1?.cut_text("```").0 else panic("there's an example")
+  tab = opened(example)
+  expect tab.texts(css("h1")) == ["Dropped 20 cm onto its bottom face"]
+  expect text.contains("> **{tab.texts(css("h1"))[0]}**\n>\n> {account_text(tab)}\n")
 }
