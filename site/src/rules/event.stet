@@ -114,18 +114,7 @@ pub fn find_events(
   causes = find_causes(log, timeline, incidents, turns)
   var events = List<Event>()
   for i, incident in incidents {
-    turn = causes.tumbles[i]
-    kind = kind_of(incident, turn, timeline.activity_at(incident.landing.start))
-    tip = if kind == :tip and turn is some(over) { Tip(log, incident, over) } else { none }
-    impact = Impact {
-      incident,
-      contact: part_struck(log, incident, tip, 0),
-      tip,
-      doubt: doubt_about(log, incident),
-      ends_log: log.end() - incident.end() <= holding,
-    }
-
-    events.push(Event { kind, time: crest_of(log, incident.landing), impact, turn })
+    events.push(event_of(log, timeline, incident, causes.tumbles[i]))
   }
 
   for turn in causes.without_blow {
@@ -135,6 +124,24 @@ pub fn find_events(
 
   events.sort_by(event => event.time)
   events
+}
+
+fn event_of(log: Log, timeline: Timeline, incident: Incident, turn: Turn?) -> Event {
+  proved require is_true_to(log, incident.landing)
+  claim result.impact is some(impact) and impact.incident == incident
+  claim (result.kind == :drop) == incident.is_drop() and is_recorded_in(log, result)
+
+  kind = kind_of(incident, turn, timeline.activity_at(incident.landing.start))
+  tip = if kind == :tip and turn is some(over) { Tip(log, incident, over) } else { none }
+  impact = Impact {
+    incident,
+    contact: part_struck(log, incident, tip, 0),
+    tip,
+    doubt: doubt_about(log, incident),
+    ends_log: log.end() - incident.end() <= holding,
+  }
+
+  Event { kind, time: crest_of(log, incident.landing), impact, turn }
 }
 
 fn kind_of(incident: Incident, turn: Turn?, activity: Activity) -> Kind {

@@ -2,8 +2,8 @@
 import ./blow { is_hard }
 import ./face { Face, face_toward }
 import ./flat { flat_side, is_within }
-import ./log { Log, Sample, Time, millisecond, minute }
 import ./glimpse { holds_still, is_full_look }
+import ./log { Log, Sample, Time, millisecond, minute }
 import ./timeline { Timeline }
 
 // A new side has to stay up for this long, so a tumble through it doesn't count.
